@@ -1,0 +1,33 @@
+# Notes
+
+## Open questions
+The brief doesn't settle these. Each has the answer that the app gives today.
+
+- **Does a trial take the trip?** Yes, just as a contract does, since the truck has room for one load. When a trial's last day passes, it's flagged, and the trip stays sold until a dispatcher releases it.
+- **May a manager release a trip?** No. The brief says only a dispatcher. A manager can make someone else a dispatcher, but can't change their own role.
+- **Is a nearby town close enough?** No. Both towns have to be the same, so a load never fills part of a trip.
+- **Can a truck come home empty twice on one weekday?** No. A second trip for that truck and day is taken to be the same one entered twice, which could then be sold twice.
+
+## Rules that always hold
+1. A load matches a trip only when it leaves from the same town, goes to the same town, on the same weekday, in the same type of trailer. A trip is only ever sold to a load that matches it.
+2. Nobody sells a trip that's already sold, and no load is sold onto two trips.
+3. Only a dispatcher can release a sold trip. Nobody gets around that by deleting the trip, the load or the shipper, or by changing where, when or in what they go.
+4. A shipper is ranked by the empty miles a week that its unsold loads would remove from trips that are still open. No trip or load counts twice for one shipper, and a sold trip counts for nobody.
+5. Every sale, change of terms and release is in the history, which nobody can edit.
+6. Each person sees and does only what their role allows:
+
+| | Waiting | Salesperson | Dispatcher | Manager |
+|-|-|-|-|-|
+| See trips, shippers, loads, the ranking, deals and the history | no | yes | yes | yes |
+| Add, edit and remove trips | no | no | yes | yes |
+| Add a shipper | no | yes | no | yes |
+| Change a shipper and its loads, log calls, sell, change terms, ask for a release | no | their own shippers | no | any shipper |
+| Read the notes of calls | no | their own shippers | no | any shipper |
+| Release a sold trip, or turn down a request to | no | no | yes | no |
+| Hand a shipper to someone else, invite people, give roles | no | no | no | yes |
+
+## Other rules
+- Anyone can create an account, and then waits until a manager gives them a role.
+- A town is written with its two-letter state, as in "Memphis, TN". Capitals, accents, spaces and punctuation make no difference, and nor does St. for Saint, Ft. for Fort or Mt. for Mount.
+- A trip or a load is one truckload, once a week. Ticking several weekdays adds one for each.
+- Two shippers can't have the same name, so two salespeople don't call the same one.
