@@ -1,0 +1,33 @@
+// Where, when and in what a truck or a load travels.
+import ./towns
+import ./towns { Town }
+
+pub table Weekday | label: Str  | short: Str {
+  monday          | "Monday"    | "Mon"
+  tuesday         | "Tuesday"   | "Tue"
+  wednesday       | "Wednesday" | "Wed"
+  thursday        | "Thursday"  | "Thu"
+  friday          | "Friday"    | "Fri"
+  saturday        | "Saturday"  | "Sat"
+  sunday          | "Sunday"    | "Sun"
+}
+
+pub type Weekdays = List<Weekday> where not it.is_empty(), "Tick at least one day."
+
+pub table Trailer | label: Str {
+  dry_van         | "Dry van"
+  reefer          | "Reefer"
+  flatbed         | "Flatbed"
+  step_deck       | "Step deck"
+  tanker          | "Tanker"
+  hopper          | "Hopper"
+}
+
+pub data Route { from: Town, to: Town }
+  where towns.key(from) != towns.key(to), "Enter two different towns."
+
+pub fn Route.text(self) -> Text { "{@from} → {@to}" }
+
+pub data Lane { route: Route, weekday: Weekday, trailer: Trailer }
+
+pub fn Lane.text(self) -> Text { "{@route.text()}, {@weekday.label}, {@trailer.label}" }

@@ -1,0 +1,17 @@
+test "a town is the same however it's written" {
+  expect key(each("st louis mo", " ST. LOUIS ,MO ", "Saint Louis, MO")) == key("St. Louis, MO")
+  expect key("Ft. Smith, AR") == key("Fort Smith, AR")
+  expect key("Mt Vernon, IL") == key("Mount Vernon, IL")
+  expect key("O’Fallon, MO") == key("OFallon, MO")
+  expect key("Cañon City, CO") == key("Canon City, CO")
+}
+
+test "towns with one name in different states are different" {
+  expect key("Springfield, MO") != key("Springfield, IL")
+  expect key("West Memphis, AR") != key("Memphis, AR")
+}
+
+test "a town needs its state" {
+  expect Town.of(each("Memphis, TN", "memphis tn", "Helena, MT")) is not none
+  expect Town.of(each("", " , ", "TN", "Memphis", "Memphis, Tennessee", "Little Rock")) is none
+}

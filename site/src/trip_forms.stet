@@ -1,0 +1,31 @@
+// The dispatchers' forms.
+import editing { Draft }
+import widgets/dialog
+import ../../src/trips { NewTrips }
+import ./lane_fields { RouteFields, TrailerSelect, WeekdayBoxes }
+import ./layout { Field, FormButtons }
+
+pub view NewTripDialog(on.close) {
+  var draft = Draft<NewTrips>.blank()
+
+  <dialog.Dialog aria-label="New empty trip" on.close={on.close()}>
+    <h2>"New empty trip"</h2>
+    <form
+      edits={edit @draft}
+      key="new"
+      on.submit={
+        await Server.trips.add(form)
+        on.close()
+      }
+    >
+      <RouteFields route={edit @draft.route} from_label="Empty from" to_label="Home to"/>
+      <WeekdayBoxes weekdays={edit @draft.weekdays}/>
+      <div class="pair">
+        <TrailerSelect trailer={edit @draft.trailer}/>
+        <Field label="Miles" inputmode="numeric" value={edit @draft.miles} required/>
+        <Field label="Truck" value={edit @draft.truck} required/>
+      </div>
+      <FormButtons label="Save trip" on.cancel={on.close()}/>
+    </form>
+  </dialog.Dialog>
+}

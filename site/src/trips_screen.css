@@ -1,0 +1,16 @@
+.day { display: grid; grid-template-columns: 9rem 1fr; gap: 0.75rem 1rem; align-items: start }
+.day ul {
+  display: grid;
+  grid-template-columns: repeat(auto-fill, minmax(min(18rem, 100%), 1fr));
+  gap: 0.75rem;
+  margin: 0;
+  padding: 0;
+  list-style: none;
+}
+
+.trip { display: grid; gap: 0.25rem; align-content: start; padding: 0.75rem 1rem }
+.trip small { color: var(--muted-foreground) }
+
+@media (width < 40rem) {
+  .day { grid-template-columns: 1fr }
+}

@@ -1,0 +1,54 @@
+// The week's trips home, with a row for each day.
+import icons { Icon }
+import ../../share/lanes { Weekday }
+import ../../src/account
+import ../../src/trips { ListedTrip }
+import ./layout { Shell }
+import ./trip_forms { NewTripDialog }
+
+view TripsScreen() at "/" in Shell {
+  live me = await Server.account.me()
+  live week = await Server.trips.list()
+  var is_adding = false
+
+  <title>"Trips home"</title>
+  <header>
+    <hgroup>
+      <h1>"Trips home"</h1>
+      <p>"The runs that our trucks make every week with no load of their own."</p>
+    </hgroup>
+    if @me.allowed.has(:plan_trips) {
+      <button class="primary" on.click={@is_adding = true}>
+        <Icon name={icons.plus}/>
+        "Add a trip"
+      </button>
+    }
+  </header>
+  if @is_adding { <NewTripDialog on.close={@is_adding = false}/> }
+  if @week.is_empty() {
+    <p class="empty">"No trips yet. Dispatchers add each one on which a truck comes home empty."</p>
+  }
+  for day in Weekday.all {
+    that_day = @week.filter(trip => trip.lane.weekday == day)
+    if not that_day.is_empty() { <Day day={day} that_day={that_day}/> }
+  }
+}
+
+view Day(day: Weekday, that_day: List<ListedTrip>) {
+  <section class="day" aria-label={day.label}>
+    <hgroup>
+      <h2>{day.label}</h2>
+      <p>"{that_day.sum(trip => trip.miles).with_commas()} mi empty"</p>
+    </hgroup>
+    <ul>
+      for trip in that_day { <TripCard trip={trip}/> }
+    </ul>
+  </section>
+}
+
+view TripCard(trip: ListedTrip) {
+  <li class="card trip">
+    <strong>{trip.lane.route.text()}</strong>
+    <small>"{trip.miles.with_commas()} mi · {trip.lane.trailer.label} · Truck {trip.truck}"</small>
+  </li>
+}

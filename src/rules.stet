@@ -1,0 +1,25 @@
+// The rules that run after every change, whichever mutation made it. If one is broken, nothing is
+// saved. Each `proved require` has `stet prove` show that no mutation can break the rule above it.
+//
+// They name the roles themselves, and don't ask access.stet, so that a slip there is noticed.
+part of state
+
+pub State is saved_state.Stored {
+  keeps_members = true
+  keeps_jobs = true
+  staff_role = Role.manager.rank()  // The lowest rank for an export that takes `Staff`.
+
+  fn rules(before: State, after: State, edit tx: saved_state.Tx) {
+    // A new table won't compile until it's listed here.
+    State { names, trips } = after
+    is_dispatcher = tx.role == Role.dispatcher.rank()
+    is_manager = tx.role == Role.manager.rank()
+
+    only_own_name = names.all_changes(before.names, (id, _, _) => id == tx.user_id)
+    tx.guard_rule("only a manager can set someone else's name", only_own_name or is_manager)
+
+    by_planner = trips.all_changes(before.trips, (_, _, _) => is_dispatcher or is_manager)
+    kept_planners = tx.keeps_rule("only a dispatcher or a manager changes a trip", by_planner)
+    proved require kept_planners
+  }
+}

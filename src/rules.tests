@@ -1,0 +1,37 @@
+// These tests break each rule on purpose. The mutations never do, so nothing else would notice if a
+// rule were weakened or removed.
+import ./office { memphis, tulsa }
+
+fn starting_state() -> State {
+  var db = State {}
+  db.trips.insert("memphis", Trip { lane: memphis(), miles: 285, truck: "12" })
+  db
+}
+
+// Returns the name of the rule that stops this person from making the edit, or "" if none does.
+fn broken_by(user_id: Str, role: Role, make_edit: fn(edit State)) -> Text {
+  before = starting_state()
+  var after = copy before, tx = saved_state.fake_tx(user_id, Moment.epoch(), role.rank())
+  make_edit(edit after)
+  saved_state.run_rules(before, after, edit tx)
+  if tx.broken_rule is some(rule) { "{rule.text()}" } else { "" }
+}
+
+test "only a manager can set someone else's name" {
+  expect broken_by("sam", :waiting, db => db.names.put("sam", "Sam")) == ""
+  expect broken_by("max", :manager, db => db.names.put("sam", "Sam")) == ""
+  expect broken_by("dee", :dispatcher, db => db.names.put("sam", "Sam")).contains("name")
+}
+
+test "only a dispatcher or a manager changes a trip" {
+  role = each(Role.all)
+  rule = if role is :dispatcher | :manager {
+    ""
+  } else {
+    "only a dispatcher or a manager changes a trip"
+  }
+
+  trip = Trip { lane: tulsa(), miles: 180, truck: "7" }
+  expect broken_by("pat", role, db => db.trips.put("new", trip)) == rule
+  expect broken_by("pat", role, db => db.trips.remove("memphis")) == rule
+}

@@ -1,0 +1,119 @@
+import calls { ExportCall }
+import test_tabs { BrowserTab, css }
+import server/scenarios { TestClient, anonymous, kill, start, wait }
+import ./account { joined }
+import ./main { play }
+import ./office { dispatcher, home_from, memphis, salesperson, tulsa }
+
+with scenarios
+
+pub fn adding_trip(lane: Lane, miles: Miles, truck: Truck) -> ExportCall<()> {
+  Lane { route, weekday, trailer } = lane
+  Server.trips.add(NewTrips { route, weekdays: [weekday], trailer, miles, truck })
+}
+
+// Returns the new trip's id.
+pub fn add_trip(planner: TestClient, lane: Lane, miles: Miles, truck: Truck) -> Text {
+  planner.send(adding_trip(lane, miles, truck))
+  added = planner.send(Server.trips.list()).first_where(it => it.lane == lane and it.truck == truck)
+  added?.id else panic("it has just been added")
+}
+
+fn fill_in_trip(tab: BrowserTab) {
+  tab.click("Add a trip")
+  tab.type("Empty from", "Memphis, TN")
+  tab.type("Home to", "Springfield, MO")
+  tab.click("Tue")
+  tab.type("Trailer", "dry_van")
+  tab.type("Miles", "285")
+  tab.type("Truck", "12")
+}
+
+test "a dispatcher adds a trip on two days, and each day shows its own" with test_tabs {
+  play(() => {
+    dee = dispatcher()
+    _ = add_trip(dee, home_from("Denver, CO", :tuesday, :flatbed), 760, "7")
+    tab = dee.open_tab("/")
+    fill_in_trip(tab)
+    tab.click("Fri")
+    tab.click("Save trip")
+
+    expect tab.texts(css(".day h2")) == ["Tuesday", "Friday"]
+    expect tab.texts(css(".day hgroup p")) == ["1,045 mi empty", "285 mi empty"]
+    expect tab.texts(css("[aria-label=Tuesday] .trip strong"))
+      == ["Denver, CO → Springfield, MO", "Memphis, TN → Springfield, MO"]
+    expect tab.texts(css("[aria-label=Friday] .trip small")) == ["285 mi · Dry van · Truck 12"]
+  })
+}
+
+test "a mistake in a trip is explained, and nothing is saved" with test_tabs {
+  play(() => {
+    dee = dispatcher()
+    tab = dee.open_tab("/")
+    fill_in_trip(tab)
+    (field, typed, reason) = each(
+      ("Empty from", "Memphis", "Enter a town and its two-letter state, as in Memphis, TN."),
+      ("Empty from", "springfield mo", "Enter two different towns."),
+      ("Miles", "0", "Enter the miles, from 1 to 5,000."),
+    )
+    tab.type(field, typed)
+    tab.click("Save trip")
+    expect tab.is_visible(reason) and tab.value(field) == typed
+    expect dee.send(Server.trips.list()).is_empty()
+  })
+}
+
+test "a trip needs a day" with test_tabs {
+  play(() => {
+    tab = dispatcher().open_tab("/")
+    fill_in_trip(tab)
+    tab.click("Tue")
+    tab.click("Save trip")
+    expect tab.is_visible("Tick at least one day.")
+  })
+}
+
+test "a truck's trip can't be entered twice, and then none of the days are saved" {
+  play(() => {
+    dee = dispatcher()
+    _ = add_trip(dee, tulsa(), 180, "A12")
+    route = memphis().route
+    twice = NewTrips {
+      route,
+      weekdays: [:monday, :thursday],
+      trailer: :reefer,
+      miles: 9,
+      truck: " a12",
+    }
+
+    expect dee.send(Server.trips.add(twice)) fails e
+      and e.message == "Truck A12 already comes home empty on Thursday, from Tulsa, OK."
+    expect dee.send(Server.trips.list()).size == 1
+  })
+}
+
+test "a trip is added once, whatever the network does, and outlasts a restart" with test_tabs {
+  play(() => {
+    dee = dispatcher()
+    tab = dee.open_tab("/")
+    fill_in_trip(tab)
+    tab.set_network(each(:lost_request(1), :lost_reply(1)))
+    tab.click("Save trip")
+    wait(45s)
+    expect not tab.is_visible("Save trip")
+    kill()
+    start([])
+    expect dee.send(Server.trips.list()).size == 1
+  })
+}
+
+test "a salesperson can't add a trip, and a stranger can't see any" with test_tabs {
+  play(() => {
+    (sam, stranger) = (salesperson("Sam"), joined("mal"))
+    expect not sam.open_tab("/").is_visible("Add a trip")
+    expect sam.send(adding_trip(memphis(), 285, "12")) fails e
+      and e.message == "Only a dispatcher or a manager can change the trips."
+    expect stranger.send(Server.trips.list()) fails e and e.kind is :forbidden
+    expect anonymous().send(Server.trips.list()) fails e and e.kind is :signed_out
+  })
+}
