@@ -4,6 +4,7 @@ import calls
 import server/backend { User }
 import ./roles
 import ./roles { Role }
+import ./state { State, Trip }
 
 pub table Action | refusal: Str {
   look           | "You've joined. Now ask a manager to give you a role."
@@ -24,4 +25,9 @@ pub fn may(user: User, action: Action) -> Bool { role_may(roles.with_rank(user.r
 
 pub fn permit(user: User, action: Action) {
   if not may(user, action) { fail calls.forbidden(action.refusal) }
+}
+
+pub fn trip(db: State, user: User, id: Str, action: Action) -> Trip {
+  permit(user, action)
+  db.trips.get(id) else fail calls.not_found("That trip has been removed.")
 }

@@ -30,7 +30,7 @@ test "only a manager can tell what someone's email address is" with scenarios {
 }
 
 const for_anyone = "/_calls/account/* /_calls/reset/* /_calls/session /_calls/sign_out"
-const for_looking = "{for_anyone} /_calls/trips/list"
+const for_looking = "{for_anyone} /_calls/trips/list /_calls/trips/one /_calls/places/*"
 const for_salespeople = "{for_looking}"
 const for_dispatchers = "{for_looking} /_calls/trips/*"
 

@@ -1,5 +1,5 @@
 // The weekly trips on which trucks come home empty.
-import calls
+import calls { Edit, Seen }
 import server/backend { Tx, User }
 import ../share/lanes { Lane, Route, Trailer, Weekday, Weekdays }
 import ./access
@@ -8,17 +8,24 @@ import ./state { Miles, State, Trip, Truck }
 // The same trip, on each of several days.
 pub data NewTrips { route: Route, weekdays: Weekdays, trailer: Trailer, miles: Miles, truck: Truck }
 
-pub data ListedTrip { key id: Text, lane: Lane, miles: Int, truck: Text }
+// What a dispatcher has entered about a trip.
+pub data Plan { lane: Lane, miles: Miles, truck: Truck }
+
+pub data ListedTrip { key id: Text, plan: Plan }
+
+fn Plan.new(trip: Trip) -> Plan {
+  Plan { lane: trip.lane, miles: trip.miles, truck: trip.truck }
+}
 
 // Gives the longest trips first.
 export query list(user: User, db: State) -> List<ListedTrip> {
   access.permit(user, :look)
-  listed = db.trips.all().map(row => {
-    Trip { lane, miles, truck } = row.value()
-    ListedTrip { id: row.key(), lane, miles, truck }
-  })
+  listed = db.trips.all().map(row => ListedTrip { id: row.key(), plan: Plan(row.value()) })
+  listed.sorted_by(trip => -trip.plan.miles)
+}
 
-  listed.sorted_by(trip => -trip.miles)
+export query one(user: User, db: State, id: Text) -> ListedTrip {
+  ListedTrip { id, plan: Plan(access.trip(db, user, id, :look)) }
 }
 
 export mutation add(user: User, edit db: State, edit tx: Tx, new: NewTrips) {
@@ -28,6 +35,19 @@ export mutation add(user: User, edit db: State, edit tx: Tx, new: NewTrips) {
     lane = Lane { route: new.route, weekday, trailer: new.trailer }
     save(edit db, tx.new_id(), Trip { lane, miles: new.miles, truck: new.truck })
   }
+}
+
+export mutation change(user: User, edit db: State, id: Text, plan: Edit<Plan>) -> Plan {
+  saved = access.trip(db, user, id, :plan_trips)
+  Plan { lane, miles, truck } = plan.over(Plan(saved))
+  changed = Trip { lane, miles, truck }
+  save(edit db, id, changed)
+  Plan(changed)
+}
+
+export mutation remove(user: User, edit db: State, id: Text, seen: Seen<Plan>) {
+  seen.check_unchanged(Plan(access.trip(db, user, id, :plan_trips)))
+  db.trips.remove(id)
 }
 
 fn save(edit db: State, id: Str, trip: Trip) {

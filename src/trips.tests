@@ -15,7 +15,8 @@ pub fn adding_trip(lane: Lane, miles: Miles, truck: Truck) -> ExportCall<()> {
 // Returns the new trip's id.
 pub fn add_trip(planner: TestClient, lane: Lane, miles: Miles, truck: Truck) -> Text {
   planner.send(adding_trip(lane, miles, truck))
-  added = planner.send(Server.trips.list()).first_where(it => it.lane == lane and it.truck == truck)
+  added =
+    planner.send(Server.trips.list()).first_where(it => it.plan == Plan { lane, miles, truck })
   added?.id else panic("it has just been added")
 }
 
@@ -115,5 +116,54 @@ test "a salesperson can't add a trip, and a stranger can't see any" with test_ta
       and e.message == "Only a dispatcher or a manager can change the trips."
     expect stranger.send(Server.trips.list()) fails e and e.kind is :forbidden
     expect anonymous().send(Server.trips.list()) fails e and e.kind is :signed_out
+  })
+}
+
+test "a dispatcher corrects a trip, and then removes it" with test_tabs {
+  play(() => {
+    dee = dispatcher()
+    id = add_trip(dee, memphis(), 285, "12")
+    tab = dee.open_tab("/trips/{id}")
+    tab.click("Edit trip")
+    tab.type("Day", "friday")
+    tab.type("Miles", "290")
+    tab.click("Save trip")
+    expect tab.texts(css(".stats dd")) == ["Friday", "Dry van", "290", "12"]
+
+    tab.click("Remove trip")
+    tab.click("Remove")
+    expect tab.address() == "/" and dee.send(Server.trips.list()).is_empty()
+    tab.visit("/trips/{id}")
+    expect tab.is_visible("That trip has been removed.")
+  })
+}
+
+test "a dispatcher whose screen is behind can't overwrite or remove another's change" {
+  play(() => {
+    (dee, dan) = (dispatcher(), dispatcher("Dan"))
+    id = add_trip(dee, memphis(), 285, "12")
+    seen = dan.send(Server.trips.one(id)).plan
+    _ = dee.send(Server.trips.change(id, Edit.of(seen, Plan { ..seen, miles: 300 })))
+
+    late_edit = Server.trips.change(id, Edit.of(seen, Plan { ..seen, truck: "9" }))
+    expect dan.send(late_edit) fails e and e.code == "changed_elsewhere"
+    expect dan.send(Server.trips.remove(id, Seen.of(seen))) fails e
+      and e.code == "changed_elsewhere"
+    expect dan.send(Server.trips.one(id)).plan == Plan { ..seen, miles: 300 }
+  })
+}
+
+test "a town that's in use is offered once, as someone types" with test_tabs {
+  play(() => {
+    dee = dispatcher()
+    _ = add_trip(dee, home_from("St. Louis, MO", :monday), 215, "1")
+    _ = add_trip(dee, home_from("saint louis mo", :friday), 215, "1")
+    _ = add_trip(dee, tulsa(), 180, "2")
+    tab = dee.open_tab("/")
+    tab.click("Add a trip")
+    tab.type("Empty from", "lou")
+    expect tab.texts(css("[role=option]")) == ["St. Louis, MO"]
+    tab.click("St. Louis, MO")
+    expect tab.value("Empty from") == "St. Louis, MO"
   })
 }

@@ -6,6 +6,7 @@ import ./layout { Doorway }
 import ./people_screen
 import ./reset_screens
 import ./sign_in { SignInForm }
+import ./trip_screen
 import ./trips_screen
 
 const config = site.Config {}

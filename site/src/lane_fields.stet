@@ -1,12 +1,53 @@
 // The fields that the forms for trips and for loads share.
 import editing { Draft }
+import text_search
+import widgets/combobox
 import ../../share/lanes { Route, Trailer, Weekday, Weekdays }
-import ./layout { Field }
+import ../../share/towns { Town }
+import ../../src/places
+
+const max_suggestions = 8
 
 pub view RouteFields(edit route: Draft<Route>, from_label: Str, to_label: Str) {
+  live known = Server.places.in_use()
+
   <div class="pair">
-    <Field label={from_label} value={edit @route.from} placeholder="Town, ST" required/>
-    <Field label={to_label} value={edit @route.to} placeholder="Town, ST" required/>
+    <TownField label={from_label} town={edit @route.from} known={@known else []}/>
+    <TownField label={to_label} town={edit @route.to} known={@known else []}/>
+  </div>
+}
+
+// Offers the towns that are in use, since a misspelled one would match nothing.
+view TownField(label: Str, edit town: Draft<Town>, known: List<Text>) {
+  live matching = known.filter(name => text_search.contains(name, @town.text()))
+
+  <div>
+    <label>
+      {label}
+      <combobox.Combobox
+        text={@town.text()}
+        options={@matching[..min(@matching.size, max_suggestions)]}
+        no_options=""
+        placeholder="Town, ST"
+        required
+        form-part={edit @town}
+        on.input={editing.enter(edit @town, value)}
+        on.pick={editing.enter(edit @town, value)}
+      >
+        view row(name) { {name} }
+      </combobox.Combobox>
+    </label>
+  </div>
+}
+
+pub view WeekdaySelect(edit weekday: Draft<Weekday>) {
+  <div>
+    <label>
+      "Day"
+      <select value={edit @weekday}>
+        for day in Weekday.all { <option value={day.name}>{day.label}</option> }
+      </select>
+    </label>
   </div>
 }
 

@@ -1,8 +1,8 @@
 // The dispatchers' forms.
 import editing { Draft }
 import widgets/dialog
-import ../../src/trips { NewTrips }
-import ./lane_fields { RouteFields, TrailerSelect, WeekdayBoxes }
+import ../../src/trips { NewTrips, Plan }
+import ./lane_fields { RouteFields, TrailerSelect, WeekdayBoxes, WeekdaySelect }
 import ./layout { Field, FormButtons }
 
 pub view NewTripDialog(on.close) {
@@ -22,6 +22,33 @@ pub view NewTripDialog(on.close) {
       <WeekdayBoxes weekdays={edit @draft.weekdays}/>
       <div class="pair">
         <TrailerSelect trailer={edit @draft.trailer}/>
+        <Field label="Miles" inputmode="numeric" value={edit @draft.miles} required/>
+        <Field label="Truck" value={edit @draft.truck} required/>
+      </div>
+      <FormButtons label="Save trip" on.cancel={on.close()}/>
+    </form>
+  </dialog.Dialog>
+}
+
+pub view EditTripDialog(id: Text, plan: Plan, on.close) {
+  var draft = Draft.of(plan)
+
+  <dialog.Dialog aria-label="Edit this trip" on.close={on.close()}>
+    <h2>"Edit this trip"</h2>
+    <form
+      edits={edit @draft}
+      key={id}
+      on.submit={
+        await Server.trips.change(id, form)
+        on.close()
+      }
+    >
+      <RouteFields route={edit @draft.lane.route} from_label="Empty from" to_label="Home to"/>
+      <div class="pair">
+        <WeekdaySelect weekday={edit @draft.lane.weekday}/>
+        <TrailerSelect trailer={edit @draft.lane.trailer}/>
+      </div>
+      <div class="pair">
         <Field label="Miles" inputmode="numeric" value={edit @draft.miles} required/>
         <Field label="Truck" value={edit @draft.truck} required/>
       </div>

@@ -8,7 +8,16 @@
   list-style: none;
 }
 
-.trip { display: grid; gap: 0.25rem; align-content: start; padding: 0.75rem 1rem }
+.trip {
+  display: grid;
+  gap: 0.25rem;
+  align-content: start;
+  height: 100%;
+  padding: 0.75rem 1rem;
+  color: inherit;
+  text-decoration: none;
+}
+.trip:hover { background: var(--muted) }
 .trip small { color: var(--muted-foreground) }
 
 @media (width < 40rem) {

@@ -29,7 +29,7 @@ view TripsScreen() at "/" in Shell {
     <p class="empty">"No trips yet. Dispatchers add each one on which a truck comes home empty."</p>
   }
   for day in Weekday.all {
-    that_day = @week.filter(trip => trip.lane.weekday == day)
+    that_day = @week.filter(trip => trip.plan.lane.weekday == day)
     if not that_day.is_empty() { <Day day={day} that_day={that_day}/> }
   }
 }
@@ -38,7 +38,7 @@ view Day(day: Weekday, that_day: List<ListedTrip>) {
   <section class="day" aria-label={day.label}>
     <hgroup>
       <h2>{day.label}</h2>
-      <p>"{that_day.sum(trip => trip.miles).with_commas()} mi empty"</p>
+      <p>"{that_day.sum(trip => trip.plan.miles).with_commas()} mi empty"</p>
     </hgroup>
     <ul>
       for trip in that_day { <TripCard trip={trip}/> }
@@ -47,8 +47,14 @@ view Day(day: Weekday, that_day: List<ListedTrip>) {
 }
 
 view TripCard(trip: ListedTrip) {
-  <li class="card trip">
-    <strong>{trip.lane.route.text()}</strong>
-    <small>"{trip.miles.with_commas()} mi · {trip.lane.trailer.label} · Truck {trip.truck}"</small>
+  live plan = trip.plan
+
+  <li>
+    <a class="card trip" href="/trips/{trip.id}">
+      <strong>{@plan.lane.route.text()}</strong>
+      <small>
+        "{@plan.miles.with_commas()} mi · {@plan.lane.trailer.label} · Truck {@plan.truck}"
+      </small>
+    </a>
   </li>
 }
