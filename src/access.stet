@@ -2,23 +2,27 @@
 // themselves.
 import calls
 import server/backend { User }
+import server/members
+import ./account
 import ./roles
 import ./roles { Role }
-import ./state { State, Trip }
+import ./state { Shipper, State, Trip }
 
 pub table Action | refusal: Str {
   look           | "You've joined. Now ask a manager to give you a role."
   plan_trips     | "Only a dispatcher or a manager can change the trips."
+  sell           | "Only a salesperson or a manager can do that."
   manage         | "Only a manager can do that."
 }
 
 // The first row that matches wins.
 table role_may(role: Role, action: Action) -> Bool {
-  :waiting                | _           => false
-  _                       | :look       => true
-  :dispatcher or :manager | :plan_trips => true
-  :manager                | :manage     => true
-  _                       | _           => false
+  :waiting                 | _           => false
+  _                        | :look       => true
+  :dispatcher or :manager  | :plan_trips => true
+  :salesperson or :manager | :sell       => true
+  :manager                 | :manage     => true
+  _                        | _           => false
 }
 
 pub fn may(user: User, action: Action) -> Bool { role_may(roles.with_rank(user.role), action) }
@@ -30,4 +34,29 @@ pub fn permit(user: User, action: Action) {
 pub fn trip(db: State, user: User, id: Str, action: Action) -> Trip {
   permit(user, action)
   db.trips.get(id) else fail calls.not_found("That trip has been removed.")
+}
+
+pub fn shipper(db: State, user: User, id: Str, action: Action) -> Shipper {
+  permit(user, action)
+  db.shippers.get(id) else fail calls.not_found("That shipper has been removed.")
+}
+
+// Whether the user may change this shipper and all that belongs to it.
+pub fn looks_after(user: User, saved: Shipper) -> Bool {
+  may(user, :sell) and (saved.owner_id == user.id or may(user, :manage))
+}
+
+pub fn own_shipper(db: State, user: User, id: Str) -> Shipper {
+  saved = shipper(db, user, id, :sell)
+  if not looks_after(user, saved) {
+    owner = account.name_of(db, saved.owner_id)
+    fail calls.forbidden("{owner} looks after {saved.name}. A manager can hand it to you.")
+  }
+
+  saved
+}
+
+// Whether a shipper can be handed to this person.
+pub fn can_take_shippers(member: members.Member) -> Bool {
+  role_may(roles.with_rank(member.role), :sell) and not member.disabled and not member.invited
 }

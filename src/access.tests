@@ -5,6 +5,7 @@ import ./account { joined, signed_in }
 import ./main { play }
 import ./office { dispatcher, memphis, salesperson }
 import ./people { invited }
+import ./shippers { add_shipper }
 import ./trips { add_trip }
 
 // Everyone with a role works on the same data, so this tests what each role is refused. It finds
@@ -30,8 +31,13 @@ test "only a manager can tell what someone's email address is" with scenarios {
 }
 
 const for_anyone = "/_calls/account/* /_calls/reset/* /_calls/session /_calls/sign_out"
-const for_looking = "{for_anyone} /_calls/trips/list /_calls/trips/one /_calls/places/*"
-const for_salespeople = "{for_looking}"
+const for_looking = """
+  {for_anyone} /_calls/trips/list /_calls/trips/one /_calls/places/* /_calls/shippers/list
+  /_calls/shippers/one
+  """
+const for_salespeople = """
+  {for_looking} /_calls/shippers/add /_calls/shippers/change /_calls/shippers/remove
+  """
 const for_dispatchers = "{for_looking} /_calls/trips/*"
 
 // This is called twice, on one server.
@@ -42,6 +48,7 @@ fn set_up_office(name: Str) -> Customer {
   (leaver, leaver_id) = invited("left-{name}", :manager)
   manager.send(Server.people.set_disabled(leaver_id, true))
   _ = add_trip(dee, memphis(), 285, "{name}")
+  _ = add_shipper(sam, "{name} mills")
 
   Customer {
     people: [copy manager, copy dee, copy sam],

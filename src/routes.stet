@@ -7,6 +7,7 @@ import ./people
 import ./places
 import ./reset
 import ./trips
+import ./shippers
 import ./state { database }
 
 // To keep one user from filling the server, add `calls_per_tenant` (`stet doc OVERLOAD`).
@@ -22,6 +23,7 @@ pub fn add(edit router: backend.Router) {
   people.add_routes(edit router)
   places.add_routes(edit router)
   reset.add_routes(edit router)
+  shippers.add_routes(edit router)
   trips.add_routes(edit router)
   backend.add_sign_out(edit router, database)
   router.background(() => account_mail.send_codes(database))

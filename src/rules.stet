@@ -11,7 +11,7 @@ pub State is saved_state.Stored {
 
   fn rules(before: State, after: State, edit tx: saved_state.Tx) {
     // A new table won't compile until it's listed here.
-    State { names, trips } = after
+    State { names, trips, shippers } = after
     is_dispatcher = tx.role == Role.dispatcher.rank()
     is_manager = tx.role == Role.manager.rank()
 
@@ -21,5 +21,17 @@ pub State is saved_state.Stored {
     by_planner = trips.all_changes(before.trips, (_, _, _) => is_dispatcher or is_manager)
     kept_planners = tx.keeps_rule("only a dispatcher or a manager changes a trip", by_planner)
     proved require kept_planners
+
+    by_owner = shippers.all_changes(before.shippers, (_, old_shipper, new_shipper) => {
+      may_own(tx, old_shipper) and may_own(tx, new_shipper)
+    })
+
+    kept_owners = tx.keeps_rule("only its salesperson or a manager changes a shipper", by_owner)
+    proved require kept_owners
   }
+}
+
+fn may_own(tx: saved_state.Tx, shipper: Shipper?) -> Bool {
+  if tx.role == Role.manager.rank() { return true }
+  tx.role == Role.salesperson.rank() and (shipper is none or shipper?.owner_id == tx.user_id)
 }

@@ -5,7 +5,12 @@ import ./office { memphis, tulsa }
 fn starting_state() -> State {
   var db = State {}
   db.trips.insert("memphis", Trip { lane: memphis(), miles: 285, truck: "12" })
+  db.shippers.insert("acme", shipper_of("sam"))
   db
+}
+
+fn shipper_of(owner_id: Str, name: ShipperName = "Acme") -> Shipper {
+  Shipper { name, contact: "", phone: "", owner_id }
 }
 
 // Returns the name of the rule that stops this person from making the edit, or "" if none does.
@@ -34,4 +39,18 @@ test "only a dispatcher or a manager changes a trip" {
   trip = Trip { lane: tulsa(), miles: 180, truck: "7" }
   expect broken_by("pat", role, db => db.trips.put("new", trip)) == rule
   expect broken_by("pat", role, db => db.trips.remove("memphis")) == rule
+}
+
+test "only its salesperson or a manager changes a shipper" {
+  rule = "only its salesperson or a manager changes a shipper"
+  expect broken_by("sam", :salesperson, db => db.shippers.remove("acme")) == ""
+  expect broken_by("max", :manager, db => db.shippers.put("acme", shipper_of("sue"))) == ""
+  expect broken_by("sue", :salesperson, db => db.shippers.remove("acme")) == rule
+  expect broken_by("sam", :dispatcher, db => db.shippers.remove("acme")) == rule
+
+  // Sue can't take it, Sam can't give it away, and Sue can't add one in Sam's name.
+  taker = each("sue", "sam")
+  expect broken_by(taker, :salesperson, db => db.shippers.put("acme", shipper_of("sue"))) == rule
+  sams = shipper_of("sam", "Bolt")
+  expect broken_by("sue", :salesperson, db => db.shippers.put("bolt", sams)) == rule
 }

@@ -34,10 +34,27 @@ pub TripIndexes is store.Indexes<Text, Trip> {
   }
 }
 
+pub type ShipperName = Text
+  where not it.is_blank() and it.char_count() <= 80, "Enter a name of up to 80 characters."
+
+pub type ShortText = Text where it.char_count() <= 80, "Keep this to 80 characters."
+
+// `owner_id` is the salesperson who looks after it.
+pub data Shipper { name: ShipperName, contact: ShortText, phone: ShortText, owner_id: Text }
+
+pub data ShipperIndexes { name: store.Index<Text> }
+
+pub ShipperIndexes is store.Indexes<Text, Shipper> {
+  fn add_keys(edit self, _id: Text, shipper: Shipper) {
+    @name.add_unique(unicode.name_key(shipper.name))
+  }
+}
+
 pub type State {
   // By user id. Show these to others, and not email addresses.
   pub names: store.Table<Text, UserName> = store.Table(),
   pub trips: store.Table<Text, Trip, store.InMemory, TripIndexes> = store.Table(),
+  pub shippers: store.Table<Text, Shipper, store.InMemory, ShipperIndexes> = store.Table(),
 }
 
 pub State is store.Tables

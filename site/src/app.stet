@@ -5,6 +5,8 @@ import ./account_screen
 import ./layout { Doorway }
 import ./people_screen
 import ./reset_screens
+import ./shipper_screen
+import ./shippers_screen
 import ./sign_in { SignInForm }
 import ./trip_screen
 import ./trips_screen

@@ -45,6 +45,9 @@ pub view Shell(children: view()) in Layout {
       <a class="brand" href="/"><Icon name={icons.truck}/>"Way Home"</a>
       <nav>
         <a href="/" aria-current={current("")}><Icon name={icons.route}/>"Trips"</a>
+        <a href="/shippers" aria-current={current("shippers")}>
+          <Icon name={icons.factory}/>"Shippers"
+        </a>
         if @me.allowed.has(:manage) {
           <a href="/people" aria-current={current("people")}><Icon name={icons.users}/>"People"</a>
         }

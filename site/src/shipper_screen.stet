@@ -1,0 +1,55 @@
+// One shipper.
+import calls
+import router
+import widgets/dialog
+import ../../src/account
+import ../../src/shippers { Details }
+import ./layout { Shell }
+import ./shipper_forms { EditShipperDialog, HandOverDialog }
+
+view ShipperScreen(id: Text) at "/shippers/{id}" in Shell {
+  live me = await Server.account.me()
+  live shipper = await Server.shippers.one(id)
+  live details = @shipper.details
+  live about = [@details.contact, @details.phone, "Looked after by {@shipper.owner}"]
+
+  <title>{@details.name}</title>
+  <header>
+    <hgroup>
+      <h1>{@details.name}</h1>
+      <p>{@about.filter(part => not part.is_blank()).join(" · ")}</p>
+    </hgroup>
+    if @shipper.may_change {
+      <ShipperButtons id={id} details={@details} may_hand_over={@me.allowed.has(:manage)}/>
+    }
+  </header>
+}
+
+view ShipperButtons(id: Text, details: Details, may_hand_over: Bool) {
+  live decision = calls.deciding_on(details)
+  var is_editing = false
+  var is_handing_over = false
+
+  fn remove() {
+    question = "Remove {details.name}?"
+    detail = "Its loads and the notes of its calls go too."
+    if await dialog.confirm(question, detail, accept: "Remove", is_destructive: true) {
+      await Server.shippers.remove(id, @decision.seen)
+      router.push("/shippers")
+    }
+  }
+
+  <div class="row">
+    <button on.click={@is_editing = true}>"Edit shipper"</button>
+    if may_hand_over {
+      <button class="ghost" on.click={@is_handing_over = true}>"Hand over"</button>
+    }
+    <button class="ghost" on.click={await remove()}>"Remove shipper"</button>
+  </div>
+  if @is_editing {
+    <EditShipperDialog id={id} details={details} on.close={@is_editing = false}/>
+  }
+  if @is_handing_over {
+    <HandOverDialog id={id} name={details.name} on.close={@is_handing_over = false}/>
+  }
+}

@@ -1,0 +1,90 @@
+import test_tabs { css }
+import server/scenarios { TestClient }
+import ./account { signed_in }
+import ./main { play }
+import ./office { dispatcher, salesperson }
+import ./people { invited }
+
+with scenarios
+
+pub fn add_shipper(seller: TestClient, name: ShipperName) -> Text {
+  seller.send(Server.shippers.add(Details { name }))
+}
+
+test "a salesperson adds a shipper, corrects it, and removes it" with test_tabs {
+  play(() => {
+    _ = add_shipper(salesperson("Sue"), "Bolt Works")
+    tab = salesperson("Sam").open_tab("/shippers")
+    tab.click("Add a shipper")
+    tab.type("Company", "Acme Paper")
+    tab.type("Who to ask for", "Rita")
+    tab.click("Save shipper")
+    expect tab.is_visible("Rita · Looked after by Sam")
+
+    tab.click("Edit shipper")
+    tab.type("Phone", "555-0101")
+    tab.click("Save shipper")
+    expect tab.is_visible("Rita · 555-0101 · Looked after by Sam")
+    tab.click("Shippers")
+    expect tab.texts(css("tbody a")) == ["Acme Paper", "Bolt Works"]
+
+    tab.click("Acme Paper")
+    tab.click("Remove shipper")
+    tab.click("Remove")
+    expect tab.texts(css("tbody a")) == ["Bolt Works"]
+  })
+}
+
+test "a second salesperson who adds the same shipper is told who has it" with test_tabs {
+  play(() => {
+    _ = add_shipper(salesperson("Sue"), "Acme Paper")
+    tab = salesperson("Sam").open_tab("/shippers")
+    tab.click("Add a shipper")
+    tab.type("Company", "ACME paper ")
+    tab.click("Save shipper")
+    expect tab.is_visible("Acme Paper is already listed, and Sue looks after it.")
+  })
+}
+
+test "nobody else is offered or allowed a change to a salesperson's shipper" with test_tabs {
+  play(() => {
+    id = add_shipper(salesperson("Sue"), "Acme")
+    (other, other_id) = invited("Pat", each(:salesperson, :dispatcher))
+    tab = other.open_tab("/shippers/{id}")
+    expect tab.is_visible("Acme") and not tab.is_visible("Edit shipper")
+
+    seen = Details { name: "Acme" }
+    renaming = Server.shippers.change(id, Edit.of(seen, Details { name: "Mine" }))
+    expect other.send(renaming) fails e and e.kind is :forbidden
+    expect other.send(Server.shippers.remove(id, Seen.of(seen))) fails e and e.kind is :forbidden
+    expect other.send(Server.shippers.hand_over(id, other_id)) fails e and e.kind is :forbidden
+  })
+}
+
+test "a manager hands a shipper to another salesperson, and to nobody else" with test_tabs {
+  play(() => {
+    (manager, sue, (sam, sam_id)) =
+      (signed_in("admin"), salesperson("Sue"), invited("Sam", :salesperson))
+    id = add_shipper(sue, "Acme")
+    for unfit_id in [invited("Dee", :dispatcher).1, "nobody"] {
+      expect manager.send(Server.shippers.hand_over(id, unfit_id)) fails e and e.kind is :invalid
+    }
+
+    tab = manager.open_tab("/shippers/{id}")
+    tab.click("Hand over")
+    expect tab.texts(css("option")) == ["Choose…", "Manager", "Sue", "Sam"]
+    tab.type("New salesperson", sam_id)
+    tab.click("Hand it over")
+    expect sam.send(Server.shippers.one(id)).may_change
+    expect not sue.send(Server.shippers.one(id)).may_change
+  })
+}
+
+test "a dispatcher can't add a shipper" with test_tabs {
+  play(() => {
+    dee = dispatcher()
+    expect not dee.open_tab("/shippers").is_visible("Add a shipper")
+    expect add_shipper(dee, "Acme") fails e
+      and e.message == "Only a salesperson or a manager can do that."
+  })
+}
