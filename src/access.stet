@@ -6,7 +6,7 @@ import server/members
 import ./account
 import ./roles
 import ./roles { Role }
-import ./state { Shipper, State, Trip }
+import ./state { Load, Shipper, State, Trip }
 
 pub table Action | refusal: Str {
   look           | "You've joined. Now ask a manager to give you a role."
@@ -53,6 +53,13 @@ pub fn own_shipper(db: State, user: User, id: Str) -> Shipper {
     fail calls.forbidden("{owner} looks after {saved.name}. A manager can hand it to you.")
   }
 
+  saved
+}
+
+pub fn own_load(db: State, user: User, id: Str) -> Load {
+  permit(user, :sell)
+  saved = db.loads.get(id) else fail calls.not_found("That load has been removed.")
+  _ = own_shipper(db, user, saved.shipper_id)
   saved
 }
 

@@ -2,6 +2,7 @@ import server/access_test { Customer }
 import server/scenarios { anonymous }
 import server/two_worlds
 import ./account { joined, signed_in }
+import ./loads { add_load }
 import ./main { play }
 import ./office { dispatcher, memphis, salesperson }
 import ./people { invited }
@@ -33,10 +34,11 @@ test "only a manager can tell what someone's email address is" with scenarios {
 const for_anyone = "/_calls/account/* /_calls/reset/* /_calls/session /_calls/sign_out"
 const for_looking = """
   {for_anyone} /_calls/trips/list /_calls/trips/one /_calls/places/* /_calls/shippers/list
-  /_calls/shippers/one
+  /_calls/shippers/one /_calls/loads/list
   """
 const for_salespeople = """
   {for_looking} /_calls/shippers/add /_calls/shippers/change /_calls/shippers/remove
+  /_calls/loads/*
   """
 const for_dispatchers = "{for_looking} /_calls/trips/*"
 
@@ -48,7 +50,7 @@ fn set_up_office(name: Str) -> Customer {
   (leaver, leaver_id) = invited("left-{name}", :manager)
   manager.send(Server.people.set_disabled(leaver_id, true))
   _ = add_trip(dee, memphis(), 285, "{name}")
-  _ = add_shipper(sam, "{name} mills")
+  _ = add_load(sam, add_shipper(sam, "{name} mills"), memphis())
 
   Customer {
     people: [copy manager, copy dee, copy sam],

@@ -8,7 +8,9 @@ import ./state { State }
 export query in_use(user: User, db: State) -> List<Text> {
   access.permit(user, :look)
   var spellings = Map<Text, Text>()
-  for route in db.trips.all().map(row => row.value().lane.route) {
+  trip_routes = db.trips.all().map(row => row.value().lane.route)
+  load_routes = db.loads.all().map(row => row.value().lane.route)
+  for route in trip_routes + load_routes {
     _ = spellings.get_or_insert(towns.key(route.from), route.from)
     _ = spellings.get_or_insert(towns.key(route.to), route.to)
   }

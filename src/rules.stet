@@ -11,7 +11,7 @@ pub State is saved_state.Stored {
 
   fn rules(before: State, after: State, edit tx: saved_state.Tx) {
     // A new table won't compile until it's listed here.
-    State { names, trips, shippers } = after
+    State { names, trips, shippers, loads } = after
     is_dispatcher = tx.role == Role.dispatcher.rank()
     is_manager = tx.role == Role.manager.rank()
 
@@ -22,16 +22,28 @@ pub State is saved_state.Stored {
     kept_planners = tx.keeps_rule("only a dispatcher or a manager changes a trip", by_planner)
     proved require kept_planners
 
-    by_owner = shippers.all_changes(before.shippers, (_, old_shipper, new_shipper) => {
-      may_own(tx, old_shipper) and may_own(tx, new_shipper)
-    })
+    by_owner = shippers.all_old_rows(before.shippers, shipper => may_own(tx, shipper.owner_id))
+      and shippers.all_new_values(
+        before.shippers,
+        shipper => shipper.owner_id,
+        id => may_own(tx, id),
+      )
 
     kept_owners = tx.keeps_rule("only its salesperson or a manager changes a shipper", by_owner)
     proved require kept_owners
+
+    own_loads = loads.all_old_rows(before.loads, load => works_on(tx, before, load.shipper_id))
+      and loads.all_new_values(before.loads, load => load.shipper_id, id => works_on(tx, after, id))
+    kept_own_loads =
+      tx.keeps_rule("only its shipper's salesperson or a manager changes a load", own_loads)
+    proved require kept_own_loads
   }
 }
 
-fn may_own(tx: saved_state.Tx, shipper: Shipper?) -> Bool {
-  if tx.role == Role.manager.rank() { return true }
-  tx.role == Role.salesperson.rank() and (shipper is none or shipper?.owner_id == tx.user_id)
+fn may_own(tx: saved_state.Tx, owner_id: Str) -> Bool {
+  tx.role == Role.manager.rank() or (tx.role == Role.salesperson.rank() and owner_id == tx.user_id)
+}
+
+fn works_on(tx: saved_state.Tx, db: State, shipper_id: Str) -> Bool {
+  db.shippers.get(shipper_id) is some(shipper) and may_own(tx, shipper.owner_id)
 }

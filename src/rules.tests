@@ -6,6 +6,7 @@ fn starting_state() -> State {
   var db = State {}
   db.trips.insert("memphis", Trip { lane: memphis(), miles: 285, truck: "12" })
   db.shippers.insert("acme", shipper_of("sam"))
+  db.loads.insert("paper", Load { shipper_id: "acme", lane: memphis() })
   db
 }
 
@@ -53,4 +54,16 @@ test "only its salesperson or a manager changes a shipper" {
   expect broken_by(taker, :salesperson, db => db.shippers.put("acme", shipper_of("sue"))) == rule
   sams = shipper_of("sam", "Bolt")
   expect broken_by("sue", :salesperson, db => db.shippers.put("bolt", sams)) == rule
+}
+
+test "only its shipper's salesperson or a manager changes a load" {
+  rule = "only its shipper's salesperson or a manager changes a load"
+  key = each("paper", "new")
+  load = Load { shipper_id: "acme", lane: tulsa() }
+  expect broken_by("sam", :salesperson, db => db.loads.put(key, load)) == ""
+  expect broken_by("max", :manager, db => db.loads.put(key, load)) == ""
+  expect broken_by("sue", :salesperson, db => db.loads.put(key, load)) == rule
+  expect broken_by("dee", :dispatcher, db => db.loads.remove("paper")) == rule
+  stray = Load { ..load, shipper_id: "nobody" }
+  expect broken_by("max", :manager, db => db.loads.put(key, stray)) == rule
 }

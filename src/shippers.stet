@@ -42,7 +42,8 @@ export mutation add(user: User, edit db: State, edit tx: Tx, details: Details) -
   access.permit(user, :sell)
   Details { name, contact, phone } = details
   id = tx.new_id()
-  save(edit db, id, Shipper { name, contact, phone, owner_id: user.id })
+  check_name_is_free(db, id, name)
+  db.shippers.insert(id, Shipper { name, contact, phone, owner_id: user.id })
   id
 }
 
@@ -50,7 +51,8 @@ export mutation change(user: User, edit db: State, id: Text, details: Edit<Detai
   saved = access.own_shipper(db, user, id)
   Details { name, contact, phone } = details.over(Details(saved))
   changed = Shipper { ..saved, name, contact, phone }
-  save(edit db, id, changed)
+  check_name_is_free(db, id, name)
+  db.shippers.put(id, changed)
   Details(changed)
 }
 
@@ -65,15 +67,14 @@ export mutation hand_over(user: User, edit db: State, edit tx: Tx, id: Text, own
 
 export mutation remove(user: User, edit db: State, id: Text, seen: Seen<Details>) {
   seen.check_unchanged(Details(access.own_shipper(db, user, id)))
+  for load_id in db.loads.all_with_key(it => it.shipper, id).keys() { db.loads.remove(load_id) }
   db.shippers.remove(id)
 }
 
-fn save(edit db: State, id: Str, shipper: Shipper) {
-  twin = db.shippers.find(it => it.name, unicode.name_key(shipper.name))
+fn check_name_is_free(db: State, id: Str, name: Str) {
+  twin = db.shippers.find(it => it.name, unicode.name_key(name))
   if twin is some((other_id, other)) and other_id != id {
     owner = account.name_of(db, other.owner_id)
     fail calls.invalid("{other.name} is already listed, and {owner} looks after it.", field: "name")
   }
-
-  db.shippers.put(id, shipper)
 }

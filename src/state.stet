@@ -50,11 +50,21 @@ pub ShipperIndexes is store.Indexes<Text, Shipper> {
   }
 }
 
+// A truckload that a shipper sends every week.
+pub data Load { shipper_id: Text, lane: Lane }
+
+pub data LoadIndexes { shipper: store.Index<Text> }
+
+pub LoadIndexes is store.Indexes<Text, Load> {
+  fn add_keys(edit self, _id: Text, load: Load) { @shipper.add(load.shipper_id) }
+}
+
 pub type State {
   // By user id. Show these to others, and not email addresses.
   pub names: store.Table<Text, UserName> = store.Table(),
   pub trips: store.Table<Text, Trip, store.InMemory, TripIndexes> = store.Table(),
   pub shippers: store.Table<Text, Shipper, store.InMemory, ShipperIndexes> = store.Table(),
+  pub loads: store.Table<Text, Load, store.InMemory, LoadIndexes> = store.Table(),
 }
 
 pub State is store.Tables

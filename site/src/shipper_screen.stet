@@ -3,13 +3,16 @@ import calls
 import router
 import widgets/dialog
 import ../../src/account
+import ../../src/loads
 import ../../src/shippers { Details }
 import ./layout { Shell }
+import ./load_list { LoadList }
 import ./shipper_forms { EditShipperDialog, HandOverDialog }
 
 view ShipperScreen(id: Text) at "/shippers/{id}" in Shell {
   live me = await Server.account.me()
   live shipper = await Server.shippers.one(id)
+  live its_loads = await Server.loads.list(id)
   live details = @shipper.details
   live about = [@details.contact, @details.phone, "Looked after by {@shipper.owner}"]
 
@@ -23,6 +26,7 @@ view ShipperScreen(id: Text) at "/shippers/{id}" in Shell {
       <ShipperButtons id={id} details={@details} may_hand_over={@me.allowed.has(:manage)}/>
     }
   </header>
+  <LoadList shipper_id={id} listed={@its_loads} may_change={@shipper.may_change}/>
 }
 
 view ShipperButtons(id: Text, details: Details, may_hand_over: Bool) {

@@ -1,0 +1,43 @@
+// The loads that each shipper sends every week.
+import calls { Edit, Seen }
+import server/backend { Tx, User }
+import ../share/lanes { Lane, Route, Trailer, Weekday, Weekdays }
+import ./access
+import ./state { Load, State }
+
+// The same load, on each of several days.
+pub data NewLoads { route: Route, weekdays: Weekdays, trailer: Trailer }
+
+pub data ListedLoad { key id: Text, lane: Lane }
+
+// Gives a shipper's loads in the order of the week.
+export query list(user: User, db: State, shipper_id: Text) -> List<ListedLoad> {
+  _ = access.shipper(db, user, shipper_id, :look)
+  listed = db.loads
+    .all_with_key(it => it.shipper, shipper_id)
+    .map(row => { ListedLoad { id: row.key(), lane: row.value().lane } })
+
+  listed.sorted_by(load => Int(load.lane.weekday))
+}
+
+export mutation add(user: User, edit db: State, edit tx: Tx, shipper_id: Text, new: NewLoads) {
+  _ = access.own_shipper(db, user, shipper_id)
+  for weekday in Weekday.all {
+    if not new.weekdays.has(weekday) { continue }
+    lane = Lane { route: new.route, weekday, trailer: new.trailer }
+    db.loads.insert(tx.new_id(), Load { shipper_id, lane })
+  }
+}
+
+export mutation change(user: User, edit db: State, id: Text, lane: Edit<Lane>) -> Lane {
+  saved = access.own_load(db, user, id)
+  changed = lane.over(saved.lane)
+  db.loads.put(id, Load { ..saved, lane: changed })
+  changed
+}
+
+export mutation remove(user: User, edit db: State, seen: Seen<ListedLoad>) {
+  id = seen.value.id
+  seen.check_unchanged(ListedLoad { id, lane: access.own_load(db, user, id).lane })
+  db.loads.remove(id)
+}

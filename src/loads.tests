@@ -1,0 +1,69 @@
+import test_tabs { css }
+import server/scenarios { TestClient }
+import ./main { play }
+import ./office { dispatcher, memphis, salesperson, tulsa }
+import ./shippers { Details, add_shipper }
+import ./places
+
+with scenarios
+
+// Returns the new load's id.
+pub fn add_load(seller: TestClient, shipper_id: Str, lane: Lane) -> Text {
+  Lane { route, weekday, trailer } = lane
+  seller.send(Server.loads.add(shipper_id, NewLoads { route, weekdays: [weekday], trailer }))
+  ids = seller.send(Server.loads.list(shipper_id)).map(load => load.id)
+  ids.max() else panic("it has just been added")
+}
+
+test "a salesperson records a load on two days, moves one and removes the other" with test_tabs {
+  play(() => {
+    sam = salesperson("Sam")
+    _ = add_load(sam, add_shipper(sam, "Another shipper"), tulsa())
+    tab = sam.open_tab("/shippers/{add_shipper(sam, "Acme")}")
+    tab.click("Add a load")
+    tab.type("Picked up in", "Joplin, MO")
+    tab.type("Delivered to", "Rolla, MO")
+    tab.click("Mon")
+    tab.click("Wed")
+    tab.type("Trailer", "flatbed")
+    tab.click("Save load")
+    expect tab.texts(css(".load small")) == ["Monday · Flatbed", "Wednesday · Flatbed"]
+
+    tab.click("Edit Joplin, MO → Rolla, MO, Monday, Flatbed")
+    tab.type("Day", "friday")
+    tab.click("Save load")
+    expect tab.texts(css(".load small")) == ["Wednesday · Flatbed", "Friday · Flatbed"]
+
+    tab.click("Remove Joplin, MO → Rolla, MO, Wednesday, Flatbed")
+    tab.click("Remove")
+    expect tab.texts(css(".load small")) == ["Friday · Flatbed"]
+  })
+}
+
+test "nobody else is offered or allowed a change to a salesperson's loads" with test_tabs {
+  play(() => {
+    sue = salesperson("Sue")
+    acme = add_shipper(sue, "Acme")
+    id = add_load(sue, acme, memphis())
+    other = if each(true, false) { salesperson("Sam") } else { dispatcher() }
+    tab = other.open_tab("/shippers/{acme}")
+    expect tab.count(css(".load")) == 1 and tab.count(css("main button")) == 0
+
+    expect add_load(other, acme, tulsa()) fails e and e.kind is :forbidden
+    moving = Server.loads.change(id, Edit.of(memphis(), tulsa()))
+    expect other.send(moving) fails e and e.kind is :forbidden
+    removing = Server.loads.remove(Seen.of(ListedLoad { id, lane: memphis() }))
+    expect other.send(removing) fails e and e.kind is :forbidden
+  })
+}
+
+test "a shipper's loads go when it does, and no others" {
+  play(() => {
+    sam = salesperson("Sam")
+    (acme, bolt) = (add_shipper(sam, "Acme"), add_shipper(sam, "Bolt"))
+    _ = add_load(sam, acme, memphis())
+    _ = add_load(sam, bolt, tulsa())
+    sam.send(Server.shippers.remove(acme, Seen.of(Details { name: "Acme" })))
+    expect sam.send(Server.places.in_use()) == ["Springfield, MO", "Tulsa, OK"]
+  })
+}
