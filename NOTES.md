@@ -28,6 +28,6 @@ The brief doesn't settle these. Each has the answer that the app gives today.
 
 ## Other rules
 - Anyone can create an account, and then waits until a manager gives them a role.
-- A town is written with its two-letter state, as in "Memphis, TN". Capitals, accents, spaces and punctuation make no difference, and nor does St. for Saint, Ft. for Fort or Mt. for Mount.
+- A town is written with its two-letter state, as in "Memphis, TN". Capitals, accents, spaces and punctuation make no difference, and nor does St. for Saint, Ft. for Fort or Mt. for Mount. A town that's already in use keeps the spelling that it has.
 - A trip or a load is one truckload, once a week. Ticking several weekdays adds one for each.
 - Two shippers can't have the same name, so two salespeople don't call the same one.

@@ -1,5 +1,4 @@
 // Where, when and in what a truck or a load travels.
-import ./towns
 import ./towns { Town }
 
 pub table Weekday | label: Str  | short: Str {
@@ -24,7 +23,6 @@ pub table Trailer | label: Str {
 }
 
 pub data Route { from: Town, to: Town }
-  where towns.key(from) != towns.key(to), "Enter two different towns."
 
 pub fn Route.text(self) -> Text { "{@from} → {@to}" }
 

@@ -1,30 +1,27 @@
 // Towns, which people type by hand and spell in different ways.
 import text_search
+import unicode
 
 // The state is required, since there's a Springfield in most of them.
 pub type Town = Text
-  where it.char_count() <= 60 and has_state(it),
-    "Enter a town and its two-letter state, as in Memphis, TN."
+  where it.size <= 60 and has_state(it), "Enter a town and its two-letter state, as in Memphis, TN."
 
-pub fn has_state(town: Str) -> Bool {
-  words = words_of(town)
-  words.size >= 2 and words[words.size - 1].size == 2
+pub fn has_state(typed: Str) -> Bool {
+  town = typed.trim()
+  size = town.size
+  size >= 4
+    and is_letter(town[size - 1])
+    and is_letter(town[size - 2])
+    and town[size - 3] is ' ' | ','
 }
 
+fn is_letter(byte: u8) -> Bool { byte is 'a'..='z' | 'A'..='Z' }
+
 // Two spellings are of the same town if they have the same key.
-pub fn key(town: Str) -> Text { words_of(town).map(word => Text(in_full(word))).join("") }
-
-fn words_of(town: Str) -> List<Text> {
-  var spaced = ""
-  for letter in text_search.fold(town).chars {
-    if letter.is_space() or ",.-'’".contains("{letter}") {
-      spaced.push(' ')
-    } else {
-      spaced.push_char(letter)
-    }
-  }
-
-  spaced.words().list().map(word => Text(word))
+pub fn key(town: Str) -> Text {
+  var spaced = text_search.fold(town)
+  for mark in [",", ".", "-", "'", "’", "\u{a0}"] { spaced = spaced.replace(mark, " ") }
+  spaced.words().list().map(word => Text(in_full(word))).join("")
 }
 
 fn in_full(word: Str) -> Str {
@@ -34,4 +31,23 @@ fn in_full(word: Str) -> Str {
     "mt" => "mount"
     else => word
   }
+}
+
+// Writes "little rock ar" as "Little Rock, AR". Capitals that look deliberate, as in McAllen, stay.
+pub fn tidy(typed: Town) -> Town {
+  words = typed.replace(",", " ").words().list().map(word => Text(word))
+  state = words.last() else return typed
+  name = words[..words.size - 1].join(" ")
+  is_careless = name == unicode.lower(name) or name == unicode.upper(name)
+  Town.of("{if is_careless { capitalized(name) } else { name }}, {state.upper_ascii()}") else typed
+}
+
+fn capitalized(name: Str) -> Text {
+  var written = "", starts_word = true
+  for letter in unicode.lower(name).chars {
+    written.add(if starts_word { unicode.upper("{letter}") } else { "{letter}" })
+    starts_word = letter is ' ' | '-'
+  }
+
+  written
 }

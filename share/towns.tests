@@ -15,3 +15,14 @@ test "a town needs its state" {
   expect Town.of(each("Memphis, TN", "memphis tn", "Helena, MT")) is not none
   expect Town.of(each("", " , ", "TN", "Memphis", "Memphis, Tennessee", "Little Rock")) is none
 }
+
+test "a carelessly typed town is tidied, and a careful one is left alone" {
+  expect tidy(each("little  rock ar", " LITTLE ROCK,AR ", "Little Rock ar")) == "Little Rock, AR"
+  expect tidy("winston-salem nc") == "Winston-Salem, NC"
+  expect tidy("McAllen, TX") == "McAllen, TX"
+}
+
+test "tidying never makes it another town" (name: Text) {
+  town = Town.of("{name.first_bytes(50)} tn") else return
+  expect key(tidy(town)) == key(town)
+}

@@ -3,6 +3,7 @@ import calls { Edit, Seen }
 import server/backend { Tx, User }
 import ../share/lanes { Lane, Route, Trailer, Weekday, Weekdays }
 import ./access
+import ./places
 import ./state { Load, State }
 
 // The same load, on each of several days.
@@ -24,14 +25,14 @@ export mutation add(user: User, edit db: State, edit tx: Tx, shipper_id: Text, n
   _ = access.own_shipper(db, user, shipper_id)
   for weekday in Weekday.all {
     if not new.weekdays.has(weekday) { continue }
-    lane = Lane { route: new.route, weekday, trailer: new.trailer }
+    lane = places.respelled(db, Lane { route: new.route, weekday, trailer: new.trailer })
     db.loads.insert(tx.new_id(), Load { shipper_id, lane })
   }
 }
 
 export mutation change(user: User, edit db: State, id: Text, lane: Edit<Lane>) -> Lane {
   saved = access.own_load(db, user, id)
-  changed = lane.over(saved.lane)
+  changed = places.respelled(db, lane.over(saved.lane))
   db.loads.put(id, Load { ..saved, lane: changed })
   changed
 }

@@ -3,6 +3,7 @@ import calls { Edit, Seen }
 import server/backend { Tx, User }
 import ../share/lanes { Lane, Route, Trailer, Weekday, Weekdays }
 import ./access
+import ./places
 import ./state { Miles, State, Trip, Truck }
 
 // The same trip, on each of several days.
@@ -32,7 +33,7 @@ export mutation add(user: User, edit db: State, edit tx: Tx, new: NewTrips) {
   access.permit(user, :plan_trips)
   for weekday in Weekday.all {
     if not new.weekdays.has(weekday) { continue }
-    lane = Lane { route: new.route, weekday, trailer: new.trailer }
+    lane = places.respelled(db, Lane { route: new.route, weekday, trailer: new.trailer })
     save(edit db, tx.new_id(), Trip { lane, miles: new.miles, truck: new.truck })
   }
 }
@@ -40,7 +41,7 @@ export mutation add(user: User, edit db: State, edit tx: Tx, new: NewTrips) {
 export mutation change(user: User, edit db: State, id: Text, plan: Edit<Plan>) -> Plan {
   saved = access.trip(db, user, id, :plan_trips)
   Plan { lane, miles, truck } = plan.over(Plan(saved))
-  changed = Trip { lane, miles, truck }
+  changed = Trip { lane: places.respelled(db, lane), miles, truck }
   save(edit db, id, changed)
   Plan(changed)
 }

@@ -157,7 +157,7 @@ test "a town that's in use is offered once, as someone types" with test_tabs {
   play(() => {
     dee = dispatcher()
     _ = add_trip(dee, home_from("St. Louis, MO", :monday), 215, "1")
-    _ = add_trip(dee, home_from("saint louis mo", :friday), 215, "1")
+    dee.send(adding_trip(home_from("saint louis mo", :friday), 215, "1"))
     _ = add_trip(dee, tulsa(), 180, "2")
     tab = dee.open_tab("/")
     tab.click("Add a trip")

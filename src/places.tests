@@ -1,0 +1,26 @@
+import calls { Edit }
+import server/scenarios
+import ./account { signed_in }
+import ./loads { add_load }
+import ./main { play }
+import ./office { home_from, tulsa }
+import ./shippers { add_shipper }
+import ./trips { Plan, add_trip, adding_trip }
+
+test "however a town is typed, in a new or an edited trip or load, it's saved one way"
+    with scenarios {
+  play(() => {
+    manager = signed_in("admin")
+    acme = add_shipper(manager, "Acme")
+    manager.send(adding_trip(home_from("st. louis mo", :monday), 215, "1"))
+    _ = add_load(manager, acme, home_from("Saint Louis, MO", :monday))
+
+    (load_id, trip_id) = (add_load(manager, acme, tulsa()), add_trip(manager, tulsa(), 180, "2"))
+    typed = home_from("ST LOUIS,MO", :friday)
+    _ = manager.send(Server.loads.change(load_id, Edit.of(tulsa(), typed)))
+    plan = Plan { lane: tulsa(), miles: 180, truck: "2" }
+    _ = manager.send(Server.trips.change(trip_id, Edit.of(plan, Plan { ..plan, lane: typed })))
+
+    expect manager.send(Server.places.in_use()) == ["Springfield, MO", "St. Louis, MO"]
+  })
+}
