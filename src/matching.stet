@@ -1,0 +1,97 @@
+// Which loads fit which trips. Nothing here reads the store.
+import ../share/lanes { Lane }
+import ./state { Miles }
+
+// A trip that hasn't been sold.
+pub data OpenTrip { id: Text, lane: Lane, miles: Miles }
+
+// A load that hasn't been sold onto a trip.
+pub data FreeLoad { id: Text, lane: Lane }
+
+pub fn matches(load: Lane, trip: Lane) -> Bool {
+  claim result
+    == (load.route.from == trip.route.from
+      and load.route.to == trip.route.to
+      and load.weekday == trip.weekday
+      and load.trailer == trip.trailer)
+
+  load == trip
+}
+
+// A load and the trip that it would fill, by their positions in two lists.
+pub data Pair { load: Size, trip: Size }
+
+// Puts one shipper's loads on trips, so as to remove the most empty miles.
+pub fn pair_up(loads: [FreeLoad], trips: [OpenTrip]) -> List<Pair> {
+  claim every pair in result { is_match(pair, loads, trips) }
+
+  // No trip or load counts twice.
+  claim are_distinct(result)
+
+  // No match is left out, unless its load or its trip is used by another.
+  claim every load in 0..loads.size {
+    every trip in 0..trips.size {
+      not matches(loads[load].lane, trips[trip].lane)
+        or result.any(pair => pair.load == load or pair.trip == trip)
+    }
+  }
+
+  // No load could move to a longer trip that's still free.
+  claim every pair in result { is_longest(pair.trip, loads[pair.load].lane, trips, result) }
+
+  var pairs = List<Pair>()
+  for at, load in loads {
+    invariant are_distinct(pairs)
+    invariant every pair in pairs { pair.load < at and is_match(pair, loads, trips) }
+    invariant every pair in pairs { is_longest(pair.trip, loads[pair.load].lane, trips, pairs) }
+
+    if longest_free(load.lane, trips, pairs) is some(trip) { pairs.push(Pair { load: at, trip }) }
+  }
+
+  pairs
+}
+
+fn longest_free(load: Lane, trips: [OpenTrip], pairs: [Pair]) -> Size? {
+  claim if result is some(best) {
+    best < trips.size
+      and is_free_match(load, trips, best, pairs)
+      and is_longest(best, load, trips, pairs)
+  } else {
+    every trip in 0..trips.size { not is_free_match(load, trips, trip, pairs) }
+  }
+
+  var longest: Size? = none
+  for at, trip in trips {
+    if not is_free_match(load, trips, at, pairs) { continue }
+    if longest is some(best) and trips[best].miles >= trip.miles { continue }
+    longest = at
+  }
+
+  longest
+}
+
+fn is_free_match(load: Lane, trips: [OpenTrip], trip: Size, pairs: [Pair]) -> Bool {
+  require trip < trips.size
+
+  matches(load, trips[trip].lane) and not pairs.any(pair => pair.trip == trip)
+}
+
+spec fn is_match(pair: Pair, loads: [FreeLoad], trips: [OpenTrip]) -> Bool {
+  pair.load < loads.size
+    and pair.trip < trips.size
+    and matches(loads[pair.load].lane, trips[pair.trip].lane)
+}
+
+spec fn are_distinct(pairs: [Pair]) -> Bool {
+  every i in 0..pairs.size {
+    every j in 0..i {
+      pairs[i].load != pairs[j].load and pairs[i].trip != pairs[j].trip
+    }
+  }
+}
+
+spec fn is_longest(chosen: Size, load: Lane, trips: [OpenTrip], pairs: [Pair]) -> Bool {
+  chosen < trips.size and every trip in 0..trips.size {
+    not is_free_match(load, trips, trip, pairs) or trips[trip].miles <= trips[chosen].miles
+  }
+}
