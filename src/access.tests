@@ -34,7 +34,7 @@ test "only a manager can tell what someone's email address is" with scenarios {
 const for_anyone = "/_calls/account/* /_calls/reset/* /_calls/session /_calls/sign_out"
 const for_looking = """
   {for_anyone} /_calls/trips/list /_calls/trips/one /_calls/places/* /_calls/shippers/list
-  /_calls/shippers/one /_calls/loads/list
+  /_calls/shippers/one /_calls/loads/list /_calls/prospects/*
   """
 const for_salespeople = """
   {for_looking} /_calls/shippers/add /_calls/shippers/change /_calls/shippers/remove

@@ -2,7 +2,10 @@
 import server/scenarios { TestClient }
 import ../share/lanes { Lane, Route, Trailer, Weekday }
 import ../share/towns { Town }
+import ./loads { add_load }
 import ./people { invited }
+import ./shippers { add_shipper }
+import ./trips { add_trip }
 
 pub fn dispatcher(name: Str = "Dee") -> TestClient { invited(name, :dispatcher).0 }
 pub fn salesperson(name: Str) -> TestClient { invited(name, :salesperson).0 }
@@ -14,3 +17,35 @@ pub fn home_from(from: Town, weekday: Weekday, trailer: Trailer = :dry_van) -> L
 
 pub fn memphis() -> Lane { home_from("Memphis, TN", :tuesday) }
 pub fn tulsa() -> Lane { home_from("Tulsa, OK", :thursday, :reefer) }
+
+pub data Office {
+  dee: TestClient,
+  sam: TestClient,
+  sue: TestClient,
+  memphis_trip: Text,
+  tulsa_trip: Text,
+  acme: Text,
+  acme_load: Text,
+  bolt: Text,
+  bolt_load: Text,
+  cask: Text,
+}
+
+// Sam's Acme and Sue's Bolt are rivals for the 285 miles from Memphis. Acme could also fill the 180
+// from Tulsa, and only Sue's Cask could fill the 215 from St. Louis. Nobody wants the 760 from
+// Denver.
+pub fn open_office() -> Office {
+  (dee, sam, sue) = (dispatcher(), salesperson("Sam"), salesperson("Sue"))
+  st_louis = home_from("St. Louis, MO", :monday, :flatbed)
+  memphis_trip = add_trip(dee, memphis(), 285, "12")
+  tulsa_trip = add_trip(dee, tulsa(), 180, "12")
+  _ = add_trip(dee, st_louis, 215, "7")
+  _ = add_trip(dee, home_from("Denver, CO", :tuesday), 760, "7")
+
+  (cask, bolt, acme) =
+    (add_shipper(sue, "Cask"), add_shipper(sue, "Bolt"), add_shipper(sam, "Acme"))
+  _ = add_load(sue, cask, st_louis)
+  _ = add_load(sam, acme, tulsa())
+  (acme_load, bolt_load) = (add_load(sam, acme, memphis()), add_load(sue, bolt, memphis()))
+  Office { dee, sam, sue, memphis_trip, tulsa_trip, acme, acme_load, bolt, bolt_load, cask }
+}

@@ -1,4 +1,5 @@
 // Puts shippers in order of the empty miles that they would remove. Nothing here reads the store.
+import ../share/lanes { Lane }
 import ./matching
 import ./matching { FreeLoad, OpenTrip }
 
@@ -35,3 +36,25 @@ pub fn Market.ranking(self) -> List<Standing> {
 pub fn place_of(miles: Int, ranking: [Standing]) -> Int? {
   if miles == 0 { none } else { 1 + ranking.count(other => other.miles > miles) }
 }
+
+// The most miles that all of the candidates could remove between them.
+pub fn Market.reachable_miles(self) -> Int {
+  all_loads = @candidates.flat_map(candidate => candidate.loads)
+  matching.pair_up(all_loads, @trips).sum(pair => @trips[pair.trip].miles)
+}
+
+// How many candidates have a load in each lane.
+pub type Demand { counts: Map<Lane, Int> }
+
+pub fn Market.demand(self) -> Demand {
+  var counts = Map<Lane, Int>()
+  for candidate in @candidates {
+    for lane in Set.of(candidate.loads.map(load => load.lane)) {
+      counts.get_or_insert(lane, 0) += 1
+    }
+  }
+
+  Demand { counts }
+}
+
+pub fn Demand.shippers_for(self, lane: Lane) -> Int { @counts.get(lane) else 0 }

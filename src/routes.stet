@@ -6,6 +6,7 @@ import ./account_mail
 import ./loads
 import ./people
 import ./places
+import ./prospects
 import ./reset
 import ./trips
 import ./shippers
@@ -24,6 +25,7 @@ pub fn add(edit router: backend.Router) {
   loads.add_routes(edit router)
   people.add_routes(edit router)
   places.add_routes(edit router)
+  prospects.add_routes(edit router)
   reset.add_routes(edit router)
   shippers.add_routes(edit router)
   trips.add_routes(edit router)

@@ -34,7 +34,7 @@ test "a dispatcher adds a trip on two days, and each day shows its own" with tes
   play(() => {
     dee = dispatcher()
     _ = add_trip(dee, home_from("Denver, CO", :tuesday, :flatbed), 760, "7")
-    tab = dee.open_tab("/")
+    tab = dee.open_tab("/trips")
     fill_in_trip(tab)
     tab.click("Fri")
     tab.click("Save trip")
@@ -50,7 +50,7 @@ test "a dispatcher adds a trip on two days, and each day shows its own" with tes
 test "a mistake in a trip is explained, and nothing is saved" with test_tabs {
   play(() => {
     dee = dispatcher()
-    tab = dee.open_tab("/")
+    tab = dee.open_tab("/trips")
     fill_in_trip(tab)
     (field, typed, reason) = each(
       ("Empty from", "Memphis", "Enter a town and its two-letter state, as in Memphis, TN."),
@@ -66,7 +66,7 @@ test "a mistake in a trip is explained, and nothing is saved" with test_tabs {
 
 test "a trip needs a day" with test_tabs {
   play(() => {
-    tab = dispatcher().open_tab("/")
+    tab = dispatcher().open_tab("/trips")
     fill_in_trip(tab)
     tab.click("Tue")
     tab.click("Save trip")
@@ -96,7 +96,7 @@ test "a truck's trip can't be entered twice, and then none of the days are saved
 test "a trip is added once, whatever the network does, and outlasts a restart" with test_tabs {
   play(() => {
     dee = dispatcher()
-    tab = dee.open_tab("/")
+    tab = dee.open_tab("/trips")
     fill_in_trip(tab)
     tab.set_network(each(:lost_request(1), :lost_reply(1)))
     tab.click("Save trip")
@@ -111,7 +111,7 @@ test "a trip is added once, whatever the network does, and outlasts a restart" w
 test "a salesperson can't add a trip, and a stranger can't see any" with test_tabs {
   play(() => {
     (sam, stranger) = (salesperson("Sam"), joined("mal"))
-    expect not sam.open_tab("/").is_visible("Add a trip")
+    expect not sam.open_tab("/trips").is_visible("Add a trip")
     expect sam.send(adding_trip(memphis(), 285, "12")) fails e
       and e.message == "Only a dispatcher or a manager can change the trips."
     expect stranger.send(Server.trips.list()) fails e and e.kind is :forbidden
@@ -132,7 +132,7 @@ test "a dispatcher corrects a trip, and then removes it" with test_tabs {
 
     tab.click("Remove trip")
     tab.click("Remove")
-    expect tab.address() == "/" and dee.send(Server.trips.list()).is_empty()
+    expect tab.address() == "/trips" and dee.send(Server.trips.list()).is_empty()
     tab.visit("/trips/{id}")
     expect tab.is_visible("That trip has been removed.")
   })
@@ -159,7 +159,7 @@ test "a town that's in use is offered once, as someone types" with test_tabs {
     _ = add_trip(dee, home_from("St. Louis, MO", :monday), 215, "1")
     dee.send(adding_trip(home_from("saint louis mo", :friday), 215, "1"))
     _ = add_trip(dee, tulsa(), 180, "2")
-    tab = dee.open_tab("/")
+    tab = dee.open_tab("/trips")
     tab.click("Add a trip")
     tab.type("Empty from", "lou")
     expect tab.texts(css("[role=option]")) == ["St. Louis, MO"]

@@ -4,6 +4,7 @@ import site
 import ./account_screen
 import ./layout { Doorway }
 import ./people_screen
+import ./prospects_screen
 import ./reset_screens
 import ./shipper_screen
 import ./shippers_screen
@@ -23,7 +24,7 @@ view ErrorPage(error: CallError) at else in Doorway {
     <div class="card stack">
       <h1>{error.message}</h1>
       <div class="row">
-        <a class="button primary" href="/">"Go to the first screen"</a>
+        <a class="button primary" href="/">"Go to the prospects"</a>
         <button on.click={Server.sign_out("/")}>"Sign out"</button>
       </div>
     </div>

@@ -44,7 +44,8 @@ pub view Shell(children: view()) in Layout {
     <header>
       <a class="brand" href="/"><Icon name={icons.truck}/>"Way Home"</a>
       <nav>
-        <a href="/" aria-current={current("")}><Icon name={icons.route}/>"Trips"</a>
+        <a href="/" aria-current={current("")}><Icon name={icons.list_ordered}/>"Prospects"</a>
+        <a href="/trips" aria-current={current("trips")}><Icon name={icons.route}/>"Trips"</a>
         <a href="/shippers" aria-current={current("shippers")}>
           <Icon name={icons.factory}/>"Shippers"
         </a>

@@ -33,7 +33,7 @@ view PlanButtons(id: Text, plan: Plan) {
     question = "Remove truck {plan.truck}'s {plan.lane.weekday.label} trip?"
     if await dialog.confirm(question, accept: "Remove", is_destructive: true) {
       await Server.trips.remove(id, @decision.seen)
-      router.push("/")
+      router.push("/trips")
     }
   }
 

@@ -6,7 +6,7 @@ import ../../src/trips { ListedTrip }
 import ./layout { Shell }
 import ./trip_forms { NewTripDialog }
 
-view TripsScreen() at "/" in Shell {
+view TripsScreen() at "/trips" in Shell {
   live me = await Server.account.me()
   live week = await Server.trips.list()
   var is_adding = false

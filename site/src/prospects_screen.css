@@ -1,0 +1,22 @@
+.who { display: flex; gap: 0.75rem; align-items: center }
+.who a { font-weight: 600 }
+
+/* A place is drawn like a mile marker. */
+.place {
+  flex: none;
+  min-width: 1.9rem;
+  padding: 0.3rem 0.25rem;
+  border-radius: 0.35rem;
+  font-weight: 700;
+  text-align: center;
+  color: var(--primary-foreground);
+  background: var(--primary);
+}
+.place.unplaced { color: var(--muted-foreground); background: var(--secondary) }
+
+.miles { display: inline-flex; gap: 0.6rem; align-items: center }
+.bar { width: 6rem; height: 0.5rem; border-radius: 1rem; background: var(--secondary) }
+.bar span { display: block; height: 100%; border-radius: inherit; background: var(--chart-1) }
+
+.chance { padding-block: 0.1rem }
+.chance b { display: inline-block; min-width: 2.1rem; font-weight: 600 }

@@ -1,0 +1,82 @@
+// The first screen ranks shippers by the empty miles that they would remove.
+import extra/data_table { DataTable, column }
+import ../../src/prospects { Chance, Prospect, Totals }
+import ./layout { Shell }
+import ./shipper_forms { AddShipperButton }
+
+view ProspectsScreen() at "/" in Shell {
+  live list = await Server.prospects.list()
+
+  <title>"Prospects"</title>
+  <header>
+    <hgroup>
+      <h1>"Prospects"</h1>
+      <p>"Ranked by the empty miles a week that each would remove if it signed next."</p>
+    </hgroup>
+    <AddShipperButton/>
+  </header>
+  <Figures totals={@list.totals}/>
+  <Ranking ranked={@list.prospects}/>
+}
+
+view Figures(totals: Totals) {
+  <dl class="stats">
+    <div><dt>"Empty miles a week"</dt><dd>{totals.empty.with_commas()}</dd></div>
+    <div><dt>"Prospects could fill"</dt><dd>{totals.reachable.with_commas()}</dd></div>
+  </dl>
+}
+
+view Ranking(ranked: List<Prospect>) {
+  live most_miles = max(1, ranked.first()?.miles else 0)
+  live columns = [
+    column("name", "Shipper", also_shows: ["place"]),
+    column("miles", "Miles a week", cell_class: "card-top"),
+    column("chances", "Trips it would fill", sortable: false, cell_class: "wrap"),
+    column("owner", "Salesperson", filter: true),
+  ]
+  live table = data_table.table(ranked, prospect => prospect.id, @columns, default_sort: "-miles")
+
+  <DataTable
+    table={@table}
+    label="Prospects"
+    empty="No prospects yet. Add a shipper and its regular loads, and it's ranked here."
+  >
+    view cell(prospect, field) {
+      match field {
+        "name" => <Name prospect={prospect}/>
+        "miles" => <MilesBar miles={prospect.miles} most={@most_miles}/>
+        "chances" => <Chances chances={prospect.chances}/>
+        else => "{@table.cell_text(prospect, field)}"
+      }
+    }
+  </DataTable>
+}
+
+view Name(prospect: Prospect) {
+  <div class="who">
+    <span class="place" class.unplaced={prospect.place is none}>
+      if prospect.place is some(place) { "{place}" } else { "–" }
+    </span>
+    <a class="row-link" href="/shippers/{prospect.id}">{prospect.name}</a>
+  </div>
+}
+
+view MilesBar(miles: Int, most: Int) {
+  <div class="miles">
+    <strong>{miles.with_commas()}</strong>
+    <span class="bar" aria-hidden="true"><span style.width="{100 * miles / most}%"></span></span>
+  </div>
+}
+
+view Chances(chances: List<Chance>) {
+  if chances.is_empty() { <span class="muted">"No open trip fits"</span> }
+  for chance in chances {
+    <div class="chance">
+      <b>{chance.lane.weekday.short}</b>
+      " {chance.lane.route.text()} "
+      if chance.rivals > 0 {
+        <span class="badge warning">{chance.rivals.with_noun("rival", "rivals")}</span>
+      }
+    </div>
+  }
+}

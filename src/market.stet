@@ -1,0 +1,20 @@
+// Reads what's for sale, and who might buy it, out of the store.
+import ./matching { FreeLoad, OpenTrip }
+import ./ranking { Candidate, Market }
+import ./state { State }
+
+pub fn current(db: State) -> Market {
+  Market {
+    trips: open_trips(db),
+    candidates: db.shippers.all().keys().map(id => candidate(db, id)),
+  }
+}
+
+pub fn open_trips(db: State) -> List<OpenTrip> {
+  db.trips.all().to_list().map(((id, trip)) => OpenTrip { id, lane: trip.lane, miles: trip.miles })
+}
+
+pub fn candidate(db: State, shipper_id: Str) -> Candidate {
+  rows = db.loads.all_with_key(it => it.shipper, shipper_id).to_list()
+  Candidate { shipper_id, loads: rows.map(((id, load)) => FreeLoad { id, lane: load.lane }) }
+}

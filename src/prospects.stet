@@ -1,0 +1,61 @@
+// The prospect list.
+import fields
+import server/backend { User }
+import ../share/lanes { Lane }
+import ./access
+import ./account
+import ./market
+import ./ranking
+import ./ranking { Market, Standing }
+import ./state { State }
+
+// `rivals` is how many other shippers have a load that matches the trip.
+pub data Chance { key trip_id: Text, lane: Lane, miles: Int, rivals: Int }
+
+pub data Prospect {
+  id: Text,
+  place: Int?,
+  name: Text,
+  owner: Text,
+  miles: Int,
+  chances: List<Chance>,
+}
+
+pub Prospect is fields.Fields
+
+// All of these are miles a week. `reachable` is how many of the empty ones the prospects could
+// remove between them, which is less than the sum of their own if they're rivals.
+pub data Totals { empty: Int, reachable: Int }
+
+pub data ProspectList { totals: Totals, prospects: List<Prospect> }
+
+export query list(user: User, db: State) -> ProspectList {
+  access.permit(user, :look)
+  for_sale = market.current(db)
+  (standings, demand) = (for_sale.ranking(), for_sale.demand())
+  ProspectList {
+    totals: totals(for_sale),
+    prospects: standings.map(standing => describe(db, standing, standings, demand)),
+  }
+}
+
+fn totals(for_sale: Market) -> Totals {
+  Totals { empty: for_sale.trips.sum(trip => trip.miles), reachable: for_sale.reachable_miles() }
+}
+
+fn describe(db: State, standing: Standing, all: [Standing], demand: ranking.Demand) -> Prospect {
+  shipper = db.shippers.get(standing.shipper_id) else panic("only saved shippers are ranked")
+  Prospect {
+    id: standing.shipper_id,
+    place: ranking.place_of(standing.miles, all),
+    name: shipper.name,
+    owner: account.name_of(db, shipper.owner_id),
+    miles: standing.miles,
+    chances: standing.fills.sorted_by(fill => Int(fill.trip.lane.weekday)).map(fill => Chance {
+      trip_id: fill.trip.id,
+      lane: fill.trip.lane,
+      miles: fill.trip.miles,
+      rivals: demand.shippers_for(fill.trip.lane) - 1,
+    }),
+  }
+}

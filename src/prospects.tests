@@ -1,0 +1,56 @@
+import test_tabs { BrowserTab, css }
+import server/scenarios { becomes_true }
+import ./loads { add_load }
+import ./main { play }
+import ./office { home_from, memphis, open_office, salesperson }
+import ./shippers { add_shipper }
+import ./trips { add_trip }
+
+with scenarios
+
+// Gives each row of the list as its place, its name and its miles.
+pub fn ranking_on(tab: BrowserTab) -> List<Text> {
+  (places, names) = (tab.texts(css(".place")), tab.texts(css(".who a")))
+  miles = tab.texts(css(".miles strong"))
+  List.filled_by(names.size, i => "{places[i]} {names[i]} {miles[i]}")
+}
+
+test "the list shows each shipper's place, miles, trips and rivals" with test_tabs {
+  play(() => {
+    office = open_office()
+    _ = add_load(office.sam, add_shipper(office.sam, "Dray"), home_from("Denver, CO", :friday))
+    _ = add_load(office.sue, office.bolt, memphis())  // Its second load isn't another rival.
+    tab = office.dee.open_tab("/")
+
+    expect ranking_on(tab) == ["1 Acme 465", "2 Bolt 285", "3 Cask 215", "– Dray 0"]
+    expect tab.texts(css(".chance")) == [
+      "Tue Memphis, TN → Springfield, MO 1 rival",
+      "Thu Tulsa, OK → Springfield, MO",
+      "Tue Memphis, TN → Springfield, MO 1 rival",
+      "Mon St. Louis, MO → Springfield, MO",
+    ]
+    expect tab.attribute(css("tbody tr:nth-child(2) .bar span"), "style") == "width: 61%;"
+
+    // Memphis counts once towards what could be filled, though two shippers want it.
+    expect tab.texts(css(".stats dd")) == ["1,440", "680"]
+  })
+}
+
+test "the list follows a dispatcher's new trip without a reload" with test_tabs {
+  play(() => {
+    office = open_office()
+    omaha = home_from("Omaha, NE", :friday)
+    _ = add_load(office.sue, office.cask, omaha)
+    tab = office.sam.open_tab("/")
+    _ = add_trip(office.dee, omaha, 370, "3")
+    expect becomes_true(15s, () => ranking_on(tab) == ["1 Cask 585", "2 Acme 465", "3 Bolt 285"])
+  })
+}
+
+test "an empty list says how to begin" with test_tabs {
+  play(() => {
+    tab = salesperson("Sam").open_tab("/")
+    expect tab.has_text(css("main"), "No prospects yet.")
+    expect tab.texts(css(".stats dd")) == ["0", "0"]
+  })
+}
