@@ -13,7 +13,10 @@ import ./trips { add_trip }
 // the exports by itself, including any that's added later.
 test "each role is refused whatever isn't listed for it" with scenarios {
   set_time_limit(5m)
-  access_test.run(play, set_up_office, [:shared("/*")])
+  access_test.run(play, set_up_office, [
+    :shared("/*"),
+    :untested("/_calls/sample/load"),  // It only works on an empty server. sample.tests has it.
+  ])
 }
 
 // This plays a scene twice, changing only a secret, and fails if any route then sends an outsider
@@ -34,7 +37,7 @@ test "only a manager can tell what someone's email address is" with scenarios {
 const for_anyone = "/_calls/account/* /_calls/reset/* /_calls/session /_calls/sign_out"
 const for_looking = """
   {for_anyone} /_calls/trips/list /_calls/trips/one /_calls/places/* /_calls/shippers/list
-  /_calls/shippers/one /_calls/loads/list /_calls/prospects/*
+  /_calls/shippers/one /_calls/loads/list /_calls/prospects/* /_calls/sample/is_offered
   """
 const for_salespeople = """
   {for_looking} /_calls/shippers/add /_calls/shippers/change /_calls/shippers/remove

@@ -1,11 +1,13 @@
 // The first screen ranks shippers by the empty miles that they would remove.
 import extra/data_table { DataTable, column }
 import ../../src/prospects { Chance, Prospect, Totals }
+import ../../src/sample
 import ./layout { Shell }
 import ./shipper_forms { AddShipperButton }
 
 view ProspectsScreen() at "/" in Shell {
   live list = await Server.prospects.list()
+  live is_sample_offered = await Server.sample.is_offered()
 
   <title>"Prospects"</title>
   <header>
@@ -15,6 +17,12 @@ view ProspectsScreen() at "/" in Shell {
     </hgroup>
     <AddShipperButton/>
   </header>
+  if @is_sample_offered {
+    <div class="alert row">
+      <p>"Just trying this out? Start with some made-up trips and shippers."</p>
+      <button class="end" on.click={await Server.sample.load()}>"Load a sample carrier"</button>
+    </div>
+  }
   <Figures totals={@list.totals}/>
   <Ranking ranked={@list.prospects}/>
 }
