@@ -6,9 +6,9 @@
 h1, h2, td, li, p { overflow-wrap: break-word }
 
 /* The frame */
-.brand svg { color: var(--primary-text) }
 .me { --gap: 0.5rem; color: inherit; text-decoration: none; line-height: 1.2 }
 .me small { display: block; color: var(--muted-foreground); text-transform: capitalize }
+.refusal { max-width: 36rem; margin: 12vh auto; padding: 1rem; text-align: center }
 
 /* Forms */
 .short-form { max-width: 28rem }

@@ -2,7 +2,7 @@
 import calls { CallError }
 import site
 import ./account_screen
-import ./layout { Doorway }
+import ./layout { Layout, Welcome }
 import ./people_screen
 import ./prospects_screen
 import ./reset_screens
@@ -16,17 +16,14 @@ const config = site.Config {}
 
 // This takes a screen's place if there's no such address, or if a query that the screen awaits is
 // refused.
-view ErrorPage(error: CallError) at else in Doorway {
+view ErrorPage(error: CallError) at else in Layout {
   // If a session has just ended, the layout is already offering a sign-in.
   if error.kind is :signed_out and not Server.session_ended {
-    <SignInForm/>
+    <Welcome><SignInForm/></Welcome>
   } else {
-    <div class="card stack">
+    <div class="stack refusal">
       <h1>{error.message}</h1>
-      <div class="row">
-        <a class="button primary" href="/">"Go to the prospects"</a>
-        <button on.click={Server.sign_out("/")}>"Sign out"</button>
-      </div>
+      <a href="/">"Go to the prospects"</a>
     </div>
   }
 }

@@ -21,8 +21,10 @@ pub view Layout(children: view()) {
   if Server.session_ended { <title>"Sign in again"</title> }
 }
 
-// Goes around the screens for someone who isn't signed in, or has been refused.
-pub view Doorway(children: view()) in Layout {
+// Goes around the screens for someone who isn't signed in.
+pub view Doorway(children: view()) in Layout { <Welcome>children()</Welcome> }
+
+pub view Welcome(children: view()) {
   <div class="doorway">
     <aside>
       <Icon name={icons.truck}/>
