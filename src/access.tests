@@ -1,11 +1,13 @@
+import calls { Seen }
 import server/access_test { Customer }
 import server/scenarios { anonymous }
 import server/two_worlds
 import ./account { joined, signed_in }
 import ./loads { add_load }
 import ./main { play }
-import ./office { dispatcher, memphis, salesperson }
+import ./office { dispatcher, memphis, salesperson, tulsa }
 import ./people { invited }
+import ./sales { sign }
 import ./shippers { add_shipper }
 import ./trips { add_trip }
 
@@ -41,7 +43,7 @@ const for_looking = """
   """
 const for_salespeople = """
   {for_looking} /_calls/shippers/add /_calls/shippers/change /_calls/shippers/remove
-  /_calls/loads/*
+  /_calls/loads/* /_calls/sales/*
   """
 const for_dispatchers = "{for_looking} /_calls/trips/*"
 
@@ -52,8 +54,14 @@ fn set_up_office(name: Str) -> Customer {
   expect signed_out.post("/_calls/sign_out", "").status() == 204
   (leaver, leaver_id) = invited("left-{name}", :manager)
   manager.send(Server.people.set_disabled(leaver_id, true))
-  _ = add_trip(dee, memphis(), 285, "{name}")
-  _ = add_load(sam, add_shipper(sam, "{name} mills"), memphis())
+  trip_id = add_trip(dee, memphis(), 285, "{name}")
+  _ = add_trip(dee, tulsa(), 180, "{name}")
+  spare_id = add_trip(dee, tulsa(), 180, "{name} spare")
+  dee.send(Server.trips.remove(spare_id, Seen.of(dee.send(Server.trips.one(spare_id)).plan)))
+  mills = add_shipper(sam, "{name} mills")
+  _ = add_load(sam, mills, tulsa())
+  sign(sam, trip_id, add_load(sam, mills, memphis()))
+  _ = add_shipper(sam, "{name} foods")
 
   Customer {
     people: [copy manager, copy dee, copy sam],

@@ -32,6 +32,7 @@ export mutation add(user: User, edit db: State, edit tx: Tx, shipper_id: Text, n
 
 export mutation change(user: User, edit db: State, id: Text, lane: Edit<Lane>) -> Lane {
   saved = access.own_load(db, user, id)
+  check_unsold(db, id)
   changed = places.respelled(db, lane.over(saved.lane))
   db.loads.put(id, Load { ..saved, lane: changed })
   changed
@@ -40,5 +41,12 @@ export mutation change(user: User, edit db: State, id: Text, lane: Edit<Lane>) -
 export mutation remove(user: User, edit db: State, seen: Seen<ListedLoad>) {
   id = seen.value.id
   seen.check_unchanged(ListedLoad { id, lane: access.own_load(db, user, id).lane })
+  check_unsold(db, id)
   db.loads.remove(id)
+}
+
+fn check_unsold(db: State, id: Str) {
+  if db.is_load_sold(id) {
+    fail calls.invalid("This load has a trip. Ask a dispatcher to release that first.")
+  }
 }

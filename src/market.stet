@@ -11,10 +11,14 @@ pub fn current(db: State) -> Market {
 }
 
 pub fn open_trips(db: State) -> List<OpenTrip> {
-  db.trips.all().to_list().map(((id, trip)) => OpenTrip { id, lane: trip.lane, miles: trip.miles })
+  claim every trip in result { db.sales.row(trip.id) is none }
+
+  unsold = db.trips.all().to_list().filter(((id, _)) => not db.sales.has(id))
+  unsold.map(((id, trip)) => OpenTrip { id, lane: trip.lane, miles: trip.miles })
 }
 
 pub fn candidate(db: State, shipper_id: Str) -> Candidate {
   rows = db.loads.all_with_key(it => it.shipper, shipper_id).to_list()
-  Candidate { shipper_id, loads: rows.map(((id, load)) => FreeLoad { id, lane: load.lane }) }
+  unsold = rows.filter(((id, _)) => not db.is_load_sold(id))
+  Candidate { shipper_id, loads: unsold.map(((id, load)) => FreeLoad { id, lane: load.lane }) }
 }

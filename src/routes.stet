@@ -9,6 +9,7 @@ import ./places
 import ./prospects
 import ./reset
 import ./trips
+import ./sales
 import ./sample
 import ./shippers
 import ./state { database }
@@ -28,6 +29,7 @@ pub fn add(edit router: backend.Router) {
   places.add_routes(edit router)
   prospects.add_routes(edit router)
   reset.add_routes(edit router)
+  sales.add_routes(edit router)
   sample.add_routes(edit router)
   shippers.add_routes(edit router)
   trips.add_routes(edit router)

@@ -7,7 +7,24 @@ fn starting_state() -> State {
   db.trips.insert("memphis", Trip { lane: memphis(), miles: 285, truck: "12" })
   db.shippers.insert("acme", shipper_of("sam"))
   db.loads.insert("paper", Load { shipper_id: "acme", lane: memphis() })
+
+  // Sam has sold one of two trips from Tulsa to carry Acme's milk. Its cream goes the same way.
+  for truck in ["sold", "open"] {
+    db.trips.insert(truck, Trip { lane: tulsa(), miles: 180, truck })
+  }
+
+  for id in ["milk", "cream"] {
+    db.loads.insert(id, Load { shipper_id: "acme", lane: tulsa() })
+  }
+
+  db.sales.insert("sold", sale_of("milk"))
+  db.shippers.insert("idle", shipper_of("sam", "Idle"))
   db
+}
+
+fn sale_of(load_id: Str, rate: Rate = 500) -> Sale {
+  terms = Terms { agreement: :contract, rate }
+  Sale { load_id, shipper_id: "acme", seller_id: "sam", sold_at: Moment.epoch(), terms }
 }
 
 fn shipper_of(owner_id: Str, name: ShipperName = "Acme") -> Shipper {
@@ -44,10 +61,10 @@ test "only a dispatcher or a manager changes a trip" {
 
 test "only its salesperson or a manager changes a shipper" {
   rule = "only its salesperson or a manager changes a shipper"
-  expect broken_by("sam", :salesperson, db => db.shippers.remove("acme")) == ""
+  expect broken_by("sam", :salesperson, db => db.shippers.remove("idle")) == ""
   expect broken_by("max", :manager, db => db.shippers.put("acme", shipper_of("sue"))) == ""
-  expect broken_by("sue", :salesperson, db => db.shippers.remove("acme")) == rule
-  expect broken_by("sam", :dispatcher, db => db.shippers.remove("acme")) == rule
+  expect broken_by("sue", :salesperson, db => db.shippers.remove("idle")) == rule
+  expect broken_by("sam", :dispatcher, db => db.shippers.remove("idle")) == rule
 
   // Sue can't take it, Sam can't give it away, and Sue can't add one in Sam's name.
   taker = each("sue", "sam")
@@ -66,4 +83,54 @@ test "only its shipper's salesperson or a manager changes a load" {
   expect broken_by("dee", :dispatcher, db => db.loads.remove("paper")) == rule
   stray = Load { ..load, shipper_id: "nobody" }
   expect broken_by("max", :manager, db => db.loads.put(key, stray)) == rule
+}
+
+test "only its shipper's salesperson or a manager sets a deal's terms" {
+  rule = "only its shipper's salesperson or a manager sets a deal's terms"
+  (trip_id, sale) = each(("open", sale_of("cream")), ("sold", sale_of("milk", rate: 1)))
+  expect broken_by("sam", :salesperson, db => db.sales.put(trip_id, sale)) == ""
+  expect broken_by("sue", :salesperson, db => db.sales.put(trip_id, sale)) == rule
+  expect broken_by("dee", :dispatcher, db => db.sales.put(trip_id, sale)) == rule
+}
+
+test "nobody sells a trip that's already sold" {
+  second = each(sale_of("cream"), Sale { ..sale_of("milk"), seller_id: "max" })
+  expect broken_by("max", :manager, db => db.sales.put("sold", second))
+    == "nobody sells a trip that's already sold"
+}
+
+test "only a dispatcher releases a sold trip" {
+  role = each(Role.all)
+  rule = if role is :dispatcher { "" } else { "only a dispatcher releases a sold trip" }
+  expect broken_by("sam", role, db => db.sales.remove("sold")) == rule
+}
+
+test "a trip is only sold to a load that matches it" {
+  (trip_id, sale) = each(
+    ("open", sale_of("paper")),
+    ("open", sale_of("no such load")),
+    ("no such trip", sale_of("cream")),
+    ("open", Sale { ..sale_of("cream"), shipper_id: "idle" }),
+  )
+  expect broken_by("max", :manager, db => db.sales.put(trip_id, sale))
+    == "a trip is only sold to a load that matches it"
+}
+
+test "no load is sold onto two trips" {
+  expect broken_by("max", :manager, db => db.sales.put("open", sale_of("milk")))
+    == "no load is sold onto two trips"
+}
+
+test "a sale keeps its trip, its load and its shipper" {
+  longer = Trip { lane: tulsa(), miles: 190, truck: "another" }
+  expect broken_by("max", :manager, db => db.trips.put("sold", longer)) == ""
+
+  moved = Trip { ..longer, lane: memphis() }
+  expect broken_by("max", :manager, db => db.trips.put("sold", moved)).contains("a sold trip")
+  expect broken_by("max", :manager, db => db.trips.remove("sold")).contains("a sold trip")
+
+  other = Load { shipper_id: "acme", lane: memphis() }
+  expect broken_by("max", :manager, db => db.loads.put("milk", other)).contains("a sold load")
+  expect broken_by("max", :manager, db => db.loads.remove("milk")).contains("a sold load")
+  expect broken_by("max", :manager, db => db.shippers.remove("acme")).contains("a shipper that has")
 }

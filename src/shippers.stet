@@ -67,7 +67,15 @@ export mutation hand_over(user: User, edit db: State, edit tx: Tx, id: Text, own
 
 export mutation remove(user: User, edit db: State, id: Text, seen: Seen<Details>) {
   seen.check_unchanged(Details(access.own_shipper(db, user, id)))
-  for load_id in db.loads.all_with_key(it => it.shipper, id).keys() { db.loads.remove(load_id) }
+  if db.sales.count_by(it => it.shipper, id) > 0 {
+    fail calls.invalid("This shipper has a trip. Ask a dispatcher to release that first.")
+  }
+
+  for load_id in db.loads.all_with_key(it => it.shipper, id).keys() {
+    if db.is_load_sold(load_id) { panic("a load is only sold under its own shipper") }
+    db.loads.remove(load_id)
+  }
+
   db.shippers.remove(id)
 }
 

@@ -1,6 +1,7 @@
 // What the server saves. rules.stet has the rules that every change to it has to follow.
 part rules
 
+import time
 import unicode
 import server/members
 import server/saved_state
@@ -59,12 +60,43 @@ pub LoadIndexes is store.Indexes<Text, Load> {
   fn add_keys(edit self, _id: Text, load: Load) { @shipper.add(load.shipper_id) }
 }
 
+// Whole dollars for each load.
+pub type Rate = Int where 1 <= it <= 100_000, "Enter whole dollars, from 1 to 100,000."
+
+// A trial has its last day.
+pub type Agreement = trial(time.Date) | contract
+
+pub data Terms { agreement: Agreement, rate: Rate }
+
+// A trip that has been sold to carry a load.
+pub data Sale { load_id: Text, shipper_id: Text, seller_id: Text, sold_at: Moment, terms: Terms }
+
+pub data SaleIndexes { load: store.Index<Text>, shipper: store.Index<Text> }
+
+pub SaleIndexes is store.Indexes<Text, Sale> {
+  fn add_keys(edit self, _trip_id: Text, sale: Sale) {
+    @load.add(sale.load_id)
+    @shipper.add(sale.shipper_id)
+  }
+}
+
 pub type State {
   // By user id. Show these to others, and not email addresses.
   pub names: store.Table<Text, UserName> = store.Table(),
   pub trips: store.Table<Text, Trip, store.InMemory, TripIndexes> = store.Table(),
   pub shippers: store.Table<Text, Shipper, store.InMemory, ShipperIndexes> = store.Table(),
   pub loads: store.Table<Text, Load, store.InMemory, LoadIndexes> = store.Table(),
+
+  // By trip id, so a trip has room for only one.
+  pub sales: store.Table<Text, Sale, store.InMemory, SaleIndexes> = store.Table(),
+}
+
+pub fn State.is_load_sold(self, load_id: Str) -> Bool {
+  @sales.count_by(it => it.load, load_id) > 0
+}
+
+pub fn State.shipper_name(self, id: Str) -> Text {
+  @shippers.get(id)?.name else panic("a shipper outlasts its loads and sales")
 }
 
 pub State is store.Tables

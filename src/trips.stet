@@ -34,7 +34,9 @@ export mutation add(user: User, edit db: State, edit tx: Tx, new: NewTrips) {
   for weekday in Weekday.all {
     if not new.weekdays.has(weekday) { continue }
     lane = places.respelled(db, Lane { route: new.route, weekday, trailer: new.trailer })
-    save(edit db, tx.new_id(), Trip { lane, miles: new.miles, truck: new.truck })
+    (id, trip) = (tx.new_id(), Trip { lane, miles: new.miles, truck: new.truck })
+    check_truck_is_free(db, id, trip)
+    db.trips.insert(id, trip)
   }
 }
 
@@ -42,16 +44,27 @@ export mutation change(user: User, edit db: State, id: Text, plan: Edit<Plan>) -
   saved = access.trip(db, user, id, :plan_trips)
   Plan { lane, miles, truck } = plan.over(Plan(saved))
   changed = Trip { lane: places.respelled(db, lane), miles, truck }
-  save(edit db, id, changed)
+  if changed.lane != saved.lane and db.sales.has(id) {
+    fail calls.invalid(
+      "This trip is sold. Its towns, day and trailer can't change until it's released."
+    )
+  }
+
+  check_truck_is_free(db, id, changed)
+  db.trips.put(id, changed)
   Plan(changed)
 }
 
 export mutation remove(user: User, edit db: State, id: Text, seen: Seen<Plan>) {
   seen.check_unchanged(Plan(access.trip(db, user, id, :plan_trips)))
+  if db.sales.has(id) {
+    fail calls.invalid("This trip is sold. It has to be released first.")
+  }
+
   db.trips.remove(id)
 }
 
-fn save(edit db: State, id: Str, trip: Trip) {
+fn check_truck_is_free(db: State, id: Str, trip: Trip) {
   day = trip.lane.weekday
   twin = db.trips.find(it => it.truck_day, state.truck_day(trip.truck, day))
   if twin is some((other_id, other)) and other_id != id {
@@ -60,6 +73,4 @@ fn save(edit db: State, id: Str, trip: Trip) {
       field: "truck",
     )
   }
-
-  db.trips.put(id, trip)
 }

@@ -1,0 +1,66 @@
+// Selling an open trip to carry a load, on trial or under contract.
+import calls { Seen }
+import server/backend { ServerZone, Tx, User }
+import ../share/lanes { Lane }
+import ./access
+import ./account
+import ./dates
+import ./matching
+import ./state { Load, Sale, State, Terms, Trip }
+
+// What the salesperson is looking at when they name a rate.
+pub data Offer { trip_id: Text, load_id: Text, lane: Lane, miles: Int }
+
+// `obstacle` says why the sale can't be made, if it can't.
+pub data OfferPage { offer: Offer, truck: Text, shipper_id: Text, shipper: Text, obstacle: Text? }
+
+export query offer(user: User, db: State, trip_id: Text, load_id: Text) -> OfferPage {
+  load = access.own_load(db, user, load_id)
+  trip = access.trip(db, user, trip_id, :sell)
+  OfferPage {
+    offer: Offer { trip_id, load_id, lane: trip.lane, miles: trip.miles },
+    truck: trip.truck,
+    shipper_id: load.shipper_id,
+    shipper: access.own_shipper(db, user, load.shipper_id).name,
+    obstacle: obstacle(db, trip_id, trip, load_id, load),
+  }
+}
+
+export mutation sell(
+  user: User,
+  zone: ServerZone,
+  edit db: State,
+  edit tx: Tx,
+  seen: Seen<Offer>,
+  terms: Terms,
+) {
+  Offer { trip_id, load_id, .. } = seen.value
+  load = access.own_load(db, user, load_id)
+  trip = access.trip(db, user, trip_id, :sell)
+  if obstacle(db, trip_id, trip, load_id, load) is some(reason) { fail calls.invalid(reason) }
+  seen.check_unchanged(Offer { trip_id, load_id, lane: trip.lane, miles: trip.miles })
+  if terms.agreement is :trial(last_day) {
+    dates.check_not_past(last_day, dates.today(tx.now, zone), "The trial's last day")
+  }
+
+  sale = Sale { load_id, shipper_id: load.shipper_id, seller_id: user.id, sold_at: tx.now, terms }
+  db.sales.insert(trip_id, sale)
+}
+
+fn obstacle(db: State, trip_id: Str, trip: Trip, load_id: Str, load: Load) -> Text? {
+  // The rules would all hold if every sale were refused, so this says exactly when one isn't.
+  claim (result is none)
+    == (db.sales.row(trip_id) is none and not db.is_load_sold(load_id) and load.lane == trip.lane)
+
+  if db.sales.get(trip_id) is some(sale) {
+    buyer = db.shipper_name(sale.shipper_id)
+    return "{account.name_of(db, sale.seller_id)} has already sold this trip to {buyer}."
+  }
+
+  if db.is_load_sold(load_id) { return "This load already has a trip." }
+  if not matching.matches(load.lane, trip.lane) {
+    return "This load doesn't match the trip. Its direction, towns, day and trailer all have to fit."
+  }
+
+  none
+}

@@ -1,0 +1,150 @@
+import calls { Edit, ExportCall }
+import tasks
+import time
+import server/scenarios { TestClient, kill, start, wait }
+import ./loads { ListedLoad, add_load }
+import ./main { play }
+import ./office { memphis, open_office, salesperson, tulsa }
+import ./shippers { Details, add_shipper }
+import ./state { Agreement, Rate, ShipperName }
+import ./trips { Plan, add_trip }
+import ./prospects
+
+with scenarios
+
+pub fn selling(
+  seller: TestClient,
+  trip_id: Str,
+  load_id: Str,
+  agreement: Agreement = :contract,
+  rate: Rate = 600,
+) -> ExportCall<()> {
+  seen = seller.send(Server.sales.offer(trip_id, load_id)).offer
+  Server.sales.sell(Seen.of(seen), Terms { agreement, rate })
+}
+
+pub fn sign(
+  seller: TestClient,
+  trip_id: Str,
+  load_id: Str,
+  agreement: Agreement = :contract,
+  rate: Rate = 600,
+) {
+  seller.send(selling(seller, trip_id, load_id, agreement, rate))
+}
+
+// A scene starts on March 1.
+pub fn march(day: Int) -> time.Date { time.Date.of(2027, 3, day) else panic("March has that day") }
+
+pub fn ranking_for(viewer: TestClient) -> List<Text> {
+  viewer.send(Server.prospects.list()).prospects.map(it => "{it.name} {it.miles}")
+}
+
+test "when one shipper signs, its rival drops, and can't be sold the trip" {
+  play(() => {
+    office = open_office()
+    too_late = selling(office.sue, office.memphis_trip, office.bolt_load)
+    sign(office.sam, office.memphis_trip, office.acme_load, each(:contract, :trial(march(15))))
+    expect ranking_for(office.sue) == ["Cask 215", "Acme 180", "Bolt 0"]
+    expect office.sue.send(too_late) fails e
+      and e.message == "Sam has already sold this trip to Acme."
+  })
+}
+
+test "four salespeople sell one trip at the same moment, and exactly one succeeds" {
+  play(() => {
+    office = open_office()
+    sellers = ["Al", "Bea", "Cy", "Di"].map(name => salesperson(name))
+    attempts = List.filled_by(sellers.size, i => {
+      shipper_id = add_shipper(sellers[i], ShipperName.of("Rival {i}") else panic("it's short"))
+      selling(sellers[i], office.memphis_trip, add_load(sellers[i], shipper_id, memphis()))
+    })
+
+    simulate(only: [], () => {
+      replies = tasks.map_index(sellers.size, i => sellers[i].post_call(attempts[i]))
+      expect replies.count(reply => reply.status() == 200) == 1
+      expect replies.count(reply => reply.contains("has already sold this trip")) == 3
+    })
+  })
+}
+
+test "a sale is saved once, even if the server crashes or its disk fails" {
+  play(() => {
+    office = open_office()
+    sale = selling(office.sam, office.memphis_trip, office.acme_load)
+    same_call = office.sam.with_header("idempotency-key", "the-sale")
+    _ = simulate(() => same_call.post_call(sale))
+    same_call.send(sale)
+    kill()
+    start([])
+    expect sign(office.sue, office.memphis_trip, office.bolt_load) fails e
+      and e.message == "Sam has already sold this trip to Acme."
+  })
+}
+
+test "a load is only sold onto a trip that matches, and only onto one" {
+  play(() => {
+    office = open_office()
+    expect sign(office.sam, office.tulsa_trip, office.acme_load) fails e
+      and e.message.starts_with("This load doesn't match the trip.")
+
+    second_truck = add_trip(office.dee, memphis(), 290, "40")
+    sign(office.sam, office.memphis_trip, office.acme_load)
+    expect ranking_for(office.sue) == ["Bolt 290", "Cask 215", "Acme 180"]
+    expect sign(office.sam, second_truck, office.acme_load) fails e
+      and e.message == "This load already has a trip."
+  })
+}
+
+test "nobody else can sell for a salesperson's shipper" {
+  play(() => {
+    office = open_office()
+    sams_sale = selling(office.sam, office.memphis_trip, office.acme_load)
+    expect office.sue.send(sams_sale) fails e
+      and e.message == "Sam looks after Acme. A manager can hand it to you."
+    expect office.dee.send(sams_sale) fails e and e.kind is :forbidden
+  })
+}
+
+test "a trip that has changed since it was priced isn't sold" {
+  play(() => {
+    office = open_office()
+    priced = selling(office.sam, office.memphis_trip, office.acme_load)
+    plan = office.dee.send(Server.trips.one(office.memphis_trip)).plan
+    longer = Edit.of(plan, Plan { ..plan, miles: 400 })
+    _ = office.dee.send(Server.trips.change(office.memphis_trip, longer))
+    expect office.sam.send(priced) fails e and e.code == "changed_elsewhere"
+  })
+}
+
+test "a trial can end today, but not on a day that has passed" {
+  play(() => {
+    office = open_office()
+    wait(24h)
+    expect sign(office.sam, office.memphis_trip, office.acme_load, :trial(march(1))) fails e
+      and e.message == "The trial's last day has already passed. Choose today or later."
+    sign(office.sam, office.memphis_trip, office.acme_load, :trial(march(2)))
+  })
+}
+
+test "a sale can't be undone by moving or removing its trip, its load or its shipper" {
+  play(() => {
+    office = open_office()
+    (dee, sam, trip_id) = (office.dee, office.sam, office.memphis_trip)
+    sign(sam, trip_id, office.acme_load)
+    plan = dee.send(Server.trips.one(trip_id)).plan
+    moving_trip = Server.trips.change(trip_id, Edit.of(plan, Plan { ..plan, lane: tulsa() }))
+    load = ListedLoad { id: office.acme_load, lane: memphis() }
+    refusals = [
+      dee.post_call(moving_trip),
+      dee.post_call(Server.trips.remove(trip_id, Seen.of(plan))),
+      sam.post_call(Server.loads.change(load.id, Edit.of(memphis(), tulsa()))),
+      sam.post_call(Server.loads.remove(Seen.of(load))),
+      sam.post_call(Server.shippers.remove(office.acme, Seen.of(Details { name: "Acme" }))),
+    ]
+    expect refusals.all(reply => reply.status() == 400 and reply.contains("release"))
+
+    // Another truck can still take the trip over.
+    _ = dee.send(Server.trips.change(trip_id, Edit.of(plan, Plan { ..plan, truck: "40" })))
+  })
+}
