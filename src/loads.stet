@@ -3,7 +3,11 @@ import calls { Edit, Seen }
 import server/backend { Tx, User }
 import ../share/lanes { Lane, Route, Trailer, Weekday, Weekdays }
 import ./access
+import ./market
+import ./outlooks
+import ./outlooks { Outlook }
 import ./places
+import ./ranking
 import ./state { Load, State }
 
 // The same load, on each of several days.
@@ -11,14 +15,19 @@ pub data NewLoads { route: Route, weekdays: Weekdays, trailer: Trailer }
 
 pub data ListedLoad { key id: Text, lane: Lane }
 
-// Gives a shipper's loads in the order of the week.
-export query list(user: User, db: State, shipper_id: Text) -> List<ListedLoad> {
-  _ = access.shipper(db, user, shipper_id, :look)
-  listed = db.loads
-    .all_with_key(it => it.shipper, shipper_id)
-    .map(row => { ListedLoad { id: row.key(), lane: row.value().lane } })
+pub data LoadOutlook { load: ListedLoad, outlook: Outlook }
 
-  listed.sorted_by(load => Int(load.lane.weekday))
+// Gives a shipper's loads in the order of the week.
+export query list(user: User, db: State, shipper_id: Text) -> List<LoadOutlook> {
+  _ = access.shipper(db, user, shipper_id, :look)
+  open = market.open_trips(db)
+  fills = ranking.standing(market.candidate(db, shipper_id), open).fills
+  listed = db.loads.all_with_key(it => it.shipper, shipper_id).map(row => {
+    load = ListedLoad { id: row.key(), lane: row.value().lane }
+    LoadOutlook { outlook: outlooks.of_load(db, load.id, load.lane, fills, open), load }
+  })
+
+  listed.sorted_by(it => Int(it.load.lane.weekday))
 }
 
 export mutation add(user: User, edit db: State, edit tx: Tx, shipper_id: Text, new: NewLoads) {

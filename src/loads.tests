@@ -1,7 +1,8 @@
 import test_tabs { css }
 import server/scenarios { TestClient }
 import ./main { play }
-import ./office { dispatcher, memphis, salesperson, tulsa }
+import ./office { dispatcher, home_from, memphis, open_office, salesperson, tulsa }
+import ./sales { sign }
 import ./shippers { Details, add_shipper }
 import ./places
 
@@ -11,7 +12,7 @@ with scenarios
 pub fn add_load(seller: TestClient, shipper_id: Str, lane: Lane) -> Text {
   Lane { route, weekday, trailer } = lane
   seller.send(Server.loads.add(shipper_id, NewLoads { route, weekdays: [weekday], trailer }))
-  ids = seller.send(Server.loads.list(shipper_id)).map(load => load.id)
+  ids = seller.send(Server.loads.list(shipper_id)).map(it => it.load.id)
   ids.max() else panic("it has just been added")
 }
 
@@ -65,5 +66,37 @@ test "a shipper's loads go when it does, and no others" {
     _ = add_load(sam, bolt, tulsa())
     sam.send(Server.shippers.remove(acme, Seen.of(Details { name: "Acme" })))
     expect sam.send(Server.places.in_use()) == ["Springfield, MO", "Tulsa, OK"]
+  })
+}
+
+test "each load says what it could fill, or why it can't" with test_tabs {
+  play(() => {
+    office = open_office()
+    sign(office.sam, office.memphis_trip, office.acme_load)
+    denver = home_from("Denver, CO", :tuesday)
+    for lane in [
+      tulsa(),
+      tulsa(),
+      Lane { ..denver, weekday: :friday },
+      Lane { ..denver, trailer: :tanker },
+      home_from("Fargo, ND", :sunday),
+    ] {
+      _ = add_load(office.sue, office.bolt, lane)
+    }
+
+    expect office.sue.open_tab("/shippers/{office.bolt}").texts(css(".outlook")) == [
+      "The trip that it matches is sold to Acme",
+      "Near miss: that trip's trailer is Dry van",
+      "Would fill 180 empty miles",
+      "Its other loads would fill every trip that matches",
+      "Near miss: that trip runs on Tuesday",
+      "No empty trip matches",
+    ]
+
+    // A sold load can't be changed, so it has no buttons.
+    tab = office.sam.open_tab("/shippers/{office.acme}")
+    expect tab.texts(css(".outlook"))
+      == ["Fills 285 miles, under contract", "Would fill 180 empty miles"]
+    expect not tab.is_visible("Edit {memphis().text()}") and tab.is_visible("Edit {tulsa().text()}")
   })
 }

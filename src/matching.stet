@@ -1,5 +1,5 @@
 // Which loads fit which trips. Nothing here reads the store.
-import ../share/lanes { Lane }
+import ../share/lanes { Lane, Route }
 import ./state { Miles }
 
 // A trip that hasn't been sold.
@@ -16,6 +16,20 @@ pub fn matches(load: Lane, trip: Lane) -> Bool {
       and load.trailer == trip.trailer)
 
   load == trip
+}
+
+pub type Difference = weekday | trailer | direction
+
+// The one thing that keeps a load from matching a trip between the same towns, if there's just one.
+// It never counts in the ranking, but a salesperson can ask the shipper about it.
+pub fn near_miss(load: Lane, trip: Lane) -> Difference? {
+  claim if result is not none { not matches(load, trip) }
+
+  if matches(load, trip) { return none }
+  if matches(Lane { ..load, weekday: trip.weekday }, trip) { return :weekday }
+  if matches(Lane { ..load, trailer: trip.trailer }, trip) { return :trailer }
+  way_back = Route { from: load.route.to, to: load.route.from }
+  if matches(Lane { ..load, route: way_back }, trip) { :direction } else { none }
 }
 
 // A load and the trip that it would fill, by their positions in two lists.

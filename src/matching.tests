@@ -1,4 +1,3 @@
-import ../share/lanes { Route }
 import ./office { home_from, memphis, tulsa }
 
 test "a load matches only if its direction, towns, weekday and trailer all fit" {
@@ -13,6 +12,16 @@ test "a load matches only if its direction, towns, weekday and trailer all fit" 
     Lane { ..trip, trailer: :reefer },
   )
   expect not matches(other, trip)
+}
+
+test "a near miss is off in just one way" {
+  trip = memphis()
+  way_out = Route { from: trip.route.to, to: trip.route.from }
+  expect near_miss(Lane { ..trip, weekday: :monday }, trip) == :weekday
+  expect near_miss(Lane { ..trip, trailer: :tanker }, trip) == :trailer
+  expect near_miss(Lane { ..trip, route: way_out }, trip) == :direction
+  expect near_miss(Lane { ..trip, weekday: :monday, trailer: :tanker }, trip) is none
+  expect near_miss(home_from("Tulsa, OK", :tuesday), trip) is none
 }
 
 // There are few lanes, so that generated loads and trips often share one.

@@ -13,14 +13,13 @@ pub data Fill { load_id: Text, trip: OpenTrip }
 // Each shipper is scored as if it were the next to sign, so rivals all count the same open trip.
 pub data Standing { shipper_id: Text, fills: List<Fill>, miles: Int }
 
-pub fn Market.standing(self, candidate: Candidate) -> Standing {
+pub fn standing(candidate: Candidate, trips: [OpenTrip]) -> Standing {
   claim result.shipper_id == candidate.shipper_id
   claim result.miles == result.fills.sum(fill => fill.trip.miles)
-  claim every fill in result.fills { @trips.has(fill.trip) }
+  claim every fill in result.fills { trips.has(fill.trip) }
 
-  pairs = matching.pair_up(candidate.loads, @trips)
-  fills =
-    pairs.map(pair => Fill { load_id: candidate.loads[pair.load].id, trip: @trips[pair.trip] })
+  pairs = matching.pair_up(candidate.loads, trips)
+  fills = pairs.map(pair => Fill { load_id: candidate.loads[pair.load].id, trip: trips[pair.trip] })
   Standing { shipper_id: candidate.shipper_id, miles: fills.sum(fill => fill.trip.miles), fills }
 }
 
@@ -29,7 +28,7 @@ pub fn Market.ranking(self) -> List<Standing> {
   claim result.size == @candidates.size
   claim every i in 1..result.size { result[i - 1].miles >= result[i].miles }
 
-  @candidates.map(candidate => @standing(candidate)).sorted_by(standing => -standing.miles)
+  @candidates.map(candidate => standing(candidate, @trips)).sorted_by(it => -it.miles)
 }
 
 // Shippers with equal miles share a place, and one that would remove none has no place.

@@ -1,12 +1,14 @@
-// A shipper's regular loads.
+// A shipper's regular loads, and what each could do about the empty trips.
 import calls
 import icons { Icon }
 import widgets/dialog
 import ../../share/lanes { Lane }
-import ../../src/loads { ListedLoad }
+import ../../src/loads { ListedLoad, LoadOutlook }
+import ../../src/matching { Difference }
+import ../../src/outlooks { Outlook }
 import ./load_forms { EditLoadDialog, NewLoadDialog }
 
-pub view LoadList(shipper_id: Text, listed: List<ListedLoad>, may_change: Bool) {
+pub view LoadList(shipper_id: Text, listed: List<LoadOutlook>, may_change: Bool) {
   var is_adding = false
 
   <section class="wide">
@@ -23,23 +25,54 @@ pub view LoadList(shipper_id: Text, listed: List<ListedLoad>, may_change: Bool) 
       <p class="empty">"No loads yet. Ask what they send every week, from where, and in what."</p>
     }
     <ul class="list">
-      for load in listed {
-        <LoadRow load={load} may_change={may_change}/>
+      for row in listed key row.load.id {
+        <LoadRow load={row.load} outlook={row.outlook} may_change={may_change}/>
       }
     </ul>
   </section>
 }
 
-view LoadRow(load: ListedLoad, may_change: Bool) {
+view LoadRow(load: ListedLoad, outlook: Outlook, may_change: Bool) {
   <li class="load" tabindex="-1">
     <div>
       <strong>{load.lane.route.text()}</strong>
       <small>"{load.lane.weekday.label} · {load.lane.trailer.label}"</small>
+      <OutlookLine outlook={outlook}/>
     </div>
-    if may_change {
-      <LoadButtons id={load.id} lane={load.lane}/>
-    }
+    if may_change and outlook is not :sold(_, _) { <LoadButtons id={load.id} lane={load.lane}/> }
   </li>
+}
+
+view OutlookLine(outlook: Outlook) {
+  <p class="outlook">
+    match outlook {
+      :sold(trip, agreement) => {
+        how = if agreement is :contract { "under contract" } else { "on trial" }
+        <a class="status success" href="/trips/{trip.id}">
+          "Fills {trip.miles.with_commas()} miles, {how}"
+        </a>
+      }
+      :open(trip) => <a class="status primary" href="/trips/{trip.id}">
+        "Would fill {trip.miles.with_commas()} empty miles"
+      </a>
+      :spare => <span class="status">"Its other loads would fill every trip that matches"</span>
+      :taken(trip, buyer) => <a class="status danger" href="/trips/{trip.id}">
+        "The trip that it matches is sold to {buyer}"
+      </a>
+      :near(trip, difference) => <a class="status warning" href="/trips/{trip.id}">
+        "Near miss: {explain(difference, trip.lane)}"
+      </a>
+      :no_match => <span class="status">"No empty trip matches"</span>
+    }
+  </p>
+}
+
+fn explain(difference: Difference, trip: Lane) -> Text {
+  match difference {
+    :weekday => "that trip runs on {trip.weekday.label}"
+    :trailer => "that trip's trailer is {trip.trailer.label}"
+    :direction => "that trip goes the other way"
+  }
 }
 
 view LoadButtons(id: Text, lane: Lane) {

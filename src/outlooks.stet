@@ -1,0 +1,48 @@
+// What one load could do about the empty trips, or why it can't do anything.
+import ../share/lanes { Lane }
+import ./matching
+import ./matching { Difference, OpenTrip }
+import ./ranking { Fill }
+import ./state { Agreement, State }
+
+pub data TripLink { id: Text, lane: Lane, miles: Int }
+
+pub type Outlook =
+  | sold(TripLink, Agreement)
+  | open(TripLink)
+  | spare  // It matches an open trip, but the ranking has put another of the shipper's loads there.
+  | taken(TripLink, Text)  // The text is the name of the shipper that has the trip.
+  | near(TripLink, Difference)
+  | no_match
+
+// `fills` are those that the load's shipper is ranked by.
+pub fn of_load(db: State, load_id: Str, lane: Lane, fills: [Fill], open: [OpenTrip]) -> Outlook {
+  if db.sales.all_with_key(it => it.load, load_id).to_list().first() is some((trip_id, sale)) {
+    return :sold(link_to(db, trip_id), sale.terms.agreement)
+  }
+
+  if fills.first_where(it => it.load_id == load_id) is some(fill) {
+    return :open(link_to(db, fill.trip.id))
+  }
+
+  if open.any(trip => matching.matches(lane, trip.lane)) { return :spare }
+  for row in db.sales.all() {
+    trip = link_to(db, row.key())
+    if matching.matches(lane, trip.lane) {
+      return :taken(trip, db.shipper_name(row.value().shipper_id))
+    }
+  }
+
+  for trip in open {
+    if matching.near_miss(lane, trip.lane) is some(difference) {
+      return :near(link_to(db, trip.id), difference)
+    }
+  }
+
+  :no_match
+}
+
+fn link_to(db: State, id: Str) -> TripLink {
+  trip = db.trips.get(id) else panic("an open or a sold trip is saved")
+  TripLink { id, lane: trip.lane, miles: trip.miles }
+}
