@@ -13,7 +13,7 @@ h1, h2, td, li, p { overflow-wrap: break-word }
 /* Forms */
 .short-form { max-width: 28rem }
 .pair { display: grid; grid-template-columns: repeat(auto-fit, minmax(7.5rem, 1fr)); gap: 1rem }
-.weekdays { display: flex; flex-flow: row wrap; gap: 0.25rem 0.9rem }
+.choices { display: flex; flex-flow: row wrap; gap: 0.25rem 0.9rem }
 dialog:has(.pair) { width: 34rem }
 
 /* Signing in */

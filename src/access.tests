@@ -5,7 +5,7 @@ import server/two_worlds
 import ./account { joined, signed_in }
 import ./loads { add_load }
 import ./main { play }
-import ./office { dispatcher, memphis, salesperson, tulsa }
+import ./office { dispatcher, home_from, memphis, salesperson, tulsa }
 import ./people { invited }
 import ./sales { sign }
 import ./shippers { add_shipper }
@@ -54,6 +54,7 @@ fn set_up_office(name: Str) -> Customer {
   expect signed_out.post("/_calls/sign_out", "").status() == 204
   (leaver, leaver_id) = invited("left-{name}", :manager)
   manager.send(Server.people.set_disabled(leaver_id, true))
+  _ = add_trip(dee, home_from("Denver, CO", :monday), 760, "{name}")
   trip_id = add_trip(dee, memphis(), 285, "{name}")
   _ = add_trip(dee, tulsa(), 180, "{name}")
   spare_id = add_trip(dee, tulsa(), 180, "{name} spare")

@@ -57,3 +57,22 @@ pub fn Market.demand(self) -> Demand {
 }
 
 pub fn Demand.shippers_for(self, lane: Lane) -> Int { @counts.get(lane) else 0 }
+
+// The market as it would be if this load were sold onto this trip.
+pub fn Market.after_sale(self, trip_id: Str, load_id: Str) -> Market {
+  Market {
+    trips: @trips.filter(trip => trip.id != trip_id),
+    candidates: @candidates.map(it => Candidate {
+      ..it,
+      loads: it.loads.filter(load => load.id != load_id),
+    }),
+  }
+}
+
+pub data Position { place: Int?, miles: Int }
+
+// Gives each candidate's position, by its id.
+pub fn Market.positions(self) -> Map<Text, Position> {
+  all = @ranking()
+  Map.of(all, it => (it.shipper_id, Position { place: place_of(it.miles, all), miles: it.miles }))
+}

@@ -5,14 +5,27 @@ import ../share/lanes { Lane }
 import ./access
 import ./account
 import ./dates
+import ./market
 import ./matching
-import ./state { Load, Sale, State, Terms, Trip }
+import ./ranking { Position }
+import ./state { Load, Sale, State, Trip }
+
+pub type Terms = state.Terms
 
 // What the salesperson is looking at when they name a rate.
 pub data Offer { trip_id: Text, load_id: Text, lane: Lane, miles: Int }
 
-// `obstacle` says why the sale can't be made, if it can't.
-pub data OfferPage { offer: Offer, truck: Text, shipper_id: Text, shipper: Text, obstacle: Text? }
+// A rival that the sale would cost some miles.
+pub data Setback { key shipper_id: Text, name: Text, was: Position, would_be: Position }
+
+pub data OfferPage {
+  offer: Offer,
+  truck: Text,
+  shipper_id: Text,
+  shipper: Text,
+  obstacle: Text?,  // This says why the sale can't be made, if it can't.
+  setbacks: List<Setback>,
+}
 
 export query offer(user: User, db: State, trip_id: Text, load_id: Text) -> OfferPage {
   load = access.own_load(db, user, load_id)
@@ -23,7 +36,22 @@ export query offer(user: User, db: State, trip_id: Text, load_id: Text) -> Offer
     shipper_id: load.shipper_id,
     shipper: access.own_shipper(db, user, load.shipper_id).name,
     obstacle: obstacle(db, trip_id, trip, load_id, load),
+    setbacks: setbacks(db, trip_id, load_id).filter(it => it.shipper_id != load.shipper_id),
   }
+}
+
+fn setbacks(db: State, trip_id: Str, load_id: Str) -> List<Setback> {
+  for_sale = market.current(db)
+  afterward = for_sale.after_sale(trip_id, load_id).positions()
+  var found = List<Setback>()
+  for shipper_id, was in for_sale.positions() {
+    would_be = afterward.get(shipper_id) else panic("a sale removes no candidate")
+    if would_be.miles < was.miles {
+      found.push(Setback { shipper_id, name: db.shipper_name(shipper_id), was, would_be })
+    }
+  }
+
+  found
 }
 
 export mutation sell(

@@ -1,7 +1,8 @@
 import calls { Edit, ExportCall }
 import tasks
+import test_tabs { BrowserTab, css }
 import time
-import server/scenarios { TestClient, kill, start, wait }
+import server/scenarios { TestClient, becomes_true, kill, start, wait }
 import ./loads { ListedLoad, add_load }
 import ./main { play }
 import ./office { memphis, open_office, salesperson, tulsa }
@@ -9,6 +10,7 @@ import ./shippers { Details, add_shipper }
 import ./state { Agreement, Rate, ShipperName }
 import ./trips { Plan, add_trip }
 import ./prospects
+import ./prospects { ranking_on }
 
 with scenarios
 
@@ -146,5 +148,64 @@ test "a sale can't be undone by moving or removing its trip, its load or its shi
 
     // Another truck can still take the trip over.
     _ = dee.send(Server.trips.change(trip_id, Edit.of(plan, Plan { ..plan, truck: "40" })))
+  })
+}
+
+// ## Through the page
+
+fn begin_signing(seller: TestClient, shipper_id: Str) -> BrowserTab {
+  tab = seller.open_tab("/shippers/{shipper_id}")
+  tab.click("Sign {memphis().text()}")
+  tab.type("Rate for each load, in dollars", "640")
+  tab
+}
+
+test "a salesperson sees who would drop, signs a trial, and the rival's list changes"
+    with test_tabs {
+  play(() => {
+    office = open_office()
+    _ = add_load(office.sue, office.bolt, tulsa())
+    rivals_tab = office.sue.open_tab("/")
+    expect ranking_on(rivals_tab) == ["1 Bolt 465", "1 Acme 465", "3 Cask 215"]
+
+    tab = begin_signing(office.sam, office.acme)
+    expect tab.texts(css(".setback small")) == ["From 465 miles in place 1 to 180 miles in place 2"]
+    expect tab.texts(css(".setback a")) == ["Bolt"]
+    expect tab.is_visible("That's $2.25 a mile.")
+    tab.click("Trial")
+    tab.type("Last day of the trial", "2027-03-30")
+    tab.click("Sell this trip")
+    expect tab.is_visible("Fills 285 miles, on trial")
+    expect becomes_true(
+      15s,
+      () => ranking_on(rivals_tab) == ["1 Cask 215", "2 Bolt 180", "2 Acme 180"],
+    )
+  })
+}
+
+test "of two salespeople who both see a trip as open, the second is told who sold it"
+    with test_tabs {
+  play(() => {
+    office = open_office()
+    (sam, sue) = (begin_signing(office.sam, office.acme), begin_signing(office.sue, office.bolt))
+
+    // Sue presses first, on a slow connection, and Sam's request overtakes hers.
+    sue.set_network(:late_request(2s))
+    sue.click("Sell this trip")
+    sam.click("Sell this trip")
+    expect sam.is_visible("Fills 285 miles, under contract")
+    wait(15s)
+    expect sue.has_text(css("main"), "Sam has already sold this trip to Acme.")
+    expect not sue.is_visible("Sell this trip")
+  })
+}
+
+test "a salesperson whose reply is lost still learns that the sale is theirs" with test_tabs {
+  play(() => {
+    office = open_office()
+    tab = begin_signing(office.sam, office.acme)
+    tab.set_network(each(:lost_request(1), :lost_reply(1)))
+    tab.click("Sell this trip")
+    expect becomes_true(45s, () => tab.is_visible("Fills 285 miles, under contract"))
   })
 }

@@ -6,6 +6,7 @@ import ./layout { Layout, Welcome }
 import ./people_screen
 import ./prospects_screen
 import ./reset_screens
+import ./sell_screen
 import ./shipper_screen
 import ./shippers_screen
 import ./sign_in { SignInForm }

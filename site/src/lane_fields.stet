@@ -52,7 +52,7 @@ pub view WeekdaySelect(edit weekday: Draft<Weekday>) {
 }
 
 pub view WeekdayBoxes(edit weekdays: Draft<Weekdays>) {
-  <fieldset class="weekdays">
+  <fieldset class="choices">
     <legend>"Every week on"</legend>
     for day in Weekday.all {
       <label><input type="checkbox" value={day.name} checked={edit @weekdays}/> {day.short}</label>

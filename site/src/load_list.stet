@@ -39,6 +39,15 @@ view LoadRow(load: ListedLoad, outlook: Outlook, may_change: Bool) {
       <small>"{load.lane.weekday.label} · {load.lane.trailer.label}"</small>
       <OutlookLine outlook={outlook}/>
     </div>
+    if may_change and outlook is :open(trip) {
+      <a
+        class="button primary small"
+        href="/sell/{trip.id}/{load.id}"
+        aria-label="Sign {load.lane.text()}"
+      >
+        "Sign"
+      </a>
+    }
     if may_change and outlook is not :sold(_, _) { <LoadButtons id={load.id} lane={load.lane}/> }
   </li>
 }

@@ -4,6 +4,7 @@ import router
 import widgets/dialog
 import ../../src/account
 import ../../src/trips { Plan }
+import ./lane_facts { LaneFacts }
 import ./layout { Shell }
 import ./trip_forms { EditTripDialog }
 
@@ -17,12 +18,7 @@ view TripScreen(id: Text) at "/trips/{id}" in Shell {
     <h1>{@plan.lane.route.text()}</h1>
     if @me.allowed.has(:plan_trips) { <PlanButtons id={id} plan={@plan}/> }
   </header>
-  <dl class="stats">
-    <div><dt>"Every"</dt><dd>{@plan.lane.weekday.label}</dd></div>
-    <div><dt>"Trailer"</dt><dd>{@plan.lane.trailer.label}</dd></div>
-    <div><dt>"Miles"</dt><dd>{@plan.miles.with_commas()}</dd></div>
-    <div><dt>"Truck"</dt><dd>{@plan.truck}</dd></div>
-  </dl>
+  <LaneFacts lane={@plan.lane} miles={@plan.miles} truck={@plan.truck}/>
 }
 
 view PlanButtons(id: Text, plan: Plan) {
