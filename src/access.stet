@@ -6,12 +6,13 @@ import server/members
 import ./account
 import ./roles
 import ./roles { Role }
-import ./state { Load, Shipper, State, Trip }
+import ./state { Load, Sale, Shipper, State, Trip }
 
 pub table Action | refusal: Str {
   look           | "You've joined. Now ask a manager to give you a role."
   plan_trips     | "Only a dispatcher or a manager can change the trips."
   sell           | "Only a salesperson or a manager can do that."
+  release        | "Only a dispatcher can release a trip that has been sold."
   manage         | "Only a manager can do that."
 }
 
@@ -21,9 +22,13 @@ table role_may(role: Role, action: Action) -> Bool {
   _                        | :look       => true
   :dispatcher or :manager  | :plan_trips => true
   :salesperson or :manager | :sell       => true
+  :dispatcher              | :release    => true
   :manager                 | :manage     => true
   _                        | _           => false
 }
+
+claim every role: Role { role_may(role, :release) == (role is :dispatcher) }
+claim every action: Action { not role_may(:waiting, action) }
 
 pub fn may(user: User, action: Action) -> Bool { role_may(roles.with_rank(user.role), action) }
 
@@ -61,6 +66,12 @@ pub fn own_load(db: State, user: User, id: Str) -> Load {
   saved = db.loads.get(id) else fail calls.not_found("That load has been removed.")
   _ = own_shipper(db, user, saved.shipper_id)
   saved
+}
+
+pub fn sale(db: State, user: User, trip_id: Str, action: Action) -> Sale {
+  permit(user, action)
+  db.sales.get(trip_id)
+    else fail calls.invalid("That trip isn't sold. It may just have been released.")
 }
 
 // Whether a shipper can be handed to this person.

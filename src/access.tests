@@ -45,7 +45,7 @@ const for_salespeople = """
   {for_looking} /_calls/shippers/add /_calls/shippers/change /_calls/shippers/remove
   /_calls/loads/* /_calls/sales/*
   """
-const for_dispatchers = "{for_looking} /_calls/trips/*"
+const for_dispatchers = "{for_looking} /_calls/trips/* /_calls/deals/release"
 
 // This is called twice, on one server.
 fn set_up_office(name: Str) -> Customer {
@@ -70,6 +70,7 @@ fn set_up_office(name: Str) -> Customer {
       (signed_out, "/_calls/account/me /_calls/trips/*"),
       (leaver, "/_calls/* except {for_anyone}"),
       (waiting, "/_calls/* except {for_anyone}"),
+      (manager, "/_calls/deals/release"),
       (sam, "/_calls/* except {for_salespeople}"),
       (dee, "/_calls/* except {for_dispatchers}"),
     ],

@@ -1,9 +1,16 @@
 // The weekly trips on which trucks come home empty.
 import calls { Edit, Seen }
-import server/backend { Tx, User }
+import server/backend { Now, ServerZone, Tx, User }
 import ../share/lanes { Lane, Route, Trailer, Weekday, Weekdays }
 import ./access
+import ./account
+import ./dates
+import ./deals
+import ./deals { ListedDeal }
+import ./market
+import ./matching
 import ./places
+import ./ranking
 import ./state { Miles, State, Trip, Truck }
 
 // The same trip, on each of several days.
@@ -12,21 +19,67 @@ pub data NewTrips { route: Route, weekdays: Weekdays, trailer: Trailer, miles: M
 // What a dispatcher has entered about a trip.
 pub data Plan { lane: Lane, miles: Miles, truck: Truck }
 
-pub data ListedTrip { key id: Text, plan: Plan }
+// `prospects` is how many shippers have an unsold load that matches it.
+pub data ListedTrip { key id: Text, plan: Plan, sold: ListedDeal?, prospects: Int }
+
+// One of those shippers. `miles` is all that it would remove, on this trip and others.
+pub data Suitor {
+  key shipper_id: Text,
+  load_id: Text,
+  name: Text,
+  owner: Text,
+  miles: Int,
+  may_sell: Bool,
+}
+
+pub data TripPage { plan: Plan, sold: ListedDeal?, suitors: List<Suitor> }
 
 fn Plan.new(trip: Trip) -> Plan {
   Plan { lane: trip.lane, miles: trip.miles, truck: trip.truck }
 }
 
 // Gives the longest trips first.
-export query list(user: User, db: State) -> List<ListedTrip> {
+export query list(user: User, now: Now, zone: ServerZone, db: State) -> List<ListedTrip> {
   access.permit(user, :look)
-  listed = db.trips.all().map(row => ListedTrip { id: row.key(), plan: Plan(row.value()) })
+  (today, demand) = (dates.today(now, zone), market.current(db).demand())
+  listed = db.trips.all().to_list().map(((id, trip)) => ListedTrip {
+    id,
+    plan: Plan(trip),
+    sold: deals.on_trip(db, user, id, today),
+    prospects: demand.shippers_for(trip.lane),
+  })
+
   listed.sorted_by(trip => -trip.plan.miles)
 }
 
-export query one(user: User, db: State, id: Text) -> ListedTrip {
-  ListedTrip { id, plan: Plan(access.trip(db, user, id, :look)) }
+export query one(user: User, now: Now, zone: ServerZone, db: State, id: Text) -> TripPage {
+  trip = access.trip(db, user, id, :look)
+  TripPage {
+    plan: Plan(trip),
+    sold: deals.on_trip(db, user, id, dates.today(now, zone)),
+    suitors: suitors(db, user, trip.lane),
+  }
+}
+
+// Gives the highest on the prospect list first.
+fn suitors(db: State, user: User, lane: Lane) -> List<Suitor> {
+  for_sale = market.current(db)
+  var found = List<Suitor>()
+  for candidate in for_sale.candidates {
+    shipper_id = candidate.shipper_id
+    load = candidate.loads.first_where(it => matching.matches(it.lane, lane)) else continue
+    shipper = access.shipper(db, user, shipper_id, :look)
+    found.push(Suitor {
+      shipper_id,
+      load_id: load.id,
+      name: shipper.name,
+      owner: account.name_of(db, shipper.owner_id),
+      miles: ranking.standing(candidate, for_sale.trips).miles,
+      may_sell: access.looks_after(user, shipper),
+    })
+  }
+
+  found.sorted_by(suitor => -suitor.miles)
 }
 
 export mutation add(user: User, edit db: State, edit tx: Tx, new: NewTrips) {

@@ -3,7 +3,8 @@ import test_tabs { BrowserTab, css }
 import server/scenarios { TestClient, anonymous, kill, start, wait }
 import ./account { joined }
 import ./main { play }
-import ./office { dispatcher, home_from, memphis, salesperson, tulsa }
+import ./office { dispatcher, home_from, memphis, open_office, salesperson, tulsa }
+import ./sales { sign }
 
 with scenarios
 
@@ -165,5 +166,31 @@ test "a town that's in use is offered once, as someone types" with test_tabs {
     expect tab.texts(css("[role=option]")) == ["St. Louis, MO"]
     tab.click("St. Louis, MO")
     expect tab.value("Empty from") == "St. Louis, MO"
+  })
+}
+
+test "the week shows which trips are sold, and counts only the others as empty" with test_tabs {
+  play(() => {
+    office = open_office()
+    tab = office.sue.open_tab("/trips")
+    expect tab.texts(css(".state"))
+      == ["Empty 1 prospect", "Empty No prospects", "Empty 2 prospects", "Empty 1 prospect"]
+
+    sign(office.sam, office.memphis_trip, office.acme_load)
+    tab.reload()
+    expect tab.texts(css("[aria-label=Tuesday] .state")) == ["Empty No prospects", "Contract Acme"]
+    expect tab.texts(css(".day hgroup p")) == ["215 mi empty", "760 mi empty", "180 mi empty"]
+  })
+}
+
+test "a trip lists its suitors, best first, and offers a salesperson their own" with test_tabs {
+  play(() => {
+    office = open_office()
+    tab = office.sue.open_tab("/trips/{office.memphis_trip}")
+    expect tab.texts(css(".suitor small"))
+      == ["Sam · would remove 465 miles in all", "Sue · would remove 285 miles in all"]
+    expect not tab.is_visible("Sign Acme") and not tab.is_visible("Edit trip")
+    tab.click("Sign Bolt")
+    expect tab.address() == "/sell/{office.memphis_trip}/{office.bolt_load}"
   })
 }

@@ -3,7 +3,8 @@ import calls
 import router
 import widgets/dialog
 import ../../src/account
-import ../../src/trips { Plan }
+import ../../src/trips { Plan, Suitor }
+import ./deal_panel { DealPanel }
 import ./lane_facts { LaneFacts }
 import ./layout { Shell }
 import ./trip_forms { EditTripDialog }
@@ -16,12 +17,48 @@ view TripScreen(id: Text) at "/trips/{id}" in Shell {
   <title>{@plan.lane.route.text()}</title>
   <header>
     <h1>{@plan.lane.route.text()}</h1>
-    if @me.allowed.has(:plan_trips) { <PlanButtons id={id} plan={@plan}/> }
+    if @me.allowed.has(:plan_trips) {
+      <PlanButtons id={id} plan={@plan} is_sold={@trip.sold is not none}/>
+    }
   </header>
   <LaneFacts lane={@plan.lane} miles={@plan.miles} truck={@plan.truck}/>
+  <div class="columns">
+    if @trip.sold is some(listed) { <DealPanel listed={listed}/> }
+    <Suitors trip_id={id} suitors={@trip.suitors} is_sold={@trip.sold is not none}/>
+  </div>
 }
 
-view PlanButtons(id: Text, plan: Plan) {
+view Suitors(trip_id: Text, suitors: List<Suitor>, is_sold: Bool) {
+  <section>
+    <h2>
+      if is_sold { "Who could fill it if it's released" } else { "Who could fill it" }
+    </h2>
+    if suitors.is_empty() {
+      <p class="empty">"No prospect has a load that matches this trip."</p>
+    }
+    <ul class="list">
+      for suitor in suitors {
+        <li class="suitor">
+          <div>
+            <a href="/shippers/{suitor.shipper_id}">{suitor.name}</a>
+            <small>"{suitor.owner} · would remove {suitor.miles.with_commas()} miles in all"</small>
+          </div>
+          if suitor.may_sell and not is_sold {
+            <a
+              class="button primary small"
+              href="/sell/{trip_id}/{suitor.load_id}"
+              aria-label="Sign {suitor.name}"
+            >
+              "Sign"
+            </a>
+          }
+        </li>
+      }
+    </ul>
+  </section>
+}
+
+view PlanButtons(id: Text, plan: Plan, is_sold: Bool) {
   live decision = calls.deciding_on(plan)
   var is_editing = false
 
@@ -35,7 +72,9 @@ view PlanButtons(id: Text, plan: Plan) {
 
   <div class="row">
     <button on.click={@is_editing = true}>"Edit trip"</button>
-    <button class="ghost" on.click={await remove()}>"Remove trip"</button>
+    if not is_sold {
+      <button class="ghost" on.click={await remove()}>"Remove trip"</button>
+    }
   </div>
   if @is_editing {
     <EditTripDialog id={id} plan={plan} on.close={@is_editing = false}/>

@@ -17,7 +17,10 @@
   color: inherit;
   text-decoration: none;
 }
-.trip:hover { background: var(--muted) }
+.trip:not(.sold) { border: 1px dashed var(--input); box-shadow: none; background: none }
+.trip.sold { border-color: var(--success-mark) }
+.trip .state { margin-top: 0.25rem }
+.card.trip:hover { background: var(--muted) }
 .trip small { color: var(--muted-foreground) }
 
 @media (width < 40rem) {

@@ -15,7 +15,9 @@ view TripsScreen() at "/trips" in Shell {
   <header>
     <hgroup>
       <h1>"Trips home"</h1>
-      <p>"The runs that our trucks make every week with no load of their own."</p>
+      <p>
+        "The runs that our trucks make every week with no load of their own, and who fills them."
+      </p>
     </hgroup>
     if @me.allowed.has(:plan_trips) {
       <button class="primary" on.click={@is_adding = true}>
@@ -35,10 +37,14 @@ view TripsScreen() at "/trips" in Shell {
 }
 
 view Day(day: Weekday, that_day: List<ListedTrip>) {
+  live empty_miles = that_day.filter(trip => trip.sold is none).sum(trip => trip.plan.miles)
+
   <section class="day" aria-label={day.label}>
     <hgroup>
       <h2>{day.label}</h2>
-      <p>"{that_day.sum(trip => trip.plan.miles).with_commas()} mi empty"</p>
+      <p>
+        if @empty_miles == 0 { "All filled" } else { "{@empty_miles.with_commas()} mi empty" }
+      </p>
     </hgroup>
     <ul>
       for trip in that_day { <TripCard trip={trip}/> }
@@ -50,11 +56,23 @@ view TripCard(trip: ListedTrip) {
   live plan = trip.plan
 
   <li>
-    <a class="card trip" href="/trips/{trip.id}">
+    <a class="card trip" class.sold={trip.sold is not none} href="/trips/{trip.id}">
       <strong>{@plan.lane.route.text()}</strong>
       <small>
         "{@plan.miles.with_commas()} mi · {@plan.lane.trailer.label} · Truck {@plan.truck}"
       </small>
+      <p class="state">
+        if trip.sold is some(listed) {
+          <span class="badge {listed.status.tone}">{listed.status.label}</span>
+          " {listed.shipper}"
+        } else if trip.prospects > 0 {
+          <span class="badge">"Empty"</span>
+          " {trip.prospects.with_noun("prospect", "prospects")}"
+        } else {
+          <span class="badge danger">"Empty"</span>
+          " No prospects"
+        }
+      </p>
     </a>
   </li>
 }
