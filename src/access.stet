@@ -74,6 +74,17 @@ pub fn sale(db: State, user: User, trip_id: Str, action: Action) -> Sale {
     else fail calls.invalid("That trip isn't sold. It may just have been released.")
 }
 
+pub fn own_sale(db: State, user: User, trip_id: Str) -> Sale {
+  saved = sale(db, user, trip_id, :sell)
+  _ = own_shipper(db, user, saved.shipper_id)
+  saved
+}
+
+// A dispatcher may turn down a request for a release, and whoever could make it may take it back.
+pub fn sale_to_keep(db: State, user: User, trip_id: Str) -> Sale {
+  if may(user, :release) { sale(db, user, trip_id, :release) } else { own_sale(db, user, trip_id) }
+}
+
 // Whether a shipper can be handed to this person.
 pub fn can_take_shippers(member: members.Member) -> Bool {
   role_may(roles.with_rank(member.role), :sell) and not member.disabled and not member.invited

@@ -43,9 +43,10 @@ const for_looking = """
   """
 const for_salespeople = """
   {for_looking} /_calls/shippers/add /_calls/shippers/change /_calls/shippers/remove
-  /_calls/loads/* /_calls/sales/*
+  /_calls/loads/* /_calls/sales/* /_calls/deals/change_terms /_calls/deals/ask_release
+  /_calls/deals/keep
   """
-const for_dispatchers = "{for_looking} /_calls/trips/* /_calls/deals/release"
+const for_dispatchers = "{for_looking} /_calls/trips/* /_calls/deals/release /_calls/deals/keep"
 
 // This is called twice, on one server.
 fn set_up_office(name: Str) -> Customer {

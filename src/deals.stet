@@ -1,16 +1,23 @@
 // What happens to a trip once it has been sold.
-import calls { Seen }
+import calls { Edit, Seen }
 import time
-import server/backend { User }
+import server/backend { Now, ServerZone, User }
 import ../share/lanes { Lane }
 import ../share/statuses { DealStatus }
 import ./access
 import ./account
-import ./state { Sale, State, Terms }
+import ./dates
+import ./state { Reason, Sale, State, Terms }
 
 // What a decision about a sale depends on. The trip may have been released and sold again since the
 // screen was drawn, and then this differs.
-pub data Deal { trip_id: Text, load_id: Text, sold_at: Moment, terms: Terms }
+pub data Deal {
+  trip_id: Text,
+  load_id: Text,
+  sold_at: Moment,
+  terms: Terms,
+  release_request: Text?,
+}
 
 pub data ListedDeal {
   deal: Deal,
@@ -20,14 +27,22 @@ pub data ListedDeal {
   shipper_id: Text,
   shipper: Text,
   seller: Text,
+  may_change: Bool,
   may_release: Bool,
 }
 
 fn Deal.new(trip_id: Str, sale: Sale) -> Deal {
-  Deal { trip_id, load_id: sale.load_id, sold_at: sale.sold_at, terms: sale.terms }
+  Deal {
+    trip_id,
+    load_id: sale.load_id,
+    sold_at: sale.sold_at,
+    terms: sale.terms,
+    release_request: sale.release_request,
+  }
 }
 
 fn status_of(sale: Sale, today: time.Date) -> DealStatus {
+  if sale.release_request is not none { return :release_asked }
   match sale.terms.agreement {
     :trial(last_day) => if last_day < today { :trial_over } else { :trial }
     :contract => :contract
@@ -46,8 +61,48 @@ pub fn on_trip(db: State, user: User, trip_id: Str, today: time.Date) -> ListedD
     shipper_id: sale.shipper_id,
     shipper: db.shipper_name(sale.shipper_id),
     seller: account.name_of(db, sale.seller_id),
+    may_change: access.looks_after(user, access.shipper(db, user, sale.shipper_id, :look)),
     may_release: access.may(user, :release),
   }
+}
+
+export mutation change_terms(
+  user: User,
+  now: Now,
+  zone: ServerZone,
+  edit db: State,
+  trip_id: Text,
+  load_id: Text,
+  terms: Edit<Terms>,
+) -> Terms {
+  sale = access.own_sale(db, user, trip_id)
+  if sale.load_id != load_id {
+    fail calls.invalid("That deal has ended, and the trip has been sold again.")
+  }
+
+  changed = terms.over(sale.terms)
+  if changed.agreement != sale.terms.agreement and changed.agreement is :trial(last_day) {
+    dates.check_not_past(last_day, dates.today(now, zone), "The trial's last day")
+  }
+
+  db.sales.put(trip_id, Sale { ..sale, terms: changed })
+  changed
+}
+
+// The trip stays sold until a dispatcher agrees.
+export mutation ask_release(user: User, edit db: State, seen: Seen<Deal>, reason: Reason) {
+  trip_id = seen.value.trip_id
+  sale = access.own_sale(db, user, trip_id)
+  seen.check_unchanged(Deal(trip_id, sale))
+  db.sales.put(trip_id, Sale { ..sale, release_request: reason })
+}
+
+// Ends a request for a release, and leaves the trip sold.
+export mutation keep(user: User, edit db: State, seen: Seen<Deal>) {
+  trip_id = seen.value.trip_id
+  sale = access.sale_to_keep(db, user, trip_id)
+  seen.check_unchanged(Deal(trip_id, sale))
+  db.sales.put(trip_id, Sale { ..sale, release_request: none })
 }
 
 // The trip is open again, and its load is a prospect again.

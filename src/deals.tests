@@ -4,6 +4,7 @@ import ./account { signed_in }
 import ./main { play }
 import ./office { dispatcher, open_office }
 import ./sales { march, ranking_for, sign }
+import ./state { Agreement }
 import ./trips
 
 with scenarios
@@ -66,5 +67,95 @@ test "a trial is over the day after its last, and the trip stays sold" {
     wait(24h)
     expect office.dee.send(Server.trips.one(office.memphis_trip)).sold?.status == :trial_over
     expect sign(office.sue, office.memphis_trip, office.bolt_load) fails _
+  })
+}
+
+test "a salesperson turns a trial into a contract at a new rate" with test_tabs {
+  play(() => {
+    office = open_office()
+    sign(office.sam, office.memphis_trip, office.acme_load, :trial(march(12)))
+    tab = office.sam.open_tab("/trips/{office.memphis_trip}")
+    expect tab.is_visible("Last day of the trial: Mar 12, 2027.")
+    tab.click("Change terms")
+    tab.click("Contract")
+    tab.type("Rate for each load, in dollars", "570")
+    tab.click("Save terms")
+    expect tab.texts(css(".deal .badge")) == ["Contract"]
+    expect tab.is_visible("$570 a load, which is $2.00 a mile.")
+  })
+}
+
+fn set_terms(seller: TestClient, deal: Deal, agreement: Agreement) {
+  change = Edit.of(deal.terms, Terms { agreement, rate: 700 })
+  _ = seller.send(Server.deals.change_terms(deal.trip_id, deal.load_id, change))
+}
+
+test "a trial that's over can have its rate corrected, but can't be moved to another past day" {
+  play(() => {
+    office = open_office()
+    sign(office.sam, office.memphis_trip, office.acme_load, :trial(march(1)))
+    wait(48h)
+    deal = deal_on(office.sam, office.memphis_trip)
+    expect set_terms(office.sam, deal, :trial(march(2))) fails e
+      and e.message.contains("already passed")
+    set_terms(office.sam, deal, :trial(march(1)))
+  })
+}
+
+test "terms that were meant for one deal don't land on the next" {
+  play(() => {
+    office = open_office()
+    sign(office.sam, office.memphis_trip, office.acme_load)
+    acmes = deal_on(office.sam, office.memphis_trip)
+    office.dee.send(Server.deals.release(Seen.of(acmes)))
+    sign(office.sue, office.memphis_trip, office.bolt_load)
+    expect set_terms(signed_in("admin"), acmes, :contract) fails e
+      and e.message.contains("sold again")
+  })
+}
+
+test "asking for a release leaves the trip sold, and a dispatcher can say no" with test_tabs {
+  play(() => {
+    office = open_office()
+    sign(office.sam, office.memphis_trip, office.acme_load)
+    sam = office.sam.open_tab("/trips/{office.memphis_trip}")
+    sam.click("Ask for a release")
+    sam.type("Why should it be released?", "Their mill is closing.")
+    sam.click("Ask dispatch")
+    expect sam.is_visible("Take back the request")
+    expect sign(office.sue, office.memphis_trip, office.bolt_load) fails _
+
+    dee = office.dee.open_tab("/trips/{office.memphis_trip}")
+    expect dee.is_visible("A release has been asked for: Their mill is closing.")
+    dee.click("Keep it sold")
+    expect dee.texts(css(".deal .badge")) == ["Contract"]
+  })
+}
+
+test "a request that was taken back isn't granted from a screen that's behind" {
+  play(() => {
+    office = open_office()
+    sign(office.sam, office.memphis_trip, office.acme_load)
+    office.sam.send(
+      Server.deals.ask_release(Seen.of(deal_on(office.sam, office.memphis_trip)), "Oops")
+    )
+    asked = Seen.of(deal_on(office.dee, office.memphis_trip))
+    expect office.sue.send(Server.deals.keep(asked)) fails e and e.kind is :forbidden
+    office.sam.send(Server.deals.keep(asked))
+    expect office.dee.send(Server.deals.release(asked)) fails e and e.code == "changed_elsewhere"
+  })
+}
+
+test "nobody else is offered or allowed a change to a salesperson's deal" with test_tabs {
+  play(() => {
+    office = open_office()
+    sign(office.sam, office.memphis_trip, office.acme_load)
+    for other in [copy office.sue, copy office.dee] {
+      expect not other.open_tab("/trips/{office.memphis_trip}").is_visible("Change terms")
+      deal = deal_on(other, office.memphis_trip)
+      expect set_terms(other, deal, :contract) fails e and e.kind is :forbidden
+      expect other.send(Server.deals.ask_release(Seen.of(deal), "Mine")) fails e
+        and e.kind is :forbidden
+    }
   })
 }

@@ -47,6 +47,15 @@ pub State is saved_state.Stored {
       tx.keeps_rule("only its shipper's salesperson or a manager sets a deal's terms", own_sales)
     proved require kept_own_sales
 
+    own_requests = sales.all_new_values(
+      before.sales,
+      sale => (sale.shipper_id, sale.release_request),
+      request => works_on(tx, after, request.0) or (is_dispatcher and request.1 is none),
+    )
+    kept_own_requests =
+      tx.keeps_rule("only its shipper's salesperson or a manager asks for a release", own_requests)
+    proved require kept_own_requests
+
     not_resold = sales.all_changes(before.sales, (_, old_sale, new_sale) => {
       (some(was), some(sale)) = (old_sale, new_sale) else return true
       sale.load_id == was.load_id

@@ -134,3 +134,11 @@ test "a sale keeps its trip, its load and its shipper" {
   expect broken_by("max", :manager, db => db.loads.remove("milk")).contains("a sold load")
   expect broken_by("max", :manager, db => db.shippers.remove("acme")).contains("a shipper that has")
 }
+
+test "only its shipper's salesperson or a manager asks for a release" {
+  rule = "only its shipper's salesperson or a manager asks for a release"
+  asked = Sale { ..sale_of("milk"), release_request: "They've closed." }
+  expect broken_by("sam", :salesperson, db => db.sales.put("sold", asked)) == ""
+  expect broken_by("pat", each(:salesperson, :dispatcher), db => db.sales.put("sold", asked))
+    == rule
+}

@@ -68,8 +68,18 @@ pub type Agreement = trial(time.Date) | contract
 
 pub data Terms { agreement: Agreement, rate: Rate }
 
+pub type Reason = Text
+  where not it.is_blank() and it.char_count() <= 300, "Say why, in up to 300 characters."
+
 // A trip that has been sold to carry a load.
-pub data Sale { load_id: Text, shipper_id: Text, seller_id: Text, sold_at: Moment, terms: Terms }
+pub data Sale {
+  load_id: Text,
+  shipper_id: Text,
+  seller_id: Text,
+  sold_at: Moment,
+  terms: Terms,
+  release_request: Reason? = none,
+}
 
 pub data SaleIndexes { load: store.Index<Text>, shipper: store.Index<Text> }
 

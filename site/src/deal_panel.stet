@@ -4,6 +4,7 @@ import locale
 import widgets/dialog
 import widgets/toasts
 import ../../src/deals { ListedDeal }
+import ./deal_forms { AskReleaseDialog, TermsDialog }
 import ./terms_fields { per_mile }
 
 pub view DealPanel(listed: ListedDeal) {
@@ -21,8 +22,33 @@ pub view DealPanel(listed: ListedDeal) {
       <p>"Last day of the trial: {locale.date(last_day)}."</p>
     }
     <p class="muted">"{listed.seller} sold it on {locale.moment_date(listed.deal.sold_at)}."</p>
-    if listed.may_release { <DispatcherButtons listed={listed}/> }
+    if listed.deal.release_request is some(reason) {
+      <p class="alert warning">"A release has been asked for: {reason}"</p>
+    }
+    <div class="row">
+      if listed.may_change { <SellerButtons listed={listed}/> }
+      if listed.may_release { <DispatcherButtons listed={listed}/> }
+    </div>
   </section>
+}
+
+view SellerButtons(listed: ListedDeal) {
+  live decision = calls.deciding_on(listed.deal)
+  var is_editing = false
+  var is_asking = false
+
+  <button on.click={@is_editing = true}>"Change terms"</button>
+  if listed.deal.release_request is none {
+    <button on.click={@is_asking = true}>"Ask for a release"</button>
+  } else {
+    <button on.click={await Server.deals.keep(@decision.seen)}>"Take back the request"</button>
+  }
+  if @is_editing {
+    <TermsDialog listed={listed} on.close={@is_editing = false}/>
+  }
+  if @is_asking {
+    <AskReleaseDialog deal={listed.deal} on.close={@is_asking = false}/>
+  }
 }
 
 view DispatcherButtons(listed: ListedDeal) {
@@ -37,5 +63,8 @@ view DispatcherButtons(listed: ListedDeal) {
     }
   }
 
-  <div class="row"><button class="danger" on.click={await release()}>"Release trip"</button></div>
+  <button class="danger" on.click={await release()}>"Release trip"</button>
+  if listed.deal.release_request is not none {
+    <button on.click={await Server.deals.keep(@decision.seen)}>"Keep it sold"</button>
+  }
 }
