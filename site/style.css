@@ -10,6 +10,9 @@ h1, h2, td, li, p { overflow-wrap: break-word }
 .me small { display: block; color: var(--muted-foreground); text-transform: capitalize }
 .refusal { max-width: 36rem; margin: 12vh auto; padding: 1rem; text-align: center }
 
+/* A table's cell may have a second, quieter line. */
+td small { display: block; color: var(--muted-foreground) }
+
 /* Forms */
 .short-form { max-width: 28rem }
 .pair { display: grid; grid-template-columns: repeat(auto-fit, minmax(7.5rem, 1fr)); gap: 1rem }

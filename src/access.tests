@@ -36,10 +36,13 @@ test "only a manager can tell what someone's email address is" with scenarios {
   })
 }
 
-const for_anyone = "/_calls/account/* /_calls/reset/* /_calls/session /_calls/sign_out"
+const for_anyone =
+  "/_calls/account/* /_calls/reset/* /_calls/deals/waiting_count /_calls/session /_calls/sign_out"
+
 const for_looking = """
   {for_anyone} /_calls/trips/list /_calls/trips/one /_calls/places/* /_calls/shippers/list
   /_calls/shippers/one /_calls/loads/list /_calls/prospects/* /_calls/sample/is_offered
+  /_calls/deals/list
   """
 const for_salespeople = """
   {for_looking} /_calls/shippers/add /_calls/shippers/change /_calls/shippers/remove

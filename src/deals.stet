@@ -1,5 +1,6 @@
 // What happens to a trip once it has been sold.
 import calls { Edit, Seen }
+import fields
 import time
 import server/backend { Now, ServerZone, User }
 import ../share/lanes { Lane }
@@ -30,6 +31,8 @@ pub data ListedDeal {
   may_change: Bool,
   may_release: Bool,
 }
+
+pub ListedDeal is fields.Fields
 
 fn Deal.new(trip_id: Str, sale: Sale) -> Deal {
   Deal {
@@ -64,6 +67,25 @@ pub fn on_trip(db: State, user: User, trip_id: Str, today: time.Date) -> ListedD
     may_change: access.looks_after(user, access.shipper(db, user, sale.shipper_id, :look)),
     may_release: access.may(user, :release),
   }
+}
+
+export query list(user: User, now: Now, zone: ServerZone, db: State) -> List<ListedDeal> {
+  access.permit(user, :look)
+  all_deals(db, user, dates.today(now, zone))
+}
+
+// How many deals are waiting for this user to decide something.
+export query waiting_count(user: User, now: Now, zone: ServerZone, db: State) -> Int {
+  if not access.may(user, :look) { return 0 }
+  all_deals(db, user, dates.today(now, zone)).count(listed => match listed.status {
+    :release_asked => listed.may_release
+    :trial_over => listed.may_change
+    :trial | :contract => false
+  })
+}
+
+fn all_deals(db: State, user: User, today: time.Date) -> List<ListedDeal> {
+  db.sales.all().keys().filter_map(trip_id => on_trip(db, user, trip_id, today))
 }
 
 export mutation change_terms(

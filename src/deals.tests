@@ -1,8 +1,9 @@
 import test_tabs { css }
 import server/scenarios { TestClient, wait }
 import ./account { signed_in }
+import ./loads { add_load }
 import ./main { play }
-import ./office { dispatcher, open_office }
+import ./office { dispatcher, open_office, tulsa }
 import ./sales { march, ranking_for, sign }
 import ./state { Agreement }
 import ./trips
@@ -157,5 +158,26 @@ test "nobody else is offered or allowed a change to a salesperson's deal" with t
       expect other.send(Server.deals.ask_release(Seen.of(deal), "Mine")) fails e
         and e.kind is :forbidden
     }
+  })
+}
+
+test "the deals that need a decision come first, and are counted for whoever decides"
+    with test_tabs {
+  play(() => {
+    office = open_office()
+    to_tulsa = add_load(office.sue, office.cask, tulsa())
+    sign(office.sue, office.tulsa_trip, to_tulsa, :trial(march(1)), 450)
+    sign(office.sam, office.memphis_trip, office.acme_load, rate: 570)
+    seen = Seen.of(deal_on(office.sam, office.memphis_trip))
+    office.sam.send(Server.deals.ask_release(seen, "Their mill is closing."))
+    wait(24h)
+
+    tab = office.dee.open_tab("/deals")
+    expect tab.texts(css("tbody a")) == ["Acme", "Cask"]
+    expect tab.texts(css("tbody .badge")) == ["Release asked", "Trial over"]
+    expect tab.texts(css("tbody .rate")) == ["$570 $2.00 a mile", "$450 $2.50 a mile"]
+    expect tab.texts(css(".waiting")) == ["1"]
+    expect office.sue.open_tab("/").texts(css(".waiting")) == ["1"]
+    expect office.sam.open_tab("/").count(css(".waiting")) == 0
   })
 }

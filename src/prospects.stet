@@ -23,9 +23,9 @@ pub data Prospect {
 
 pub Prospect is fields.Fields
 
-// All of these are miles a week. `reachable` is how many of the empty ones the prospects could
-// remove between them, which is less than the sum of their own if they're rivals.
-pub data Totals { empty: Int, reachable: Int }
+// These are for a week, and in miles but for `dollars`. `reachable` is how many empty ones the
+// prospects could remove between them, which is less than the sum of their own if they're rivals.
+pub data Totals { empty: Int, reachable: Int, filled: Int, dollars: Int }
 
 pub data ProspectList { totals: Totals, prospects: List<Prospect> }
 
@@ -34,13 +34,19 @@ export query list(user: User, db: State) -> ProspectList {
   for_sale = market.current(db)
   (standings, demand) = (for_sale.ranking(), for_sale.demand())
   ProspectList {
-    totals: totals(for_sale),
+    totals: totals(db, for_sale),
     prospects: standings.map(standing => describe(db, standing, standings, demand)),
   }
 }
 
-fn totals(for_sale: Market) -> Totals {
-  Totals { empty: for_sale.trips.sum(trip => trip.miles), reachable: for_sale.reachable_miles() }
+fn totals(db: State, for_sale: Market) -> Totals {
+  empty = for_sale.trips.sum(trip => trip.miles)
+  Totals {
+    empty,
+    reachable: for_sale.reachable_miles(),
+    filled: db.trips.all().values().sum(trip => trip.miles) - empty,
+    dollars: db.sales.all().values().sum(sale => sale.terms.rate),
+  }
 }
 
 fn describe(db: State, standing: Standing, all: [Standing], demand: ranking.Demand) -> Prospect {

@@ -2,7 +2,8 @@ import test_tabs { BrowserTab, css }
 import server/scenarios { becomes_true }
 import ./loads { add_load }
 import ./main { play }
-import ./office { home_from, memphis, open_office, salesperson }
+import ./office { home_from, memphis, open_office, salesperson, tulsa }
+import ./sales { march, sign }
 import ./shippers { add_shipper }
 import ./trips { add_trip }
 
@@ -32,7 +33,7 @@ test "the list shows each shipper's place, miles, trips and rivals" with test_ta
     expect tab.attribute(css("tbody tr:nth-child(2) .bar span"), "style") == "width: 61%;"
 
     // Memphis counts once towards what could be filled, though two shippers want it.
-    expect tab.texts(css(".stats dd")) == ["1,440", "680"]
+    expect tab.texts(css(".stats dd")) == ["1,440", "680", "0", "$0"]
   })
 }
 
@@ -51,6 +52,16 @@ test "an empty list says how to begin" with test_tabs {
   play(() => {
     tab = salesperson("Sam").open_tab("/")
     expect tab.has_text(css("main"), "No prospects yet.")
-    expect tab.texts(css(".stats dd")) == ["0", "0"]
+    expect tab.texts(css(".stats dd")) == ["0", "0", "0", "$0"]
+  })
+}
+
+test "the totals count a trial and a contract as filled" with test_tabs {
+  play(() => {
+    office = open_office()
+    sign(office.sue, office.memphis_trip, office.bolt_load, rate: 700)
+    to_tulsa = add_load(office.sue, office.cask, tulsa())
+    sign(office.sue, office.tulsa_trip, to_tulsa, :trial(march(9)), 450)
+    expect office.dee.open_tab("/").texts(css(".stats dd")) == ["975", "215", "465", "$1,150"]
   })
 }

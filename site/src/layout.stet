@@ -5,6 +5,7 @@ import router
 import widgets/dialog
 import widgets/toasts
 import ../../src/account
+import ../../src/deals
 import ./sign_in { SignInAgain }
 
 // Goes around every screen.
@@ -38,6 +39,7 @@ pub view Welcome(children: view()) {
 // Goes around the screens that need an account.
 pub view Shell(children: view()) in Layout {
   live me = await Server.account.me()
+  live deals_waiting = await Server.deals.waiting_count()
 
   // Keeps every screen up to date with what the others are doing.
   task live { await Server.follow_changes() }
@@ -50,6 +52,12 @@ pub view Shell(children: view()) in Layout {
         <a href="/trips" aria-current={current("trips")}><Icon name={icons.route}/>"Trips"</a>
         <a href="/shippers" aria-current={current("shippers")}>
           <Icon name={icons.factory}/>"Shippers"
+        </a>
+        <a href="/deals" aria-current={current("deals")}>
+          <Icon name={icons.handshake}/>"Deals"
+          if @deals_waiting > 0 {
+            <span class="badge danger waiting" title="Waiting for you">"{@deals_waiting}"</span>
+          }
         </a>
         if @me.allowed.has(:manage) {
           <a href="/people" aria-current={current("people")}><Icon name={icons.users}/>"People"</a>

@@ -31,6 +31,8 @@ view Figures(totals: Totals) {
   <dl class="stats">
     <div><dt>"Empty miles a week"</dt><dd>{totals.empty.with_commas()}</dd></div>
     <div><dt>"Prospects could fill"</dt><dd>{totals.reachable.with_commas()}</dd></div>
+    <div><dt>"Filled so far"</dt><dd>{totals.filled.with_commas()}</dd></div>
+    <div><dt>"Earned a week on the way home"</dt><dd>"${totals.dollars.with_commas()}"</dd></div>
   </dl>
 }
 

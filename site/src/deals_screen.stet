@@ -1,0 +1,63 @@
+// Every trip that's sold, with those that need a decision first.
+import locale
+import extra/data_table { DataTable, FilterOption, column }
+import ../../share/statuses { DealStatus }
+import ../../src/deals { ListedDeal }
+import ./layout { Shell }
+import ./terms_fields { per_mile }
+
+view DealsScreen() at "/deals" in Shell {
+  live all = await Server.deals.list()
+
+  <title>"Deals"</title>
+  <header>
+    <hgroup>
+      <h1>"Deals"</h1><p>"The trips that now come home loaded. Open one to change it."</p>
+    </hgroup>
+  </header>
+  <DealTable all={@all}/>
+}
+
+view DealTable(all: List<ListedDeal>) {
+  live statuses =
+    DealStatus.all.map(status => FilterOption { value: status.name, label: status.label })
+  live columns = [
+    column("shipper", "Shipper"),
+    column("status", "Status", options: @statuses, cell_class: "card-top"),
+    column("lane.route.from", "Trip", also_shows: ["lane.route.to", "lane.weekday"]),
+    column("miles", "Miles"),
+    column("deal.terms.rate", "Rate"),
+    column("seller", "Sold by", filter: true),
+  ]
+  live table =
+    data_table.table(all, listed => listed.deal.trip_id, @columns, default_sort: "status")
+
+  <DataTable
+    table={@table}
+    label="Deals"
+    empty="Nothing is sold yet. Start at the top of the prospects."
+  >
+    view cell(listed, field) {
+      match field {
+        "shipper" => <a class="row-link" href="/trips/{listed.deal.trip_id}">{listed.shipper}</a>
+        "status" => <Status listed={listed}/>
+        "lane.route.from" => <div>
+          {listed.lane.route.text()}
+          <small>"{listed.lane.weekday.label} · {listed.lane.trailer.label}"</small>
+        </div>
+        "deal.terms.rate" => <div class="rate">
+          "${listed.deal.terms.rate.with_commas()} "
+          <small>"{per_mile(listed.deal.terms.rate, listed.miles)} a mile"</small>
+        </div>
+        else => "{@table.cell_text(listed, field)}"
+      }
+    }
+  </DataTable>
+}
+
+view Status(listed: ListedDeal) {
+  <span class="badge {listed.status.tone}">{listed.status.label}</span>
+  if listed.deal.terms.agreement is :trial(last_day) {
+    <span class="muted wide-only">" last day {locale.date(last_day, :month_and_day)}"</span>
+  }
+}
