@@ -42,7 +42,7 @@ const for_anyone =
 const for_looking = """
   {for_anyone} /_calls/trips/list /_calls/trips/one /_calls/places/* /_calls/shippers/list
   /_calls/shippers/one /_calls/loads/list /_calls/prospects/* /_calls/sample/is_offered
-  /_calls/deals/list
+  /_calls/deals/list /_calls/history/*
   """
 const for_salespeople = """
   {for_looking} /_calls/shippers/add /_calls/shippers/change /_calls/shippers/remove

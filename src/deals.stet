@@ -2,12 +2,13 @@
 import calls { Edit, Seen }
 import fields
 import time
-import server/backend { Now, ServerZone, User }
+import server/backend { Now, ServerZone, Tx, User }
 import ../share/lanes { Lane }
 import ../share/statuses { DealStatus }
 import ./access
 import ./account
 import ./dates
+import ./history
 import ./state { Reason, Sale, State, Terms }
 
 // What a decision about a sale depends on. The trip may have been released and sold again since the
@@ -90,9 +91,9 @@ fn all_deals(db: State, user: User, today: time.Date) -> List<ListedDeal> {
 
 export mutation change_terms(
   user: User,
-  now: Now,
   zone: ServerZone,
   edit db: State,
+  edit tx: Tx,
   trip_id: Text,
   load_id: Text,
   terms: Edit<Terms>,
@@ -103,33 +104,46 @@ export mutation change_terms(
   }
 
   changed = terms.over(sale.terms)
+  if changed == sale.terms { return changed }
   if changed.agreement != sale.terms.agreement and changed.agreement is :trial(last_day) {
-    dates.check_not_past(last_day, dates.today(now, zone), "The trial's last day")
+    dates.check_not_past(last_day, dates.today(tx.now, zone), "The trial's last day")
   }
 
   db.sales.put(trip_id, Sale { ..sale, terms: changed })
+  history.record(edit db, edit tx, trip_id, sale, :terms_changed(changed))
   changed
 }
 
 // The trip stays sold until a dispatcher agrees.
-export mutation ask_release(user: User, edit db: State, seen: Seen<Deal>, reason: Reason) {
+export mutation ask_release(
+  user: User,
+  edit db: State,
+  edit tx: Tx,
+  seen: Seen<Deal>,
+  reason: Reason,
+) {
   trip_id = seen.value.trip_id
   sale = access.own_sale(db, user, trip_id)
   seen.check_unchanged(Deal(trip_id, sale))
   db.sales.put(trip_id, Sale { ..sale, release_request: reason })
+  history.record(edit db, edit tx, trip_id, sale, :release_asked(reason))
 }
 
 // Ends a request for a release, and leaves the trip sold.
-export mutation keep(user: User, edit db: State, seen: Seen<Deal>) {
+export mutation keep(user: User, edit db: State, edit tx: Tx, seen: Seen<Deal>) {
   trip_id = seen.value.trip_id
   sale = access.sale_to_keep(db, user, trip_id)
   seen.check_unchanged(Deal(trip_id, sale))
+  if sale.release_request is none { return }
   db.sales.put(trip_id, Sale { ..sale, release_request: none })
+  history.record(edit db, edit tx, trip_id, sale, :kept)
 }
 
 // The trip is open again, and its load is a prospect again.
-export mutation release(user: User, edit db: State, seen: Seen<Deal>) {
+export mutation release(user: User, edit db: State, edit tx: Tx, seen: Seen<Deal>) {
   trip_id = seen.value.trip_id
-  seen.check_unchanged(Deal(trip_id, access.sale(db, user, trip_id, :release)))
+  sale = access.sale(db, user, trip_id, :release)
+  seen.check_unchanged(Deal(trip_id, sale))
   db.sales.remove(trip_id)
+  history.record(edit db, edit tx, trip_id, sale, :released)
 }

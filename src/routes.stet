@@ -4,6 +4,7 @@ import server/http
 import ./account
 import ./account_mail
 import ./deals
+import ./history
 import ./loads
 import ./people
 import ./places
@@ -26,6 +27,7 @@ pub fn config() -> http.Config {
 pub fn add(edit router: backend.Router) {
   account.add_routes(edit router)
   deals.add_routes(edit router)
+  history.add_routes(edit router)
   loads.add_routes(edit router)
   people.add_routes(edit router)
   places.add_routes(edit router)

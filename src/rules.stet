@@ -11,7 +11,7 @@ pub State is saved_state.Stored {
 
   fn rules(before: State, after: State, edit tx: saved_state.Tx) {
     // A new table won't compile until it's listed here.
-    State { names, trips, shippers, loads, sales } = after
+    State { names, trips, shippers, loads, sales, history } = after
     is_dispatcher = tx.role == Role.dispatcher.rank()
     is_manager = tx.role == Role.manager.rank()
 
@@ -70,6 +70,17 @@ pub State is saved_state.Stored {
       sales.all_changes(before.sales, (_, _, sale) => sale is not none or is_dispatcher)
     kept_releases = tx.keeps_rule("only a dispatcher releases a sold trip", by_dispatcher)
     proved require kept_releases
+
+    is_recorded = sales.all_changes(before.sales, (trip_id, _, _) => {
+      history.count_under(trip_id) > before.history.count_under(trip_id)
+    })
+
+    kept_records = tx.keeps_rule("every change to a deal is in the history", is_recorded)
+    proved require kept_records
+
+    only_grows = history.all_old_rows(before.history, _ => false)
+    kept_history = tx.keeps_rule("the history is never edited", only_grows)
+    proved require kept_history
   }
 
   // A new release also tests these on the rows that it starts with.

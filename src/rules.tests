@@ -18,6 +18,7 @@ fn starting_state() -> State {
   }
 
   db.sales.insert("sold", sale_of("milk"))
+  db.history.insert(("sold", "1"), an_event())
   db.shippers.insert("idle", shipper_of("sam", "Idle"))
   db
 }
@@ -33,6 +34,20 @@ fn shipper_of(owner_id: Str, name: ShipperName = "Acme") -> Shipper {
 
 // Returns the name of the rule that stops this person from making the edit, or "" if none does.
 fn broken_by(user_id: Str, role: Role, make_edit: fn(edit State)) -> Text {
+  broken_without_record(user_id, role, db => {
+    for trip_id in ["sold", "open", "no such trip"] {
+      db.history.insert((trip_id, "2"), an_event())
+    }
+
+    make_edit(edit db)
+  })
+}
+
+fn an_event() -> Event {
+  Event { at: Moment.epoch(), user_id: "sam", lane: tulsa(), shipper: "Acme", what: :kept }
+}
+
+fn broken_without_record(user_id: Str, role: Role, make_edit: fn(edit State)) -> Text {
   before = starting_state()
   var after = copy before, tx = saved_state.fake_tx(user_id, Moment.epoch(), role.rank())
   make_edit(edit after)
@@ -141,4 +156,18 @@ test "only its shipper's salesperson or a manager asks for a release" {
   expect broken_by("sam", :salesperson, db => db.sales.put("sold", asked)) == ""
   expect broken_by("pat", each(:salesperson, :dispatcher), db => db.sales.put("sold", asked))
     == rule
+}
+
+test "every change to a deal is in the history" {
+  rule = "every change to a deal is in the history"
+  expect broken_without_record("dee", :dispatcher, db => db.sales.remove("sold")) == rule
+  expect broken_without_record("max", :manager, db => db.sales.put("open", sale_of("cream")))
+    == rule
+}
+
+test "the history is never edited" {
+  rule = "the history is never edited"
+  blamed = Event { ..an_event(), user_id: "sue" }
+  expect broken_by("max", :manager, db => db.history.put(("sold", "1"), blamed)) == rule
+  expect broken_by("max", :manager, db => db.history.remove(("sold", "1"))) == rule
 }

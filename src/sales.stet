@@ -5,6 +5,7 @@ import ../share/lanes { Lane }
 import ./access
 import ./account
 import ./dates
+import ./history
 import ./market
 import ./matching
 import ./ranking { Position }
@@ -73,6 +74,7 @@ export mutation sell(
 
   sale = Sale { load_id, shipper_id: load.shipper_id, seller_id: user.id, sold_at: tx.now, terms }
   db.sales.insert(trip_id, sale)
+  history.record(edit db, edit tx, trip_id, sale, :sold(terms))
 }
 
 fn obstacle(db: State, trip_id: Str, trip: Trip, load_id: Str, load: Load) -> Text? {

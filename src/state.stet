@@ -90,6 +90,18 @@ pub SaleIndexes is store.Indexes<Text, Sale> {
   }
 }
 
+pub type Happening = sold(Terms) | terms_changed(Terms) | release_asked(Text) | kept | released
+
+// The lane and the shipper's name are copied, so that this still reads true once they've changed or
+// gone.
+pub data Event { at: Moment, user_id: Text, lane: Lane, shipper: Text, what: Happening }
+
+pub data EventIndexes { in_order: store.Index<Text> }
+
+pub EventIndexes is store.Indexes<(Text, Text), Event> {
+  fn add_keys(edit self, key: (Text, Text), _event: Event) { @in_order.add(key.1) }
+}
+
 pub type State {
   // By user id. Show these to others, and not email addresses.
   pub names: store.Table<Text, UserName> = store.Table(),
@@ -99,6 +111,9 @@ pub type State {
 
   // By trip id, so a trip has room for only one.
   pub sales: store.Table<Text, Sale, store.InMemory, SaleIndexes> = store.Table(),
+
+  // By trip id, and then an id that sorts after all earlier events'.
+  pub history: store.Table<(Text, Text), Event, store.InMemory, EventIndexes> = store.Table(),
 }
 
 pub fn State.is_load_sold(self, load_id: Str) -> Bool {

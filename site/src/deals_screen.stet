@@ -3,11 +3,14 @@ import locale
 import extra/data_table { DataTable, FilterOption, column }
 import ../../share/statuses { DealStatus }
 import ../../src/deals { ListedDeal }
+import ../../src/history
+import ./history_list { HistoryList }
 import ./layout { Shell }
 import ./terms_fields { per_mile }
 
-view DealsScreen() at "/deals" in Shell {
+view DealsScreen(before: Text = "") at "/deals" in Shell {
   live all = await Server.deals.list()
+  live events = await Server.history.latest(before)
 
   <title>"Deals"</title>
   <header>
@@ -16,6 +19,14 @@ view DealsScreen() at "/deals" in Shell {
     </hgroup>
   </header>
   <DealTable all={@all}/>
+  <section>
+    <h2>"History"</h2>
+    <HistoryList entries={@events.entries} shows_lanes={true}/>
+    <nav class="row" aria-label="Pages of the history">
+      if not before.is_empty() { <a href="/deals">"Newest"</a> }
+      if @events.older is some(cursor) { <a class="end" href="/deals?before={cursor}">"Older"</a> }
+    </nav>
+  </section>
 }
 
 view DealTable(all: List<ListedDeal>) {

@@ -3,8 +3,10 @@ import calls
 import router
 import widgets/dialog
 import ../../src/account
+import ../../src/history
 import ../../src/trips { Plan, Suitor }
 import ./deal_panel { DealPanel }
+import ./history_list { HistoryList }
 import ./lane_facts { LaneFacts }
 import ./layout { Shell }
 import ./trip_forms { EditTripDialog }
@@ -12,6 +14,7 @@ import ./trip_forms { EditTripDialog }
 view TripScreen(id: Text) at "/trips/{id}" in Shell {
   live me = await Server.account.me()
   live trip = await Server.trips.one(id)
+  live events = await Server.history.of_trip(id)
   live plan = @trip.plan
 
   <title>{@plan.lane.route.text()}</title>
@@ -26,6 +29,9 @@ view TripScreen(id: Text) at "/trips/{id}" in Shell {
     if @trip.sold is some(listed) { <DealPanel listed={listed}/> }
     <Suitors trip_id={id} suitors={@trip.suitors} is_sold={@trip.sold is not none}/>
   </div>
+  if not @events.is_empty() {
+    <section><h2>"History"</h2><HistoryList entries={@events} shows_lanes={false}/></section>
+  }
 }
 
 view Suitors(trip_id: Text, suitors: List<Suitor>, is_sold: Bool) {
