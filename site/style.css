@@ -17,7 +17,7 @@ td small { display: block; color: var(--muted-foreground) }
 .short-form { max-width: 28rem }
 .pair { display: grid; grid-template-columns: repeat(auto-fit, minmax(7.5rem, 1fr)); gap: 1rem }
 .choices { display: flex; flex-flow: row wrap; gap: 0.25rem 0.9rem }
-dialog:has(.pair) { width: 34rem }
+dialog:has(.pair, .choices) { width: 36rem }
 
 /* Signing in */
 .doorway { display: grid; grid-template-columns: 1fr 1fr; min-height: 100dvh }

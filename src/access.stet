@@ -3,10 +3,11 @@
 import calls
 import server/backend { User }
 import server/members
+import server/private_rows
 import ./account
 import ./roles
 import ./roles { Role }
-import ./state { Load, Sale, Shipper, State, Trip }
+import ./state { Load, PhoneCall, Sale, Shipper, State, Trip }
 
 pub table Action | refusal: Str {
   look           | "You've joined. Now ask a manager to give you a role."
@@ -59,6 +60,19 @@ pub fn own_shipper(db: State, user: User, id: Str) -> Shipper {
   }
 
   saved
+}
+
+// Gives the calls to a shipper, by id and oldest first. This is the only way to read their notes.
+pub fn calls_to(db: State, user: User, shipper_id: Str) -> List<(Text, PhoneCall)> {
+  claim result.is_empty()
+    or (db.shippers.row(shipper_id) is some(saved)
+      and (user.role == Role.manager.rank()
+        or (user.role == Role.salesperson.rank() and saved.owner_id == user.id)))
+
+  if not (db.shippers.get(shipper_id) is some(saved) and looks_after(user, saved)) { return [] }
+  reader = private_rows.read_as(shipper_id)
+  rows = db.phone_calls.all_with_key(it => it.shipper, shipper_id).to_list()
+  rows.filter_map(((id, stored)) => (id, try stored.read(reader)))
 }
 
 pub fn own_load(db: State, user: User, id: Str) -> Load {

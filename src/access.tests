@@ -5,8 +5,9 @@ import server/two_worlds
 import ./account { joined, signed_in }
 import ./loads { add_load }
 import ./main { play }
-import ./office { dispatcher, home_from, memphis, salesperson, tulsa }
+import ./office { dispatcher, home_from, memphis, open_office, salesperson, tulsa }
 import ./people { invited }
+import ./phone_calls { logging_call }
 import ./sales { sign }
 import ./shippers { add_shipper }
 import ./trips { add_trip }
@@ -36,18 +37,31 @@ test "only a manager can tell what someone's email address is" with scenarios {
   })
 }
 
+test "another salesperson or a dispatcher can't tell what's in the note of a call" with scenarios {
+  set_time_limit(5m)
+  two_worlds.run(play, worlds => {
+    office = open_office()
+    _ = worlds.secretly_either(
+      owner: office.sam,
+      outsiders: [copy office.sue, copy office.dee],
+      () => office.sam.post_call(logging_call(office.acme, :quoted, "They'd pay 900.")),
+      () => office.sam.post_call(logging_call(office.acme, :quoted, "Their buyer is leaving.")),
+    )
+  })
+}
+
 const for_anyone =
   "/_calls/account/* /_calls/reset/* /_calls/deals/waiting_count /_calls/session /_calls/sign_out"
 
 const for_looking = """
   {for_anyone} /_calls/trips/list /_calls/trips/one /_calls/places/* /_calls/shippers/list
   /_calls/shippers/one /_calls/loads/list /_calls/prospects/* /_calls/sample/is_offered
-  /_calls/deals/list /_calls/history/*
+  /_calls/deals/list /_calls/phone_calls/list /_calls/history/*
   """
 const for_salespeople = """
   {for_looking} /_calls/shippers/add /_calls/shippers/change /_calls/shippers/remove
   /_calls/loads/* /_calls/sales/* /_calls/deals/change_terms /_calls/deals/ask_release
-  /_calls/deals/keep
+  /_calls/deals/keep /_calls/phone_calls/log
   """
 const for_dispatchers = "{for_looking} /_calls/trips/* /_calls/deals/release /_calls/deals/keep"
 
@@ -66,6 +80,7 @@ fn set_up_office(name: Str) -> Customer {
   mills = add_shipper(sam, "{name} mills")
   _ = add_load(sam, mills, tulsa())
   sign(sam, trip_id, add_load(sam, mills, memphis()))
+  sam.send(logging_call(mills, :spoke, "{name} called"))
   _ = add_shipper(sam, "{name} foods")
 
   Customer {

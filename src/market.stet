@@ -3,11 +3,10 @@ import ./matching { FreeLoad, OpenTrip }
 import ./ranking { Candidate, Market }
 import ./state { State }
 
+// A shipper that has said no isn't a candidate.
 pub fn current(db: State) -> Market {
-  Market {
-    trips: open_trips(db),
-    candidates: db.shippers.all().keys().map(id => candidate(db, id)),
-  }
+  willing = db.shippers.all().to_list().filter(((_, shipper)) => shipper.progress is not :declined)
+  Market { trips: open_trips(db), candidates: willing.map(((id, _)) => candidate(db, id)) }
 }
 
 pub fn open_trips(db: State) -> List<OpenTrip> {

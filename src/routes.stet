@@ -7,6 +7,7 @@ import ./deals
 import ./history
 import ./loads
 import ./people
+import ./phone_calls
 import ./places
 import ./prospects
 import ./reset
@@ -30,6 +31,7 @@ pub fn add(edit router: backend.Router) {
   history.add_routes(edit router)
   loads.add_routes(edit router)
   people.add_routes(edit router)
+  phone_calls.add_routes(edit router)
   places.add_routes(edit router)
   prospects.add_routes(edit router)
   reset.add_routes(edit router)

@@ -11,7 +11,7 @@ pub State is saved_state.Stored {
 
   fn rules(before: State, after: State, edit tx: saved_state.Tx) {
     // A new table won't compile until it's listed here.
-    State { names, trips, shippers, loads, sales, history } = after
+    State { names, trips, shippers, phone_calls, loads, sales, history } = after
     is_dispatcher = tx.role == Role.dispatcher.rank()
     is_manager = tx.role == Role.manager.rank()
 
@@ -31,6 +31,19 @@ pub State is saved_state.Stored {
 
     kept_owners = tx.keeps_rule("only its salesperson or a manager changes a shipper", by_owner)
     proved require kept_owners
+
+    own_calls = phone_calls.all_old_rows(
+      before.phone_calls,
+      call => works_on(tx, before, call.owner),
+    )
+      and phone_calls.all_new_values(
+        before.phone_calls,
+        call => call.owner,
+        id => works_on(tx, after, id),
+      )
+    kept_own_calls =
+      tx.keeps_rule("only its shipper's salesperson or a manager logs a call", own_calls)
+    proved require kept_own_calls
 
     own_loads = loads.all_old_rows(before.loads, load => works_on(tx, before, load.shipper_id))
       and loads.all_new_values(before.loads, load => load.shipper_id, id => works_on(tx, after, id))

@@ -171,3 +171,12 @@ test "the history is never edited" {
   expect broken_by("max", :manager, db => db.history.put(("sold", "1"), blamed)) == rule
   expect broken_by("max", :manager, db => db.history.remove(("sold", "1"))) == rule
 }
+
+test "only its shipper's salesperson or a manager logs a call" {
+  rule = "only its shipper's salesperson or a manager logs a call"
+  call =
+    Private("acme", PhoneCall { at: Moment.epoch(), user_id: "sam", outcome: :spoke, note: "" })
+  expect broken_by("sam", :salesperson, db => db.phone_calls.put("1", call)) == ""
+  expect broken_by("pat", each(:salesperson, :dispatcher), db => db.phone_calls.put("1", call))
+    == rule
+}

@@ -23,7 +23,7 @@ fn Details.new(saved: Shipper) -> Details {
 export query list(user: User, db: State) -> List<ListedShipper> {
   access.permit(user, :look)
   db.shippers.all().map(row => {
-    Shipper { name, contact, phone, owner_id } = row.value()
+    Shipper { name, contact, phone, owner_id, .. } = row.value()
     ListedShipper { id: row.key(), name, contact, phone, owner: account.name_of(db, owner_id) }
   })
 }
@@ -74,6 +74,10 @@ export mutation remove(user: User, edit db: State, id: Text, seen: Seen<Details>
   for load_id in db.loads.all_with_key(it => it.shipper, id).keys() {
     if db.is_load_sold(load_id) { panic("a load is only sold under its own shipper") }
     db.loads.remove(load_id)
+  }
+
+  for call_id in db.phone_calls.all_with_key(it => it.shipper, id).keys() {
+    db.phone_calls.remove(call_id)
   }
 
   db.shippers.remove(id)

@@ -4,9 +4,11 @@ part rules
 import time
 import unicode
 import server/members
+import server/private_rows { Private }
 import server/saved_state
 import server/store
 import ../share/lanes { Lane, Weekday }
+import ../share/statuses { Outcome, Progress }
 import ./roles { Role }
 
 // A form shows the message that follows each `where`.
@@ -40,8 +42,14 @@ pub type ShipperName = Text
 
 pub type ShortText = Text where it.char_count() <= 80, "Keep this to 80 characters."
 
-// `owner_id` is the salesperson who looks after it.
-pub data Shipper { name: ShipperName, contact: ShortText, phone: ShortText, owner_id: Text }
+pub data Shipper {
+  name: ShipperName,
+  contact: ShortText,
+  phone: ShortText,
+  owner_id: Text,  // the salesperson who looks after it
+  progress: Progress = :new,
+  next_call: time.Date? = none,
+}
 
 pub data ShipperIndexes { name: store.Index<Text> }
 
@@ -49,6 +57,17 @@ pub ShipperIndexes is store.Indexes<Text, Shipper> {
   fn add_keys(edit self, _id: Text, shipper: Shipper) {
     @name.add_unique(unicode.name_key(shipper.name))
   }
+}
+
+pub type Note = Text where it.char_count() <= 2_000, "Keep the note to 2,000 characters."
+
+// Each is saved as a private row whose owner is its shipper's id.
+pub data PhoneCall { at: Moment, user_id: Text, outcome: Outcome, note: Note }
+
+pub data PhoneCallIndexes { shipper: store.Index<Text> }
+
+pub PhoneCallIndexes is store.Indexes<Text, Private<PhoneCall>> {
+  fn add_keys(edit self, _id: Text, call: Private<PhoneCall>) { @shipper.add(call.owner) }
 }
 
 // A truckload that a shipper sends every week.
@@ -107,6 +126,8 @@ pub type State {
   pub names: store.Table<Text, UserName> = store.Table(),
   pub trips: store.Table<Text, Trip, store.InMemory, TripIndexes> = store.Table(),
   pub shippers: store.Table<Text, Shipper, store.InMemory, ShipperIndexes> = store.Table(),
+  pub phone_calls: store.Table<Text, Private<PhoneCall>, store.InMemory, PhoneCallIndexes> =
+    store.Table(),
   pub loads: store.Table<Text, Load, store.InMemory, LoadIndexes> = store.Table(),
 
   // By trip id, so a trip has room for only one.

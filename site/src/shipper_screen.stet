@@ -4,7 +4,9 @@ import router
 import widgets/dialog
 import ../../src/account
 import ../../src/loads
+import ../../src/phone_calls
 import ../../src/shippers { Details }
+import ./call_log { CallLog }
 import ./layout { Shell }
 import ./load_list { LoadList }
 import ./shipper_forms { EditShipperDialog, HandOverDialog }
@@ -13,6 +15,7 @@ view ShipperScreen(id: Text) at "/shippers/{id}" in Shell {
   live me = await Server.account.me()
   live shipper = await Server.shippers.one(id)
   live its_loads = await Server.loads.list(id)
+  live its_calls = await Server.phone_calls.list(id)
   live details = @shipper.details
   live about = [@details.contact, @details.phone, "Looked after by {@shipper.owner}"]
 
@@ -26,7 +29,19 @@ view ShipperScreen(id: Text) at "/shippers/{id}" in Shell {
       <ShipperButtons id={id} details={@details} may_hand_over={@me.allowed.has(:manage)}/>
     }
   </header>
-  <LoadList shipper_id={id} listed={@its_loads} may_change={@shipper.may_change}/>
+  <div class="columns">
+    <LoadList shipper_id={id} listed={@its_loads} may_change={@shipper.may_change}/>
+    if @shipper.may_change {
+      <CallLog shipper_id={id} logged={@its_calls}/>
+    } else {
+      <section>
+        <h2>"Calls"</h2>
+        <p class="muted">
+          "Only its salesperson and the managers can read the notes of its calls."
+        </p>
+      </section>
+    }
+  </div>
 }
 
 view ShipperButtons(id: Text, details: Details, may_hand_over: Bool) {
