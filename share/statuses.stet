@@ -27,3 +27,13 @@ pub table Progress.after(self, outcome: Outcome) -> Progress {
   :new    | :no_answer => :tried
   _       | :no_answer => self
 }
+
+pub table Stage | label: Str       | tone: Literal {
+  new           | "Not called"     | ""
+  tried         | "No answer yet"  | ""
+  talking       | "Talking"        | "hue-2"
+  quoted        | "Quoted"         | "hue-3"
+  trial         | "On trial"       | "hue-1"
+  contract      | "Contract"       | "success"
+  declined      | "Not interested" | "danger"
+}

@@ -47,9 +47,13 @@ pub fn shipper(db: State, user: User, id: Str, action: Action) -> Shipper {
   db.shippers.get(id) else fail calls.not_found("That shipper has been removed.")
 }
 
+pub fn is_salesperson_of(user: User, saved: Shipper) -> Bool {
+  may(user, :sell) and saved.owner_id == user.id
+}
+
 // Whether the user may change this shipper and all that belongs to it.
 pub fn looks_after(user: User, saved: Shipper) -> Bool {
-  may(user, :sell) and (saved.owner_id == user.id or may(user, :manage))
+  is_salesperson_of(user, saved) or may(user, :manage)
 }
 
 pub fn own_shipper(db: State, user: User, id: Str) -> Shipper {

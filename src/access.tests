@@ -55,7 +55,8 @@ const for_anyone =
 
 const for_looking = """
   {for_anyone} /_calls/trips/list /_calls/trips/one /_calls/places/* /_calls/shippers/list
-  /_calls/shippers/one /_calls/loads/list /_calls/prospects/* /_calls/sample/is_offered
+  /_calls/shippers/one /_calls/shippers/to_call
+  /_calls/loads/list /_calls/prospects/* /_calls/sample/is_offered
   /_calls/deals/list /_calls/phone_calls/list /_calls/history/*
   """
 const for_salespeople = """

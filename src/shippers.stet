@@ -1,38 +1,61 @@
 // The companies whose freight might fill the trips.
 import calls { Edit, Seen }
 import fields
+import time
 import unicode
-import server/backend { Tx, User }
+import server/backend { Now, ServerZone, Tx, User }
 import ./access
 import ./account
+import ./dates
+import ./market
+import ./ranking { Position }
+import ./stages
+import ./stages { Pursuit }
 import ./state { Shipper, ShipperName, ShortText, State }
 
 // What a salesperson has entered about a shipper.
 pub data Details { name: ShipperName, contact: ShortText = "", phone: ShortText = "" }
 
-pub data ListedShipper { id: Text, name: Text, contact: Text, phone: Text, owner: Text }
+pub data ListedShipper { key id: Text, details: Details, owner: Text, pursuit: Pursuit }
 
 pub ListedShipper is fields.Fields
 
-pub data ShipperPage { details: Details, owner: Text, may_change: Bool }
+// `position` is none if the shipper is off the prospect list.
+pub data ShipperPage { shipper: ListedShipper, position: Position?, may_change: Bool }
 
 fn Details.new(saved: Shipper) -> Details {
   Details { name: saved.name, contact: saved.contact, phone: saved.phone }
 }
 
-export query list(user: User, db: State) -> List<ListedShipper> {
+export query list(user: User, now: Now, zone: ServerZone, db: State) -> List<ListedShipper> {
   access.permit(user, :look)
-  db.shippers.all().map(row => {
-    Shipper { name, contact, phone, owner_id, .. } = row.value()
-    ListedShipper { id: row.key(), name, contact, phone, owner: account.name_of(db, owner_id) }
-  })
+  today = dates.today(now, zone)
+  db.shippers.all().to_list().map(((id, saved)) => listed(db, id, saved, today))
 }
 
-export query one(user: User, db: State, id: Text) -> ShipperPage {
-  saved = access.shipper(db, user, id, :look)
-  ShipperPage {
+// Gives the user's own shippers that are due a call, with the longest overdue first.
+export query to_call(user: User, now: Now, zone: ServerZone, db: State) -> List<ListedShipper> {
+  access.permit(user, :look)
+  today = dates.today(now, zone)
+  own = db.shippers.all().to_list().filter(((_, saved)) => access.is_salesperson_of(user, saved))
+  due = own.map(((id, saved)) => listed(db, id, saved, today)).filter(it => it.pursuit.is_call_due)
+  due.sorted_by(it => it.pursuit.next_call else today)
+}
+
+fn listed(db: State, id: Str, saved: Shipper, today: time.Date) -> ListedShipper {
+  ListedShipper {
+    id,
     details: Details(saved),
     owner: account.name_of(db, saved.owner_id),
+    pursuit: stages.pursuit(db, id, saved, today),
+  }
+}
+
+export query one(user: User, now: Now, zone: ServerZone, db: State, id: Text) -> ShipperPage {
+  saved = access.shipper(db, user, id, :look)
+  ShipperPage {
+    shipper: listed(db, id, saved, dates.today(now, zone)),
+    position: market.current(db).positions().get(id),
     may_change: access.looks_after(user, saved),
   }
 }

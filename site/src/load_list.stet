@@ -11,7 +11,7 @@ import ./load_forms { EditLoadDialog, NewLoadDialog }
 pub view LoadList(shipper_id: Text, listed: List<LoadOutlook>, may_change: Bool) {
   var is_adding = false
 
-  <section class="wide">
+  <section>
     <header>
       <h2>"Regular loads"</h2>
       if may_change {

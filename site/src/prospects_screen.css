@@ -20,3 +20,17 @@
 
 .chance { padding-block: 0.1rem }
 .chance b { display: inline-block; min-width: 2.1rem; font-weight: 600 }
+
+.due {
+  display: flex;
+  flex-wrap: wrap;
+  gap: 0.5rem 2rem;
+  align-items: center;
+  padding: 0.75rem 1rem;
+  border-radius: var(--radius);
+  background: var(--warning-soft);
+}
+.due h2 { display: flex; gap: 0.5rem; align-items: center; font-size: 1rem }
+.due a { color: inherit; text-decoration: none }
+.due a:hover strong { text-decoration: underline }
+.due small { display: block; color: var(--muted-foreground) }

@@ -1,12 +1,16 @@
 // The first screen ranks shippers by the empty miles that they would remove.
+import icons { Icon }
 import extra/data_table { DataTable, column }
 import ../../src/prospects { Chance, Prospect, Totals }
 import ../../src/sample
+import ../../src/shippers { ListedShipper }
 import ./layout { Shell }
+import ./pursuit { StageBadge, stage_column }
 import ./shipper_forms { AddShipperButton }
 
 view ProspectsScreen() at "/" in Shell {
   live list = await Server.prospects.list()
+  live to_call = await Server.shippers.to_call()
   live is_sample_offered = await Server.sample.is_offered()
 
   <title>"Prospects"</title>
@@ -24,6 +28,7 @@ view ProspectsScreen() at "/" in Shell {
     </div>
   }
   <Figures totals={@list.totals}/>
+  if not @to_call.is_empty() { <CallsDue due={@to_call}/> }
   <Ranking ranked={@list.prospects}/>
 }
 
@@ -36,12 +41,25 @@ view Figures(totals: Totals) {
   </dl>
 }
 
+view CallsDue(due: List<ListedShipper>) {
+  <aside class="due">
+    <h2><Icon name={icons.phone}/>"Your calls for today"</h2>
+    for shipper in due {
+      <a href="/shippers/{shipper.id}">
+        <strong>{shipper.details.name}</strong>
+        <small>"{shipper.details.contact} {shipper.details.phone}"</small>
+      </a>
+    }
+  </aside>
+}
+
 view Ranking(ranked: List<Prospect>) {
   live most_miles = max(1, ranked.first()?.miles else 0)
   live columns = [
     column("name", "Shipper", also_shows: ["place"]),
     column("miles", "Miles a week", cell_class: "card-top"),
     column("chances", "Trips it would fill", sortable: false, cell_class: "wrap"),
+    stage_column(),
     column("owner", "Salesperson", filter: true),
   ]
   live table = data_table.table(ranked, prospect => prospect.id, @columns, default_sort: "-miles")
@@ -56,6 +74,7 @@ view Ranking(ranked: List<Prospect>) {
         "name" => <Name prospect={prospect}/>
         "miles" => <MilesBar miles={prospect.miles} most={@most_miles}/>
         "chances" => <Chances chances={prospect.chances}/>
+        "pursuit.stage" => <StageBadge stage={prospect.pursuit.stage}/>
         else => "{@table.cell_text(prospect, field)}"
       }
     }

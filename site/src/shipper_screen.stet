@@ -5,17 +5,21 @@ import widgets/dialog
 import ../../src/account
 import ../../src/loads
 import ../../src/phone_calls
+import ../../src/ranking { Position }
 import ../../src/shippers { Details }
+import ../../src/stages { Pursuit }
 import ./call_log { CallLog }
 import ./layout { Shell }
 import ./load_list { LoadList }
+import ./pursuit { NextCall }
 import ./shipper_forms { EditShipperDialog, HandOverDialog }
 
 view ShipperScreen(id: Text) at "/shippers/{id}" in Shell {
   live me = await Server.account.me()
-  live shipper = await Server.shippers.one(id)
+  live found = await Server.shippers.one(id)
   live its_loads = await Server.loads.list(id)
   live its_calls = await Server.phone_calls.list(id)
+  live shipper = @found.shipper
   live details = @shipper.details
   live about = [@details.contact, @details.phone, "Looked after by {@shipper.owner}"]
 
@@ -25,13 +29,14 @@ view ShipperScreen(id: Text) at "/shippers/{id}" in Shell {
       <h1>{@details.name}</h1>
       <p>{@about.filter(part => not part.is_blank()).join(" · ")}</p>
     </hgroup>
-    if @shipper.may_change {
+    if @found.may_change {
       <ShipperButtons id={id} details={@details} may_hand_over={@me.allowed.has(:manage)}/>
     }
   </header>
+  <Standing position={@found.position} pursuit={@shipper.pursuit}/>
   <div class="columns">
-    <LoadList shipper_id={id} listed={@its_loads} may_change={@shipper.may_change}/>
-    if @shipper.may_change {
+    <LoadList shipper_id={id} listed={@its_loads} may_change={@found.may_change}/>
+    if @found.may_change {
       <CallLog shipper_id={id} logged={@its_calls}/>
     } else {
       <section>
@@ -42,6 +47,30 @@ view ShipperScreen(id: Text) at "/shippers/{id}" in Shell {
       </section>
     }
   </div>
+}
+
+view Standing(position: Position?, pursuit: Pursuit) {
+  <dl class="stats">
+    <div>
+      <dt>"Place on the list"</dt>
+      <dd>
+        if position?.place is some(place) { "{place}" } else { "–" }
+      </dd>
+    </div>
+    <div><dt>"Miles it would remove"</dt><dd>{position?.miles.with_commas() else "–"}</dd></div>
+    <div><dt>"Stage"</dt><dd>{pursuit.stage.label}</dd></div>
+    <div>
+      <dt>"Next call"</dt>
+      <dd>
+        if pursuit.next_call is none { "–" } else { <NextCall pursuit={pursuit}/> }
+      </dd>
+    </div>
+  </dl>
+  if position is none {
+    <p class="alert">
+      "They've said no, so they're off the prospect list until a call goes better."
+    </p>
+  }
 }
 
 view ShipperButtons(id: Text, details: Details, may_hand_over: Bool) {

@@ -2,17 +2,20 @@
 import extra/data_table { DataTable, column }
 import ../../src/shippers
 import ./layout { Shell }
+import ./pursuit { NextCall, StageBadge, stage_column }
 import ./shipper_forms { AddShipperButton }
 
 view ShippersScreen() at "/shippers" in Shell {
   live all = await Server.shippers.list()
   live columns = [
-    column("name", "Shipper"),
+    column("details.name", "Shipper"),
+    stage_column(),
+    column("pursuit.next_call", "Next call"),
     column("owner", "Salesperson", filter: true),
-    column("contact", "Contact"),
-    column("phone", "Phone", sortable: false),
+    column("details.contact", "Contact"),
+    column("details.phone", "Phone", sortable: false),
   ]
-  live table = data_table.table(@all, shipper => shipper.id, @columns, default_sort: "name")
+  live table = data_table.table(@all, shipper => shipper.id, @columns, default_sort: "details.name")
 
   <title>"Shippers"</title>
   <header>
@@ -24,7 +27,11 @@ view ShippersScreen() at "/shippers" in Shell {
   <DataTable table={@table} label="Shippers" empty="No shippers yet. Salespeople add them here.">
     view cell(shipper, field) {
       match field {
-        "name" => <a class="row-link" href="/shippers/{shipper.id}">{shipper.name}</a>
+        "details.name" => <a class="row-link" href="/shippers/{shipper.id}">
+          {shipper.details.name}
+        </a>
+        "pursuit.stage" => <StageBadge stage={shipper.pursuit.stage}/>
+        "pursuit.next_call" => <NextCall pursuit={shipper.pursuit}/>
         else => "{@table.cell_text(shipper, field)}"
       }
     }
