@@ -34,3 +34,6 @@ The brief doesn't settle these. Each has the answer that the app gives today.
 - A shipper whose latest answer was "not interested" is off the prospect list, and isn't anyone's rival, until a call goes better.
 - A logged call can't be edited. It goes only when its shipper is removed, and passes with the shipper to a new salesperson.
 - A trial's last day and the day of the next call can't be in the past. "Today" is that of the server's time zone.
+- Rivals each count the same open trip until one of them signs. Shippers with equal miles share a place, and one with no open match is at the bottom, with no place.
+- A shipper whose loads all have trips leaves the prospect list, and comes back if one is released or it gets another load.
+- For seven days after a sale, each rival's row says how many miles it lost, and to whom.

@@ -1,20 +1,21 @@
 // The prospect list.
 import fields
-import time
 import server/backend { Now, ServerZone, User }
 import ../share/lanes { Lane }
 import ./access
 import ./account
 import ./dates
+import ./losses
+import ./losses { Loss }
 import ./market
 import ./ranking
-import ./ranking { Market, Standing }
+import ./ranking { Demand, Fill, Market }
 import ./stages
 import ./stages { Pursuit }
 import ./state { State }
 
 // `rivals` is how many other shippers have a load that matches the trip.
-pub data Chance { key trip_id: Text, lane: Lane, miles: Int, rivals: Int }
+pub data Chance { key trip_id: Text, lane: Lane, rivals: Int }
 
 pub data Prospect {
   id: Text,
@@ -24,6 +25,7 @@ pub data Prospect {
   pursuit: Pursuit,
   miles: Int,
   chances: List<Chance>,
+  loss: Loss?,
 }
 
 pub Prospect is fields.Fields
@@ -36,14 +38,40 @@ pub data ProspectList { totals: Totals, prospects: List<Prospect> }
 
 export query list(user: User, now: Now, zone: ServerZone, db: State) -> ProspectList {
   access.permit(user, :look)
-  for_sale = market.current(db)
+  (for_sale, today) = (market.current(db), dates.today(now, zone))
   (standings, demand) = (for_sale.ranking(), for_sale.demand())
-  ProspectList {
-    totals: totals(db, for_sale),
-    prospects: standings.map(
-      standing => describe(db, standing, standings, demand, dates.today(now, zone))
-    ),
-  }
+  recent_losses = losses.recent(db, for_sale, now)
+  prospects = standings.filter(it => not is_won(db, it.shipper_id)).map(standing => {
+    id = standing.shipper_id
+    shipper = access.shipper(db, user, id, :look)
+    Prospect {
+      id,
+      place: ranking.place_of(standing.miles, standings),
+      name: shipper.name,
+      owner: account.name_of(db, shipper.owner_id),
+      pursuit: stages.pursuit(db, id, shipper, today),
+      miles: standing.miles,
+      chances: chances(standing.fills, demand),
+      loss: recent_losses.get(id),
+    }
+  })
+
+  ProspectList { totals: totals(db, for_sale), prospects }
+}
+
+// A shipper whose loads all have trips is a customer, and no longer a prospect.
+fn is_won(db: State, shipper_id: Str) -> Bool {
+  sold = db.sales.count_by(it => it.shipper, shipper_id)
+  sold > 0 and sold == db.loads.count_by(it => it.shipper, shipper_id)
+}
+
+fn chances(fills: [Fill], demand: Demand) -> List<Chance> {
+  trips = fills.map(fill => fill.trip).sorted_by(trip => Int(trip.lane.weekday))
+  trips.map(trip => Chance {
+    trip_id: trip.id,
+    lane: trip.lane,
+    rivals: demand.shippers_for(trip.lane) - 1,
+  })
 }
 
 fn totals(db: State, for_sale: Market) -> Totals {
@@ -53,29 +81,5 @@ fn totals(db: State, for_sale: Market) -> Totals {
     reachable: for_sale.reachable_miles(),
     filled: db.trips.all().values().sum(trip => trip.miles) - empty,
     dollars: db.sales.all().values().sum(sale => sale.terms.rate),
-  }
-}
-
-fn describe(
-  db: State,
-  standing: Standing,
-  all: [Standing],
-  demand: ranking.Demand,
-  today: time.Date,
-) -> Prospect {
-  shipper = db.shippers.get(standing.shipper_id) else panic("only saved shippers are ranked")
-  Prospect {
-    id: standing.shipper_id,
-    place: ranking.place_of(standing.miles, all),
-    name: shipper.name,
-    owner: account.name_of(db, shipper.owner_id),
-    pursuit: stages.pursuit(db, standing.shipper_id, shipper, today),
-    miles: standing.miles,
-    chances: standing.fills.sorted_by(fill => Int(fill.trip.lane.weekday)).map(fill => Chance {
-      trip_id: fill.trip.id,
-      lane: fill.trip.lane,
-      miles: fill.trip.miles,
-      rivals: demand.shippers_for(fill.trip.lane) - 1,
-    }),
   }
 }

@@ -1,5 +1,5 @@
 import test_tabs { BrowserTab, css }
-import server/scenarios { becomes_true }
+import server/scenarios { becomes_true, wait }
 import ./loads { add_load }
 import ./main { play }
 import ./office { home_from, memphis, open_office, salesperson, tulsa }
@@ -63,5 +63,37 @@ test "the totals count a trial and a contract as filled" with test_tabs {
     to_tulsa = add_load(office.sue, office.cask, tulsa())
     sign(office.sue, office.tulsa_trip, to_tulsa, :trial(march(9)), 450)
     expect office.dee.open_tab("/").texts(css(".stats dd")) == ["975", "215", "465", "$1,150"]
+  })
+}
+
+test "for a week after a signing, each rival's row says what it lost" with test_tabs {
+  play(() => {
+    office = open_office()
+    sign(office.sam, office.memphis_trip, office.acme_load)
+    wait(167h)
+    tab = office.sue.open_tab("/")
+    expect ranking_on(tab) == ["1 Cask 215", "2 Acme 180", "– Bolt 0"]
+    expect tab.texts(css(".loss")) == ["Was #2. Lost 285 mi to Acme"]
+    tab.close()
+    wait(2h)
+    expect office.sue.open_tab("/").count(css(".loss")) == 0
+  })
+}
+
+test "a rival only loses what a second truck in the lane doesn't make up" with test_tabs {
+  play(() => {
+    office = open_office()
+    (miles, expected) = each((275, "Lost 10 mi to Acme"), (285, ""))
+    _ = add_trip(office.dee, memphis(), miles, "40")
+    sign(office.sam, office.memphis_trip, office.acme_load)
+    expect office.sue.open_tab("/").texts(css(".loss")).join("") == expected
+  })
+}
+
+test "a shipper whose loads all have trips leaves the list" with test_tabs {
+  play(() => {
+    office = open_office()
+    sign(office.sue, office.memphis_trip, office.bolt_load)
+    expect ranking_on(office.sue.open_tab("/")) == ["1 Cask 215", "2 Acme 180"]
   })
 }

@@ -1,5 +1,7 @@
 .who { display: flex; gap: 0.75rem; align-items: center }
 .who a { font-weight: 600 }
+.who .loss { display: flex; gap: 0.3rem; color: var(--destructive) }
+.loss :global(svg) { flex: none; width: 1rem; height: 1.2rem }
 
 /* A place is drawn like a mile marker. */
 .place {

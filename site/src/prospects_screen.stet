@@ -1,6 +1,8 @@
 // The first screen ranks shippers by the empty miles that they would remove.
 import icons { Icon }
+import locale
 import extra/data_table { DataTable, column }
+import ../../src/losses { Loss }
 import ../../src/prospects { Chance, Prospect, Totals }
 import ../../src/sample
 import ../../src/shippers { ListedShipper }
@@ -56,7 +58,7 @@ view CallsDue(due: List<ListedShipper>) {
 view Ranking(ranked: List<Prospect>) {
   live most_miles = max(1, ranked.first()?.miles else 0)
   live columns = [
-    column("name", "Shipper", also_shows: ["place"]),
+    column("name", "Shipper", cell_class: "wrap"),
     column("miles", "Miles a week", cell_class: "card-top"),
     column("chances", "Trips it would fill", sortable: false, cell_class: "wrap"),
     stage_column(),
@@ -86,8 +88,21 @@ view Name(prospect: Prospect) {
     <span class="place" class.unplaced={prospect.place is none}>
       if prospect.place is some(place) { "{place}" } else { "–" }
     </span>
-    <a class="row-link" href="/shippers/{prospect.id}">{prospect.name}</a>
+    <div>
+      <a class="row-link" href="/shippers/{prospect.id}">{prospect.name}</a>
+      if prospect.loss is some(loss) {
+        <small class="loss">
+          <Icon name={icons.trending_down}/>{explain(loss, prospect.place)}
+        </small>
+      }
+    </div>
   </div>
+}
+
+fn explain(loss: Loss, place: Int?) -> Text {
+  lost = "Lost {loss.miles.with_commas()} mi to {locale.list(loss.buyers)}"
+  was = loss.was_place else return lost
+  if place is some(now) and now <= was { lost } else { "Was #{was}. {lost}" }
 }
 
 view MilesBar(miles: Int, most: Int) {
