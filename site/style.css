@@ -7,7 +7,8 @@ h1, h2, td, li, p { overflow-wrap: break-word }
 
 /* The frame */
 .me { --gap: 0.5rem; color: inherit; text-decoration: none; line-height: 1.2 }
-.me small { display: block; color: var(--muted-foreground); text-transform: capitalize }
+.me small { display: block; color: var(--muted-foreground) }
+.me small, .role { text-transform: capitalize }
 .refusal { max-width: 36rem; margin: 12vh auto; padding: 1rem; text-align: center }
 
 /* A table's cell may have a second, quieter line. */

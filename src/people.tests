@@ -1,6 +1,6 @@
 import test_tabs { open_tab }
-import server/scenarios { TestClient, anonymous, checkpoint }
-import ./account { mailed_code, signed_in }
+import server/scenarios { TestClient, anonymous, becomes_true, checkpoint }
+import ./account { join_by_form, mailed_code, signed_in }
 import ./main { play }
 import ./people
 import ./reset
@@ -25,6 +25,7 @@ test "a manager invites a dispatcher, changes their role, and disables them"
   play(() => {
     (office, since) = (signed_in("admin").open_tab("/account"), checkpoint())
     office.click("People")
+    office.click("Invite someone")
     office.type("Their name", "ann")
     office.type("Their email", "ann@example.com")
     office.type("Their role", "dispatcher")
@@ -33,9 +34,11 @@ test "a manager invites a dispatcher, changes their role, and disables them"
 
     ann = signed_in("ann")
     expect ann.send(Server.account.me()).role is :dispatcher
-    office.click("Make ann@example.com salesperson")
+    office.click("Change ann@example.com")
+    office.click("Make salesperson")
     expect ann.send(Server.account.me()).role is :salesperson
-    office.click("Disable ann@example.com")
+    office.click("Change ann@example.com")
+    office.click("Disable")
     expect ann.send(Server.account.me()) fails e and e.kind is :signed_out
   })
 }
@@ -59,5 +62,20 @@ test "a manager can disable another, even the first, but can't change their own 
     expect first.send(Server.people.list()) fails e and e.kind is :signed_out
     expect ann.send(Server.people.set_disabled(ann_id, true)) fails e and e.kind is :forbidden
     expect ann.send(Server.people.set_role(ann_id, :dispatcher)) fails e and e.kind is :forbidden
+  })
+}
+
+test "a newcomer sees nothing until a manager gives them a role" with scenarios, test_tabs {
+  play(() => {
+    newcomer = open_tab("/")
+    join_by_form(newcomer, "ann")
+    expect newcomer.is_visible("You've joined. Now ask a manager to give you a role.")
+    expect newcomer.is_visible("Sign out")
+
+    office = signed_in("admin").open_tab("/people")
+    office.click("Change ann@example.com")
+    office.click("Make salesperson")
+    expect becomes_true(15s, () => newcomer.is_visible("Add a shipper"))
+    expect not newcomer.is_visible("People")
   })
 }

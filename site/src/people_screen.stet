@@ -1,73 +1,94 @@
 // The managers' list of accounts. For anyone else the query is refused, and they get the error
 // page.
+import avatar { Avatar }
+import extra/data_table { actions_column, column }
+import icons { Icon }
+import widgets/dialog
+import widgets/menus
+import widgets/toasts
 import ../../src/people { Person }
 import ../../src/roles { Role }
-import ./layout { Field, Shell }
+import ./layout { Field, FormButtons, Shell }
+
+table duties(role: Role) -> Str {
+  :waiting => "Sees nothing until they're given a role"
+  :salesperson => "Records loads, logs calls and sells trips"
+  :dispatcher => "Enters the empty trips, and releases sold ones"
+  :manager => "Does everything but release a trip"
+}
 
 view PeopleScreen() at "/people" in Shell {
   live everyone = await Server.people.list()
+  live columns = [
+    column("name", "Name", also_shows: ["email"]),
+    column("role", "Role", cell_class: "wrap"),
+    actions_column("Change"),
+  ]
+  live table = data_table.table(@everyone, person => person.id, @columns, default_sort: "role,name")
+  var is_inviting = false
 
   <title>"People"</title>
-  <h1>"People"</h1>
-  <ul class="list">
-    for person in @everyone { <PersonRow person={person}/> }
-  </ul>
-  <h2>"Invite someone"</h2>
-  <form
-    class="card"
-    on.submit={
-      await Server.people.invite(form)
-      form.reset()
+  <header>
+    <hgroup><h1>"People"</h1><p>"Anyone who creates an account waits here for a role."</p></hgroup>
+    <button class="primary" on.click={@is_inviting = true}><Icon name={icons.plus}/>"Invite someone"</button>
+  </header>
+  if @is_inviting { <InviteDialog on.close={@is_inviting = false}/> }
+  <data_table.Table table={@table} label="People">
+    view cell(person, field) {
+      match field {
+        "name" => <Who person={person}/>
+        "role" => <div><span class="role">{person.role.name}</span><small>{duties(person.role)}</small></div>
+        else => if person.may_change { <PersonMenu person={person}/> }
+      }
     }
-  >
-    <Field label="Their name" name="name" required autocomplete="off"/>
-    <Field label="Their email" name="email" type="email" required autocomplete="off"/>
-    <label>
-      "Their role"
-      <select name="role">
-        for role in Role.all key role {
-          <option value={role}>{role.name}</option>
-        }
-      </select>
-    </label>
-    <p class="muted">"A manager can demote or disable any other manager, including you."</p>
-    <button class="primary">"Invite"</button>
-  </form>
+  </data_table.Table>
+  <data_table.Footer table={@table}/>
 }
 
-view PersonRow(person: Person) {
-  <li tabindex="-1">
-    <div>
-      "{person.name} ({person.email})"
-      <small>
-        {person.role.name}
-        if person.is_invited { ", invited" }
-      </small>
-    </div>
-    if person.may_change {
-      for role in Role.all.filter(it => it != person.role) key role {
-        <button
-          aria-label="Make {person.email} {role.name}"
-          on.click={await Server.people.set_role(person.id, role)}
-        >
-          "Make {role.name}"
-        </button>
-      }
-      verb = if person.is_disabled { "Enable" } else { "Disable" }
-      <button
-        aria-label="{verb} {person.email}"
-        on.click={await Server.people.set_disabled(person.id, not person.is_disabled)}
-      >
-        {verb}
-      </button>
-      if person.is_invited {
-        <button
-          aria-label="Delete {person.email}"
-          on.click={await Server.people.withdraw(person.id)}
-        >
-          "Delete"
-        </button>
-      }
+view Who(person: Person) {
+  <div class="row">
+    <Avatar name={person.name}/>
+    <div>{person.name} <small>{person.email}</small></div>
+    if person.is_invited { <span class="badge">"Invited"</span> }
+    if person.is_disabled { <span class="badge danger">"Disabled"</span> }
+  </div>
+}
+
+view PersonMenu(person: Person) {
+  <menus.Menu class="ghost icon" aria-label="Change {person.email}">
+    view label() { <Icon name={icons.ellipsis}/> }
+    for role in Role.all if role != person.role and role is not :waiting {
+      <menus.MenuItem on.click={await Server.people.set_role(person.id, role)}>"Make {role.name}"</menus.MenuItem>
     }
-  </li>
+    <menus.MenuItem on.click={await Server.people.set_disabled(person.id, not person.is_disabled)}>
+      if person.is_disabled { "Enable" } else { "Disable" }
+    </menus.MenuItem>
+    if person.is_invited {
+      <menus.MenuItem on.click={await Server.people.withdraw(person.id)}>"Withdraw the invitation"</menus.MenuItem>
+    }
+  </menus.Menu>
+}
+
+view InviteDialog(on.close) {
+  <dialog.Dialog aria-label="New invitation" on.close={on.close()}>
+    <h2>"New invitation"</h2>
+    <form
+      on.submit={
+        await Server.people.invite(form)
+        toasts.show("They'll get a link by email, to choose a password.", kind: :success)
+        on.close()
+      }
+    >
+      <Field label="Their name" name="name" required autocomplete="off"/>
+      <Field label="Their email" name="email" type="email" required autocomplete="off"/>
+      <label>
+        "Their role"
+        <select name="role">
+          for role in Role.all if role is not :waiting { <option value={role}>{role.name}</option> }
+        </select>
+      </label>
+      <p class="muted">"A manager can demote or disable any other manager, including you."</p>
+      <FormButtons label="Invite" on.cancel={on.close()}/>
+    </form>
+  </dialog.Dialog>
 }
