@@ -9,10 +9,17 @@ h1, h2, td, li, p { overflow-wrap: break-word }
 .me { --gap: 0.5rem; color: inherit; text-decoration: none; line-height: 1.2 }
 .me small { display: block; color: var(--muted-foreground) }
 .me small, .role { text-transform: capitalize }
+.badge.waiting { color: var(--destructive-foreground); background: var(--destructive-fill); border-radius: 1rem }
 .refusal { max-width: 36rem; margin: 12vh auto; padding: 1rem; text-align: center }
 
 /* A table's cell may have a second, quieter line. */
 td small { display: block; color: var(--muted-foreground) }
+
+/* The look would cut off the end of a lane on a phone. */
+.list small { white-space: normal }
+
+/* Facts that are words need less size than figures do. */
+.stats.facts dd { font-size: 1.35rem }
 
 /* Forms */
 .short-form { max-width: 28rem }
@@ -35,6 +42,7 @@ dialog:has(.pair, .choices) { width: 36rem }
     #0b5a3b;
 }
 .doorway > aside svg { width: 3.5rem; height: 3.5rem }
+.doorway > aside p { margin: 0 }
 .doorway .name { font-size: clamp(1.6rem, 4vw, 2.75rem); font-weight: 700; line-height: 1.1 }
 
 .sign-in { width: 100%; max-width: 24rem; margin-inline: auto }

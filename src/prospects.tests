@@ -62,7 +62,11 @@ test "the totals count a trial and a contract as filled" with test_tabs {
     sign(office.sue, office.memphis_trip, office.bolt_load, rate: 700)
     to_tulsa = add_load(office.sue, office.cask, tulsa())
     sign(office.sue, office.tulsa_trip, to_tulsa, :trial(march(9)), 450)
-    expect office.dee.open_tab("/").texts(css(".stats dd")) == ["975", "215", "465", "$1,150"]
+    tab = office.dee.open_tab("/")
+    expect tab.texts(css(".stats dd")) == ["975", "215", "465", "$1,150"]
+    widths =
+      ["filled", "reachable"].map(part => tab.attribute(css(".road .{part}"), "style") else "")
+    expect widths == ["width: 32%;", "width: 14%;"]
   })
 }
 

@@ -1,5 +1,6 @@
 // The page. Each screen is a view with an address, in one of the files that's imported here.
 import calls { CallError }
+import router
 import site
 import ./account_screen
 import ./deals_screen
@@ -25,7 +26,7 @@ view ErrorPage(error: CallError) at else in Layout {
   } else {
     <div class="stack refusal">
       <h1>{error.message}</h1>
-      <a href="/">"Go to the prospects"</a>
+      if not router.segments().is_empty() { <a href="/">"Go to the prospects"</a> }
     </div>
   }
 }

@@ -53,7 +53,10 @@ view CallDialog(shipper_id: Text, on.close) {
           </label>
         }
       </fieldset>
-      <div><label>"Note" <textarea value={edit @draft.note}></textarea></label></div>
+      <div>
+        <label>"Note" <textarea value={edit @draft.note}></textarea></label>
+        <small class="muted">"Only this shipper's salesperson and the managers can read it."</small>
+      </div>
       <Field label="Call again on" type="date" value={edit @draft.next_call}/>
       <FormButtons label="Save call" on.cancel={on.close()}/>
     </form>

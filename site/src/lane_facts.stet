@@ -2,7 +2,7 @@
 import ../../share/lanes { Lane }
 
 pub view LaneFacts(lane: Lane, miles: Int, truck: Str) {
-  <dl class="stats">
+  <dl class="stats facts">
     <div><dt>"Every"</dt><dd>{lane.weekday.label}</dd></div>
     <div><dt>"Trailer"</dt><dd>{lane.trailer.label}</dd></div>
     <div><dt>"Miles"</dt><dd>{miles.with_commas()}</dd></div>

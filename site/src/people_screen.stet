@@ -1,8 +1,8 @@
 // The managers' list of accounts. For anyone else the query is refused, and they get the error
 // page.
 import avatar { Avatar }
-import extra/data_table { actions_column, column }
 import icons { Icon }
+import extra/data_table { actions_column, column }
 import widgets/dialog
 import widgets/menus
 import widgets/toasts
@@ -11,10 +11,10 @@ import ../../src/roles { Role }
 import ./layout { Field, FormButtons, Shell }
 
 table duties(role: Role) -> Str {
-  :waiting => "Sees nothing until they're given a role"
+  :waiting     => "Sees nothing until they're given a role"
   :salesperson => "Records loads, logs calls and sells trips"
-  :dispatcher => "Enters the empty trips, and releases sold ones"
-  :manager => "Does everything but release a trip"
+  :dispatcher  => "Enters the empty trips, and releases sold ones"
+  :manager     => "Does everything but release a trip"
 }
 
 view PeopleScreen() at "/people" in Shell {
@@ -24,20 +24,24 @@ view PeopleScreen() at "/people" in Shell {
     column("role", "Role", cell_class: "wrap"),
     actions_column("Change"),
   ]
-  live table = data_table.table(@everyone, person => person.id, @columns, default_sort: "role,name")
+  live table = data_table.table(@everyone, person => person.id, @columns, default_sort: "role")
   var is_inviting = false
 
   <title>"People"</title>
   <header>
     <hgroup><h1>"People"</h1><p>"Anyone who creates an account waits here for a role."</p></hgroup>
-    <button class="primary" on.click={@is_inviting = true}><Icon name={icons.plus}/>"Invite someone"</button>
+    <button class="primary" on.click={@is_inviting = true}>
+      <Icon name={icons.plus}/>"Invite someone"
+    </button>
   </header>
   if @is_inviting { <InviteDialog on.close={@is_inviting = false}/> }
   <data_table.Table table={@table} label="People">
     view cell(person, field) {
       match field {
         "name" => <Who person={person}/>
-        "role" => <div><span class="role">{person.role.name}</span><small>{duties(person.role)}</small></div>
+        "role" => <div>
+          <span class="role">{person.role.name}</span><small>{duties(person.role)}</small>
+        </div>
         else => if person.may_change { <PersonMenu person={person}/> }
       }
     }
@@ -58,13 +62,17 @@ view PersonMenu(person: Person) {
   <menus.Menu class="ghost icon" aria-label="Change {person.email}">
     view label() { <Icon name={icons.ellipsis}/> }
     for role in Role.all if role != person.role and role is not :waiting {
-      <menus.MenuItem on.click={await Server.people.set_role(person.id, role)}>"Make {role.name}"</menus.MenuItem>
+      <menus.MenuItem on.click={await Server.people.set_role(person.id, role)}>
+        "Make {role.name}"
+      </menus.MenuItem>
     }
     <menus.MenuItem on.click={await Server.people.set_disabled(person.id, not person.is_disabled)}>
       if person.is_disabled { "Enable" } else { "Disable" }
     </menus.MenuItem>
     if person.is_invited {
-      <menus.MenuItem on.click={await Server.people.withdraw(person.id)}>"Withdraw the invitation"</menus.MenuItem>
+      <menus.MenuItem on.click={await Server.people.withdraw(person.id)}>
+        "Withdraw the invitation"
+      </menus.MenuItem>
     }
   </menus.Menu>
 }

@@ -50,7 +50,7 @@ view ShipperScreen(id: Text) at "/shippers/{id}" in Shell {
 }
 
 view Standing(position: Position?, pursuit: Pursuit) {
-  <dl class="stats">
+  <dl class="stats facts">
     <div>
       <dt>"Place on the list"</dt>
       <dd>

@@ -13,15 +13,15 @@ pub view TermsFields(edit terms: Draft<Terms>, miles: Int) {
   if @terms.agreement.trial.is_on() {
     <Field label="Last day of the trial" type="date" value={edit @terms.agreement.trial} required/>
   }
-  <Field
-    label="Rate for each load, in dollars"
-    inputmode="numeric"
-    value={edit @terms.rate}
-    required
-  />
-  if @terms.rate.value() is some(rate) {
-    <p class="muted">"That's {per_mile(rate, miles)} a mile."</p>
-  }
+  <div>
+    <label>
+      "Rate for each load, in dollars"
+      <input inputmode="numeric" value={edit @terms.rate} required/>
+    </label>
+    if @terms.rate.value() is some(rate) {
+      <small class="muted">"That's {per_mile(rate, miles)} a mile."</small>
+    }
+  </div>
 }
 
 pub fn per_mile(rate: Int, miles: Int) -> Text { locale.money(F64(rate) / F64(miles), "USD") }
