@@ -9,6 +9,7 @@ import ./deals
 import ./deals { ListedDeal }
 import ./market
 import ./matching
+import ./matching { OpenTrip }
 import ./places
 import ./ranking
 import ./state { Miles, State, Trip, Truck }
@@ -57,17 +58,21 @@ export query one(user: User, now: Now, zone: ServerZone, db: State, id: Text) ->
   TripPage {
     plan: Plan(trip),
     sold: deals.on_trip(db, user, id, dates.today(now, zone)),
-    suitors: suitors(db, user, trip.lane),
+    suitors: suitors(db, user, id, trip),
   }
 }
 
-// Gives the highest on the prospect list first.
-fn suitors(db: State, user: User, lane: Lane) -> List<Suitor> {
-  for_sale = market.current(db)
+// Gives the one with the most miles first. A sold trip counts as if it had been released.
+fn suitors(db: State, user: User, id: Str, trip: Trip) -> List<Suitor> {
+  var for_sale = market.current(db)
+  if db.sales.has(id) {
+    for_sale.trips.push(OpenTrip { id, lane: trip.lane, miles: trip.miles })
+  }
+
   var found = List<Suitor>()
   for candidate in for_sale.candidates {
     shipper_id = candidate.shipper_id
-    load = candidate.loads.first_where(it => matching.matches(it.lane, lane)) else continue
+    load = candidate.loads.first_where(it => matching.matches(it.lane, trip.lane)) else continue
     shipper = access.shipper(db, user, shipper_id, :look)
     found.push(Suitor {
       shipper_id,

@@ -1,6 +1,6 @@
 import calls { ExportCall }
 import test_tabs { BrowserTab, css }
-import server/scenarios { TestClient, anonymous, kill, start, wait }
+import server/scenarios { TestClient, anonymous, becomes_true, kill, start, wait }
 import ./account { joined }
 import ./main { play }
 import ./office { dispatcher, home_from, memphis, open_office, salesperson, tulsa }
@@ -192,5 +192,31 @@ test "a trip lists its suitors, best first, and offers a salesperson their own" 
     expect not tab.is_visible("Sign Acme") and not tab.is_visible("Edit trip")
     tab.click("Sign Bolt")
     expect tab.address() == "/sell/{office.memphis_trip}/{office.bolt_load}"
+  })
+}
+
+test "a sold trip says what its suitors would remove if it were released" with test_tabs {
+  play(() => {
+    office = open_office()
+    sign(office.sue, office.memphis_trip, office.bolt_load)
+    tab = office.sam.open_tab("/trips/{office.memphis_trip}")
+    expect tab.texts(css(".suitor small")) == ["Sam · would remove 465 miles in all"]
+    expect not tab.is_visible("Sign Acme")
+  })
+}
+
+test "a trip that's sold while it's being edited keeps its day, and takes the new truck"
+    with test_tabs {
+  play(() => {
+    office = open_office()
+    tab = office.dee.open_tab("/trips/{office.memphis_trip}")
+    tab.click("Edit trip")
+    tab.type("Day", "friday")
+    tab.type("Truck", "40")
+    sign(office.sue, office.memphis_trip, office.bolt_load)
+    notice = "It's sold, so its towns, day and trailer stay until it's released."
+    expect becomes_true(15s, () => tab.is_visible(notice))
+    tab.click("Save trip")
+    expect tab.texts(css(".stats dd")) == ["Tuesday", "Dry van", "285", "40"]
   })
 }

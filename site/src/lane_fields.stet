@@ -2,11 +2,19 @@
 import editing { Draft }
 import text_search
 import widgets/combobox
-import ../../share/lanes { Route, Trailer, Weekday, Weekdays }
+import ../../share/lanes { Lane, Route, Trailer, Weekday, Weekdays }
 import ../../share/towns { Town }
 import ../../src/places
 
 const max_suggestions = 8
+
+pub view LaneFields(edit lane: Draft<Lane>, from_label: Str, to_label: Str) {
+  <RouteFields route={edit @lane.route} from_label={from_label} to_label={to_label}/>
+  <div class="pair">
+    <WeekdaySelect weekday={edit @lane.weekday}/>
+    <TrailerSelect trailer={edit @lane.trailer}/>
+  </div>
+}
 
 pub view RouteFields(edit route: Draft<Route>, from_label: Str, to_label: Str) {
   live known = Server.places.in_use()
@@ -40,7 +48,7 @@ view TownField(label: Str, edit town: Draft<Town>, known: List<Text>) {
   </div>
 }
 
-pub view WeekdaySelect(edit weekday: Draft<Weekday>) {
+view WeekdaySelect(edit weekday: Draft<Weekday>) {
   <div>
     <label>
       "Day"

@@ -3,7 +3,7 @@ import editing { Draft }
 import widgets/dialog
 import ../../share/lanes { Lane }
 import ../../src/loads { NewLoads }
-import ./lane_fields { RouteFields, TrailerSelect, WeekdayBoxes, WeekdaySelect }
+import ./lane_fields { LaneFields, RouteFields, TrailerSelect, WeekdayBoxes }
 import ./layout { FormButtons }
 
 pub view NewLoadDialog(shipper_id: Text, on.close) {
@@ -40,11 +40,7 @@ pub view EditLoadDialog(id: Text, lane: Lane, on.close) {
         on.close()
       }
     >
-      <RouteFields route={edit @draft.route} from_label="Picked up in" to_label="Delivered to"/>
-      <div class="pair">
-        <WeekdaySelect weekday={edit @draft.weekday}/>
-        <TrailerSelect trailer={edit @draft.trailer}/>
-      </div>
+      <LaneFields lane={edit @draft} from_label="Picked up in" to_label="Delivered to"/>
       <FormButtons label="Save load" on.cancel={on.close()}/>
     </form>
   </dialog.Dialog>

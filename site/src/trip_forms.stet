@@ -2,7 +2,7 @@
 import editing { Draft }
 import widgets/dialog
 import ../../src/trips { NewTrips, Plan }
-import ./lane_fields { RouteFields, TrailerSelect, WeekdayBoxes, WeekdaySelect }
+import ./lane_fields { LaneFields, RouteFields, TrailerSelect, WeekdayBoxes }
 import ./layout { Field, FormButtons }
 
 pub view NewTripDialog(on.close) {
@@ -30,8 +30,15 @@ pub view NewTripDialog(on.close) {
   </dialog.Dialog>
 }
 
-pub view EditTripDialog(id: Text, plan: Plan, on.close) {
+pub view EditTripDialog(id: Text, plan: Plan, is_sold: Bool, on.close) {
   var draft = Draft.of(plan)
+
+  // If it's sold while this is open, a change to the fields that go would stop the form for good.
+  task live {
+    restart on is_sold
+
+    if is_sold { @draft.lane.set(plan.lane) }
+  }
 
   <dialog.Dialog aria-label="Edit this trip" on.close={on.close()}>
     <h2>"Edit this trip"</h2>
@@ -43,11 +50,11 @@ pub view EditTripDialog(id: Text, plan: Plan, on.close) {
         on.close()
       }
     >
-      <RouteFields route={edit @draft.lane.route} from_label="Empty from" to_label="Home to"/>
-      <div class="pair">
-        <WeekdaySelect weekday={edit @draft.lane.weekday}/>
-        <TrailerSelect trailer={edit @draft.lane.trailer}/>
-      </div>
+      if is_sold {
+        <p class="muted">"It's sold, so its towns, day and trailer stay until it's released."</p>
+      } else {
+        <LaneFields lane={edit @draft.lane} from_label="Empty from" to_label="Home to"/>
+      }
       <div class="pair">
         <Field label="Miles" inputmode="numeric" value={edit @draft.miles} required/>
         <Field label="Truck" value={edit @draft.truck} required/>

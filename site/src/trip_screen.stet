@@ -83,6 +83,6 @@ view PlanButtons(id: Text, plan: Plan, is_sold: Bool) {
     }
   </div>
   if @is_editing {
-    <EditTripDialog id={id} plan={plan} on.close={@is_editing = false}/>
+    <EditTripDialog id={id} plan={plan} is_sold={is_sold} on.close={@is_editing = false}/>
   }
 }
