@@ -80,3 +80,13 @@ test "nobody joins without the code that was mailed to their address" with scena
     expect anonymous().send(Server.account.sign_in("bo@example.com", "a-password")) fails _
   })
 }
+
+test "the first manager gives their own name" with scenarios, test_tabs {
+  play(() => {
+    manager = signed_in("admin")
+    tab = manager.open_tab("/account")
+    tab.type("Your name", "Max Ortega")
+    tab.click("Change name")
+    expect manager.send(Server.account.me()).name == "Max Ortega"
+  })
+}
