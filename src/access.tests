@@ -1,16 +1,17 @@
-import calls { Seen }
+import calls { Edit, Seen }
 import server/access_test { Customer }
 import server/scenarios { anonymous }
 import server/two_worlds
 import ./account { joined, signed_in }
-import ./loads { add_load }
+import ./deals { deal_on }
+import ./loads { ListedLoad, add_load }
 import ./main { play }
-import ./office { dispatcher, home_from, memphis, open_office, salesperson, tulsa }
+import ./office { Office, dispatcher, home_from, memphis, open_office, salesperson, tulsa }
 import ./people { invited }
 import ./phone_calls { logging_call }
 import ./sales { sign }
 import ./shippers { add_shipper }
-import ./trips { add_trip }
+import ./trips { add_trip, adding_trip }
 
 // Everyone with a role works on the same data, so this tests what each role is refused. It finds
 // the exports by itself, including any that's added later.
@@ -27,13 +28,15 @@ test "each role is refused whatever isn't listed for it" with scenarios {
 test "only a manager can tell what someone's email address is" with scenarios {
   set_time_limit(5m)
   two_worlds.run(play, worlds => {
-    (manager, dee) = (signed_in("admin"), dispatcher())
+    (manager, office) = (signed_in("admin"), open_office())
     _ = worlds.secretly_either(
       owner: manager,
-      outsiders: [dee, anonymous()],
+      outsiders: [copy office.sue, copy office.dee, anonymous()],
       () => manager.post_call(Server.people.invite("Ann", "ann@example.com", :salesperson)),
       () => manager.post_call(Server.people.invite("Ann", "amy@example.com", :salesperson)),
     )
+
+    try_writes(office)
   })
 }
 
@@ -47,17 +50,38 @@ test "another salesperson or a dispatcher can't tell what's in the note of a cal
       () => office.sam.post_call(logging_call(office.acme, :quoted, "They'd pay 900.")),
       () => office.sam.post_call(logging_call(office.acme, :quoted, "Their buyer is leaving.")),
     )
+
+    try_writes(office)
   })
+}
+
+// The outsiders send the writes that `two_worlds` can't make up, since their inputs have to agree.
+fn try_writes(office: Office) {
+  (dee, sue, trip_id, load_id) = (office.dee, office.sue, office.memphis_trip, office.bolt_load)
+  plan = dee.send(Server.trips.one(office.tulsa_trip)).plan
+  dee.send(adding_trip(tulsa(), 180, "40"))
+  _ = dee.send(Server.trips.change(office.tulsa_trip, Edit.of(plan, plan)))
+  dee.send(Server.trips.remove(office.tulsa_trip, Seen.of(plan)))
+
+  sign(sue, trip_id, load_id)
+  terms = deal_on(sue, trip_id).terms
+  _ = sue.send(Server.deals.change_terms(trip_id, load_id, Edit.of(terms, terms)))
+  sue.send(Server.deals.ask_release(Seen.of(deal_on(sue, trip_id)), "Too cheap."))
+  dee.send(Server.deals.keep(Seen.of(deal_on(dee, trip_id))))
+  dee.send(Server.deals.release(Seen.of(deal_on(dee, trip_id))))
+
+  id = add_load(sue, office.bolt, tulsa())
+  _ = sue.send(Server.loads.change(id, Edit.of(tulsa(), memphis())))
+  sue.send(Server.loads.remove(Seen.of(ListedLoad { id, lane: memphis() })))
 }
 
 const for_anyone =
   "/_calls/account/* /_calls/reset/* /_calls/deals/waiting_count /_calls/session /_calls/sign_out"
 
 const for_looking = """
-  {for_anyone} /_calls/trips/list /_calls/trips/one /_calls/places/* /_calls/shippers/list
-  /_calls/shippers/one /_calls/shippers/to_call
-  /_calls/loads/list /_calls/prospects/* /_calls/sample/is_offered
-  /_calls/deals/list /_calls/phone_calls/list /_calls/history/*
+  {for_anyone} /_calls/prospects/* /_calls/history/* /_calls/places/* /_calls/trips/list
+  /_calls/trips/one /_calls/shippers/list /_calls/shippers/one /_calls/shippers/to_call
+  /_calls/loads/list /_calls/deals/list /_calls/phone_calls/list /_calls/sample/is_offered
   """
 const for_salespeople = """
   {for_looking} /_calls/shippers/add /_calls/shippers/change /_calls/shippers/remove
@@ -73,11 +97,10 @@ fn set_up_office(name: Str) -> Customer {
   expect signed_out.post("/_calls/sign_out", "").status() == 204
   (leaver, leaver_id) = invited("left-{name}", :manager)
   manager.send(Server.people.set_disabled(leaver_id, true))
-  _ = add_trip(dee, home_from("Denver, CO", :monday), 760, "{name}")
   trip_id = add_trip(dee, memphis(), 285, "{name}")
-  _ = add_trip(dee, tulsa(), 180, "{name}")
   spare_id = add_trip(dee, tulsa(), 180, "{name} spare")
   dee.send(Server.trips.remove(spare_id, Seen.of(dee.send(Server.trips.one(spare_id)).plan)))
+  _ = add_trip(dee, home_from("Denver, CO", :monday), 760, "{name}")
   mills = add_shipper(sam, "{name} mills")
   _ = add_load(sam, mills, tulsa())
   sign(sam, trip_id, add_load(sam, mills, memphis()))

@@ -1,4 +1,4 @@
-import calls { ExportCall }
+import calls { ExportCall, Seen }
 import test_tabs { css }
 import server/scenarios
 import ./account { signed_in }
@@ -6,7 +6,7 @@ import ./main { play }
 import ./office { open_office }
 import ./people { invited }
 import ./sales { ranking_for }
-import ./shippers
+import ./shippers { Details }
 
 with scenarios
 
@@ -72,5 +72,14 @@ test "only its salesperson and managers read or log a shipper's calls, and a han
 
     manager.send(Server.shippers.hand_over(office.acme, pat_id))
     expect pat.send(reading)[0].note == "They'd pay 900." and office.sam.send(reading).is_empty()
+  })
+}
+
+test "a shipper that has been called can be removed" {
+  play(() => {
+    office = open_office()
+    office.sam.send(logging_call(office.acme, :declined, "They've gone out of business."))
+    office.sam.send(Server.shippers.remove(office.acme, Seen.of(Details { name: "Acme" })))
+    expect office.sam.send(Server.phone_calls.list(office.acme)).is_empty()
   })
 }

@@ -98,7 +98,7 @@ pub State is saved_state.Stored {
 
   // A new release also tests these on the rows that it starts with.
   fn invariants(before: State, after: State, edit checks: saved_state.Checks) {
-    State { trips, shippers, loads, sales, .. } = after
+    State { trips, shippers, phone_calls, loads, sales, .. } = after
 
     is_match = sales.all_changes(before.sales, (trip_id, old_sale, new_sale) => {
       sale = new_sale else return true
@@ -137,6 +137,14 @@ pub State is saved_state.Stored {
 
     kept_shippers = checks.keeps_rule("a shipper that has a trip isn't removed", shippers_stay)
     proved require kept_shippers
+
+    nothing_left = shippers.all_changes(before.shippers, (id, _, shipper) => {
+      shipper is not none
+        or (loads.count_by(it => it.shipper, id) == 0
+          and phone_calls.count_by(it => it.shipper, id) == 0)
+    })
+
+    checks.guard_rule("a shipper's loads and calls go when it does", nothing_left)
   }
 }
 

@@ -18,6 +18,8 @@ fn starting_state() -> State {
   }
 
   db.sales.insert("sold", sale_of("milk"))
+  db.shippers.insert("cask", shipper_of("sam", "Cask"))
+  db.loads.insert("nuts", Load { shipper_id: "cask", lane: memphis() })
   db.history.insert(("sold", "1"), an_event())
   db.shippers.insert("idle", shipper_of("sam", "Idle"))
   db
@@ -179,4 +181,9 @@ test "only its shipper's salesperson or a manager logs a call" {
   expect broken_by("sam", :salesperson, db => db.phone_calls.put("1", call)) == ""
   expect broken_by("pat", each(:salesperson, :dispatcher), db => db.phone_calls.put("1", call))
     == rule
+}
+
+test "a shipper's loads and calls go when it does" {
+  expect broken_by("max", :manager, db => db.shippers.remove("cask"))
+    == "a shipper's loads and calls go when it does"
 }
