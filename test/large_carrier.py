@@ -1,0 +1,98 @@
+#!/usr/bin/env python3
+"""Enters a large carrier into the built server, and checks its prospect list before and after a restart."""
+import collections
+import contextlib
+import http.client
+import json
+import os
+import random
+import subprocess
+import tempfile
+import time
+
+TRUCKS, SHIPPERS, LANES_EACH = 200, 1000, 2
+DAYS = ["monday", "tuesday", "wednesday", "thursday", "friday"]
+PORT = int(os.environ["PORT"])
+MANAGER = {"email": "manager@example.com", "password": "a-password"}
+
+
+class Client:
+    def __init__(self):
+        self.connection = http.client.HTTPConnection("127.0.0.1", PORT, timeout=60)
+        self.headers = {"content-type": "application/json"}
+        self.call("account/sign_in", **MANAGER)
+
+    def call(self, export, **arguments):
+        self.connection.request("POST", f"/_calls/{export}", json.dumps(arguments), self.headers)
+        reply = self.connection.getresponse()
+        body = reply.read()
+        assert reply.status in (200, 204), (export, reply.status, body)
+        if cookies := reply.headers.get_all("set-cookie"):
+            self.headers["cookie"] = "; ".join(cookie.split(";")[0] for cookie in cookies)
+        return json.loads(body or "null")
+
+
+@contextlib.contextmanager
+def server(folder):
+    settings = {"DATA": f"{folder}/data", "ADMIN_EMAIL": MANAGER["email"], "ADMIN_PASSWORD": MANAGER["password"]}
+    process = subprocess.Popen([os.environ["PROGRAM"]], env=os.environ | settings, stderr=subprocess.DEVNULL)
+    try:
+        yield wait_for_client()
+    finally:
+        process.terminate()
+        process.wait()
+
+
+def wait_for_client():
+    for _ in range(300):
+        try:
+            return Client()
+        except ConnectionError:
+            time.sleep(0.1)
+    raise SystemExit("the server didn't start")
+
+
+def some_runs(dice):
+    """Returns one route and trailer on two days, as the server takes them and as the lanes that they make."""
+    town, trailer, days = f"Town {dice.randrange(60)}, TN", dice.choice(["dry_van", "reefer"]), dice.sample(DAYS, 2)
+    runs = {"route": {"from": town, "to": "Springfield, MO"}, "weekdays": days, "trailer": trailer}
+    return runs, [(town, trailer, day) for day in days]
+
+
+def enter_carrier(client):
+    """Returns the miles that each shipper should be ranked by."""
+    dice = random.Random(1)
+    trips = collections.defaultdict(list)
+    for truck in range(TRUCKS):
+        runs, lanes = some_runs(dice)
+        miles = dice.randint(100, 900)
+        client.call("trips/add", new=runs | {"miles": miles, "truck": str(truck)})
+        for lane in lanes:
+            trips[lane].append(miles)
+
+    expected = {}
+    for number in range(SHIPPERS):
+        shipper_id = client.call("shippers/add", details={"name": f"Shipper {number}"})
+        loads = collections.Counter()
+        for _ in range(LANES_EACH):
+            runs, lanes = some_runs(dice)
+            client.call("loads/add", shipper_id=shipper_id, new=runs)
+            loads.update(lanes)
+        expected[shipper_id] = sum(sum(sorted(trips[lane])[-count:]) for lane, count in loads.items())
+    return expected
+
+
+def check_list(client, expected):
+    started = time.monotonic()
+    prospects = client.call("prospects/list")["prospects"]
+    print(f"ranked {len(prospects)} shippers in {time.monotonic() - started:.3f} s")
+    assert {prospect["id"]: prospect["miles"] for prospect in prospects} == expected
+    assert [prospect["miles"] for prospect in prospects] == sorted(expected.values(), reverse=True)
+
+
+with tempfile.TemporaryDirectory() as folder:
+    with server(folder) as client:
+        expected = enter_carrier(client)
+        check_list(client, expected)
+    with server(folder) as client:
+        check_list(client, expected)
