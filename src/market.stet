@@ -17,6 +17,8 @@ pub fn open_trips(db: State) -> List<OpenTrip> {
 }
 
 pub fn candidate(db: State, shipper_id: Str) -> Candidate {
+  claim every load in result.loads { db.sales.count_by(it => it.load, load.id) == 0 }
+
   rows = db.loads.all_with_key(it => it.shipper, shipper_id).to_list()
   unsold = rows.filter(((id, _)) => not db.is_load_sold(id))
   Candidate { shipper_id, loads: unsold.map(((id, load)) => FreeLoad { id, lane: load.lane }) }

@@ -16,7 +16,10 @@ pub data Standing { shipper_id: Text, fills: List<Fill>, miles: Int }
 pub fn standing(candidate: Candidate, trips: [OpenTrip]) -> Standing {
   claim result.shipper_id == candidate.shipper_id
   claim result.miles == result.fills.sum(fill => fill.trip.miles)
-  claim every fill in result.fills { trips.has(fill.trip) }
+  claim every fill in result.fills {
+    trips.has(fill.trip)
+      and candidate.loads.has(FreeLoad { id: fill.load_id, lane: fill.trip.lane })
+  }
 
   pairs = matching.pair_up(candidate.loads, trips)
   fills = pairs.map(pair => Fill { load_id: candidate.loads[pair.load].id, trip: trips[pair.trip] })
@@ -25,7 +28,7 @@ pub fn standing(candidate: Candidate, trips: [OpenTrip]) -> Standing {
 
 // Gives every candidate, with the most miles first.
 pub fn Market.ranking(self) -> List<Standing> {
-  claim result.size == @candidates.size
+  claim is_permutation(result.map(it => it.shipper_id), @candidates.map(it => it.shipper_id))
   claim every i in 1..result.size { result[i - 1].miles >= result[i].miles }
 
   @candidates.map(candidate => standing(candidate, @trips)).sorted_by(it => -it.miles)

@@ -1,7 +1,5 @@
 // The rules that run after every change, whichever mutation made it. If one is broken, nothing is
 // saved. Each `proved require` has `stet prove` show that no mutation can break the rule above it.
-//
-// They name the roles themselves, and don't ask access.stet, so that a slip there is noticed.
 part of state
 
 pub State is saved_state.Stored {
@@ -10,150 +8,113 @@ pub State is saved_state.Stored {
   staff_role = Role.manager.rank()  // The lowest rank for an export that takes `Staff`.
 
   fn rules(before: State, after: State, edit tx: saved_state.Tx) {
-    // A new table won't compile until it's listed here.
-    State { names, trips, shippers, phone_calls, loads, sales, history } = after
-    is_dispatcher = tx.role == Role.dispatcher.rank()
-    is_manager = tx.role == Role.manager.rank()
+    // A new table won't compile until it's listed here, and then it needs a rule.
+    State { names: _, trips: _, shippers: _, phone_calls: _, loads: _, sales: _, history: _ } =
+      after
 
-    only_own_name = names.all_changes(before.names, (id, _, _) => id == tx.user_id)
-    tx.guard_rule("only a manager can set someone else's name", only_own_name or is_manager)
+    sold_once =
+      tx.keeps_rule("nobody sells a trip that's already sold", is_never_resold(before, after))
+    proved require sold_once
 
-    by_planner = trips.all_changes(before.trips, (_, _, _) => is_dispatcher or is_manager)
-    kept_planners = tx.keeps_rule("only a dispatcher or a manager changes a trip", by_planner)
-    proved require kept_planners
+    releases =
+      tx.keeps_rule("only a dispatcher releases a sold trip", may_release(before, after, tx))
+    proved require releases
 
-    by_owner = shippers.all_old_rows(before.shippers, shipper => may_own(tx, shipper.owner_id))
-      and shippers.all_new_values(
-        before.shippers,
-        shipper => shipper.owner_id,
-        id => may_own(tx, id),
-      )
-
-    kept_owners = tx.keeps_rule("only its salesperson or a manager changes a shipper", by_owner)
-    proved require kept_owners
-
-    own_calls = phone_calls.all_old_rows(
-      before.phone_calls,
-      call => works_on(tx, before, call.owner),
+    trips = tx.keeps_rule(
+      "only a dispatcher or a manager changes a trip",
+      may_change_trips(before, after, tx),
     )
-      and phone_calls.all_new_values(
-        before.phone_calls,
-        call => call.owner,
-        id => works_on(tx, after, id),
-      )
-    kept_own_calls =
-      tx.keeps_rule("only its shipper's salesperson or a manager logs a call", own_calls)
-    proved require kept_own_calls
+    proved require trips
 
-    own_loads = loads.all_old_rows(before.loads, load => works_on(tx, before, load.shipper_id))
-      and loads.all_new_values(before.loads, load => load.shipper_id, id => works_on(tx, after, id))
-    kept_own_loads =
-      tx.keeps_rule("only its shipper's salesperson or a manager changes a load", own_loads)
-    proved require kept_own_loads
-
-    own_sales = sales.all_new_values(
-      before.sales,
-      sale => (sale.shipper_id, sale.terms),
-      deal => works_on(tx, after, deal.0),
+    shippers = tx.keeps_rule(
+      "only its salesperson or a manager changes a shipper",
+      may_change_shippers(before, after, tx),
     )
-    kept_own_sales =
-      tx.keeps_rule("only its shipper's salesperson or a manager sets a deal's terms", own_sales)
-    proved require kept_own_sales
+    proved require shippers
 
-    own_requests = sales.all_new_values(
-      before.sales,
-      sale => (sale.shipper_id, sale.release_request),
-      request => works_on(tx, after, request.0) or (is_dispatcher and request.1 is none),
+    // The prover follows a mutation's loop over rows only for a rule that's written out here.
+    (old_loads, old_calls) = (before.loads, before.phone_calls)
+    are_own_loads = after.loads.all_old_rows(old_loads, it => works_on(tx, before, it.shipper_id))
+      and after.loads.all_new_values(old_loads, it => it.shipper_id, id => works_on(tx, after, id))
+    loads =
+      tx.keeps_rule("only its shipper's salesperson or a manager changes a load", are_own_loads)
+    proved require loads
+
+    are_own_calls = after.phone_calls.all_old_rows(old_calls, it => works_on(tx, before, it.owner))
+      and after.phone_calls.all_new_values(old_calls, it => it.owner, id => works_on(tx, after, id))
+    calls = tx.keeps_rule("only its shipper's salesperson or a manager logs a call", are_own_calls)
+    proved require calls
+
+    terms = tx.keeps_rule(
+      "only its shipper's salesperson or a manager sets a deal's terms",
+      may_set_terms(before, after, tx),
     )
-    kept_own_requests =
-      tx.keeps_rule("only its shipper's salesperson or a manager asks for a release", own_requests)
-    proved require kept_own_requests
+    proved require terms
 
-    not_resold = sales.all_changes(before.sales, (_, old_sale, new_sale) => {
-      (some(was), some(sale)) = (old_sale, new_sale) else return true
-      sale.load_id == was.load_id
-        and sale.seller_id == was.seller_id
-        and sale.sold_at == was.sold_at
-    })
+    requests = tx.keeps_rule(
+      "only its shipper's salesperson or a manager asks for a release",
+      may_ask_release(before, after, tx),
+    )
+    proved require requests
 
-    kept_not_resold = tx.keeps_rule("nobody sells a trip that's already sold", not_resold)
-    proved require kept_not_resold
+    recorded = tx.keeps_rule("every change to a deal is in the history", is_recorded(before, after))
+    proved require recorded
 
-    by_dispatcher =
-      sales.all_changes(before.sales, (_, _, sale) => sale is not none or is_dispatcher)
-    kept_releases = tx.keeps_rule("only a dispatcher releases a sold trip", by_dispatcher)
-    proved require kept_releases
+    fixed = tx.keeps_rule(
+      "the history is never edited",
+      after.history.all_old_rows(before.history, _ => false),
+    )
+    proved require fixed
 
-    is_recorded = sales.all_changes(before.sales, (trip_id, _, _) => {
-      history.count_under(trip_id) > before.history.count_under(trip_id)
-    })
-
-    kept_records = tx.keeps_rule("every change to a deal is in the history", is_recorded)
-    proved require kept_records
-
-    only_grows = history.all_old_rows(before.history, _ => false)
-    kept_history = tx.keeps_rule("the history is never edited", only_grows)
-    proved require kept_history
+    tx.guard_rule("only a manager can set someone else's name", may_change_names(before, after, tx))
   }
 
   // A new release also tests these on the rows that it starts with.
   fn invariants(before: State, after: State, edit checks: saved_state.Checks) {
-    State { trips, shippers, phone_calls, loads, sales, .. } = after
+    matched =
+      checks.keeps_rule("a trip is only sold to a load that matches it", sales_match(before, after))
+    proved require matched
 
-    is_match = sales.all_changes(before.sales, (trip_id, old_sale, new_sale) => {
-      sale = new_sale else return true
-      is_same_load = old_sale?.load_id == sale.load_id and old_sale?.shipper_id == sale.shipper_id
-      is_same_load or carries_its_load(after, trip_id, sale)
+    one_each =
+      checks.keeps_rule("no load is sold onto two trips", loads_have_one_trip(before, after))
+    proved require one_each
+
+    trips = checks.keeps_rule("a sold trip isn't moved or removed", sold_trips_stay(before, after))
+    proved require trips
+
+    sold_loads_stay = after.loads.all_changes(before.loads, (id, was, _) => {
+      was is none or after.sales.count_by(it => it.load, id) == 0
     })
 
-    kept_matches = checks.keeps_rule("a trip is only sold to a load that matches it", is_match)
-    proved require kept_matches
+    loads = checks.keeps_rule("a sold load isn't changed or removed", sold_loads_stay)
+    proved require loads
 
-    one_trip_each = sales.all_new_values(
-      before.sales,
-      sale => sale.load_id,
-      load_id => sales.count_by(it => it.load, load_id) <= 1,
+    shippers =
+      checks.keeps_rule("a shipper that has a trip isn't removed", customers_stay(before, after))
+    proved require shippers
+
+    checks.guard_rule(
+      "a shipper's loads and calls go when it does",
+      leaves_nothing_behind(before, after),
     )
-    kept_one_trip_each = checks.keeps_rule("no load is sold onto two trips", one_trip_each)
-    proved require kept_one_trip_each
-
-    trips_stay = trips.all_changes(before.trips, (id, was, trip) => {
-      was is none or trip?.lane == was?.lane or not sales.has(id)
-    })
-
-    kept_trips = checks.keeps_rule("a sold trip isn't moved or removed", trips_stay)
-    proved require kept_trips
-
-    loads_stay = loads.all_changes(before.loads, (id, was, _) => {
-      was is none or sales.count_by(it => it.load, id) == 0
-    })
-
-    kept_loads = checks.keeps_rule("a sold load isn't changed or removed", loads_stay)
-    proved require kept_loads
-
-    shippers_stay = shippers.all_changes(before.shippers, (id, _, shipper) => {
-      shipper is not none or sales.count_by(it => it.shipper, id) == 0
-    })
-
-    kept_shippers = checks.keeps_rule("a shipper that has a trip isn't removed", shippers_stay)
-    proved require kept_shippers
-
-    nothing_left = shippers.all_changes(before.shippers, (id, _, shipper) => {
-      shipper is not none
-        or (loads.count_by(it => it.shipper, id) == 0
-          and phone_calls.count_by(it => it.shipper, id) == 0)
-    })
-
-    checks.guard_rule("a shipper's loads and calls go when it does", nothing_left)
   }
 }
 
-fn may_own(tx: saved_state.Tx, owner_id: Str) -> Bool {
-  tx.role == Role.manager.rank() or (tx.role == Role.salesperson.rank() and owner_id == tx.user_id)
+// ## Sales
+
+fn is_never_resold(before: State, after: State) -> Bool {
+  after.sales.all_changes(before.sales, (_, old_sale, new_sale) => {
+    (some(was), some(sale)) = (old_sale, new_sale) else return true
+    sale.load_id == was.load_id and sale.seller_id == was.seller_id and sale.sold_at == was.sold_at
+  })
 }
 
-fn works_on(tx: saved_state.Tx, db: State, shipper_id: Str) -> Bool {
-  db.shippers.get(shipper_id) is some(shipper) and may_own(tx, shipper.owner_id)
+fn sales_match(before: State, after: State) -> Bool {
+  after.sales.all_changes(before.sales, (trip_id, old_sale, new_sale) => {
+    sale = new_sale else return true
+    is_same_load = old_sale?.load_id == sale.load_id and old_sale?.shipper_id == sale.shipper_id
+    is_same_load or carries_its_load(after, trip_id, sale)
+  })
 }
 
 fn carries_its_load(db: State, trip_id: Str, sale: Sale) -> Bool {
@@ -161,3 +122,86 @@ fn carries_its_load(db: State, trip_id: Str, sale: Sale) -> Bool {
   load = db.loads.get(sale.load_id) else return false
   load.shipper_id == sale.shipper_id and load.lane == trip.lane
 }
+
+fn loads_have_one_trip(before: State, after: State) -> Bool {
+  after.sales.all_new_values(
+    before.sales,
+    sale => sale.load_id,
+    id => after.sales.count_by(it => it.load, id) <= 1,
+  )
+}
+
+fn sold_trips_stay(before: State, after: State) -> Bool {
+  after.trips.all_changes(before.trips, (id, was, trip) => {
+    was is none or trip?.lane == was?.lane or not after.sales.has(id)
+  })
+}
+
+fn customers_stay(before: State, after: State) -> Bool {
+  after.shippers.all_changes(before.shippers, (id, _, shipper) => {
+    shipper is not none or after.sales.count_by(it => it.shipper, id) == 0
+  })
+}
+
+fn leaves_nothing_behind(before: State, after: State) -> Bool {
+  after.shippers.all_changes(before.shippers, (id, _, shipper) => {
+    if shipper is not none { return true }
+    after.loads.count_by(it => it.shipper, id) == 0
+      and after.phone_calls.count_by(it => it.shipper, id) == 0
+  })
+}
+
+fn is_recorded(before: State, after: State) -> Bool {
+  after.sales.all_changes(before.sales, (trip_id, _, _) => {
+    after.history.count_under(trip_id) > before.history.count_under(trip_id)
+  })
+}
+
+// ## Who may make a change
+// These name the roles themselves, and don't ask access.stet, so that a slip there is noticed.
+
+fn may_release(before: State, after: State, tx: saved_state.Tx) -> Bool {
+  after.sales.all_changes(before.sales, (_, _, sale) => sale is not none or is_by(tx, :dispatcher))
+}
+
+fn may_change_trips(before: State, after: State, tx: saved_state.Tx) -> Bool {
+  after.trips.all_changes(before.trips, (_, _, _) => is_by(tx, :dispatcher) or is_by(tx, :manager))
+}
+
+fn may_change_shippers(before: State, after: State, tx: saved_state.Tx) -> Bool {
+  (was, now) = (before.shippers, after.shippers)
+  now.all_old_rows(was, shipper => may_own(tx, shipper.owner_id))
+    and now.all_new_values(was, shipper => shipper.owner_id, id => may_own(tx, id))
+}
+
+fn may_set_terms(before: State, after: State, tx: saved_state.Tx) -> Bool {
+  after.sales.all_new_values(
+    before.sales,
+    sale => (sale.shipper_id, sale.terms),
+    ((shipper_id, _)) => works_on(tx, after, shipper_id),
+  )
+}
+
+// A dispatcher may only turn a request down.
+fn may_ask_release(before: State, after: State, tx: saved_state.Tx) -> Bool {
+  after.sales.all_new_values(
+    before.sales,
+    sale => (sale.shipper_id, sale.release_request),
+    ((shipper_id, request)) => works_on(tx, after, shipper_id)
+      or (is_by(tx, :dispatcher) and request is none),
+  )
+}
+
+fn may_change_names(before: State, after: State, tx: saved_state.Tx) -> Bool {
+  after.names.all_changes(before.names, (id, _, _) => id == tx.user_id or is_by(tx, :manager))
+}
+
+fn works_on(tx: saved_state.Tx, db: State, shipper_id: Str) -> Bool {
+  db.shippers.get(shipper_id) is some(shipper) and may_own(tx, shipper.owner_id)
+}
+
+fn may_own(tx: saved_state.Tx, owner_id: Str) -> Bool {
+  is_by(tx, :manager) or (is_by(tx, :salesperson) and owner_id == tx.user_id)
+}
+
+fn is_by(tx: saved_state.Tx, role: Role) -> Bool { tx.role == role.rank() }

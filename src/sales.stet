@@ -80,7 +80,9 @@ export mutation sell(
 fn obstacle(db: State, trip_id: Str, trip: Trip, load_id: Str, load: Load) -> Text? {
   // The rules would all hold if every sale were refused, so this says exactly when one isn't.
   claim (result is none)
-    == (db.sales.row(trip_id) is none and not db.is_load_sold(load_id) and load.lane == trip.lane)
+    == (db.sales.row(trip_id) is none
+      and db.sales.count_by(it => it.load, load_id) == 0
+      and load.lane == trip.lane)
 
   if db.sales.get(trip_id) is some(sale) {
     buyer = db.shipper_name(sale.shipper_id)
