@@ -31,7 +31,7 @@ The brief doesn't settle these. Each has the answer that the app gives today.
 - A town is written with its two-letter state, as in "Memphis, TN". Capitals, accents, spaces and punctuation make no difference, and nor does St. for Saint, Ft. for Fort or Mt. for Mount. A town that's already in use keeps the spelling that it has.
 - A trip or a load is one truckload, once a week. Ticking several weekdays adds one for each.
 - Two shippers can't have the same name, so two salespeople don't call the same one.
-- A shipper whose latest answer was "not interested" is off the prospect list, and isn't anyone's rival, until a call goes better.
+- A shipper whose latest answer was "not interested" is off the prospect list, and isn't anyone's rival, until a call goes better or it signs.
 - A logged call can't be edited. It goes only when its shipper is removed, and passes with the shipper to a new salesperson.
 - A trial's last day and the day of the next call can't be in the past. "Today" is that of the server's time zone.
 - Rivals each count the same open trip until one of them signs. Shippers with equal miles share a place, and one with no open match is at the bottom, with no place.

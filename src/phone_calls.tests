@@ -5,7 +5,7 @@ import ./account { signed_in }
 import ./main { play }
 import ./office { open_office }
 import ./people { invited }
-import ./sales { ranking_for }
+import ./sales { ranking_for, sign }
 import ./shippers { Details }
 
 with scenarios
@@ -81,5 +81,14 @@ test "a shipper that has been called can be removed" {
     office.sam.send(logging_call(office.acme, :declined, "They've gone out of business."))
     office.sam.send(Server.shippers.remove(office.acme, Seen.of(Details { name: "Acme" })))
     expect office.sam.send(Server.phone_calls.list(office.acme)).is_empty()
+  })
+}
+
+test "a shipper that says no and then signs is back on the list with its other loads" {
+  play(() => {
+    office = open_office()
+    office.sam.send(logging_call(office.acme, :declined))
+    sign(office.sam, office.memphis_trip, office.acme_load)
+    expect ranking_for(office.dee) == ["Cask 215", "Acme 180", "Bolt 0"]
   })
 }

@@ -9,7 +9,7 @@ import ./history
 import ./market
 import ./matching
 import ./ranking { Position }
-import ./state { Load, Sale, State, Trip }
+import ./state { Load, Sale, Shipper, State, Trip }
 
 pub type Terms = state.Terms
 
@@ -75,6 +75,15 @@ export mutation sell(
   sale = Sale { load_id, shipper_id: load.shipper_id, seller_id: user.id, sold_at: tx.now, terms }
   db.sales.insert(trip_id, sale)
   history.record(edit db, edit tx, trip_id, sale, :sold(terms))
+  forget_refusal(edit db, user, load.shipper_id)
+}
+
+// A shipper that signs has changed its mind, so its other loads belong on the list again.
+fn forget_refusal(edit db: State, user: User, shipper_id: Str) {
+  shipper = access.own_shipper(db, user, shipper_id)
+  if shipper.progress is :declined {
+    db.shippers.put(shipper_id, Shipper { ..shipper, progress: :talking })
+  }
 }
 
 fn obstacle(db: State, trip_id: Str, trip: Trip, load_id: Str, load: Load) -> Text? {
