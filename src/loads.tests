@@ -79,6 +79,7 @@ test "each load says what it could fill, or why it can't" with test_tabs {
       tulsa(),
       Lane { ..denver, weekday: :friday },
       Lane { ..denver, trailer: :tanker },
+      Lane { ..denver, route: Route { from: denver.route.to, to: denver.route.from } },
       home_from("Fargo, ND", :sunday),
     ] {
       _ = add_load(office.sue, office.bolt, lane)
@@ -87,6 +88,7 @@ test "each load says what it could fill, or why it can't" with test_tabs {
     expect office.sue.open_tab("/shippers/{office.bolt}").texts(css(".outlook")) == [
       "The trip that it matches is sold to Acme",
       "Near miss: that trip's trailer is Dry van",
+      "Near miss: that trip goes the other way",
       "Would fill 180 empty miles",
       "Its other loads would fill every trip that matches",
       "Near miss: that trip runs on Tuesday",
@@ -98,5 +100,17 @@ test "each load says what it could fill, or why it can't" with test_tabs {
     expect tab.texts(css(".outlook"))
       == ["Fills 285 miles, under contract", "Would fill 180 empty miles"]
     expect not tab.is_visible("Edit {memphis().text()}") and tab.is_visible("Edit {tulsa().text()}")
+  })
+}
+
+test "a load that has changed isn't overwritten or removed from a screen that's behind" {
+  play(() => {
+    office = open_office()
+    (sam, id) = (office.sam, office.acme_load)
+    _ = sam.send(Server.loads.change(id, Edit.of(memphis(), tulsa())))
+    late_edit = Edit.of(memphis(), Lane { ..memphis(), weekday: :friday })
+    expect sam.send(Server.loads.change(id, late_edit)) fails e and e.code == "changed_elsewhere"
+    removing = Server.loads.remove(Seen.of(ListedLoad { id, lane: memphis() }))
+    expect sam.send(removing) fails e and e.code == "changed_elsewhere"
   })
 }

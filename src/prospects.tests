@@ -101,3 +101,12 @@ test "a shipper whose loads all have trips leaves the list" with test_tabs {
     expect ranking_on(office.sue.open_tab("/")) == ["1 Cask 215", "2 Acme 180"]
   })
 }
+
+test "a shipper isn't said to have lost a trip to itself" with test_tabs {
+  play(() => {
+    office = open_office()
+    _ = add_load(office.sam, office.acme, memphis())
+    sign(office.sam, office.memphis_trip, office.acme_load)
+    expect office.sam.open_tab("/").texts(css(".loss")) == ["Was #2. Lost 285 mi to Acme"]
+  })
+}

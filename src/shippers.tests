@@ -66,7 +66,9 @@ test "a manager hands a shipper to another salesperson, and to nobody else" with
     (manager, sue, (sam, sam_id)) =
       (signed_in("admin"), salesperson("Sue"), invited("Sam", :salesperson))
     id = add_shipper(sue, "Acme")
-    for unfit_id in [invited("Dee", :dispatcher).1, "nobody"] {
+    (_, leaver_id) = invited("Lee", :salesperson)
+    manager.send(Server.people.set_disabled(leaver_id, true))
+    for unfit_id in [invited("Dee", :dispatcher).1, leaver_id, "nobody"] {
       expect manager.send(Server.shippers.hand_over(id, unfit_id)) fails e and e.kind is :invalid
     }
 
@@ -86,5 +88,19 @@ test "a dispatcher can't add a shipper" with test_tabs {
     expect not dee.open_tab("/shippers").is_visible("Add a shipper")
     expect add_shipper(dee, "Acme") fails e
       and e.message == "Only a salesperson or a manager can do that."
+  })
+}
+
+test "a shipper can't take another's name, or be removed from a screen that's behind" {
+  play(() => {
+    sam = salesperson("Sam")
+    (id, _) = (add_shipper(sam, "Acme"), add_shipper(sam, "Bolt"))
+    seen = Details { name: "Acme" }
+    expect sam.send(Server.shippers.change(id, Edit.of(seen, Details { name: "bolt" }))) fails e
+      and e.message == "Bolt is already listed, and Sam looks after it."
+
+    _ = sam.send(Server.shippers.change(id, Edit.of(seen, Details { name: "Acme Paper" })))
+    expect sam.send(Server.shippers.remove(id, Seen.of(seen))) fails e
+      and e.code == "changed_elsewhere"
   })
 }

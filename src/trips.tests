@@ -220,3 +220,13 @@ test "a trip that's sold while it's being edited keeps its day, and takes the ne
     expect tab.texts(css(".stats dd")) == ["Tuesday", "Dry van", "285", "40"]
   })
 }
+
+test "a trip can't be moved to a day on which its truck already has one" {
+  play(() => {
+    office = open_office()
+    plan = office.dee.send(Server.trips.one(office.memphis_trip)).plan
+    moved = Plan { ..plan, lane: Lane { ..plan.lane, weekday: :thursday } }
+    expect office.dee.send(Server.trips.change(office.memphis_trip, Edit.of(plan, moved))) fails e
+      and e.message == "Truck 12 already comes home empty on Thursday, from Tulsa, OK."
+  })
+}
