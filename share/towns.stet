@@ -19,7 +19,7 @@ fn is_letter(byte: u8) -> Bool { byte is 'a'..='z' | 'A'..='Z' }
 
 // Two spellings are of the same town if they have the same key.
 pub fn key(town: Str) -> Text {
-  var spaced = text_search.fold(town)
+  var spaced = text_search.fold(unicode.lower(town))
   for mark in [",", ".", "-", "'", "’", "\u{a0}"] { spaced = spaced.replace(mark, " ") }
   spaced.words().list().map(word => Text(in_full(word))).join("")
 }
@@ -39,7 +39,10 @@ pub fn tidy(typed: Town) -> Town {
   state = words.last() else return typed
   name = words[..words.size - 1].join(" ")
   is_careless = name == unicode.lower(name) or name == unicode.upper(name)
-  Town.of("{if is_careless { capitalized(name) } else { name }}, {state.upper_ascii()}") else typed
+  written = "{if is_careless { capitalized(name) } else { name }}, {state.upper_ascii()}"
+
+  // A few letters, such as the Greek ϐ, are another letter once they've been made capitals.
+  if key(written) == key(typed) { Town.of(written) else typed } else { typed }
 }
 
 fn capitalized(name: Str) -> Text {

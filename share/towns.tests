@@ -6,6 +6,8 @@ test "a town is the same however it's written" {
   expect key("Cañon City, CO") == key("Canon City, CO")
 }
 
+test "capitals make no difference in any alphabet" { expect key("Ϩ, TN") == key("ϩ, TN") }
+
 test "towns with one name in different states are different" {
   expect key("Springfield, MO") != key("Springfield, IL")
   expect key("West Memphis, AR") != key("Memphis, AR")
@@ -20,6 +22,7 @@ test "a carelessly typed town is tidied, and a careful one is left alone" {
   expect tidy(each("little  rock ar", " LITTLE ROCK,AR ", "Little Rock ar")) == "Little Rock, AR"
   expect tidy("winston-salem nc") == "Winston-Salem, NC"
   expect tidy("McAllen, TX") == "McAllen, TX"
+  expect key(tidy("ϐ tn")) == key("ϐ tn")
 }
 
 test "tidying never makes it another town" (name: Text) {
