@@ -86,6 +86,7 @@ test "the list agrees with the model after every sale, release and call" (
           if model.can_sell(trip, load) {
             sign(manager, trip_ids[trip], load_ids[load])
             model.sold[trip] = load
+            model.said_no[some_loads[load].1] = false
           } else {
             expect sign(manager, trip_ids[trip], load_ids[load]) fails e and e.kind is :invalid
           }
