@@ -16,6 +16,12 @@ pub State is saved_state.Stored {
       tx.keeps_rule("nobody sells a trip that's already sold", is_never_resold(before, after))
     proved require sold_once
 
+    credited = tx.keeps_rule(
+      "a new sale says who made it and when",
+      new_sales_are_credited(before, after, tx),
+    )
+    proved require credited
+
     releases =
       tx.keeps_rule("only a dispatcher releases a sold trip", may_release(before, after, tx))
     proved require releases
@@ -59,6 +65,12 @@ pub State is saved_state.Stored {
 
     recorded = tx.keeps_rule("every change to a deal is in the history", is_recorded(before, after))
     proved require recorded
+
+    truthful = tx.keeps_rule(
+      "a new line of the history says what happened",
+      new_lines_are_true(before, after, tx),
+    )
+    proved require truthful
 
     fixed = tx.keeps_rule(
       "the history is never edited",
@@ -109,6 +121,13 @@ fn is_never_resold(before: State, after: State) -> Bool {
   })
 }
 
+fn new_sales_are_credited(before: State, after: State, tx: saved_state.Tx) -> Bool {
+  after.sales.all_changes(before.sales, (_, old_sale, new_sale) => {
+    (none, some(sale)) = (old_sale, new_sale) else return true
+    sale.seller_id == tx.user_id and sale.sold_at == tx.now
+  })
+}
+
 fn sales_match(before: State, after: State) -> Bool {
   after.sales.all_changes(before.sales, (trip_id, old_sale, new_sale) => {
     sale = new_sale else return true
@@ -151,10 +170,52 @@ fn leaves_nothing_behind(before: State, after: State) -> Bool {
   })
 }
 
+// ## The history
+
 fn is_recorded(before: State, after: State) -> Bool {
   after.sales.all_changes(before.sales, (trip_id, _, _) => {
-    after.history.count_under(trip_id) > before.history.count_under(trip_id)
+    after.history.count_under(trip_id) == before.history.count_under(trip_id) + 1
   })
+}
+
+fn new_lines_are_true(before: State, after: State, tx: saved_state.Tx) -> Bool {
+  after.history.all_changes(before.history, (key, old_event, new_event) => {
+    (none, some(event)) = (old_event, new_event) else return true
+    (old_sale, new_sale) = (before.sales.get(key.0), after.sales.get(key.0))
+    is_about_its_deal = if new_sale is none {
+      names_deal(event, before, key.0)
+    } else {
+      names_deal(event, after, key.0)
+    }
+
+    event.user_id == tx.user_id
+      and event.at == tx.now
+      and is_about_its_deal
+      and tells(event.what, old_sale, new_sale)
+  })
+}
+
+fn names_deal(event: Event, db: State, trip_id: Str) -> Bool {
+  sale = db.sales.get(trip_id) else return false
+  db.trips.get(trip_id)?.lane == event.lane
+    and db.shippers.get(sale.shipper_id)?.name == event.shipper
+}
+
+// Whether this is the whole of what became of a trip's sale.
+fn tells(what: Happening, old_sale: Sale?, new_sale: Sale?) -> Bool {
+  was = old_sale
+    else return new_sale is some(sale)
+      and what == :sold(sale.terms)
+      and sale.release_request is none
+
+  sale = new_sale else return what is :released
+  match what {
+    :terms_changed(terms) => terms != was.terms and sale == Sale { ..was, terms }
+    :release_asked(reason) => sale.release_request == reason
+      and Sale { ..sale, release_request: was.release_request } == was
+    :kept => was.release_request is not none and sale == Sale { ..was, release_request: none }
+    :sold(_) | :released => false
+  }
 }
 
 // ## Who may make a change

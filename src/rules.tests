@@ -20,14 +20,15 @@ fn starting_state() -> State {
   db.sales.insert("sold", sale_of("milk"))
   db.shippers.insert("cask", shipper_of("sam", "Cask"))
   db.loads.insert("nuts", Load { shipper_id: "cask", lane: memphis() })
-  db.history.insert(("sold", "1"), an_event())
+  db.history.insert(("sold", "1"), line_by("sam", :sold(contract(500))))
   db.shippers.insert("idle", shipper_of("sam", "Idle"))
   db
 }
 
-fn sale_of(load_id: Str, rate: Rate = 500) -> Sale {
-  terms = Terms { agreement: :contract, rate }
-  Sale { load_id, shipper_id: "acme", seller_id: "sam", sold_at: Moment.epoch(), terms }
+fn contract(rate: Rate) -> Terms { Terms { agreement: :contract, rate } }
+
+fn sale_of(load_id: Str, rate: Rate = 500, seller_id: Str = "sam") -> Sale {
+  Sale { load_id, shipper_id: "acme", seller_id, sold_at: Moment.epoch(), terms: contract(rate) }
 }
 
 fn shipper_of(owner_id: Str, name: ShipperName = "Acme") -> Shipper {
@@ -35,18 +36,30 @@ fn shipper_of(owner_id: Str, name: ShipperName = "Acme") -> Shipper {
 }
 
 // Returns the name of the rule that stops this person from making the edit, or "" if none does.
+// A change to a deal gets the line in the history that it should have.
 fn broken_by(user_id: Str, role: Role, make_edit: fn(edit State)) -> Text {
   broken_without_record(user_id, role, db => {
-    for trip_id in ["sold", "open", "no such trip"] {
-      db.history.insert((trip_id, "2"), an_event())
-    }
-
+    before = copy db
     make_edit(edit db)
+    for trip_id in ["sold", "open", "no such trip"] {
+      (old_sale, new_sale) = (before.sales.get(trip_id), db.sales.get(trip_id))
+      if old_sale == new_sale { continue }
+      shipper = db.shipper_name(new_sale?.shipper_id else "acme")
+      line = line_by(user_id, happening(old_sale, new_sale))
+      db.history.insert((trip_id, "2"), Event { ..line, shipper })
+    }
   })
 }
 
-fn an_event() -> Event {
-  Event { at: Moment.epoch(), user_id: "sam", lane: tulsa(), shipper: "Acme", what: :kept }
+fn happening(old_sale: Sale?, new_sale: Sale?) -> Happening {
+  sale = new_sale else return :released
+  was = old_sale else return :sold(sale.terms)
+  if sale.terms != was.terms { return :terms_changed(sale.terms) }
+  if sale.release_request is some(reason) { :release_asked(reason) } else { :kept }
+}
+
+fn line_by(user_id: Str, what: Happening) -> Event {
+  Event { at: Moment.epoch(), user_id, lane: tulsa(), shipper: "Acme", what }
 }
 
 fn broken_without_record(user_id: Str, role: Role, make_edit: fn(edit State)) -> Text {
@@ -104,10 +117,14 @@ test "only its shipper's salesperson or a manager changes a load" {
 
 test "only its shipper's salesperson or a manager sets a deal's terms" {
   rule = "only its shipper's salesperson or a manager sets a deal's terms"
-  (trip_id, sale) = each(("open", sale_of("cream")), ("sold", sale_of("milk", rate: 1)))
-  expect broken_by("sam", :salesperson, db => db.sales.put(trip_id, sale)) == ""
-  expect broken_by("sue", :salesperson, db => db.sales.put(trip_id, sale)) == rule
-  expect broken_by("dee", :dispatcher, db => db.sales.put(trip_id, sale)) == rule
+  (user_id, role, broken) = each(
+    ("sam", Role.salesperson, ""),
+    ("sue", Role.salesperson, rule),
+    ("dee", Role.dispatcher, rule),
+  )
+  (trip_id, sale) =
+    each(("open", sale_of("cream", seller_id: user_id)), ("sold", sale_of("milk", rate: 1)))
+  expect broken_by(user_id, role, db => db.sales.put(trip_id, sale)) == broken
 }
 
 test "nobody sells a trip that's already sold" {
@@ -123,18 +140,33 @@ test "only a dispatcher releases a sold trip" {
 }
 
 test "a trip is only sold to a load that matches it" {
-  (trip_id, sale) = each(
-    ("open", sale_of("paper")),
-    ("open", sale_of("no such load")),
-    ("no such trip", sale_of("cream")),
-    ("open", Sale { ..sale_of("cream"), shipper_id: "idle" }),
-  )
-  expect broken_by("max", :manager, db => db.sales.put(trip_id, sale))
+  sale =
+    each(sale_of("paper"), sale_of("no such load"), Sale { ..sale_of("cream"), shipper_id: "idle" })
+  expect broken_by("sam", :manager, db => db.sales.put("open", sale))
     == "a trip is only sold to a load that matches it"
 }
 
+// No line can give the lane of such a trip, so the rule on the history is the first to object.
+test "a trip that doesn't exist isn't sold" {
+  expect broken_by("sam", :manager, db => db.sales.put("no such trip", sale_of("cream"))) == untrue
+
+  before = starting_state()
+  var after = copy before
+  after.sales.put("no such trip", sale_of("cream"))
+  expect not sales_match(before, after)
+}
+
+test "a new sale says who made it and when" {
+  rule = "a new sale says who made it and when"
+  sale = sale_of("cream", seller_id: "max")
+  expect broken_by("max", :manager, db => db.sales.put("open", sale)) == ""
+  expect broken_by("sam", :salesperson, db => db.sales.put("open", sale)) == rule
+  misdated = Sale { ..sale, sold_at: Moment.epoch() + 1s }
+  expect broken_by("max", :manager, db => db.sales.put("open", misdated)) == rule
+}
+
 test "no load is sold onto two trips" {
-  expect broken_by("max", :manager, db => db.sales.put("open", sale_of("milk")))
+  expect broken_by("sam", :manager, db => db.sales.put("open", sale_of("milk")))
     == "no load is sold onto two trips"
 }
 
@@ -163,13 +195,79 @@ test "only its shipper's salesperson or a manager asks for a release" {
 test "every change to a deal is in the history" {
   rule = "every change to a deal is in the history"
   expect broken_without_record("dee", :dispatcher, db => db.sales.remove("sold")) == rule
-  expect broken_without_record("max", :manager, db => db.sales.put("open", sale_of("cream")))
+  expect broken_without_record("sam", :manager, db => db.sales.put("open", sale_of("cream")))
     == rule
+
+  twice = broken_by("dee", :dispatcher, db => {
+    db.sales.remove("sold")
+    db.history.insert(("sold", "3"), line_by("dee", :released))
+  })
+
+  expect twice == rule
+}
+
+const untrue = "a new line of the history says what happened"
+
+// Sam gives a trip this sale, and adds this line.
+fn broken_with_line(trip_id: Str, sale: Sale, line: Event) -> Text {
+  broken_without_record("sam", :salesperson, db => {
+    db.sales.put(trip_id, sale)
+    db.history.insert((trip_id, "2"), line)
+  })
+}
+
+test "a line has the person, the time, the lane and the shipper of its change" {
+  line = line_by("sam", :sold(contract(500)))
+  expect broken_with_line("open", sale_of("cream"), line) == ""
+
+  wrong = each(
+    Event { ..line, user_id: "sue" },
+    Event { ..line, at: line.at + 1s },
+    Event { ..line, lane: memphis() },
+    Event { ..line, shipper: "Cask" },
+  )
+  expect broken_with_line("open", sale_of("cream"), wrong) == untrue
+}
+
+test "a line says what kind of change it was, and with what terms or reason" {
+  asked = Sale { ..sale_of("milk"), release_request: "Closed." }
+  (trip_id, sale, truth) = each<(Text, Sale, Happening?)>(
+    ("open", sale_of("cream"), :sold(contract(500))),
+    ("sold", sale_of("milk", rate: 1), :terms_changed(contract(1))),
+    ("sold", asked, :release_asked("Closed.")),
+    ("sold", sale_of("milk"), none),                       // Nothing has happened.
+    ("sold", Sale { ..asked, terms: contract(1) }, none),  // One line can't tell both changes.
+    ("open", Sale { ..asked, load_id: "cream" }, none),
+  )
+  what = each(
+    Happening.sold(contract(500)),
+    :sold(contract(1)),
+    :terms_changed(contract(500)),
+    :terms_changed(contract(1)),
+    :release_asked("Closed."),
+    :release_asked("Slow to pay."),
+    :kept,
+    :released,
+  )
+  expect broken_with_line(trip_id, sale, line_by("sam", what))
+    == if truth == what { "" } else { untrue }
+}
+
+test "a release isn't passed off as something else, and no deal is made up" {
+  disguised = broken_without_record("dee", :dispatcher, db => {
+    db.sales.remove("sold")
+    db.history.insert(("sold", "2"), line_by("dee", :kept))
+  })
+
+  expect disguised == untrue
+  line = line_by("dee", each(:released, :sold(contract(500))))
+  expect broken_without_record("dee", :dispatcher, db => db.history.insert(("open", "2"), line))
+    == untrue
 }
 
 test "the history is never edited" {
   rule = "the history is never edited"
-  blamed = Event { ..an_event(), user_id: "sue" }
+  blamed = line_by("sue", :sold(contract(500)))
   expect broken_by("max", :manager, db => db.history.put(("sold", "1"), blamed)) == rule
   expect broken_by("max", :manager, db => db.history.remove(("sold", "1"))) == rule
 }
