@@ -51,6 +51,14 @@ pub State is saved_state.Stored {
     calls = tx.keeps_rule("only its shipper's salesperson or a manager logs a call", are_own_calls)
     proved require calls
 
+    calls_stay = after.phone_calls.all_changes(old_calls, (_, old_call, new_call) => {
+      was = old_call else return true
+      new_call is none and not after.shippers.has(was.owner)
+    })
+
+    kept_calls = tx.keeps_rule("a call is never edited, and only goes with its shipper", calls_stay)
+    proved require kept_calls
+
     terms = tx.keeps_rule(
       "only its shipper's salesperson or a manager sets a deal's terms",
       may_set_terms(before, after, tx),

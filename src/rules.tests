@@ -22,7 +22,13 @@ fn starting_state() -> State {
   db.loads.insert("nuts", Load { shipper_id: "cask", lane: memphis() })
   db.history.insert(("sold", "1"), line_by("sam", :sold(contract(500))))
   db.shippers.insert("idle", shipper_of("sam", "Idle"))
+  db.shippers.insert("dray", shipper_of("sam", "Dray"))
+  db.phone_calls.insert("logged", call_to("dray"))
   db
+}
+
+fn call_to(shipper_id: Str, note: Note = "") -> Private<PhoneCall> {
+  Private(shipper_id, PhoneCall { at: Moment.epoch(), user_id: "sam", outcome: :spoke, note })
 }
 
 fn contract(rate: Rate) -> Terms { Terms { agreement: :contract, rate } }
@@ -274,14 +280,28 @@ test "the history is never edited" {
 
 test "only its shipper's salesperson or a manager logs a call" {
   rule = "only its shipper's salesperson or a manager logs a call"
-  call =
-    Private("acme", PhoneCall { at: Moment.epoch(), user_id: "sam", outcome: :spoke, note: "" })
+  call = call_to("acme")
   expect broken_by("sam", :salesperson, db => db.phone_calls.put("1", call)) == ""
   expect broken_by("pat", each(:salesperson, :dispatcher), db => db.phone_calls.put("1", call))
     == rule
 }
 
+test "a call is never edited, and only goes with its shipper" {
+  rule = "a call is never edited, and only goes with its shipper"
+  role = each(Role.salesperson, :manager)
+  edited = each(call_to("dray", note: "They never said no."), call_to("acme"))
+  expect broken_by("sam", role, db => db.phone_calls.put("logged", edited)) == rule
+  expect broken_by("sam", role, db => db.phone_calls.remove("logged")) == rule
+
+  together = broken_by("sam", role, db => {
+    db.phone_calls.remove("logged")
+    db.shippers.remove("dray")
+  })
+
+  expect together == ""
+}
+
 test "a shipper's loads and calls go when it does" {
-  expect broken_by("max", :manager, db => db.shippers.remove("cask"))
+  expect broken_by("max", :manager, db => db.shippers.remove(each("cask", "dray")))
     == "a shipper's loads and calls go when it does"
 }
