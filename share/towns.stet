@@ -19,9 +19,14 @@ fn is_letter(byte: u8) -> Bool { byte is 'a'..='z' | 'A'..='Z' }
 
 // Two spellings are of the same town if they have the same key.
 pub fn key(town: Str) -> Text {
-  var spaced = text_search.fold(unicode.lower(town))
-  for mark in [",", ".", "-", "'", "’", "\u{a0}"] { spaced = spaced.replace(mark, " ") }
-  spaced.words().list().map(word => Text(in_full(word))).join("")
+  folded = text_search.fold(unicode.lower(town))
+  spaced = unicode.split_where(folded, is_mark).join(" ")
+  unicode.words(spaced).map(word => Text(in_full(word))).join("")
+}
+
+// Pasted text may have marks that can't be seen, such as a zero-width space.
+fn is_mark(letter: Char) -> Bool {
+  unicode.is_punctuation_or_symbol(letter) or unicode.is_default_ignorable(letter)
 }
 
 fn in_full(word: Str) -> Str {

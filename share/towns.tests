@@ -6,6 +6,17 @@ test "a town is the same however it's written" {
   expect key("Cañon City, CO") == key("Canon City, CO")
 }
 
+test "no mark or space between words makes another town" {
+  mark = each("/", "`", "_", ";", " (", "\"", "–", "\u{2009}", "\u{a0}", "\u{200b}", "\t", "")
+  expect key("Dallas{mark}Fort Worth, TX") == key("Dallas-Ft. Worth, TX")
+}
+
+test "every letter and digit counts" {
+  expect key("Dock 1, TX") != key("Dock 2, TX")
+  expect key("東京, TX") != key("京都, TX")
+  expect key("Stone, TX") != key("Saintone, TX")
+}
+
 test "capitals make no difference in any alphabet" { expect key("Ϩ, TN") == key("ϩ, TN") }
 
 test "towns with one name in different states are different" {
