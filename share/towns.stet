@@ -17,6 +17,15 @@ pub fn has_state(typed: Str) -> Bool {
 
 fn is_letter(byte: u8) -> Bool { byte is 'a'..='z' | 'A'..='Z' }
 
+// A proof can't tell that `key` always returns, so this is false if either call doesn't.
+pub spec fn are_same(one: Str, other: Str) -> Bool { not have_different_keys(one, other) }
+
+spec fn have_different_keys(one: Str, other: Str) -> Bool {
+  if key(one) returns a {
+    if key(other) returns b { a != b }
+  }
+}
+
 // Two spellings are of the same town if they have the same key.
 pub fn key(town: Str) -> Text {
   folded = text_search.fold(unicode.lower(town))
@@ -40,6 +49,8 @@ fn in_full(word: Str) -> Str {
 
 // Writes "little rock ar" as "Little Rock, AR". Capitals that look deliberate, as in McAllen, stay.
 pub fn tidy(typed: Town) -> Town {
+  claim if key(typed) returns _ { are_same(result, typed) }
+
   words = typed.replace(",", " ").words().list().map(word => Text(word))
   state = words.last() else return typed
   name = words[..words.size - 1].join(" ")

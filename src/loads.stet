@@ -33,9 +33,11 @@ export query list(user: User, db: State, shipper_id: Text) -> List<LoadOutlook> 
 export mutation add(user: User, edit db: State, edit tx: Tx, shipper_id: Text, new: NewLoads) {
   _ = access.own_shipper(db, user, shipper_id)
   for weekday in Weekday.all {
+    invariant if (old db).spells_towns_one_way() { db.spells_towns_one_way() }
+
     if not new.weekdays.has(weekday) { continue }
     lane = places.respelled(db, Lane { route: new.route, weekday, trailer: new.trailer })
-    db.loads.insert(tx.new_id(), Load { shipper_id, lane })
+    db.add_load(tx.new_id(), Load { shipper_id, lane })
   }
 }
 

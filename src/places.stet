@@ -10,16 +10,26 @@ import ./state { State }
 // The forms suggest these.
 export query in_use(user: User, db: State) -> List<Text> {
   access.permit(user, :look)
-  towns_in_use(db).map(town => Text(town)).sorted()
+  db.towns_in_use().map(town => Text(town)).sorted()
 }
 
 // Every lane that's typed goes through this before it's saved.
 pub fn respelled(db: State, typed: Lane) -> Lane {
+  claim fails == towns.are_same(typed.route.from, typed.route.to)
+  claim if succeeds {
+    result.weekday == typed.weekday
+      and result.trailer == typed.trailer
+      and towns.are_same(result.route.from, typed.route.from)
+      and towns.are_same(result.route.to, typed.route.to)
+  }
+
+  claim if succeeds and db.spells_towns_one_way() { db.can_save(result.route) }
+
   if towns.key(typed.route.from) == towns.key(typed.route.to) {
     fail calls.invalid("Enter two different towns.")
   }
 
-  known = towns_in_use(db)
+  known = db.towns_in_use()
   route = Route {
     from: spelling_of(typed.route.from, known),
     to: spelling_of(typed.route.to, known),
@@ -29,19 +39,9 @@ pub fn respelled(db: State, typed: Lane) -> Lane {
 }
 
 fn spelling_of(typed: Town, known: [Town]) -> Town {
+  claim towns.are_same(result, typed)
+  claim known.has(result) or every town in known { not towns.are_same(town, typed) }
+
   key = towns.key(typed)
   known.first_where(town => towns.key(town) == key) else towns.tidy(typed)
-}
-
-fn towns_in_use(db: State) -> List<Town> {
-  trip_routes = db.trips.all().map(row => row.value().lane.route)
-  load_routes = db.loads.all().map(row => row.value().lane.route)
-  var seen = Set<Town>(), found = List<Town>()
-  for route in trip_routes + load_routes {
-    for town in [route.from, route.to] {
-      if seen.add(town) { found.push(town) }
-    }
-  }
-
-  found
 }

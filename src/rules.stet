@@ -86,6 +86,11 @@ pub State is saved_state.Stored {
     )
     proved require fixed
 
+    // The invariants test this too, on each change and on the rows that a release starts with.
+    if not tx.skips_proof {
+      proved require if before.spells_towns_one_way() { after.spells_towns_one_way() }
+    }
+
     tx.guard_rule("only a manager can set someone else's name", may_change_names(before, after, tx))
   }
 
@@ -117,6 +122,11 @@ pub State is saved_state.Stored {
       "a shipper's loads and calls go when it does",
       leaves_nothing_behind(before, after),
     )
+
+    checks.guard_rule("a town is saved in one spelling", adds_no_second_spelling(before, after))
+    proved require if before.spells_towns_one_way() and checks.have_passed() {
+      after.spells_towns_one_way()
+    }
   }
 }
 

@@ -305,3 +305,18 @@ test "a shipper's loads and calls go when it does" {
   expect broken_by("max", :manager, db => db.shippers.remove(each("cask", "dray")))
     == "a shipper's loads and calls go when it does"
 }
+
+test "a town is saved in one spelling" {
+  rule = "a town is saved in one spelling"
+  (route, broken) = each(
+    (Route { from: "Tulsa, OK", to: "Joplin, MO" }, ""),
+    (Route { from: "tulsa ok", to: "Joplin, MO" }, rule),
+    (Route { from: "Joplin, MO", to: "Springfield MO" }, rule),
+    (Route { from: "St. Joseph, MO", to: "Saint Joseph, MO" }, rule),  // Both are new.
+  )
+
+  lane = Lane { ..memphis(), route }
+  (trip, load) = (Trip { lane, miles: 90, truck: "12" }, Load { shipper_id: "acme", lane })
+  expect broken_by("max", :manager, db => db.trips.put("memphis", trip)) == broken
+  expect broken_by("max", :manager, db => db.loads.put(each("paper", "new"), load)) == broken
+}

@@ -5,6 +5,7 @@ import server/backend { Tx, User }
 import ../share/lanes { Lane, Route, Trailer, Weekday }
 import ../share/towns { Town }
 import ./access
+import ./places
 import ./state { Load, Shipper, ShipperName, ShortText, State, Trip }
 
 export query is_offered(user: User, db: State) -> Bool {
@@ -18,8 +19,16 @@ export mutation load(user: User, edit db: State, edit tx: Tx) {
     fail calls.invalid("The sample can't be mixed with trips or shippers of your own.")
   }
 
-  for trip in sample_trips { db.trips.insert(tx.new_id(), trip) }
+  for Trip { lane, miles, truck } in sample_trips {
+    invariant if (old db).spells_towns_one_way() { db.spells_towns_one_way() }
+
+    trip = Trip { lane: places.respelled(db, lane), miles, truck }
+    db.add_trip(tx.new_id(), trip)
+  }
+
   for Company { name, contact, lanes } in sample_companies {
+    invariant if (old db).spells_towns_one_way() { db.spells_towns_one_way() }
+
     shipper_id = tx.new_id()
     db.shippers.insert(shipper_id, Shipper {
       name,
@@ -28,7 +37,12 @@ export mutation load(user: User, edit db: State, edit tx: Tx) {
       owner_id: user.id,
     })
 
-    for lane in lanes { db.loads.insert(tx.new_id(), Load { shipper_id, lane }) }
+    for typed in lanes {
+      invariant if (old db).spells_towns_one_way() { db.spells_towns_one_way() }
+
+      lane = places.respelled(db, typed)
+      db.add_load(tx.new_id(), Load { shipper_id, lane })
+    }
   }
 }
 

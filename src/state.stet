@@ -1,5 +1,6 @@
 // What the server saves. rules.stet has the rules that every change to it has to follow.
 part rules
+part spellings
 
 import time
 import unicode
@@ -7,7 +8,9 @@ import server/members
 import server/private_rows { Private }
 import server/saved_state
 import server/store
-import ../share/lanes { Lane, Weekday }
+import ../share/lanes { Lane, Route, Weekday }
+import ../share/towns
+import ../share/towns { Town }
 import ../share/statuses { Outcome, Progress }
 import ./roles { Role }
 

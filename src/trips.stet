@@ -90,11 +90,13 @@ fn suitors(db: State, user: User, id: Str, trip: Trip) -> List<Suitor> {
 export mutation add(user: User, edit db: State, edit tx: Tx, new: NewTrips) {
   access.permit(user, :plan_trips)
   for weekday in Weekday.all {
+    invariant if (old db).spells_towns_one_way() { db.spells_towns_one_way() }
+
     if not new.weekdays.has(weekday) { continue }
     lane = places.respelled(db, Lane { route: new.route, weekday, trailer: new.trailer })
     (id, trip) = (tx.new_id(), Trip { lane, miles: new.miles, truck: new.truck })
     check_truck_is_free(db, id, trip)
-    db.trips.insert(id, trip)
+    db.add_trip(id, trip)
   }
 }
 

@@ -1,0 +1,126 @@
+// Lanes are compared as they're saved, so a town that had two spellings would hide matches.
+part of state
+
+pub spec fn State.spells_towns_one_way(self) -> Bool { are_spelled_one_way(@trips, @loads) }
+
+pub proof fn new_state_spells_towns_one_way() { claim State {}.spells_towns_one_way() }
+
+type Trips = store.Table<Text, Trip, store.InMemory, TripIndexes>
+type Loads = store.Table<Text, Load, store.InMemory, LoadIndexes>
+
+spec fn are_spelled_one_way(trips: Trips, loads: Loads) -> Bool {
+  opaque
+  every a: Town {
+    every b: Town {
+      if is_used(a, trips, loads) and is_used(b, trips, loads) and towns.are_same(a, b) { a == b }
+    }
+  }
+}
+
+// Whether saving this route would give no town a second spelling.
+pub spec fn State.can_save(self, route: Route) -> Bool {
+  opaque
+
+  @has_no_other_spelling(route.from)
+    and @has_no_other_spelling(route.to)
+    and not towns.are_same(route.from, route.to)
+}
+
+spec fn State.has_no_other_spelling(self, town: Town) -> Bool {
+  every other: Town {
+    if @uses_town(other) and towns.are_same(other, town) { other == town }
+  }
+}
+
+pub spec fn State.uses_town(self, town: Town) -> Bool { is_used(town, @trips, @loads) }
+
+spec fn is_used(town: Town, trips: Trips, loads: Loads) -> Bool {
+  (any _, trip in trips.contents() { is_on(trip.lane.route, town) })
+    or (any _, load in loads.contents() { is_on(load.lane.route, town) })
+}
+
+spec fn is_on(route: Route, town: Town) -> Bool { route.from == town or route.to == town }
+
+pub fn State.add_trip(edit self, id: Str, take trip: Trip) {
+  claim if (old self).spells_towns_one_way() and (old self).can_save(old trip.lane.route) {
+    @spells_towns_one_way()
+  }
+
+  @trips.insert(id, trip)
+}
+
+pub fn State.add_load(edit self, id: Str, take load: Load) {
+  claim if (old self).spells_towns_one_way() and (old self).can_save(old load.lane.route) {
+    @spells_towns_one_way()
+  }
+
+  @loads.insert(id, load)
+}
+
+// Gives each spelling once.
+pub fn State.towns_in_use(self) -> List<Town> {
+  claim every town: Town {
+    if @uses_town(town) { result.has(town) }
+  }
+
+  claim every town in result { @uses_town(town) }
+
+  trip_routes = @trips.all().to_list().map(((_, trip)) => trip.lane.route)
+  load_routes = @loads.all().to_list().map(((_, load)) => load.lane.route)
+  prove every route in trip_routes { @uses_town(route.from) and @uses_town(route.to) }
+  prove every route in load_routes { @uses_town(route.from) and @uses_town(route.to) }
+  routes = trip_routes + load_routes
+  prove every _, trip in @trips.contents() { routes.has(trip.lane.route) }
+  prove every _, load in @loads.contents() { routes.has(load.lane.route) }
+  towns_on(routes)
+}
+
+fn towns_on(routes: [Route]) -> List<Town> {
+  claim every route in routes { result.has(route.from) and result.has(route.to) }
+  claim every town in result {
+    any route in routes { is_on(route, town) }
+  }
+
+  var seen = Set<Town>(), found = List<Town>()
+  for at, route in routes {
+    invariant every town: Town {
+      if seen.has(town) { found.has(town) }
+    }
+
+    invariant every done in routes[..at] { found.has(done.from) and found.has(done.to) }
+    invariant every town in found {
+      any each in routes { is_on(each, town) }
+    }
+
+    if seen.add(route.from) { found.push(route.from) }
+    if seen.add(route.to) { found.push(route.to) }
+  }
+
+  found
+}
+
+// This reads every lane, so it only looks when a route is new, or at a start.
+fn adds_no_second_spelling(before: State, after: State) -> Bool {
+  is_start = before.trips.size() == 0 and before.loads.size() == 0
+  are_routes_old = after.trips.all_new_values(before.trips, trip => trip.lane.route, _ => false)
+    and after.loads.all_new_values(before.loads, load => load.lane.route, _ => false)
+  (are_routes_old and not is_start) or after.has_one_spelling_each()
+}
+
+fn State.has_one_spelling_each(self) -> Bool {
+  claim if result { @spells_towns_one_way() }
+
+  spellings = @towns_in_use()
+  var by_key = Map<Text, Town>()
+  for at, town in spellings {
+    invariant every done in spellings[..at] {
+      if towns.key(done) returns key { by_key.get(key) == done }
+    }
+
+    key = towns.key(town)
+    if by_key.has(key) { return false }
+    by_key[key] = town
+  }
+
+  true
+}
