@@ -1,4 +1,6 @@
 // Which loads fit which trips. Nothing here reads the store.
+part proofs/matching
+
 import ../share/lanes { Lane, Route }
 import ./state { Miles }
 
@@ -43,15 +45,15 @@ pub fn pair_up(loads: [FreeLoad], trips: [OpenTrip]) -> List<Pair> {
   claim are_distinct(result)
 
   // No match is left out, unless its load or its trip is used by another.
-  claim every load in 0..loads.size {
-    every trip in 0..trips.size {
-      not matches(loads[load].lane, trips[trip].lane)
-        or result.any(pair => pair.load == load or pair.trip == trip)
-    }
-  }
+  claim leaves_no_match(result, loads, trips)
 
   // No load could move to a longer trip that's still free.
   claim every pair in result { is_longest(pair.trip, loads[pair.load].lane, trips, result) }
+
+  // No other pairing removes more miles.
+  claim every other: List<Pair> {
+    if is_pairing(other, loads, trips) { miles_of(other, trips) <= miles_of(result, trips) }
+  }
 
   var pairs = List<Pair>()
   for at, load in loads {
@@ -60,6 +62,13 @@ pub fn pair_up(loads: [FreeLoad], trips: [OpenTrip]) -> List<Pair> {
     invariant every pair in pairs { is_longest(pair.trip, loads[pair.load].lane, trips, pairs) }
 
     if longest_free(load.lane, trips, pairs) is some(trip) { pairs.push(Pair { load: at, trip }) }
+  }
+
+  prove leaves_no_match(pairs, loads, trips)
+  prove every other: List<Pair> {
+    if is_pairing(other, loads, trips) { miles_of(other, trips) <= miles_of(pairs, trips) }
+  } by {
+    is_best(loads, trips, pairs, other)
   }
 
   pairs
@@ -88,6 +97,23 @@ fn is_free_match(load: Lane, trips: [OpenTrip], trip: Size, pairs: [Pair]) -> Bo
   require trip < trips.size
 
   matches(load, trips[trip].lane) and not pairs.any(pair => pair.trip == trip)
+}
+
+pub spec fn is_pairing(pairs: [Pair], loads: [FreeLoad], trips: [OpenTrip]) -> Bool {
+  are_distinct(pairs) and every pair in pairs { is_match(pair, loads, trips) }
+}
+
+pub spec fn miles_of(pairs: [Pair], trips: [OpenTrip]) -> Int {
+  pairs.sum(pair => trips.get(pair.trip)?.miles else 0)
+}
+
+spec fn leaves_no_match(pairs: [Pair], loads: [FreeLoad], trips: [OpenTrip]) -> Bool {
+  every load in 0..loads.size {
+    every trip in 0..trips.size {
+      not matches(loads[load].lane, trips[trip].lane)
+        or pairs.any(pair => pair.load == load or pair.trip == trip)
+    }
+  }
 }
 
 spec fn is_match(pair: Pair, loads: [FreeLoad], trips: [OpenTrip]) -> Bool {
