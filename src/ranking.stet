@@ -1,7 +1,9 @@
 // Puts shippers in order of the empty miles that they would remove. Nothing here reads the store.
+part proofs/ranking
+
 import ../share/lanes { Lane }
 import ./matching
-import ./matching { FreeLoad, OpenTrip }
+import ./matching { FreeLoad, OpenTrip, Pair }
 
 pub data Candidate { shipper_id: Text, loads: List<FreeLoad> }
 
@@ -14,24 +16,63 @@ pub data Fill { load_id: Text, trip: OpenTrip }
 pub data Standing { shipper_id: Text, fills: List<Fill>, miles: Int }
 
 pub fn standing(candidate: Candidate, trips: [OpenTrip]) -> Standing {
-  claim result.shipper_id == candidate.shipper_id
-  claim result.miles == result.fills.sum(fill => fill.trip.miles)
-  claim every fill in result.fills {
-    trips.has(fill.trip)
-      and candidate.loads.has(FreeLoad { id: fill.load_id, lane: fill.trip.lane })
+  claim is_standing_of(result, candidate, trips)
+
+  loads = candidate.loads
+  pairs = matching.pair_up(loads, trips)
+  fills = pairs.map(pair => Fill { load_id: loads[pair.load].id, trip: trips[pair.trip] })
+  miles = fills.sum(fill => fill.trip.miles)
+  prove miles == matching.miles_of(pairs, trips)
+  prove every other: List<Fill> {
+    if are_possible(other, loads, trips) and uses_none_twice(other) { miles_of(other) <= miles }
+  } by {
+    beats_plan(loads, trips, miles, other)
   }
 
-  pairs = matching.pair_up(candidate.loads, trips)
-  fills = pairs.map(pair => Fill { load_id: candidate.loads[pair.load].id, trip: trips[pair.trip] })
-  Standing { shipper_id: candidate.shipper_id, miles: fills.sum(fill => fill.trip.miles), fills }
+  Standing { shipper_id: candidate.shipper_id, fills, miles }
 }
+
+// Its miles are those of its fills, and no other way to fill these trips with its loads has more.
+pub spec fn is_standing_of(it: Standing, candidate: Candidate, trips: [OpenTrip]) -> Bool {
+  opaque
+
+  it.shipper_id == candidate.shipper_id
+    and it.miles == miles_of(it.fills)
+    and are_possible(it.fills, candidate.loads, trips)
+    and (if candidate.loads.all_distinct(load => load.id) and trips.all_distinct(trip => trip.id) {
+      uses_none_twice(it.fills)
+    })
+    and every other: List<Fill> {
+      if are_possible(other, candidate.loads, trips) and uses_none_twice(other) {
+        miles_of(other) <= it.miles
+      }
+    }
+}
+
+pub spec fn are_possible(fills: [Fill], loads: [FreeLoad], trips: [OpenTrip]) -> Bool {
+  every fill in fills {
+    trips.has(fill.trip) and loads.has(FreeLoad { id: fill.load_id, lane: fill.trip.lane })
+  }
+}
+
+pub spec fn uses_none_twice(fills: [Fill]) -> Bool {
+  fills.all_distinct(fill => fill.load_id) and fills.all_distinct(fill => fill.trip.id)
+}
+
+pub spec fn miles_of(fills: [Fill]) -> Int { fills.sum(fill => fill.trip.miles) }
 
 // Gives every candidate, with the most miles first.
 pub fn Market.ranking(self) -> List<Standing> {
   claim is_permutation(result.map(it => it.shipper_id), @candidates.map(it => it.shipper_id))
+  claim every it in result {
+    any candidate in @candidates { is_standing_of(it, candidate, @trips) }
+  }
+
   claim every i in 1..result.size { result[i - 1].miles >= result[i].miles }
 
-  @candidates.map(candidate => standing(candidate, @trips)).sorted_by(it => -it.miles)
+  standings = @candidates.map(candidate => standing(candidate, @trips))
+  prove standings.map(it => it.shipper_id) == @candidates.map(it => it.shipper_id)
+  standings.sorted_by(it => -it.miles)
 }
 
 // Shippers with equal miles share a place, and one that would remove none has no place.
