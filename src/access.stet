@@ -31,6 +31,12 @@ table role_may(role: Role, action: Action) -> Bool {
 claim every role: Role { role_may(role, :release) == (role is :dispatcher) }
 claim every action: Action { not role_may(:waiting, action) }
 
+pub spec fn has_role(user: User) -> Bool {
+  user.role == Role.salesperson.rank()
+    or user.role == Role.dispatcher.rank()
+    or user.role == Role.manager.rank()
+}
+
 pub fn may(user: User, action: Action) -> Bool { role_may(roles.with_rank(user.role), action) }
 
 pub fn permit(user: User, action: Action) {

@@ -5,16 +5,7 @@ import ./state { State }
 
 // A shipper that has said no isn't a candidate.
 pub fn current(db: State) -> Market {
-  claim are_the_open_trips(result.trips, db)
-  claim every it in result.candidates {
-    is_willing(db, it.shipper_id) and has_its_free_loads(it, db)
-  }
-
-  claim every id: Text {
-    if is_willing(db, id) { result.candidates.any(it => it.shipper_id == id) }
-  }
-
-  claim result.candidates.all_distinct(it => it.shipper_id)
+  claim is_current(result, db)
 
   willing = db.shippers.all().to_list().filter(((_, shipper)) => shipper.progress is not :declined)
   Market { trips: open_trips(db), candidates: willing.map(((id, _)) => candidate(db, id)) }
@@ -51,6 +42,17 @@ pub fn candidate(db: State, shipper_id: Str) -> Candidate {
 }
 
 // ## What the claims mean
+
+pub spec fn is_current(for_sale: Market, db: State) -> Bool {
+  are_the_open_trips(for_sale.trips, db)
+    and for_sale.candidates.all_distinct(it => it.shipper_id)
+    and (every it in for_sale.candidates {
+      is_willing(db, it.shipper_id) and has_its_free_loads(it, db)
+    })
+    and every id: Text {
+      if is_willing(db, id) { for_sale.candidates.any(it => it.shipper_id == id) }
+    }
+}
 
 pub spec fn is_willing(db: State, shipper_id: Str) -> Bool {
   db.shippers.row(shipper_id) is some(shipper) and shipper.progress is not :declined
