@@ -37,6 +37,13 @@ pub spec fn has_role(user: User) -> Bool {
     or user.role == Role.manager.rank()
 }
 
+// The claims say this in place of `looks_after`, so that a slip there is noticed.
+pub spec fn works_on(db: State, user: User, shipper_id: Str) -> Bool {
+  db.shippers.row(shipper_id) is some(saved)
+    and (user.role == Role.manager.rank()
+      or (user.role == Role.salesperson.rank() and saved.owner_id == user.id))
+}
+
 pub fn may(user: User, action: Action) -> Bool { role_may(roles.with_rank(user.role), action) }
 
 pub fn permit(user: User, action: Action) {
@@ -74,10 +81,8 @@ pub fn own_shipper(db: State, user: User, id: Str) -> Shipper {
 
 // Gives the calls to a shipper, by id and oldest first. This is the only way to read their notes.
 pub fn calls_to(db: State, user: User, shipper_id: Str) -> List<(Text, PhoneCall)> {
-  claim result.is_empty()
-    or (db.shippers.row(shipper_id) is some(saved)
-      and (user.role == Role.manager.rank()
-        or (user.role == Role.salesperson.rank() and saved.owner_id == user.id)))
+  claim result.is_empty() or works_on(db, user, shipper_id)
+  claim every (id, _) in result { db.phone_calls.row(id)?.owner == shipper_id }
 
   if not (db.shippers.get(shipper_id) is some(saved) and looks_after(user, saved)) { return [] }
   reader = private_rows.read_as(shipper_id)

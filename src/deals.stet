@@ -9,6 +9,7 @@ import ./access
 import ./account
 import ./dates
 import ./history
+import ./roles { Role }
 import ./state { Reason, Sale, State, Terms }
 
 // What a decision about a sale depends on. The trip may have been released and sold again since the
@@ -141,6 +142,16 @@ export mutation keep(user: User, edit db: State, edit tx: Tx, seen: Seen<Deal>) 
 
 // The trip is open again, and its load is a prospect again.
 export mutation release(user: User, edit db: State, edit tx: Tx, seen: Seen<Deal>) {
+  // The rules would all hold if no trip could ever be released.
+  claim succeeds
+    == (user.role == Role.dispatcher.rank()
+      and (old db).sales.row(seen.value.trip_id) is some(was)
+      and seen.value == Deal(seen.value.trip_id, was))
+  claim if succeeds {
+    db.sales.row(seen.value.trip_id) is none
+      and db.sales.differs_only_at((old db).sales, seen.value.trip_id)
+  }
+
   trip_id = seen.value.trip_id
   sale = access.sale(db, user, trip_id, :release)
   seen.check_unchanged(Deal(trip_id, sale))

@@ -63,6 +63,20 @@ export mutation sell(
   seen: Seen<Offer>,
   terms: Terms,
 ) {
+  // The rules would all hold if every sale were refused, or if some other sale were saved.
+  claim if dates.today(old tx.now, zone) returns today {
+    succeeds
+      == (is_fair(old db, user, seen.value)
+        and not (terms.agreement is :trial(day) and day < today))
+  }
+
+  claim if succeeds {
+    db.sales.row(seen.value.trip_id) is some(saved)
+      and saved.load_id == seen.value.load_id
+      and saved.terms == terms
+      and db.sales.differs_only_at((old db).sales, seen.value.trip_id)
+  }
+
   Offer { trip_id, load_id, .. } = seen.value
   load = access.own_load(db, user, load_id)
   trip = access.trip(db, user, trip_id, :sell)
@@ -76,6 +90,18 @@ export mutation sell(
   db.sales.insert(trip_id, sale)
   history.record(edit db, edit tx, trip_id, sale, :sold(terms))
   forget_refusal(edit db, user, load.shipper_id)
+}
+
+// Whether it's an open trip as it's saved, and a matching unsold load of a shipper of the user's.
+spec fn is_fair(db: State, user: User, asked: Offer) -> Bool {
+  db.trips.row(asked.trip_id) is some(trip)
+    and trip.lane == asked.lane
+    and trip.miles == asked.miles
+    and db.sales.row(asked.trip_id) is none
+    and db.loads.row(asked.load_id) is some(load)
+    and load.lane == asked.lane
+    and not market.has_trip(db, asked.load_id)
+    and access.works_on(db, user, load.shipper_id)
 }
 
 // A shipper that signs has changed its mind, so its other loads belong on the list again.
