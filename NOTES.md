@@ -36,6 +36,6 @@ The brief doesn't settle these. Each has the answer that the app gives today.
 - A trial's last day and the day of the next call can't be in the past. "Today" is that of the server's time zone.
 - Rivals each count the same open trip until one of them signs. Shippers with equal miles share a place, and one with no open match is at the bottom, with no place.
 - A shipper whose loads all have trips leaves the prospect list, and comes back if one is released or it gets another load.
-- For seven days after a sale, each rival's row says how many miles it lost, and to whom.
+- For seven days after a sale, each rival's row says how many miles it lost, and to whom. A buyer is only named if its trip would add to that rival's miles.
 - A rate is in whole dollars for each load, and everyone with a role can see it. A trip is 1 to 5,000 miles.
 - A sold trip can still have its truck and its miles corrected.

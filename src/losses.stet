@@ -22,12 +22,13 @@ pub fn recent(db: State, for_sale: Market, now: Moment) -> Map<Text, Loss> {
     missed = sales.filter(it => it.shipper_id != candidate.shipper_id and wants(candidate, it.trip))
     if missed.is_empty() { continue }
     open = for_sale.trips.filter(trip => wants(candidate, trip))
-    could_have = ranking.standing(candidate, open + missed.map(sale => sale.trip)).miles
-    miles = could_have - ranking.standing(candidate, open).miles
+    has = ranking.standing(candidate, open).miles
+    miles = ranking.standing(candidate, open + missed.map(sale => sale.trip)).miles - has
     if miles == 0 { continue }  // Another truck makes the same trip.
 
+    costly = missed.filter(sale => ranking.standing(candidate, open + [sale.trip]).miles > has)
     var buyers = List<Text>()
-    for id in Set.of(missed.map(sale => sale.shipper_id)) { buyers.push(db.shipper_name(id)) }
+    for id in Set.of(costly.map(sale => sale.shipper_id)) { buyers.push(db.shipper_name(id)) }
     losses[candidate.shipper_id] = Loss {
       miles,
       buyers,

@@ -94,6 +94,16 @@ test "a rival only loses what a second truck in the lane doesn't make up" with t
   })
 }
 
+test "a buyer that cost a rival nothing isn't named in its loss" with test_tabs {
+  play(() => {
+    office = open_office()
+    _ = add_trip(office.dee, tulsa(), 180, "40")
+    sign(office.sue, office.tulsa_trip, add_load(office.sue, office.cask, tulsa()))
+    sign(office.sue, office.memphis_trip, office.bolt_load)
+    expect office.sam.open_tab("/").texts(css(".loss")) == ["Was #1. Lost 285 mi to Bolt"]
+  })
+}
+
 test "a shipper whose loads all have trips leaves the list" with test_tabs {
   play(() => {
     office = open_office()
