@@ -1,3 +1,4 @@
+import calls { ExportCall }
 import test_tabs { css }
 import server/scenarios { TestClient }
 import ./main { play }
@@ -8,11 +9,19 @@ import ./places
 
 with scenarios
 
+pub fn adding_load(shipper_id: Str, lane: Lane) -> ExportCall<()> {
+  Lane { route, weekday, trailer } = lane
+  Server.loads.add(shipper_id, NewLoads { route, weekdays: [weekday], trailer })
+}
+
 // Returns the new load's id.
 pub fn add_load(seller: TestClient, shipper_id: Str, lane: Lane) -> Text {
-  Lane { route, weekday, trailer } = lane
-  seller.send(Server.loads.add(shipper_id, NewLoads { route, weekdays: [weekday], trailer }))
-  ids = seller.send(Server.loads.list(shipper_id)).map(it => it.load.id)
+  seller.send(adding_load(shipper_id, lane))
+  newest_load(seller, shipper_id)
+}
+
+pub fn newest_load(viewer: TestClient, shipper_id: Str) -> Text {
+  ids = viewer.send(Server.loads.list(shipper_id)).map(it => it.load.id)
   ids.max() else panic("it has just been added")
 }
 
