@@ -37,15 +37,20 @@ export query offer(user: User, db: State, trip_id: Text, load_id: Text) -> Offer
     shipper_id: load.shipper_id,
     shipper: access.own_shipper(db, user, load.shipper_id).name,
     obstacle: obstacle(db, trip_id, trip, load_id, load),
-    setbacks: setbacks(db, trip_id, load_id).filter(it => it.shipper_id != load.shipper_id),
+    setbacks: setbacks(db, trip_id, load_id, load.shipper_id),
   }
 }
 
-fn setbacks(db: State, trip_id: Str, load_id: Str) -> List<Setback> {
-  for_sale = market.current(db)
+fn setbacks(db: State, trip_id: Str, load_id: Str, buyer_id: Str) -> List<Setback> {
+  var for_sale = market.current(db)
+  positions = for_sale.positions()
+
+  // A buyer that had said no is back on the list once it signs, and may be ahead of its rivals.
+  if not positions.has(buyer_id) { for_sale.candidates.push(market.candidate(db, buyer_id)) }
   afterward = for_sale.after_sale(trip_id, load_id).positions()
   var found = List<Setback>()
-  for shipper_id, was in for_sale.positions() {
+  for shipper_id, was in positions {
+    if shipper_id == buyer_id { continue }
     would_be = afterward.get(shipper_id) else panic("a sale removes no candidate")
     if would_be.miles < was.miles {
       found.push(Setback { shipper_id, name: db.shipper_name(shipper_id), was, would_be })

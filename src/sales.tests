@@ -6,6 +6,7 @@ import server/scenarios { TestClient, becomes_true, kill, start, wait }
 import ./loads { ListedLoad, add_load }
 import ./main { play }
 import ./office { memphis, open_office, salesperson, tulsa }
+import ./phone_calls { logging_call }
 import ./shippers { Details, add_shipper }
 import ./state { Agreement, Rate, ShipperName }
 import ./trips { Plan, add_trip }
@@ -50,6 +51,20 @@ test "when one shipper signs, its rival drops, and can't be sold the trip" {
     expect ranking_for(office.sue) == ["Cask 215", "Acme 180", "Bolt 0"]
     expect office.sue.send(too_late) fails e
       and e.message == "Sam has already sold this trip to Acme."
+  })
+}
+
+test "a rival's new place allows for a buyer that had said no coming back on the list" {
+  play(() => {
+    office = open_office()
+    _ = add_trip(office.dee, memphis(), 100, "40")
+    office.sam.send(logging_call(office.acme, :declined))
+    page = office.sam.send(Server.sales.offer(office.memphis_trip, office.acme_load))
+    expect page.setbacks.map(it => (it.name, it.was.place else 0, it.would_be.place else 0))
+      == [("Bolt", 1, 3)]
+
+    sign(office.sam, office.memphis_trip, office.acme_load)
+    expect ranking_for(office.sue) == ["Cask 215", "Acme 180", "Bolt 100"]
   })
 }
 
