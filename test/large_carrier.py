@@ -1,5 +1,5 @@
 #!/usr/bin/env python3
-"""Enters a large carrier into the built server, and checks its prospect list before and after a restart."""
+"""Enters a large carrier into the built server, and checks its prospect list before and after sales and a restart."""
 import collections
 import contextlib
 import http.client
@@ -10,7 +10,7 @@ import subprocess
 import tempfile
 import time
 
-TRUCKS, SHIPPERS, LANES_EACH = 200, 1000, 2
+TRUCKS, SHIPPERS, LANES_EACH, SALES = 200, 1000, 2, 100
 DAYS = ["monday", "tuesday", "wednesday", "thursday", "friday"]
 PORT = int(os.environ["PORT"])
 MANAGER = {"email": "manager@example.com", "password": "a-password"}
@@ -60,7 +60,7 @@ def some_runs(dice):
 
 
 def enter_carrier(client):
-    """Returns the miles that each shipper should be ranked by."""
+    """Returns the miles of the trips in each lane, and how many loads each shipper has in each."""
     dice = random.Random(1)
     trips = collections.defaultdict(list)
     for truck in range(TRUCKS):
@@ -70,7 +70,7 @@ def enter_carrier(client):
         for lane in lanes:
             trips[lane].append(miles)
 
-    expected = {}
+    shippers = {}
     for number in range(SHIPPERS):
         shipper_id = client.call("shippers/add", details={"name": f"Shipper {number}"})
         loads = collections.Counter()
@@ -78,11 +78,29 @@ def enter_carrier(client):
             runs, lanes = some_runs(dice)
             client.call("loads/add", shipper_id=shipper_id, new=runs)
             loads.update(lanes)
-        expected[shipper_id] = sum(sum(sorted(trips[lane])[-count:]) for lane, count in loads.items())
-    return expected
+        shippers[shipper_id] = loads
+    return trips, shippers
 
 
-def check_list(client, expected):
+def sell_some(client, trips, shippers):
+    """Sells a trip to each of the first shippers that still has a match."""
+    for shipper_id, loads in list(shippers.items())[:SALES]:
+        for listed in client.call("loads/list", shipper_id=shipper_id):
+            if "open" in listed["outlook"]:
+                load, trip = listed["load"], listed["outlook"]["open"]
+                offer = client.call("sales/offer", trip_id=trip["id"], load_id=load["id"])["offer"]
+                client.call("sales/sell", seen=offer, terms={"agreement": "contract", "rate": 600})
+                lane = (load["lane"]["route"]["from"], load["lane"]["trailer"], load["lane"]["weekday"])
+                trips[lane].remove(trip["miles"])
+                loads[lane] -= 1
+                break
+
+
+def check_list(client, trips, shippers):
+    expected = {
+        shipper_id: sum(sum(sorted(trips[lane], reverse=True)[:count]) for lane, count in loads.items())
+        for shipper_id, loads in shippers.items()
+    }
     started = time.monotonic()
     prospects = client.call("prospects/list")["prospects"]
     print(f"ranked {len(prospects)} shippers in {time.monotonic() - started:.3f} s")
@@ -92,7 +110,10 @@ def check_list(client, expected):
 
 with tempfile.TemporaryDirectory() as folder:
     with server(folder) as client:
-        expected = enter_carrier(client)
-        check_list(client, expected)
+        trips, shippers = enter_carrier(client)
+        check_list(client, trips, shippers)
+        sell_some(client, trips, shippers)
+        assert sum(map(len, trips.values())) < 2 * TRUCKS - SALES / 2
+        check_list(client, trips, shippers)
     with server(folder) as client:
-        check_list(client, expected)
+        check_list(client, trips, shippers)
