@@ -3,6 +3,7 @@ import tasks
 import test_tabs { BrowserTab, css }
 import time
 import server/scenarios { TestClient, becomes_true, kill, start, wait }
+import ./account { signed_in }
 import ./loads { ListedLoad, add_load }
 import ./main { play }
 import ./office { memphis, open_office, salesperson, tulsa }
@@ -12,6 +13,7 @@ import ./state { Agreement, Rate, ShipperName }
 import ./trips { Plan, add_trip }
 import ./prospects
 import ./prospects { ranking_on }
+import ./deals
 
 with scenarios
 
@@ -81,6 +83,26 @@ test "four salespeople sell one trip at the same moment, and exactly one succeed
       replies = tasks.map_index(sellers.size, i => sellers[i].post_call(attempts[i]))
       expect replies.count(reply => reply.status() == 200) == 1
       expect replies.count(reply => reply.contains("has already sold this trip")) == 3
+    })
+  })
+}
+
+test "of a sale and a removal of its trip or its load at the same moment, exactly one succeeds" {
+  play(() => {
+    office = open_office()
+    (trip_id, load_id) = (office.memphis_trip, office.acme_load)
+    sale = selling(office.sam, trip_id, load_id)
+    plan = office.dee.send(Server.trips.one(trip_id)).plan
+    removal = each(
+      Server.trips.remove(trip_id, Seen.of(plan)),
+      Server.loads.remove(Seen.of(ListedLoad { id: load_id, lane: memphis() })),
+    )
+
+    (people, attempts) = ([copy office.sam, signed_in("admin")], [sale, removal])
+    simulate(only: [], () => {
+      statuses = tasks.map_index(2, i => people[i].post_call(attempts[i]).status())
+      expect statuses == [200, 400] or statuses == [404, 200]
+      expect office.dee.send(Server.deals.list()).size == if statuses[0] == 200 { 1 } else { 0 }
     })
   })
 }
