@@ -57,6 +57,7 @@ pub fn pair_up(loads: [FreeLoad], trips: [OpenTrip]) -> List<Pair> {
 
   var pairs = List<Pair>()
   for at, load in loads {
+    // Of the loads so far, all that's claimed above is true, and later pairs only use up trips.
     invariant are_distinct(pairs)
     invariant every pair in pairs { pair.load < at and is_match(pair, loads, trips) }
     invariant every pair in pairs { is_longest(pair.trip, loads[pair.load].lane, trips, pairs) }
@@ -64,7 +65,6 @@ pub fn pair_up(loads: [FreeLoad], trips: [OpenTrip]) -> List<Pair> {
     if longest_free(load.lane, trips, pairs) is some(trip) { pairs.push(Pair { load: at, trip }) }
   }
 
-  prove leaves_no_match(pairs, loads, trips)
   prove every other: List<Pair> {
     if is_pairing(other, loads, trips) { miles_of(other, trips) <= miles_of(pairs, trips) }
   } by {

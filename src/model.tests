@@ -85,6 +85,7 @@ pub fn Model.lately_sold(self) -> List<ModelTrip> {
 
 // The office as it would be if these trips had never been sold.
 pub fn Model.undoing(self, sold: [ModelTrip]) -> Model {
-  trips = @trips.map(trip => if sold.has(trip) { ModelTrip { ..trip, sale: none } } else { copy trip })
+  trips =
+    @trips.map(trip => if sold.has(trip) { ModelTrip { ..trip, sale: none } } else { copy trip })
   Model { ..self, trips }
 }

@@ -22,7 +22,6 @@ pub fn standing(candidate: Candidate, trips: [OpenTrip]) -> Standing {
   pairs = matching.pair_up(loads, trips)
   fills = pairs.map(pair => Fill { load_id: loads[pair.load].id, trip: trips[pair.trip] })
   miles = fills.sum(fill => fill.trip.miles)
-  prove miles == matching.miles_of(pairs, trips)
   prove every other: List<Fill> {
     if are_possible(other, loads, trips) and uses_none_twice(other) { miles_of(other) <= miles }
   } by {

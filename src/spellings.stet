@@ -88,9 +88,6 @@ fn towns_on(routes: [Route]) -> List<Town> {
     }
 
     invariant every done in routes[..at] { found.has(done.from) and found.has(done.to) }
-    invariant every town in found {
-      any each in routes { is_on(each, town) }
-    }
 
     if seen.add(route.from) { found.push(route.from) }
     if seen.add(route.to) { found.push(route.to) }

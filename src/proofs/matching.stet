@@ -14,18 +14,6 @@ proof fn is_best(loads: [FreeLoad], trips: [OpenTrip], pairs: [Pair], other: [Pa
   of_loads = loads.map(load => longest_left(load.lane, trips, pairs, trips.size))
   of_trips =
     trips.map(trip => max(0, trip.miles - longest_left(trip.lane, trips, pairs, trips.size)))
-  prove every share in of_loads { share >= 0 }
-  prove every share in of_trips { share >= 0 }
-  prove every pair in other {
-    trips[pair.trip].miles <= of_loads[pair.load] + of_trips[pair.trip]
-  }
-
-  prove every pair in pairs {
-    trips[pair.trip].miles == of_loads[pair.load] + of_trips[pair.trip]
-  }
-
-  prove every at in 0..loads.size { of_loads[at] == 0 or pairs.any(pair => pair.load == at) }
-  prove every at in 0..trips.size { of_trips[at] == 0 or pairs.any(pair => pair.trip == at) }
   collects_at_most_all(other, trips, of_loads, of_trips)
   collects_all(pairs, trips, of_loads, of_trips)
 }

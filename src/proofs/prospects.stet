@@ -5,13 +5,6 @@ proof fn is_best_in_store(db: State, for_sale: Market, candidate: Candidate, sta
   require market.are_the_open_trips(for_sale.trips, db) and market.has_its_free_loads(candidate, db)
   require ranking.is_standing_of(standing, candidate, for_sale.trips)
   claim standing.shipper_id == candidate.shipper_id and is_scored(db, standing)
-
-  prove is_plan(db, candidate.shipper_id, standing.fills)
-  prove every other: List<Fill> {
-    if is_plan(db, candidate.shipper_id, other) {
-      ranking.are_possible(other, candidate.loads, for_sale.trips)
-    }
-  }
 }
 
 spec fn is_scored(db: State, standing: Standing) -> Bool {

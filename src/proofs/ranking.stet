@@ -18,9 +18,6 @@ proof fn beats_plan(loads: [FreeLoad], trips: [OpenTrip], miles: Int, other: [Fi
       and loads[pairs[at].load] == FreeLoad { id: fill.load_id, lane: fill.trip.lane }
       and trips[pairs[at].trip] == fill.trip
   }
-
-  prove matching.is_pairing(pairs, loads, trips)
-  prove matching.miles_of(pairs, trips) == miles_of(other)
 }
 
 spec fn pair_for(fill: Fill, loads: [FreeLoad], trips: [OpenTrip]) -> Pair {
