@@ -13,8 +13,10 @@ The brief doesn't settle these. Each has the answer that the app gives today.
 2. Nobody sells a trip that's already sold, and no load is sold onto two trips.
 3. Only a dispatcher can release a sold trip. Nobody gets around that by deleting the trip, the load or the shipper, or by changing where, when or in what they go.
 4. A shipper is ranked by the empty miles a week that its unsold loads would remove from trips that are still open. No trip or load counts twice for one shipper, and a sold trip counts for nobody.
-5. Every sale, change of terms and release is in the history, which nobody can edit.
-6. Each person sees and does only what their role allows:
+5. Every sale, change of terms and release is in the history, with who really did it, when, for which shipper and on what terms. Nobody can edit the history, or add a line for something that didn't happen.
+6. Each town is saved in one spelling, so a match is never missed over how it was typed.
+7. A logged call can't be edited, and goes only when its shipper is removed.
+8. Each person sees and does only what their role allows:
 
 | | Waiting | Salesperson | Dispatcher | Manager |
 |-|-|-|-|-|
@@ -28,11 +30,11 @@ The brief doesn't settle these. Each has the answer that the app gives today.
 
 ## Other rules
 - Anyone can create an account, and then waits until a manager gives them a role.
-- A town is written with its two-letter state, as in "Memphis, TN". Capitals, accents, spaces and punctuation make no difference, and nor does St. for Saint, Ft. for Fort or Mt. for Mount. A town that's already in use keeps the spelling that it has.
+- A town is written with its two-letter state, as in "Memphis, TN". Capitals, accents, spaces and punctuation make no difference, and nor does the word St. for Saint, Ft. for Fort or Mt. for Mount. A town that's already in use keeps the spelling that it has.
 - A trip or a load is one truckload, once a week. Ticking several weekdays adds one for each.
 - Two shippers can't have the same name, so two salespeople don't call the same one.
 - A shipper whose latest answer was "not interested" is off the prospect list, and isn't anyone's rival, until a call goes better or it signs.
-- A logged call can't be edited. It goes only when its shipper is removed, and passes with the shipper to a new salesperson.
+- A shipper's logged calls pass with it to a new salesperson.
 - A trial's last day and the day of the next call can't be in the past. "Today" is that of the server's time zone.
 - Rivals each count the same open trip until one of them signs. Shippers with equal miles share a place, and one with no open match is at the bottom, with no place.
 - A shipper whose loads all have trips leaves the prospect list, and comes back if one is released or it gets another load.

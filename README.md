@@ -18,35 +18,59 @@ While it has no trips or shippers, the first screen offers a manager a sample ca
     stet accept   # records the saved types, after they change
 
 ## What's proved
-For every mutation, by src/rules.stet, which also checks each change as it's saved:
+The proofs take Stet's store and sign-in on trust, and say nothing of a call that panics.
+
+**For every mutation,** including any that's added later (src/rules.stet). Each is also checked as a change is saved.
 - A sold trip is never sold again while it's sold, and no load is sold onto two trips.
 - A trip is only sold to a load with the same starting town, end town, weekday and trailer.
 - Only a dispatcher releases a sold trip. Until then, its lane and its load can't be changed, and neither they nor the shipper can be removed.
-- Only a dispatcher or a manager changes a trip. Only a shipper's salesperson or a manager changes the shipper, its loads, its calls or its deals' terms.
-- Each change to a deal adds a line to the history, and no line is ever edited or removed.
+- Only a dispatcher or a manager changes a trip. Only a shipper's salesperson or a manager changes the shipper, its loads or its deals' terms, logs its calls, or asks for a release.
+- A new sale has the person who made it, and the time. Neither is changed afterward.
+- Each change to a deal adds one line to the history. Every new line has the true person, time, lane, shipper, kind of change, and terms or reason. No line is ever edited or removed.
+- A logged call is never edited, and is only removed along with its shipper.
+- No town gets a second spelling, where `towns.key` says which spellings are one town. That it says so rightly is only tested.
 
-For the functions that decide:
-- The check before a sale objects only if the trip is sold, the load is sold, or they don't match.
-- The trips and loads that are read for the ranking are all unsold.
-- The pairing puts loads only on trips that match, uses none twice, leaves out no free match, and leaves no load that could move to a longer free trip.
-- A shipper's miles are the sum of those of the trips that it's said to fill, each of which matches one of its loads. The ranking has every candidate once, with the most miles first.
-- The one function that can open the notes of calls gives them only to the shipper's salesperson or a manager.
+Rows that an earlier release saved are checked at the first start, for sales that match, loads sold once and towns in one spelling. Older sellers and lines of the history aren't checked.
+
+**Of the prospect list that the server sends,** in terms of the saved rows (src/prospects.stet):
+- Anyone with a role gets it. It has each shipper once, except that it leaves out those that have said no, and those that have a deal and no unsold load.
+- A row's trips are open, and each matches a different unsold load of that shipper. No trip is there twice, and the row's miles are their sum.
+- No other way of putting that shipper's unsold loads on open trips would remove more miles.
+- The most miles come first. A row's place is one more than the number of rows with more miles, and a row with no miles has no place.
+
+The rest of each row, and the totals, are only tested.
+
+**That the rules aren't kept by refusing everything** (src/sales.stet and src/deals.stet):
+- A sale is accepted exactly when the trip is open and as the seller saw it, the load is unsold and matches, the seller works on its shipper, and a trial's last day hasn't passed. It saves that load and those terms, and changes no other sale. Which day it is today is only tested.
+- A release is accepted exactly when a dispatcher asks, and the deal is as they saw it. It ends that sale and no other.
+
+**Of who can read what** (src/privacy.stet and src/access.stet):
+- Someone with no role is refused by each query about trips, shippers, loads, calls, deals and the history, in the same words whatever is saved. Their count of waiting deals is 0. The proof lists those queries by hand, so a new one is only tested until it's added.
+- One function can open the notes of calls. It gives only the calls of the shipper that's asked about, and only to that shipper's salesperson or a manager. Anyone else who asks for them gets the same reply whatever they say. That no other reply depends on a note is only tested.
+
+## What's checked as each change is saved, but not proved
+- A truck has one trip on a weekday, and two shippers don't share a name.
+- A shipper's loads and calls go when it does.
+- Only a manager sets someone else's name.
 
 ## What's only tested
-- That two spellings of a town are saved as one, which matching depends on, and that a truck's trip can't be entered twice.
-- That the ranking is given all the unsold trips and loads, and that its miles are the most possible. Generated cases compare it with a brute-force search, and the whole server with a plain model.
-- That each line of the history says the right thing, and that someone with no role can read nothing.
-- Places, rivals, losses, totals, stages, due dates, and all that the page shows.
-- Two people selling at once, screens that are behind, lost replies, crashes and restarts.
-- Size. With 400 trips, 1,000 shippers and 4,000 loads, the list took under 0.1 seconds. It's worked out afresh for each request, and sent whole.
+- Which spellings are of one town.
+- Rivals, losses, totals, the preview of what a sale would cost its rivals, and the places and miles on the screens of a shipper or a trip. src/market.tests compares these with the plain model in src/model.tests after each step of generated days. In those, four people add, change, remove, sell and release things, and try what they may not.
+- That the other mutations accept a fair request, and that a call is logged under whoever made it.
+- That only a manager invites people, gives roles or sees their email addresses.
+- Stages, due dates, near misses, reading the history back, and all that the page shows.
+- Two people acting at once, screens that are behind, lost replies, crashes and restarts.
+- Size. With 400 trips, 1,000 shippers and 4,000 loads, the list took under 0.1 seconds, both before and after a round of sales. It's worked out afresh for each request, and sent whole.
 
 ## Reading the code
-Start with src/state.stet and src/rules.stet for the data, src/matching.stet and src/ranking.stet for the list, and src/access.stet for who may do what. The other files in src/ export what the screens in site/src/ call, and share/ has what both sides use.
+Start with src/state.stet and src/rules.stet for the data, src/matching.stet and src/ranking.stet for the list, and src/access.stet for who may do what. src/proofs/ has the lemmas behind the ranking, which you can skip. The other files in src/ export what the screens in site/src/ call, and share/ has what both sides use.
 
 The page uses Stet's look, data table, combobox, dialogs, menus and toasts. The week's trips are cards under each day and not a table, since they're read as a schedule, and aren't sorted or dragged.
 
 ## Putting it online
 Stet's pages are experimental.
+
+A release won't start on data that has one town in two spellings, and changes nothing. Earlier ones could save "Dallas/Fort Worth, TX" beside "Dallas-Fort Worth, TX". If that has happened, the log names a row. Retype the town in the release that's still serving, and deploy again.
 
 For a hosting service, run `stet release --verify --target x86_64-linux-gnu` and then `stet deploy docker`, which adds a Dockerfile and out/backup. Ship everything in out/, and give it these settings. `stet doc DEPLOY BACKUPS` has the rest.
 - HOST=0.0.0.0 serves other machines, and PORT is 8080 by default. HOSTS lists the names that people call it by, separated by commas, such as notes.example.com or a router's nas.lan or nas.fritz.box. The server refuses any other, apart from an address or a local name such as localhost.
