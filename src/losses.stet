@@ -3,7 +3,7 @@
 import ./matching
 import ./matching { FreeLoad, OpenTrip }
 import ./ranking
-import ./ranking { Candidate, Market }
+import ./ranking { Candidate, Fill, Market }
 import ./state { State }
 
 const lately = 168h
@@ -22,11 +22,11 @@ pub fn recent(db: State, for_sale: Market, now: Moment) -> Map<Text, Loss> {
     missed = sales.filter(it => it.shipper_id != candidate.shipper_id and wants(candidate, it.trip))
     if missed.is_empty() { continue }
     open = for_sale.trips.filter(trip => wants(candidate, trip))
-    has = ranking.standing(candidate, open).miles
-    miles = ranking.standing(candidate, open + missed.map(sale => sale.trip)).miles - has
+    has = ranking.standing(candidate, open)
+    miles = ranking.standing(candidate, open + missed.map(sale => sale.trip)).miles - has.miles
     if miles == 0 { continue }  // Another truck makes the same trip.
 
-    costly = missed.filter(sale => ranking.standing(candidate, open + [sale.trip]).miles > has)
+    costly = missed.filter(sale => would_gain(candidate, has.fills, sale.trip))
     var buyers = List<Text>()
     for id in Set.of(costly.map(sale => sale.shipper_id)) { buyers.push(db.shipper_name(id)) }
     losses[candidate.shipper_id] = Loss {
@@ -53,6 +53,12 @@ fn sales_since(db: State, since: Moment) -> List<RecentSale> {
 
 fn wants(candidate: Candidate, trip: OpenTrip) -> Bool {
   candidate.loads.any(load => matching.matches(load.lane, trip.lane))
+}
+
+// Whether it has a load in that lane with no trip, or with a shorter one.
+fn would_gain(candidate: Candidate, fills: [Fill], trip: OpenTrip) -> Bool {
+  candidate.loads.count(load => matching.matches(load.lane, trip.lane))
+    > fills.count(fill => fill.trip.lane == trip.lane and fill.trip.miles >= trip.miles)
 }
 
 fn before_sales(take for_sale: Market, sales: [RecentSale]) -> Market {
