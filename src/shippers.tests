@@ -104,3 +104,13 @@ test "a shipper can't take another's name, or be removed from a screen that's be
       and e.code == "changed_elsewhere"
   })
 }
+
+test "a shipper's screen opens when its salesperson has the longest name allowed" with test_tabs {
+  play(() => {
+    sam = salesperson("Sam")
+    name = account.UserName.of("S".repeat(100)) else panic("it's within the limit")
+    _ = sam.send(Server.account.rename(Edit.of("Sam", name)))
+    tab = signed_in("admin").open_tab("/shippers/{add_shipper(sam, "Acme")}")
+    expect tab.is_visible("Looked after by {name}") and tab.is_visible("Hand over")
+  })
+}
