@@ -1,4 +1,6 @@
 // The page. Each screen is a view with an address, in one of the files that's imported here.
+must only panic explicitly  // A guard that fails would blank its screen.
+
 import calls { CallError }
 import router
 import site

@@ -2,7 +2,7 @@
 import ../../src/prospects { Totals }
 
 pub view Figures(totals: Totals) {
-  live all_miles = totals.empty + totals.filled
+  live all_miles = F64(totals.empty) + F64(totals.filled)
 
   <dl class="stats">
     <div><dt>"Empty miles a week"</dt><dd>{totals.empty.with_commas()}</dd></div>
@@ -13,10 +13,12 @@ pub view Figures(totals: Totals) {
     <div><dt><i class="filled"></i>"Filled so far"</dt><dd>{totals.filled.with_commas()}</dd></div>
     <div><dt>"Earned a week"</dt><dd>"${totals.dollars.with_commas()}"</dd></div>
   </dl>
-  if @all_miles > 0 {
+  if @all_miles > 0.0 {
     <div class="road" aria-hidden="true">
-      <span class="filled" style.width="{100 * totals.filled / @all_miles}%"></span>
-      <span class="reachable" style.width="{100 * totals.reachable / @all_miles}%"></span>
+      <span class="filled" style.width="{percent(totals.filled, @all_miles)}%"></span>
+      <span class="reachable" style.width="{percent(totals.reachable, @all_miles)}%"></span>
     </div>
   }
 }
+
+pub fn percent(miles: Int, whole: F64) -> F64 { (100.0 * F64(miles) / whole).floor() }

@@ -27,14 +27,12 @@ pub view RouteFields(edit route: Draft<Route>, from_label: Str, to_label: Str) {
 
 // Offers the towns that are in use, since a misspelled one would match nothing.
 view TownField(label: Str, edit town: Draft<Town>, known: List<Text>) {
-  live matching = known.filter(name => text_search.contains(name, @town.text()))
-
   <div>
     <label>
       {label}
       <combobox.Combobox
         text={@town.text()}
-        options={@matching[..min(@matching.size, max_suggestions)]}
+        options={suggestions(known, @town.text())}
         no_options=""
         placeholder="Town, ST"
         required
@@ -46,6 +44,12 @@ view TownField(label: Str, edit town: Draft<Town>, known: List<Text>) {
       </combobox.Combobox>
     </label>
   </div>
+}
+
+fn suggestions(known: [Text], typed: Str) -> List<Text> {
+  var matching = known.filter(name => text_search.contains(name, typed))
+  matching.truncate(max_suggestions)
+  matching
 }
 
 view WeekdaySelect(edit weekday: Draft<Weekday>) {

@@ -4,6 +4,7 @@ import locale
 import extra/data_table { DataTable, column }
 import ../../src/losses { Loss }
 import ../../src/prospects { Chance, Prospect }
+import ./figures { percent }
 import ./pursuit { StageBadge, stage_column }
 
 pub view RankingTable(ranked: List<Prospect>) {
@@ -60,7 +61,7 @@ view MilesBar(miles: Int, most: Int) {
   <div class="miles">
     <strong>{miles.with_commas()}</strong>
     <span class="bar wide-only" aria-hidden="true">
-      <span style.width="{100 * miles / most}%"></span>
+      <span style.width="{percent(miles, F64(most))}%"></span>
     </span>
   </div>
 }
