@@ -21,7 +21,7 @@ view ShipperScreen(id: Text) at "/shippers/{id}" in Shell {
   live its_calls = await Server.phone_calls.list(id)
   live shipper = @found.shipper
   live details = @shipper.details
-  live about = [@details.contact, @details.phone, "Looked after by {@shipper.owner}"]
+  live about: List<Text> = [@details.contact, @details.phone, "Looked after by {@shipper.owner}"]
 
   <title>{@details.name}</title>
   <header>
