@@ -2,6 +2,7 @@ import calls { ExportCall }
 import test_tabs { BrowserTab, css }
 import server/scenarios { TestClient, anonymous, becomes_true, kill, start, wait }
 import ./account { joined }
+import ./loads { add_load }
 import ./main { play }
 import ./office { dispatcher, home_from, memphis, open_office, salesperson, tulsa }
 import ./sales { sign }
@@ -202,6 +203,17 @@ test "a sold trip says what its suitors would remove if it were released" with t
     tab = office.sam.open_tab("/trips/{office.memphis_trip}")
     expect tab.texts(css(".suitor small")) == ["Sam · would remove 465 miles in all"]
     expect not tab.is_visible("Sign Acme")
+  })
+}
+
+test "a sold trip counts the load that a release would give back to its buyer" {
+  play(() => {
+    office = open_office()
+    _ = add_trip(office.dee, memphis(), 290, "40")
+    _ = add_load(office.sam, office.acme, memphis())
+    sign(office.sam, office.memphis_trip, office.acme_load)
+    listed = office.dee.send(Server.trips.one(office.memphis_trip)).suitors
+    expect listed.map(it => "{it.name} {it.miles}") == ["Acme {290 + 285 + 180}", "Bolt 290"]
   })
 }
 
