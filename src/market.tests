@@ -392,8 +392,7 @@ fn compare_trip(viewer: TestClient, listed: ListedTrip, trip: ModelTrip, model: 
 
   suitors = model.suitors(trip.lane)
   expect listed.prospects == suitors.size
-  if trip.sale is none {
-    expect viewer.send(Server.trips.one(trip.id)).suitors.map(it => (it.name, it.miles)).sorted()
-      == suitors.map(it => (it.name, model.miles_for(it.id))).sorted()
-  }
+  if_released = model.undoing([copy trip])
+  expect viewer.send(Server.trips.one(trip.id)).suitors.map(it => (it.name, it.miles)).sorted()
+    == suitors.map(it => (it.name, if_released.miles_for(it.id))).sorted()
 }
