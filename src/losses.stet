@@ -1,7 +1,7 @@
 // What rivals' signings have cost each prospect lately, so that the list can say why one has
 // dropped.
 import ./matching
-import ./matching { FreeLoad, OpenTrip }
+import ./matching { OpenTrip }
 import ./ranking
 import ./ranking { Candidate, Fill, Market }
 import ./state { State }
@@ -62,13 +62,6 @@ fn would_gain(candidate: Candidate, fills: [Fill], trip: OpenTrip) -> Bool {
 }
 
 fn before_sales(take for_sale: Market, sales: [RecentSale]) -> Market {
-  for_sale.trips.append(sales.map(sale => sale.trip))
-  for edit candidate in for_sale.candidates {
-    for sale in sales {
-      if sale.shipper_id != candidate.shipper_id { continue }
-      candidate.loads.push(FreeLoad { id: sale.load_id, lane: sale.trip.lane })
-    }
-  }
-
+  for sale in sales { for_sale.undo_sale(sale.trip, sale.shipper_id, sale.load_id) }
   for_sale
 }

@@ -112,6 +112,15 @@ pub fn Market.after_sale(self, trip_id: Str, load_id: Str) -> Market {
   }
 }
 
+// Puts a sold trip and its load back on the market.
+pub fn Market.undo_sale(edit self, trip: OpenTrip, buyer_id: Str, load_id: Str) {
+  @trips.push(trip)
+  for edit candidate in @candidates {
+    if candidate.shipper_id != buyer_id { continue }
+    candidate.loads.push(FreeLoad { id: load_id, lane: trip.lane })
+  }
+}
+
 pub data Position { place: Int?, miles: Int }
 
 // Gives each candidate's position, by its id.

@@ -62,17 +62,22 @@ export query one(user: User, now: Now, zone: ServerZone, db: State, id: Text) ->
   }
 }
 
-// Gives the one with the most miles first. A sold trip counts as if it had been released.
+// Gives the one with the most miles first. A sold trip counts as if it had been released, though
+// its buyer is only listed if it has another load for it.
 fn suitors(db: State, user: User, id: Str, trip: Trip) -> List<Suitor> {
+  sale = db.sales.get(id)
   var for_sale = market.current(db)
-  if db.sales.has(id) {
-    for_sale.trips.push(OpenTrip { id, lane: trip.lane, miles: trip.miles })
+  if sale is some(sold) {
+    open = OpenTrip { id, lane: trip.lane, miles: trip.miles }
+    for_sale.undo_sale(open, sold.shipper_id, sold.load_id)
   }
 
   var found = List<Suitor>()
   for candidate in for_sale.candidates {
     shipper_id = candidate.shipper_id
-    load = candidate.loads.first_where(it => matching.matches(it.lane, trip.lane)) else continue
+    load = candidate.loads.first_where(
+      it => matching.matches(it.lane, trip.lane) and sale?.load_id != it.id
+    ) else continue
     shipper = access.shipper(db, user, shipper_id, :look)
     found.push(Suitor {
       shipper_id,
