@@ -114,3 +114,11 @@ test "a shipper's screen opens when its salesperson has the longest name allowed
     expect tab.is_visible("Looked after by {name}") and tab.is_visible("Hand over")
   })
 }
+
+test "a shipper isn't added twice by spacing or punctuating its name another way" {
+  play(() => {
+    _ = add_shipper(salesperson("Sue"), "Acme Paper, Inc.")
+    expect add_shipper(salesperson("Sam"), each("Acme  Paper, Inc.", "Acme Paper Inc")) fails e
+      and e.message == "Acme Paper, Inc. is already listed, and Sue looks after it."
+  })
+}

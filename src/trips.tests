@@ -242,3 +242,11 @@ test "a trip can't be moved to a day on which its truck already has one" {
       and e.message == "Truck 12 already comes home empty on Thursday, from Tulsa, OK."
   })
 }
+
+test "a truck's trip isn't entered twice by writing its number another way" {
+  play(() => {
+    office = open_office()
+    expect office.dee.send(adding_trip(memphis(), 285, each("#12", "12\u{200b}"))) fails e
+      and e.message == "Truck 12 already comes home empty on Tuesday, from Memphis, TN."
+  })
+}
