@@ -49,3 +49,18 @@ pub fn open_office() -> Office {
   (acme_load, bolt_load) = (add_load(sam, acme, memphis()), add_load(sue, bolt, memphis()))
   Office { dee, sam, sue, memphis_trip, tulsa_trip, acme, acme_load, bolt, bolt_load, cask }
 }
+
+// What gets typed or pasted around the parts of a name.
+pub table Filler   | written: Str {
+  nothing          | ""
+  space            | " "
+  two_spaces       | "  "
+  no_break_space   | "\u{a0}"
+  zero_width_space | "\u{200b}"
+  direction_mark   | "\u{200e}"
+  hyphen           | "-"
+  dash             | " – "
+  comma            | ", "
+  period           | "."
+  number_sign      | "#"
+}

@@ -2,7 +2,7 @@ import test_tabs { css }
 import server/scenarios { TestClient }
 import ./account { signed_in }
 import ./main { play }
-import ./office { dispatcher, salesperson }
+import ./office { Filler, dispatcher, salesperson }
 import ./people { invited }
 
 with scenarios
@@ -120,5 +120,26 @@ test "a shipper isn't added twice by spacing or punctuating its name another way
     _ = add_shipper(salesperson("Sue"), "Acme Paper, Inc.")
     expect add_shipper(salesperson("Sam"), each("Acme  Paper, Inc.", "Acme Paper Inc")) fails e
       and e.message == "Acme Paper, Inc. is already listed, and Sue looks after it."
+  })
+}
+
+test "a new or edited shipper is refused just when its name has another's letters and digits" (
+  before: Filler,
+  between: Filler,
+  after: Filler,
+  is_twin: Bool,
+) {
+  play(() => {
+    sam = salesperson("Sam")
+    (_, id) = (add_shipper(sam, "Acme, Inc."), add_shipper(sam, "Bolt"))
+    ending = if is_twin { "inc" } else { "ink" }
+    details = Details { name: "{before.written}ACME{between.written}{ending}{after.written}" }
+    reply = if each(true, false) {
+      sam.post_call(Server.shippers.add(details))
+    } else {
+      sam.post_call(Server.shippers.change(id, Edit.of(Details { name: "Bolt" }, details)))
+    }
+
+    expect reply.status() == if is_twin { 400 } else { 200 }
   })
 }

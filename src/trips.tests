@@ -4,7 +4,7 @@ import server/scenarios { TestClient, anonymous, becomes_true, kill, start, wait
 import ./account { joined }
 import ./loads { add_load }
 import ./main { play }
-import ./office { dispatcher, home_from, memphis, open_office, salesperson, tulsa }
+import ./office { Filler, dispatcher, home_from, memphis, open_office, salesperson, tulsa }
 import ./sales { sign }
 
 with scenarios
@@ -248,5 +248,28 @@ test "a truck's trip isn't entered twice by writing its number another way" {
     office = open_office()
     expect office.dee.send(adding_trip(memphis(), 285, each("#12", "12\u{200b}"))) fails e
       and e.message == "Truck 12 already comes home empty on Tuesday, from Memphis, TN."
+  })
+}
+
+test "a new or edited trip is refused just when its truck has another's letters and digits" (
+  before: Filler,
+  between: Filler,
+  after: Filler,
+  is_twin: Bool,
+) {
+  play(() => {
+    dee = dispatcher()
+    _ = add_trip(dee, memphis(), 285, "T-12")
+    id = add_trip(dee, memphis(), 285, "7")
+    number = if is_twin { 12 } else { 120 }
+    truck: Truck = "{before.written}t{between.written}{number}{after.written}"
+    plan = dee.send(Server.trips.one(id)).plan
+    reply = if each(true, false) {
+      dee.post_call(adding_trip(memphis(), 285, truck))
+    } else {
+      dee.post_call(Server.trips.change(id, Edit.of(plan, Plan { ..plan, truck })))
+    }
+
+    expect reply.status() == if is_twin { 400 } else { 200 }
   })
 }
