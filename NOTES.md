@@ -32,7 +32,8 @@ The brief doesn't settle these. Each has the answer that the app gives today.
 - Anyone can create an account, and then waits until a manager gives them a role.
 - A town is written with its two-letter state, as in "Memphis, TN". Capitals, accents, spaces and punctuation make no difference, and nor does the word St. for Saint, Ft. for Fort or Mt. for Mount. A town that's already in use keeps the spelling that it has.
 - A trip or a load is one truckload, once a week. Ticking several weekdays adds one for each.
-- Two shippers can't have the same name, so two salespeople don't call the same one.
+- A shipper can't be given another's name, so two salespeople don't call the same one.
+- Capitals, spaces and punctuation make no difference to a shipper's name or a truck's number, except for a gap between digits. So "#12" is truck 12, but "012" and "Truck 12" aren't. Twins that an earlier release saved stay until someone removes one.
 - A shipper whose latest answer was "not interested" is off the prospect list, and isn't anyone's rival, until a call goes better or it signs.
 - A shipper's logged calls pass with it to a new salesperson.
 - A trial's last day and the day of the next call can't be in the past. "Today" is that of the server's time zone.

@@ -49,12 +49,12 @@ The rest of each row, and the totals, are only tested.
 - One function can open the notes of calls. It gives only the calls of the shipper that's asked about, and only to that shipper's salesperson or a manager. Anyone else who asks for them gets the same reply whatever they say. That no other reply depends on a note is only tested.
 
 ## What's checked as each change is saved, but not proved
-- A truck has one trip on a weekday, and two shippers don't share a name.
+- A truck isn't given a second trip on a weekday, or a shipper another's name.
 - A shipper's loads and calls go when it does.
 - Only a manager sets someone else's name.
 
 ## What's only tested
-- Which spellings are of one town.
+- Which spellings are of one town, one truck or one shipper.
 - Rivals, losses, totals, the preview of what a sale would cost its rivals, and the places and miles on the screens of a shipper or a trip. src/market.tests compares these with the plain model in src/model.tests after each step of generated days. In those, four people add, change, remove, sell and release things, and try what they may not.
 - That the other mutations accept a fair request, and that a call is logged under whoever made it.
 - That only a manager invites people, gives roles or sees their email addresses.

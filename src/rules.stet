@@ -91,6 +91,10 @@ pub State is saved_state.Stored {
       proved require if before.spells_towns_one_way() { after.spells_towns_one_way() }
     }
 
+    // These aren't unique indexes, which would stop a start on twins that an earlier release saved.
+    tx.guard_rule("a truck isn't given two trips on one day", adds_no_twin_trip(before, after))
+    tx.guard_rule("a shipper isn't given another's name", adds_no_twin_shipper(before, after))
+
     tx.guard_rule("only a manager can set someone else's name", may_change_names(before, after, tx))
   }
 
@@ -186,6 +190,24 @@ fn leaves_nothing_behind(before: State, after: State) -> Bool {
     after.loads.count_by(it => it.shipper, id) == 0
       and after.phone_calls.count_by(it => it.shipper, id) == 0
   })
+}
+
+// ## Things that are entered twice
+
+fn adds_no_twin_trip(before: State, after: State) -> Bool {
+  after.trips.all_new_values(
+    before.trips,
+    trip => (trip.truck, trip.lane.weekday),
+    ((truck, day)) => after.trips.count_by(it => it.truck_day, truck_day(truck, day)) <= 1,
+  )
+}
+
+fn adds_no_twin_shipper(before: State, after: State) -> Bool {
+  after.shippers.all_new_values(
+    before.shippers,
+    shipper => shipper.name,
+    name => after.shippers.count_by(it => it.name, names.key(name)) <= 1,
+  )
 }
 
 // ## The history

@@ -320,3 +320,15 @@ test "a town is saved in one spelling" {
   expect broken_by("max", :manager, db => db.trips.put("memphis", trip)) == broken
   expect broken_by("max", :manager, db => db.loads.put(each("paper", "new"), load)) == broken
 }
+
+test "a truck isn't given two trips on one day" {
+  twin = Trip { lane: tulsa(), miles: 90, truck: "#Open" }
+  expect broken_by("max", :manager, db => db.trips.put(each("memphis", "new"), twin))
+    == "a truck isn't given two trips on one day"
+}
+
+test "a shipper isn't given another's name" {
+  twin = shipper_of("sam", "A.C.M.E.")
+  expect broken_by("max", :manager, db => db.shippers.put(each("idle", "new"), twin))
+    == "a shipper isn't given another's name"
+}

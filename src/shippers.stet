@@ -2,12 +2,12 @@
 import calls { Edit, Seen }
 import fields
 import time
-import unicode
 import server/backend { Now, ServerZone, Tx, User }
 import ./access
 import ./account
 import ./dates
 import ./market
+import ./names
 import ./ranking { Position }
 import ./stages
 import ./stages { Pursuit }
@@ -74,7 +74,7 @@ export mutation change(user: User, edit db: State, id: Text, details: Edit<Detai
   saved = access.own_shipper(db, user, id)
   Details { name, contact, phone } = details.over(Details(saved))
   changed = Shipper { ..saved, name, contact, phone }
-  check_name_is_free(db, id, name)
+  if name != saved.name { check_name_is_free(db, id, name) }
   db.shippers.put(id, changed)
   Details(changed)
 }
@@ -107,8 +107,8 @@ export mutation remove(user: User, edit db: State, id: Text, seen: Seen<Details>
 }
 
 fn check_name_is_free(db: State, id: Str, name: Str) {
-  twin = db.shippers.find(it => it.name, unicode.name_key(name))
-  if twin is some((other_id, other)) and other_id != id {
+  alike = db.shippers.all_with_key(it => it.name, names.key(name)).to_list()
+  if alike.first_where(((other_id, _)) => other_id != id) is some((_, other)) {
     owner = account.name_of(db, other.owner_id)
     fail calls.invalid("{other.name} is already listed, and {owner} looks after it.", field: "name")
   }

@@ -3,7 +3,6 @@ part rules
 part spellings
 
 import time
-import unicode
 import server/members
 import server/private_rows { Private }
 import server/saved_state
@@ -12,6 +11,7 @@ import ../share/lanes { Lane, Route, Weekday }
 import ../share/towns
 import ../share/towns { Town }
 import ../share/statuses { Outcome, Progress }
+import ./names
 import ./roles { Role }
 
 // A form shows the message that follows each `where`.
@@ -28,15 +28,13 @@ pub type Truck = Text
 pub data Trip { lane: Lane, miles: Miles, truck: Truck }
 
 // A trip that was entered twice could be sold twice, so no two have the same truck and day.
-pub fn truck_day(truck: Str, weekday: Weekday) -> (Text, Int) {
-  (unicode.name_key(truck), Int(weekday))
-}
+pub fn truck_day(truck: Str, weekday: Weekday) -> (Text, Int) { (names.key(truck), Int(weekday)) }
 
 pub data TripIndexes { truck_day: store.Index<(Text, Int)> }
 
 pub TripIndexes is store.Indexes<Text, Trip> {
   fn add_keys(edit self, _id: Text, trip: Trip) {
-    @truck_day.add_unique(truck_day(trip.truck, trip.lane.weekday))
+    @truck_day.add(truck_day(trip.truck, trip.lane.weekday))
   }
 }
 
@@ -57,9 +55,7 @@ pub data Shipper {
 pub data ShipperIndexes { name: store.Index<Text> }
 
 pub ShipperIndexes is store.Indexes<Text, Shipper> {
-  fn add_keys(edit self, _id: Text, shipper: Shipper) {
-    @name.add_unique(unicode.name_key(shipper.name))
-  }
+  fn add_keys(edit self, _id: Text, shipper: Shipper) { @name.add(names.key(shipper.name)) }
 }
 
 pub type Note = Text where it.char_count() <= 2_000, "Keep the note to 2,000 characters."

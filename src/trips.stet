@@ -115,7 +115,10 @@ export mutation change(user: User, edit db: State, id: Text, plan: Edit<Plan>) -
     )
   }
 
-  check_truck_is_free(db, id, changed)
+  if truck != saved.truck or lane.weekday != saved.lane.weekday {
+    check_truck_is_free(db, id, changed)
+  }
+
   db.trips.put(id, changed)
   Plan(changed)
 }
@@ -131,8 +134,8 @@ export mutation remove(user: User, edit db: State, id: Text, seen: Seen<Plan>) {
 
 fn check_truck_is_free(db: State, id: Str, trip: Trip) {
   day = trip.lane.weekday
-  twin = db.trips.find(it => it.truck_day, state.truck_day(trip.truck, day))
-  if twin is some((other_id, other)) and other_id != id {
+  alike = db.trips.all_with_key(it => it.truck_day, state.truck_day(trip.truck, day)).to_list()
+  if alike.first_where(((other_id, _)) => other_id != id) is some((_, other)) {
     fail calls.invalid(
       "Truck {other.truck} already comes home empty on {day.label}, from {other.lane.route.from}.",
       field: "truck",
