@@ -24,3 +24,12 @@ test "however a town is typed, in a new or an edited trip or load, it's saved on
     expect manager.send(Server.places.in_use()) == ["Springfield, MO", "St. Louis, MO"]
   })
 }
+
+test "a town whose state is missing or mistyped is refused" with scenarios {
+  play(() => {
+    manager = signed_in("admin")
+    town: Town = each("Santa Fe", "Memphis, TM", "Memphis, TN, US", ", , TN")
+    expect add_load(manager, add_shipper(manager, "Acme"), home_from(town, :monday)) fails e
+      and e.message == "\"{town}\" isn't a town and its two-letter state, as in Memphis, TN."
+  })
+}
