@@ -17,6 +17,20 @@ pub fn has_state(typed: Str) -> Bool {
 
 fn is_letter(byte: u8) -> Bool { byte is 'a'..='z' | 'A'..='Z' }
 
+const states_and_provinces = """
+  AK AL AR AZ CA CO CT DC DE FL GA HI IA ID IL IN KS KY LA MA MD ME MI MN MO MS
+  MT NC ND NE NH NJ NM NV NY OH OK OR PA PR RI SC SD TN TX UT VA VT WA WI WV WY
+  AB BC MB NB NL NS NT NU ON PE QC SK YT
+  """
+
+// Whether it has a name, and then a state or a Canadian province that exists. Town doesn't require
+// this, since a release has to open what earlier ones saved.
+pub fn is_complete(typed: Str) -> Bool {
+  (name, state) = unicode.split_suffix_where(typed.trim(), unicode.is_letter)
+  codes = states_and_provinces.words().list()
+  not key(name).is_empty() and codes.any(code => code.equals_no_case_ascii(state))
+}
+
 // A proof can't tell that `key` always returns, so this is false if either call doesn't.
 pub spec fn are_same(one: Str, other: Str) -> Bool { not have_different_keys(one, other) }
 

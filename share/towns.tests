@@ -40,3 +40,15 @@ test "tidying never makes it another town" (name: Text) {
   town = Town.of("{name.first_bytes(50)} tn") else return
   expect key(tidy(town)) == key(town)
 }
+
+test "only the 50 states, DC, Puerto Rico and Canada's 13 complete a town" {
+  letters = List.filled_by(26, at => Char(u8(65 + at)))
+  typed = letters.flat_map(first => letters.map(second => "Salem, {first}{second}"))
+  expect typed.count(town => is_complete(town)) == 50 + 2 + 13
+  expect is_complete(each("santa fe nm", " Washington,DC ", "Montréal, QC", "Helena, MT"))
+}
+
+test "tidying keeps a town complete" (name: Text) {
+  town = Town.of("{name.first_bytes(50)} tn") else return
+  expect is_complete(tidy(town)) == is_complete(town)
+}

@@ -91,6 +91,8 @@ pub State is saved_state.Stored {
       proved require if before.spells_towns_one_way() { after.spells_towns_one_way() }
     }
 
+    tx.guard_rule("a new town has a name and a real state", adds_only_complete_towns(before, after))
+
     // These aren't unique indexes, which would stop a start on twins that an earlier release saved.
     tx.guard_rule("a truck isn't given two trips on one day", adds_no_twin_trip(before, after))
     tx.guard_rule("a shipper isn't given another's name", adds_no_twin_shipper(before, after))

@@ -332,3 +332,13 @@ test "a shipper isn't given another's name" {
   expect broken_by("max", :manager, db => db.shippers.put(each("idle", "new"), twin))
     == "a shipper isn't given another's name"
 }
+
+test "a new town has a name and a real state" {
+  rule = "a new town has a name and a real state"
+  route =
+    each(Route { from: "Santa, FE", to: "Tulsa, OK" }, Route { from: "Tulsa, OK", to: "-, MO" })
+  lane = Lane { ..memphis(), route }
+  (trip, load) = (Trip { lane, miles: 90, truck: "12" }, Load { shipper_id: "acme", lane })
+  expect broken_by("max", :manager, db => db.trips.put("memphis", trip)) == rule
+  expect broken_by("max", :manager, db => db.loads.put(each("paper", "new"), load)) == rule
+}

@@ -96,6 +96,19 @@ fn towns_on(routes: [Route]) -> List<Town> {
   found
 }
 
+fn adds_only_complete_towns(before: State, after: State) -> Bool {
+  after.trips.all_new_values(before.trips, it => it.lane.route, route => before.recognizes(route))
+    and after.loads.all_new_values(
+      before.loads,
+      it => it.lane.route,
+      route => before.recognizes(route),
+    )
+}
+
+fn State.recognizes(self, route: Route) -> Bool {
+  [route.from, route.to].all(town => towns.is_complete(town) or @towns_in_use().has(town))
+}
+
 // This reads every lane, so it only looks when a route is new, or at a start.
 fn adds_no_second_spelling(before: State, after: State) -> Bool {
   is_start = before.trips.size() == 0 and before.loads.size() == 0
