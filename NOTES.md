@@ -30,7 +30,7 @@ The brief doesn't settle these. Each has the answer that the app gives today.
 
 ## Other rules
 - Anyone can create an account, and then waits until a manager gives them a role.
-- A town is written with its two-letter state, as in "Memphis, TN". Capitals, accents, spaces and punctuation make no difference, and nor does the word St. for Saint, Ft. for Fort or Mt. for Mount. A town that's already in use keeps the spelling that it has.
+- A town is written with its two-letter state, as in "Memphis, TN". A new town's has to be a real state, DC, Puerto Rico, or a Canadian province or territory. Capitals, accents, spaces and punctuation make no difference, and nor does the word St. for Saint, Ft. for Fort or Mt. for Mount. A town that's already in use keeps the spelling that it has.
 - A trip or a load is one truckload, once a week. Ticking several weekdays adds one for each.
 - A shipper can't be given another's name, so two salespeople don't call the same one.
 - Capitals, spaces and punctuation make no difference to a shipper's name or a truck's number, except for a gap between digits. So "#12" is truck 12, but "012" and "Truck 12" aren't. Twins that an earlier release saved stay until someone removes one.

@@ -50,6 +50,7 @@ The rest of each row, and the totals, are only tested.
 
 ## What's checked as each change is saved, but not proved
 - A truck isn't given a second trip on a weekday, or a shipper another's name.
+- A new town has a name and a real state.
 - A shipper's loads and calls go when it does.
 - Only a manager sets someone else's name.
 

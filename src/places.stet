@@ -15,7 +15,10 @@ export query in_use(user: User, db: State) -> List<Text> {
 
 // Every lane that's typed goes through this before it's saved.
 pub fn respelled(db: State, typed: Lane) -> Lane {
-  claim fails == towns.are_same(typed.route.from, typed.route.to)
+  claim fails
+    == (towns.are_same(typed.route.from, typed.route.to)
+      or is_no_town(db, typed.route.from)
+      or is_no_town(db, typed.route.to))
   claim if succeeds {
     result.weekday == typed.weekday
       and result.trailer == typed.trailer
@@ -38,10 +41,25 @@ pub fn respelled(db: State, typed: Lane) -> Lane {
   Lane { ..typed, route }
 }
 
+spec fn is_no_town(db: State, typed: Town) -> Bool {
+  (every town: Town {
+    if db.uses_town(town) { not towns.are_same(town, typed) }
+  }) and not towns.is_complete(typed)
+}
+
 fn spelling_of(typed: Town, known: [Town]) -> Town {
-  claim towns.are_same(result, typed)
-  claim known.has(result) or every town in known { not towns.are_same(town, typed) }
+  claim fails
+    == ((every town in known { not towns.are_same(town, typed) }) and not towns.is_complete(typed))
+  claim if succeeds { towns.are_same(result, typed) }
+  claim if succeeds {
+    known.has(result) or every town in known { not towns.are_same(town, typed) }
+  }
 
   key = towns.key(typed)
-  known.first_where(town => towns.key(town) == key) else towns.tidy(typed)
+  if known.first_where(town => towns.key(town) == key) is some(spelling) { return spelling }
+  if not towns.is_complete(typed) {
+    fail calls.invalid("\"{typed}\" isn't a town and its two-letter state, as in Memphis, TN.")
+  }
+
+  towns.tidy(typed)
 }
