@@ -1,7 +1,7 @@
 import calls { ExportCall, Seen }
 import test_tabs { css }
 import server/scenarios
-import ./account { signed_in }
+import ./account { sign_in_by_form, signed_in }
 import ./main { play }
 import ./office { open_office }
 import ./people { invited }
@@ -90,5 +90,32 @@ test "a shipper that says no and then signs is back on the list with its other l
     office.sam.send(logging_call(office.acme, :declined))
     sign(office.sam, office.memphis_trip, office.acme_load)
     expect ranking_for(office.dee) == ["Cask 215", "Acme 180", "Bolt 0"]
+  })
+}
+
+test "a note outlasts its dialog being dismissed, but not Cancel, a save or a sign-out"
+    with test_tabs {
+  play(() => {
+    office = open_office()
+    tab = office.sam.open_tab("/shippers/{office.acme}")
+    tab.click("Log a call")
+    tab.click("Quoted a rate")
+    tab.type("Note", "Rita wants it under $600.")
+    tab.press("escape")
+    tab.click("Log a call")
+    expect tab.value("Note") == "Rita wants it under $600."
+
+    ending = each("Cancel", "Save call", "Sign out")
+    if ending == "Sign out" {
+      tab.press("escape")
+      tab.click(ending)
+      sign_in_by_form(tab, "sam", "a-password")
+      tab.visit("/shippers/{office.acme}")
+    } else {
+      tab.click(ending)
+    }
+
+    tab.click("Log a call")
+    expect tab.value("Note") == ""
   })
 }
