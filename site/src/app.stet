@@ -17,7 +17,8 @@ import ./sign_in { SignInForm }
 import ./trip_screen
 import ./trips_screen
 
-const config = site.Config {}
+// The draft of a call's note is private.
+const config = site.Config { erase_unsent_at_sign_out: true }
 
 // This takes a screen's place if there's no such address, or if a query that the screen awaits is
 // refused.

@@ -1,11 +1,12 @@
 // The calls to a shipper, and the form that logs another.
+import drafts
 import editing { Draft }
 import icons { Icon }
 import widgets/dialog
 import widgets/relative_time { RelativeTime }
 import ../../share/statuses { Outcome }
 import ../../src/phone_calls { CallReport, LoggedCall }
-import ./layout { Field, FormButtons }
+import ./layout { Field }
 
 pub view CallLog(shipper_id: Text, logged: List<LoggedCall>) {
   var is_logging = false
@@ -58,7 +59,19 @@ view CallDialog(shipper_id: Text, on.close) {
         <small class="muted">"Only this shipper's salesperson and the managers can read it."</small>
       </div>
       <Field label="Call again on" type="date" value={edit @draft.next_call}/>
-      <FormButtons label="Save call" on.cancel={on.close()}/>
+      <drafts.Autosave name="call"/>
+      <footer>
+        <button
+          type="button"
+          on.click={
+            form.reset()
+            on.close()
+          }
+        >
+          "Cancel"
+        </button>
+        <button class="primary">"Save call"</button>
+      </footer>
     </form>
   </dialog.Dialog>
 }
