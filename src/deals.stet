@@ -146,7 +146,10 @@ export mutation release(user: User, edit db: State, edit tx: Tx, seen: Seen<Deal
   claim succeeds
     == (user.role == Role.dispatcher.rank()
       and (old db).sales.row(seen.value.trip_id) is some(was)
-      and seen.value == Deal(seen.value.trip_id, was))
+      and seen.value.load_id == was.load_id
+      and seen.value.sold_at == was.sold_at
+      and seen.value.terms == was.terms
+      and seen.value.release_request == was.release_request)
   claim if succeeds {
     db.sales.row(seen.value.trip_id) is none
       and db.sales.differs_only_at((old db).sales, seen.value.trip_id)
