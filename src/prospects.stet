@@ -120,8 +120,7 @@ fn standings_of_prospects(db: State, for_sale: Market) -> List<Standing> {
 fn is_won(db: State, shipper_id: Str) -> Bool {
   claim result == is_customer(db, shipper_id)
 
-  db.sales.count_by(it => it.shipper, shipper_id) > 0
-    and market.candidate(db, shipper_id).loads.is_empty()
+  db.has_deal(shipper_id) and market.candidate(db, shipper_id).loads.is_empty()
 }
 
 fn chances(fills: [Fill], demand: Demand) -> List<Chance> {

@@ -90,7 +90,7 @@ export mutation hand_over(user: User, edit db: State, edit tx: Tx, id: Text, own
 
 export mutation remove(user: User, edit db: State, id: Text, seen: Seen<Details>) {
   seen.check_unchanged(Details(access.own_shipper(db, user, id)))
-  if db.sales.count_by(it => it.shipper, id) > 0 {
+  if db.has_deal(id) {
     fail calls.invalid("This shipper has a trip. Ask a dispatcher to release that first.")
   }
 

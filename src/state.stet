@@ -136,8 +136,18 @@ pub type State {
   pub history: store.Table<(Text, Text), Event, store.InMemory, EventIndexes> = store.Table(),
 }
 
+// The rules find sales by the same indexes as the code, so both would overlook one that an index
+// left out. The claims on these two functions go by the rows themselves.
 pub fn State.is_load_sold(self, load_id: Str) -> Bool {
+  claim result == any _, sale in @sales.contents() { sale.load_id == load_id }
+
   @sales.count_by(it => it.load, load_id) > 0
+}
+
+pub fn State.has_deal(self, shipper_id: Str) -> Bool {
+  claim result == any _, sale in @sales.contents() { sale.shipper_id == shipper_id }
+
+  @sales.count_by(it => it.shipper, shipper_id) > 0
 }
 
 pub fn State.shipper_name(self, id: Str) -> Text {
