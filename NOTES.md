@@ -1,11 +1,16 @@
 # Notes
 
 ## Open questions
-The brief doesn't settle these. Each has the answer that the app gives today.
+The brief doesn't settle these. Each has the answer that the app gives today. The first two let someone defeat the purpose of a rule below, so please settle them before a release.
 
+- **Should a manager be able to get around "only a dispatcher releases"?** Today they can, in two ways. They can put another truck's number on a sold trip, which the history doesn't record, and then enter the first truck's trip again for someone to sell. Or they can invite a second address of their own as a dispatcher. Letting only a dispatcher change a sold trip's truck would stop the first. The second is open to whoever gives roles.
+- **May people choose any name for themselves?** Yes, even a colleague's. The history saves the true account, but shows its name as it is now, so if Sam takes the name Sue, his sales read as hers. The alternative is that only a manager changes a name, and that no two are the same.
 - **Does a trial take the trip?** Yes, just as a contract does, since the truck has room for one load. When a trial's last day passes, it's flagged, and the trip stays sold until a dispatcher releases it.
 - **May a manager release a trip?** No. The brief says only a dispatcher. A manager can make someone else a dispatcher, but can't change their own role.
 - **Is a nearby town close enough?** No. Both towns have to be the same, so a load never fills part of a trip.
+- **Should towns come from a fixed list?** They're typed freely. So "N. Little Rock", "Ste. Genevieve", "StLouis" or a misspelling is another town than the full name, and its loads miss their trips. The forms only suggest the towns in use.
+- **Do the trucks go beyond the US and Canada?** No. A town in a Mexican state is refused, unless its two letters happen to be a state's or a province's.
+- **Who is reminded of the calls of a salesperson who has left?** Nobody, until a manager hands over each shipper. The Shippers screen still marks them as due. They could go on the managers' list for the day.
 - **Can a truck come home empty twice on one weekday?** No. A second trip for that truck and day is taken to be the same one entered twice, which could then be sold twice.
 
 ## Rules that always hold
@@ -14,7 +19,7 @@ The brief doesn't settle these. Each has the answer that the app gives today.
 3. Only a dispatcher can release a sold trip. Nobody gets around that by deleting the trip, the load or the shipper, or by changing where, when or in what they go.
 4. A shipper is ranked by the empty miles a week that its unsold loads would remove from trips that are still open. No trip or load counts twice for one shipper, and a sold trip counts for nobody.
 5. Every sale, change of terms and release is in the history, with who really did it, when, for which shipper and on what terms. Nobody can edit the history, or add a line for something that didn't happen.
-6. Each town is saved in one spelling, so a match is never missed over how it was typed.
+6. Each town is saved in one spelling, so a match isn't missed over capitals, accents or punctuation.
 7. A logged call can't be edited, and goes only when its shipper is removed.
 8. Each person sees and does only what their role allows:
 
@@ -40,6 +45,7 @@ The brief doesn't settle these. Each has the answer that the app gives today.
 - A trial's last day and the day of the next call can't be in the past. "Today" is that of the server's time zone.
 - Rivals each count the same open trip until one of them signs. Shippers with equal miles share a place, and one with no open match is at the bottom, with no place.
 - A shipper whose loads all have trips leaves the prospect list, and comes back if one is released or it gets another load.
-- For seven days after a sale, each rival's row says how many miles it lost, and to whom. A buyer is only named if its trip would add to that rival's miles.
+- For seven days after a sale, each rival's row says how many miles it lost, and to whom. A buyer is only named if its trip would add to that rival's miles. Losses go by today's loads, so a shipper that was added after the sale shows one too.
+- A sold trip's screen says what each shipper would remove if it were released. Its buyer is only listed if it has another load for that trip.
 - A rate is in whole dollars for each load, and everyone with a role can see it. A trip is 1 to 5,000 miles.
 - A sold trip can still have its truck and its miles corrected.

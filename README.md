@@ -21,12 +21,12 @@ While it has no trips or shippers, the first screen offers a manager a sample ca
 The proofs take Stet's store and sign-in on trust, and say nothing of a call that panics.
 
 **For every mutation,** including any that's added later (src/rules.stet). Each is also checked as a change is saved.
-- A sold trip is never sold again while it's sold, and no load is sold onto two trips.
+- A sold trip is never sold again while it's sold, and no load is sold onto two trips. That one truck's trip isn't entered twice is only checked at each save.
 - A trip is only sold to a load with the same starting town, end town, weekday and trailer.
-- Only a dispatcher releases a sold trip. Until then, its lane and its load can't be changed, and neither they nor the shipper can be removed.
+- Only a dispatcher releases a sold trip. Until then, its lane and its load can't be changed, and neither they nor the shipper can be removed. Its truck and its miles can be changed.
 - Only a dispatcher or a manager changes a trip. Only a shipper's salesperson or a manager changes the shipper, its loads or its deals' terms, logs its calls, or asks for a release.
 - A new sale has the person who made it, and the time. Neither is changed afterward.
-- Each change to a deal adds one line to the history. Every new line has the true person, time, lane, shipper, kind of change, and terms or reason. No line is ever edited or removed.
+- Each change to a deal adds one line to the history. Every new line has the true account, time, lane, shipper, kind of change, and terms or reason. No line is ever edited or removed. The name that's shown is the one that the account has now, which its owner can change.
 - A logged call is never edited, and is only removed along with its shipper.
 - No town gets a second spelling, where `towns.key` says which spellings are one town. That it says so rightly is only tested.
 
@@ -48,6 +48,8 @@ The rest of each row, and the totals, are only tested.
 - Someone with no role is refused by each query about trips, shippers, loads, calls, deals and the history, in the same words whatever is saved. Their count of waiting deals is 0. The proof lists those queries by hand, so a new one is only tested until it's added.
 - One function can open the notes of calls. It gives only the calls of the shipper that's asked about, and only to that shipper's salesperson or a manager. Anyone else who asks for them gets the same reply whatever they say. That no other reply depends on a note is only tested.
 
+**Of the page** (site/src/app.stet): its own code never blanks a screen over an index, a division, or a value that doesn't fit its type.
+
 ## What's checked as each change is saved, but not proved
 - A truck isn't given a second trip on a weekday, or a shipper another's name.
 - A new town has a name and a real state.
@@ -66,12 +68,14 @@ The rest of each row, and the totals, are only tested.
 ## Reading the code
 Start with src/state.stet and src/rules.stet for the data, src/matching.stet and src/ranking.stet for the list, and src/access.stet for who may do what. src/proofs/ has the lemmas behind the ranking, which you can skip. The other files in src/ export what the screens in site/src/ call, and share/ has what both sides use.
 
-The page uses Stet's look, data table, combobox, dialogs, menus and toasts. The week's trips are cards under each day and not a table, since they're read as a schedule, and aren't sorted or dragged.
+The page uses Stet's look, data table, combobox, dialogs, drafts, menus and toasts. The week's trips are cards under each day and not a table, since they're read as a schedule, and aren't sorted or dragged.
 
 ## Putting it online
 Stet's pages are experimental.
 
-A release won't start on data that has one town in two spellings, and changes nothing. Earlier ones could save "Dallas/Fort Worth, TX" beside "Dallas-Fort Worth, TX". If that has happened, the log names a row. Retype the town in the release that's still serving, and deploy again.
+A release won't start on data that has one town in two spellings, and changes nothing. Earlier ones could save "Dallas/Fort Worth, TX" beside "Dallas-Fort Worth, TX". If that has happened, the log names a row. Retype the town in the release that's still serving, and deploy again. A sold trip has to be released before its town can be retyped.
+
+Earlier releases could also save a town in no real state, such as "Santa, FE", and one truck or shipper twice, as "12" and "#12". Those don't stop a start, so look over the Trips and Shippers screens and the suggested towns for them.
 
 For a hosting service, run `stet release --verify --target x86_64-linux-gnu` and then `stet deploy docker`, which adds a Dockerfile and out/backup. Ship everything in out/, and give it these settings. `stet doc DEPLOY BACKUPS` has the rest.
 - HOST=0.0.0.0 serves other machines, and PORT is 8080 by default. HOSTS lists the names that people call it by, separated by commas, such as notes.example.com or a router's nas.lan or nas.fritz.box. The server refuses any other, apart from an address or a local name such as localhost.
