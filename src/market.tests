@@ -174,6 +174,9 @@ fn Run.take_step(edit self, step: Step) {
     :wait_days => {
       wait(100h)
       @model.hour += 100
+
+      // A session ends after 30 days, which enough of these steps add up to.
+      @clients = ["Sam", "Sue", "Dee", "admin"].map(name => signed_in(name))
     }
     :restart => {
       kill()
