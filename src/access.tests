@@ -12,6 +12,7 @@ import ./phone_calls { logging_call }
 import ./sales { sign }
 import ./shippers { add_shipper }
 import ./trips { add_trip, adding_trip }
+import ./sample
 
 // Everyone with a role works on the same data, so this tests what each role is refused. It finds
 // the exports by itself, including any that's added later.
@@ -73,6 +74,12 @@ fn try_writes(office: Office) {
   id = add_load(sue, office.bolt, tulsa())
   _ = sue.send(Server.loads.change(id, Edit.of(tulsa(), memphis())))
   sue.send(Server.loads.remove(Seen.of(ListedLoad { id, lane: memphis() })))
+
+  for outsider in [copy sue, copy dee] {
+    expect outsider.send(Server.sample.load()) fails e and e.kind is :forbidden
+    expect outsider.send(Server.sales.offer(trip_id, office.acme_load)) fails e
+      and e.kind is :forbidden
+  }
 }
 
 const for_anyone =
