@@ -3,20 +3,14 @@
 ## Open questions
 The brief doesn't settle these. Each has the answer that the app gives today. The first two let someone defeat the purpose of a rule below, so please settle them before a release.
 
-- **Should a manager be able to get around "only a dispatcher releases"?** Today they can, in two ways. They can put another truck's number on a sold trip, which the history doesn't record, and then enter the first truck's trip again for someone to sell. Or they can invite a second address of their own as a dispatcher. Letting only a dispatcher change a sold trip's truck would stop the first. The second is open to whoever gives roles.
+- **Should a manager be able to get around "only a dispatcher releases"?** Today they can put another truck's number on a sold trip, which the history doesn't record, and then enter the first truck's trip again for someone to sell. Letting only a dispatcher change a sold trip's truck would stop that.
 - **May people choose any name for themselves?** Yes, even a colleague's. The history saves the true account, but shows its name as it is now, so if Sam takes the name Sue, his sales read as hers. The alternative is that only a manager changes a name, and that no two are the same.
-- **Does a trial take the trip?** Yes, just as a contract does, since the truck has room for one load. When a trial's last day passes, it's flagged, and the trip stays sold until a dispatcher releases it.
-- **May a manager release a trip?** No. The brief says only a dispatcher. A manager can make someone else a dispatcher, but can't change their own role.
-- **Is a nearby town close enough?** No. Both towns have to be the same, so a load never fills part of a trip.
-- **Should towns come from a fixed list?** They're typed freely. So "N. Little Rock", "Ste. Genevieve", "StLouis" or a misspelling is another town than the full name, and its loads miss their trips. The forms only suggest the towns in use.
-- **Do the trucks go beyond the US and Canada?** No. A town in a Mexican state is refused, unless its two letters happen to be a state's or a province's.
 - **Who is reminded of the calls of a salesperson who has left?** Nobody, until a manager hands over each shipper. The Shippers screen still marks them as due. They could go on the managers' list for the day.
-- **Can a truck come home empty twice on one weekday?** No. A second trip for that truck and day is taken to be the same one entered twice, which could then be sold twice.
 
 ## Rules that always hold
-1. A load matches a trip only when it leaves from the same town, goes to the same town, on the same weekday, in the same type of trailer. A trip is only ever sold to a load that matches it.
+1. A load matches a trip only when it leaves from the same town, goes to the same town, on the same weekday, in the same type of trailer. A nearby town isn't close enough, so a load never fills part of a trip. A trip is only ever sold to a load that matches it.
 2. Nobody sells a trip that's already sold, and no load is sold onto two trips.
-3. Only a dispatcher can release a sold trip. Nobody gets around that by deleting the trip, the load or the shipper, or by changing where, when or in what they go.
+3. Only a dispatcher can release a sold trip, whether it's on trial or under contract. A manager can't. Nobody gets around that by deleting the trip, the load or the shipper, or by changing where, when or in what they go.
 4. A shipper is ranked by the empty miles a week that its unsold loads would remove from trips that are still open. No trip or load counts twice for one shipper, and a sold trip counts for nobody.
 5. Every sale, change of terms and release is in the history, with who really did it, when, for which shipper and on what terms. Nobody can edit the history, or add a line for something that didn't happen.
 6. Each town is saved in one spelling, so a match isn't missed over capitals, accents or punctuation.
@@ -35,8 +29,12 @@ The brief doesn't settle these. Each has the answer that the app gives today. Th
 
 ## Other rules
 - Anyone can create an account, and then waits until a manager gives them a role.
-- A town is written with its two-letter state, as in "Memphis, TN". A new town's has to be a real state, DC, Puerto Rico, or a Canadian province or territory. Capitals, accents, spaces and punctuation make no difference, and nor does the word St. for Saint, Ft. for Fort or Mt. for Mount. A town that's already in use keeps the spelling that it has.
+- Managers are trusted to give roles. One can't change their own, but could invite a second address of their own as a dispatcher.
+- Towns are typed freely, and the forms only suggest those in use. So "N. Little Rock", "StLouis" or a misspelling is another town than the full name.
+- A town is written with its two-letter state, as in "Memphis, TN", and is in the US or Canada. So a new town's has to be a real state, DC, Puerto Rico, or a Canadian province or territory. Capitals, accents, spaces and punctuation make no difference, and nor does the word St. for Saint, Ft. for Fort or Mt. for Mount. A town that's already in use keeps the spelling that it has.
 - A trip or a load is one truckload, once a week. Ticking several weekdays adds one for each.
+- A truck has one empty trip on a weekday. A second is refused, as the same one entered twice.
+- A trial holds its trip just as a contract does. When its last day passes, it's flagged, and the trip stays sold until a dispatcher releases it.
 - A shipper can't be given another's name, so two salespeople don't call the same one.
 - Capitals, spaces and punctuation make no difference to a shipper's name or a truck's number, except for a gap between digits. So "#12" is truck 12, but "012" and "Truck 12" aren't. Twins that an earlier release saved stay until someone removes one.
 - A shipper whose latest answer was "not interested" is off the prospect list, and isn't anyone's rival, until a call goes better or it signs.

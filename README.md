@@ -9,7 +9,9 @@ It's written in Stet, and needs Node 22.15 or later.
 
     ADMIN_EMAIL=you@example.com ADMIN_PASSWORD=a-long-password stet run --watch
 
-Open http://127.0.0.1:8081 and sign in with those, as the first manager. Invite a dispatcher and some salespeople on the People screen. `stet run` prints their mail instead of sending it. Managers can demote or disable each other.
+Open http://127.0.0.1:8081 and sign in with those, as the first manager. Invite a dispatcher and some salespeople on the People screen. `stet run` prints their mail instead of sending it.
+
+Managers are trusted to give roles, and can demote or disable each other. One could invite a second address of their own as a dispatcher, and then do what only a dispatcher may. All that's said below is of accounts, and not of the people behind them.
 
 While it has no trips or shippers, the first screen offers a manager a sample carrier. Try that with a DATA folder that you can throw away, since the history of deals can't be erased.
 
