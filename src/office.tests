@@ -4,6 +4,7 @@ import ../share/lanes { Lane, Route, Trailer, Weekday }
 import ../share/towns { Town }
 import ./loads { add_load }
 import ./people { invited }
+import ./sales { sign }
 import ./shippers { add_shipper }
 import ./trips { add_trip }
 
@@ -48,6 +49,27 @@ pub fn open_office() -> Office {
   _ = add_load(sam, acme, tulsa())
   (acme_load, bolt_load) = (add_load(sam, acme, memphis()), add_load(sue, bolt, memphis()))
   Office { dee, sam, sue, memphis_trip, tulsa_trip, acme, acme_load, bolt, bolt_load, cask }
+}
+
+pub data SmallOffice {
+  meg: TestClient,
+  max: TestClient,
+  dee: TestClient,
+  sam: TestClient,
+  sue: TestClient,
+  sold_trip: Text,
+  acme: Text,
+}
+
+pub fn monday_memphis() -> Lane { home_from("Memphis, TN", :monday) }
+
+// Meg and Max are managers. Sam has sold the only trip, truck 12's, to Acme at $600.
+pub fn office_with_a_sale() -> SmallOffice {
+  (meg, max) = (invited("Meg", :manager).0, invited("Max", :manager).0)
+  (dee, sam, sue) = (dispatcher(), salesperson("Sam"), salesperson("Sue"))
+  (sold_trip, acme) = (add_trip(dee, monday_memphis(), 285, "12"), add_shipper(sam, "Acme"))
+  sign(sam, sold_trip, add_load(sam, acme, monday_memphis()))
+  SmallOffice { meg, max, dee, sam, sue, sold_trip, acme }
 }
 
 // What gets typed or pasted around the parts of a name.

@@ -2,10 +2,15 @@ import calls { ExportCall }
 import test_tabs { BrowserTab, css }
 import server/scenarios { TestClient, anonymous, becomes_true, kill, start, wait }
 import ./account { joined }
+import ./deals { deal_on }
 import ./loads { add_load }
 import ./main { play }
-import ./office { Filler, dispatcher, home_from, memphis, open_office, salesperson, tulsa }
+import ./office {
+  Filler, dispatcher, home_from, memphis, monday_memphis, office_with_a_sale, open_office,
+  salesperson, tulsa,
+}
 import ./sales { sign }
+import ./history
 
 with scenarios
 
@@ -271,5 +276,49 @@ test "a new or edited trip is refused just when its truck has another's letters 
     }
 
     expect reply.status() == if is_twin { 400 } else { 200 }
+  })
+}
+
+// ## A sold trip's truck
+
+const truck_refusal = "Only a dispatcher can change the truck of a trip that has been sold."
+
+test "a manager can correct a sold trip's miles, but can't free its truck" {
+  play(() => {
+    office = office_with_a_sale()
+    (meg, id) = (office.meg, office.sold_trip)
+    plan = meg.send(Server.trips.one(id)).plan
+    swap = Edit.of(plan, Plan { ..plan, truck: each<Truck>("99", "#12", "12 "), miles: 290 })
+    expect meg.send(Server.trips.change(id, swap)) fails e and e.message == truck_refusal
+    expect meg.send(Server.trips.one(id)).plan
+      == Plan { lane: monday_memphis(), miles: 285, truck: "12" }
+    expect meg.send(adding_trip(monday_memphis(), 285, "12")) fails e and e.kind is :invalid
+
+    _ = meg.send(Server.trips.change(id, Edit.of(plan, Plan { ..plan, miles: 290 })))
+    expect meg.send(Server.trips.one(id)).plan.miles == 290
+    expect meg.send(Server.history.latest("")).entries.size == 1
+  })
+}
+
+test "a dispatcher changes a sold trip's truck, the history says so, and the deal stays"
+    with test_tabs {
+  play(() => {
+    office = office_with_a_sale()
+    (dee, sam, id) = (office.dee, office.sam, office.sold_trip)
+    sam.send(Server.deals.ask_release(Seen.of(deal_on(sam, id)), "Slow to pay."))
+    sold = dee.send(Server.trips.one(id)).sold
+    tab = dee.open_tab("/trips/{id}")
+    tab.click("Edit trip")
+    tab.type("Truck", "99")
+    tab.click("Save trip")
+
+    expect tab.texts(css(".event p")) == [
+      "Dee changed Acme's trip from truck 12 to truck 99.",
+      "Sam asked for a release from Acme: Slow to pay.",
+      "Sam signed Acme to a contract at $600 a load.",
+    ]
+    expect dee.send(Server.trips.one(id)).sold == sold
+    expect tab.is_visible("A release has been asked for: Slow to pay.")
+    dee.send(adding_trip(monday_memphis(), 285, "12"))
   })
 }
