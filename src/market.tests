@@ -6,10 +6,11 @@ import server/scenarios { TestClient, kill, start, wait }
 import ../share/statuses { Outcome }
 import ./account { signed_in }
 import ./deals { deal_on }
+import ./history
 import ./loads { ListedLoad, adding_load, newest_load }
 import ./main { play }
 import ./matching { SomeLane }
-import ./model { Model, ModelLoad, ModelSale, ModelShipper, ModelTrip, Person }
+import ./model { Model, ModelLoad, ModelSale, ModelShipper, ModelSwap, ModelTrip, Person }
 import ./office { dispatcher }
 import ./people { invited }
 import ./phone_calls { logging_call }
@@ -23,6 +24,7 @@ import ./trips { ListedTrip, Plan, adding_trip }
 type Kind =
   | add_trip
   | change_trip
+  | change_truck
   | remove_trip
   | add_load
   | change_load
@@ -146,6 +148,7 @@ fn Run.take_step(edit self, step: Step) {
     :change_trip => if trips > 0 {
       @change_trip(step.who else :dee, pick % trips, step.lane, step.miles)
     }
+    :change_truck => if trips > 0 { @change_truck(step.who else :dee, pick % trips, step.miles) }
     :remove_trip => if trips > 0 { @remove_trip(step.who else :dee, pick % trips) }
     :add_load => @add_load(owner, shipper, step.lane)
     :change_load => if loads > 0 { @change_load(step.who, pick % loads, step.lane) }
@@ -210,12 +213,16 @@ fn Run.add_shipper(edit self, name: Str, owner: Person) {
   @model.shippers.push(ModelShipper { id, name, owner })
 }
 
-fn Run.add_trip(edit self, who: Person, lane: SomeLane, miles: Miles) {
+fn Run.new_truck(edit self) -> Truck {
   @trucks += 1
-  truck = Truck.of("{@trucks}") else panic("it's short")
+  Truck.of("{@trucks}") else panic("it's short")
+}
+
+fn Run.add_trip(edit self, who: Person, lane: SomeLane, miles: Miles) {
+  truck = @new_truck()
   if @tries(who, adding_trip(lane.lane(), miles, truck), plans(who)) {
     id = @clients[0].send(Server.trips.list()).map(it => it.id).max() else panic("it was added")
-    @model.trips.push(ModelTrip { id, lane, miles })
+    @model.trips.push(ModelTrip { id, lane, miles, truck })
   }
 }
 
@@ -225,6 +232,23 @@ fn Run.change_trip(edit self, who: Person, at: Int, lane: SomeLane, miles: Miles
   call = Server.trips.change(trip.id, Edit.of(plan, Plan { ..plan, lane: lane.lane(), miles }))
   if @tries(who, call, plans(who), is_valid: trip.sale is none or lane == trip.lane) {
     @model.trips[at] = ModelTrip { ..trip, lane, miles }
+  }
+}
+
+fn Run.change_truck(edit self, who: Person, at: Int, miles: Miles) {
+  (trip, truck) = (copy @model.trips[at], @new_truck())
+  plan = @plan_of(trip)
+  call = Server.trips.change(trip.id, Edit.of(plan, Plan { ..plan, miles, truck }))
+  if not @tries(who, call, if trip.sale is none { plans(who) } else { who is :dee }) { return }
+  @model.trips[at] = ModelTrip { ..trip, miles, truck }
+  if trip.sale is some(sale) {
+    shipper = @model.shipper(sale.load.shipper_id).name
+    @model.trips[at].swaps.insert(0, ModelSwap {
+      who: who.label,
+      shipper,
+      from: trip.truck,
+      to: truck,
+    })
   }
 }
 
@@ -387,12 +411,18 @@ fn compare_row(row: Prospect, model: Model) {
 }
 
 fn compare_trip(viewer: TestClient, listed: ListedTrip, trip: ModelTrip, model: Model) {
-  expect (listed.plan.lane, listed.plan.miles) == (trip.lane.lane(), trip.miles)
+  expect listed.plan == Plan { lane: trip.lane.lane(), miles: trip.miles, truck: trip.truck }
   expect listed.sold.map(it => (it.deal.load_id, it.shipper, it.seller, it.deal.terms.rate))
     == trip.sale.map(
       it => (it.load.id, model.shipper(it.load.shipper_id).name, Text(it.seller.label), it.rate)
     )
 
+  swaps = viewer.send(Server.history.of_trip(trip.id)).filter_map(line => {
+    :truck_changed(from, to) = line.what else return none
+    ModelSwap { who: line.who, shipper: line.shipper, from, to }
+  })
+
+  expect swaps == trip.swaps
   suitors = model.suitors(trip.lane)
   expect listed.prospects == suitors.size
   if_released = model.undoing([copy trip])

@@ -1,6 +1,6 @@
 // A slow, plain model of the office, written from NOTES.md. It calls none of the server's code.
 import ./matching { SomeLane }
-import ./state { Miles, Rate }
+import ./state { Miles, Rate, Truck }
 
 pub table Person | label: Str {
   sam            | "Sam"
@@ -12,7 +12,17 @@ pub table Person | label: Str {
 pub data ModelShipper { id: Text, name: Text, owner: Person, said_no: Bool = false }
 pub data ModelLoad { id: Text, shipper_id: Text, lane: SomeLane }
 pub data ModelSale { load: ModelLoad, seller: Person, rate: Rate, hour: Int }
-pub data ModelTrip { id: Text, lane: SomeLane, miles: Miles, sale: ModelSale? = none }
+pub data ModelSwap { who: Text, shipper: Text, from: Text, to: Text }
+
+// `swaps` has each change of its truck while it was sold, with the newest first.
+pub data ModelTrip {
+  id: Text,
+  lane: SomeLane,
+  miles: Miles,
+  truck: Truck,
+  sale: ModelSale? = none,
+  swaps: List<ModelSwap> = [],
+}
 
 pub data Model {
   shippers: List<ModelShipper> = [],

@@ -26,6 +26,12 @@ pub State is saved_state.Stored {
       tx.keeps_rule("only a dispatcher releases a sold trip", may_release(before, after, tx))
     proved require releases
 
+    trucks = tx.keeps_rule(
+      "only a dispatcher changes a sold trip's truck",
+      may_change_sold_trucks(before, after, tx),
+    )
+    proved require trucks
+
     trips = tx.keeps_rule(
       "only a dispatcher or a manager changes a trip",
       may_change_trips(before, after, tx),
@@ -73,6 +79,12 @@ pub State is saved_state.Stored {
 
     recorded = tx.keeps_rule("every change to a deal is in the history", is_recorded(before, after))
     proved require recorded
+
+    swaps = tx.keeps_rule(
+      "every change of a sold trip's truck is in the history",
+      swaps_are_recorded(before, after),
+    )
+    proved require swaps
 
     truthful = tx.keeps_rule(
       "a new line of the history says what happened",
@@ -180,6 +192,13 @@ fn sold_trips_stay(before: State, after: State) -> Bool {
   })
 }
 
+// Gives the old and the new truck, if the trip has a sale at either end of a change of its truck.
+fn truck_swap(before: State, after: State, trip_id: Str) -> (Text, Text)? {
+  (was, now) = (try before.trips.get(trip_id), try after.trips.get(trip_id))
+  is_sold = before.sales.has(trip_id) or after.sales.has(trip_id)
+  if is_sold and was.truck != now.truck { (was.truck, now.truck) } else { none }
+}
+
 fn customers_stay(before: State, after: State) -> Bool {
   after.shippers.all_changes(before.shippers, (id, _, shipper) => {
     shipper is not none or after.sales.count_by(it => it.shipper, id) == 0
@@ -215,9 +234,17 @@ fn adds_no_twin_shipper(before: State, after: State) -> Bool {
 // ## The history
 
 fn is_recorded(before: State, after: State) -> Bool {
-  after.sales.all_changes(before.sales, (trip_id, _, _) => {
-    after.history.count_under(trip_id) == before.history.count_under(trip_id) + 1
+  after.sales.all_changes(before.sales, (trip_id, _, _) => adds_one_line(before, after, trip_id))
+}
+
+fn swaps_are_recorded(before: State, after: State) -> Bool {
+  after.trips.all_changes(before.trips, (id, _, _) => {
+    truck_swap(before, after, id) is none or adds_one_line(before, after, id)
   })
+}
+
+fn adds_one_line(before: State, after: State, trip_id: Str) -> Bool {
+  after.history.count_under(trip_id) == before.history.count_under(trip_id) + 1
 }
 
 fn new_lines_are_true(before: State, after: State, tx: saved_state.Tx) -> Bool {
@@ -230,10 +257,13 @@ fn new_lines_are_true(before: State, after: State, tx: saved_state.Tx) -> Bool {
       names_deal(event, after, key.0)
     }
 
-    event.user_id == tx.user_id
-      and event.at == tx.now
-      and is_about_its_deal
-      and tells(event.what, old_sale, new_sale)
+    tells_all = if truck_swap(before, after, key.0) is some((from, to)) {
+      event.what == :truck_changed(from, to) and new_sale == old_sale
+    } else {
+      tells(event.what, old_sale, new_sale)
+    }
+
+    event.user_id == tx.user_id and event.at == tx.now and is_about_its_deal and tells_all
   })
 }
 
@@ -256,7 +286,7 @@ fn tells(what: Happening, old_sale: Sale?, new_sale: Sale?) -> Bool {
     :release_asked(reason) => sale.release_request == reason
       and Sale { ..sale, release_request: was.release_request } == was
     :kept => was.release_request is not none and sale == Sale { ..was, release_request: none }
-    :sold(_) | :released => false
+    :sold(_) | :truck_changed(_, _) | :released => false
   }
 }
 
@@ -265,6 +295,12 @@ fn tells(what: Happening, old_sale: Sale?, new_sale: Sale?) -> Bool {
 
 fn may_release(before: State, after: State, tx: saved_state.Tx) -> Bool {
   after.sales.all_changes(before.sales, (_, _, sale) => sale is not none or is_by(tx, :dispatcher))
+}
+
+fn may_change_sold_trucks(before: State, after: State, tx: saved_state.Tx) -> Bool {
+  after.trips.all_changes(before.trips, (id, _, _) => {
+    truck_swap(before, after, id) is none or is_by(tx, :dispatcher)
+  })
 }
 
 fn may_change_trips(before: State, after: State, tx: saved_state.Tx) -> Bool {

@@ -177,7 +177,7 @@ test "no load is sold onto two trips" {
 }
 
 test "a sale keeps its trip, its load and its shipper" {
-  longer = Trip { lane: tulsa(), miles: 190, truck: "another" }
+  longer = Trip { lane: tulsa(), miles: 190, truck: "sold" }
   expect broken_by("max", :manager, db => db.trips.put("sold", longer)) == ""
 
   moved = Trip { ..longer, lane: memphis() }
@@ -250,6 +250,7 @@ test "a line says what kind of change it was, and with what terms or reason" {
     :sold(contract(1)),
     :terms_changed(contract(500)),
     :terms_changed(contract(1)),
+    :truck_changed("sold", "sold"),
     :release_asked("Closed."),
     :release_asked("Slow to pay."),
     :kept,
@@ -269,6 +270,55 @@ test "a release isn't passed off as something else, and no deal is made up" {
   line = line_by("dee", each(:released, :sold(contract(500))))
   expect broken_without_record("dee", :dispatcher, db => db.history.insert(("open", "2"), line))
     == untrue
+}
+
+// Puts truck 99 on a trip from Tulsa, and adds these lines to its history.
+fn swap_truck(edit db: State, trip_id: Str, lines: [Happening]) {
+  db.trips.put(trip_id, Trip { lane: tulsa(), miles: 180, truck: "99" })
+  for at, what in lines {
+    db.history.insert((trip_id, "{at + 2}"), line_by("pat", what))
+  }
+}
+
+const true_swap = Happening.truck_changed("sold", "99")
+
+test "only a dispatcher changes a sold trip's truck" {
+  rule = "only a dispatcher changes a sold trip's truck"
+  role = each(Role.all)
+  expect broken_without_record("pat", role, db => swap_truck(edit db, "sold", [true_swap]))
+    == if role is :dispatcher { "" } else { rule }
+  expect broken_without_record("pat", :manager, db => swap_truck(edit db, "open", [])) == ""
+
+  while_selling = broken_by("pat", :manager, db => {
+    db.sales.put("open", sale_of("cream", seller_id: "pat"))
+    swap_truck(edit db, "open", [])
+  })
+
+  expect while_selling == rule
+}
+
+test "a change of a sold trip's truck has one line, with both trucks, and nothing else has one" {
+  rule = "every change of a sold trip's truck is in the history"
+  (trip_id, lines, broken) = each<(Text, List<Happening>, Text)>(
+    ("sold", [], rule),
+    ("sold", [true_swap, true_swap], rule),
+    ("sold", [:truck_changed("7", "99")], untrue),
+    ("sold", [:truck_changed("sold", "7")], untrue),
+    ("sold", [:kept], untrue),
+    ("open", [:truck_changed("open", "99")], untrue),
+  )
+  expect broken_without_record("pat", :dispatcher, db => swap_truck(edit db, trip_id, lines))
+    == broken
+}
+
+test "a change of truck and a release can't hide behind each other's line" {
+  line = each(true_swap, :released)
+  both = broken_without_record("pat", :dispatcher, db => {
+    db.sales.remove("sold")
+    swap_truck(edit db, "sold", [line])
+  })
+
+  expect both == untrue
 }
 
 test "the history is never edited" {

@@ -46,6 +46,8 @@ pub fn State.add_trip(edit self, id: Str, take trip: Trip) {
     @spells_towns_one_way()
   }
 
+  claim (old @trips).row(id) is none and @trips.differs_only_at(old @trips, id)
+
   @trips.insert(id, trip)
 }
 

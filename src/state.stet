@@ -108,7 +108,13 @@ pub SaleIndexes is store.Indexes<Text, Sale> {
   }
 }
 
-pub type Happening = sold(Terms) | terms_changed(Terms) | release_asked(Text) | kept | released
+pub type Happening =
+  | sold(Terms)
+  | terms_changed(Terms)
+  | truck_changed(from: Text, to: Text)
+  | release_asked(Text)
+  | kept
+  | released
 
 // The lane and the shipper's name are copied, so that this still reads true once they've changed or
 // gone.

@@ -26,6 +26,7 @@ fn sentence(entry: Entry) -> Text {
   match entry.what {
     :sold(terms) => "{who} signed {shipper} to {describe(terms)}."
     :terms_changed(terms) => "{who} changed the deal with {shipper} to {describe(terms)}."
+    :truck_changed(from, to) => "{who} changed {shipper}'s trip from truck {from} to truck {to}."
     :release_asked(reason) => "{who} asked for a release from {shipper}: {reason}"
     :kept => "{who} kept the trip sold to {shipper}."
     :released => "{who} released the trip from {shipper}."
