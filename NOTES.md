@@ -1,18 +1,17 @@
 # Notes
 
 ## Open questions
-The brief doesn't settle these. Each has the answer that the app gives today. The first two let someone defeat the purpose of a rule below, so please settle them before a release.
+The brief doesn't settle these. Each has the answer that the app gives today.
 
-- **Should a manager be able to get around "only a dispatcher releases"?** Today they can put another truck's number on a sold trip, which the history doesn't record, and then enter the first truck's trip again for someone to sell. Letting only a dispatcher change a sold trip's truck would stop that.
 - **May people choose any name for themselves?** Yes, even a colleague's. The history saves the true account, but shows its name as it is now, so if Sam takes the name Sue, his sales read as hers. The alternative is that only a manager changes a name, and that no two are the same.
 - **Who is reminded of the calls of a salesperson who has left?** Nobody, until a manager hands over each shipper. The Shippers screen still marks them as due. They could go on the managers' list for the day.
 
 ## Rules that always hold
 1. A load matches a trip only when it leaves from the same town, goes to the same town, on the same weekday, in the same type of trailer. A nearby town isn't close enough, so a load never fills part of a trip. A trip is only ever sold to a load that matches it.
 2. Nobody sells a trip that's already sold, and no load is sold onto two trips.
-3. Only a dispatcher can release a sold trip, whether it's on trial or under contract. A manager can't. Nobody gets around that by deleting the trip, the load or the shipper, or by changing where, when or in what they go.
+3. Only a dispatcher can release a sold trip, whether it's on trial or under contract. A manager can't. Nobody gets around that by deleting the trip, the load or the shipper, or by changing where, when or in what they go. Only a dispatcher changes a sold trip's truck, even its spelling.
 4. A shipper is ranked by the empty miles a week that its unsold loads would remove from trips that are still open. No trip or load counts twice for one shipper, and a sold trip counts for nobody.
-5. Every sale, change of terms and release is in the history, with who really did it, when, for which shipper and on what terms. Nobody can edit the history, or add a line for something that didn't happen.
+5. Every sale, change of terms, change of a sold trip's truck and release is in the history, with who really did it, when, for which shipper, and on what terms or with which trucks. Nobody can edit the history, or add a line for something that didn't happen.
 6. Each town is saved in one spelling, so a match isn't missed over capitals, accents or punctuation.
 7. A logged call can't be edited, and goes only when its shipper is removed.
 8. Each person sees and does only what their role allows:
@@ -24,7 +23,7 @@ The brief doesn't settle these. Each has the answer that the app gives today. Th
 | Add a shipper | no | yes | no | yes |
 | Change a shipper and its loads, log calls, sell, change terms, ask for a release | no | their own shippers | no | any shipper |
 | Read the notes of calls | no | their own shippers | no | any shipper |
-| Release a sold trip, or turn down a request to | no | no | yes | no |
+| Release a sold trip, turn down a request to, or change a sold trip's truck | no | no | yes | no |
 | Hand a shipper to someone else, invite people, give roles | no | no | no | yes |
 
 ## Other rules
@@ -46,4 +45,5 @@ The brief doesn't settle these. Each has the answer that the app gives today. Th
 - For seven days after a sale, each rival's row says how many miles it lost, and to whom. A buyer is only named if its trip would add to that rival's miles. Losses go by today's loads, so a shipper that was added after the sale shows one too.
 - A sold trip's screen says what each shipper would remove if it were released. Its buyer is only listed if it has another load for that trip.
 - A rate is in whole dollars for each load, and everyone with a role can see it. A trip is 1 to 5,000 miles.
-- A sold trip can still have its truck and its miles corrected.
+- A change of a sold trip's truck leaves its deal as it was, with any request for a release. Correcting its miles, or anything on an open trip, adds no line to the history.
+- A manager's form doesn't offer a sold trip's truck. If they typed one before it was sold, their save is refused whole, with the reason. The form then drops the truck, so that saving again corrects just the miles.

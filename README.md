@@ -25,10 +25,11 @@ The proofs take Stet's store and sign-in on trust, and say nothing of a call tha
 **For every mutation,** including any that's added later (src/rules.stet). Each is also checked as a change is saved.
 - A sold trip is never sold again while it's sold, and no load is sold onto two trips. That one truck's trip isn't entered twice is only checked at each save.
 - A trip is only sold to a load with the same starting town, end town, weekday and trailer.
-- Only a dispatcher releases a sold trip. Until then, its lane and its load can't be changed, and neither they nor the shipper can be removed. Its truck and its miles can be changed.
+- Only a dispatcher releases a sold trip. Until then, its lane and its load can't be changed, and neither they nor the shipper can be removed. Its miles can be changed.
+- Only a dispatcher changes a sold trip's truck, and its deal then stays as it was.
 - Only a dispatcher or a manager changes a trip. Only a shipper's salesperson or a manager changes the shipper, its loads or its deals' terms, logs its calls, or asks for a release.
 - A new sale has the person who made it, and the time. Neither is changed afterward.
-- Each change to a deal adds one line to the history. Every new line has the true account, time, lane, shipper, kind of change, and terms or reason. No line is ever edited or removed. The name that's shown is the one that the account has now, which its owner can change.
+- Each change to a deal, or to a sold trip's truck, adds one line to the history, and nothing else does. Every new line has the true account, time, lane, shipper, kind of change, and terms, reason, or old and new truck. No line is ever edited or removed. The name that's shown is the one that the account has now, which its owner can change.
 - A logged call is never edited, and is only removed along with its shipper.
 - No town gets a second spelling, where `towns.key` says which spellings are one town. That it says so rightly is only tested.
 
@@ -78,6 +79,8 @@ Stet's pages are experimental.
 A release won't start on data that has one town in two spellings, and changes nothing. Earlier ones could save "Dallas/Fort Worth, TX" beside "Dallas-Fort Worth, TX". If that has happened, the log names a row. Retype the town in the release that's still serving, and deploy again. A sold trip has to be released before its town can be retyped.
 
 Earlier releases could also save a town in no real state, such as "Santa, FE", and one truck or shipper twice, as "12" and "#12". Those don't stop a start, so look over the Trips and Shippers screens and the suggested towns for them.
+
+Once the history has a change of truck, a release from before those were recorded won't start on the data. Changes of truck that such a release made aren't in the history.
 
 For a hosting service, run `stet release --verify --target x86_64-linux-gnu` and then `stet deploy docker`, which adds a Dockerfile and out/backup. Ship everything in out/, and give it these settings. `stet doc DEPLOY BACKUPS` has the rest.
 - HOST=0.0.0.0 serves other machines, and PORT is 8080 by default. HOSTS lists the names that people call it by, separated by commas, such as notes.example.com or a router's nas.lan or nas.fritz.box. The server refuses any other, apart from an address or a local name such as localhost.

@@ -14,6 +14,7 @@ pub table Action | refusal: Str {
   plan_trips     | "Only a dispatcher or a manager can change the trips."
   sell           | "Only a salesperson or a manager can do that."
   release        | "Only a dispatcher can release a trip that has been sold."
+  swap_trucks    | "Only a dispatcher can change the truck of a trip that has been sold."
   manage         | "Only a manager can do that."
 }
 
@@ -24,6 +25,7 @@ table role_may(role: Role, action: Action) -> Bool {
   :dispatcher or :manager  | :plan_trips => true
   :salesperson or :manager | :sell       => true
   :dispatcher              | :release    => true
+  :dispatcher              | :swap_trucks => true
   :manager                 | :manage     => true
   _                        | _           => false
 }

@@ -1,4 +1,4 @@
-// Who sold, changed or released each trip, and when.
+// Who sold or released each trip, or changed its deal or its truck in between, and when.
 import server/backend { Tx, User }
 import ../share/lanes { Lane }
 import ./access

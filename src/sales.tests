@@ -183,7 +183,7 @@ test "a sale can't be undone by moving or removing its trip, its load or its shi
     ]
     expect refusals.all(reply => reply.status() == 400 and reply.contains("release"))
 
-    // Another truck can still take the trip over.
+    // A dispatcher can still have another truck take the trip over.
     _ = dee.send(Server.trips.change(trip_id, Edit.of(plan, Plan { ..plan, truck: "40" })))
   })
 }

@@ -7,6 +7,7 @@ import ./account
 import ./dates
 import ./deals
 import ./deals { ListedDeal }
+import ./history
 import ./market
 import ./matching
 import ./matching { OpenTrip }
@@ -105,7 +106,13 @@ export mutation add(user: User, edit db: State, edit tx: Tx, new: NewTrips) {
   }
 }
 
-export mutation change(user: User, edit db: State, id: Text, plan: Edit<Plan>) -> Plan {
+export mutation change(
+  user: User,
+  edit db: State,
+  edit tx: Tx,
+  id: Text,
+  plan: Edit<Plan>,
+) -> Plan {
   saved = access.trip(db, user, id, :plan_trips)
   Plan { lane, miles, truck } = plan.over(Plan(saved))
   changed = Trip { lane: places.respelled(db, lane), miles, truck }
@@ -113,6 +120,11 @@ export mutation change(user: User, edit db: State, id: Text, plan: Edit<Plan>) -
     fail calls.invalid(
       "This trip is sold. Its towns, day and trailer can't change until it's released."
     )
+  }
+
+  if truck != saved.truck and db.sales.get(id) is some(sale) {
+    access.permit(user, :swap_trucks)
+    history.record(edit db, edit tx, id, sale, :truck_changed(saved.truck, truck))
   }
 
   if truck != saved.truck or lane.weekday != saved.lane.weekday {

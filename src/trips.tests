@@ -1,15 +1,17 @@
 import calls { ExportCall }
+import tasks
 import test_tabs { BrowserTab, css }
 import server/scenarios { TestClient, anonymous, becomes_true, kill, start, wait }
-import ./account { joined }
+import ./account { joined, signed_in }
 import ./deals { deal_on }
 import ./loads { add_load }
 import ./main { play }
 import ./office {
-  Filler, dispatcher, home_from, memphis, monday_memphis, office_with_a_sale, open_office,
-  salesperson, tulsa,
+  Filler, SmallOffice, dispatcher, home_from, memphis, monday_memphis, office_with_a_sale,
+  open_office, salesperson, tulsa,
 }
-import ./sales { sign }
+import ./sales { selling, sign }
+import ./shippers { add_shipper }
 import ./history
 
 with scenarios
@@ -320,5 +322,101 @@ test "a dispatcher changes a sold trip's truck, the history says so, and the dea
     expect dee.send(Server.trips.one(id)).sold == sold
     expect tab.is_visible("A release has been asked for: Slow to pay.")
     dee.send(adding_trip(monday_memphis(), 285, "12"))
+  })
+}
+
+test "a sold trip can't be given a truck that has another trip that day, and no line is added" {
+  play(() => {
+    office = office_with_a_sale()
+    (dee, id) = (office.dee, office.sold_trip)
+    dee.send(adding_trip(monday_memphis(), 285, "14"))
+    plan = dee.send(Server.trips.one(id)).plan
+    expect dee.send(Server.trips.change(id, Edit.of(plan, Plan { ..plan, truck: "#14" }))) fails e
+      and e.message == "Truck 14 already comes home empty on Monday, from Memphis, TN."
+    expect dee.send(Server.history.latest("")).entries.size == 1
+  })
+}
+
+test "a manager's form offers the truck of an open trip, and not of a sold one" with test_tabs {
+  play(() => {
+    office = office_with_a_sale()
+    tab = office.meg.open_tab("/trips/{add_trip(office.dee, monday_memphis(), 285, "14")}")
+    tab.click("Edit trip")
+    tab.type("Truck", "15")
+    tab.click("Save trip")
+    expect tab.texts(css(".stats dd")) == ["Monday", "Dry van", "285", "15"]
+
+    tab.visit("/trips/{office.sold_trip}")
+    tab.click("Edit trip")
+    expect tab.texts(css("dialog label")) == ["Miles"]
+    expect tab.is_visible("It has truck 12, which only a dispatcher can change.")
+    tab.type("Miles", "290")
+    tab.click("Save trip")
+    expect tab.texts(css(".stats dd")) == ["Monday", "Dry van", "290", "12"]
+    expect office.meg.send(Server.history.latest("")).entries.size == 1
+  })
+}
+
+// Meg types this truck and 290 miles for truck 14's trip, which Sue then sells.
+fn edit_during_sale(office: SmallOffice, truck: Str) -> (BrowserTab, Text) {
+  id = add_trip(office.dee, monday_memphis(), 285, "14")
+  load_id = add_load(office.sue, add_shipper(office.sue, "Birch"), monday_memphis())
+  tab = office.meg.open_tab("/trips/{id}")
+  tab.click("Edit trip")
+  tab.type("Truck", truck)
+  tab.type("Miles", "290")
+  sign(office.sue, id, load_id)
+  (tab, id)
+}
+
+const locked_notice = "It has truck 14, which only a dispatcher can change."
+
+test "a manager's new truck is refused with the rest of the edit, if the trip was sold meanwhile"
+    with test_tabs {
+  play(() => {
+    office = office_with_a_sale()
+    (tab, id) = edit_during_sale(office, "15")
+    has_heard = each(false, true)
+    if has_heard { wait(15s) }
+    expect tab.is_visible(locked_notice) == has_heard
+    tab.click("Save trip")
+    wait(15s)
+    expect tab.is_visible(truck_refusal)
+    expect office.dee.send(Server.trips.one(id)).plan
+      == Plan { lane: monday_memphis(), miles: 285, truck: "14" }
+
+    // She has been told, and can go on with the miles alone.
+    tab.click("Save trip")
+    expect tab.texts(css(".stats dd")) == ["Monday", "Dry van", "290", "14"]
+  })
+}
+
+test "a truck's field that was blank when the trip was sold doesn't stop a manager's form"
+    with test_tabs {
+  play(() => {
+    (tab, _) = edit_during_sale(office_with_a_sale(), "")
+    expect becomes_true(15s, () => tab.is_visible(locked_notice))
+    tab.click("Save trip")
+    expect tab.texts(css(".stats dd")) == ["Monday", "Dry van", "290", "14"]
+  })
+}
+
+test "a manager's change of truck at the moment of a sale is saved before it, or not at all" {
+  play(() => {
+    (office, manager) = (open_office(), signed_in("admin"))
+    id = office.memphis_trip
+    plan = manager.send(Server.trips.one(id)).plan
+    swap = Server.trips.change(id, Edit.of(plan, Plan { ..plan, truck: "99" }))
+    sale = selling(office.sam, id, office.acme_load)
+    simulate(only: [], () => {
+      statuses = tasks.map_index(2, i => {
+        if i == 0 { manager.post_call(swap).status() } else { office.sam.post_call(sale).status() }
+      })
+
+      truck = manager.send(Server.trips.one(id)).plan.truck
+      expect (statuses == [200, 200] and truck == "99")
+        or (statuses == [403, 200] and truck == "12")
+      expect manager.send(Server.history.of_trip(id)).size == 1
+    })
   })
 }

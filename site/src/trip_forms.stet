@@ -30,14 +30,16 @@ pub view NewTripDialog(on.close) {
   </dialog.Dialog>
 }
 
-pub view EditTripDialog(id: Text, plan: Plan, is_sold: Bool, on.close) {
+pub view EditTripDialog(id: Text, plan: Plan, is_sold: Bool, may_swap_trucks: Bool, on.close) {
   var draft = Draft.of(plan)
+  live is_truck_locked = is_sold and not may_swap_trucks
 
   // If it's sold while this is open, a change to the fields that go would stop the form for good.
   task live {
-    restart on is_sold
+    restart on (is_sold, @is_truck_locked)
 
     if is_sold { @draft.lane.set(plan.lane) }
+    if @is_truck_locked and @draft.truck.value() is none { @draft.truck.set(plan.truck) }
   }
 
   <dialog.Dialog aria-label="Edit this trip" on.close={on.close()}>
@@ -46,7 +48,12 @@ pub view EditTripDialog(id: Text, plan: Plan, is_sold: Bool, on.close) {
       edits={edit @draft}
       key={id}
       on.submit={
-        await Server.trips.change(id, form)
+        // A truck that was typed before the sale is sent once, so that the whole edit is refused.
+        await Server.trips.change(id, form) catch error {
+          if error.kind is :forbidden { @draft.truck.set(plan.truck) }
+          fail error
+        }
+
         on.close()
       }
     >
@@ -55,9 +62,12 @@ pub view EditTripDialog(id: Text, plan: Plan, is_sold: Bool, on.close) {
       } else {
         <LaneFields lane={edit @draft.lane} from_label="Empty from" to_label="Home to"/>
       }
+      if @is_truck_locked {
+        <p class="muted">"It has truck {plan.truck}, which only a dispatcher can change."</p>
+      }
       <div class="pair">
         <Field label="Miles" inputmode="numeric" value={edit @draft.miles} required/>
-        <Field label="Truck" value={edit @draft.truck} required/>
+        if not @is_truck_locked { <Field label="Truck" value={edit @draft.truck} required/> }
       </div>
       <FormButtons label="Save trip" on.cancel={on.close()}/>
     </form>
