@@ -1,7 +1,10 @@
+import calls { Edit }
 import test_tabs { open_tab }
-import server/scenarios { TestClient, anonymous, becomes_true, checkpoint }
-import ./account { join_by_form, mailed_code, signed_in }
+import server/scenarios { TestClient, anonymous, becomes_true, checkpoint, wait }
+import ./account { join_by_form, joined_as, mailed_code, signed_in }
 import ./main { play }
+import ./history
+import ./office { office_with_a_sale }
 import ./people
 import ./reset
 import ./roles { Role }
@@ -77,5 +80,50 @@ test "a newcomer sees nothing until a manager gives them a role" with scenarios,
     office.click("Make salesperson")
     expect becomes_true(15s, () => newcomer.is_visible("Add a shipper"))
     expect not newcomer.is_visible("People")
+  })
+}
+
+// ## Names
+
+test "a salesperson can't rename himself, and so pass his sale off as a colleague's"
+    with scenarios {
+  play(() => {
+    office = office_with_a_sale()
+    renaming = Server.account.rename(Edit.of("Sam", each<UserName>("Sue", "Samuel")))
+    expect office.sam.send(renaming) fails e and e.kind is :forbidden
+    expect office.meg.send(Server.history.latest("")).entries.map(it => it.who) == ["Sam"]
+  })
+}
+
+test "nobody is invited under the name of someone who has left, and no mail is sent"
+    with scenarios {
+  play(() => {
+    meg = office_with_a_sale().meg
+    meg.send(Server.people.set_disabled(id_of(meg, "Sue"), true))
+    (everyone, since) = (meg.send(Server.people.list()), checkpoint())
+    expect meg.send(Server.people.invite("Sue", "park@example.com", :salesperson)) fails e
+      and e.message == "sue@example.com already has the name Sue."
+    wait(1m)
+    expect meg.send(Server.people.list()) == everyone
+    expect since.outgoing_calls("MAIL park@example.com").is_empty()
+
+    inviting = Server.people.invite("Sue Park", "park@example.com", :salesperson)
+    meg.send(inviting)
+    (first_code, later) = (mailed_code("park", since), checkpoint())
+    meg.send(inviting)
+    code = mailed_code("park", later)
+    expect code != first_code
+    anonymous().send(Server.reset.set_password(code, "a-password"))
+    expect signed_in("park").send(Server.account.me()).name == "Sue Park"
+  })
+}
+
+test "a stranger who joins under a colleague's name waits, and isn't given a role" with scenarios {
+  play(() => {
+    meg = office_with_a_sale().meg
+    stranger = joined_as("ortiz", "Dee")
+    expect meg.send(Server.people.set_role(id_of(meg, "ortiz"), :salesperson)) fails e
+      and e.message.contains("dee@example.com")
+    expect stranger.send(Server.account.me()).role is :waiting
   })
 }
