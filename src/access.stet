@@ -20,14 +20,14 @@ pub table Action | refusal: Str {
 
 // The first row that matches wins.
 table role_may(role: Role, action: Action) -> Bool {
-  :waiting                 | _           => false
-  _                        | :look       => true
-  :dispatcher or :manager  | :plan_trips => true
-  :salesperson or :manager | :sell       => true
-  :dispatcher              | :release    => true
+  :waiting                 | _            => false
+  _                        | :look        => true
+  :dispatcher or :manager  | :plan_trips  => true
+  :salesperson or :manager | :sell        => true
+  :dispatcher              | :release     => true
   :dispatcher              | :swap_trucks => true
-  :manager                 | :manage     => true
-  _                        | _           => false
+  :manager                 | :manage      => true
+  _                        | _            => false
 }
 
 claim every role: Role { role_may(role, :release) == (role is :dispatcher) }

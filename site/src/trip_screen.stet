@@ -21,7 +21,12 @@ view TripScreen(id: Text) at "/trips/{id}" in Shell {
   <header>
     <h1>{@plan.lane.route.text()}</h1>
     if @me.allowed.has(:plan_trips) {
-      <PlanButtons id={id} plan={@plan} is_sold={@trip.sold is not none} may_swap_trucks={@me.allowed.has(:swap_trucks)}/>
+      <PlanButtons
+        id={id}
+        plan={@plan}
+        is_sold={@trip.sold is not none}
+        may_swap_trucks={@me.allowed.has(:swap_trucks)}
+      />
     }
   </header>
   <LaneFacts lane={@plan.lane} miles={@plan.miles} truck={@plan.truck}/>
@@ -83,6 +88,12 @@ view PlanButtons(id: Text, plan: Plan, is_sold: Bool, may_swap_trucks: Bool) {
     }
   </div>
   if @is_editing {
-    <EditTripDialog id={id} plan={plan} is_sold={is_sold} may_swap_trucks={may_swap_trucks} on.close={@is_editing = false}/>
+    <EditTripDialog
+      id={id}
+      plan={plan}
+      is_sold={is_sold}
+      may_swap_trucks={may_swap_trucks}
+      on.close={@is_editing = false}
+    />
   }
 }
