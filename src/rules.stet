@@ -98,6 +98,13 @@ pub State is saved_state.Stored {
     )
     proved require fixed
 
+    renames = tx.keeps_rule("only a manager changes a name", may_change_names(before, after, tx))
+    proved require renames
+
+    own_names =
+      tx.keeps_rule("nobody is given another account's name", gives_no_twin_name(before, after, tx))
+    proved require own_names
+
     // The invariants test this too, on each change and on the rows that a release starts with.
     if not tx.skips_proof {
       proved require if before.spells_towns_one_way() { after.spells_towns_one_way() }
@@ -108,8 +115,6 @@ pub State is saved_state.Stored {
     // These aren't unique indexes, which would stop a start on twins that an earlier release saved.
     tx.guard_rule("a truck isn't given two trips on one day", adds_no_twin_trip(before, after))
     tx.guard_rule("a shipper isn't given another's name", adds_no_twin_shipper(before, after))
-
-    tx.guard_rule("only a manager can set someone else's name", may_change_names(before, after, tx))
   }
 
   // A new release also tests these on the rows that it starts with.
@@ -231,6 +236,18 @@ fn adds_no_twin_shipper(before: State, after: State) -> Bool {
   )
 }
 
+fn gives_no_twin_name(before: State, after: State, tx: saved_state.Tx) -> Bool {
+  after.names.all_changes(before.names, (id, was, _) => {
+    is_joining(tx, id, was) or after.namesake(id) is none
+  })
+}
+
+// Whether this is the first name of someone who is creating their account, or whom the server's
+// settings are adding. That's never refused, since it would tell a stranger who works here.
+fn is_joining(tx: saved_state.Tx, id: Str, old_name: UserName?) -> Bool {
+  old_name is none and id == tx.user_id
+}
+
 // ## The history
 
 fn is_recorded(before: State, after: State) -> Bool {
@@ -331,8 +348,12 @@ fn may_ask_release(before: State, after: State, tx: saved_state.Tx) -> Bool {
   )
 }
 
+// No role is above a manager's, and a proof only knows that `Staff` have at least that.
 fn may_change_names(before: State, after: State, tx: saved_state.Tx) -> Bool {
-  after.names.all_changes(before.names, (id, _, _) => id == tx.user_id or is_by(tx, :manager))
+  after.names.all_changes(
+    before.names,
+    (id, was, _) => is_joining(tx, id, was) or tx.role >= Role.manager.rank(),
+  )
 }
 
 fn works_on(tx: saved_state.Tx, db: State, shipper_id: Str) -> Bool {

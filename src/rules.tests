@@ -4,6 +4,12 @@ import ./office { memphis, tulsa }
 
 fn starting_state() -> State {
   var db = State {}
+
+  // An earlier release let two people be called Dee.
+  for (id, name) in [("sam", "Sam"), ("sue", "Sue"), ("dee", "Dee"), ("twin", "Dee")] {
+    db.names.insert(id, name)
+  }
+
   db.trips.insert("memphis", Trip { lane: memphis(), miles: 285, truck: "12" })
   db.shippers.insert("acme", shipper_of("sam"))
   db.loads.insert("paper", Load { shipper_id: "acme", lane: memphis() })
@@ -76,10 +82,20 @@ fn broken_without_record(user_id: Str, role: Role, make_edit: fn(edit State)) ->
   if tx.broken_rule is some(rule) { "{rule.text()}" } else { "" }
 }
 
-test "only a manager can set someone else's name" {
-  expect broken_by("sam", :waiting, db => db.names.put("sam", "Sam")) == ""
-  expect broken_by("max", :manager, db => db.names.put("sam", "Sam")) == ""
-  expect broken_by("dee", :dispatcher, db => db.names.put("sam", "Sam")).contains("name")
+test "only a manager changes a name" {
+  role = each(Role.all)
+  rule = if role is :manager { "" } else { "only a manager changes a name" }
+  expect broken_by("sam", role, db => db.names.put(each("sam", "sue", "new"), "Samuel")) == rule
+  expect broken_by("sam", role, db => db.names.remove("sam")) == rule
+}
+
+test "nobody is given another account's name, though anyone may join with one" {
+  rule = "nobody is given another account's name"
+  expect broken_by("sam", :manager, db => db.names.put(each("sam", "new"), " sue. ")) == rule
+  expect broken_by("sam", :manager, db => db.names.put("twin", "DEE")) == rule
+  expect broken_by("sam", :manager, db => db.names.put("twin", "Dee Ortiz")) == ""
+  expect broken_by("sam", :manager, db => db.names.put("sue", "SUE")) == ""
+  expect broken_by("new", each(:waiting, :manager), db => db.names.put("new", "Sue")) == ""
 }
 
 test "only a dispatcher or a manager changes a trip" {

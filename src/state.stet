@@ -18,6 +18,12 @@ import ./roles { Role }
 pub type UserName = Text
   where not it.is_blank() and it.char_count() <= 100, "Enter a name of up to 100 characters."
 
+pub data NameIndexes { name: store.Index<Text> }
+
+pub NameIndexes is store.Indexes<Text, UserName> {
+  fn add_keys(edit self, _id: Text, name: UserName) { @name.add(names.key(name)) }
+}
+
 pub type Miles = Int where 1 <= it <= 5_000, "Enter the miles, from 1 to 5,000."
 
 pub type Truck = Text
@@ -128,7 +134,7 @@ pub EventIndexes is store.Indexes<(Text, Text), Event> {
 
 pub type State {
   // By user id. Show these to others, and not email addresses.
-  pub names: store.Table<Text, UserName> = store.Table(),
+  pub names: store.Table<Text, UserName, store.InMemory, NameIndexes> = store.Table(),
   pub trips: store.Table<Text, Trip, store.InMemory, TripIndexes> = store.Table(),
   pub shippers: store.Table<Text, Shipper, store.InMemory, ShipperIndexes> = store.Table(),
   pub phone_calls: store.Table<Text, Private<PhoneCall>, store.InMemory, PhoneCallIndexes> =
@@ -154,6 +160,23 @@ pub fn State.has_deal(self, shipper_id: Str) -> Bool {
   claim result == any _, sale in @sales.contents() { sale.shipper_id == shipper_id }
 
   @sales.count_by(it => it.shipper, shipper_id) > 0
+}
+
+// Whether no other account has this one's name, in any spelling.
+pub spec fn State.has_own_name(self, user_id: Str) -> Bool {
+  every other_id, other_name in @names.contents() {
+    if other_id != user_id and @names.row(user_id) is some(name) {
+      names.key(other_name) != names.key(name)
+    }
+  }
+}
+
+// Gives the id of another account that has this one's name.
+pub fn State.namesake(self, user_id: Str) -> Text? {
+  claim (result is none) == @has_own_name(user_id)
+
+  name = try @names.get(user_id)
+  @names.all_with_key(it => it.name, names.key(name)).keys().first_where(id => id != user_id)
 }
 
 pub fn State.shipper_name(self, id: Str) -> Text {
