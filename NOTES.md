@@ -3,7 +3,7 @@
 ## Open questions
 The brief doesn't settle these. Each has the answer that the app gives today.
 
-- **May people choose any name for themselves?** Yes, even a colleague's. The history saves the true account, but shows its name as it is now, so if Sam takes the name Sue, his sales read as hers. The alternative is that only a manager changes a name, and that no two are the same.
+- **Should someone who already shares a name still be respelled, or invited again, under it?** Today both are refused, with the other account's address, since rule 8 says that neither leaves them with another account's name. So if a stranger joins as "Sue Park", a manager has to rename one of the two before Sue Park's invitation can be sent again. The alternative is to allow both whenever the name stays the same one.
 - **Who is reminded of the calls of a salesperson who has left?** Nobody, until a manager hands over each shipper. The Shippers screen still marks them as due. They could go on the managers' list for the day.
 
 ## Rules that always hold
@@ -14,7 +14,8 @@ The brief doesn't settle these. Each has the answer that the app gives today.
 5. Every sale, change of terms, change of a sold trip's truck and release is in the history, with who really did it, when, for which shipper, and on what terms or with which trucks. Nobody can edit the history, or add a line for something that didn't happen.
 6. Each town is saved in one spelling, so a match isn't missed over capitals, accents or punctuation.
 7. A logged call can't be edited, and goes only when its shipper is removed.
-8. Each person sees and does only what their role allows:
+8. Only a manager changes a name, their own or anyone's. No invitation, renaming or role for a waiting person leaves them with another account's name. Waiting, invited and disabled accounts count.
+9. Each person sees and does only what their role allows:
 
 | | Waiting | Salesperson | Dispatcher | Manager |
 |-|-|-|-|-|
@@ -24,10 +25,13 @@ The brief doesn't settle these. Each has the answer that the app gives today.
 | Change a shipper and its loads, log calls, sell, change terms, ask for a release | no | their own shippers | no | any shipper |
 | Read the notes of calls | no | their own shippers | no | any shipper |
 | Release a sold trip, turn down a request to, or change a sold trip's truck | no | no | yes | no |
-| Hand a shipper to someone else, invite people, give roles | no | no | no | yes |
+| Hand a shipper to someone else, invite people, give roles, change names | no | no | no | yes |
 
 ## Other rules
 - Anyone can create an account, and then waits until a manager gives them a role.
+- Creating an account is never refused over a name, since that would tell strangers who works here. Nor is adding a manager by the server's settings. People who share a name keep it, and work as before, until a manager renames one.
+- A manager who is refused over a name is told the address of the account that has it. Respelling someone's own name, and inviting the same address again, are fine.
+- Everyone can see their own name, and who can change it. Every screen shows the name that an account has now, even in the history.
 - Managers are trusted to give roles. One can't change their own, but could invite a second address of their own as a dispatcher.
 - Towns are typed freely, and the forms only suggest those in use. So "N. Little Rock", "StLouis" or a misspelling is another town than the full name.
 - A town is written with its two-letter state, as in "Memphis, TN", and is in the US or Canada. So a new town's has to be a real state, DC, Puerto Rico, or a Canadian province or territory. Capitals, accents, spaces and punctuation make no difference, and nor does the word St. for Saint, Ft. for Fort or Mt. for Mount. A town that's already in use keeps the spelling that it has.
@@ -35,7 +39,7 @@ The brief doesn't settle these. Each has the answer that the app gives today.
 - A truck has one empty trip on a weekday. A second is refused, as the same one entered twice.
 - A trial holds its trip just as a contract does. When its last day passes, it's flagged, and the trip stays sold until a dispatcher releases it.
 - A shipper can't be given another's name, so two salespeople don't call the same one.
-- Capitals, spaces and punctuation make no difference to a shipper's name or a truck's number, except for a gap between digits. So "#12" is truck 12, but "012" and "Truck 12" aren't. Twins that an earlier release saved stay until someone removes one.
+- Capitals, spaces and punctuation make no difference to a person's name, a shipper's name or a truck's number, except for a gap between digits. So "#12" is truck 12, but "012" and "Truck 12" aren't. Twin trips and shippers that an earlier release saved stay until someone removes one.
 - A shipper whose latest answer was "not interested" is off the prospect list, and isn't anyone's rival, until a call goes better or it signs.
 - An unsaved call stays on the device until it's saved or canceled, or its writer signs out. The other forms are short, and start afresh once they're dismissed.
 - A shipper's logged calls pass with it to a new salesperson.

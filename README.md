@@ -9,7 +9,7 @@ It's written in Stet, and needs Node 22.15 or later.
 
     ADMIN_EMAIL=you@example.com ADMIN_PASSWORD=a-long-password stet run --watch
 
-Open http://127.0.0.1:8081 and sign in with those, as the first manager. Invite a dispatcher and some salespeople on the People screen. `stet run` prints their mail instead of sending it.
+Open http://127.0.0.1:8081 and sign in with those, as the first manager. On the People screen, give yourself a name, and invite a dispatcher and some salespeople. `stet run` prints their mail instead of sending it.
 
 Managers are trusted to give roles, and can demote or disable each other. One could invite a second address of their own as a dispatcher, and then do what only a dispatcher may. All that's said below is of accounts, and not of the people behind them.
 
@@ -29,7 +29,8 @@ The proofs take Stet's store and sign-in on trust, and say nothing of a call tha
 - Only a dispatcher changes a sold trip's truck, and its deal then stays as it was.
 - Only a dispatcher or a manager changes a trip. Only a shipper's salesperson or a manager changes the shipper, its loads or its deals' terms, logs its calls, or asks for a release.
 - A new sale has the person who made it, and the time. Neither is changed afterward.
-- Each change to a deal, or to a sold trip's truck, adds one line to the history, and nothing else does. Every new line has the true account, time, lane, shipper, kind of change, and terms, reason, or old and new truck. No line is ever edited or removed. The name that's shown is the one that the account has now, which its owner can change.
+- Each change to a deal, or to a sold trip's truck, adds one line to the history, and nothing else does. Every new line has the true account, time, lane, shipper, kind of change, and terms, reason, or old and new truck. No line is ever edited or removed. The name that's shown is the one that the account has now, which a manager can change.
+- Only a manager changes a name, and never to one that another account has. The exception is an account's first name for itself, as it's created or added by the settings, which may be anything.
 - A logged call is never edited, and is only removed along with its shipper.
 - No town gets a second spelling, where `towns.key` says which spellings are one town. That it says so rightly is only tested.
 
@@ -47,6 +48,8 @@ The rest of each row, and the totals, are only tested.
 - A sale is accepted exactly when the trip is open and as the seller saw it, the load is unsold and matches, the seller works on its shipper, and a trial's last day hasn't passed. It saves that load and those terms, and changes no other sale. Which day it is today is only tested.
 - A release is accepted exactly when a dispatcher asks, and the deal is as they saw it. It ends that sale and no other.
 
+**Of invitations and roles** (src/people.stet): after an invitation, just one account has that name. Someone who is waiting only gets a role if no other account has their name. Nothing else gives a role, apart from the settings that add a manager.
+
 **Of who can read what** (src/privacy.stet and src/access.stet):
 - Someone with no role is refused by each query about trips, shippers, loads, calls, deals and the history, in the same words whatever is saved. Their count of waiting deals is 0. The proof lists those queries by hand, so a new one is only tested until it's added.
 - One function can open the notes of calls. It gives only the calls of the shipper that's asked about, and only to that shipper's salesperson or a manager. Anyone else who asks for them gets the same reply whatever they say. That no other reply depends on a note is only tested.
@@ -57,10 +60,9 @@ The rest of each row, and the totals, are only tested.
 - A truck isn't given a second trip on a weekday, or a shipper another's name.
 - A new town has a name and a real state.
 - A shipper's loads and calls go when it does.
-- Only a manager sets someone else's name.
 
 ## What's only tested
-- Which spellings are of one town, one truck or one shipper.
+- Which spellings are of one town, one truck, one shipper or one person.
 - Rivals, losses, totals, the preview of what a sale would cost its rivals, and the places and miles on the screens of a shipper or a trip. src/market.tests compares these with the plain model in src/model.tests after each step of generated days. In those, four people add, change, remove, sell and release things, and try what they may not.
 - That the other mutations accept a fair request, and that a call is logged under whoever made it.
 - That only a manager invites people, gives roles or sees their email addresses.
@@ -80,12 +82,14 @@ A release won't start on data that has one town in two spellings, and changes no
 
 Earlier releases could also save a town in no real state, such as "Santa, FE", and one truck or shipper twice, as "12" and "#12". Those don't stop a start, so look over the Trips and Shippers screens and the suggested towns for them.
 
+They also let people rename themselves, and share a name. Look over the People screen, which has each account's address, and rename anyone who isn't who they say.
+
 Once the history has a change of truck, a release from before those were recorded won't start on the data. Changes of truck that such a release made aren't in the history.
 
 For a hosting service, run `stet release --verify --target x86_64-linux-gnu` and then `stet deploy docker`, which adds a Dockerfile and out/backup. Ship everything in out/, and give it these settings. `stet doc DEPLOY BACKUPS` has the rest.
 - HOST=0.0.0.0 serves other machines, and PORT is 8080 by default. HOSTS lists the names that people call it by, separated by commas, such as notes.example.com or a router's nas.lan or nas.fritz.box. The server refuses any other, apart from an address or a local name such as localhost.
 - STET_BEHIND_PROXY=https says that a proxy in front of it handles TLS. With no proxy, as on a local network, set it to `none`. Passwords and cookies then travel unencrypted.
 - DATA is the folder that it saves in, which has to be on a disk that lasts. After the first start, set DATA_THERE=1, so that it won't start empty if that disk is missing. Back it up with `out/backup --from FOLDER --to NEW_FOLDER`, and never with cp.
-- ADMIN_EMAIL and ADMIN_PASSWORD add a manager. Use an address that's yours, since its mail can reset the password. If no manager can sign in, a new address adds another.
+- ADMIN_EMAIL and ADMIN_PASSWORD add a manager. Use an address that's yours, since its mail can reset the password. If no manager can sign in, a new address adds another. Each is called "Manager" until they're renamed.
 - TZ is the office's time zone, such as America/Chicago. It decides when a call is due and when a trial is over. The default is the machine's, which is often UTC.
 - SMTP is the mail relay's HOST:PORT, and SMTP_LOGIN is user:password@HOST if it needs a login. MAIL_FROM is the sender's address, and SITE_URL is where a mail's links lead.

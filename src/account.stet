@@ -1,5 +1,5 @@
 // Joining, signing in, and a user's own account.
-import calls { Edit }
+import calls
 import server/backend { Password, Session, User }
 import ../share/joining { anyone_may_join }
 import ./access
@@ -13,25 +13,15 @@ pub type UserName = state.UserName
 
 pub fn name_of(db: State, user_id: Str) -> Text { db.names.get(user_id) else "" }
 
-fn own_name(db: State, user: User) -> UserName {
-  db.names.get(user.id) else panic("every account is made with a name")
-}
-
 // The page offers just the actions that are `allowed`, and doesn't test the role itself.
 pub data Me { name: UserName, role: Role, allowed: List<Action> }
 
 export query me(user: User, db: State) -> Me {
   Me {
-    name: own_name(db, user),
+    name: db.names.get(user.id) else panic("every account is made with a name"),
     role: roles.with_rank(user.role),
     allowed: Action.all.filter(action => access.may(user, action)),
   }
-}
-
-export mutation rename(user: User, edit db: State, name: Edit<UserName>) -> UserName {
-  changed = name.over(own_name(db, user))
-  db.names.put(user.id, changed)
-  changed
 }
 
 // The page calls this twice: the first call mails a code, and the second brings it. Without that, a

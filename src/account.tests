@@ -1,9 +1,10 @@
 // Scenes get their users from `joined`, `signed_in` and `join_by_form`, and from people.tests.
-import test_tabs { BrowserTab, open_tab }
+import test_tabs { BrowserTab, css, open_tab }
 import server/scenarios {
   Checkpoint, Reply, TestClient, anonymous, as_user, becomes_true, checkpoint, last_as_reply,
 }
 import ./main { play }
+import ./people
 import ./people { invited }
 
 // `Server.FILE.NAME(…)` makes the call that the page would. A client's `send` sends it and returns
@@ -88,9 +89,21 @@ test "nobody joins without the code that was mailed to their address" with scena
 test "the first manager gives their own name" with scenarios, test_tabs {
   play(() => {
     manager = signed_in("admin")
-    tab = manager.open_tab("/account")
-    tab.type("Your name", "Max Ortega")
-    tab.click("Change name")
+    tab = manager.open_tab("/people")
+    tab.click("Change admin@example.com")
+    expect tab.texts(css("[role=menuitem]")) == ["Rename"]
+    tab.click("Rename")
+    tab.type("New name", "Max Ortega")
+    tab.click("Save name")
     expect manager.send(Server.account.me()).name == "Max Ortega"
+  })
+}
+
+test "everyone sees their own name, and who can change it" with scenarios, test_tabs {
+  play(() => {
+    tab = invited("Ann", each(:waiting, :salesperson, :dispatcher)).0.open_tab("/account")
+    expect tab.texts(css("div.card p"))
+      == ["Your name is Ann", "Only a manager can change it, on the People screen."]
+    expect tab.count(css("input:not([type=password])")) == 0
   })
 }

@@ -1,8 +1,9 @@
 // What managers do to other people's accounts, including other managers'. Nobody can change their
-// own, so a manager is always left.
+// own role or disable themselves, so a manager is always left.
 //
 // Nothing here sets a password or an address, since whoever can do that can sign in as anyone, and
 // read what's private to them. People choose their own passwords, by a link that's mailed to them.
+import calls { Edit }
 import fields
 import server/backend { After, Staff, Tx }
 import server/members
@@ -29,7 +30,7 @@ pub fn add_first_manager() {
 
 pub data Person {
   key id: Text,
-  name: Text,
+  name: UserName,
   email: Text,
   role: Role,
   is_invited: Bool,
@@ -41,9 +42,9 @@ pub data Person {
 pub Person is fields.Fields
 
 export query list(staff: Staff) -> List<Person> {
-  database.members().list().items.map(member => Person {
+  database.members().list().items.filter_map(member => Person {
     id: member.id,
-    name: account.name_of(database.state(), member.id),
+    name: try database.state().names.get(member.id),  // They may just have been withdrawn.
     email: member.name,
     role: roles.with_rank(member.role),
     is_invited: member.invited,
@@ -73,6 +74,7 @@ Invitation is backend.Change {
     member = password_reset.invite(edit tx, @email, members.as_staff(staff), database)
     members.set_role(edit tx, member.id, @role.rank(), members.as_staff(staff), database)
     db.names.put(member.id, @name)
+    check_name_is_own(db, tx, member.id)
   }
 }
 
@@ -88,7 +90,36 @@ export mutation set_role(staff: Staff, edit db: State, edit tx: Tx, id: Text, ro
     role is :waiting or db.has_own_name(id)
   }
 
+  was_waiting = tx.members.get(id)?.role == Role.waiting.rank()
   members.set_role(edit tx, id, role.rank(), members.as_staff(staff), database)
+  if was_waiting and role is not :waiting {
+    check_name_is_own(db, tx, id, advice: " Rename one of them first.")
+  }
+}
+
+// A manager can rename anyone, including themselves.
+export mutation rename(
+  _: Staff,
+  edit db: State,
+  edit tx: Tx,
+  id: Text,
+  name: Edit<UserName>,
+) -> UserName {
+  saved = db.names.get(id) else fail calls.not_found("That account has been removed.")
+  changed = name.over(saved)
+  db.names.put(id, changed)
+  check_name_is_own(db, tx, id)
+  changed
+}
+
+// The refusal has someone's address, so only a manager may get it.
+fn check_name_is_own(db: State, tx: Tx, id: Str, advice: Str = "") {
+  other_id = db.namesake(id) else return
+  email = tx.members.get(other_id)?.name else panic("a name goes when its account does")
+  fail calls.invalid(
+    "{email} already has the name {account.name_of(db, other_id)}.{advice}",
+    field: "name",
+  )
 }
 
 // For someone who has left. They're signed out and can't sign in, and their rows stay.

@@ -107,9 +107,9 @@ test "a shipper can't take another's name, or be removed from a screen that's be
 
 test "a shipper's screen opens when its salesperson has the longest name allowed" with test_tabs {
   play(() => {
-    sam = salesperson("Sam")
+    (sam, sam_id) = invited("Sam", :salesperson)
     name = account.UserName.of("S".repeat(100)) else panic("it's within the limit")
-    _ = sam.send(Server.account.rename(Edit.of("Sam", name)))
+    _ = signed_in("admin").send(Server.people.rename(sam_id, Edit.of("Sam", name)))
     tab = signed_in("admin").open_tab("/shippers/{add_shipper(sam, "Acme")}")
     expect tab.is_visible("Looked after by {name}") and tab.is_visible("Hand over")
   })

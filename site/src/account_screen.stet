@@ -1,28 +1,17 @@
 // A user's own account.
-import editing { Draft }
-import widgets/toasts
 import ../../src/account
 import ./layout { Field, Shell }
 
 view AccountScreen() at "/account" in Shell {
   live me = await Server.account.me()
-  var name = Draft.of(@me.name)
   var is_changed = false
 
   <title>"Your account"</title>
   <h1>"Your account"</h1>
-  <form
-    class="card short-form"
-    edits={edit @name}
-    key="name"
-    on.submit={
-      await Server.account.rename(form)
-      toasts.show("Your name has been changed.", kind: :success)
-    }
-  >
-    <Field label="Your name" value={edit @name} required autocomplete="name"/>
-    <button>"Change name"</button>
-  </form>
+  <div class="card short-form">
+    <p>"Your name is " <strong>{@me.name}</strong></p>
+    <p class="muted">"Only a manager can change it, on the People screen."</p>
+  </div>
   <form
     class="card short-form"
     on.submit={

@@ -1,6 +1,7 @@
 // The managers' list of accounts. For anyone else the query is refused, and they get the error
 // page.
 import avatar { Avatar }
+import editing { Draft }
 import icons { Icon }
 import extra/data_table { actions_column, column }
 import widgets/dialog
@@ -26,6 +27,7 @@ view PeopleScreen() at "/people" in Shell {
   ]
   live table = data_table.table(@everyone, person => person.id, @columns, default_sort: "role")
   var is_inviting = false
+  var renaming_id: Text? = none
 
   <title>"People"</title>
   <header>
@@ -35,6 +37,9 @@ view PeopleScreen() at "/people" in Shell {
     </button>
   </header>
   if @is_inviting { <InviteDialog on.close={@is_inviting = false}/> }
+  if @everyone.first_where(it => it.id == @renaming_id) is some(person) {
+    <RenameDialog person={person} on.close={@renaming_id = none}/>
+  }
   <data_table.Table table={@table} label="People">
     view cell(person, field) {
       match field {
@@ -42,7 +47,7 @@ view PeopleScreen() at "/people" in Shell {
         "role" => <div>
           <span class="role">{person.role.name}</span><small>{duties(person.role)}</small>
         </div>
-        else => if person.may_change { <PersonMenu person={person}/> }
+        else => <PersonMenu person={person} on.rename={@renaming_id = person.id}/>
       }
     }
   </data_table.Table>
@@ -58,23 +63,48 @@ view Who(person: Person) {
   </div>
 }
 
-view PersonMenu(person: Person) {
+view PersonMenu(person: Person, on.rename) {
   <menus.Menu class="ghost icon" aria-label="Change {person.email}">
     view label() { <Icon name={icons.ellipsis}/> }
-    for role in Role.all if role != person.role and role is not :waiting {
-      <menus.MenuItem on.click={await Server.people.set_role(person.id, role)}>
-        "Make {role.name}"
-      </menus.MenuItem>
-    }
-    <menus.MenuItem on.click={await Server.people.set_disabled(person.id, not person.is_disabled)}>
-      if person.is_disabled { "Enable" } else { "Disable" }
-    </menus.MenuItem>
-    if person.is_invited {
-      <menus.MenuItem on.click={await Server.people.withdraw(person.id)}>
-        "Withdraw the invitation"
-      </menus.MenuItem>
-    }
+    <menus.MenuItem on.click={on.rename()}>"Rename"</menus.MenuItem>
+    if person.may_change { <AccessItems person={person}/> }
   </menus.Menu>
+}
+
+view AccessItems(person: Person) {
+  for role in Role.all if role != person.role and role is not :waiting {
+    <menus.MenuItem on.click={await Server.people.set_role(person.id, role)}>
+      "Make {role.name}"
+    </menus.MenuItem>
+  }
+  <menus.MenuItem on.click={await Server.people.set_disabled(person.id, not person.is_disabled)}>
+    if person.is_disabled { "Enable" } else { "Disable" }
+  </menus.MenuItem>
+  if person.is_invited {
+    <menus.MenuItem on.click={await Server.people.withdraw(person.id)}>
+      "Withdraw the invitation"
+    </menus.MenuItem>
+  }
+}
+
+view RenameDialog(person: Person, on.close) {
+  var name = Draft.of(person.name)
+
+  <dialog.Dialog aria-label="Rename {person.email}" on.close={on.close()}>
+    <h2>"Rename {person.email}"</h2>
+    <form
+      edits={edit @name}
+      key={person.id}
+      on.submit={
+        await Server.people.rename(person.id, form)
+        on.close()
+      }
+    >
+      <Field label="New name" value={edit @name} required autocomplete="off"/>
+      <p class="muted">"Every screen will show it, including the history of past deals."</p>
+      <FormButtons label="Save name" on.cancel={on.close()}/>
+    </form>
+  </dialog.Dialog>
 }
 
 view InviteDialog(on.close) {
