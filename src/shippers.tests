@@ -1,9 +1,11 @@
 import test_tabs { css }
-import server/scenarios { TestClient }
+import server/scenarios { TestClient, becomes_true, wait }
 import ./account { signed_in }
 import ./main { play }
-import ./office { Filler, dispatcher, salesperson }
-import ./people { invited }
+import ./office { Filler, dispatcher, office_with_a_sale, salesperson }
+import ./people { id_of, invited }
+import ./phone_calls { logging_call }
+import ./sales { march }
 
 with scenarios
 
@@ -141,5 +143,59 @@ test "a new or edited shipper is refused just when its name has another's letter
     }
 
     expect reply.status() == if is_twin { 400 } else { 200 }
+  })
+}
+
+// ## Calls that are due
+
+fn plan_call(seller: TestClient, shipper_id: Str, day: Int) {
+  seller.send(logging_call(shipper_id, :quoted, next_call: march(day)))
+}
+
+// Gives each call on their first screen, with whose shipper it is if that's shown.
+fn calls_shown(viewer: TestClient) -> List<Text> {
+  viewer.open_tab("/").texts(css(".due strong, .due .badge"))
+}
+
+test "the managers get a leaver's due calls, in one list with their own, until a handover"
+    with test_tabs {
+  play(() => {
+    office = office_with_a_sale()
+    (meg, max, sam, sue) = (office.meg, office.max, office.sam, office.sue)
+    plan_call(meg, add_shipper(meg, "Elm"), 2)
+    cedar = add_shipper(sue, "Cedar")
+    plan_call(sue, cedar, 1)
+    plan_call(sue, add_shipper(sue, "Dune"), 4)
+    plan_call(sam, office.acme, 3)
+    wait(48h)
+
+    meg.send(Server.people.set_disabled(id_of(meg, "Sue"), true))
+    expect calls_shown(meg) == ["Cedar", "Sue's shipper", "Elm"]
+    expect calls_shown(max) == ["Cedar", "Sue's shipper"]
+    expect calls_shown(sam) == ["Acme"]
+
+    meg.send(Server.shippers.hand_over(cedar, id_of(meg, "Sam")))
+    expect calls_shown(meg) == ["Elm"]
+    expect calls_shown(max).is_empty()
+    expect calls_shown(sam) == ["Cedar", "Acme"]
+  })
+}
+
+test "the managers have a salesperson's due calls for as long as he's a dispatcher" with test_tabs {
+  play(() => {
+    office = office_with_a_sale()
+    (meg, max, sam) = (office.meg, office.max, office.sam)
+    plan_call(sam, office.acme, 1)
+    already_open = max.open_tab("/")
+
+    meg.send(Server.people.set_role(id_of(meg, "Sam"), :dispatcher))
+    expect calls_shown(meg) == ["Acme", "Sam's shipper"]
+    expect calls_shown(max) == ["Acme", "Sam's shipper"]
+    expect calls_shown(sam).is_empty()
+    expect becomes_true(15s, () => already_open.is_visible("Sam's shipper"))
+
+    meg.send(Server.people.set_role(id_of(meg, "Sam"), :salesperson))
+    expect calls_shown(meg).is_empty() and calls_shown(max).is_empty()
+    expect calls_shown(sam) == ["Acme"]
   })
 }
