@@ -1,7 +1,9 @@
 // Proves what the queries keep from whom. Nothing calls this code.
 import server/backend { Now, ServerZone, User }
+import server/members { Members }
 import server/private_rows { Private }
 import ./access
+import ./dates
 import ./deals
 import ./history
 import ./loads
@@ -27,7 +29,7 @@ pub type Query =
   | sample_is_offered
   | shippers_list
   | shippers_one(id: Text)
-  | shippers_to_call
+  | shippers_to_call(accounts: Members)
   | trips_list
   | trips_one(id: Text)
 
@@ -44,7 +46,8 @@ fn ask(asked: Query, user: User, now: Now, zone: ServerZone, db: State) {
     :sample_is_offered => _ = sample.is_offered(user, db)
     :shippers_list => _ = shippers.list(user, now, zone, db)
     :shippers_one(id) => _ = shippers.one(user, now, zone, db, id)
-    :shippers_to_call => _ = shippers.to_call(user, now, zone, db)
+    :shippers_to_call(accounts) =>
+      _ = shippers.calls_due(db, accounts, user, dates.today(now, zone))
     :trips_list => _ = trips.list(user, now, zone, db)
     :trips_one(id) => _ = trips.one(user, now, zone, db, id)
   }

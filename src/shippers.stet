@@ -1,17 +1,22 @@
 // The companies whose freight might fill the trips.
+part due_calls
+
 import calls { Edit, Seen }
 import fields
 import time
 import server/backend { Now, ServerZone, Tx, User }
+import server/http
+import server/members { Member, Members }
 import ./access
 import ./account
 import ./dates
 import ./market
 import ./names
 import ./ranking { Position }
+import ./roles { Role }
 import ./stages
 import ./stages { Pursuit }
-import ./state { Shipper, ShipperName, ShortText, State }
+import ./state { database, Shipper, ShipperName, ShortText, State }
 
 // What a salesperson has entered about a shipper.
 pub data Details { name: ShipperName, contact: ShortText = "", phone: ShortText = "" }
@@ -33,13 +38,14 @@ export query list(user: User, now: Now, zone: ServerZone, db: State) -> List<Lis
   db.shippers.all().to_list().map(((id, saved)) => listed(db, id, saved, today))
 }
 
-// Gives the user's own shippers that are due a call, with the longest overdue first.
-export query to_call(user: User, now: Now, zone: ServerZone, db: State) -> List<ListedShipper> {
-  access.permit(user, :look)
-  today = dates.today(now, zone)
-  own = db.shippers.all().to_list().filter(((_, saved)) => access.is_salesperson_of(user, saved))
-  due = own.map(((id, saved)) => listed(db, id, saved, today)).filter(it => it.pursuit.is_call_due)
-  due.sorted_by(it => it.pursuit.next_call else today)
+export query to_call(
+  user: User,
+  now: Now,
+  zone: ServerZone,
+  request: http.Request,
+) -> List<ListedShipper> {
+  (today, accounts) = (dates.today(now, zone), database.members())
+  database.read(request, db => calls_due(db, accounts, user, today))
 }
 
 fn listed(db: State, id: Str, saved: Shipper, today: time.Date) -> ListedShipper {
