@@ -1,10 +1,9 @@
 # Notes
 
 ## Open questions
-The brief doesn't settle these. Each has the answer that the app gives today.
+This has the answer that the app gives today.
 
 - **Should someone who already shares a name still be respelled, or invited again, under it?** Today both are refused, with the other account's address, since rule 8 says that neither leaves them with another account's name. So if a stranger joins as "Sue Park", a manager has to rename one of the two before Sue Park's invitation can be sent again. The alternative is to allow both whenever the name stays the same one.
-- **Who is reminded of the calls of a salesperson who has left?** Nobody, until a manager hands over each shipper. The Shippers screen still marks them as due. They could go on the managers' list for the day.
 
 ## Rules that always hold
 1. A load matches a trip only when it leaves from the same town, goes to the same town, on the same weekday, in the same type of trailer. A nearby town isn't close enough, so a load never fills part of a trip. A trip is only ever sold to a load that matches it.
@@ -15,7 +14,8 @@ The brief doesn't settle these. Each has the answer that the app gives today.
 6. Each town is saved in one spelling, so a match isn't missed over capitals, accents or punctuation.
 7. A logged call can't be edited, and goes only when its shipper is removed.
 8. Only a manager changes a name, their own or anyone's. No invitation, renaming or role for a waiting person leaves them with another account's name. Waiting, invited and disabled accounts count.
-9. Each person sees and does only what their role allows:
+9. Every due call is on the list of someone who can sign in and log it.
+10. Each person sees and does only what their role allows:
 
 | | Waiting | Salesperson | Dispatcher | Manager |
 |-|-|-|-|-|
@@ -42,6 +42,7 @@ The brief doesn't settle these. Each has the answer that the app gives today.
 - Capitals, spaces and punctuation make no difference to a person's name, a shipper's name or a truck's number, except for a gap between digits. So "#12" is truck 12, but "012" and "Truck 12" aren't. Twin trips and shippers that an earlier release saved stay until someone removes one.
 - A shipper whose latest answer was "not interested" is off the prospect list, and isn't anyone's rival, until a call goes better or it signs.
 - An unsaved call stays on the device until it's saved or canceled, or its writer signs out. The other forms are short, and start afresh once they're dismissed.
+- "Your calls for today" is one list, with the longest overdue first. A manager's also has each due call of a shipper whose salesperson is disabled, or is no longer a salesperson or a manager, and says whose shipper that is. Such a call stays until it's no longer due, the shipper is handed over, or its salesperson is back. The shipper doesn't change hands by itself.
 - A shipper's logged calls pass with it to a new salesperson.
 - A trial's last day and the day of the next call can't be in the past. "Today" is that of the server's time zone.
 - Rivals each count the same open trip until one of them signs. Shippers with equal miles share a place, and one with no open match is at the bottom, with no place.

@@ -2,7 +2,7 @@
 
 A trucking carrier's prospect list. Dispatchers enter the weekly trips on which trucks come home empty. Salespeople record shippers' regular loads, log their calls, and sign each load to a trial or a contract. The app ranks shippers by the empty miles that they would remove, and when one signs, its rivals drop down the list on everyone's screen.
 
-NOTES.md has the rules, who may do what, and the questions that the brief left open.
+NOTES.md has the rules, who may do what, and what's still an open question.
 
 ## Starting it
 It's written in Stet, and needs Node 22.15 or later.
@@ -48,6 +48,10 @@ The rest of each row, and the totals, are only tested.
 - A sale is accepted exactly when the trip is open and as the seller saw it, the load is unsold and matches, the seller works on its shipper, and a trial's last day hasn't passed. It saves that load and those terms, and changes no other sale. Which day it is today is only tested.
 - A release is accepted exactly when a dispatcher asks, and the deal is as they saw it. It ends that sale and no other.
 
+**Of the calls for today** (src/due_calls.stet), given the accounts and the date:
+- A person's list has the due calls of their own shippers, if they're a salesperson or a manager. A manager's also has those whose salesperson can't sign in, or no longer has either role. Nobody's has another shipper, and the longest overdue comes first.
+- So each due call is on the list of its salesperson, who can sign in, or else of every manager, and that person may work on the shipper. That a manager is always left is only tested, and so is whose shipper each is said to be.
+
 **Of invitations and roles** (src/people.stet): after an invitation, just one account has that name. Someone who is waiting only gets a role if no other account has their name. Nothing else gives a role, apart from the settings that add a manager.
 
 **Of who can read what** (src/privacy.stet and src/access.stet):
@@ -66,7 +70,7 @@ The rest of each row, and the totals, are only tested.
 - Rivals, losses, totals, the preview of what a sale would cost its rivals, and the places and miles on the screens of a shipper or a trip. src/market.tests compares these with the plain model in src/model.tests after each step of generated days. In those, four people add, change, remove, sell and release things, and try what they may not.
 - That the other mutations accept a fair request, and that a call is logged under whoever made it.
 - That only a manager invites people, gives roles or sees their email addresses.
-- Stages, due dates, near misses, reading the history back, and all that the page shows.
+- Stages, which day it is, near misses, reading the history back, and all that the page shows.
 - Two people acting at once, screens that are behind, lost replies, crashes and restarts.
 - Size. With 400 trips, 1,000 shippers and 4,000 loads, the list took under 0.1 seconds, both before and after a round of sales. It's worked out afresh for each request, and sent whole.
 

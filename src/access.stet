@@ -116,6 +116,13 @@ pub fn sale_to_keep(db: State, user: User, trip_id: Str) -> Sale {
   if may(user, :release) { sale(db, user, trip_id, :release) } else { own_sale(db, user, trip_id) }
 }
 
+// The managers stand in for a salesperson who can no longer make a shipper's calls.
+pub fn is_to_call(user: User, saved: Shipper, accounts: members.Members) -> Bool {
+  is_salesperson_of(user, saved)
+    or (may(user, :manage)
+      and not (accounts.get(saved.owner_id) is some(owner) and can_take_shippers(owner)))
+}
+
 // Whether a shipper can be handed to this person.
 pub fn can_take_shippers(member: members.Member) -> Bool {
   role_may(roles.with_rank(member.role), :sell) and not member.disabled and not member.invited

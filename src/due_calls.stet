@@ -30,9 +30,18 @@ pub fn calls_due(
   }
 
   access.permit(user, :look)
-  own = db.shippers.all().to_list().filter(((_, saved)) => access.is_salesperson_of(user, saved))
-  due = own.map(((id, saved)) => listed(db, id, saved, today)).filter(it => it.pursuit.is_call_due)
-  due.sorted_by(it => it.pursuit.next_call else today)
+  rows = db.shippers.all().to_list()
+  theirs = rows.filter(((_, saved)) => access.is_to_call(user, saved, accounts))
+  shown = theirs.map(((id, saved)) => listed(db, user, id, saved, today))
+  prove every id, saved in db.shippers.contents() {
+    if is_for(user, saved, accounts) { theirs.has((id, saved)) }
+  }
+
+  prove every (id, saved) in theirs {
+    if is_due(saved, today) { shown.any(it => it.id == id and it.pursuit.is_call_due) }
+  }
+
+  shown.filter(it => it.pursuit.is_call_due).sorted_by(it => it.pursuit.next_call else today)
 }
 
 spec fn is_due(saved: Shipper, today: time.Date) -> Bool {

@@ -21,7 +21,13 @@ import ./state { database, Shipper, ShipperName, ShortText, State }
 // What a salesperson has entered about a shipper.
 pub data Details { name: ShipperName, contact: ShortText = "", phone: ShortText = "" }
 
-pub data ListedShipper { key id: Text, details: Details, owner: Text, pursuit: Pursuit }
+pub data ListedShipper {
+  key id: Text,
+  details: Details,
+  owner: Text,
+  is_own: Bool,
+  pursuit: Pursuit,
+}
 
 pub ListedShipper is fields.Fields
 
@@ -35,7 +41,7 @@ fn Details.new(saved: Shipper) -> Details {
 export query list(user: User, now: Now, zone: ServerZone, db: State) -> List<ListedShipper> {
   access.permit(user, :look)
   today = dates.today(now, zone)
-  db.shippers.all().to_list().map(((id, saved)) => listed(db, id, saved, today))
+  db.shippers.all().to_list().map(((id, saved)) => listed(db, user, id, saved, today))
 }
 
 export query to_call(
@@ -48,11 +54,12 @@ export query to_call(
   database.read(request, db => calls_due(db, accounts, user, today))
 }
 
-fn listed(db: State, id: Str, saved: Shipper, today: time.Date) -> ListedShipper {
+fn listed(db: State, user: User, id: Str, saved: Shipper, today: time.Date) -> ListedShipper {
   ListedShipper {
     id,
     details: Details(saved),
     owner: account.name_of(db, saved.owner_id),
+    is_own: access.is_salesperson_of(user, saved),
     pursuit: stages.pursuit(db, id, saved, today),
   }
 }
@@ -60,7 +67,7 @@ fn listed(db: State, id: Str, saved: Shipper, today: time.Date) -> ListedShipper
 export query one(user: User, now: Now, zone: ServerZone, db: State, id: Text) -> ShipperPage {
   saved = access.shipper(db, user, id, :look)
   ShipperPage {
-    shipper: listed(db, id, saved, dates.today(now, zone)),
+    shipper: listed(db, user, id, saved, dates.today(now, zone)),
     position: market.current(db).positions().get(id),
     may_change: access.looks_after(user, saved),
   }

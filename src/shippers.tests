@@ -1,3 +1,4 @@
+import tasks
 import test_tabs { css }
 import server/scenarios { TestClient, becomes_true, wait }
 import ./account { signed_in }
@@ -5,6 +6,7 @@ import ./main { play }
 import ./office { Filler, dispatcher, office_with_a_sale, salesperson }
 import ./people { id_of, invited }
 import ./phone_calls { logging_call }
+import ./roles { Role }
 import ./sales { march }
 
 with scenarios
@@ -197,5 +199,63 @@ test "the managers have a salesperson's due calls for as long as he's a dispatch
     meg.send(Server.people.set_role(id_of(meg, "Sam"), :salesperson))
     expect calls_shown(meg).is_empty() and calls_shown(max).is_empty()
     expect calls_shown(sam) == ["Acme"]
+  })
+}
+
+test "whatever becomes of its salesperson, a due call is shown to someone until they've made it" {
+  play(() => {
+    (meg, (pat, pat_id)) = (signed_in("admin"), invited("Pat", each(:salesperson, :manager)))
+    (dee, sam) = (dispatcher(), salesperson("Sam"))
+    id = add_shipper(pat, "Cedar")
+    plan_call(pat, id, 1)
+    (role, is_disabled) = (each(Role.all), each(false, true))
+    meg.send(Server.people.set_role(pat_id, role))
+    if is_disabled { meg.send(Server.people.set_disabled(pat_id, true)) }
+
+    asking = Server.shippers.to_call()
+    is_working = not is_disabled and role is :salesperson | :manager
+    caller = if is_working { pat } else { copy meg }
+    expect caller.send(asking).map(it => (it.id, it.owner, it.is_own)) == [(id, "Pat", is_working)]
+    expect meg.send(asking).is_empty() == is_working
+    expect dee.send(asking).is_empty() and sam.send(asking).is_empty()
+
+    plan_call(caller, id, 2)
+    expect caller.send(asking).is_empty()
+    expect meg.send(Server.shippers.one(id)).shipper.owner == "Pat"
+  })
+}
+
+test "a salesperson who is enabled again has her due calls back" {
+  play(() => {
+    (meg, (sue, sue_id)) = (signed_in("admin"), invited("Sue", :salesperson))
+    plan_call(sue, add_shipper(sue, "Cedar"), 1)
+    for is_disabled in [true, false] { meg.send(Server.people.set_disabled(sue_id, is_disabled)) }
+    expect meg.send(Server.shippers.to_call()).is_empty()
+    expect signed_in("Sue").send(Server.shippers.to_call()).size == 1
+  })
+}
+
+test "the only two managers put each other out at the same moment, and one is left with the calls" {
+  play(() => {
+    (first, (max, max_id)) = (signed_in("admin"), invited("Max", :manager))
+    plan_call(first, add_shipper(first, "Cedar"), 1)
+    plan_call(max, add_shipper(max, "Elm"), 1)
+    (managers, other_ids) = ([copy first, max], [max_id, id_of(first, "admin")])
+    disables = each(true, false)
+    simulate(only: [], () => {
+      statuses = tasks.map_index(2, i => {
+        ousting = if disables {
+          Server.people.set_disabled(other_ids[i], true)
+        } else {
+          Server.people.set_role(other_ids[i], :dispatcher)
+        }
+
+        managers[i].post_call(ousting).status()
+      })
+
+      expect statuses.count(status => status == 200) == 1
+      left = managers[if statuses[0] == 200 { 0 } else { 1 }]
+      expect left.send(Server.shippers.to_call()).size == 2
+    })
   })
 }

@@ -38,6 +38,7 @@ view CallsDue(due: List<ListedShipper>) {
     for shipper in due {
       <a href="/shippers/{shipper.id}">
         <strong>{shipper.details.name}</strong>
+        if not shipper.is_own { <span class="badge">"{shipper.owner}'s shipper"</span> }
         <small>
           {[shipper.details.contact, shipper.details.phone]
             .filter(it => not it.is_blank())
