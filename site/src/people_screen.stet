@@ -15,7 +15,7 @@ table duties(role: Role) -> Str {
   :waiting     => "Sees nothing until they're given a role"
   :salesperson => "Records loads, logs calls and sells trips"
   :dispatcher  => "Enters the empty trips, and releases sold ones"
-  :manager     => "Does everything but release a trip"
+  :manager     => "Does everything but release a sold trip or change its truck"
 }
 
 view PeopleScreen() at "/people" in Shell {

@@ -11,4 +11,4 @@
 .due a { color: inherit; text-decoration: none }
 .due a:hover strong { text-decoration: underline }
 .due small { display: block; color: var(--muted-foreground) }
-.due .badge { margin-inline-start: 0.5rem }
+.due .badge { margin-inline-start: 0.5rem; height: auto; white-space: normal; overflow-wrap: anywhere }
