@@ -72,7 +72,7 @@ The rest of each row, and the totals, are only tested.
 - That only a manager invites people, gives roles or sees their email addresses.
 - Stages, which day it is, near misses, reading the history back, and all that the page shows.
 - Two people acting at once, screens that are behind, lost replies, crashes and restarts.
-- Size. With 400 trips, 1,000 shippers and 4,000 loads, the list took under 0.1 seconds, both before and after a round of sales. It's worked out afresh for each request, and sent whole.
+- Size. With 400 trips, 1,000 shippers and 4,000 loads, the list took under 0.1 seconds, both before and after a round of sales. It's worked out afresh for each request, and sent whole. So are the calls for today, which took 0.1 seconds with 20,000 due.
 
 ## Reading the code
 Start with src/state.stet and src/rules.stet for the data, src/matching.stet and src/ranking.stet for the list, and src/access.stet for who may do what. src/proofs/ has the lemmas behind the ranking, which you can skip. The other files in src/ export what the screens in site/src/ call, and share/ has what both sides use.

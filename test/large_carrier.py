@@ -1,7 +1,11 @@
 #!/usr/bin/env python3
-"""Enters a large carrier into the built server, and checks its prospect list before and after sales and a restart."""
+"""Enters a large carrier into the built server, and checks its prospect list before and after sales and a restart.
+
+Its manager then becomes a dispatcher, with a call due to every shipper, and changes the truck of every sold trip.
+"""
 import collections
 import contextlib
+import datetime
 import http.client
 import json
 import os
@@ -14,13 +18,14 @@ TRUCKS, SHIPPERS, LANES_EACH, SALES = 200, 1000, 2, 100
 DAYS = ["monday", "tuesday", "wednesday", "thursday", "friday"]
 PORT = int(os.environ["PORT"])
 MANAGER = {"email": "manager@example.com", "password": "a-password"}
+SUCCESSOR = {"email": "successor@example.com", "password": "a-password"}
 
 
 class Client:
-    def __init__(self):
+    def __init__(self, account):
         self.connection = http.client.HTTPConnection("127.0.0.1", PORT, timeout=60)
         self.headers = {"content-type": "application/json"}
-        self.call("account/sign_in", **MANAGER)
+        self.call("account/sign_in", **account)
 
     def call(self, export, **arguments):
         self.connection.request("POST", f"/_calls/{export}", json.dumps(arguments), self.headers)
@@ -33,20 +38,20 @@ class Client:
 
 
 @contextlib.contextmanager
-def server(folder):
-    settings = {"DATA": f"{folder}/data", "ADMIN_EMAIL": MANAGER["email"], "ADMIN_PASSWORD": MANAGER["password"]}
+def server(folder, manager=MANAGER):
+    settings = {"DATA": f"{folder}/data", "ADMIN_EMAIL": manager["email"], "ADMIN_PASSWORD": manager["password"]}
     process = subprocess.Popen([os.environ["PROGRAM"]], env=os.environ | settings, stderr=subprocess.DEVNULL)
     try:
-        yield wait_for_client()
+        yield wait_for_client(manager)
     finally:
         process.terminate()
         process.wait()
 
 
-def wait_for_client():
+def wait_for_client(account):
     for _ in range(300):
         try:
-            return Client()
+            return Client(account)
         except ConnectionError:
             time.sleep(0.1)
     raise SystemExit("the server didn't start")
@@ -108,6 +113,29 @@ def check_list(client, trips, shippers):
     assert [prospect["miles"] for prospect in prospects] == sorted(expected.values(), reverse=True)
 
 
+def check_calls_left_behind(leaver, successor, shippers):
+    """Plans a call to each shipper for today, and makes their salesperson a dispatcher."""
+    for shipper_id in shippers:
+        report = {"outcome": "spoke", "next_call": datetime.date.today().isoformat()}
+        leaver.call("phone_calls/log", shipper_id=shipper_id, report=report)
+    assert successor.call("shippers/to_call") == []
+    (leaver_id,) = (person["id"] for person in successor.call("people/list") if person["email"] == MANAGER["email"])
+    successor.call("people/set_role", id=leaver_id, role="dispatcher")
+    started = time.monotonic()
+    due = successor.call("shippers/to_call")
+    print(f"listed {len(due)} due calls in {time.monotonic() - started:.3f} s")
+    assert sorted(shipper["id"] for shipper in due) == sorted(shippers)
+
+
+def check_swaps(dispatcher):
+    for trip in dispatcher.call("trips/list"):
+        if trip.get("sold"):
+            plan, truck = trip["plan"], "T" + trip["plan"]["truck"]
+            dispatcher.call("trips/change", id=trip["id"], plan={"was": plan, "now": plan | {"truck": truck}})
+            swap, _sale = dispatcher.call("history/of_trip", trip_id=trip["id"])
+            assert swap["what"] == {"truck_changed": [plan["truck"], truck]}, swap
+
+
 with tempfile.TemporaryDirectory() as folder:
     with server(folder) as client:
         trips, shippers = enter_carrier(client)
@@ -117,3 +145,6 @@ with tempfile.TemporaryDirectory() as folder:
         check_list(client, trips, shippers)
     with server(folder) as client:
         check_list(client, trips, shippers)
+    with server(folder, SUCCESSOR) as successor:
+        check_calls_left_behind(Client(MANAGER), successor, shippers)
+        check_swaps(Client(MANAGER))
