@@ -29,7 +29,7 @@ The proofs take Stet's store and sign-in on trust, and say nothing of a call tha
 - Only a dispatcher changes a sold trip's truck, and its deal then stays as it was.
 - Only a dispatcher or a manager changes a trip. Only a shipper's salesperson or a manager changes the shipper, its loads or its deals' terms, logs its calls, or asks for a release.
 - A new sale has the person who made it, and the time. Neither is changed afterward.
-- Each change to a deal, or to a sold trip's truck, adds one line to the history, and nothing else does. Every new line has the true account, time, lane, shipper, kind of change, and terms, reason, or old and new truck. No line is ever edited or removed. The name that's shown is the one that the account has now, which a manager can change.
+- Each change to a deal, or to a sold trip's truck, adds one line to the history. Every new line has the true account, time, lane, shipper, kind of change, and terms, reason, or old and new truck. A line about a truck is only added when a sold trip's has changed. No line is ever edited or removed. The name that's shown is the one that the account has now, which a manager can change.
 - Only a manager changes a name, and never to one that another account has. The exception is an account's first name for itself, as it's created or added by the settings, which may be anything.
 - A logged call is never edited, and is only removed along with its shipper.
 - No town gets a second spelling, where `towns.key` says which spellings are one town. That it says so rightly is only tested.
@@ -52,7 +52,7 @@ The rest of each row, and the totals, are only tested.
 - A person's list has the due calls of their own shippers, if they're a salesperson or a manager. A manager's also has those whose salesperson can't sign in, or no longer has either role. Nobody's has another shipper, and the longest overdue comes first.
 - So each due call is on the list of its salesperson, who can sign in, or else of every manager, and that person may work on the shipper. That a manager is always left is only tested, and so is whose shipper each is said to be.
 
-**Of invitations and roles** (src/people.stet): after an invitation, just one account has that name. Someone who is waiting only gets a role if no other account has their name. Nothing else gives a role, apart from the settings that add a manager.
+**Of invitations and roles** (src/people.stet): after an invitation, just one account has that name. Someone who is waiting only gets a role if no other account has their name. No other code of the app's sets a role, apart from that which adds a manager from the settings.
 
 **Of who can read what** (src/privacy.stet and src/access.stet):
 - Someone with no role is refused by each query about trips, shippers, loads, calls, deals and the history, in the same words whatever is saved. Their count of waiting deals is 0. The proof lists those queries by hand, so a new one is only tested until it's added.
@@ -70,6 +70,7 @@ The rest of each row, and the totals, are only tested.
 - Rivals, losses, totals, the preview of what a sale would cost its rivals, and the places and miles on the screens of a shipper or a trip. src/market.tests compares these with the plain model in src/model.tests after each step of generated days. In those, four people add, change, remove, sell and release things, and try what they may not.
 - That the other mutations accept a fair request, and that a call is logged under whoever made it.
 - That only a manager invites people, gives roles or sees their email addresses.
+- That a correction of miles adds no line to the history.
 - Stages, which day it is, near misses, reading the history back, and all that the page shows.
 - Two people acting at once, screens that are behind, lost replies, crashes and restarts.
 - Size. With 400 trips, 1,000 shippers and 4,000 loads, the list took under 0.1 seconds, both before and after a round of sales. It's worked out afresh for each request, and sent whole. So are the calls for today, which took 0.1 seconds with 20,000 due.

@@ -29,7 +29,7 @@ pub type Query =
   | sample_is_offered
   | shippers_list
   | shippers_one(id: Text)
-  | shippers_to_call(accounts: Members)
+  | shippers_to_call(accounts: Members)  // It gets those by a port, and passes them to calls_due.
   | trips_list
   | trips_one(id: Text)
 
