@@ -3,15 +3,15 @@
 ## Open questions
 This has the answer that the app gives today.
 
-- **Should someone who already shares a name still be respelled, or invited again, under it?** Today both are refused, with the other account's address, since rule 8 says that neither leaves them with another account's name. So if a stranger joins as "Sue Park", a manager has to rename one of the two before Sue Park's invitation can be sent again. The alternative is to allow both whenever the name stays the same one.
+- **Which miles is a rate "a mile" divided by, when the load's towns aren't the trip's?** The trip's whole miles, as before, since the ticket doesn't name that figure and nobody enters a load's own miles. So $600 on a trip of 285 miles is $2.11 a mile, even if the load removes only 264. The alternative is the miles removed.
 
 ## Rules that always hold
-1. A load matches a trip only when it leaves from the same town, goes to the same town, on the same weekday, in the same type of trailer. A nearby town isn't close enough, so a load never fills part of a trip. A trip is only ever sold to a load that matches it.
-2. Nobody sells a trip that's already sold, and no load is sold onto two trips.
+1. A load matches a trip only when its weekday and trailer are the trip's, it starts in the trip's starting town or one paired with that, and it ends in the trip's end town or one paired with that. It removes the trip's miles, less those of the pair at each end, and doesn't match if that leaves none. A load that starts in the trip's end town, or ends in its starting town, never matches. A sold trip matches its load for as long as it's sold, whatever anyone does to the pairs or the miles.
+2. Nobody sells a trip that's already sold, and no load is sold onto two trips. A trip carries one load.
 3. Only a dispatcher can release a sold trip, whether it's on trial or under contract. A manager can't. Nobody gets around that by deleting the trip, the load or the shipper, or by changing where, when or in what they go. Only a dispatcher changes a sold trip's truck, even its spelling.
-4. A shipper is ranked by the empty miles a week that its unsold loads would remove from trips that are still open. No trip or load counts twice for one shipper, and a sold trip counts for nobody.
-5. Every sale, change of terms, change of a sold trip's truck and release is in the history, with who really did it, when, for which shipper, and on what terms or with which trucks. Nobody can edit the history, or add a line for something that didn't happen.
-6. Each town is saved in one spelling, so a match isn't missed over capitals, accents or punctuation.
+4. A shipper is ranked by the most empty miles a week that its unsold loads could remove together from trips that are still open. It's never credited with a mile that the truck would still run empty. No trip or load counts twice for one shipper, and a sold trip counts for nobody.
+5. Every sale, change of terms, change of a sold trip's truck and release is in the history, with who really did it, when, for which shipper, and on what terms or with which trucks. Where the load's towns aren't the trip's, the line has both routes. Nobody can edit the history, or add a line for something that didn't happen.
+6. Each town is saved in one spelling, in trips, loads and pairs alike, so a match isn't missed over capitals, accents or punctuation.
 7. A logged call can't be edited, and goes only when its shipper is removed.
 8. Only a manager changes a name, their own or anyone's. No invitation, renaming or role for a waiting person leaves them with another account's name. Waiting, invited and disabled accounts count.
 9. Every due call is on the list of someone who can sign in and log it.
@@ -19,8 +19,9 @@ This has the answer that the app gives today.
 
 | | Waiting | Salesperson | Dispatcher | Manager |
 |-|-|-|-|-|
-| See trips, shippers, loads, the ranking, deals and the history | no | yes | yes | yes |
+| See trips, shippers, loads, nearby towns, the ranking, deals and the history | no | yes | yes | yes |
 | Add, edit and remove trips | no | no | yes | yes |
+| Add, correct and remove pairs of nearby towns | no | no | yes | yes |
 | Add a shipper | no | yes | no | yes |
 | Change a shipper and its loads, log calls, sell, change terms, ask for a release | no | their own shippers | no | any shipper |
 | Read the notes of calls | no | their own shippers | no | any shipper |
@@ -30,11 +31,14 @@ This has the answer that the app gives today.
 ## Other rules
 - Anyone can create an account, and then waits until a manager gives them a role.
 - Creating an account is never refused over a name, since that would tell strangers who works here. Nor is adding a manager by the server's settings. People who share a name keep it, and work as before, until a manager renames one.
-- A manager who is refused over a name is told the address of the account that has it. Respelling someone's own name, and inviting the same address again, are fine.
+- A manager who is refused over a name is told the address of the account that has it. Respelling someone's own name, and inviting the same address again, are fine, except that people who share a name are neither respelled nor invited again until one is renamed.
 - Everyone can see their own name, and who can change it. Every screen shows the name that an account has now, even in the history.
 - Managers are trusted to give roles. One can't change their own, but could invite a second address of their own as a dispatcher.
 - Towns are typed freely, and the forms only suggest those in use. So "N. Little Rock", "StLouis" or a misspelling is another town than the full name.
 - A town is written with its two-letter state, as in "Memphis, TN", and is in the US or Canada. So a new town's has to be a real state, DC, Puerto Rico, or a Canadian province or territory. Capitals, accents, spaces and punctuation make no difference, and nor does the word St. for Saint, Ft. for Fort or Mt. for Mount. A town that's already in use keeps the spelling that it has.
+- A pair of nearby towns has the road miles between them, a whole number from 1 to 150. It works both ways, and pairs don't chain. A town paired with itself is refused, and so is a pair that's already listed, in either order.
+- A pair's towns needn't be in use yet, and count as in use while it's listed. They're shown in alphabetical order. Only its miles can be corrected, so a pair with a wrong town is removed and added again.
+- A pair that a deal relies on can't be removed until that trip is released. A pair's miles and a sold trip's can be corrected, which adds no line to the history, but not so that a deal would remove none. Both refusals name a shipper whose deal is in the way.
 - A trip or a load is one truckload, once a week. Ticking several weekdays adds one for each.
 - A truck has one empty trip on a weekday. A second is refused, as the same one entered twice.
 - A trial holds its trip just as a contract does. When its last day passes, it's flagged, and the trip stays sold until a dispatcher releases it.
@@ -45,9 +49,13 @@ This has the answer that the app gives today.
 - "Your calls for today" is one list, with the longest overdue first. A manager's also has each due call of a shipper whose salesperson is disabled, or is no longer a salesperson or a manager, and says whose shipper that is. Such a call stays until it's no longer due, the shipper is handed over, or its salesperson is back. The shipper doesn't change hands by itself.
 - A shipper's logged calls pass with it to a new salesperson.
 - A trial's last day and the day of the next call can't be in the past. "Today" is that of the server's time zone.
+- Where several ways of placing a shipper's loads tie, every screen shows the same one. A trip's screen offers each shipper's load that the ranking put on that trip, or else the one that would remove the most from it.
+- "Filled so far" is the miles that the deals remove, by today's pairs and miles. What sold trips still run empty counts in "Empty miles a week", and in each day's empty miles on the Trips screen.
+- Where a load's towns aren't its trip's, the signing screen, the trip's screen and the Deals screen show both routes, the miles removed and the miles still empty.
+- A sale is refused if the load's towns, or the miles that it removes, have changed since the seller looked.
 - Rivals each count the same open trip until one of them signs. Shippers with equal miles share a place, and one with no open match is at the bottom, with no place.
 - A shipper whose loads all have trips leaves the prospect list, and comes back if one is released or it gets another load.
-- For seven days after a sale, each rival's row says how many miles it lost, and to whom. A buyer is only named if its trip would add to that rival's miles. Losses go by today's loads, so a shipper that was added after the sale shows one too.
+- For seven days after a sale, each rival's row says how many miles it lost, and to whom. A buyer is only named if its trip would add to that rival's miles. Losses go by today's loads and pairs, so a shipper that was added after the sale shows one too.
 - A sold trip's screen says what each shipper would remove if it were released. Its buyer is only listed if it has another load for that trip.
 - A rate is in whole dollars for each load, and everyone with a role can see it. A trip is 1 to 5,000 miles.
 - A change of a sold trip's truck leaves its deal as it was, with any request for a release. Correcting its miles, or anything on an open trip, adds no line to the history.
