@@ -4,14 +4,16 @@ import calls
 import server/backend { User }
 import server/members
 import server/private_rows
+import ../share/lanes { Route }
 import ./account
 import ./roles
 import ./roles { Role }
-import ./state { Load, PhoneCall, Sale, Shipper, State, Trip }
+import ./state { Load, PairMiles, PhoneCall, Sale, Shipper, State, TownPair, Trip }
 
 pub table Action | refusal: Str {
   look           | "You've joined. Now ask a manager to give you a role."
   plan_trips     | "Only a dispatcher or a manager can change the trips."
+  pair_towns     | "Only a dispatcher or a manager can change the nearby towns."
   sell           | "Only a salesperson or a manager can do that."
   release        | "Only a dispatcher can release a trip that has been sold."
   swap_trucks    | "Only a dispatcher can change the truck of a trip that has been sold."
@@ -23,6 +25,7 @@ table role_may(role: Role, action: Action) -> Bool {
   :waiting                 | _            => false
   _                        | :look        => true
   :dispatcher or :manager  | :plan_trips  => true
+  :dispatcher or :manager  | :pair_towns  => true
   :salesperson or :manager | :sell        => true
   :dispatcher              | :release     => true
   :dispatcher              | :swap_trucks => true
@@ -55,6 +58,15 @@ pub fn permit(user: User, action: Action) {
 pub fn trip(db: State, user: User, id: Str, action: Action) -> Trip {
   permit(user, action)
   db.trips.get(id) else fail calls.not_found("That trip has been removed.")
+}
+
+pub fn pair_to_change(db: State, user: User, towns: Route) -> (TownPair, PairMiles) {
+  permit(user, :pair_towns)
+  if state.pair_of(towns.from, towns.to) is some(pair) and db.nearby.get(pair) is some(miles) {
+    return (pair, miles)
+  }
+
+  fail calls.not_found("That pair has been removed.")
 }
 
 pub fn shipper(db: State, user: User, id: Str, action: Action) -> Shipper {

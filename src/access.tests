@@ -2,10 +2,12 @@ import calls { Edit, Seen }
 import server/access_test { Customer }
 import server/scenarios { anonymous }
 import server/two_worlds
+import ../share/towns { Town }
 import ./account { joined, signed_in }
 import ./deals { deal_on }
 import ./loads { ListedLoad, add_load }
 import ./main { play }
+import ./nearby { correcting, listed_pair, pairing, unpairing }
 import ./office { Office, dispatcher, home_from, memphis, open_office, salesperson, tulsa }
 import ./people { invited }
 import ./phone_calls { logging_call }
@@ -64,6 +66,10 @@ fn try_writes(office: Office) {
   _ = dee.send(Server.trips.change(office.tulsa_trip, Edit.of(plan, plan)))
   dee.send(Server.trips.remove(office.tulsa_trip, Seen.of(plan)))
 
+  dee.send(pairing("Nixa, MO", "Ozark, MO", 6))
+  _ = dee.send(correcting(listed_pair("Nixa, MO", "Ozark, MO", 6), 7))
+  dee.send(unpairing(listed_pair("Nixa, MO", "Ozark, MO", 7)))
+
   sign(sue, trip_id, load_id)
   terms = deal_on(sue, trip_id).terms
   _ = sue.send(Server.deals.change_terms(trip_id, load_id, Edit.of(terms, terms)))
@@ -89,13 +95,16 @@ const for_looking = """
   {for_anyone} /_calls/prospects/* /_calls/history/* /_calls/places/* /_calls/trips/list
   /_calls/trips/one /_calls/shippers/list /_calls/shippers/one /_calls/shippers/to_call
   /_calls/loads/list /_calls/deals/list /_calls/phone_calls/list /_calls/sample/is_offered
+  /_calls/nearby/list
   """
 const for_salespeople = """
   {for_looking} /_calls/shippers/add /_calls/shippers/change /_calls/shippers/remove
   /_calls/loads/* /_calls/sales/* /_calls/deals/change_terms /_calls/deals/ask_release
   /_calls/deals/keep /_calls/phone_calls/log
   """
-const for_dispatchers = "{for_looking} /_calls/trips/* /_calls/deals/release /_calls/deals/keep"
+
+const for_dispatchers =
+  "{for_looking} /_calls/trips/* /_calls/nearby/* /_calls/deals/release /_calls/deals/keep"
 
 // This is called twice, on one server.
 fn set_up_office(name: Str) -> Customer {
@@ -108,6 +117,11 @@ fn set_up_office(name: Str) -> Customer {
   spare_id = add_trip(dee, tulsa(), 180, "{name} spare")
   dee.send(Server.trips.remove(spare_id, Seen.of(dee.send(Server.trips.one(spare_id)).plan)))
   _ = add_trip(dee, home_from("Denver, CO", :monday), 760, "{name}")
+  suburb = Town.of("West {name}, AR") else panic("it's short")
+  dee.send(pairing("Memphis, TN", suburb, 8))
+  _ = dee.send(correcting(listed_pair("Memphis, TN", suburb, 8), 9))
+  dee.send(pairing("Marion, AR", suburb, 6))
+  dee.send(unpairing(listed_pair("Marion, AR", suburb, 6)))
   mills = add_shipper(sam, "{name} mills")
   _ = add_load(sam, mills, tulsa())
   sign(sam, trip_id, add_load(sam, mills, memphis()))

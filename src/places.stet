@@ -15,10 +15,7 @@ export query in_use(user: User, db: State) -> List<Text> {
 
 // Every lane that's typed goes through this before it's saved.
 pub fn respelled(db: State, typed: Lane) -> Lane {
-  claim fails
-    == (towns.are_same(typed.route.from, typed.route.to)
-      or is_no_town(db, typed.route.from)
-      or is_no_town(db, typed.route.to))
+  claim fails == is_refused(db, typed.route)
   claim if succeeds {
     result.weekday == typed.weekday
       and result.trailer == typed.trailer
@@ -28,17 +25,28 @@ pub fn respelled(db: State, typed: Lane) -> Lane {
 
   claim if succeeds and db.spells_towns_one_way() { db.can_save(result.route) }
 
-  if towns.key(typed.route.from) == towns.key(typed.route.to) {
+  Lane { ..typed, route: respelled_route(db, typed.route) }
+}
+
+// A pair of nearby towns goes through just this part.
+pub fn respelled_route(db: State, typed: Route) -> Route {
+  claim fails == is_refused(db, typed)
+  claim if succeeds {
+    towns.are_same(result.from, typed.from) and towns.are_same(result.to, typed.to)
+  }
+
+  claim if succeeds and db.spells_towns_one_way() { db.can_save(result) }
+
+  if towns.key(typed.from) == towns.key(typed.to) {
     fail calls.invalid("Enter two different towns.")
   }
 
   known = db.towns_in_use()
-  route = Route {
-    from: spelling_of(typed.route.from, known),
-    to: spelling_of(typed.route.to, known),
-  }
+  Route { from: spelling_of(typed.from, known), to: spelling_of(typed.to, known) }
+}
 
-  Lane { ..typed, route }
+spec fn is_refused(db: State, typed: Route) -> Bool {
+  towns.are_same(typed.from, typed.to) or is_no_town(db, typed.from) or is_no_town(db, typed.to)
 }
 
 spec fn is_no_town(db: State, typed: Town) -> Bool {

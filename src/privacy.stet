@@ -7,6 +7,7 @@ import ./dates
 import ./deals
 import ./history
 import ./loads
+import ./nearby
 import ./phone_calls
 import ./places
 import ./prospects
@@ -22,6 +23,7 @@ pub type Query =
   | history_latest(before: Text)
   | history_of_trip(id: Text)
   | loads_list(shipper_id: Text)
+  | nearby_list
   | phone_calls_list(shipper_id: Text)
   | places_in_use
   | prospects_list
@@ -39,6 +41,7 @@ fn ask(asked: Query, user: User, now: Now, zone: ServerZone, db: State) {
     :history_latest(before) => _ = history.latest(user, db, before)
     :history_of_trip(id) => _ = history.of_trip(user, db, id)
     :loads_list(shipper_id) => _ = loads.list(user, db, shipper_id)
+    :nearby_list => _ = nearby.list(user, db)
     :phone_calls_list(shipper_id) => _ = phone_calls.list(user, db, shipper_id)
     :places_in_use => _ = places.in_use(user, db)
     :prospects_list => _ = prospects.list(user, now, zone, db)

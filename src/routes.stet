@@ -6,6 +6,7 @@ import ./account_mail
 import ./deals
 import ./history
 import ./loads
+import ./nearby
 import ./people
 import ./phone_calls
 import ./places
@@ -30,6 +31,7 @@ pub fn add(edit router: backend.Router) {
   deals.add_routes(edit router)
   history.add_routes(edit router)
   loads.add_routes(edit router)
+  nearby.add_routes(edit router)
   people.add_routes(edit router)
   phone_calls.add_routes(edit router)
   places.add_routes(edit router)

@@ -9,8 +9,16 @@ pub State is saved_state.Stored {
 
   fn rules(before: State, after: State, edit tx: saved_state.Tx) {
     // A new table won't compile until it's listed here, and then it needs a rule.
-    State { names: _, trips: _, shippers: _, phone_calls: _, loads: _, sales: _, history: _ } =
-      after
+    State {
+      names: _,
+      trips: _,
+      shippers: _,
+      phone_calls: _,
+      loads: _,
+      sales: _,
+      history: _,
+      nearby: _,
+    } = after
 
     sold_once =
       tx.keeps_rule("nobody sells a trip that's already sold", is_never_resold(before, after))
@@ -37,6 +45,12 @@ pub State is saved_state.Stored {
       may_change_trips(before, after, tx),
     )
     proved require trips
+
+    pairs = tx.keeps_rule(
+      "only a dispatcher or a manager changes the nearby towns",
+      may_change_pairs(before, after, tx),
+    )
+    proved require pairs
 
     shippers = tx.keeps_rule(
       "only its salesperson or a manager changes a shipper",
@@ -322,6 +336,13 @@ fn may_change_sold_trucks(before: State, after: State, tx: saved_state.Tx) -> Bo
 
 fn may_change_trips(before: State, after: State, tx: saved_state.Tx) -> Bool {
   after.trips.all_changes(before.trips, (_, _, _) => is_by(tx, :dispatcher) or is_by(tx, :manager))
+}
+
+fn may_change_pairs(before: State, after: State, tx: saved_state.Tx) -> Bool {
+  after.nearby.all_changes(
+    before.nearby,
+    (_, _, _) => is_by(tx, :dispatcher) or is_by(tx, :manager),
+  )
 }
 
 fn may_change_shippers(before: State, after: State, tx: saved_state.Tx) -> Bool {

@@ -30,8 +30,11 @@ fn starting_state() -> State {
   db.shippers.insert("idle", shipper_of("sam", "Idle"))
   db.shippers.insert("dray", shipper_of("sam", "Dray"))
   db.phone_calls.insert("logged", call_to("dray"))
+  db.nearby.insert(paired("Nixa, MO", "Springfield, MO"), 12)
   db
 }
+
+fn paired(one: Town, other: Town) -> TownPair { pair_of(one, other) else panic("they differ") }
 
 fn call_to(shipper_id: Str, note: Note = "") -> Private<PhoneCall> {
   Private(shipper_id, PhoneCall { at: Moment.epoch(), user_id: "sam", outcome: :spoke, note })
@@ -109,6 +112,19 @@ test "only a dispatcher or a manager changes a trip" {
   trip = Trip { lane: tulsa(), miles: 180, truck: "7" }
   expect broken_by("pat", role, db => db.trips.put("new", trip)) == rule
   expect broken_by("pat", role, db => db.trips.remove("memphis")) == rule
+}
+
+test "only a dispatcher or a manager changes the nearby towns" {
+  role = each(Role.all)
+  rule = if role is :dispatcher | :manager {
+    ""
+  } else {
+    "only a dispatcher or a manager changes the nearby towns"
+  }
+
+  (listed, new) = (paired("Nixa, MO", "Springfield, MO"), paired("Nixa, MO", "Ozark, MO"))
+  expect broken_by("pat", role, db => db.nearby.put(each(listed, new), 6)) == rule
+  expect broken_by("pat", role, db => db.nearby.remove(listed)) == rule
 }
 
 test "only its salesperson or a manager changes a shipper" {
@@ -378,6 +394,7 @@ test "a town is saved in one spelling" {
     (Route { from: "Tulsa, OK", to: "Joplin, MO" }, ""),
     (Route { from: "tulsa ok", to: "Joplin, MO" }, rule),
     (Route { from: "Joplin, MO", to: "Springfield MO" }, rule),
+    (Route { from: "nixa mo", to: "Joplin, MO" }, rule),               // Only a pair has Nixa.
     (Route { from: "St. Joseph, MO", to: "Saint Joseph, MO" }, rule),  // Both are new.
   )
 
@@ -385,6 +402,7 @@ test "a town is saved in one spelling" {
   (trip, load) = (Trip { lane, miles: 90, truck: "12" }, Load { shipper_id: "acme", lane })
   expect broken_by("max", :manager, db => db.trips.put("memphis", trip)) == broken
   expect broken_by("max", :manager, db => db.loads.put(each("paper", "new"), load)) == broken
+  expect broken_by("max", :manager, db => db.nearby.put(paired(route.from, route.to), 9)) == broken
 }
 
 test "a truck isn't given two trips on one day" {
@@ -407,4 +425,5 @@ test "a new town has a name and a real state" {
   (trip, load) = (Trip { lane, miles: 90, truck: "12" }, Load { shipper_id: "acme", lane })
   expect broken_by("max", :manager, db => db.trips.put("memphis", trip)) == rule
   expect broken_by("max", :manager, db => db.loads.put(each("paper", "new"), load)) == rule
+  expect broken_by("max", :manager, db => db.nearby.put(paired(route.from, route.to), 9)) == rule
 }

@@ -1,18 +1,24 @@
 // Lanes are compared as they're saved, so a town that had two spellings would hide matches.
 part of state
 
-pub spec fn State.spells_towns_one_way(self) -> Bool { are_spelled_one_way(@trips, @loads) }
+pub spec fn State.spells_towns_one_way(self) -> Bool {
+  are_spelled_one_way(@trips, @loads, @nearby)
+}
 
 pub proof fn new_state_spells_towns_one_way() { claim State {}.spells_towns_one_way() }
 
 type Trips = store.Table<Text, Trip, store.InMemory, TripIndexes>
 type Loads = store.Table<Text, Load, store.InMemory, LoadIndexes>
 
-spec fn are_spelled_one_way(trips: Trips, loads: Loads) -> Bool {
+spec fn are_spelled_one_way(trips: Trips, loads: Loads, nearby: Nearby) -> Bool {
   opaque
   every a: Town {
     every b: Town {
-      if is_used(a, trips, loads) and is_used(b, trips, loads) and towns.are_same(a, b) { a == b }
+      if is_used(a, trips, loads, nearby)
+          and is_used(b, trips, loads, nearby)
+          and towns.are_same(a, b) {
+        a == b
+      }
     }
   }
 }
@@ -32,11 +38,12 @@ spec fn State.has_no_other_spelling(self, town: Town) -> Bool {
   }
 }
 
-pub spec fn State.uses_town(self, town: Town) -> Bool { is_used(town, @trips, @loads) }
+pub spec fn State.uses_town(self, town: Town) -> Bool { is_used(town, @trips, @loads, @nearby) }
 
-spec fn is_used(town: Town, trips: Trips, loads: Loads) -> Bool {
+spec fn is_used(town: Town, trips: Trips, loads: Loads, nearby: Nearby) -> Bool {
   (any _, trip in trips.contents() { is_on(trip.lane.route, town) })
     or (any _, load in loads.contents() { is_on(load.lane.route, town) })
+    or (any pair, _ in nearby.contents() { is_on(pair.route(), town) })
 }
 
 spec fn is_on(route: Route, town: Town) -> Bool { route.from == town or route.to == town }
@@ -69,11 +76,14 @@ pub fn State.towns_in_use(self) -> List<Town> {
 
   trip_routes = @trips.all().to_list().map(((_, trip)) => trip.lane.route)
   load_routes = @loads.all().to_list().map(((_, load)) => load.lane.route)
+  pair_routes = @nearby.all().to_list().map(((pair, _)) => pair.route())
   prove every route in trip_routes { @uses_town(route.from) and @uses_town(route.to) }
   prove every route in load_routes { @uses_town(route.from) and @uses_town(route.to) }
-  routes = trip_routes + load_routes
+  prove every route in pair_routes { @uses_town(route.from) and @uses_town(route.to) }
+  routes = trip_routes + load_routes + pair_routes
   prove every _, trip in @trips.contents() { routes.has(trip.lane.route) }
   prove every _, load in @loads.contents() { routes.has(load.lane.route) }
+  prove every pair, _ in @nearby.contents() { routes.has(pair.route()) }
   towns_on(routes)
 }
 
@@ -105,6 +115,10 @@ fn adds_only_complete_towns(before: State, after: State) -> Bool {
       it => it.lane.route,
       route => before.recognizes(route),
     )
+    and after.nearby.all_changes(
+      before.nearby,
+      (pair, was, _) => was is not none or before.recognizes(pair.route()),
+    )
 }
 
 fn State.recognizes(self, route: Route) -> Bool {
@@ -113,9 +127,10 @@ fn State.recognizes(self, route: Route) -> Bool {
 
 // This reads every lane, so it only looks when a route is new, or at a start.
 fn adds_no_second_spelling(before: State, after: State) -> Bool {
-  is_start = before.trips.size() == 0 and before.loads.size() == 0
+  is_start = before.trips.size() == 0 and before.loads.size() == 0 and before.nearby.size() == 0
   are_routes_old = after.trips.all_new_values(before.trips, trip => trip.lane.route, _ => false)
     and after.loads.all_new_values(before.loads, load => load.lane.route, _ => false)
+    and after.nearby.all_changes(before.nearby, (_, was, _) => was is not none)
   (are_routes_old and not is_start) or after.has_one_spelling_each()
 }
 

@@ -44,6 +44,24 @@ pub TripIndexes is store.Indexes<Text, Trip> {
   }
 }
 
+// Two towns that are near each other. They're kept in order, so a pair can only be saved one way.
+pub data TownPair { first: Town, second: Town } where first < second
+
+pub TownPair is Ordered
+
+// This is none if they're the same town.
+pub fn pair_of(one: Town, other: Town) -> TownPair? {
+  if one < other { return TownPair { first: one, second: other } }
+  if other < one { TownPair { first: other, second: one } } else { none }
+}
+
+pub fn TownPair.route(self) -> Route { Route { from: @first, to: @second } }
+
+pub type PairMiles = Int where 1 <= it <= 150, "Enter the miles, from 1 to 150."
+
+// The road miles between each pair of nearby towns.
+pub type Nearby = store.Table<TownPair, PairMiles>
+
 pub type ShipperName = Text
   where not it.is_blank() and it.char_count() <= 80, "Enter a name of up to 80 characters."
 
@@ -146,6 +164,7 @@ pub type State {
 
   // By trip id, and then an id that sorts after all earlier events'.
   pub history: store.Table<(Text, Text), Event, store.InMemory, EventIndexes> = store.Table(),
+  pub nearby: Nearby = store.Table(),
 }
 
 // The rules find sales by the same indexes as the code, so both would overlook one that an index

@@ -1,0 +1,114 @@
+import calls { ExportCall }
+import tasks
+import server/scenarios { TestClient, kill, start }
+import ../share/towns { Town }
+import ./account { joined, signed_in }
+import ./main { play }
+import ./office { dispatcher, home_from, memphis, salesperson }
+import ./trips { add_trip, adding_trip }
+
+with scenarios
+
+pub fn pairing(from: Town, to: Town, miles: PairMiles) -> ExportCall<()> {
+  Server.nearby.add(listed_pair(from, to, miles))
+}
+
+pub fn listed_pair(from: Town, to: Town, miles: PairMiles) -> ListedPair {
+  ListedPair { towns: Route { from, to }, miles }
+}
+
+pub fn correcting(seen: ListedPair, miles: PairMiles) -> ExportCall<Distance> {
+  Server.nearby.change(seen.towns, Edit.of(Distance { miles: seen.miles }, Distance { miles }))
+}
+
+pub fn unpairing(seen: ListedPair) -> ExportCall<()> { Server.nearby.remove(Seen.of(seen)) }
+
+pub fn pairs_for(viewer: TestClient) -> List<Text> {
+  viewer.send(Server.nearby.list()).map(it => "{it.towns.as_pair()}: {it.miles}")
+}
+
+test "a dispatcher or a manager adds, corrects and removes a pair, and a restart loses none" {
+  play(() => {
+    planner = if each(true, false) { dispatcher() } else { signed_in("admin") }
+    planner.send(pairing("West Memphis, AR", "Memphis, TN", 9))
+    planner.send(pairing("Nixa, MO", "Springfield, MO", 12))
+    _ = planner.send(correcting(listed_pair("Memphis, TN", "West Memphis, AR", 9), 150))
+    planner.send(unpairing(listed_pair("Springfield, MO", "Nixa, MO", 12)))
+    kill()
+    start([])
+    expect pairs_for(planner) == ["Memphis, TN and West Memphis, AR: 150"]
+  })
+}
+
+test "a salesperson sees the pairs but can't change them, and a stranger can't see them" {
+  play(() => {
+    (dee, sam) = (dispatcher(), salesperson("Sam"))
+    dee.send(pairing("Nixa, MO", "Springfield, MO", 12))
+    seen = listed_pair("Nixa, MO", "Springfield, MO", 12)
+    refusals = [
+      sam.post_call(pairing("Memphis, TN", "West Memphis, AR", 9)),
+      sam.post_call(correcting(seen, 14)),
+      sam.post_call(unpairing(seen)),
+      joined("mal").post_call(Server.nearby.list()),
+    ]
+    expect refusals.all(reply => reply.status() == 403)
+    expect pairs_for(sam) == ["Nixa, MO and Springfield, MO: 12"]
+  })
+}
+
+test "a town isn't paired with itself, twice with another, or with one in no state" {
+  play(() => {
+    dee = dispatcher()
+    dee.send(pairing("Memphis, TN", "West Memphis, AR", 9))
+    twice = "Memphis, TN and West Memphis, AR are already paired, at 9 miles."
+    (one, other, reason) = each<(Town, Town, Text)>(
+      ("Memphis, TN", "memphis tn", "Enter two different towns."),
+      ("Memphis, TN", "West Memphis, AR", twice),
+      ("west memphis ar", "MEMPHIS TN", twice),
+      (
+        "Santa Fe",
+        "Memphis, TN",
+        "\"Santa Fe\" isn't a town and its two-letter state, as in Memphis, TN.",
+      ),
+    )
+    expect dee.send(pairing(one, other, each(9, 10))) fails e and e.message == reason
+    expect pairs_for(dee) == ["Memphis, TN and West Memphis, AR: 9"]
+  })
+}
+
+test "a pair's towns take the spellings in use, and a later trip takes the pair's" {
+  play(() => {
+    dee = dispatcher()
+    _ = add_trip(dee, memphis(), 285, "12")
+    dee.send(pairing("st. francis ar", "MEMPHIS TN", 40))
+    expect pairs_for(dee) == ["Memphis, TN and St. Francis, AR: 40"]
+    dee.send(adding_trip(home_from("Saint Francis, AR", :friday), 250, "7"))
+    expect dee.send(Server.places.in_use()) == ["Memphis, TN", "Springfield, MO", "St. Francis, AR"]
+  })
+}
+
+test "a pair that has changed or gone isn't overwritten from a screen that's behind" {
+  play(() => {
+    dee = dispatcher()
+    dee.send(pairing("Nixa, MO", "Springfield, MO", 12))
+    seen = listed_pair("Nixa, MO", "Springfield, MO", 12)
+    _ = dee.send(correcting(seen, 14))
+    expect dee.send(correcting(seen, 13)) fails e and e.code == "changed_elsewhere"
+    expect dee.send(unpairing(seen)) fails e and e.code == "changed_elsewhere"
+    dee.send(unpairing(ListedPair { ..seen, miles: 14 }))
+    expect dee.send(correcting(seen, 13)) fails e and e.message == "That pair has been removed."
+  })
+}
+
+test "of two people who add one pair at the same moment, exactly one succeeds" {
+  play(() => {
+    people = [dispatcher(), signed_in("admin")]
+    attempts = [pairing("Nixa, MO", "Ozark, MO", 6), pairing("ozark mo", "nixa mo", 7)]
+    simulate(only: [], () => {
+      statuses = tasks.map_index(2, i => people[i].post_call(attempts[i]).status())
+      expect statuses == [200, 400] or statuses == [400, 200]
+      expect pairs_for(people[0])
+        == ["Nixa, MO and Ozark, MO: {if statuses[0] == 200 { 6 } else { 7 }}"]
+    })
+  })
+}
