@@ -1,6 +1,7 @@
 import calls { ExportCall }
 import tasks
-import server/scenarios { TestClient, kill, start }
+import test_tabs { BrowserTab, css }
+import server/scenarios { TestClient, becomes_true, kill, start }
 import ../share/towns { Town }
 import ./account { joined, signed_in }
 import ./main { play }
@@ -110,5 +111,56 @@ test "of two people who add one pair at the same moment, exactly one succeeds" {
       expect pairs_for(people[0])
         == ["Nixa, MO and Ozark, MO: {if statuses[0] == 200 { 6 } else { 7 }}"]
     })
+  })
+}
+
+// ## Through the page
+
+pub fn enter_pair(tab: BrowserTab, one: Str, other: Str, miles: Str) {
+  tab.click("Add a pair")
+  tab.type("Town", one)
+  tab.type("Nearby town", other)
+  tab.type("Miles by road", miles)
+  tab.click("Save pair")
+}
+
+pub fn pairs_on(tab: BrowserTab) -> List<Text> {
+  (towns, miles) = (tab.texts(css(".towns")), tab.texts(css(".distance")))
+  List.filled_by(towns.size, i => "{towns[i]}: {miles[i]}")
+}
+
+test "a dispatcher keeps the pairs on their screen, and a salesperson watches" with test_tabs {
+  play(() => {
+    (tab, watcher) = (dispatcher().open_tab("/"), salesperson("Sam").open_tab("/nearby"))
+    tab.click("Nearby towns")
+    expect tab.has_text(css("main"), "No pairs yet")
+    enter_pair(tab, "springfield mo", "nixa mo", "12")
+    enter_pair(tab, "Jonesboro, AR", "Memphis, TN", "150")
+    expect pairs_on(tab)
+      == ["Jonesboro, AR and Memphis, TN: 150", "Nixa, MO and Springfield, MO: 12"]
+
+    tab.click("Edit Nixa, MO and Springfield, MO")
+    tab.type("Miles by road", "14")
+    tab.click("Save pair")
+    tab.click("Remove Jonesboro, AR and Memphis, TN")
+    tab.click("Remove")
+    expect pairs_on(tab) == ["Nixa, MO and Springfield, MO: 14"]
+    expect becomes_true(15s, () => pairs_on(watcher) == pairs_on(tab))
+    expect not watcher.is_visible("Add a pair") and watcher.count(css("tbody button")) == 0
+  })
+}
+
+test "a mistake in a pair is explained, and nothing is saved" with test_tabs {
+  play(() => {
+    dee = dispatcher()
+    tab = dee.open_tab("/nearby")
+    (town, miles, reason) = each(
+      ("Marion", "14", "Enter a town and its two-letter state, as in Memphis, TN."),
+      ("memphis tn", "1", "Enter two different towns."),
+      ("Jonesboro, AR", "0", "Enter the miles, from 1 to 150."),
+      ("Jonesboro, AR", "151", "Enter the miles, from 1 to 150."),
+    )
+    enter_pair(tab, town, "Memphis, TN", miles)
+    expect tab.is_visible(reason) and pairs_for(dee).is_empty()
   })
 }

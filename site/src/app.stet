@@ -7,6 +7,7 @@ import site
 import ./account_screen
 import ./deals_screen
 import ./layout { Layout, Welcome }
+import ./nearby_screen
 import ./people_screen
 import ./prospects_screen
 import ./reset_screens

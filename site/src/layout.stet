@@ -60,6 +60,9 @@ pub view Shell(children: view()) in Layout {
             <span class="badge danger waiting" title="Waiting for you">"{@deals_waiting}"</span>
           }
         </a>
+        <a href="/nearby" aria-current={current("nearby")}>
+          <Icon name={icons.map_pin}/>"Nearby towns"
+        </a>
         if @me.allowed.has(:manage) {
           <a href="/people" aria-current={current("people")}><Icon name={icons.users}/>"People"</a>
         }
