@@ -2,13 +2,61 @@
 part proofs/matching
 
 import ../share/lanes { Lane, Route }
-import ./state { Miles }
+import ../share/towns { Town }
+import ./state { Miles, Nearby, TownPair }
 
 // A trip that hasn't been sold.
 pub data OpenTrip { id: Text, lane: Lane, miles: Miles }
 
 // A load that hasn't been sold onto a trip.
 pub data FreeLoad { id: Text, lane: Lane }
+
+// How many of a trip's empty miles a load would remove. It's 0 if the load doesn't match.
+pub fn miles_removed(nearby: Nearby, load: Lane, trip: Lane, miles: Miles) -> Int {
+  claim result == removable(nearby, load, trip, miles)
+
+  // Only a load between the trip's own towns leaves the truck with no mile to run empty.
+  claim 0 <= result <= miles and (result < miles or load == trip)
+
+  if load.weekday != trip.weekday or load.trailer != trip.trailer { return 0 }
+  if load.route.from == trip.route.to or load.route.to == trip.route.from { return 0 }
+  to_pickup = miles_between(nearby, trip.route.from, load.route.from) else return 0
+  to_home = miles_between(nearby, load.route.to, trip.route.to) else return 0
+  max(0, miles - to_pickup - to_home)
+}
+
+fn miles_between(nearby: Nearby, one: Town, other: Town) -> Int? {
+  pair = state.pair_of(one, other) else return 0
+  try nearby.get(pair)
+}
+
+// The first rule in NOTES.md. The claims say this, and call none of the code that matches.
+pub spec fn removable(nearby: Nearby, load: Lane, trip: Lane, miles: Int) -> Int {
+  if load.weekday == trip.weekday
+      and load.trailer == trip.trailer
+      and load.route.from != trip.route.to
+      and load.route.to != trip.route.from
+      and empty_run(nearby, load.route.from, trip.route.from) is some(to_pickup)
+      and empty_run(nearby, load.route.to, trip.route.to) is some(to_home)
+      and to_pickup + to_home < miles {
+    miles - to_pickup - to_home
+  } else {
+    0
+  }
+}
+
+// This is none if the towns are neither the same nor paired.
+pub spec fn empty_run(nearby: Nearby, one: Town, other: Town) -> Int? {
+  if one < other {
+    return try nearby.row(TownPair { first: one, second: other })
+  }
+
+  if other < one {
+    return try nearby.row(TownPair { first: other, second: one })
+  }
+
+  0
+}
 
 pub fn matches(load: Lane, trip: Lane) -> Bool {
   claim result

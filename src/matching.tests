@@ -1,4 +1,53 @@
-import ./office { home_from, memphis, tulsa }
+import ./office { home_from, lane_between, memphis, tulsa }
+
+pub fn nearby_of(pairs: [(Town, Town, state.PairMiles)]) -> Nearby {
+  var nearby = state.State {}.nearby
+  for (one, other, miles) in pairs {
+    nearby.put(state.pair_of(one, other) else panic("they differ"), miles)
+  }
+
+  nearby
+}
+
+fn around_memphis() -> Nearby {
+  nearby_of([
+    ("Memphis, TN", "West Memphis, AR", 9),
+    ("Springfield, MO", "Nixa, MO", 12),
+    ("Marion, AR", "West Memphis, AR", 6),
+  ])
+}
+
+test "a load removes a trip's miles, less those of the pair at each end" {
+  (from, to, miles, removed) = each<(Town, Town, Miles, Int)>(
+    ("Memphis, TN", "Springfield, MO", 285, 285),
+    ("West Memphis, AR", "Springfield, MO", 285, 276),
+    ("Memphis, TN", "Nixa, MO", 285, 273),
+    ("West Memphis, AR", "Nixa, MO", 285, 264),
+    ("West Memphis, AR", "Nixa, MO", 22, 1),
+    ("West Memphis, AR", "Nixa, MO", 21, 0),
+    ("West Memphis, AR", "Nixa, MO", 1, 0),
+    ("Marion, AR", "Springfield, MO", 285, 0),  // Pairs don't chain.
+    ("Nixa, MO", "West Memphis, AR", 285, 0),
+  )
+  expect miles_removed(around_memphis(), lane_between(from, to), memphis(), miles) == removed
+
+  // A pair works both ways.
+  expect miles_removed(around_memphis(), memphis(), lane_between(from, to), miles) == removed
+}
+
+test "a load that starts where a trip ends, or ends where it starts, never matches" {
+  nearby = nearby_of([
+    ("Branson, MO", "Springfield, MO", 20),
+    ("Branson, MO", "Harrison, AR", 1),
+    ("Nixa, MO", "Springfield, MO", 1),
+  ])
+  load = each(
+    lane_between("Springfield, MO", "Branson, MO"),
+    lane_between("Springfield, MO", "Nixa, MO"),
+    lane_between("Harrison, AR", "Branson, MO"),
+  )
+  expect miles_removed(nearby, load, lane_between("Branson, MO", "Springfield, MO"), 45) == 0
+}
 
 test "a load matches only if its direction, towns, weekday and trailer all fit" {
   trip = memphis()

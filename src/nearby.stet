@@ -42,6 +42,13 @@ export mutation change(
   (pair, miles) = access.pair_to_change(db, user, towns)
   changed = distance.over(Distance { miles })
   db.nearby.put(pair, changed.miles)
+  if db.unmatched_sale() is some(sale) {
+    fail calls.invalid(
+      "The deal with {db.shipper_name(sale.shipper_id)} would then remove no empty miles.",
+      field: "miles",
+    )
+  }
+
   changed
 }
 
@@ -49,4 +56,10 @@ export mutation remove(user: User, edit db: State, seen: Seen<ListedPair>) {
   (pair, miles) = access.pair_to_change(db, user, seen.value.towns)
   seen.check_unchanged(ListedPair { ..seen.value, miles })
   db.nearby.remove(pair)
+  if db.unmatched_sale() is some(sale) {
+    buyer = db.shipper_name(sale.shipper_id)
+    fail calls.invalid(
+      "The deal with {buyer} relies on this pair. A dispatcher has to release its trip first."
+    )
+  }
 }

@@ -4,9 +4,17 @@ import test_tabs { BrowserTab, css }
 import server/scenarios { TestClient, becomes_true, kill, start }
 import ../share/towns { Town }
 import ./account { joined, signed_in }
+import ./deals { deal_on }
+import ./history
+import ./loads
 import ./main { play }
-import ./office { dispatcher, home_from, memphis, salesperson }
-import ./trips { add_trip, adding_trip }
+import ./office {
+  dispatcher, home_from, lane_between, memphis, nixa_pair, office_with_pairs, salesperson,
+  west_memphis_pair,
+}
+import ./prospects
+import ./sales { selling, sign }
+import ./trips { add_trip, adding_trip, correcting_miles }
 
 with scenarios
 
@@ -110,6 +118,67 @@ test "of two people who add one pair at the same moment, exactly one succeeds" {
       expect statuses == [200, 400] or statuses == [400, 200]
       expect pairs_for(people[0])
         == ["Nixa, MO and Ozark, MO: {if statuses[0] == 200 { 6 } else { 7 }}"]
+    })
+  })
+}
+
+// ## Deals
+
+test "neither a pair nor a trip's miles can be changed so that a deal would remove none" {
+  play(() => {
+    office = office_with_pairs()
+    (dee, meg, trip_id) = (office.dee, office.meg, office.trip)
+    sign(office.sam, trip_id, office.acme_load)
+    for planner in [copy dee, copy meg] {
+      expect planner.send(unpairing(west_memphis_pair())) fails e
+        and e.message
+          == "The deal with Acme relies on this pair. A dispatcher has to release its trip first."
+    }
+
+    dee.send(unpairing(nixa_pair()))
+    none_left = "The deal with Acme would then remove no empty miles."
+    expect dee.send(correcting_miles(dee, trip_id, 9)) fails e and e.message == none_left
+    _ = dee.send(correcting_miles(dee, trip_id, 10))
+    expect dee.send(correcting(west_memphis_pair(), 10)) fails e and e.message == none_left
+    totals = dee.send(Server.prospects.list()).totals
+    expect (totals.filled, totals.empty) == (1, 9)
+    expect dee.send(Server.history.of_trip(trip_id)).size == 1
+
+    dee.send(Server.deals.release(Seen.of(deal_on(dee, trip_id))))
+    meg.send(unpairing(west_memphis_pair()))
+    expect pairs_for(dee).is_empty()
+  })
+}
+
+test "a sale is refused if its miles or its load's towns have changed since the seller looked" {
+  play(() => {
+    office = office_with_pairs()
+    (dee, sam, load_id) = (office.dee, office.sam, office.acme_load)
+    priced = selling(sam, office.trip, load_id)
+    if each(true, false) {
+      _ = dee.send(correcting(west_memphis_pair(), each(8, 20)))
+    } else {
+      // It would remove the same 276 miles.
+      dee.send(pairing("Memphis, TN", "Bartlett, TN", 9))
+      moved = Edit.of(home_from("West Memphis, AR", :tuesday), home_from("Bartlett, TN", :tuesday))
+      _ = sam.send(Server.loads.change(load_id, moved))
+    }
+
+    expect sam.send(priced) fails e and e.code == "changed_elsewhere"
+    sign(sam, office.trip, load_id)
+  })
+}
+
+test "of a sale and a removal of its pair at the same moment, exactly one succeeds" {
+  play(() => {
+    office = office_with_pairs()
+    people = [copy office.sam, copy office.dee]
+    attempts = [selling(office.sam, office.trip, office.acme_load), unpairing(west_memphis_pair())]
+    simulate(only: [], () => {
+      statuses = tasks.map_index(2, i => people[i].post_call(attempts[i]).status())
+      expect statuses == [200, 400] or statuses == [400, 200]
+      (deals, pairs) = (office.dee.send(Server.deals.list()), pairs_for(office.dee))
+      expect (deals.size, pairs.size) == if statuses[0] == 200 { (1, 2) } else { (0, 1) }
     })
   })
 }

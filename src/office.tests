@@ -3,6 +3,7 @@ import server/scenarios { TestClient }
 import ../share/lanes { Lane, Route, Trailer, Weekday }
 import ../share/towns { Town }
 import ./loads { add_load }
+import ./nearby { ListedPair, listed_pair }
 import ./people { invited }
 import ./sales { sign }
 import ./shippers { add_shipper }
@@ -70,6 +71,41 @@ pub fn office_with_a_sale() -> SmallOffice {
   (sold_trip, acme) = (add_trip(dee, monday_memphis(), 285, "12"), add_shipper(sam, "Acme"))
   sign(sam, sold_trip, add_load(sam, acme, monday_memphis()))
   SmallOffice { meg, max, dee, sam, sue, sold_trip, acme }
+}
+
+pub fn lane_between(from: Town, to: Town, weekday: Weekday = :tuesday) -> Lane {
+  Lane { route: Route { from, to }, weekday, trailer: :dry_van }
+}
+
+pub fn west_memphis_pair() -> ListedPair { listed_pair("Memphis, TN", "West Memphis, AR", 9) }
+pub fn nixa_pair() -> ListedPair { listed_pair("Nixa, MO", "Springfield, MO", 12) }
+
+pub data NearbyOffice {
+  meg: TestClient,
+  dee: TestClient,
+  sam: TestClient,
+  sue: TestClient,
+  trip: Text,
+  acme: Text,
+  acme_load: Text,
+  bolt_load: Text,
+  cask: Text,
+  cask_load: Text,
+}
+
+// The only trip is truck 12's 285 miles from Memphis. Sue's Bolt has a load between the same towns,
+// Sam's Acme has one from West Memphis, and Sue's Cask has one from West Memphis to Nixa.
+pub fn office_with_pairs() -> NearbyOffice {
+  meg = invited("Meg", :manager).0
+  (dee, sam, sue) = (dispatcher(), salesperson("Sam"), salesperson("Sue"))
+  trip = add_trip(dee, memphis(), 285, "12")
+  for pair in [west_memphis_pair(), nixa_pair()] { dee.send(Server.nearby.add(pair)) }
+  (acme, bolt, cask) =
+    (add_shipper(sam, "Acme"), add_shipper(sue, "Bolt"), add_shipper(sue, "Cask"))
+  acme_load = add_load(sam, acme, home_from("West Memphis, AR", :tuesday))
+  bolt_load = add_load(sue, bolt, memphis())
+  cask_load = add_load(sue, cask, lane_between("West Memphis, AR", "Nixa, MO"))
+  NearbyOffice { meg, dee, sam, sue, trip, acme, acme_load, bolt_load, cask, cask_load }
 }
 
 // What gets typed or pasted around the parts of a name.

@@ -145,11 +145,11 @@ fn chances(fills: [Fill], demand: Demand) -> List<Chance> {
 }
 
 fn totals(db: State, for_sale: Market) -> Totals {
-  empty = for_sale.trips.sum(trip => trip.miles)
+  filled = db.sales.all().keys().sum(trip_id => db.filled_miles(trip_id))
   Totals {
-    empty,
+    empty: db.trips.all().values().sum(trip => trip.miles) - filled,
     reachable: for_sale.reachable_miles(),
-    filled: db.trips.all().values().sum(trip => trip.miles) - empty,
+    filled,
     dollars: db.sales.all().values().sum(sale => sale.terms.rate),
   }
 }

@@ -151,6 +151,10 @@ pub State is saved_state.Stored {
     loads = checks.keeps_rule("a sold load isn't changed or removed", sold_loads_stay)
     proved require loads
 
+    still_matched =
+      checks.keeps_rule("no change of miles or pairs undoes a match", matches_last(before, after))
+    proved require still_matched
+
     shippers =
       checks.keeps_rule("a shipper that has a trip isn't removed", customers_stay(before, after))
     proved require shippers
@@ -159,6 +163,9 @@ pub State is saved_state.Stored {
       "a shipper's loads and calls go when it does",
       leaves_nothing_behind(before, after),
     )
+
+    // Between them, the rules above leave no way for a sold trip to stop matching its load.
+    proved require if before.all_deals_match() and checks.have_passed() { after.all_deals_match() }
 
     checks.guard_rule("a town is saved in one spelling", adds_no_second_spelling(before, after))
     proved require if before.spells_towns_one_way() and checks.have_passed() {
@@ -194,7 +201,17 @@ fn sales_match(before: State, after: State) -> Bool {
 fn carries_its_load(db: State, trip_id: Str, sale: Sale) -> Bool {
   trip = db.trips.get(trip_id) else return false
   load = db.loads.get(sale.load_id) else return false
-  load.shipper_id == sale.shipper_id and load.lane == trip.lane
+  load.shipper_id == sale.shipper_id
+    and matching.miles_removed(db.nearby, load.lane, trip.lane, trip.miles) > 0
+}
+
+fn matches_last(before: State, after: State) -> Bool {
+  after.trips.all_changes(before.trips, (id, was, _) => {
+    was is none or not after.sales.has(id) or after.filled_miles(id) > 0
+  })
+    and after.nearby.all_changes(before.nearby, (_, was, _) => {
+      was is none or after.unmatched_sale() is none
+    })
 }
 
 fn loads_have_one_trip(before: State, after: State) -> Bool {

@@ -78,7 +78,10 @@ fn line_by(user_id: Str, what: Happening) -> Event {
 }
 
 fn broken_without_record(user_id: Str, role: Role, make_edit: fn(edit State)) -> Text {
-  before = starting_state()
+  broken_from(starting_state(), user_id, role, make_edit)
+}
+
+fn broken_from(before: State, user_id: Str, role: Role, make_edit: fn(edit State)) -> Text {
   var after = copy before, tx = saved_state.fake_tx(user_id, Moment.epoch(), role.rank())
   make_edit(edit after)
   saved_state.run_rules(before, after, edit tx)
@@ -182,6 +185,27 @@ test "a trip is only sold to a load that matches it" {
     each(sale_of("paper"), sale_of("no such load"), Sale { ..sale_of("cream"), shipper_id: "idle" })
   expect broken_by("sam", :manager, db => db.sales.put("open", sale))
     == "a trip is only sold to a load that matches it"
+}
+
+// Sam's sold load goes to Nixa, 12 miles from where its trip ends. A dispatcher then makes the
+// edit.
+fn broken_near_nixa(make_edit: fn(edit State)) -> Text {
+  var before = starting_state()
+  to_nixa = Lane { ..tulsa(), route: Route { from: "Tulsa, OK", to: "Nixa, MO" } }
+  before.loads.put("milk", Load { shipper_id: "acme", lane: to_nixa })
+  before.trips.put("sold", Trip { lane: tulsa(), miles: 100, truck: "sold" })
+  broken_from(before, "dee", :dispatcher, make_edit)
+}
+
+test "no change of miles or pairs undoes a match" {
+  (rule, pair) =
+    ("no change of miles or pairs undoes a match", paired("Nixa, MO", "Springfield, MO"))
+  expect broken_near_nixa(db => db.nearby.remove(pair)) == rule
+  expect broken_near_nixa(db => db.nearby.put(pair, 100)) == rule
+  expect broken_near_nixa(db => db.nearby.put(pair, 99)) == ""
+  trip = Trip { lane: tulsa(), miles: 12, truck: "sold" }
+  expect broken_near_nixa(db => db.trips.put("sold", trip)) == rule
+  expect broken_near_nixa(db => db.trips.put("sold", Trip { ..trip, miles: 13 })) == ""
 }
 
 // No line can give the lane of such a trip, so the rule on the history is the first to object.

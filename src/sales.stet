@@ -1,7 +1,7 @@
 // Selling an open trip to carry a load, on trial or under contract.
 import calls { Seen }
 import server/backend { ServerZone, Tx, User }
-import ../share/lanes { Lane }
+import ../share/lanes { Lane, Route }
 import ./access
 import ./account
 import ./dates
@@ -13,8 +13,26 @@ import ./state { Load, Sale, Shipper, State, Trip }
 
 pub type Terms = state.Terms
 
-// What the salesperson is looking at when they name a rate.
-pub data Offer { trip_id: Text, load_id: Text, lane: Lane, miles: Int }
+// What the salesperson is looking at when they name a rate. The lane and the miles are the trip's.
+pub data Offer {
+  trip_id: Text,
+  load_id: Text,
+  lane: Lane,
+  miles: Int,
+  load_route: Route,
+  removed: Int,
+}
+
+fn Offer.new(db: State, trip_id: Str, trip: Trip, load_id: Str, load: Load) -> Offer {
+  Offer {
+    trip_id,
+    load_id,
+    lane: trip.lane,
+    miles: trip.miles,
+    load_route: load.lane.route,
+    removed: matching.miles_removed(db.nearby, load.lane, trip.lane, trip.miles),
+  }
+}
 
 // A rival that the sale would cost some miles.
 pub data Setback { key shipper_id: Text, name: Text, was: Position, would_be: Position }
@@ -32,7 +50,7 @@ export query offer(user: User, db: State, trip_id: Text, load_id: Text) -> Offer
   load = access.own_load(db, user, load_id)
   trip = access.trip(db, user, trip_id, :sell)
   OfferPage {
-    offer: Offer { trip_id, load_id, lane: trip.lane, miles: trip.miles },
+    offer: Offer(db, trip_id, trip, load_id, load),
     truck: trip.truck,
     shipper_id: load.shipper_id,
     shipper: access.own_shipper(db, user, load.shipper_id).name,
@@ -86,7 +104,7 @@ export mutation sell(
   load = access.own_load(db, user, load_id)
   trip = access.trip(db, user, trip_id, :sell)
   if obstacle(db, trip_id, trip, load_id, load) is some(reason) { fail calls.invalid(reason) }
-  seen.check_unchanged(Offer { trip_id, load_id, lane: trip.lane, miles: trip.miles })
+  seen.check_unchanged(Offer(db, trip_id, trip, load_id, load))
   if terms.agreement is :trial(last_day) {
     dates.check_not_past(last_day, dates.today(tx.now, zone), "The trial's last day")
   }
@@ -97,14 +115,17 @@ export mutation sell(
   forget_refusal(edit db, user, load.shipper_id)
 }
 
-// Whether it's an open trip as it's saved, and a matching unsold load of a shipper of the user's.
+// Whether it's an open trip and a matching unsold load of a shipper of the user's, as they're
+// saved.
 spec fn is_fair(db: State, user: User, asked: Offer) -> Bool {
   db.trips.row(asked.trip_id) is some(trip)
     and trip.lane == asked.lane
     and trip.miles == asked.miles
     and db.sales.row(asked.trip_id) is none
     and db.loads.row(asked.load_id) is some(load)
-    and load.lane == asked.lane
+    and load.lane.route == asked.load_route
+    and asked.removed == matching.removable(db.nearby, load.lane, trip.lane, trip.miles)
+    and asked.removed > 0
     and not market.has_trip(db, asked.load_id)
     and access.works_on(db, user, load.shipper_id)
 }
@@ -122,7 +143,7 @@ fn obstacle(db: State, trip_id: Str, trip: Trip, load_id: Str, load: Load) -> Te
   claim (result is none)
     == (db.sales.row(trip_id) is none
       and db.sales.count_by(it => it.load, load_id) == 0
-      and load.lane == trip.lane)
+      and matching.removable(db.nearby, load.lane, trip.lane, trip.miles) > 0)
 
   if db.sales.get(trip_id) is some(sale) {
     buyer = db.shipper_name(sale.shipper_id)
@@ -130,8 +151,8 @@ fn obstacle(db: State, trip_id: Str, trip: Trip, load_id: Str, load: Load) -> Te
   }
 
   if db.is_load_sold(load_id) { return "This load already has a trip." }
-  if not matching.matches(load.lane, trip.lane) {
-    return "This load doesn't match the trip. Its direction, towns, day and trailer all have to fit."
+  if matching.miles_removed(db.nearby, load.lane, trip.lane, trip.miles) == 0 {
+    return "This load doesn't match the trip. Its direction, towns, day and trailer all have to fit, and it has to remove some miles."
   }
 
   none

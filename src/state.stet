@@ -11,6 +11,7 @@ import ../share/lanes { Lane, Route, Weekday }
 import ../share/towns
 import ../share/towns { Town }
 import ../share/statuses { Outcome, Progress }
+import ./matching
 import ./names
 import ./roles { Role }
 
@@ -179,6 +180,36 @@ pub fn State.has_deal(self, shipper_id: Str) -> Bool {
   claim result == any _, sale in @sales.contents() { sale.shipper_id == shipper_id }
 
   @sales.count_by(it => it.shipper, shipper_id) > 0
+}
+
+// The empty miles that the deal on this trip removes. It's 0 if the trip isn't sold.
+pub fn State.filled_miles(self, trip_id: Str) -> Int {
+  claim result == @filled_by_the_rule(trip_id)
+
+  sale = @sales.get(trip_id) else return 0
+  (some(trip), some(load)) = (@trips.get(trip_id), @loads.get(sale.load_id)) else return 0
+  matching.miles_removed(@nearby, load.lane, trip.lane, trip.miles)
+}
+
+pub spec fn State.filled_by_the_rule(self, trip_id: Str) -> Int {
+  if @sales.row(trip_id) is some(sale)
+      and @trips.row(trip_id) is some(trip)
+      and @loads.row(sale.load_id) is some(load) {
+    matching.removable(@nearby, load.lane, trip.lane, trip.miles)
+  } else {
+    0
+  }
+}
+
+pub spec fn State.all_deals_match(self) -> Bool {
+  every trip_id, _ in @sales.contents() { @filled_by_the_rule(trip_id) > 0 }
+}
+
+// Gives a sale whose load doesn't match its trip. A change that would leave one is refused.
+pub fn State.unmatched_sale(self) -> Sale? {
+  claim (result is none) == @all_deals_match()
+
+  @sales.all().to_list().first_where(((trip_id, _)) => @filled_miles(trip_id) == 0)?.1
 }
 
 // Whether no other account has this one's name, in any spelling.

@@ -132,6 +132,13 @@ export mutation change(
   }
 
   db.trips.put(id, changed)
+  if db.sales.get(id) is some(sale) and db.filled_miles(id) == 0 {
+    fail calls.invalid(
+      "The deal with {db.shipper_name(sale.shipper_id)} would then remove no empty miles.",
+      field: "miles",
+    )
+  }
+
   Plan(changed)
 }
 

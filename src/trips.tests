@@ -29,6 +29,11 @@ pub fn add_trip(planner: TestClient, lane: Lane, miles: Miles, truck: Truck) -> 
   added?.id else panic("it has just been added")
 }
 
+pub fn correcting_miles(planner: TestClient, trip_id: Str, miles: Miles) -> ExportCall<Plan> {
+  plan = planner.send(Server.trips.one(trip_id)).plan
+  Server.trips.change(trip_id, Edit.of(plan, Plan { ..plan, miles }))
+}
+
 fn fill_in_trip(tab: BrowserTab) {
   tab.click("Add a trip")
   tab.type("Empty from", "Memphis, TN")
