@@ -31,3 +31,14 @@ pub fn Route.as_pair(self) -> Text { "{@from} and {@to}" }
 pub data Lane { route: Route, weekday: Weekday, trailer: Trailer }
 
 pub fn Lane.text(self) -> Text { "{@route.text()}, {@weekday.label}, {@trailer.label}" }
+
+// Anything from none to all of a trip's miles.
+pub type PartMiles = Int where 0 <= it <= 5_000
+
+// A load's own route, and what it does to the empty miles of a trip that carries it.
+pub data Haul { route: Route, removed: PartMiles, still_empty: PartMiles }
+
+pub fn Haul.miles_text(self) -> Text {
+  unit = if @removed == 1 { "mile" } else { "miles" }
+  "{@removed.with_commas()} {unit} removed, {@still_empty.with_commas()} still empty"
+}

@@ -21,6 +21,9 @@ td small { display: block; color: var(--muted-foreground) }
 /* Facts that are words need less size than figures do. */
 .stats.facts dd { font-size: 1.35rem }
 
+.both-routes { margin-block: 1rem; padding-inline-start: 0.75rem; border-inline-start: 3px solid var(--primary) }
+.both-routes p { margin: 0 }
+
 /* Forms */
 .short-form { max-width: 28rem }
 .pair { display: grid; grid-template-columns: repeat(auto-fit, minmax(7.5rem, 1fr)); gap: 1rem }

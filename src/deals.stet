@@ -3,12 +3,13 @@ import calls { Edit, Seen }
 import fields
 import time
 import server/backend { Now, ServerZone, Tx, User }
-import ../share/lanes { Lane }
+import ../share/lanes { Haul, Lane }
 import ../share/statuses { DealStatus }
 import ./access
 import ./account
 import ./dates
 import ./history
+import ./matching
 import ./roles { Role }
 import ./state { Reason, Sale, State, Terms }
 
@@ -22,11 +23,13 @@ pub data Deal {
   release_request: Text?,
 }
 
+// The lane and the miles are the trip's.
 pub data ListedDeal {
   deal: Deal,
   status: DealStatus,
   lane: Lane,
   miles: Int,
+  haul: Haul,
   shipper_id: Text,
   shipper: Text,
   seller: Text,
@@ -63,6 +66,7 @@ pub fn on_trip(db: State, user: User, trip_id: Str, today: time.Date) -> ListedD
     status: status_of(sale, today),
     lane: trip.lane,
     miles: trip.miles,
+    haul: matching.haul(db.nearby, db.load_lane(sale), trip.lane, trip.miles),
     shipper_id: sale.shipper_id,
     shipper: db.shipper_name(sale.shipper_id),
     seller: account.name_of(db, sale.seller_id),

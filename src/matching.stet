@@ -1,7 +1,7 @@
 // Which loads fit which trips. Nothing here reads the store.
 part proofs/matching
 
-import ../share/lanes { Lane, Route }
+import ../share/lanes { Haul, Lane, Route }
 import ../share/towns { Town }
 import ./state { Miles, Nearby, TownPair }
 
@@ -23,6 +23,11 @@ pub fn miles_removed(nearby: Nearby, load: Lane, trip: Lane, miles: Miles) -> In
   to_pickup = miles_between(nearby, trip.route.from, load.route.from) else return 0
   to_home = miles_between(nearby, load.route.to, trip.route.to) else return 0
   max(0, miles - to_pickup - to_home)
+}
+
+pub fn haul(nearby: Nearby, load: Lane, trip: Lane, miles: Miles) -> Haul {
+  removed = miles_removed(nearby, load, trip, miles)
+  Haul { route: load.route, removed, still_empty: miles - removed }
 }
 
 fn miles_between(nearby: Nearby, one: Town, other: Town) -> Int? {

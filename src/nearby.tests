@@ -1,7 +1,7 @@
 import calls { ExportCall }
 import tasks
 import test_tabs { BrowserTab, css }
-import server/scenarios { TestClient, becomes_true, kill, start }
+import server/scenarios { TestClient, becomes_true, kill, start, wait }
 import ../share/towns { Town }
 import ./account { joined, signed_in }
 import ./deals { deal_on }
@@ -231,5 +231,107 @@ test "a mistake in a pair is explained, and nothing is saved" with test_tabs {
     )
     enter_pair(tab, town, "Memphis, TN", miles)
     expect tab.is_visible(reason) and pairs_for(dee).is_empty()
+  })
+}
+
+fn figures_for(viewer: TestClient) -> (Int, Int) {
+  totals = viewer.send(Server.prospects.list()).totals
+  (totals.filled, totals.empty)
+}
+
+test "a deal from nearby towns shows both routes, and the history keeps them" with test_tabs {
+  play(() => {
+    office = office_with_pairs()
+    (dee, trip_id) = (office.dee, office.trip)
+    load_line = "Load: West Memphis, AR → Nixa, MO"
+    both: List<Text> = [
+      "Trip: Memphis, TN → Springfield, MO",
+      load_line,
+      "264 miles removed, 21 still empty",
+    ]
+    tab = office.sue.open_tab("/sell/{trip_id}/{office.cask_load}")
+    expect tab.texts(css(".both-routes p")) == both
+    tab.type("Rate for each load, in dollars", "600")
+    tab.click("Sell this trip")
+    expect tab.is_visible("Sold. That's 264 fewer empty miles a week.")
+    expect figures_for(dee) == (264, 21)
+
+    routes: List<Text> = [memphis().text(), load_line]
+    tab.visit("/trips/{trip_id}")
+    expect tab.texts(css(".deal .both-routes p")) == both
+    expect tab.texts(css(".event small")) == routes
+    tab.visit("/deals")
+    expect ["Memphis, TN → Springfield, MO", load_line, both[2]].all(
+      it => tab.has_text(css("tbody"), it)
+    )
+    expect tab.texts(css(".event small")) == routes
+    tab.visit("/trips")
+    expect tab.texts(css(".day hgroup p")) == ["21 mi empty"]
+
+    _ = dee.send(correcting(nixa_pair(), 14))
+    expect figures_for(dee) == (262, 23)
+    expect dee.send(Server.history.of_trip(trip_id)).size == 1
+
+    dee.send(Server.deals.release(Seen.of(deal_on(dee, trip_id))))
+    dee.send(unpairing(west_memphis_pair()))
+    dee.send(unpairing(ListedPair { ..nixa_pair(), miles: 14 }))
+    for address in ["/deals", "/trips/{trip_id}"] {
+      expect dee.open_tab(address).texts(css(".event small")) == routes + routes
+    }
+  })
+}
+
+test "a deal between its trip's own towns shows one route" with test_tabs {
+  play(() => {
+    office = office_with_pairs()
+    expect not office.sue.open_tab("/sell/{office.trip}/{office.bolt_load}")
+      .screen()
+      .contains("Load:")
+    sign(office.sue, office.trip, office.bolt_load)
+    for address in ["/deals", "/trips/{office.trip}"] {
+      expect not office.sue.open_tab(address).screen().contains("Load:")
+    }
+  })
+}
+
+test "a seller whose miles change under them is stopped, and then sees the new ones"
+    with test_tabs {
+  play(() => {
+    office = office_with_pairs()
+    tab = office.sam.open_tab("/sell/{office.trip}/{office.acme_load}")
+    expect tab.is_visible("276 miles removed, 9 still empty")
+    tab.type("Rate for each load, in dollars", "600")
+    _ = office.dee.send(correcting(west_memphis_pair(), 20))
+    wait(each(0s, 15s))
+    tab.click("Sell this trip")
+    expect becomes_true(15s, () => tab.is_visible("265 miles removed, 20 still empty"))
+    expect figures_for(office.dee) == (0, 285)
+    tab.click("Sell this trip")
+    expect figures_for(office.dee) == (265, 20)
+  })
+}
+
+test "the forms say whose deal is in the way" with test_tabs {
+  play(() => {
+    office = office_with_pairs()
+    sign(office.sam, office.trip, office.acme_load)
+    none_left = "The deal with Acme would then remove no empty miles."
+    tab = office.dee.open_tab("/trips/{office.trip}")
+    tab.click("Edit trip")
+    tab.type("Miles", "9")
+    tab.click("Save trip")
+    expect tab.is_visible(none_left)
+    tab.type("Miles", "10")
+    tab.click("Save trip")
+    expect tab.is_visible("1 mile removed, 9 still empty")
+
+    tab.visit("/nearby")
+    tab.click("Remove Memphis, TN and West Memphis, AR")
+    tab.click("Remove")
+    expect tab.screen().contains("The deal with Acme relies on this pair.")
+    tab.click("Edit Memphis, TN and West Memphis, AR")
+    tab.type("Miles by road", "10")
+    tab.click("Save pair")
+    expect tab.is_visible(none_left)
   })
 }

@@ -318,6 +318,7 @@ fn new_lines_are_true(before: State, after: State, tx: saved_state.Tx) -> Bool {
 fn names_deal(event: Event, db: State, trip_id: Str) -> Bool {
   sale = db.sales.get(trip_id) else return false
   db.trips.get(trip_id)?.lane == event.lane
+    and db.loads.get(sale.load_id)?.lane.route == (event.load_route else event.lane.route)
     and db.shippers.get(sale.shipper_id)?.name == event.shipper
 }
 

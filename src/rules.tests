@@ -61,7 +61,9 @@ fn broken_by(user_id: Str, role: Role, make_edit: fn(edit State)) -> Text {
       if old_sale == new_sale { continue }
       shipper = db.shipper_name(new_sale?.shipper_id else "acme")
       line = line_by(user_id, happening(old_sale, new_sale))
-      db.history.insert((trip_id, "2"), Event { ..line, shipper })
+      route = db.loads.get(new_sale?.load_id else "milk")?.lane.route
+      load_route = if route == line.lane.route { none } else { route }
+      db.history.insert((trip_id, "2"), Event { ..line, shipper, load_route })
     }
   })
 }
@@ -181,8 +183,7 @@ test "only a dispatcher releases a sold trip" {
 }
 
 test "a trip is only sold to a load that matches it" {
-  sale =
-    each(sale_of("paper"), sale_of("no such load"), Sale { ..sale_of("cream"), shipper_id: "idle" })
+  sale = each(sale_of("paper"), Sale { ..sale_of("cream"), shipper_id: "idle" })
   expect broken_by("sam", :manager, db => db.sales.put("open", sale))
     == "a trip is only sold to a load that matches it"
 }
@@ -197,6 +198,17 @@ fn broken_near_nixa(make_edit: fn(edit State)) -> Text {
   broken_from(before, "dee", :dispatcher, make_edit)
 }
 
+test "a line about a load from nearby towns has the load's route too" {
+  to_nixa = Route { from: "Tulsa, OK", to: "Nixa, MO" }
+  load_route = each<Route?>(to_nixa, tulsa().route, none)
+  broken = broken_near_nixa(db => {
+    db.sales.remove("sold")
+    db.history.insert(("sold", "2"), Event { ..line_by("dee", :released), load_route })
+  })
+
+  expect broken == if load_route == to_nixa { "" } else { untrue }
+}
+
 test "no change of miles or pairs undoes a match" {
   (rule, pair) =
     ("no change of miles or pairs undoes a match", paired("Nixa, MO", "Springfield, MO"))
@@ -208,13 +220,14 @@ test "no change of miles or pairs undoes a match" {
   expect broken_near_nixa(db => db.trips.put("sold", Trip { ..trip, miles: 13 })) == ""
 }
 
-// No line can give the lane of such a trip, so the rule on the history is the first to object.
-test "a trip that doesn't exist isn't sold" {
-  expect broken_by("sam", :manager, db => db.sales.put("no such trip", sale_of("cream"))) == untrue
+// No line can give the routes of such a deal, so the rule on the history is the first to object.
+test "a trip or a load that doesn't exist isn't sold" {
+  (trip_id, sale) = each(("no such trip", sale_of("cream")), ("open", sale_of("no such load")))
+  expect broken_by("sam", :manager, db => db.sales.put(trip_id, sale)) == untrue
 
   before = starting_state()
   var after = copy before
-  after.sales.put("no such trip", sale_of("cream"))
+  after.sales.put(trip_id, sale)
   expect not sales_match(before, after)
 }
 
@@ -287,6 +300,7 @@ test "a line has the person, the time, the lane and the shipper of its change" {
     Event { ..line, at: line.at + 1s },
     Event { ..line, lane: memphis() },
     Event { ..line, shipper: "Cask" },
+    Event { ..line, load_route: memphis().route },
   )
   expect broken_with_line("open", sale_of("cream"), wrong) == untrue
 }

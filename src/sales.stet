@@ -1,7 +1,7 @@
 // Selling an open trip to carry a load, on trial or under contract.
 import calls { Seen }
 import server/backend { ServerZone, Tx, User }
-import ../share/lanes { Lane, Route }
+import ../share/lanes { Haul, Lane }
 import ./access
 import ./account
 import ./dates
@@ -14,14 +14,7 @@ import ./state { Load, Sale, Shipper, State, Trip }
 pub type Terms = state.Terms
 
 // What the salesperson is looking at when they name a rate. The lane and the miles are the trip's.
-pub data Offer {
-  trip_id: Text,
-  load_id: Text,
-  lane: Lane,
-  miles: Int,
-  load_route: Route,
-  removed: Int,
-}
+pub data Offer { trip_id: Text, load_id: Text, lane: Lane, miles: Int, haul: Haul }
 
 fn Offer.new(db: State, trip_id: Str, trip: Trip, load_id: Str, load: Load) -> Offer {
   Offer {
@@ -29,8 +22,7 @@ fn Offer.new(db: State, trip_id: Str, trip: Trip, load_id: Str, load: Load) -> O
     load_id,
     lane: trip.lane,
     miles: trip.miles,
-    load_route: load.lane.route,
-    removed: matching.miles_removed(db.nearby, load.lane, trip.lane, trip.miles),
+    haul: matching.haul(db.nearby, load.lane, trip.lane, trip.miles),
   }
 }
 
@@ -123,9 +115,10 @@ spec fn is_fair(db: State, user: User, asked: Offer) -> Bool {
     and trip.miles == asked.miles
     and db.sales.row(asked.trip_id) is none
     and db.loads.row(asked.load_id) is some(load)
-    and load.lane.route == asked.load_route
-    and asked.removed == matching.removable(db.nearby, load.lane, trip.lane, trip.miles)
-    and asked.removed > 0
+    and load.lane.route == asked.haul.route
+    and asked.haul.removed == matching.removable(db.nearby, load.lane, trip.lane, trip.miles)
+    and asked.haul.removed > 0
+    and asked.haul.still_empty == trip.miles - asked.haul.removed
     and not market.has_trip(db, asked.load_id)
     and access.works_on(db, user, load.shipper_id)
 }

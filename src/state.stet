@@ -141,9 +141,16 @@ pub type Happening =
   | kept
   | released
 
-// The lane and the shipper's name are copied, so that this still reads true once they've changed or
-// gone.
-pub data Event { at: Moment, user_id: Text, lane: Lane, shipper: Text, what: Happening }
+// The routes and the shipper's name are copied, so that this still reads true once they've changed
+// or gone. `load_route` is none if the load's towns were its trip's.
+pub data Event {
+  at: Moment,
+  user_id: Text,
+  lane: Lane,
+  shipper: Text,
+  what: Happening,
+  load_route: Route? = none,
+}
 
 pub data EventIndexes { in_order: store.Index<Text> }
 
@@ -231,6 +238,10 @@ pub fn State.namesake(self, user_id: Str) -> Text? {
 
 pub fn State.shipper_name(self, id: Str) -> Text {
   @shippers.get(id)?.name else panic("a shipper outlasts its loads and sales")
+}
+
+pub fn State.load_lane(self, sale: Sale) -> Lane {
+  @loads.get(sale.load_id)?.lane else panic("a sold load isn't removed")
 }
 
 pub State is store.Tables

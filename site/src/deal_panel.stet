@@ -5,6 +5,7 @@ import widgets/dialog
 import widgets/toasts
 import ../../src/deals { ListedDeal }
 import ./deal_forms { AskReleaseDialog, TermsDialog }
+import ./lane_facts { BothRoutes }
 import ./terms_fields { per_mile }
 
 pub view DealPanel(listed: ListedDeal) {
@@ -15,6 +16,7 @@ pub view DealPanel(listed: ListedDeal) {
       <h2>"Sold to " <a href="/shippers/{listed.shipper_id}">{listed.shipper}</a></h2>
       <span class="badge {listed.status.tone}">{listed.status.label}</span>
     </header>
+    <BothRoutes trip={listed.lane.route} haul={listed.haul}/>
     <p>
       "${@terms.rate.with_commas()} a load, which is {per_mile(@terms.rate, listed.miles)} a mile."
     </p>

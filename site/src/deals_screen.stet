@@ -35,7 +35,9 @@ view DealTable(all: List<ListedDeal>) {
   live columns = [
     column("shipper", "Shipper"),
     column("status", "Status", options: @statuses, cell_class: "card-top"),
-    column("lane.route.from", "Trip", also_shows: ["lane.route.to", "lane.weekday"]),
+    column("lane.route.from", "Trip", also_shows: [
+      "lane.route.to", "lane.weekday", "haul.route.from", "haul.route.to",
+    ]),
     column("miles", "Miles"),
     column("deal.terms.rate", "Rate"),
     column("seller", "Sold by", filter: true),
@@ -55,6 +57,10 @@ view DealTable(all: List<ListedDeal>) {
         "lane.route.from" => <div>
           {listed.lane.route.text()}
           <small>"{listed.lane.weekday.label} · {listed.lane.trailer.label}"</small>
+          if listed.haul.route != listed.lane.route {
+            <small>"Load: {listed.haul.route.text()}"</small>
+            <small>{listed.haul.miles_text()}</small>
+          }
         </div>
         "deal.terms.rate" => <div class="rate">
           "${listed.deal.terms.rate.with_commas()} "

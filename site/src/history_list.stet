@@ -13,7 +13,8 @@ pub view HistoryList(entries: List<Entry>, shows_lanes: Bool) {
       <li class="event">
         <div>
           <p>{sentence(entry)}</p>
-          if shows_lanes { <small>{entry.lane.text()}</small> }
+          if shows_lanes or entry.load_route is not none { <small>{entry.lane.text()}</small> }
+          if entry.load_route is some(route) { <small>"Load: {route.text()}"</small> }
         </div>
         <RelativeTime class="muted" at={entry.at} is_past={true}/>
       </li>

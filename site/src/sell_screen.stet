@@ -5,7 +5,7 @@ import router
 import widgets/toasts
 import ../../src/ranking { Position }
 import ../../src/sales { OfferPage, Setback, Terms }
-import ./lane_facts { LaneFacts }
+import ./lane_facts { BothRoutes, LaneFacts }
 import ./layout { FormButtons, Shell }
 import ./terms_fields { TermsFields }
 
@@ -18,6 +18,9 @@ view SellScreen(trip_id: Text, load_id: Text) at "/sell/{trip_id}/{load_id}" in 
     <hgroup><h1>"Sign {@sale.shipper}"</h1><p>{@offer.lane.route.text()}</p></hgroup>
   </header>
   <LaneFacts lane={@offer.lane} miles={@offer.miles} truck={@sale.truck}/>
+  if @offer.haul.removed > 0 {
+    <BothRoutes trip={@offer.lane.route} haul={@offer.haul}/>
+  }
   if @sale.obstacle is some(reason) {
     <p class="alert warning" role="alert">{reason}</p>
     <a href="/shippers/{@sale.shipper_id}">"Back to {@sale.shipper}"</a>
@@ -40,7 +43,7 @@ view SellForm(sale: OfferPage) {
     on.submit={
       await Server.sales.sell(@decision.seen, form)
       toasts.show(
-        "Sold. That's {sale.offer.miles.with_commas()} fewer empty miles a week.",
+        "Sold. That's {sale.offer.haul.removed.with_commas()} fewer empty miles a week.",
         kind: :success,
       )
       router.replace("/shippers/{sale.shipper_id}")

@@ -37,7 +37,7 @@ view TripsScreen() at "/trips" in Shell {
 }
 
 view Day(day: Weekday, that_day: List<ListedTrip>) {
-  live empty_miles = that_day.filter(trip => trip.sold is none).sum(trip => trip.plan.miles)
+  live empty_miles = that_day.sum(trip => trip.sold?.haul.still_empty else trip.plan.miles)
 
   <section class="day" aria-label={day.label}>
     <hgroup>
