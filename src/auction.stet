@@ -48,13 +48,17 @@ pub fn Auction.pairs(self) -> List<Pair> {
   pairs.sorted_by(pair => pair.load)
 }
 
-pub fn Auction.prices(self) -> List<Int> {
-  var prices = List.filled(@gains.size, 0)
+pub fn Auction.miles(self) -> Int { @pairs().sum(pair => Int(@gains[pair.load][pair.trip])) }
+
+// Splits the miles of each pair between its load, which gets its price, and its trip.
+pub fn Auction.shares(self, trip_count: Size) -> (List<Int>, List<Int>) {
+  var of_loads = List.filled(@gains.size, 0), of_trips = List.filled(trip_count, 0)
   for lot in @lots {
-    for load in lot.loads { prices[load] = lot.price }
+    for load in lot.loads { of_loads[load] = lot.price }
+    for carrier in lot.carriers { of_trips[carrier.trip] = @worth(lot, carrier) }
   }
 
-  prices
+  (of_loads, of_trips)
 }
 
 // Whether the loads would remove more miles if this trip were there too.

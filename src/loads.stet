@@ -3,6 +3,7 @@ import calls { Edit, Seen }
 import server/backend { Tx, User }
 import ../share/lanes { Lane, Route, Trailer, Weekday, Weekdays }
 import ./access
+import ./board { Board }
 import ./market
 import ./outlooks
 import ./outlooks { Outlook }
@@ -21,7 +22,7 @@ pub data LoadOutlook { load: ListedLoad, outlook: Outlook }
 export query list(user: User, db: State, shipper_id: Text) -> List<LoadOutlook> {
   _ = access.shipper(db, user, shipper_id, :look)
   open = market.open_trips(db)
-  fills = ranking.standing(market.candidate(db, shipper_id), open).fills
+  fills = ranking.standing(market.candidate(db, shipper_id), Board(open, db.nearby)).fills
   listed = db.loads.all_with_key(it => it.shipper, shipper_id).map(row => {
     load = ListedLoad { id: row.key(), lane: row.value().lane }
     LoadOutlook { outlook: outlooks.of_load(db, load.id, load.lane, fills, open), load }

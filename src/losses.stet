@@ -1,9 +1,9 @@
 // What rivals' signings have cost each prospect lately, so that the list can say why one has
 // dropped.
-import ./matching
-import ./matching { OpenTrip }
-import ./ranking
-import ./ranking { Candidate, Fill, Market }
+import ./auction
+import ./board { Board }
+import ./matching { FreeLoad, OpenTrip }
+import ./ranking { Market }
 import ./state { State }
 
 const lately = 168h
@@ -11,28 +11,40 @@ const lately = 168h
 // `was_place` is where it would be if none of the recent sales had been made.
 pub data Loss { miles: Int, buyers: List<Text>, was_place: Int? }
 
-data RecentSale { trip: OpenTrip, shipper_id: Text, load_id: Text }
+data RecentSale { trip: OpenTrip, shipper_id: Text, shipper: Text, load: FreeLoad }
 
 // Gives the loss of each candidate that has had one, by its id.
 pub fn recent(db: State, for_sale: Market, now: Moment) -> Map<Text, Loss> {
-  sales = sales_since(db, now - lately)
-  earlier = before_sales(for_sale, sales).positions()
   var losses = Map<Text, Loss>()
-  for candidate in for_sale.candidates {
-    missed = sales.filter(it => it.shipper_id != candidate.shipper_id and wants(candidate, it.trip))
-    if missed.is_empty() { continue }
-    open = for_sale.trips.filter(trip => wants(candidate, trip))
-    has = ranking.standing(candidate, open)
-    miles = ranking.standing(candidate, open + missed.map(sale => sale.trip)).miles - has.miles
-    if miles == 0 { continue }  // Another truck makes the same trip.
+  sales = sales_since(db, now - lately)
+  if sales.is_empty() { return losses }
+  earlier = before_sales(copy for_sale, sales)
+  (places, board) = (earlier.positions(), Board(earlier.trips, earlier.nearby))
 
-    costly = missed.filter(sale => would_gain(candidate, has.fills, sale.trip))
-    var buyers = List<Text>()
-    for id in Set.of(costly.map(sale => sale.shipper_id)) { buyers.push(db.shipper_name(id)) }
+  // The board has the open trips, and then those of `sales`.
+  first_sold = for_sale.trips.size
+  open = board.bidders.filter(it => it.trip < first_sold)
+  sold = board.bidders.filter(it => it.trip >= first_sold).sorted_by(it => it.trip)
+  for candidate in for_sale.candidates {
+    gains = board.gains(candidate.loads)
+    missed = sold.filter(it => gains.any(row => row[it.trip] > 0)
+      and sales[it.trip - first_sold].shipper_id != candidate.shipper_id)
+    if missed.is_empty() { continue }
+    has = auction.run(gains, open)
+    costly = missed.filter(it => has.would_gain(it))
+    if costly.is_empty() { continue }  // Other trucks make up for them.
+
+    with_missed = board.bidders.filter(it => it.trip < first_sold or sales[it.trip - first_sold].shipper_id != candidate.shipper_id)
+    var buyer_ids = Set<Str>(), buyers = List<Text>()
+    for it in costly {
+      sale = sales[it.trip - first_sold]
+      if buyer_ids.add(sale.shipper_id) { buyers.push(sale.shipper) }
+    }
+
     losses[candidate.shipper_id] = Loss {
-      miles,
+      miles: auction.run(gains, with_missed).miles() - has.miles(),
       buyers,
-      was_place: earlier.get(candidate.shipper_id)?.place,
+      was_place: places.get(candidate.shipper_id)?.place,
     }
   }
 
@@ -46,22 +58,13 @@ fn sales_since(db: State, since: Moment) -> List<RecentSale> {
     RecentSale {
       trip: OpenTrip { id, lane: trip.lane, miles: trip.miles },
       shipper_id: sale.shipper_id,
-      load_id: sale.load_id,
+      shipper: db.shipper_name(sale.shipper_id),
+      load: FreeLoad { id: sale.load_id, lane: db.load_lane(sale) },
     }
   })
 }
 
-fn wants(candidate: Candidate, trip: OpenTrip) -> Bool {
-  candidate.loads.any(load => matching.matches(load.lane, trip.lane))
-}
-
-// Whether it has a load in that lane with no trip, or with a shorter one.
-fn would_gain(candidate: Candidate, fills: [Fill], trip: OpenTrip) -> Bool {
-  candidate.loads.count(load => matching.matches(load.lane, trip.lane))
-    > fills.count(fill => fill.trip.lane == trip.lane and fill.trip.miles >= trip.miles)
-}
-
 fn before_sales(take for_sale: Market, sales: [RecentSale]) -> Market {
-  for sale in sales { for_sale.undo_sale(sale.trip, sale.shipper_id, sale.load_id) }
+  for sale in sales { for_sale.undo_sale(sale.trip, sale.shipper_id, sale.load) }
   for_sale
 }

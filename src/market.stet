@@ -8,7 +8,11 @@ pub fn current(db: State) -> Market {
   claim is_current(result, db)
 
   willing = db.shippers.all().to_list().filter(((_, shipper)) => shipper.progress is not :declined)
-  Market { trips: open_trips(db), candidates: willing.map(((id, _)) => candidate(db, id)) }
+  Market {
+    trips: open_trips(db),
+    candidates: willing.map(((id, _)) => candidate(db, id)),
+    nearby: copy db.nearby,
+  }
 }
 
 pub fn open_trips(db: State) -> List<OpenTrip> {
@@ -45,6 +49,7 @@ pub fn candidate(db: State, shipper_id: Str) -> Candidate {
 
 pub spec fn is_current(for_sale: Market, db: State) -> Bool {
   are_the_open_trips(for_sale.trips, db)
+    and identical(for_sale.nearby, db.nearby)
     and for_sale.candidates.all_distinct(it => it.shipper_id)
     and (every it in for_sale.candidates {
       is_willing(db, it.shipper_id) and has_its_free_loads(it, db)

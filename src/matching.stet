@@ -1,8 +1,10 @@
-// Which loads fit which trips. Nothing here reads the store.
+// Which loads fit which trips. The only table that this reads is that of the nearby towns.
 part proofs/matching
 
-import ../share/lanes { Haul, Lane, Route }
+import ../share/lanes { Haul, Lane }
 import ../share/towns { Town }
+import ./auction
+import ./auction { Bidder, Gains }
 import ./state { Miles, Nearby, TownPair }
 
 // A trip that hasn't been sold.
@@ -63,116 +65,124 @@ pub spec fn empty_run(nearby: Nearby, one: Town, other: Town) -> Int? {
   0
 }
 
-pub fn matches(load: Lane, trip: Lane) -> Bool {
-  claim result
-    == (load.route.from == trip.route.from
-      and load.route.to == trip.route.to
-      and load.weekday == trip.weekday
-      and load.trailer == trip.trailer)
+pub fn matches(nearby: Nearby, load: Lane, trip: OpenTrip) -> Bool {
+  claim result == (removable(nearby, load, trip.lane, trip.miles) > 0)
 
-  load == trip
+  miles_removed(nearby, load, trip.lane, trip.miles) > 0
 }
 
 pub type Difference = weekday | trailer | direction
 
-// The one thing that keeps a load from matching a trip between the same towns, if there's just one.
-// It never counts in the ranking, but a salesperson can ask the shipper about it.
-pub fn near_miss(load: Lane, trip: Lane) -> Difference? {
-  claim if result is not none { not matches(load, trip) }
+// The one thing that keeps a load from matching a trip between the same or nearby towns, if there's
+// just one. It never counts in the ranking, but a salesperson can ask the shipper about it.
+pub fn near_miss(nearby: Nearby, load: Lane, trip: OpenTrip) -> Difference? {
+  claim if result is not none { not matches(nearby, load, trip) }
 
-  if matches(load, trip) { return none }
-  if matches(Lane { ..load, weekday: trip.weekday }, trip) { return :weekday }
-  if matches(Lane { ..load, trailer: trip.trailer }, trip) { return :trailer }
-  way_back = Route { from: load.route.to, to: load.route.from }
-  if matches(Lane { ..load, route: way_back }, trip) { :direction } else { none }
+  if matches(nearby, load, trip) { return none }
+  if matches(nearby, Lane { ..load, weekday: trip.lane.weekday }, trip) { return :weekday }
+  if matches(nearby, Lane { ..load, trailer: trip.lane.trailer }, trip) { return :trailer }
+  if matches(nearby, Lane { ..load, route: load.route.reversed() }, trip) {
+    :direction
+  } else {
+    none
+  }
 }
 
 // A load and the trip that it would fill, by their positions in two lists.
 pub data Pair { load: Size, trip: Size }
 
-// Puts one shipper's loads on trips, so as to remove the most empty miles.
-pub fn pair_up(loads: [FreeLoad], trips: [OpenTrip]) -> List<Pair> {
-  claim every pair in result { is_match(pair, loads, trips) }
+// Puts loads on trips, so as to remove the most empty miles. `gains` has a row for each load, and
+// `bidders` has every trip, longest first.
+pub fn pair_up(gains: [Gains], bidders: [Bidder]) -> List<Pair> {
+  claim every pair in result { gain_of(pair, gains) > 0 }
 
   // No trip or load counts twice.
   claim are_distinct(result)
 
   // No match is left out, unless its load or its trip is used by another.
-  claim leaves_no_match(result, loads, trips)
+  claim leaves_no_match(result, gains)
 
-  // No load could move to a longer trip that's still free.
-  claim every pair in result { is_longest(pair.trip, loads[pair.load].lane, trips, result) }
+  // No load could remove more by moving to a trip that's still free.
+  claim every pair in result { is_on_its_best_trip(pair, result, gains) }
 
   // No other pairing removes more miles.
-  claim every other: List<Pair> {
-    if is_pairing(other, loads, trips) { miles_of(other, trips) <= miles_of(result, trips) }
-  }
+  claim is_unbeaten(result, gains)
 
-  var pairs = List<Pair>()
-  for at, load in loads {
-    // Of the loads so far, all that's claimed above is true, and later pairs only use up trips.
-    invariant are_distinct(pairs)
-    invariant every pair in pairs { pair.load < at and is_match(pair, loads, trips) }
-    invariant every pair in pairs { is_longest(pair.trip, loads[pair.load].lane, trips, pairs) }
-
-    if longest_free(load.lane, trips, pairs) is some(trip) { pairs.push(Pair { load: at, trip }) }
-  }
-
-  prove every other: List<Pair> {
-    if is_pairing(other, loads, trips) { miles_of(other, trips) <= miles_of(pairs, trips) }
-  } by {
-    is_best(loads, trips, pairs, other)
+  found = auction.run(gains, bidders)
+  (pairs, (of_loads, of_trips)) = (found.pairs(), found.shares(bidders.size))
+  if not shares_show_best(pairs, gains, of_loads, of_trips) {
+    panic("the auction finds a best pairing")
   }
 
   pairs
 }
 
-fn longest_free(load: Lane, trips: [OpenTrip], pairs: [Pair]) -> Size? {
-  claim if result is some(best) {
-    best < trips.size
-      and is_free_match(load, trips, best, pairs)
-      and is_longest(best, load, trips, pairs)
-  } else {
-    every trip in 0..trips.size { not is_free_match(load, trips, trip, pairs) }
+// Each load and each trip has a share of miles. If no load would remove more from any trip than
+// their two shares, then no pairing removes more than all of the shares. This one removes that
+// many.
+fn shares_show_best(pairs: [Pair], gains: [Gains], of_loads: [Int], of_trips: [Int]) -> Bool {
+  claim if result { is_pairing(pairs, gains) and is_unbeaten(pairs, gains) }
+
+  if of_loads.size != gains.size or of_loads.any(it => it < 0) or of_trips.any(it => it < 0) {
+    return false
   }
 
-  var longest: Size? = none
-  for at, trip in trips {
-    if not is_free_match(load, trips, at, pairs) { continue }
-    if longest is some(best) and trips[best].miles >= trip.miles { continue }
-    longest = at
+  for load, row in gains {
+    if not is_covered(row, of_loads[load], of_trips) { return false }
   }
 
-  longest
-}
-
-fn is_free_match(load: Lane, trips: [OpenTrip], trip: Size, pairs: [Pair]) -> Bool {
-  require trip < trips.size
-
-  matches(load, trips[trip].lane) and not pairs.any(pair => pair.trip == trip)
-}
-
-pub spec fn is_pairing(pairs: [Pair], loads: [FreeLoad], trips: [OpenTrip]) -> Bool {
-  are_distinct(pairs) and every pair in pairs { is_match(pair, loads, trips) }
-}
-
-pub spec fn miles_of(pairs: [Pair], trips: [OpenTrip]) -> Int {
-  pairs.sum(pair => trips.get(pair.trip)?.miles else 0)
-}
-
-spec fn leaves_no_match(pairs: [Pair], loads: [FreeLoad], trips: [OpenTrip]) -> Bool {
-  every load in 0..loads.size {
-    every trip in 0..trips.size {
-      not matches(loads[load].lane, trips[trip].lane)
-        or pairs.any(pair => pair.load == load or pair.trip == trip)
-    }
+  prove every other: List<Pair> {
+    if is_pairing(other, gains) { miles_of(other, gains) <= of_loads.sum() + of_trips.sum() }
+  } by {
+    collects_at_most_all(other, gains, of_loads, of_trips)
   }
+
+  pairs.all(pair => gain_of(pair, gains) > 0)
+    and repeat_nothing(pairs)
+    and pairs.sum(pair => gain_of(pair, gains)) == of_loads.sum() + of_trips.sum()
 }
 
-spec fn is_match(pair: Pair, loads: [FreeLoad], trips: [OpenTrip]) -> Bool {
-  pair.load < loads.size
-    and pair.trip < trips.size
-    and matches(loads[pair.load].lane, trips[pair.trip].lane)
+fn repeat_nothing(pairs: [Pair]) -> Bool {
+  claim if result { are_distinct(pairs) }
+
+  var loads = Set<Size>(), trips = Set<Size>()
+  for pair in pairs {
+    if not loads.add(pair.load) or not trips.add(pair.trip) { return false }
+  }
+
+  true
+}
+
+fn is_covered(row: [u16], of_load: Int, of_trips: [Int]) -> Bool {
+  claim if result {
+    row.size == of_trips.size and every trip, gain in row { gain <= of_load + of_trips[trip] }
+  }
+
+  if row.size != of_trips.size { return false }
+  for trip, gain in row {
+    if gain > of_load + of_trips[trip] { return false }
+  }
+
+  true
+}
+
+// This is 0 if there's no such load or trip.
+pub fn gain_of(pair: Pair, gains: [Gains]) -> Int {
+  if gains.get(pair.load) is some(row) and row.get(pair.trip) is some(gain) { gain } else { 0 }
+}
+
+pub spec fn is_pairing(pairs: [Pair], gains: [Gains]) -> Bool {
+  are_distinct(pairs) and every pair in pairs { gain_of(pair, gains) > 0 }
+}
+
+pub spec fn miles_of(pairs: [Pair], gains: [Gains]) -> Int {
+  pairs.sum(pair => gain_of(pair, gains))
+}
+
+pub spec fn is_unbeaten(pairs: [Pair], gains: [Gains]) -> Bool {
+  every other: List<Pair> {
+    if is_pairing(other, gains) { miles_of(other, gains) <= miles_of(pairs, gains) }
+  }
 }
 
 spec fn are_distinct(pairs: [Pair]) -> Bool {
@@ -183,8 +193,15 @@ spec fn are_distinct(pairs: [Pair]) -> Bool {
   }
 }
 
-spec fn is_longest(chosen: Size, load: Lane, trips: [OpenTrip], pairs: [Pair]) -> Bool {
-  chosen < trips.size and every trip in 0..trips.size {
-    not is_free_match(load, trips, trip, pairs) or trips[trip].miles <= trips[chosen].miles
+spec fn leaves_no_match(pairs: [Pair], gains: [Gains]) -> Bool {
+  every left: Pair {
+    gain_of(left, gains) == 0 or pairs.any(pair => pair.load == left.load or pair.trip == left.trip)
+  }
+}
+
+spec fn is_on_its_best_trip(chosen: Pair, pairs: [Pair], gains: [Gains]) -> Bool {
+  every trip: Size {
+    pairs.any(pair => pair.trip == trip)
+      or gain_of(Pair { load: chosen.load, trip }, gains) <= gain_of(chosen, gains)
   }
 }

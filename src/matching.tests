@@ -1,3 +1,6 @@
+import random
+import ../share/lanes { Route }
+import ./board { Board }
 import ./office { home_from, lane_between, memphis, tulsa }
 
 pub fn nearby_of(pairs: [(Town, Town, state.PairMiles)]) -> Nearby {
@@ -49,9 +52,11 @@ test "a load that starts where a trip ends, or ends where it starts, never match
   expect miles_removed(nearby, load, lane_between("Branson, MO", "Springfield, MO"), 45) == 0
 }
 
+fn truck_12() -> OpenTrip { OpenTrip { id: "12", lane: memphis(), miles: 285 } }
+
 test "a load matches only if its direction, towns, weekday and trailer all fit" {
   trip = memphis()
-  expect matches(home_from("Memphis, TN", :tuesday, :dry_van), trip)
+  expect matches(around_memphis(), home_from("Memphis, TN", :tuesday, :dry_van), truck_12())
 
   other = each(
     Lane { ..trip, route: Route { from: trip.route.to, to: trip.route.from } },
@@ -60,17 +65,17 @@ test "a load matches only if its direction, towns, weekday and trailer all fit" 
     Lane { ..trip, weekday: :wednesday },
     Lane { ..trip, trailer: :reefer },
   )
-  expect not matches(other, trip)
+  expect not matches(around_memphis(), other, truck_12())
 }
 
 test "a near miss is off in just one way" {
-  trip = memphis()
-  way_out = Route { from: trip.route.to, to: trip.route.from }
-  expect near_miss(Lane { ..trip, weekday: :monday }, trip) == :weekday
-  expect near_miss(Lane { ..trip, trailer: :tanker }, trip) == :trailer
-  expect near_miss(Lane { ..trip, route: way_out }, trip) == :direction
-  expect near_miss(Lane { ..trip, weekday: :monday, trailer: :tanker }, trip) is none
-  expect near_miss(home_from("Tulsa, OK", :tuesday), trip) is none
+  (nearby, trip) = (around_memphis(), truck_12())
+  load = each(memphis(), lane_between("West Memphis, AR", "Nixa, MO"))
+  expect near_miss(nearby, Lane { ..load, weekday: :monday }, trip) == :weekday
+  expect near_miss(nearby, Lane { ..load, trailer: :tanker }, trip) == :trailer
+  expect near_miss(nearby, Lane { ..load, route: load.route.reversed() }, trip) == :direction
+  expect near_miss(nearby, Lane { ..load, weekday: :monday, trailer: :tanker }, trip) is none
+  expect near_miss(nearby, home_from("Tulsa, OK", :tuesday), trip) is none
 }
 
 // There are few lanes, so that generated loads and trips often share one.
@@ -103,5 +108,14 @@ type FewTrips = List<(SomeLane, Miles)> where it.size <= 6
 test "no other pairing removes more miles" (loads: FewLoads, trips: FewTrips) {
   free = loads.map(load => FreeLoad { id: "", lane: load.lane() })
   open = trips.map(((lane, miles)) => OpenTrip { id: "", lane: lane.lane(), miles })
-  expect pair_up(free, open).sum(pair => open[pair.trip].miles) == most_miles(loads, trips)
+  board = Board(open, nearby_of([]))
+  expect pair_up(board.gains(free), board.bidders).sum(pair => open[pair.trip].miles)
+    == most_miles(loads, trips)
+}
+
+// pair_up panics unless the shares show that its answer is a best one.
+test "the auction's answer passes the check, with too many loads to try every way" (seed: u32) {
+  var dice = random.new(seed)
+  (gains, bidders) = auction.some_auction(edit dice, 60)
+  expect pair_up(gains, bidders) == auction.run(gains, bidders).pairs()
 }

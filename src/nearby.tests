@@ -6,14 +6,15 @@ import ../share/towns { Town }
 import ./account { joined, signed_in }
 import ./deals { deal_on }
 import ./history
-import ./loads
+import ./loads { add_load }
 import ./main { play }
 import ./office {
   dispatcher, home_from, lane_between, memphis, nixa_pair, office_with_pairs, salesperson,
   west_memphis_pair,
 }
-import ./prospects
-import ./sales { selling, sign }
+import ./prospects { ranking_on }
+import ./sales { ranking_for, selling, sign }
+import ./shippers { add_shipper }
 import ./trips { add_trip, adding_trip, correcting_miles }
 
 with scenarios
@@ -251,10 +252,17 @@ test "a deal from nearby towns shows both routes, and the history keeps them" wi
     ]
     tab = office.sue.open_tab("/sell/{trip_id}/{office.cask_load}")
     expect tab.texts(css(".both-routes p")) == both
+    expect tab.texts(css(".setback a")) == ["Bolt", "Acme"]
+    expect tab.texts(css(".setback small")) == [
+      "From 285 miles in place 1 to the bottom, with no trip to fill",
+      "From 276 miles in place 2 to the bottom, with no trip to fill",
+    ]
     tab.type("Rate for each load, in dollars", "600")
     tab.click("Sell this trip")
     expect tab.is_visible("Sold. That's 264 fewer empty miles a week.")
-    expect figures_for(dee) == (264, 21)
+    expect tab.is_visible("Fills 264 miles, under contract")
+    tab.visit("/")
+    expect tab.texts(css(".stats dd")) == ["21", "0", "264", "$600"]
 
     routes: List<Text> = [memphis().text(), load_line]
     tab.visit("/trips/{trip_id}")
@@ -273,6 +281,7 @@ test "a deal from nearby towns shows both routes, and the history keeps them" wi
     expect dee.send(Server.history.of_trip(trip_id)).size == 1
 
     dee.send(Server.deals.release(Seen.of(deal_on(dee, trip_id))))
+    expect ranking_for(dee) == ["Bolt 285", "Acme 276", "Cask 262"]
     dee.send(unpairing(west_memphis_pair()))
     dee.send(unpairing(ListedPair { ..nixa_pair(), miles: 14 }))
     for address in ["/deals", "/trips/{trip_id}"] {
@@ -333,5 +342,125 @@ test "the forms say whose deal is in the way" with test_tabs {
     tab.type("Miles by road", "10")
     tab.click("Save pair")
     expect tab.is_visible(none_left)
+  })
+}
+
+// ## The list
+
+test "the list counts loads from nearby towns, and follows a pair's removal" with test_tabs {
+  play(() => {
+    office = office_with_pairs()
+    tab = office.sue.open_tab("/")
+    expect ranking_on(tab) == ["1 Bolt 285", "2 Acme 276", "3 Cask 264"]
+    expect tab.texts(css(".chance .badge")) == ["2 rivals", "2 rivals", "2 rivals"]
+    expect tab.texts(css(".stats dd")) == ["285", "285", "0", "$0"]
+
+    office.dee.send(unpairing(nixa_pair()))
+    expect becomes_true(15s, () => ranking_on(tab) == ["1 Bolt 285", "2 Acme 276", "– Cask 0"])
+    expect tab.texts(css(".chance .badge")) == ["1 rival", "1 rival"]
+  })
+}
+
+test "pairs don't chain, and a near miss may be from a nearby town" with test_tabs {
+  play(() => {
+    office = office_with_pairs()
+    office.dee.send(pairing("Marion, AR", "West Memphis, AR", 6))
+    dune = add_shipper(office.sam, "Dune")
+    for lane in [
+      home_from("Marion, AR", :tuesday),
+      lane_between("Springfield, MO", "West Memphis, AR"),
+      home_from("West Memphis, AR", :wednesday),
+    ] {
+      expect sign(office.sam, office.trip, add_load(office.sam, dune, lane)) fails e
+        and e.message.starts_with("This load doesn't match the trip.")
+    }
+
+    tab = office.sam.open_tab("/shippers/{dune}")
+    expect tab.texts(css(".outlook")) == [
+      "No empty trip matches",
+      "Near miss: that trip goes the other way",
+      "Near miss: that trip runs on Tuesday",
+    ]
+    expect tab.count(css(".load .button")) == 0 and ranking_for(office.sam).last() == "Dune 0"
+
+    office.meg.send(pairing("marion ar", "MEMPHIS TN", 14))
+    expect pairs_for(office.sam).has("Marion, AR and Memphis, TN: 14")
+    expect becomes_true(15s, () => tab.is_visible("Would fill 271 empty miles"))
+    tab.visit("/")
+    expect ranking_on(tab) == ["1 Bolt 285", "2 Acme 276", "3 Dune 271", "4 Cask 264"]
+  })
+}
+
+test "a shipper's loads are placed to remove the most together" with test_tabs {
+  play(() => {
+    office = office_with_pairs()
+    _ = add_trip(office.dee, home_from("Southaven, MS", :tuesday), 298, "14")
+    office.dee.send(pairing("Southaven, MS", "Memphis, TN", 15))
+    _ = add_load(office.sam, office.acme, memphis())
+    tab = office.sam.open_tab("/")
+    expect ranking_on(tab) == ["1 Acme 559", "2 Bolt 285", "3 Cask 264"]
+    expect tab.texts(css(".stats dd")) == ["583", "568", "0", "$0"]
+
+    tab.visit("/shippers/{office.acme}")
+    expect tab.texts(css(".outlook"))
+      == ["Would fill 276 empty miles", "Would fill 283 empty miles"]
+    tab.visit("/trips/{office.trip}")
+    expect tab.texts(css(".offered")) == [
+      "West Memphis, AR → Springfield, MO: 276 miles removed, 9 still empty",
+      "West Memphis, AR → Nixa, MO: 264 miles removed, 21 still empty",
+    ]
+    expect tab.attribute("Sign Acme", "href") == "/sell/{office.trip}/{office.acme_load}"
+
+    sign(office.sue, office.trip, office.bolt_load)
+    list = office.sam.open_tab("/")
+    expect ranking_on(list) == ["1 Acme 283", "– Cask 0"]
+    expect list.texts(css(".loss")) == ["Lost 276 mi to Bolt", "Was #3. Lost 264 mi to Bolt"]
+  })
+}
+
+test "a trip that the ranking leaves out is offered the load that would remove the most from it" {
+  play(() => {
+    office = office_with_pairs()
+    to_springfield = add_load(office.sue, office.cask, home_from("West Memphis, AR", :tuesday))
+    _ = add_trip(office.dee, memphis(), 400, "14")
+    _ = add_trip(office.dee, memphis(), 400, "15")
+    suitors = office.sue.send(Server.trips.one(office.trip)).suitors
+    expect suitors.first_where(it => it.name == "Cask")?.load_id == to_springfield
+  })
+}
+
+test "a load that would remove no miles, or goes the wrong way, is no match" {
+  play(() => {
+    office = office_with_pairs()
+    (dee, sam) = (office.dee, office.sam)
+    trip_id = add_trip(dee, home_from("Branson, MO", :friday), 45, "7")
+    dee.send(pairing("Harrison, AR", "Branson, MO", 33))
+    dee.send(pairing("Branson, MO", "Springfield, MO", 20))
+    elm = add_shipper(sam, "Elm")
+    from_harrison = add_load(sam, elm, lane_between("Harrison, AR", "Nixa, MO", :friday))
+    wrong_way = add_load(sam, elm, lane_between("Springfield, MO", "Branson, MO", :friday))
+    expect ranking_for(sam).last() == "Elm 0"
+    for load_id in [copy from_harrison, copy wrong_way] {
+      expect sign(sam, trip_id, load_id) fails e
+        and e.message.starts_with("This load doesn't match")
+    }
+
+    _ = dee.send(correcting_miles(dee, trip_id, 46))
+    expect ranking_for(sam).last() == "Elm 1"
+    expect sign(sam, trip_id, wrong_way) fails e
+      and e.message.starts_with("This load doesn't match")
+    sign(sam, trip_id, from_harrison)
+  })
+}
+
+test "the pairs and the list outlast a restart" {
+  play(() => {
+    office = office_with_pairs()
+    office.dee.send(pairing("Jonesboro, AR", "Memphis, TN", 150))
+    (pairs, list) = (pairs_for(office.sam), office.sam.send(Server.prospects.list()))
+    kill()
+    start([])
+    expect pairs.size == 3 and pairs_for(office.sam) == pairs
+    expect office.sam.send(Server.prospects.list()) == list
   })
 }

@@ -5,7 +5,8 @@ import ./matching { Difference, OpenTrip }
 import ./ranking { Fill }
 import ./state { Agreement, State }
 
-pub data TripLink { id: Text, lane: Lane, miles: Int }
+// `removed` is how many of its miles the load fills, or would fill.
+pub data TripLink { id: Text, lane: Lane, miles: Int, removed: Int }
 
 pub type Outlook =
   | sold(TripLink, Agreement)
@@ -18,31 +19,30 @@ pub type Outlook =
 // `fills` are those that the load's shipper is ranked by.
 pub fn of_load(db: State, load_id: Str, lane: Lane, fills: [Fill], open: [OpenTrip]) -> Outlook {
   if db.sales.all_with_key(it => it.load, load_id).to_list().first() is some((trip_id, sale)) {
-    return :sold(link_to(db, trip_id), sale.terms.agreement)
+    return :sold(link_to(db, trip_id, lane), sale.terms.agreement)
   }
 
-  if fills.first_where(it => it.load_id == load_id) is some(fill) {
-    return :open(link_to(db, fill.trip.id))
+  if fills.first_where(it => it.load.id == load_id) is some(fill) {
+    return :open(link_to(db, fill.trip.id, lane))
   }
 
-  if open.any(trip => matching.matches(lane, trip.lane)) { return :spare }
+  if open.any(trip => matching.matches(db.nearby, lane, trip)) { return :spare }
   for row in db.sales.all() {
-    trip = link_to(db, row.key())
-    if matching.matches(lane, trip.lane) {
-      return :taken(trip, db.shipper_name(row.value().shipper_id))
-    }
+    trip = link_to(db, row.key(), lane)
+    if trip.removed > 0 { return :taken(trip, db.shipper_name(row.value().shipper_id)) }
   }
 
   for trip in open {
-    if matching.near_miss(lane, trip.lane) is some(difference) {
-      return :near(link_to(db, trip.id), difference)
+    if matching.near_miss(db.nearby, lane, trip) is some(difference) {
+      return :near(link_to(db, trip.id, lane), difference)
     }
   }
 
   :no_match
 }
 
-fn link_to(db: State, id: Str) -> TripLink {
+fn link_to(db: State, id: Str, load: Lane) -> TripLink {
   trip = db.trips.get(id) else panic("an open or a sold trip is saved")
-  TripLink { id, lane: trip.lane, miles: trip.miles }
+  removed = matching.miles_removed(db.nearby, load, trip.lane, trip.miles)
+  TripLink { id, lane: trip.lane, miles: trip.miles, removed }
 }

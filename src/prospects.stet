@@ -49,7 +49,7 @@ export query list(user: User, now: Now, zone: ServerZone, db: State) -> Prospect
 
   access.permit(user, :look)
   (for_sale, today) = (market.current(db), dates.today(now, zone))
-  (standings, demand) = (standings_of_prospects(db, for_sale), for_sale.demand())
+  (standings, demand) = (standings_of_prospects(db, for_sale), for_sale.demand(for_sale.trips))
   recent_losses = losses.recent(db, for_sale, now)
   prospects = standings.map(standing => {
     id = standing.shipper_id
@@ -97,7 +97,7 @@ fn standings_of_prospects(db: State, for_sale: Market) -> List<Standing> {
   all = for_sale.ranking()
   prove every it in all { market.is_willing(db, it.shipper_id) and is_scored(db, it) } by {
     if for_sale.candidates.first_where(
-      candidate => ranking.is_standing_of(it, candidate, for_sale.trips)
+      candidate => ranking.is_standing_of(it, candidate, for_sale.trips, db.nearby)
     ) is some(candidate) {
       is_best_in_store(db, for_sale, candidate, it)
     }
@@ -136,7 +136,7 @@ fn chances(fills: [Fill], demand: Demand) -> List<Chance> {
   found = trips.map(trip => Chance {
     trip_id: trip.id,
     lane: trip.lane,
-    rivals: demand.shippers_for(trip.lane) - 1,
+    rivals: demand.shippers_for(trip.id) - 1,
   })
 
   prove found.map(chance => (chance.trip_id, chance.lane))
@@ -196,11 +196,12 @@ spec fn is_best_plan(db: State, shipper_id: Str, fills: [Fill]) -> Bool {
   }
 }
 
-// A plan puts some of a shipper's unsold loads on open trips that have their lanes.
+// A plan puts some of a shipper's unsold loads on open trips that they match.
 spec fn is_plan(db: State, shipper_id: Str, fills: [Fill]) -> Bool {
   ranking.uses_none_twice(fills) and every fill in fills {
     market.is_open(db, fill.trip)
-      and market.is_free(db, shipper_id, FreeLoad { id: fill.load_id, lane: fill.trip.lane })
+      and market.is_free(db, shipper_id, fill.load)
+      and ranking.is_match(fill, db.nearby)
   }
 }
 

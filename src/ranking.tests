@@ -1,5 +1,5 @@
 import ../share/lanes { Lane }
-import ./matching { SomeLane }
+import ./matching { SomeLane, nearby_of }
 import ./state { Miles }
 import ./office { home_from, memphis, tulsa }
 
@@ -21,6 +21,7 @@ test "shippers are ranked by miles, ties share a place, and one that fits nothin
       candidate("once", [memphis()]),
       candidate("both", [tulsa(), memphis()]),
     ],
+    nearby: nearby_of([]),
   }
 
   ranking = market.ranking()
@@ -37,7 +38,11 @@ test "a sale only costs the rivals for that trip, and none of them more than its
   trips =
     List.filled_by(all.size, i => OpenTrip { id: "{i}", lane: all[i].0.lane(), miles: all[i].1 })
   rival = candidate("rival", wanted.map(lane => lane.lane()))
-  market = Market { trips, candidates: [candidate("buyer", [sold.0.lane()]), rival] }
+  market = Market {
+    trips,
+    candidates: [candidate("buyer", [sold.0.lane()]), rival],
+    nearby: nearby_of([]),
+  }
 
   was = market.positions().get("rival")?.miles else panic("every candidate has a position")
   now = market.after_sale("0", "buyer-0").positions().get("rival")?.miles else panic("it still has")

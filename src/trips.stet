@@ -1,16 +1,17 @@
 // The weekly trips on which trucks come home empty.
 import calls { Edit, Seen }
 import server/backend { Now, ServerZone, Tx, User }
-import ../share/lanes { Lane, Route, Trailer, Weekday, Weekdays }
+import ../share/lanes { Haul, Lane, Route, Trailer, Weekday, Weekdays }
 import ./access
 import ./account
+import ./board { Board }
 import ./dates
 import ./deals
 import ./deals { ListedDeal }
 import ./history
 import ./market
 import ./matching
-import ./matching { OpenTrip }
+import ./matching { FreeLoad, OpenTrip }
 import ./places
 import ./ranking
 import ./state { Miles, State, Trip, Truck }
@@ -24,10 +25,12 @@ pub data Plan { lane: Lane, miles: Miles, truck: Truck }
 // `prospects` is how many shippers have an unsold load that matches it.
 pub data ListedTrip { key id: Text, plan: Plan, sold: ListedDeal?, prospects: Int }
 
-// One of those shippers. `miles` is all that it would remove, on this trip and others.
+// One of those shippers, and the load that it offers. `miles` is all that it would remove, on this
+// trip and others.
 pub data Suitor {
   key shipper_id: Text,
   load_id: Text,
+  haul: Haul,
   name: Text,
   owner: Text,
   miles: Int,
@@ -43,12 +46,14 @@ fn Plan.new(trip: Trip) -> Plan {
 // Gives the longest trips first.
 export query list(user: User, now: Now, zone: ServerZone, db: State) -> List<ListedTrip> {
   access.permit(user, :look)
-  (today, demand) = (dates.today(now, zone), market.current(db).demand())
-  listed = db.trips.all().to_list().map(((id, trip)) => ListedTrip {
+  (today, rows) = (dates.today(now, zone), db.trips.all().to_list())
+  as_if_open = rows.map(((id, trip)) => OpenTrip { id, lane: trip.lane, miles: trip.miles })
+  demand = market.current(db).demand(as_if_open)
+  listed = rows.map(((id, trip)) => ListedTrip {
     id,
     plan: Plan(trip),
     sold: deals.on_trip(db, user, id, today),
-    prospects: demand.shippers_for(trip.lane),
+    prospects: demand.shippers_for(id),
   })
 
   listed.sorted_by(trip => -trip.plan.miles)
@@ -67,25 +72,36 @@ export query one(user: User, now: Now, zone: ServerZone, db: State, id: Text) ->
 // its buyer is only listed if it has another load for it.
 fn suitors(db: State, user: User, id: Str, trip: Trip) -> List<Suitor> {
   sale = db.sales.get(id)
+  this_trip = OpenTrip { id, lane: trip.lane, miles: trip.miles }
   var for_sale = market.current(db)
   if sale is some(sold) {
-    open = OpenTrip { id, lane: trip.lane, miles: trip.miles }
-    for_sale.undo_sale(open, sold.shipper_id, sold.load_id)
+    // allow(lost-edit): it only asks what a release would do.
+    for_sale.undo_sale(this_trip, sold.shipper_id, FreeLoad {
+      id: sold.load_id,
+      lane: db.load_lane(sold),
+    })
   }
 
+  open = Board(for_sale.trips, db.nearby)
   var found = List<Suitor>()
   for candidate in for_sale.candidates {
     shipper_id = candidate.shipper_id
-    load = candidate.loads.first_where(
-      it => matching.matches(it.lane, trip.lane) and sale?.load_id != it.id
-    ) else continue
+    loads = candidate.loads.filter(
+      it => matching.matches(db.nearby, it.lane, this_trip) and sale?.load_id != it.id
+    )
+    longest = loads.min_by(it => -matching.miles_removed(db.nearby, it.lane, trip.lane, trip.miles))
+      else continue
+    standing = ranking.standing(candidate, open)
+    load =
+      standing.fills.first_where(it => it.trip.id == id and loads.has(it.load))?.load else longest
     shipper = access.shipper(db, user, shipper_id, :look)
     found.push(Suitor {
       shipper_id,
       load_id: load.id,
+      haul: matching.haul(db.nearby, load.lane, trip.lane, trip.miles),
       name: shipper.name,
       owner: account.name_of(db, shipper.owner_id),
-      miles: ranking.standing(candidate, for_sale.trips).miles,
+      miles: standing.miles,
       may_sell: access.looks_after(user, shipper),
     })
   }

@@ -58,11 +58,11 @@ view OutlookLine(outlook: Outlook) {
       :sold(trip, agreement) => {
         how = if agreement is :contract { "under contract" } else { "on trial" }
         <a class="status success" href="/trips/{trip.id}">
-          "Fills {trip.miles.with_commas()} miles, {how}"
+          "Fills {trip.removed.with_commas()} miles, {how}"
         </a>
       }
       :open(trip) => <a class="status primary" href="/trips/{trip.id}">
-        "Would fill {trip.miles.with_commas()} empty miles"
+        "Would fill {trip.removed.with_commas()} empty miles"
       </a>
       :spare => <span class="status">"Its other loads would fill every trip that matches"</span>
       :taken(trip, buyer) => <a class="status danger" href="/trips/{trip.id}">

@@ -2,6 +2,7 @@
 import calls
 import router
 import widgets/dialog
+import ../../share/lanes { Route }
 import ../../src/account
 import ../../src/history
 import ../../src/trips { Plan, Suitor }
@@ -32,14 +33,19 @@ view TripScreen(id: Text) at "/trips/{id}" in Shell {
   <LaneFacts lane={@plan.lane} miles={@plan.miles} truck={@plan.truck}/>
   <div class="columns">
     if @trip.sold is some(listed) { <DealPanel listed={listed}/> }
-    <Suitors trip_id={id} suitors={@trip.suitors} is_sold={@trip.sold is not none}/>
+    <Suitors
+      trip_id={id}
+      route={@plan.lane.route}
+      suitors={@trip.suitors}
+      is_sold={@trip.sold is not none}
+    />
   </div>
   if not @events.is_empty() {
     <section><h2>"History"</h2><HistoryList entries={@events} shows_lanes={false}/></section>
   }
 }
 
-view Suitors(trip_id: Text, suitors: List<Suitor>, is_sold: Bool) {
+view Suitors(trip_id: Text, route: Route, suitors: List<Suitor>, is_sold: Bool) {
   <section>
     <h2>
       if is_sold { "Who could fill it if it's released" } else { "Who could fill it" }
@@ -53,6 +59,11 @@ view Suitors(trip_id: Text, suitors: List<Suitor>, is_sold: Bool) {
           <div>
             <a href="/shippers/{suitor.shipper_id}">{suitor.name}</a>
             <small>"{suitor.owner} · would remove {suitor.miles.with_commas()} miles in all"</small>
+            if suitor.haul.route != route {
+              <small class="offered">
+                "{suitor.haul.route.text()}: {suitor.haul.miles_text()}"
+              </small>
+            }
           </div>
           if suitor.may_sell and not is_sold {
             <a
