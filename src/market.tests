@@ -3,14 +3,19 @@
 import calls { Edit, ExportCall, Seen }
 import random
 import server/scenarios { TestClient, kill, start, wait }
+import ../share/lanes { Haul }
 import ../share/statuses { Outcome }
+import ../share/towns { Town }
 import ./account { signed_in }
 import ./deals { deal_on }
 import ./history
 import ./loads { ListedLoad, adding_load, newest_load }
 import ./main { play }
 import ./matching { SomeLane }
-import ./model { Model, ModelLoad, ModelSale, ModelShipper, ModelSwap, ModelTrip, Person }
+import ./model {
+  Model, ModelLoad, ModelPair, ModelSale, ModelShipper, ModelSwap, ModelTrip, Person,
+}
+import ./nearby { correcting, listed_pair, pairing, unpairing }
 import ./office { dispatcher }
 import ./people { invited }
 import ./phone_calls { logging_call }
@@ -18,7 +23,7 @@ import ./prospects { Prospect, Totals }
 import ./ranking { Position }
 import ./sales { Terms }
 import ./shippers { Details, add_shipper }
-import ./state { Miles, Rate, ShipperName, Truck }
+import ./state { Miles, PairMiles, Rate, ShipperName, Truck }
 import ./trips { ListedTrip, Plan, adding_trip }
 
 type Kind =
@@ -26,6 +31,9 @@ type Kind =
   | change_trip
   | change_truck
   | remove_trip
+  | change_miles
+  | set_pair
+  | remove_pair
   | add_load
   | change_load
   | remove_load
@@ -47,15 +55,17 @@ data Step { kind: Kind, who: Person?, pick: u8, other_pick: u8, lane: SomeLane, 
 
 type Steps = List<Step> where it.size <= 12
 type SomeTrips = List<(SomeLane, Miles)> where 1 <= it.size <= 4
+type PairCount = Int where 0 <= it <= 4
 type SomeLoads = List<(SomeLane, u8)> where 1 <= it.size <= 6
 
 test "the server agrees with the model after every step" (
   some_trips: SomeTrips,
   some_loads: SomeLoads,
+  pairs: PairCount,
   steps: Steps,
 ) with scenarios {
   set_time_limit(5m)
-  play(() => run(some_trips, some_loads, steps))
+  play(() => run(some_trips, some_loads, pairs, steps))
 }
 
 // Generated lists are short and lean toward 0, so they seldom have several rivals and recent sales.
@@ -71,8 +81,9 @@ test "the server agrees with the model through a long and busy month" (seed: u32
     :add_trip,
     :add_trip,
     :say_maybe,
+    :set_pair,
   ]
-  lengths: List<Miles> = [100, 100, 250, 400]  // with ties
+  lengths: List<Miles> = [50, 100, 100, 250, 400]  // with ties, and some that a pair would use up
   var some_trips = List<(SomeLane, Miles)>()
   var some_loads = List<(SomeLane, u8)>()
   var steps = List<Step>()
@@ -95,10 +106,20 @@ test "the server agrees with the model through a long and busy month" (seed: u32
     })
   }
 
-  play(() => run(some_trips, some_loads, steps))
+  play(() => run(some_trips, some_loads, 3, steps))
 }
 
 fn one_of<T: Copy>(edit dice: random.Rng, choices: [T]) -> T { choices[dice.below(choices.size)] }
+
+// The last is a slip, which would let a load go the wrong way.
+const some_pairs: List<(Town, Town)> = [
+  ("Memphis, TN", "West Memphis, AR"),
+  ("Springfield, MO", "Nixa, MO"),
+  ("Southaven, MS", "Memphis, TN"),
+  ("Memphis, TN", "Springfield, MO"),
+]
+
+const pair_lengths: List<PairMiles> = [9, 50, 50, 20, 100, 150]
 
 // `clients` and `seller_ids` are in the order of Person's cases.
 data Run {
@@ -108,7 +129,12 @@ data Run {
   trucks: Int = 0,
 }
 
-fn run(some_trips: [(SomeLane, Miles)], some_loads: [(SomeLane, u8)], steps: [Step]) {
+fn run(
+  some_trips: [(SomeLane, Miles)],
+  some_loads: [(SomeLane, u8)],
+  pairs: PairCount,
+  steps: [Step],
+) {
   ((sam, sam_id), (sue, sue_id)) = (invited("Sam", :salesperson), invited("Sue", :salesperson))
   var it = Run {
     clients: [sam, sue, dispatcher(), signed_in("admin")],
@@ -124,6 +150,7 @@ fn run(some_trips: [(SomeLane, Miles)], some_loads: [(SomeLane, u8)], steps: [St
     it.add_shipper(name, owner)
   }
 
+  for at in 0..pairs { it.set_pair(:dee, at, pair_lengths[at]) }
   for (lane, miles) in some_trips { it.add_trip(:dee, lane, miles) }
   for (lane, pick) in some_loads {
     it.add_load(:manager, Int(pick) % it.model.shippers.size, lane)
@@ -150,6 +177,22 @@ fn Run.take_step(edit self, step: Step) {
     }
     :change_truck => if trips > 0 { @change_truck(step.who else :dee, pick % trips, step.miles) }
     :remove_trip => if trips > 0 { @remove_trip(step.who else :dee, pick % trips) }
+    :change_miles => if trips > 0 {
+      @change_trip(
+        step.who else :dee,
+        pick % trips,
+        copy @model.trips[pick % trips].lane,
+        step.miles,
+      )
+    }
+    :set_pair => @set_pair(
+      step.who else :dee,
+      pick % some_pairs.size,
+      pair_lengths[Int(step.other_pick) % pair_lengths.size],
+    )
+    :remove_pair => if not @model.pairs.is_empty() {
+      @remove_pair(step.who else :dee, pick % @model.pairs.size)
+    }
     :add_load => @add_load(owner, shipper, step.lane)
     :change_load => if loads > 0 { @change_load(step.who, pick % loads, step.lane) }
     :remove_load => if loads > 0 { @change_load(step.who, pick % loads, none) }
@@ -230,16 +273,18 @@ fn Run.change_trip(edit self, who: Person, at: Int, lane: SomeLane, miles: Miles
   trip = copy @model.trips[at]
   plan = @plan_of(trip)
   call = Server.trips.change(trip.id, Edit.of(plan, Plan { ..plan, lane: lane.lane(), miles }))
-  if @tries(who, call, plans(who), is_valid: trip.sale is none or lane == trip.lane) {
-    @model.trips[at] = ModelTrip { ..trip, lane, miles }
-  }
+  changed = ModelTrip { ..trip, lane, miles }
+  is_valid = trip.sale is none or (lane == trip.lane and @model.filled(changed) > 0)
+  if @tries(who, call, plans(who), is_valid) { @model.trips[at] = changed }
 }
 
 fn Run.change_truck(edit self, who: Person, at: Int, miles: Miles) {
   (trip, truck) = (copy @model.trips[at], @new_truck())
   plan = @plan_of(trip)
   call = Server.trips.change(trip.id, Edit.of(plan, Plan { ..plan, miles, truck }))
-  if not @tries(who, call, if trip.sale is none { plans(who) } else { who is :dee }) { return }
+  may = if trip.sale is none { plans(who) } else { who is :dee }
+  is_valid = trip.sale is none or @model.filled(ModelTrip { ..trip, miles }) > 0
+  if not @tries(who, call, may, is_valid) { return }
   @model.trips[at] = ModelTrip { ..trip, miles, truck }
   if trip.sale is some(sale) {
     shipper = @model.shipper(sale.load.shipper_id).name
@@ -256,6 +301,33 @@ fn Run.remove_trip(edit self, who: Person, at: Int) {
   trip = copy @model.trips[at]
   call = Server.trips.remove(trip.id, Seen.of(@plan_of(trip)))
   if @tries(who, call, plans(who), is_valid: trip.sale is none) { _ = @model.trips.remove(at) }
+}
+
+// Adds the pair, or corrects it if it's listed.
+fn Run.set_pair(edit self, who: Person, which: Int, miles: PairMiles) {
+  (one, other) = some_pairs[which]
+  var changed = copy @model
+  changed.pairs.retain(it => it.one != one or it.other != other)
+  changed.pairs.push(ModelPair { one, other, miles })
+  is_done = if @model.pairs.first_where(it => it.one == one and it.other == other) is some(was) {
+    @tries(
+      who,
+      correcting(listed_pair(one, other, was.miles), miles),
+      plans(who),
+      changed.all_deals_match(),
+    )
+  } else {
+    @tries(who, pairing(one, other, miles), plans(who))
+  }
+
+  if is_done { @model = changed }
+}
+
+fn Run.remove_pair(edit self, who: Person, at: Int) {
+  var changed = copy @model
+  ModelPair { one, other, miles } = changed.pairs.remove(at)
+  call = unpairing(listed_pair(one, other, miles))
+  if @tries(who, call, plans(who), changed.all_deals_match()) { @model = changed }
 }
 
 fn Run.add_load(edit self, who: Person, shipper: Int, lane: SomeLane) {
@@ -284,6 +356,7 @@ fn Run.sell(edit self, someone: Person?, trip_at: Int, load_at: Int, rate: Rate)
   who = someone else @owner_of(load)
   page = @clients[Int(Person.manager)].send(Server.sales.offer(trip.id, load.id))
   expect (page.obstacle is none) == @model.can_sell(trip, load)
+  expect page.offer.haul.removed == @model.removes(load.lane, trip)
 
   call = Server.sales.sell(Seen.of(page.offer), Terms { agreement: :contract, rate })
   may = @model.works_on(who, load.shipper_id)
@@ -356,11 +429,12 @@ fn Run.compare(self) {
   expect listed.prospects.map(it => -it.miles) == listed.prospects.map(it => -it.miles).sorted()
   expect listed.prospects.map(it => it.id).sorted()
     == model.shippers.filter(it => model.is_prospect(it)).map(it => it.id).sorted()
-  for row in listed.prospects { compare_row(row, model) }
+  fills = model.shippers.flat_map(it => fills_shown(viewer, it.id, model))
+  for row in listed.prospects { compare_row(row, fills, model) }
   expect listed.totals == Totals {
-    empty: model.trips.sum(it => if it.sale is none { it.miles } else { 0 }),
+    empty: model.trips.sum(it => it.miles - model.filled(it)),
     reachable: model.reachable_miles(),
-    filled: model.trips.sum(it => if it.sale is none { 0 } else { it.miles }),
+    filled: model.trips.sum(it => model.filled(it)),
     dollars: model.trips.sum(it => it.sale?.rate else 0),
   }
 
@@ -371,33 +445,44 @@ fn Run.compare(self) {
 
   trips = viewer.send(Server.trips.list()).sorted_by(it => it.id)
   expect trips.map(it => it.id) == model.trips.map(it => it.id)
-  for at, trip in model.trips { compare_trip(viewer, trips[at], trip, model) }
+  for at, trip in model.trips { compare_trip(viewer, trips[at], trip, fills, model) }
 }
 
 fn position(model: Model, shipper_id: Str) -> Position {
   Position { place: model.place_of(shipper_id), miles: model.miles_for(shipper_id) }
 }
 
-fn compare_row(row: Prospect, model: Model) {
+// Gives each load that the shipper's own screen puts on a trip. Several ways may tie, so the other
+// screens are compared with these, and compare_row checks that they add up to the most.
+fn fills_shown(viewer: TestClient, shipper_id: Str, model: Model) -> List<(ModelLoad, ModelTrip)> {
+  fills = viewer.send(Server.loads.list(shipper_id)).filter_map(row => {
+    :open(link) = row.outlook else return none
+    load = model.loads.first_where(it => it.id == row.load.id) else panic("the model has it")
+    trip = model.trips.first_where(it => it.id == link.id) else panic("the model has it")
+    expect model.can_sell(trip, load) and link.removed == model.removes(load.lane, trip)
+    (load, trip)
+  })
+
+  expect Set.of(fills.map(((_, trip)) => trip.id)).size == fills.size
+  fills
+}
+
+fn compare_row(row: Prospect, fills: [(ModelLoad, ModelTrip)], model: Model) {
   shipper = model.shipper(row.id)
   expect (row.name, row.owner) == (shipper.name, shipper.owner.label)
   expect Position { place: row.place, miles: row.miles } == position(model, row.id)
 
-  // Trips of one lane and length are as good as each other, so this doesn't compare their ids.
-  chances = row.chances.map(chance => {
-    trip = model.trips.first_where(it => it.id == chance.trip_id and it.sale is none)
-    (chance.lane.text(), trip?.miles else 0, chance.rivals)
-  })
-
-  expect chances.sorted()
-    == model.trips_for(row.id)
-      .map(trip => {
-        (
+  own = fills.filter(((load, _)) => load.shipper_id == row.id)
+  expect own.sum(((load, trip)) => model.removes(load.lane, trip)) == row.miles
+  expect row.chances.map(it => (it.trip_id, it.lane.text(), it.rivals)).sorted()
+    == own
+      .map(
+        ((_, trip)) => (
+          trip.id,
           trip.lane.lane().text(),
-          Int(trip.miles),
-          model.suitors(trip.lane).count(it => it.id != row.id),
+          Int(model.suitors(trip).count(it => it.id != row.id)),
         )
-      })
+      )
       .sorted()
 
   missed = model.lately_sold().filter(trip => trip.sale?.load.shipper_id != row.id)
@@ -410,22 +495,47 @@ fn compare_row(row: Prospect, model: Model) {
   expect loss.buyers.sorted() == buyers.map(it => it.name).sorted()
 }
 
-fn compare_trip(viewer: TestClient, listed: ListedTrip, trip: ModelTrip, model: Model) {
+fn compare_trip(
+  viewer: TestClient,
+  listed: ListedTrip,
+  trip: ModelTrip,
+  fills: [(ModelLoad, ModelTrip)],
+  model: Model,
+) {
   expect listed.plan == Plan { lane: trip.lane.lane(), miles: trip.miles, truck: trip.truck }
   expect listed.sold.map(it => (it.deal.load_id, it.shipper, it.seller, it.deal.terms.rate))
     == trip.sale.map(
       it => (it.load.id, model.shipper(it.load.shipper_id).name, Text(it.seller.label), it.rate)
     )
 
-  swaps = viewer.send(Server.history.of_trip(trip.id)).filter_map(line => {
+  lines = viewer.send(Server.history.of_trip(trip.id))
+  if trip.sale is some(sale) {
+    (route, removed) = (sale.load.lane.lane().route, model.filled(trip))
+    expect listed.sold?.haul == Haul { route, removed, still_empty: trip.miles - removed }
+    expect lines[0].load_route == if sale.load.lane == trip.lane { none } else { some(route) }
+  }
+
+  swaps = lines.filter_map(line => {
     :truck_changed(from, to) = line.what else return none
     ModelSwap { who: line.who, shipper: line.shipper, from, to }
   })
 
   expect swaps == trip.swaps
-  suitors = model.suitors(trip.lane)
+  suitors = model.suitors(trip)
   expect listed.prospects == suitors.size
   if_released = model.undoing([copy trip])
-  expect viewer.send(Server.trips.one(trip.id)).suitors.map(it => (it.name, it.miles)).sorted()
+  shown = viewer.send(Server.trips.one(trip.id)).suitors
+  expect shown.map(it => (it.name, it.miles)).sorted()
     == suitors.map(it => (it.name, if_released.miles_for(it.id))).sorted()
+  for suitor in shown {
+    loads = model.wanted().filter(it => it.shipper_id == suitor.shipper_id)
+    offered = loads.first_where(it => it.id == suitor.load_id) else panic("it offers its own load")
+    expect suitor.haul.removed == model.removes(offered.lane, trip) > 0
+    if trip.sale is not none { continue }  // No screen shows the ranking that a release would give.
+    if fills.first_where(((load, on)) => on.id == trip.id and loads.has(load)) is some((load, _)) {
+      expect offered == load
+    } else {
+      expect loads.all(it => model.removes(it.lane, trip) <= suitor.haul.removed)
+    }
+  }
 }

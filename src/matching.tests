@@ -78,14 +78,18 @@ test "a near miss is off in just one way" {
   expect near_miss(nearby, home_from("Tulsa, OK", :tuesday), trip) is none
 }
 
-// There are few lanes, so that generated loads and trips often share one.
-pub type SomeLane = to_memphis | to_tulsa | on_friday
+// There are few lanes, so that generated loads and trips often share one, or have nearby ones.
+pub type SomeLane = to_memphis | to_tulsa | on_friday | from_west_memphis | to_nixa | from_southaven | outbound
 
 pub fn SomeLane.lane(self) -> Lane {
   match self {
     :to_memphis => memphis()
     :to_tulsa => tulsa()
     :on_friday => Lane { ..memphis(), weekday: :friday }
+    :from_west_memphis => home_from("West Memphis, AR", :tuesday)
+    :to_nixa => lane_between("West Memphis, AR", "Nixa, MO")
+    :from_southaven => home_from("Southaven, MS", :tuesday)
+    :outbound => lane_between("Springfield, MO", "Memphis, TN")
   }
 }
 

@@ -1,6 +1,7 @@
 // A slow, plain model of the office, written from NOTES.md. It calls none of the server's code.
+import ../share/towns { Town }
 import ./matching { SomeLane }
-import ./state { Miles, Rate, Truck }
+import ./state { Miles, PairMiles, Rate, Truck }
 
 pub table Person | label: Str {
   sam            | "Sam"
@@ -12,6 +13,7 @@ pub table Person | label: Str {
 pub data ModelShipper { id: Text, name: Text, owner: Person, said_no: Bool = false }
 pub data ModelLoad { id: Text, shipper_id: Text, lane: SomeLane }
 pub data ModelSale { load: ModelLoad, seller: Person, rate: Rate, hour: Int }
+pub data ModelPair { one: Town, other: Town, miles: PairMiles }
 pub data ModelSwap { who: Text, shipper: Text, from: Text, to: Text }
 
 // `swaps` has each change of its truck while it was sold, with the newest first.
@@ -28,6 +30,7 @@ pub data Model {
   shippers: List<ModelShipper> = [],
   loads: List<ModelLoad> = [],
   trips: List<ModelTrip> = [],
+  pairs: List<ModelPair> = [],
   hour: Int = 0,
 }
 
@@ -47,30 +50,63 @@ pub fn Model.has_deal(self, shipper_id: Str) -> Bool {
   @trips.any(trip => trip.sale?.load.shipper_id == shipper_id)
 }
 
+fn Model.miles_apart(self, a: Town, b: Town) -> Int? {
+  if a == b { return 0 }
+  (try @pairs.first_where(it => (it.one == a and it.other == b) or (it.one == b and it.other == a))).miles
+}
+
+// The miles that a load in this lane would remove from the trip, or 0 if it doesn't match.
+pub fn Model.removes(self, lane: SomeLane, trip: ModelTrip) -> Int {
+  (load, run) = (lane.lane(), trip.lane.lane())
+  out = @miles_apart(run.route.from, load.route.from) else return 0
+  home = @miles_apart(load.route.to, run.route.to) else return 0
+  is_backward = load.route.from == run.route.to or load.route.to == run.route.from
+  fits = load.weekday == run.weekday and load.trailer == run.trailer and not is_backward
+  if fits and trip.miles > out + home { trip.miles - out - home } else { 0 }
+}
+
+pub fn Model.filled(self, trip: ModelTrip) -> Int {
+  if trip.sale is some(sale) { @removes(sale.load.lane, trip) } else { 0 }
+}
+
+pub fn Model.all_deals_match(self) -> Bool { @trips.all(it => it.sale is none or @filled(it) > 0) }
+
 pub fn Model.can_sell(self, trip: ModelTrip, load: ModelLoad) -> Bool {
-  trip.sale is none and not @is_sold(load) and trip.lane == load.lane
+  trip.sale is none and not @is_sold(load) and @removes(load.lane, trip) > 0
 }
 
 // The unsold loads of the shippers that haven't said no.
-fn Model.wanted(self) -> List<ModelLoad> {
+pub fn Model.wanted(self) -> List<ModelLoad> {
   @loads.filter(load => not @is_sold(load) and not @shipper(load.shipper_id).said_no)
 }
 
-// In each lane, n loads would fill the n longest open trips.
-fn Model.filled_by(self, loads: [ModelLoad]) -> List<ModelTrip> {
-  SomeLane.all.flat_map(lane => {
-    open = @trips.filter(it => it.lane == lane and it.sale is none).sorted_by(it => -it.miles)
-    open[..min(open.size, loads.count(load => load.lane == lane))].map(it => copy it)
-  })
+// Tries every load on each open trip in turn. `best` has the most miles so far for each choice of
+// the loads that are left, which are counted by lane.
+fn Model.most_miles(self, loads: [ModelLoad]) -> Int {
+  var best = Map<List<Int>, Int>()
+  best[SomeLane.all.map(lane => Int(loads.count(it => it.lane == lane)))] = 0
+  for trip in @trips.filter(it => it.sale is none) {
+    before = copy best
+    for at, lane in SomeLane.all {
+      removed = if loads.any(it => it.lane == lane) { @removes(lane, trip) } else { 0 }
+      for left, miles in before {
+        if removed == 0 or left[at] == 0 { continue }
+        var fewer = copy left
+        fewer[at] -= 1
+        most = max(miles + removed, best.get(fewer) else 0)
+        best[fewer] = most
+      }
+    }
+  }
+
+  best.values().max() else 0
 }
 
-pub fn Model.trips_for(self, shipper_id: Str) -> List<ModelTrip> {
-  @filled_by(@wanted().filter(load => load.shipper_id == shipper_id))
+pub fn Model.miles_for(self, shipper_id: Str) -> Int {
+  @most_miles(@wanted().filter(load => load.shipper_id == shipper_id))
 }
 
-pub fn Model.miles_for(self, shipper_id: Str) -> Int { @trips_for(shipper_id).sum(it => it.miles) }
-
-pub fn Model.reachable_miles(self) -> Int { @filled_by(@wanted()).sum(it => it.miles) }
+pub fn Model.reachable_miles(self) -> Int { @most_miles(@wanted()) }
 
 pub fn Model.place_of(self, shipper_id: Str) -> Int? {
   miles = @miles_for(shipper_id)
@@ -84,8 +120,8 @@ pub fn Model.is_prospect(self, shipper: ModelShipper) -> Bool {
   not shipper.said_no and (loads.is_empty() or loads.any(load => not @is_sold(load)))
 }
 
-pub fn Model.suitors(self, lane: SomeLane) -> List<ModelShipper> {
-  @shippers.filter(it => @wanted().any(load => load.shipper_id == it.id and load.lane == lane))
+pub fn Model.suitors(self, trip: ModelTrip) -> List<ModelShipper> {
+  @shippers.filter(it => @wanted().any(load => load.shipper_id == it.id and @removes(load.lane, trip) > 0))
 }
 
 // The trips that were sold in the last seven days.
