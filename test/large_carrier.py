@@ -136,15 +136,16 @@ def check_swaps(dispatcher):
             assert swap["what"] == {"truck_changed": [plan["truck"], truck]}, swap
 
 
-with tempfile.TemporaryDirectory() as folder:
-    with server(folder) as client:
-        trips, shippers = enter_carrier(client)
-        check_list(client, trips, shippers)
-        sell_some(client, trips, shippers)
-        assert sum(map(len, trips.values())) < 2 * TRUCKS - SALES / 2
-        check_list(client, trips, shippers)
-    with server(folder) as client:
-        check_list(client, trips, shippers)
-    with server(folder, SUCCESSOR) as successor:
-        check_calls_left_behind(Client(MANAGER), successor, shippers)
-        check_swaps(Client(MANAGER))
+if __name__ == "__main__":
+    with tempfile.TemporaryDirectory() as folder:
+        with server(folder) as client:
+            trips, shippers = enter_carrier(client)
+            check_list(client, trips, shippers)
+            sell_some(client, trips, shippers)
+            assert sum(map(len, trips.values())) < 2 * TRUCKS - SALES / 2
+            check_list(client, trips, shippers)
+        with server(folder) as client:
+            check_list(client, trips, shippers)
+        with server(folder, SUCCESSOR) as successor:
+            check_calls_left_behind(Client(MANAGER), successor, shippers)
+            check_swaps(Client(MANAGER))
