@@ -70,19 +70,53 @@ fn runs_from(routes: [Route], nearby: Nearby) -> Runs {
   pairs = nearby.all().to_list()
   var runs = Runs()
   for at, route in routes {
-    note_run(edit runs, routes, at, route.from, 0)
-    for (pair, miles) in pairs {
-      if pair.first == route.from { note_run(edit runs, routes, at, pair.second, u8(miles)) }
-      if pair.second == route.from { note_run(edit runs, routes, at, pair.first, u8(miles)) }
+    invariant every _, row in runs { row.size == routes.size }
+    invariant every town: Town {
+      every i in 0..routes.size {
+        noted(runs, town, i) == if i < at { run_from(routes[i], town, nearby) } else { none }
+      }
+    }
+
+    spec earlier = runs
+    if route.from != route.to { note_run(edit runs, routes.size, at, route.from, 0) }
+    for done, (pair, miles) in pairs {
+      invariant every _, row in runs { row.size == routes.size }
+      invariant every town: Town {
+        every i in 0..routes.size { i == at or noted(runs, town, i) == noted(earlier, town, i) }
+      }
+
+      invariant every town: Town {
+        noted(runs, town, at) is none or noted(runs, town, at) == run_from(route, town, nearby)
+      }
+
+      invariant route.from == route.to or noted(runs, route.from, at) is not none
+      invariant every j in 0..done {
+        if pairs[j].0.partner_of(route.from) is some(town) {
+          town == route.to or noted(runs, town, at) is not none
+        }
+      }
+
+      // A load from the trip's other end would go the wrong way.
+      if pair.partner_of(route.from) is some(town) and town != route.to {
+        note_run(edit runs, routes.size, at, town, u8(miles))
+      }
     }
   }
 
   runs
 }
 
-fn note_run(edit runs: Runs, routes: [Route], at: Size, town: Town, miles: u8) {
-  if town == routes[at].to { return }  // That load would go the wrong way.
-  if not runs.has(town) { runs[town] = List.filled(routes.size, none) }
+fn note_run(edit runs: Runs, trip_count: Size, at: Size, town: Town, miles: u8) {
+  proved require at < trip_count and every _, row in runs { row.size == trip_count }
+  claim every _, row in runs { row.size == trip_count }
+  claim every other: Town {
+    every i in 0..trip_count {
+      noted(runs, other, i)
+        == if other == town and i == at { some(Int(miles)) } else { noted(old runs, other, i) }
+    }
+  }
+
+  if not runs.has(town) { runs[town] = List.filled(trip_count, none) }
   runs[town][at] = miles
 }
 

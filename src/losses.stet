@@ -27,14 +27,18 @@ pub fn recent(db: State, for_sale: Market, now: Moment) -> Map<Text, Loss> {
   sold = board.bidders.filter(it => it.trip >= first_sold).sorted_by(it => it.trip)
   for candidate in for_sale.candidates {
     gains = board.gains(candidate.loads)
-    missed = sold.filter(it => gains.any(row => row[it.trip] > 0)
-      and sales[it.trip - first_sold].shipper_id != candidate.shipper_id)
+    missed = sold.filter(
+      it => gains.any(row => row[it.trip] > 0)
+        and sales[it.trip - first_sold].shipper_id != candidate.shipper_id
+    )
     if missed.is_empty() { continue }
     has = auction.run(gains, open)
     costly = missed.filter(it => has.would_gain(it))
     if costly.is_empty() { continue }  // Other trucks make up for them.
 
-    with_missed = board.bidders.filter(it => it.trip < first_sold or sales[it.trip - first_sold].shipper_id != candidate.shipper_id)
+    with_missed = board.bidders.filter(
+      it => it.trip < first_sold or sales[it.trip - first_sold].shipper_id != candidate.shipper_id
+    )
     var buyer_ids = Set<Str>(), buyers = List<Text>()
     for it in costly {
       sale = sales[it.trip - first_sold]

@@ -114,6 +114,24 @@ pub fn pair_up(gains: [Gains], bidders: [Bidder]) -> List<Pair> {
     panic("the auction finds a best pairing")
   }
 
+  prove every left: Pair {
+    if gain_of(left, gains) > 0 {
+      pairs.any(pair => pair.load == left.load or pair.trip == left.trip)
+    }
+  } by {
+    has_no_room_for(left, pairs, gains)
+  }
+
+  prove every at in 0..pairs.size { is_on_its_best_trip(pairs[at], pairs, gains) } by {
+    prove every trip: Size {
+      if not pairs.any(pair => pair.trip == trip) {
+        gain_of(Pair { load: pairs[at].load, trip }, gains) <= gain_of(pairs[at], gains)
+      }
+    } by {
+      gains_nothing_by_moving(at, trip, pairs, gains)
+    }
+  }
+
   pairs
 }
 
@@ -122,6 +140,7 @@ pub fn pair_up(gains: [Gains], bidders: [Bidder]) -> List<Pair> {
 // many.
 fn shares_show_best(pairs: [Pair], gains: [Gains], of_loads: [Int], of_trips: [Int]) -> Bool {
   claim if result { is_pairing(pairs, gains) and is_unbeaten(pairs, gains) }
+  claim if result { pairs.size < Size.max_items() }
 
   if of_loads.size != gains.size or of_loads.any(it => it < 0) or of_trips.any(it => it < 0) {
     return false
@@ -143,10 +162,12 @@ fn shares_show_best(pairs: [Pair], gains: [Gains], of_loads: [Int], of_trips: [I
 }
 
 fn repeat_nothing(pairs: [Pair]) -> Bool {
-  claim if result { are_distinct(pairs) }
+  claim if result { are_distinct(pairs) and pairs.size < Size.max_items() }
 
   var loads = Set<Size>(), trips = Set<Size>()
-  for pair in pairs {
+  for at, pair in pairs {
+    invariant loads.size == at
+
     if not loads.add(pair.load) or not trips.add(pair.trip) { return false }
   }
 

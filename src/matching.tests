@@ -79,7 +79,14 @@ test "a near miss is off in just one way" {
 }
 
 // There are few lanes, so that generated loads and trips often share one, or have nearby ones.
-pub type SomeLane = to_memphis | to_tulsa | on_friday | from_west_memphis | to_nixa | from_southaven | outbound
+pub type SomeLane =
+  | to_memphis
+  | to_tulsa
+  | on_friday
+  | from_west_memphis
+  | to_nixa
+  | from_southaven
+  | outbound
 
 pub fn SomeLane.lane(self) -> Lane {
   match self {

@@ -52,7 +52,9 @@ pub fn Model.has_deal(self, shipper_id: Str) -> Bool {
 
 fn Model.miles_apart(self, a: Town, b: Town) -> Int? {
   if a == b { return 0 }
-  (try @pairs.first_where(it => (it.one == a and it.other == b) or (it.one == b and it.other == a))).miles
+  (try @pairs.first_where(
+    it => (it.one == a and it.other == b) or (it.one == b and it.other == a)
+  )).miles
 }
 
 // The miles that a load in this lane would remove from the trip, or 0 if it doesn't match.
@@ -121,7 +123,9 @@ pub fn Model.is_prospect(self, shipper: ModelShipper) -> Bool {
 }
 
 pub fn Model.suitors(self, trip: ModelTrip) -> List<ModelShipper> {
-  @shippers.filter(it => @wanted().any(load => load.shipper_id == it.id and @removes(load.lane, trip) > 0))
+  @shippers.filter(
+    it => @wanted().any(load => load.shipper_id == it.id and @removes(load.lane, trip) > 0)
+  )
 }
 
 // The trips that were sold in the last seven days.

@@ -30,7 +30,7 @@ export mutation add(user: User, edit db: State, new: ListedPair) {
     )
   }
 
-  db.nearby.insert(pair, new.miles)
+  db.add_pair(pair, new.miles)
 }
 
 export mutation change(

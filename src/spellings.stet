@@ -66,6 +66,14 @@ pub fn State.add_load(edit self, id: Str, take load: Load) {
   @loads.insert(id, load)
 }
 
+pub fn State.add_pair(edit self, pair: TownPair, miles: PairMiles) {
+  claim if (old self).spells_towns_one_way() and (old self).can_save(pair.route()) {
+    @spells_towns_one_way()
+  }
+
+  @nearby.insert(pair, miles)
+}
+
 // Gives each spelling once.
 pub fn State.towns_in_use(self) -> List<Town> {
   claim every town: Town {

@@ -58,6 +58,10 @@ pub fn pair_of(one: Town, other: Town) -> TownPair? {
 
 pub fn TownPair.route(self) -> Route { Route { from: @first, to: @second } }
 
+pub fn TownPair.partner_of(self, town: Town) -> Town? {
+  if town == @first { @second } else if town == @second { @first } else { none }
+}
+
 pub type PairMiles = Int where 1 <= it <= 150, "Enter the miles, from 1 to 150."
 
 // The road miles between each pair of nearby towns.

@@ -22,3 +22,28 @@ proof fn collects_at_most_all(pairs: [Pair], gains: [Gains], of_loads: [Int], of
     )
   }
 }
+
+// A match that could be added would beat the best pairing.
+proof fn has_no_room_for(left: Pair, pairs: [Pair], gains: [Gains]) {
+  require is_pairing(pairs, gains) and is_unbeaten(pairs, gains) and gain_of(left, gains) > 0
+  require pairs.size < Size.max_items()
+  claim pairs.any(pair => pair.load == left.load or pair.trip == left.trip)
+
+  more = pairs + [left]
+  prove miles_of(more, gains) > miles_of(pairs, gains)
+  prove not is_pairing(more, gains)
+}
+
+// So would moving a load to a free trip from which it removes more.
+proof fn gains_nothing_by_moving(at: Int, trip: Size, pairs: [Pair], gains: [Gains]) {
+  require is_pairing(pairs, gains) and is_unbeaten(pairs, gains) and 0 <= at < pairs.size
+  require pairs.size <= Size.max_items()
+  require not pairs.any(pair => pair.trip == trip)
+  claim gain_of(Pair { load: pairs[at].load, trip }, gains) <= gain_of(pairs[at], gains)
+
+  moved = Pair { load: pairs[at].load, trip }
+  other = pairs.with_item_at(at, moved)
+  prove miles_of(other, gains)
+    == miles_of(pairs, gains) - gain_of(pairs[at], gains) + gain_of(moved, gains)
+  prove if gain_of(moved, gains) > 0 { is_pairing(other, gains) }
+}
