@@ -12,6 +12,11 @@ h1, h2, td, li, p { overflow-wrap: break-word }
 .badge.waiting { color: var(--destructive-foreground); background: var(--destructive-fill); border-radius: 1rem }
 .refusal { max-width: 36rem; margin: 12vh auto; padding: 1rem; text-align: center }
 
+/* A tablet's header only has room for the links' words. */
+@media (48rem <= width < 62rem) {
+  .shell > header nav svg, .me .wide-only { display: none }
+}
+
 /* A table's cell may have a second, quieter line. */
 td small { display: block; color: var(--muted-foreground) }
 

@@ -202,17 +202,19 @@ pub fn pairs_on(tab: BrowserTab) -> List<Text> {
 test "a dispatcher keeps the pairs on their screen, and a salesperson watches" with test_tabs {
   play(() => {
     (tab, watcher) = (dispatcher().open_tab("/"), salesperson("Sam").open_tab("/nearby"))
-    tab.click("Nearby towns")
+    tab.click("Nearby")
     expect tab.has_text(css("main"), "No pairs yet")
     enter_pair(tab, "springfield mo", "nixa mo", "12")
     enter_pair(tab, "Jonesboro, AR", "Memphis, TN", "150")
     expect pairs_on(tab)
       == ["Jonesboro, AR and Memphis, TN: 150", "Nixa, MO and Springfield, MO: 12"]
 
-    tab.click("Edit Nixa, MO and Springfield, MO")
+    tab.click("Change Nixa, MO and Springfield, MO")
+    tab.click("Correct the miles")
     tab.type("Miles by road", "14")
     tab.click("Save pair")
-    tab.click("Remove Jonesboro, AR and Memphis, TN")
+    tab.click("Change Jonesboro, AR and Memphis, TN")
+    tab.click("Remove the pair")
     tab.click("Remove")
     expect pairs_on(tab) == ["Nixa, MO and Springfield, MO: 14"]
     expect becomes_true(15s, () => pairs_on(watcher) == pairs_on(tab))
@@ -335,10 +337,12 @@ test "the forms say whose deal is in the way" with test_tabs {
     expect tab.is_visible("1 mile removed, 9 still empty")
 
     tab.visit("/nearby")
-    tab.click("Remove Memphis, TN and West Memphis, AR")
+    tab.click("Change Memphis, TN and West Memphis, AR")
+    tab.click("Remove the pair")
     tab.click("Remove")
     expect tab.screen().contains("The deal with Acme relies on this pair.")
-    tab.click("Edit Memphis, TN and West Memphis, AR")
+    tab.click("Change Memphis, TN and West Memphis, AR")
+    tab.click("Correct the miles")
     tab.type("Miles by road", "10")
     tab.click("Save pair")
     expect tab.is_visible(none_left)

@@ -61,7 +61,7 @@ pub view Shell(children: view()) in Layout {
           }
         </a>
         <a href="/nearby" aria-current={current("nearby")}>
-          <Icon name={icons.map_pin}/>"Nearby towns"
+          <Icon name={icons.map_pin}/>"Nearby"
         </a>
         if @me.allowed.has(:manage) {
           <a href="/people" aria-current={current("people")}><Icon name={icons.users}/>"People"</a>

@@ -4,6 +4,7 @@ import editing { Draft }
 import icons { Icon }
 import extra/data_table { DataTable, actions_column, column }
 import widgets/dialog
+import widgets/menus
 import ../../src/account
 import ../../src/nearby { Distance, ListedPair }
 import ./lane_fields { RouteFields }
@@ -16,7 +17,7 @@ view NearbyScreen() at "/nearby" in Shell {
   live columns = [
     column("towns.from", "Towns", cell_class: "wrap", also_shows: ["towns.to"]),
     column("miles", "Road miles"),
-    actions_column("Change", width: 96),
+    actions_column("Change"),
   ].filter(it => @may_change or not it.is_actions)
   live table = data_table.table(@pairs, it => it.towns.text(), @columns, default_sort: "towns.from")
   var is_adding = false
@@ -47,13 +48,13 @@ view NearbyScreen() at "/nearby" in Shell {
       match field {
         "towns.from" => <span class="towns">{pair.towns.as_pair()}</span>
         "miles" => <span class="distance">"{pair.miles}"</span>
-        else => <PairButtons pair={pair} on.correct={@correcting = pair.towns.text()}/>
+        else => <PairMenu pair={pair} on.correct={@correcting = pair.towns.text()}/>
       }
     }
   </DataTable>
 }
 
-view PairButtons(pair: ListedPair, on.correct) {
+view PairMenu(pair: ListedPair, on.correct) {
   live decision = calls.deciding_on(pair)
   live name = pair.towns.as_pair()
 
@@ -63,12 +64,11 @@ view PairButtons(pair: ListedPair, on.correct) {
     }
   }
 
-  <button class="ghost icon small" aria-label="Edit {@name}" on.click={on.correct()}>
-    <Icon name={icons.pencil}/>
-  </button>
-  <button class="ghost icon small" aria-label="Remove {@name}" on.click={await remove()}>
-    <Icon name={icons.trash_2}/>
-  </button>
+  <menus.Menu class="ghost icon" aria-label="Change {@name}">
+    view label() { <Icon name={icons.ellipsis}/> }
+    <menus.MenuItem on.click={on.correct()}>"Correct the miles"</menus.MenuItem>
+    <menus.MenuItem on.click={await remove()}>"Remove the pair"</menus.MenuItem>
+  </menus.Menu>
 }
 
 view NewPairDialog(on.close) {
