@@ -135,9 +135,20 @@ def sell_some(client, shippers):
     assert client.call("prospects/list")["totals"]["filled"] == filled
 
 
+def shorten_pairs(client, apart):
+    """Takes a mile off each pair, which has every deal checked each time."""
+    started = time.monotonic()
+    for pair in client.call("nearby/list"):
+        one, other, miles = pair["towns"]["from"], pair["towns"]["to"], max(1, pair["miles"] - 1)
+        client.call("nearby/change", towns=pair["towns"], distance={"was": {"miles": pair["miles"]}, "now": {"miles": miles}})
+        apart[one, other] = apart[other, one] = miles
+    print(f"corrected {PAIRS} pairs in {time.monotonic() - started:.3f} s")
+
+
 with tempfile.TemporaryDirectory() as folder, server(folder) as client:
     shape, busiest = (sys.argv[1], int(sys.argv[2])) if sys.argv[1:] else ("regions", 0)
     apart, shippers = enter_carrier(client, shape, busiest)
     check_list(client, apart, shippers)
     sell_some(client, shippers)
+    shorten_pairs(client, apart)
     check_list(client, apart, shippers)
