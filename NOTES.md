@@ -3,19 +3,20 @@
 ## Open questions
 This has the answer that the app gives today.
 
-- **Which miles is a rate "a mile" divided by, when the load's towns aren't the trip's?** The trip's whole miles, as before, since the ticket doesn't name that figure and nobody enters a load's own miles. So $600 on a trip of 285 miles is $2.11 a mile, even if the load removes only 264. The alternative is the miles removed.
+- **May a manager correct a town that a sold trip or a sold load has?** Only to a better spelling of the same town. Any other name is refused, naming the shipper, until a dispatcher has released that trip. The ticket says that every trip and load gets the name, but it doesn't name rule 3, and the app can't tell mending "Tusla" from moving a deal from Catoosa to Claremore. The alternative is to make corrections an exception to rule 3, perhaps with a line in the history.
 
 ## Rules that always hold
 1. A load matches a trip only when its weekday and trailer are the trip's, it starts in the trip's starting town or one paired with that, and it ends in the trip's end town or one paired with that. It removes the trip's miles, less those of the pair at each end, and doesn't match if that leaves none. A load that starts in the trip's end town, or ends in its starting town, never matches. A sold trip matches its load for as long as it's sold, whatever anyone does to the pairs or the miles.
 2. Nobody sells a trip that's already sold, and no load is sold onto two trips. A trip carries one load.
-3. Only a dispatcher can release a sold trip, whether it's on trial or under contract. A manager can't. Nobody gets around that by deleting the trip, the load or the shipper, or by changing where, when or in what they go. Only a dispatcher changes a sold trip's truck, even its spelling.
+3. Only a dispatcher can release a sold trip, whether it's on trial or under contract. A manager can't. Nobody gets around that by deleting the trip, the load or the shipper, or by changing where, when or in what they go, even by correcting a town. A better spelling of the same town moves nothing, and is allowed. Only a dispatcher changes a sold trip's truck, even its spelling.
 4. A shipper is ranked by the most empty miles a week that its unsold loads could remove together from trips that are still open. It's never credited with a mile that the truck would still run empty. No trip or load counts twice for one shipper, and a sold trip counts for nobody.
 5. Every sale, change of terms, change of a sold trip's truck and release is in the history, with who really did it, when, for which shipper, and on what terms or with which trucks. Where the load's towns aren't the trip's, the line has both routes. Nobody can edit the history, or add a line for something that didn't happen.
 6. Each town is saved in one spelling, in trips, loads and pairs alike, so a match isn't missed over capitals, accents or punctuation.
 7. A logged call can't be edited, and goes only when its shipper is removed.
 8. Only a manager changes a name, their own or anyone's. No invitation, renaming or role for a waiting person leaves them with another account's name. Waiting, invited and disabled accounts count.
 9. Every due call is on the list of someone who can sign in and log it.
-10. Each person sees and does only what their role allows:
+10. A town's correction is made whole or not at all. After one that changes its spelling, no trip, load or pair has the old one. After a refusal, nothing has changed.
+11. Each person sees and does only what their role allows:
 
 | | Waiting | Salesperson | Dispatcher | Manager |
 |-|-|-|-|-|
@@ -26,6 +27,7 @@ This has the answer that the app gives today.
 | Change a shipper and its loads, log calls, sell, change terms, ask for a release | no | their own shippers | no | any shipper |
 | Read the notes of calls | no | their own shippers | no | any shipper |
 | Release a sold trip, turn down a request to, or change a sold trip's truck | no | no | yes | no |
+| Correct a town's name | no | no | no | yes |
 | Hand a shipper to someone else, invite people, give roles, change names | no | no | no | yes |
 
 ## Other rules
@@ -35,9 +37,13 @@ This has the answer that the app gives today.
 - Everyone can see their own name, and who can change it. Every screen shows the name that an account has now, even in the history.
 - Managers are trusted to give roles. One can't change their own, but could invite a second address of their own as a dispatcher.
 - Towns are typed freely, and the forms only suggest those in use. So "N. Little Rock", "StLouis" or a misspelling is another town than the full name.
-- A town is written with its two-letter state, as in "Memphis, TN", and is in the US or Canada. So a new town's has to be a real state, DC, Puerto Rico, or a Canadian province or territory. Capitals, accents, spaces and punctuation make no difference, and nor does the word St. for Saint, Ft. for Fort or Mt. for Mount. A town that's already in use keeps the spelling that it has.
+- A town is written with its two-letter state, as in "Memphis, TN", and is in the US or Canada. So a new town's has to be a real state, DC, Puerto Rico, or a Canadian province or territory. Capitals, accents, spaces and punctuation make no difference, and nor does the word St. for Saint, Ft. for Fort or Mt. for Mount. A town that's already in use keeps the spelling that it has, until a manager corrects it.
+- On the Nearby screen, a manager picks a town that's in use, is told how many trips, loads and pairs have it, and types its right name. That's checked and tidied like a new town's, and every one of them gets it, whoever's shipper a load is. It may be just a better spelling. The very same spelling is accepted, and changes nothing.
+- If the right name is another town that's in use, however typed, the two become one, in that other town's spelling. A pair between the two goes. Where both were paired with a third town, the other town's pair stays, with its miles. If a trip or a load runs between the two, the correction is refused, naming the truck or the shipper.
+- A correction is refused if the spelling that was picked is no longer in use, even if it has only been respelled. It isn't refused because the counts have changed, and covers whatever has the town when it's confirmed.
+- A corrected town's old name is no longer suggested, and isn't remembered, so typing it later is like typing any other town. A correction adds no line to the history, whose lines keep the spellings that they had.
 - A pair of nearby towns has the road miles between them, a whole number from 1 to 150. It works both ways, and pairs don't chain. A town paired with itself is refused, and so is a pair that's already listed, in either order.
-- A pair's towns needn't be in use yet, and count as in use while it's listed. They're shown in alphabetical order. Only its miles can be corrected, so a pair with a wrong town is removed and added again.
+- A pair's towns needn't be in use yet, and count as in use while it's listed. They're shown in alphabetical order. Only its miles can be edited, so a pair with a wrong town is removed and added again, unless a manager corrects that town everywhere.
 - A pair that a deal relies on can't be removed until that trip is released. A pair's miles and a sold trip's can be corrected, which adds no line to the history, but not so that a deal would remove none. Both refusals name a shipper whose deal is in the way.
 - A trip or a load is one truckload, once a week. Ticking several weekdays adds one for each.
 - A truck has one empty trip on a weekday. A second is refused, as the same one entered twice.
@@ -58,5 +64,6 @@ This has the answer that the app gives today.
 - For seven days after a sale, each rival's row says how many miles it lost, and to whom. A buyer is only named if its trip would add to that rival's miles. Losses go by today's loads and pairs, so a shipper that was added after the sale shows one too.
 - A sold trip's screen says what each shipper would remove if it were released. Its buyer is only listed if it has another load for that trip.
 - A rate is in whole dollars for each load, and everyone with a role can see it. A trip is 1 to 5,000 miles.
+- A rate "a mile" is over the trip's whole miles, even if the load removes fewer, since the carrier pays for the empty ones too.
 - A change of a sold trip's truck leaves its deal as it was, with any request for a release. Correcting its miles, or anything on an open trip, adds no line to the history.
 - A manager's form doesn't offer a sold trip's truck. If they typed one before it was sold, their save is refused whole, with the reason. The form then drops the truck, so that saving again corrects just the miles.
