@@ -52,6 +52,12 @@ pub State is saved_state.Stored {
     )
     proved require pairs
 
+    spellings = tx.keeps_rule(
+      "only a manager respells a sold trip's or a sold load's towns",
+      may_respell_deals(before, after, tx),
+    )
+    proved require spellings
+
     shippers = tx.keeps_rule(
       "only its salesperson or a manager changes a shipper",
       may_change_shippers(before, after, tx),
@@ -144,15 +150,21 @@ pub State is saved_state.Stored {
     trips = checks.keeps_rule("a sold trip isn't moved or removed", sold_trips_stay(before, after))
     proved require trips
 
-    sold_loads_stay = after.loads.all_changes(before.loads, (id, was, _) => {
-      was is none or after.sales.count_by(it => it.load, id) == 0
+    sold_loads_stay = after.loads.all_changes(before.loads, (id, old_load, new_load) => {
+      was = old_load else return true
+      after.sales.count_by(it => it.load, id) == 0
+        or (new_load is some(load)
+          and load.shipper_id == was.shipper_id
+          and is_same_lane(load.lane, was.lane))
     })
 
-    loads = checks.keeps_rule("a sold load isn't changed or removed", sold_loads_stay)
+    loads = checks.keeps_rule("a sold load isn't moved or removed", sold_loads_stay)
     proved require loads
 
-    still_matched =
-      checks.keeps_rule("no change of miles or pairs undoes a match", matches_last(before, after))
+    still_matched = checks.keeps_rule(
+      "no change of miles, pairs or spellings undoes a match",
+      matches_last(before, after),
+    )
     proved require still_matched
 
     shippers =
@@ -206,12 +218,17 @@ fn carries_its_load(db: State, trip_id: Str, sale: Sale) -> Bool {
 }
 
 fn matches_last(before: State, after: State) -> Bool {
-  after.trips.all_changes(before.trips, (id, was, _) => {
+  do_trips_match = after.trips.all_changes(before.trips, (id, was, _) => {
     was is none or not after.sales.has(id) or after.filled_miles(id) > 0
   })
-    and after.nearby.all_changes(before.nearby, (_, was, _) => {
-      was is none or after.unmatched_sale() is none
-    })
+
+  are_pairs_kept = after.nearby.all_changes(before.nearby, (_, was, _) => was is none)
+  do_trips_match
+    and ((are_pairs_kept and edits_no_sold_load(before, after)) or after.unmatched_sale() is none)
+}
+
+fn edits_no_sold_load(before: State, after: State) -> Bool {
+  after.loads.all_changes(before.loads, (id, was, _) => was is none or not after.is_load_sold(id))
 }
 
 fn loads_have_one_trip(before: State, after: State) -> Bool {
@@ -223,9 +240,22 @@ fn loads_have_one_trip(before: State, after: State) -> Bool {
 }
 
 fn sold_trips_stay(before: State, after: State) -> Bool {
-  after.trips.all_changes(before.trips, (id, was, trip) => {
-    was is none or trip?.lane == was?.lane or not after.sales.has(id)
+  after.trips.all_changes(before.trips, (id, old_trip, new_trip) => {
+    was = old_trip else return true
+    not after.sales.has(id) or (new_trip is some(trip) and is_same_lane(trip.lane, was.lane))
   })
+}
+
+// Whether they differ in no more than how their towns are spelled.
+fn is_same_lane(one: Lane, other: Lane) -> Bool {
+  one.weekday == other.weekday
+    and one.trailer == other.trailer
+    and is_same_town(one.route.from, other.route.from)
+    and is_same_town(one.route.to, other.route.to)
+}
+
+fn is_same_town(one: Town, other: Town) -> Bool {
+  one == other or towns.key(one) == towns.key(other)
 }
 
 // Gives the old and the new truck, if the trip has a sale at either end of a change of its truck.
@@ -361,6 +391,14 @@ fn may_change_pairs(before: State, after: State, tx: saved_state.Tx) -> Bool {
     before.nearby,
     (_, _, _) => is_by(tx, :dispatcher) or is_by(tx, :manager),
   )
+}
+
+fn may_respell_deals(before: State, after: State, tx: saved_state.Tx) -> Bool {
+  edits_no_sold_lane = after.trips.all_changes(before.trips, (id, was, trip) => {
+    was is none or trip?.lane == was?.lane or not after.sales.has(id)
+  })
+
+  is_by(tx, :manager) or (edits_no_sold_lane and edits_no_sold_load(before, after))
 }
 
 fn may_change_shippers(before: State, after: State, tx: saved_state.Tx) -> Bool {

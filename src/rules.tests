@@ -209,9 +209,9 @@ test "a line about a load from nearby towns has the load's route too" {
   expect broken == if load_route == to_nixa { "" } else { untrue }
 }
 
-test "no change of miles or pairs undoes a match" {
+test "no change of miles, pairs or spellings undoes a match" {
   (rule, pair) =
-    ("no change of miles or pairs undoes a match", paired("Nixa, MO", "Springfield, MO"))
+    ("no change of miles, pairs or spellings undoes a match", paired("Nixa, MO", "Springfield, MO"))
   expect broken_near_nixa(db => db.nearby.remove(pair)) == rule
   expect broken_near_nixa(db => db.nearby.put(pair, 100)) == rule
   expect broken_near_nixa(db => db.nearby.put(pair, 99)) == ""
@@ -257,6 +257,48 @@ test "a sale keeps its trip, its load and its shipper" {
   expect broken_by("max", :manager, db => db.loads.put("milk", other)).contains("a sold load")
   expect broken_by("max", :manager, db => db.loads.remove("milk")).contains("a sold load")
   expect broken_by("max", :manager, db => db.shippers.remove("acme")).contains("a shipper that has")
+}
+
+// Gives these trips and loads from Tulsa another town to start in.
+fn start_in(edit db: State, town: Town, ids: [Text] = ["sold", "open", "milk", "cream"]) {
+  for id in ids {
+    _ = db.trips.update(id, trip => { trip.lane.route.from = town })
+    _ = db.loads.update(id, load => { load.lane.route.from = town })
+  }
+}
+
+test "only a manager respells a sold trip's or a sold load's towns" {
+  rule = "only a manager respells a sold trip's or a sold load's towns"
+  expect broken_by("max", :manager, db => start_in(edit db, "TULSA, OK")) == ""
+  expect broken_by("dee", :dispatcher, db => start_in(edit db, "TULSA, OK", ["sold"])) == rule
+  expect broken_by("sam", :salesperson, db => start_in(edit db, "TULSA, OK", ["milk"])) == rule
+}
+
+test "a deal isn't moved to another town, even with its trip and its load together" {
+  expect broken_by("max", :manager, db => start_in(edit db, "Owasso, OK"))
+    == "a sold trip isn't moved or removed"
+}
+
+test "a respelling takes in a deal's trip and its load alike" {
+  expect broken_by("max", :manager, db => start_in(edit db, "TULSA, OK", [each("sold", "milk")]))
+    == "no change of miles, pairs or spellings undoes a match"
+}
+
+test "a respelling doesn't hide another change to a sold trip or load" {
+  respelled = Route { ..tulsa().route, from: "TULSA, OK" }
+  lane = each(
+    Lane { ..tulsa(), route: respelled, weekday: :friday },
+    Lane { ..tulsa(), route: respelled, trailer: :tanker },
+    Lane { ..tulsa(), route: Route { ..respelled, to: "Nixa, MO" } },
+    Lane { ..tulsa(), route: respelled.reversed() },
+  )
+  (trip, load) = (Trip { lane, miles: 180, truck: "sold" }, Load { shipper_id: "acme", lane })
+  expect broken_by("max", :manager, db => db.trips.put("sold", trip)).contains("a sold trip isn't")
+  expect broken_by("max", :manager, db => db.loads.put("milk", load)).contains("a sold load isn't")
+
+  given_away = Load { shipper_id: "cask", lane: tulsa() }
+  expect broken_by("max", :manager, db => db.loads.put("milk", given_away))
+    .contains("a sold load isn't")
 }
 
 test "only its shipper's salesperson or a manager asks for a release" {
