@@ -26,6 +26,8 @@ pub data Route { from: Town, to: Town }
 
 pub fn Route.text(self) -> Text { "{@from} → {@to}" }
 
+pub fn Route.has(self, town: Town) -> Bool { @from == town or @to == town }
+
 pub fn Route.reversed(self) -> Route { Route { from: @to, to: @from } }
 
 pub fn Route.as_pair(self) -> Text { "{@from} and {@to}" }

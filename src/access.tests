@@ -4,6 +4,7 @@ import server/scenarios { anonymous }
 import server/two_worlds
 import ../share/towns { Town }
 import ./account { joined, signed_in }
+import ./corrections
 import ./deals { deal_on }
 import ./loads { ListedLoad, add_load }
 import ./main { play }
@@ -82,6 +83,8 @@ fn try_writes(office: Office) {
   sue.send(Server.loads.remove(Seen.of(ListedLoad { id, lane: memphis() })))
 
   for outsider in [copy sue, copy dee] {
+    expect outsider.send(Server.corrections.correct("Tulsa, OK", "Owasso, OK")) fails e
+      and e.kind is :forbidden
     expect outsider.send(Server.sample.load()) fails e and e.kind is :forbidden
     expect outsider.send(Server.sales.offer(trip_id, office.acme_load)) fails e
       and e.kind is :forbidden
@@ -122,6 +125,10 @@ fn set_up_office(name: Str) -> Customer {
   _ = dee.send(correcting(listed_pair("Memphis, TN", suburb, 8), 9))
   dee.send(pairing("Marion, AR", suburb, 6))
   dee.send(unpairing(listed_pair("Marion, AR", suburb, 6)))
+  dee.send(pairing("Memphis, TN", "Bartlet, TN", 11))
+  _ = manager.send(
+    Server.corrections.correct("Bartlet, TN", Town.of("{name}, TN") else panic("it's short"))
+  )
   mills = add_shipper(sam, "{name} mills")
   _ = add_load(sam, mills, tulsa())
   sign(sam, trip_id, add_load(sam, mills, memphis()))

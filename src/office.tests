@@ -108,6 +108,37 @@ pub fn office_with_pairs() -> NearbyOffice {
   NearbyOffice { meg, dee, sam, sue, trip, acme, acme_load, bolt_load, cask, cask_load }
 }
 
+pub data TuslaOffice {
+  meg: TestClient,
+  max: TestClient,
+  dee: TestClient,
+  sam: TestClient,
+  sue: TestClient,
+  memphis_trip: Text,
+  tusla_trip: Text,  // Tuesday's
+  acme: Text,
+  bolt: Text,
+  bolt_load: Text,
+  cask_load: Text,
+}
+
+// Truck 8 comes from "Tusla" on two days, so Acme's loads from Tulsa match nothing. Cask's load is
+// from Catoosa, which is paired with Tusla. Bolt's matches truck 12's trip from Memphis.
+pub fn office_with_tusla() -> TuslaOffice {
+  (meg, max) = (invited("Meg", :manager).0, invited("Max", :manager).0)
+  (dee, sam, sue) = (dispatcher(), salesperson("Sam"), salesperson("Sue"))
+  memphis_trip = add_trip(dee, memphis(), 285, "12")
+  tusla_trip = add_trip(dee, home_from("Tusla, OK", :tuesday), 180, "8")
+  _ = add_trip(dee, home_from("Tusla, OK", :thursday), 180, "8")
+  (acme, bolt, cask) =
+    (add_shipper(sam, "Acme"), add_shipper(sue, "Bolt"), add_shipper(sue, "Cask"))
+  for day in [Weekday.tuesday, :thursday] { _ = add_load(sam, acme, home_from("Tulsa, OK", day)) }
+  bolt_load = add_load(sue, bolt, memphis())
+  cask_load = add_load(sue, cask, home_from("Catoosa, OK", :tuesday))
+  dee.send(Server.nearby.add(listed_pair("Catoosa, OK", "Tusla, OK", 14)))
+  TuslaOffice { meg, max, dee, sam, sue, memphis_trip, tusla_trip, acme, bolt, bolt_load, cask_load }
+}
+
 // What gets typed or pasted around the parts of a name.
 pub table Filler   | written: Str {
   nothing          | ""

@@ -55,7 +55,7 @@ spec fn is_no_town(db: State, typed: Town) -> Bool {
   }) and not towns.is_complete(typed)
 }
 
-fn spelling_of(typed: Town, known: [Town]) -> Town {
+pub fn spelling_of(typed: Town, known: [Town]) -> Town {
   claim fails
     == ((every town in known { not towns.are_same(town, typed) }) and not towns.is_complete(typed))
   claim if succeeds { towns.are_same(result, typed) }
@@ -65,9 +65,12 @@ fn spelling_of(typed: Town, known: [Town]) -> Town {
 
   key = towns.key(typed)
   if known.first_where(town => towns.key(town) == key) is some(spelling) { return spelling }
+  check_complete(typed)
+  towns.tidy(typed)
+}
+
+pub fn check_complete(typed: Town) {
   if not towns.is_complete(typed) {
     fail calls.invalid("\"{typed}\" isn't a town and its two-letter state, as in Memphis, TN.")
   }
-
-  towns.tidy(typed)
 }

@@ -2,7 +2,9 @@
 import server/backend { Now, ServerZone, User }
 import server/members { Members }
 import server/private_rows { Private }
+import ../share/towns { Town }
 import ./access
+import ./corrections
 import ./dates
 import ./deals
 import ./history
@@ -19,6 +21,7 @@ import ./trips
 
 // Every query that reads the office's data, with its arguments. Add a case for each new one.
 pub type Query =
+  | corrections_uses(town: Town)
   | deals_list
   | history_latest(before: Text)
   | history_of_trip(id: Text)
@@ -37,6 +40,7 @@ pub type Query =
 
 fn ask(asked: Query, user: User, now: Now, zone: ServerZone, db: State) {
   match asked {
+    :corrections_uses(town) => _ = corrections.uses(user, db, town)
     :deals_list => _ = deals.list(user, now, zone, db)
     :history_latest(before) => _ = history.latest(user, db, before)
     :history_of_trip(id) => _ = history.of_trip(user, db, id)

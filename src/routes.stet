@@ -3,6 +3,7 @@ import server/backend
 import server/http
 import ./account
 import ./account_mail
+import ./corrections
 import ./deals
 import ./history
 import ./loads
@@ -28,6 +29,7 @@ pub fn config() -> http.Config {
 // A file's add_routes serves its queries and mutations.
 pub fn add(edit router: backend.Router) {
   account.add_routes(edit router)
+  corrections.add_routes(edit router)
   deals.add_routes(edit router)
   history.add_routes(edit router)
   loads.add_routes(edit router)
