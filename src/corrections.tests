@@ -1,13 +1,14 @@
 import calls { ExportCall, Seen }
 import tasks
-import server/scenarios { TestClient, kill, start }
+import test_tabs { BrowserTab, css }
+import server/scenarios { TestClient, becomes_true, kill, start, wait }
 import ./deals { deal_on }
 import ./history
 import ./loads { ListedLoad, add_load, adding_load }
 import ./main { play }
-import ./nearby { pairing, pairs_for }
+import ./nearby { pairing, pairs_for, pairs_on }
 import ./office { home_from, lane_between, office_with_tusla }
-import ./prospects
+import ./prospects { ranking_on }
 import ./sales { ranking_for, selling, sign }
 import ./shippers
 import ./trips { add_trip }
@@ -238,5 +239,127 @@ test "of a sale and a correction of its town at the same moment, exactly one suc
       expect (page.sold is not none) == are_done[0]
       expect page.plan.lane.route.from == if are_done[0] { "Tusla, OK" } else { "Tulsa, OK" }
     })
+  })
+}
+
+// ## Through the page
+
+// Opens the form, and picks the town from those that it offers.
+fn picking(manager: TestClient, town: Str) -> BrowserTab {
+  tab = manager.open_tab("/nearby")
+  tab.click("Correct a town")
+  tab.type("Town in use", town.first_bytes(3))
+  tab.click(css("[role=option]", text: town))
+  tab
+}
+
+fn confirm(tab: BrowserTab, typed: Str) {
+  tab.type("Its right name", typed)
+  tab.click("Correct the name")
+}
+
+fn suggested_to(planner: TestClient, typed: Str) -> List<Text> {
+  tab = planner.open_tab("/trips")
+  tab.click("Add a trip")
+  tab.type("Empty from", typed)
+  tab.texts(css("[role=option]"))
+}
+
+test "a manager corrects a town, and everyone's list follows" with test_tabs {
+  play(() => {
+    office = office_with_tusla()
+    list = office.sam.open_tab("/")
+    expect ranking_on(list) == ["1 Bolt 285", "2 Cask 166", "– Acme 0"]
+    expect list.texts(css(".stats dd")) == ["645", "451", "0", "$0"]
+    expect suggested_to(office.dee, "Tu") == ["Tulsa, OK", "Tusla, OK"]
+
+    tab = picking(office.meg, "Tusla, OK")
+    expect tab.texts(css(".uses")) == ["Tusla, OK is in 2 trips, no loads and 1 pair."]
+    confirm(tab, "tulsa ok")
+    expect tab.is_visible("Tusla, OK is now Tulsa, OK.") and not tab.is_visible("Its right name")
+    expect becomes_true(15s, () => ranking_on(list) == ["1 Acme 360", "2 Bolt 285", "3 Cask 166"])
+    if each(false, true) {
+      kill()
+      start([])
+      list.reload()
+      tab.reload()
+    }
+
+    expect ranking_on(list) == ["1 Acme 360", "2 Bolt 285", "3 Cask 166"]
+    expect list.texts(css("tbody tr:last-child .chance .badge")) == ["1 rival"]
+    expect list.texts(css(".stats dd")) == ["645", "645", "0", "$0"]
+    expect pairs_on(tab) == ["Catoosa, OK and Tulsa, OK: 14"]
+    expect suggested_to(office.dee, "Tu") == ["Tulsa, OK"]
+  })
+}
+
+test "only a manager is offered a correction, and a mistake in one is explained" with test_tabs {
+  play(() => {
+    office = office_with_tusla()
+    for other in [copy office.dee, copy office.sam] {
+      expect not other.open_tab("/nearby").is_visible("Correct a town")
+    }
+
+    (before, tab) = (rows_for(office.meg), picking(office.meg, "Tusla, OK"))
+    confirm(tab, "Tulsa")
+    expect tab.is_visible("Enter a town and its two-letter state, as in Memphis, TN.")
+    confirm(tab, "Tulsa, KO")
+    expect tab.is_visible("\"Tulsa, KO\" isn't a town and its two-letter state, as in Memphis, TN.")
+
+    tab.type("Town in use", "Joplin, MO")
+    confirm(tab, "Tulsa, OK")
+    expect tab.is_visible("Pick a town from the list.")
+    tab.type("Town in use", "Tusla, OK")
+    confirm(tab, "Tusla, OK")
+    expect tab.is_visible("Tusla, OK is unchanged.") and rows_for(office.meg) == before
+  })
+}
+
+test "the counts follow the town that's picked, and what others do to it" with test_tabs {
+  play(() => {
+    office = office_with_tusla()
+    tab = picking(office.meg, "Catoosa, OK")
+    expect tab.texts(css(".uses")) == ["Catoosa, OK is in no trips, 1 load and 1 pair."]
+    tab.type("Town in use", "Tusla, OK")
+    lane = lane_between("Tulsa, OK", "Tusla, OK")
+    id = add_load(office.sam, office.acme, lane)
+    expect becomes_true(15s, () => tab.is_visible("Tusla, OK is in 2 trips, 1 load and 1 pair."))
+    confirm(tab, "Tulsa, OK")
+    expect tab.has_text(css("dialog"), "Acme has a load on Tuesday between")
+
+    office.sam.send(Server.loads.remove(Seen.of(ListedLoad { id, lane })))
+    tab.click("Correct the name")
+    expect pairs_on(tab) == ["Catoosa, OK and Tulsa, OK: 14"]
+  })
+}
+
+test "a second manager is told that the town has gone, and a seller sees its new name"
+    with test_tabs {
+  play(() => {
+    office = office_with_tusla()
+    (megs, maxs) = (picking(office.meg, "Tusla, OK"), picking(office.max, "Tusla, OK"))
+    sues = office.sue.open_tab("/sell/{office.tusla_trip}/{office.cask_load}")
+    confirm(megs, "Tulsa, OK")
+    wait(each(0s, 15s))
+    confirm(maxs, "Tulsa, OK")
+    expect maxs.is_visible("Tusla, OK is no longer in use.")
+
+    sues.reload()
+    expect sues.is_visible("Trip: Tulsa, OK → Springfield, MO")
+    sues.type("Rate for each load, in dollars", "450")
+    expect sues.is_visible("That's $2.50 a mile.")
+    sues.click("Sell this trip")
+    expect sues.is_visible("Sold. That's 166 fewer empty miles a week.")
+    sues.visit("/deals")
+    expect sues.texts(css("tbody .rate")) == ["$450 $2.50 a mile"]
+  })
+}
+
+test "a correction whose reply is lost is made once, and isn't then refused" with test_tabs {
+  play(() => {
+    tab = picking(office_with_tusla().meg, "Tusla, OK")
+    tab.set_network(:lost_reply(1))
+    confirm(tab, "Tulsa, OK")
+    expect becomes_true(30s, () => tab.is_visible("Tusla, OK is now Tulsa, OK."))
   })
 }

@@ -136,7 +136,19 @@ pub fn office_with_tusla() -> TuslaOffice {
   bolt_load = add_load(sue, bolt, memphis())
   cask_load = add_load(sue, cask, home_from("Catoosa, OK", :tuesday))
   dee.send(Server.nearby.add(listed_pair("Catoosa, OK", "Tusla, OK", 14)))
-  TuslaOffice { meg, max, dee, sam, sue, memphis_trip, tusla_trip, acme, bolt, bolt_load, cask_load }
+  TuslaOffice {
+    meg,
+    max,
+    dee,
+    sam,
+    sue,
+    memphis_trip,
+    tusla_trip,
+    acme,
+    bolt,
+    bolt_load,
+    cask_load,
+  }
 }
 
 // What gets typed or pasted around the parts of a name.

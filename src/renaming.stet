@@ -1,4 +1,4 @@
-// Gives a town another name in every trip, load and pair. corrections.stet says when that's allowed.
+// Gives a town another name in every trip, load and pair. corrections.stet says when it may.
 part of state
 
 pub fn State.rename_town(edit self, town: Town, name: Town) {
@@ -25,6 +25,10 @@ pub fn State.rename_town(edit self, town: Town, name: Town) {
 
 fn renamed(lane: Lane, town: Town, name: Town) -> Lane {
   Route { from, to } = lane.route
-  route = Route { from: if from == town { name } else { from }, to: if to == town { name } else { to } }
+  route = Route {
+    from: if from == town { name } else { from },
+    to: if to == town { name } else { to },
+  }
+
   Lane { ..lane, route }
 }

@@ -7,6 +7,7 @@ import widgets/dialog
 import widgets/menus
 import ../../src/account
 import ../../src/nearby { Distance, ListedPair }
+import ./correction_form { CorrectionDialog }
 import ./lane_fields { RouteFields }
 import ./layout { Field, FormButtons, Shell }
 
@@ -21,6 +22,7 @@ view NearbyScreen() at "/nearby" in Shell {
   ].filter(it => @may_change or not it.is_actions)
   live table = data_table.table(@pairs, it => it.towns.text(), @columns, default_sort: "towns.from")
   var is_adding = false
+  var is_correcting_town = false
   var correcting: Text? = none
 
   <title>"Nearby towns"</title>
@@ -29,6 +31,9 @@ view NearbyScreen() at "/nearby" in Shell {
       <h1>"Nearby towns"</h1>
       <p>"A load can start or end in a town that's paired with its trip's. Pairs don't chain."</p>
     </hgroup>
+    if @me.allowed.has(:manage) {
+      <button on.click={@is_correcting_town = true}>"Correct a town"</button>
+    }
     if @may_change {
       <button class="primary" on.click={@is_adding = true}>
         <Icon name={icons.plus}/>"Add a pair"
@@ -36,6 +41,7 @@ view NearbyScreen() at "/nearby" in Shell {
     }
   </header>
   if @is_adding { <NewPairDialog on.close={@is_adding = false}/> }
+  if @is_correcting_town { <CorrectionDialog on.close={@is_correcting_town = false}/> }
   if @pairs.first_where(it => it.towns.text() == @correcting) is some(pair) {
     <MilesDialog pair={pair} on.close={@correcting = none}/>
   }
