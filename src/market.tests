@@ -3,10 +3,11 @@
 import calls { Edit, ExportCall, Seen }
 import random
 import server/scenarios { TestClient, kill, start, wait }
-import ../share/lanes { Haul }
+import ../share/lanes { Haul, Lane }
 import ../share/statuses { Outcome }
 import ../share/towns { Town }
 import ./account { signed_in }
+import ./corrections { correcting_town }
 import ./deals { deal_on }
 import ./history
 import ./loads { ListedLoad, adding_load, newest_load }
@@ -15,10 +16,11 @@ import ./matching { SomeLane }
 import ./model {
   Model, ModelLoad, ModelPair, ModelSale, ModelShipper, ModelSwap, ModelTrip, Person,
 }
-import ./nearby { correcting, listed_pair, pairing, unpairing }
+import ./nearby { correcting, listed_pair, pairing, pairs_for, unpairing }
 import ./office { dispatcher }
 import ./people { invited }
 import ./phone_calls { logging_call }
+import ./places
 import ./prospects { Prospect, Totals }
 import ./ranking { Position }
 import ./sales { Terms }
@@ -34,6 +36,7 @@ type Kind =
   | change_miles
   | set_pair
   | remove_pair
+  | correct_town
   | add_load
   | change_load
   | remove_load
@@ -82,6 +85,7 @@ test "the server agrees with the model through a long and busy month" (seed: u32
     :add_trip,
     :say_maybe,
     :set_pair,
+    :correct_town,
   ]
   lengths: List<Miles> = [50, 100, 100, 250, 400]  // with ties, and some that a pair would use up
   var some_trips = List<(SomeLane, Miles)>()
@@ -121,6 +125,18 @@ const some_pairs: List<(Town, Town)> = [
 
 const pair_lengths: List<PairMiles> = [9, 50, 50, 20, 100, 150]
 
+// What's typed as a town's right name, and how that's tidied if it's a real town.
+const right_names: List<(Town, Town?)> = [
+  ("memphis tn", "Memphis, TN"),
+  ("West memphis, AR", "West memphis, AR"),
+  ("SpringField MO", "SpringField, MO"),
+  ("MemPhis, TN", "MemPhis, TN"),
+  ("SOUTHAVEN MS", "Southaven, MS"),
+  ("NiXa, MO", "NiXa, MO"),
+  ("marion ar", "Marion, AR"),
+  ("Marion, RA", none),
+]
+
 // `clients` and `seller_ids` are in the order of Person's cases.
 data Run {
   clients: List<TestClient>,
@@ -151,9 +167,9 @@ fn run(
   }
 
   for at in 0..pairs { it.set_pair(:dee, at, pair_lengths[at]) }
-  for (lane, miles) in some_trips { it.add_trip(:dee, lane, miles) }
+  for (lane, miles) in some_trips { it.add_trip(:dee, lane.lane(), miles) }
   for (lane, pick) in some_loads {
-    it.add_load(:manager, Int(pick) % it.model.shippers.size, lane)
+    it.add_load(:manager, Int(pick) % it.model.shippers.size, lane.lane())
   }
 
   it.compare()
@@ -170,10 +186,11 @@ fn Run.take_step(edit self, step: Step) {
   shipper = pick % @model.shippers.size
   owner = step.who else @model.shippers[shipper].owner
   sold = List.filled_by(trips, at => at).filter(at => @model.trips[at].sale is not none)
+  lane = step.lane.lane()
   match step.kind {
-    :add_trip => @add_trip(step.who else :dee, step.lane, step.miles)
+    :add_trip => @add_trip(step.who else :dee, lane, step.miles)
     :change_trip => if trips > 0 {
-      @change_trip(step.who else :dee, pick % trips, step.lane, step.miles)
+      @change_trip(step.who else :dee, pick % trips, lane, step.miles)
     }
     :change_truck => if trips > 0 { @change_truck(step.who else :dee, pick % trips, step.miles) }
     :remove_trip => if trips > 0 { @remove_trip(step.who else :dee, pick % trips) }
@@ -193,8 +210,9 @@ fn Run.take_step(edit self, step: Step) {
     :remove_pair => if not @model.pairs.is_empty() {
       @remove_pair(step.who else :dee, pick % @model.pairs.size)
     }
-    :add_load => @add_load(owner, shipper, step.lane)
-    :change_load => if loads > 0 { @change_load(step.who, pick % loads, step.lane) }
+    :correct_town => @correct_town(step.who else :manager, pick, Int(step.other_pick))
+    :add_load => @add_load(owner, shipper, lane)
+    :change_load => if loads > 0 { @change_load(step.who, pick % loads, lane) }
     :remove_load => if loads > 0 { @change_load(step.who, pick % loads, none) }
     :sell_any => if trips > 0 and loads > 0 {
       @sell(step.who, pick % trips, Int(step.other_pick) % loads, step.miles)
@@ -261,20 +279,20 @@ fn Run.new_truck(edit self) -> Truck {
   Truck.of("{@trucks}") else panic("it's short")
 }
 
-fn Run.add_trip(edit self, who: Person, lane: SomeLane, miles: Miles) {
+fn Run.add_trip(edit self, who: Person, lane: Lane, miles: Miles) {
   truck = @new_truck()
-  if @tries(who, adding_trip(lane.lane(), miles, truck), plans(who)) {
+  if @tries(who, adding_trip(lane, miles, truck), plans(who)) {
     id = @clients[0].send(Server.trips.list()).map(it => it.id).max() else panic("it was added")
-    @model.trips.push(ModelTrip { id, lane, miles, truck })
+    @model.trips.push(ModelTrip { id, lane: @model.as_saved(lane), miles, truck })
   }
 }
 
-fn Run.change_trip(edit self, who: Person, at: Int, lane: SomeLane, miles: Miles) {
+fn Run.change_trip(edit self, who: Person, at: Int, lane: Lane, miles: Miles) {
   trip = copy @model.trips[at]
   plan = @plan_of(trip)
-  call = Server.trips.change(trip.id, Edit.of(plan, Plan { ..plan, lane: lane.lane(), miles }))
-  changed = ModelTrip { ..trip, lane, miles }
-  is_valid = trip.sale is none or (lane == trip.lane and @model.filled(changed) > 0)
+  call = Server.trips.change(trip.id, Edit.of(plan, Plan { ..plan, lane, miles }))
+  changed = ModelTrip { ..trip, lane: @model.as_saved(lane), miles }
+  is_valid = trip.sale is none or (changed.lane == trip.lane and @model.filled(changed) > 0)
   if @tries(who, call, plans(who), is_valid) { @model.trips[at] = changed }
 }
 
@@ -288,6 +306,7 @@ fn Run.change_truck(edit self, who: Person, at: Int, miles: Miles) {
   @model.trips[at] = ModelTrip { ..trip, miles, truck }
   if trip.sale is some(sale) {
     shipper = @model.shipper(sale.load.shipper_id).name
+    @model.trips[at].add_line()
     @model.trips[at].swaps.insert(0, ModelSwap {
       who: who.label,
       shipper,
@@ -305,11 +324,14 @@ fn Run.remove_trip(edit self, who: Person, at: Int) {
 
 // Adds the pair, or corrects it if it's listed.
 fn Run.set_pair(edit self, who: Person, which: Int, miles: PairMiles) {
-  (one, other) = some_pairs[which]
+  (one, other) = (@model.spelled(some_pairs[which].0), @model.spelled(some_pairs[which].1))
+  listed = @model.pairs.first_where(
+    it => (it.one, it.other) == (one, other) or (it.other, it.one) == (one, other)
+  )
   var changed = copy @model
-  changed.pairs.retain(it => it.one != one or it.other != other)
+  changed.pairs.retain(it => it != listed)
   changed.pairs.push(ModelPair { one, other, miles })
-  is_done = if @model.pairs.first_where(it => it.one == one and it.other == other) is some(was) {
+  is_done = if listed is some(was) {
     @tries(
       who,
       correcting(listed_pair(one, other, was.miles), miles),
@@ -330,23 +352,36 @@ fn Run.remove_pair(edit self, who: Person, at: Int) {
   if @tries(who, call, plans(who), changed.all_deals_match()) { @model = changed }
 }
 
-fn Run.add_load(edit self, who: Person, shipper: Int, lane: SomeLane) {
+// Besides the towns in use, it may pick one that isn't.
+fn Run.correct_town(edit self, who: Person, pick: Int, other_pick: Int) {
+  choices = @model.towns() + [Town("Joplin, MO")]
+  (town, (typed, tidy)) = (choices[pick % choices.size], right_names[other_pick % right_names.size])
+  uses = @clients[Int(Person.manager)].send(Server.corrections.uses(town))
+  expect (uses.trips, uses.loads, uses.pairs) == @model.uses(town)
+  corrected = if tidy is some(name) { @model.corrected(town, name) } else { none }
+  if @tries(who, correcting_town(town, typed), who is :manager, is_valid: corrected is not none) {
+    @model = corrected else panic("it was valid")
+  }
+}
+
+fn Run.add_load(edit self, who: Person, shipper: Int, lane: Lane) {
   shipper_id = copy @model.shippers[shipper].id
-  if @tries(who, adding_load(shipper_id, lane.lane()), @model.works_on(who, shipper_id)) {
-    @model.loads.push(ModelLoad { id: newest_load(@clients[0], shipper_id), shipper_id, lane })
+  if @tries(who, adding_load(shipper_id, lane), @model.works_on(who, shipper_id)) {
+    id = newest_load(@clients[0], shipper_id)
+    @model.loads.push(ModelLoad { id, shipper_id, lane: @model.as_saved(lane) })
   }
 }
 
 // With no lane, this removes the load.
-fn Run.change_load(edit self, someone: Person?, at: Int, new_lane: SomeLane?) {
+fn Run.change_load(edit self, someone: Person?, at: Int, new_lane: Lane?) {
   load = copy @model.loads[at]
   who = someone else @owner_of(load)
   (may, is_valid) = (@model.works_on(who, load.shipper_id), not @model.is_sold(load))
   if new_lane is some(lane) {
-    call = Server.loads.change(load.id, Edit.of(load.lane.lane(), lane.lane()))
-    if @tries(who, call, may, is_valid) { @model.loads[at].lane = lane }
+    call = Server.loads.change(load.id, Edit.of(load.lane, lane))
+    if @tries(who, call, may, is_valid) { @model.loads[at].lane = @model.as_saved(lane) }
   } else {
-    call = Server.loads.remove(Seen.of(ListedLoad { id: load.id, lane: load.lane.lane() }))
+    call = Server.loads.remove(Seen.of(ListedLoad { id: load.id, lane: load.lane }))
     if @tries(who, call, may, is_valid) { _ = @model.loads.remove(at) }
   }
 }
@@ -363,6 +398,7 @@ fn Run.sell(edit self, someone: Person?, trip_at: Int, load_at: Int, rate: Rate)
   if not @tries(who, call, may, is_valid: @model.can_sell(trip, load)) { return }
   before = copy @model
   @model.trips[trip_at].sale = ModelSale { load, seller: who, rate, hour: @model.hour }
+  @model.trips[trip_at].add_line()
   for edit shipper in @model.shippers {
     if shipper.id == load.shipper_id { shipper.said_no = false }
   }
@@ -386,6 +422,7 @@ fn Run.change_rate(edit self, someone: Person?, at: Int, rate: Rate) {
   call = Server.deals.change_terms(trip.id, sale.load.id, terms)
   if @tries(who, call, @model.works_on(who, sale.load.shipper_id)) {
     @model.trips[at].sale = ModelSale { ..sale, rate }
+    if rate != sale.rate { @model.trips[at].add_line() }
   }
 }
 
@@ -443,6 +480,11 @@ fn Run.compare(self) {
       == if shipper.said_no { none } else { some(position(model, shipper.id)) }
   }
 
+  expect viewer.send(Server.places.in_use()) == model.towns().map(it => Text(it))
+  expect pairs_for(viewer).sorted()
+    == model.pairs
+      .map(it => "{min(it.one, it.other)} and {max(it.one, it.other)}: {it.miles}")
+      .sorted()
   trips = viewer.send(Server.trips.list()).sorted_by(it => it.id)
   expect trips.map(it => it.id) == model.trips.map(it => it.id)
   for at, trip in model.trips { compare_trip(viewer, trips[at], trip, fills, model) }
@@ -456,8 +498,9 @@ fn position(model: Model, shipper_id: Str) -> Position {
 // screens are compared with these, and compare_row checks that they add up to the most.
 fn fills_shown(viewer: TestClient, shipper_id: Str, model: Model) -> List<(ModelLoad, ModelTrip)> {
   fills = viewer.send(Server.loads.list(shipper_id)).filter_map(row => {
-    :open(link) = row.outlook else return none
     load = model.loads.first_where(it => it.id == row.load.id) else panic("the model has it")
+    expect row.load.lane == load.lane
+    :open(link) = row.outlook else return none
     trip = model.trips.first_where(it => it.id == link.id) else panic("the model has it")
     expect model.can_sell(trip, load) and link.removed == model.removes(load.lane, trip)
     (load, trip)
@@ -479,7 +522,7 @@ fn compare_row(row: Prospect, fills: [(ModelLoad, ModelTrip)], model: Model) {
       .map(
         ((_, trip)) => (
           trip.id,
-          trip.lane.lane().text(),
+          trip.lane.text(),
           Int(model.suitors(trip).count(it => it.id != row.id)),
         )
       )
@@ -502,7 +545,7 @@ fn compare_trip(
   fills: [(ModelLoad, ModelTrip)],
   model: Model,
 ) {
-  expect listed.plan == Plan { lane: trip.lane.lane(), miles: trip.miles, truck: trip.truck }
+  expect listed.plan == Plan { lane: trip.lane, miles: trip.miles, truck: trip.truck }
   expect listed.sold.map(it => (it.deal.load_id, it.shipper, it.seller, it.deal.terms.rate))
     == trip.sale.map(
       it => (it.load.id, model.shipper(it.load.shipper_id).name, Text(it.seller.label), it.rate)
@@ -510,9 +553,9 @@ fn compare_trip(
 
   lines = viewer.send(Server.history.of_trip(trip.id))
   if trip.sale is some(sale) {
-    (route, removed) = (sale.load.lane.lane().route, model.filled(trip))
+    (route, removed) = (sale.load.lane.route, model.filled(trip))
     expect listed.sold?.haul == Haul { route, removed, still_empty: trip.miles - removed }
-    expect lines[0].load_route == if sale.load.lane == trip.lane { none } else { some(route) }
+    expect lines[0].load_route == trip.last_load_route
   }
 
   swaps = lines.filter_map(line => {
