@@ -1,8 +1,10 @@
 #!/usr/bin/env python3
 """Enters 1,000 trips, 2,000 shippers, 6,000 loads and 500 pairs into the built server, and checks the list's miles and time.
 
+Its busiest town is renamed before the sales, and respelled after them.
 An argument names another of SHAPES. slow/crowded_carriers.sh runs those.
 """
+import collections
 import itertools
 import random
 import sys
@@ -145,10 +147,25 @@ def shorten_pairs(client, apart):
     print(f"corrected {PAIRS} pairs in {time.monotonic() - started:.3f} s")
 
 
+def correct_busiest(client, apart, shippers, new_name):
+    """Corrects the town that the most loads have, and returns the miles between towns and the shippers' lanes afterward."""
+    town = collections.Counter(end for loads in shippers.values() for load in loads for end in load[:2]).most_common(1)[0][0]
+    name, uses = new_name(town), timed(client, "corrections/uses", town=town)[0]
+    started = time.monotonic()
+    assert client.call("corrections/correct", town=town, typed=name) == name
+    print(f"corrected {uses} in {time.monotonic() - started:.3f} s")
+    assert client.call("corrections/uses", town=name) == uses and town not in client.call("places/in_use")
+    renamed = lambda parts: tuple(name if part == town else part for part in parts)
+    lanes = {shipper_id: [renamed(load) for load in loads] for shipper_id, loads in shippers.items()}
+    return {renamed(pair): miles for pair, miles in apart.items()}, lanes
+
+
 with tempfile.TemporaryDirectory() as folder, server(folder) as client:
     shape, busiest = (sys.argv[1], int(sys.argv[2])) if sys.argv[1:] else ("regions", 0)
     apart, shippers = enter_carrier(client, shape, busiest)
+    apart, shippers = correct_busiest(client, apart, shippers, lambda town: f"New {town}")
     check_list(client, apart, shippers)
     sell_some(client, shippers)
     shorten_pairs(client, apart)
+    apart, shippers = correct_busiest(client, apart, shippers, lambda town: town.replace(" ", "-", 1))
     check_list(client, apart, shippers)
