@@ -507,3 +507,15 @@ test "a new town has a name and a real state" {
   expect broken_by("max", :manager, db => db.loads.put(each("paper", "new"), load)) == rule
   expect broken_by("max", :manager, db => db.nearby.put(paired(route.from, route.to), 9)) == rule
 }
+
+test "a town in no real state, from an earlier release, is corrected or stays beside one that is" {
+  var before = starting_state()
+  lane = Lane { ..memphis(), route: Route { from: "Santa, FE", to: "Springfield, MO" } }
+  for at in 0..3_000 {
+    before.loads.insert("{at}", Load { shipper_id: "acme", lane })
+  }
+
+  (town, name) =
+    each<(Town, Town)>(("Santa, FE", "Santa Fe, NM"), ("Springfield, MO", "SpringField, MO"))
+  expect broken_from(before, "max", :manager, db => db.rename_town(town, name)) == ""
+}

@@ -116,21 +116,31 @@ fn towns_on(routes: [Route]) -> List<Town> {
   found
 }
 
+// A correction gives thousands of rows a new route, so the towns in use are read once at most.
 fn adds_only_complete_towns(before: State, after: State) -> Bool {
-  after.trips.all_new_values(before.trips, it => it.lane.route, route => before.recognizes(route))
+  adds_only_complete_or(Set<Town>(), before, after)
+    or adds_only_complete_or(Set.of(before.towns_in_use()), before, after)
+}
+
+fn adds_only_complete_or(known: Set<Town>, before: State, after: State) -> Bool {
+  after.trips.all_new_values(
+    before.trips,
+    it => it.lane.route,
+    route => is_recognized(route, known),
+  )
     and after.loads.all_new_values(
       before.loads,
       it => it.lane.route,
-      route => before.recognizes(route),
+      route => is_recognized(route, known),
     )
     and after.nearby.all_changes(
       before.nearby,
-      (pair, was, _) => was is not none or before.recognizes(pair.route()),
+      (pair, was, _) => was is not none or is_recognized(pair.route(), known),
     )
 }
 
-fn State.recognizes(self, route: Route) -> Bool {
-  [route.from, route.to].all(town => towns.is_complete(town) or @towns_in_use().has(town))
+fn is_recognized(route: Route, known: Set<Town>) -> Bool {
+  [route.from, route.to].all(town => towns.is_complete(town) or known.has(town))
 }
 
 // This reads every lane, so it only looks when a route is new, or at a start.
