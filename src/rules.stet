@@ -52,12 +52,6 @@ pub State is saved_state.Stored {
     )
     proved require pairs
 
-    spellings = tx.keeps_rule(
-      "only a manager respells a sold trip's or a sold load's towns",
-      may_respell_deals(before, after, tx),
-    )
-    proved require spellings
-
     shippers = tx.keeps_rule(
       "only its salesperson or a manager changes a shipper",
       may_change_shippers(before, after, tx),
@@ -71,6 +65,16 @@ pub State is saved_state.Stored {
     loads =
       tx.keeps_rule("only its shipper's salesperson or a manager changes a load", are_own_loads)
     proved require loads
+
+    may_respell_sold_loads = after.loads.all_changes(old_loads, (id, was, _) => {
+      was is none or after.sales.count_by(it => it.load, id) == 0 or is_by(tx, :manager)
+    })
+
+    spellings = tx.keeps_rule(
+      "only a manager respells a sold trip's or a sold load's towns",
+      may_respell_sold_loads and may_respell_sold_trips(before, after, tx),
+    )
+    proved require spellings
 
     are_own_calls = after.phone_calls.all_old_rows(old_calls, it => works_on(tx, before, it.owner))
       and after.phone_calls.all_new_values(old_calls, it => it.owner, id => works_on(tx, after, id))
@@ -161,9 +165,13 @@ pub State is saved_state.Stored {
     loads = checks.keeps_rule("a sold load isn't moved or removed", sold_loads_stay)
     proved require loads
 
+    edits_no_sold_load = after.loads.all_changes(before.loads, (id, was, _) => {
+      was is none or after.sales.count_by(it => it.load, id) == 0
+    })
+
     still_matched = checks.keeps_rule(
       "no change of miles, pairs or spellings undoes a match",
-      matches_last(before, after),
+      matches_last(before, after) and (edits_no_sold_load or after.unmatched_sale() is none),
     )
     proved require still_matched
 
@@ -218,17 +226,11 @@ fn carries_its_load(db: State, trip_id: Str, sale: Sale) -> Bool {
 }
 
 fn matches_last(before: State, after: State) -> Bool {
-  do_trips_match = after.trips.all_changes(before.trips, (id, was, _) => {
+  after.trips.all_changes(before.trips, (id, was, _) => {
     was is none or not after.sales.has(id) or after.filled_miles(id) > 0
   })
-
-  are_pairs_kept = after.nearby.all_changes(before.nearby, (_, was, _) => was is none)
-  do_trips_match
-    and ((are_pairs_kept and edits_no_sold_load(before, after)) or after.unmatched_sale() is none)
-}
-
-fn edits_no_sold_load(before: State, after: State) -> Bool {
-  after.loads.all_changes(before.loads, (id, was, _) => was is none or not after.is_load_sold(id))
+    and (after.nearby.all_changes(before.nearby, (_, was, _) => was is none)
+      or after.unmatched_sale() is none)
 }
 
 fn loads_have_one_trip(before: State, after: State) -> Bool {
@@ -393,12 +395,10 @@ fn may_change_pairs(before: State, after: State, tx: saved_state.Tx) -> Bool {
   )
 }
 
-fn may_respell_deals(before: State, after: State, tx: saved_state.Tx) -> Bool {
-  edits_no_sold_lane = after.trips.all_changes(before.trips, (id, was, trip) => {
-    was is none or trip?.lane == was?.lane or not after.sales.has(id)
+fn may_respell_sold_trips(before: State, after: State, tx: saved_state.Tx) -> Bool {
+  after.trips.all_changes(before.trips, (id, was, trip) => {
+    was is none or trip?.lane == was?.lane or not after.sales.has(id) or is_by(tx, :manager)
   })
-
-  is_by(tx, :manager) or (edits_no_sold_lane and edits_no_sold_load(before, after))
 }
 
 fn may_change_shippers(before: State, after: State, tx: saved_state.Tx) -> Bool {

@@ -1,4 +1,5 @@
 // What the server saves. rules.stet has the rules that every change to it has to follow.
+part proofs/renaming
 part renaming
 part rules
 part spellings
