@@ -176,6 +176,22 @@ test "of two managers who correct one town at the same moment, exactly one succe
   })
 }
 
+test "a correction is saved whole or not at all, even if the server crashes or its disk fails" {
+  play(() => {
+    office = office_with_tusla()
+    (before, correction) = (rows_for(office.sam), correcting_town("Springfield, MO", "Nixa, MO"))
+    office.dee.send(pairing("Ozark, MO", "Springfield, MO", 15))
+    _ = simulate(() => office.meg.post_call(correction))
+    kill()
+    start([])
+    rows = rows_for(office.sam)
+    expect rows == before + [Text("Ozark, MO and Springfield, MO: 15")]
+      or rows
+        == before.map(it => it.replace("Springfield", "Nixa"))
+          + [Text("Nixa, MO and Ozark, MO: 15")]
+  })
+}
+
 // ## Deals
 
 test "a town of a sold trip or a sold load only becomes another once the trip is released" {
@@ -361,5 +377,23 @@ test "a correction whose reply is lost is made once, and isn't then refused" wit
     tab.set_network(:lost_reply(1))
     confirm(tab, "Tulsa, OK")
     expect becomes_true(30s, () => tab.is_visible("Tusla, OK is now Tulsa, OK."))
+  })
+}
+
+test "a sold trip's form that's open while its town is respelled is stopped once, and then saves"
+    with test_tabs {
+  play(() => {
+    office = office_with_tusla()
+    sign(office.sue, office.tusla_trip, office.cask_load)
+    tab = office.dee.open_tab("/trips/{office.tusla_trip}")
+    tab.click("Edit trip")
+    tab.type("Miles", "182")
+    _ = office.meg.send(correcting_town("Tusla, OK", "TusLa, OK"))
+    (delay, since) = each((0s, "you saw it"), (15s, "you opened it"))
+    wait(delay)
+    tab.click("Save trip")
+    expect tab.has_text(css("dialog"), "this has changed since {since}")
+    tab.click("Save trip")
+    expect rows_for(office.dee).has("8: TusLa, OK → Springfield, MO, Tuesday, Dry van, 182")
   })
 }
