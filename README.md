@@ -1,6 +1,6 @@
 # Freight for the Way Home
 
-A trucking carrier's prospect list. Dispatchers enter the weekly trips on which trucks come home empty. Salespeople record shippers' regular loads, log their calls, and sign each load to a trial or a contract. A load can be from or to a town that's paired with its trip's on the Nearby screen, and then removes that many fewer miles. The app ranks shippers by the empty miles that they would remove, and when one signs, its rivals drop down the list on everyone's screen.
+A trucking carrier's prospect list. Dispatchers enter the weekly trips on which trucks come home empty. Salespeople record shippers' regular loads, log their calls, and sign each load to a trial or a contract. A load can be from or to a town that's paired with its trip's on the Nearby screen, and then removes that many fewer miles. The app ranks shippers by the empty miles that they would remove, and when one signs, its rivals drop down the list on everyone's screen. On the Nearby screen, a manager can also correct a town's name in every trip, load and pair at once.
 
 NOTES.md has the rules, who may do what, and what's still an open question.
 
@@ -24,8 +24,8 @@ The proofs take Stet's store and sign-in on trust, and say nothing of a call tha
 
 **For every mutation,** including any that's added later (src/rules.stet). Each is also checked as a change is saved.
 - A sold trip is never sold again while it's sold, and no load is sold onto two trips. That one truck's trip isn't entered twice is only checked at each save.
-- A sold trip matches its load for as long as it's sold, whatever is done to the pairs or the miles. That's by the first rule in NOTES.md, which the claims have as `removable` in src/matching.stet.
-- Only a dispatcher releases a sold trip. Until then, its lane and its load can't be changed, and neither they nor the shipper can be removed. Its miles can be changed, so long as the deal still removes some.
+- A sold trip matches its load for as long as it's sold, whatever is done to the pairs, the miles or a town's name. That's by the first rule in NOTES.md, which the claims have as `removable` in src/matching.stet.
+- Only a dispatcher releases a sold trip. Until then, its lane and its load can't be changed, except that a manager can give their towns another spelling, and neither they nor the shipper can be removed. Its miles can be changed, so long as the deal still removes some.
 - Only a dispatcher changes a sold trip's truck, and its deal then stays as it was.
 - Only a dispatcher or a manager changes a trip, or the pairs of nearby towns. Only a shipper's salesperson or a manager changes the shipper, its loads or its deals' terms, logs its calls, or asks for a release.
 - A new sale has the person who made it, and the time. Neither is changed afterward.
@@ -50,6 +50,13 @@ The rest of each row, and the totals, are only tested.
 - A sale is accepted exactly when the trip is open, the load is unsold and matches, the trip's lane and miles, the load's towns and the miles removed are as the seller saw them, the seller works on its shipper, and a trial's last day hasn't passed. It saves that load and those terms, and changes no other sale. Which day it is today is only tested.
 - A release is accepted exactly when a dispatcher asks, and the deal is as they saw it. It ends that sale and no other.
 
+**Of correcting a town** (src/corrections.stet and src/renaming.stet), where `towns.key` again says which spellings are one town:
+- It's accepted exactly when a manager asks, the spelling that they picked is in use, and the name is either that very spelling or a town with a real state. If it's another town, no trip or load may run between the two, and no sold trip or sold load may have the first. Which states are real is only tested.
+- A refusal changes nothing, and nor does the very same spelling.
+- If the spelling changes, every trip, load and pair that had the town has a spelling of the typed one, and none has the old spelling. A pair between the two goes, and where both were paired with a third town, the other town's pair stays. Nothing else that's saved changes. That a better spelling is saved as it was typed, once tidied, is only tested.
+- No deal moves to another town, or gains or loses a mile.
+- The server's counts of the trips, loads and pairs that have a town are right.
+
 **Of the calls for today** (src/due_calls.stet), given the accounts and the date:
 - A person's list has the due calls of their own shippers, if they're a salesperson or a manager. A manager's also has those whose salesperson can't sign in, or no longer has either role. Nobody's has another shipper, and the longest overdue comes first.
 - So each due call is on the list of its salesperson, who can sign in, or else of every manager, and that person may work on the shipper. That a manager is always left is only tested, and so is whose shipper each is said to be.
@@ -57,7 +64,7 @@ The rest of each row, and the totals, are only tested.
 **Of invitations and roles** (src/people.stet): after an invitation, just one account has that name. Someone who is waiting only gets a role if no other account has their name. No other code of the app's sets a role, apart from that which adds a manager from the settings.
 
 **Of who can read what** (src/privacy.stet and src/access.stet):
-- Someone with no role is refused by each query about trips, shippers, loads, nearby towns, calls, deals and the history, in the same words whatever is saved. Their count of waiting deals is 0. The proof lists those queries by hand, so a new one is only tested until it's added.
+- Someone with no role is refused by each query about trips, shippers, loads, towns, calls, deals and the history, in the same words whatever is saved. Their count of waiting deals is 0. The proof lists those queries by hand, so a new one is only tested until it's added.
 - One function can open the notes of calls. It gives only the calls of the shipper that's asked about, and only to that shipper's salesperson or a manager. Anyone else who asks for them gets the same reply whatever they say. That no other reply depends on a note is only tested.
 
 **Of the page** (site/src/app.stet): its own code never blanks a screen over an index, a division, or a value that doesn't fit its type.
@@ -69,17 +76,17 @@ The rest of each row, and the totals, are only tested.
 
 ## What's only tested
 - Which spellings are of one town, one truck, one shipper or one person.
-- Rivals, losses, totals, the preview of what a sale would cost its rivals, which load a trip's screen offers, that every screen settles a tie in the same way, and the places and miles on the screens of a shipper or a trip. src/market.tests compares these with the plain model in src/model.tests after each step of generated days. In those, four people add, change, remove, sell and release things, and try what they may not.
+- Rivals, losses, totals, the preview of what a sale would cost its rivals, which load a trip's screen offers, that every screen settles a tie in the same way, and the places and miles on the screens of a shipper or a trip. src/market.tests compares these with the plain model in src/model.tests after each step of generated days. In those, four people add, change, remove, sell and release things, correct towns, and try what they may not.
 - That the other mutations accept a fair request, and that a call is logged under whoever made it.
 - That only a manager invites people, gives roles or sees their email addresses.
-- That a pair which is already listed is refused, and that a refusal over a deal names its shipper.
+- That a pair which is already listed is refused, that a refusal over a deal names its shipper, and that a refused correction names the truck or the shipper.
 - That a correction of miles adds no line to the history.
 - Stages, which day it is, near misses, reading the history back, and all that the page shows.
 - Two people acting at once, screens that are behind, lost replies, crashes and restarts.
-- Size. With 1,000 trips, 2,000 shippers, 6,000 loads and 500 pairs, the list took under 0.3 seconds, both before and after a round of sales, and even when every load matched every trip. With 600 sales in one week that every rival had wanted, it took 0.5. slow/crowded_carriers.sh times the hardest shapes. It's worked out afresh for each request, and sent whole. So are the calls for today, which took 0.1 seconds with 20,000 due.
+- Size. With 1,000 trips, 2,000 shippers, 6,000 loads and 500 pairs, the list took under 0.3 seconds, both before and after a round of sales, and even when every load matched every trip. With 600 sales in one week that every rival had wanted, it took 0.5. slow/crowded_carriers.sh times the hardest shapes. It's worked out afresh for each request, and sent whole. So are the calls for today, which took 0.1 seconds with 20,000 due. Correcting a town that all of those trips and loads had took 0.05.
 
 ## Reading the code
-Start with src/state.stet and src/rules.stet for the data, src/matching.stet and src/ranking.stet for the list (src/board.stet and src/auction.stet make it fast), and src/access.stet for who may do what. src/proofs/ has the lemmas behind the ranking, which you can skip. The other files in src/ export what the screens in site/src/ call, and share/ has what both sides use.
+Start with src/state.stet and src/rules.stet for the data, src/matching.stet and src/ranking.stet for the list (src/board.stet and src/auction.stet make it fast), and src/access.stet for who may do what. src/proofs/ has the lemmas behind the ranking and corrections, which you can skip. The other files in src/ export what the screens in site/src/ call, and share/ has what both sides use.
 
 The page uses Stet's look, data table, combobox, dialogs, drafts, menus and toasts. The week's trips are cards under each day and not a table, since they're read as a schedule, and aren't sorted or dragged.
 
@@ -88,7 +95,7 @@ Stet's pages are experimental.
 
 A release won't start on data that has one town in two spellings, and changes nothing. Earlier ones could save "Dallas/Fort Worth, TX" beside "Dallas-Fort Worth, TX". If that has happened, the log names a row. Retype the town in the release that's still serving, and deploy again. A sold trip has to be released before its town can be retyped.
 
-Earlier releases could also save a town in no real state, such as "Santa, FE", and one truck or shipper twice, as "12" and "#12". Those don't stop a start, so look over the Trips and Shippers screens and the suggested towns for them.
+Earlier releases could also save a town in no real state, such as "Santa, FE", and one truck or shipper twice, as "12" and "#12". Those don't stop a start, so look over the Trips and Shippers screens and the suggested towns for them. A manager can correct such a town on the Nearby screen.
 
 They also let people rename themselves, and share a name. Look over the People screen, which has each account's address, and rename anyone who isn't who they say.
 
