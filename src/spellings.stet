@@ -58,6 +58,16 @@ pub fn State.add_trip(edit self, id: Str, take trip: Trip) {
   @trips.insert(id, trip)
 }
 
+pub fn State.put_trip(edit self, id: Str, take trip: Trip) {
+  claim if (old self).spells_towns_one_way() and (old self).can_save(old trip.lane.route) {
+    @spells_towns_one_way()
+  }
+
+  claim @trips.row(id) == old trip and @trips.differs_only_at(old @trips, id)
+
+  @trips.put(id, trip)
+}
+
 pub fn State.add_load(edit self, id: Str, take load: Load) {
   claim if (old self).spells_towns_one_way() and (old self).can_save(old load.lane.route) {
     @spells_towns_one_way()

@@ -147,7 +147,7 @@ export mutation change(
     check_truck_is_free(db, id, changed)
   }
 
-  db.trips.put(id, changed)
+  db.put_trip(id, changed)
   if db.sales.get(id) is some(sale) and db.filled_miles(id) == 0 {
     fail calls.invalid(
       "The deal with {db.shipper_name(sale.shipper_id)} would then remove no empty miles.",
