@@ -20,54 +20,73 @@ While it has no trips or shippers, the first screen offers a manager a sample ca
     stet accept   # records the saved types, after they change
 
 ## What's proved
-The proofs take Stet's store and sign-in on trust, and say nothing of a call that panics.
+These limits apply to all of it:
+- The proofs take Stet's store and sign-in on trust, and say nothing of a request that ends in an internal error (a panic).
+- They're about the server, unless they name the page. What the page shows and sends is only tested.
+- Which spellings count as one town or one person's name is only tested. So are which states are real, and which day it is today.
+- Where a request is said to be accepted, it still has to pass the checks in the next section. That those let a fair one through is only tested.
 
-**For every mutation,** including any that's added later (src/rules.stet). Each is also checked as a change is saved.
-- A sold trip is never sold again while it's sold, and no load is sold onto two trips. That one truck's trip isn't entered twice is only checked at each save.
-- A sold trip matches its load for as long as it's sold, whatever is done to the pairs, the miles or a town's name. That's by the first rule in NOTES.md, which the claims have as `removable` in src/matching.stet.
-- Only a dispatcher releases a sold trip. Until then, its lane and its load can't be changed, except that a manager can give their towns another spelling, and neither they nor the shipper can be removed. Its miles can be changed, so long as the deal still removes some.
+**Of every change to the data,** including any kind that's added later (src/rules.stet). Each of these is also checked as a change is saved.
+- A trip is never sold again while it's sold, and no load is sold onto two trips. This goes by the trips as they were entered, so one that's entered for both truck "12" and truck "012" can be sold twice.
+- A sold trip matches its load, by the first rule in NOTES.md, whatever is done to the pairs, the miles or a town's name.
+- Only a dispatcher releases a sold trip. Until then, the trip and its load keep their towns, day and trailer, and neither they nor the shipper can be removed. The miles and the shipper's name can still be changed, and a manager can respell the towns.
 - Only a dispatcher changes a sold trip's truck, and its deal then stays as it was.
-- Only a dispatcher or a manager changes a trip, or the pairs of nearby towns. Only a shipper's salesperson or a manager changes the shipper, its loads or its deals' terms, logs its calls, or asks for a release.
-- A new sale has the person who made it, and the time. Neither is changed afterward.
-- Each change to a deal, or to a sold trip's truck, adds one line to the history. Every new line has the true account, time, lane, load's route, shipper, kind of change, and terms, reason, or old and new truck. A line about a truck is only added when a sold trip's has changed. No line is ever edited or removed. The name that's shown is the one that the account has now, which a manager can change.
-- Only a manager changes a name, and never to one that another account has. The exception is an account's first name for itself, as it's created or added by the settings, which may be anything.
+- Only a dispatcher or a manager changes a trip, or the pairs of nearby towns.
+- Only a shipper's salesperson or a manager changes the shipper, its loads or its deals' terms, logs its calls, or asks for a release.
+- A sale records who made it and when, and neither is changed afterward.
+- The history gets one line for each sale, change of terms, change of a sold trip's truck and release. So does each request for a release, and each time one is turned down or taken back. A change to a deal's miles or to its shipper's name doesn't count as a change of terms.
+- Each new line is true: it has the right account, time, routes, day, trailer and shipper, and says what happened, with the terms, the reason or the trucks. The proof would allow one false line, which is a repeat of a request for a release that's still waiting.
+- No line is ever edited or removed. But a line shows the name that its account has now, which a manager can change.
+- Only a manager changes a person's name, and never to one that another account has. But someone who creates an account, or is added by the settings, may start with any name.
 - A logged call is never edited, and is only removed along with its shipper.
-- No town gets a second spelling, in a trip, a load or a pair, where `towns.key` says which spellings are one town. That it says so rightly is only tested.
+- No town is saved in two spellings, in trips, loads or pairs.
 
-Rows that an earlier release saved are checked at the first start, for sales that match, loads sold once and towns in one spelling. Older sellers and lines of the history aren't checked.
+Data from an earlier release is checked at the first start, for sales that match, loads sold once and towns in one spelling. Its sellers and its history aren't checked.
 
-**Of the prospect list that the server sends,** in terms of the saved rows (src/prospects.stet):
-- Anyone with a role gets it. It has each shipper once, except that it leaves out those that have said no, and those that have a deal and no unsold load.
-- A row's trips are open, and each matches a different unsold load of that shipper. No trip is there twice, and the row's miles are the sum of what those loads would remove. None is a mile that the truck would still run empty.
+**Of the prospect list** (src/prospects.stet):
+- Anyone with a role gets it. It has each shipper once, apart from those that are marked as having said no, and those that have a deal and no unsold load. That the right calls set and clear that mark is only tested.
+- Each of a row's trips is open, is there once, and matches a different unsold load of that shipper. The row's miles are what those loads would remove, leaving out any that the trucks would still run empty.
 - No other way of putting that shipper's unsold loads on open trips would remove more miles.
-- The most miles come first. A row's place is one more than the number of rows with more miles, and a row with no miles has no place.
+- The most miles come first. Equal miles share a place, a row's place is one more than the number of rows with more miles, and a row with no miles has no place.
 
-The search that places the loads (src/auction.stet) isn't proved. Its answer is checked on every call, and the proof is that no answer passes unless it's a valid and a best one. If one failed, that request would get an error in place of a wrong list. That the search always passes is only tested.
+The second and third of those are checked on every call. The search that places the loads (src/auction.stet) isn't proved, but the check of its answer is, so a wrong answer would give an error and never a wrong list. That the search always passes is only tested. So are the totals and the rest of each row, such as its rivals and losses.
 
-The rest of each row, and the totals, are only tested.
+**Of selling and releasing** (src/sales.stet and src/deals.stet):
+- A sale is accepted exactly when all of these hold:
+  - The seller is the shipper's salesperson or a manager.
+  - The trip is open, and the load is unsold and matches it.
+  - The trip's towns, day, trailer and miles, the load's towns and the miles removed are still as the seller saw them.
+  - If it's a trial, its last day hasn't passed.
+- A sale saves the load and the terms that were asked for, and changes no other sale.
+- A release is accepted exactly when a dispatcher asks, and the deal has the same load, time of sale, terms and request for a release as they saw. It ends that sale and no other.
 
-**That the rules aren't kept by refusing everything** (src/sales.stet and src/deals.stet):
-- A sale is accepted exactly when the trip is open, the load is unsold and matches, the trip's lane and miles, the load's towns and the miles removed are as the seller saw them, the seller works on its shipper, and a trial's last day hasn't passed. It saves that load and those terms, and changes no other sale. Which day it is today is only tested.
-- A release is accepted exactly when a dispatcher asks, and the deal is as they saw it. It ends that sale and no other.
+**Of correcting a town** (src/corrections.stet and src/renaming.stet):
+- A correction is accepted exactly when all of these hold:
+  - A manager asks, and the spelling that they picked is in use.
+  - The name that they typed is that very spelling, or is a town with a real state.
+  - If it's a different town, no trip or load runs between the two, and no sold trip or sold load has the one that they picked.
+- A refusal changes nothing, and nor does typing the very same spelling.
+- If the spelling changes, every trip, load and pair that had the picked town has the typed one, and none has the old spelling. That it's spelled as it was typed, once tidied, is only tested, and so is that a better spelling of the same town takes effect at all.
+- When two towns become one, a pair between them goes. Where both were paired with a third town, the typed town's pair stays.
+- Nothing else changes. No deal moves to another town, or gains or loses a mile.
+- The counts of the trips, loads and pairs that have a town are right.
 
-**Of correcting a town** (src/corrections.stet and src/renaming.stet), where `towns.key` again says which spellings are one town:
-- It's accepted exactly when a manager asks, the spelling that they picked is in use, and the name is either that very spelling or a town with a real state. If it's another town, no trip or load may run between the two, and no sold trip or sold load may have the first. Which states are real is only tested.
-- A refusal changes nothing, and nor does the very same spelling.
-- If the spelling changes, every trip, load and pair that had the town has a spelling of the typed one, and none has the old spelling. A pair between the two goes, and where both were paired with a third town, the other town's pair stays. Nothing else that's saved changes. That a better spelling is saved as it was typed, once tidied, is only tested.
-- No deal moves to another town, or gains or loses a mile.
-- The server's counts of the trips, loads and pairs that have a town are right.
+**Of the calls for today** (src/due_calls.stet):
+- A salesperson's or a manager's list has the due calls of their own shippers. A manager's also has those whose salesperson can't sign in, or no longer has either role. No list has any others, and the longest overdue comes first.
+- So each due call is on the list of someone who may log it: its salesperson, or else every manager.
 
-**Of the calls for today** (src/due_calls.stet), given the accounts and the date:
-- A person's list has the due calls of their own shippers, if they're a salesperson or a manager. A manager's also has those whose salesperson can't sign in, or no longer has either role. Nobody's has another shipper, and the longest overdue comes first.
-- So each due call is on the list of its salesperson, who can sign in, or else of every manager, and that person may work on the shipper. That a manager is always left is only tested, and so is whose shipper each is said to be.
+It's only tested that logging a call saves the right day for the next one, that a manager is always left, and that each call is shown with the right salesperson.
 
-**Of invitations and roles** (src/people.stet): after an invitation, just one account has that name. Someone who is waiting only gets a role if no other account has their name. No other code of the app's sets a role, apart from that which adds a manager from the settings.
+**Of invitations and roles** (src/people.stet):
+- After an invitation, just one account has that name.
+- Someone who is waiting only gets a role if no other account has their name.
+- The app sets a role in no other way, apart from adding a manager from the settings.
 
 **Of who can read what** (src/privacy.stet and src/access.stet):
-- Someone with no role is refused by each query about trips, shippers, loads, towns, calls, deals and the history, in the same words whatever is saved. Their count of waiting deals is 0. The proof lists those queries by hand, so a new one is only tested until it's added.
-- One function can open the notes of calls. It gives only the calls of the shipper that's asked about, and only to that shipper's salesperson or a manager. Anyone else who asks for them gets the same reply whatever they say. That no other reply depends on a note is only tested.
+- Someone with no role can't read the trips, shippers, loads, towns, calls, deals or history. They're refused in the same words whatever is saved, and their count of waiting deals is 0. The proof lists those queries by hand, so it doesn't cover a new one until that's added.
+- Asking for a shipper's calls gives only that shipper's, and only to its salesperson or a manager. Anyone else gets the same reply whatever the notes say. Just one function can open the notes, but that no other reply gives one away is only tested.
 
-**Of the page** (site/src/app.stet): its own code never blanks a screen over an index, a division, or a value that doesn't fit its type.
+**Of the page** (site/src/app.stet): its own code never blanks a screen over reading past the end of a list, a division by zero, or a value that doesn't fit its type. That doesn't cover Stet's parts, such as the tables and dialogs.
 
 ## What's checked as each change is saved, but not proved
 - A truck isn't given a second trip on a weekday, or a shipper another's name.
