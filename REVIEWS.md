@@ -4,7 +4,7 @@
 One small bug, and eight things for the owner to decide.
 
 ### What was tried
-- **The built server, against a separate model.** 240 random carriers, with crowded pairs and many ties, took about 1,000 sales and 3,500 attempts to correct a town. The miles, totals, losses, previews of a sale and merged pairs all agreed, and no refused correction changed anything.
+- **The built server, against a separate model.** 240 random carriers, with crowded pairs and many ties, took about 1,000 sales and 3,350 attempts to correct a town. The miles, totals, losses, previews of a sale and merged pairs all agreed, and no refused correction changed anything.
 - **Crashes and races.** Eight kills during corrections of 1,000 rows lost nothing, and left none half made. Of eight sales of one trip at once, exactly one succeeded, 20 times over.
 - **Size.** 1,000 trips, 2,000 shippers, 6,000 loads and 500 pairs, with up to 900 sales, 4,000 loads at one shipper, or thousands of towns. No query that was timed took over 0.4 seconds.
 - **The page.** Forms and questions left open across a sale, a release, a correction, a handover and midnight. Lost replies, a second person signing in over an unsaved note, another salesperson's signing screen, and repeated and withdrawn invitations. Odd names, towns, numbers and dates, and a phone's screen.
