@@ -10,6 +10,7 @@ import ./shippers { add_shipper }
 import ./trips { add_trip }
 
 pub fn dispatcher(name: Str = "Dee") -> TestClient { invited(name, :dispatcher).0 }
+pub fn meg_the_manager() -> TestClient { invited("Meg", :manager).0 }
 pub fn salesperson(name: Str) -> TestClient { invited(name, :salesperson).0 }
 
 // A lane that ends at the carrier's home, in Springfield.
@@ -27,7 +28,8 @@ pub data Office {
   memphis_trip: Text,
   tulsa_trip: Text,
   acme: Text,
-  acme_load: Text,
+  acme_load: Text,  // from Memphis
+  acme_tulsa_load: Text,
   bolt: Text,
   bolt_load: Text,
   cask: Text,
@@ -47,9 +49,9 @@ pub fn open_office() -> Office {
   (cask, bolt, acme) =
     (add_shipper(sue, "Cask"), add_shipper(sue, "Bolt"), add_shipper(sam, "Acme"))
   _ = add_load(sue, cask, st_louis)
-  _ = add_load(sam, acme, tulsa())
+  acme_tulsa_load = add_load(sam, acme, tulsa())
   (acme_load, bolt_load) = (add_load(sam, acme, memphis()), add_load(sue, bolt, memphis()))
-  Office { dee, sam, sue, memphis_trip, tulsa_trip, acme, acme_load, bolt, bolt_load, cask }
+  Office { dee, sam, sue, memphis_trip, tulsa_trip, acme, acme_load, acme_tulsa_load, bolt, bolt_load, cask }
 }
 
 pub data SmallOffice {

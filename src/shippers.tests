@@ -2,12 +2,15 @@ import tasks
 import test_tabs { css }
 import server/scenarios { TestClient, becomes_true, wait }
 import ./account { signed_in }
+import ./deals { deal_on }
 import ./main { play }
-import ./office { Filler, dispatcher, office_with_a_sale, salesperson }
+import ./office {
+  Filler, dispatcher, meg_the_manager, office_with_a_sale, open_office, salesperson,
+}
 import ./people { id_of, invited }
 import ./phone_calls { logging_call }
 import ./roles { Role }
-import ./sales { march }
+import ./sales { march, sign }
 
 with scenarios
 
@@ -145,6 +148,56 @@ test "a new or edited shipper is refused just when its name has another's letter
     }
 
     expect reply.status() == if is_twin { 400 } else { 200 }
+  })
+}
+
+// ## The name of a shipper that has a deal
+
+const rename_refusal = "Acme has a deal, so its name can only be respelled. For any other name, a dispatcher must first release its trips."
+
+test "a shipper that has a deal can be respelled, and is only renamed after a release"
+    with test_tabs {
+  play(() => {
+    (office, meg) = (open_office(), meg_the_manager())
+    (dee, sam, trip_id) = (office.dee, office.sam, office.memphis_trip)
+    sign(sam, trip_id, office.acme_load)
+    tab = (if each(true, false) { sam } else { meg }).open_tab("/shippers/{office.acme}")
+    tab.click("Edit shipper")
+    tab.type("Company", "Zenith Steel")
+    tab.type("Phone", "555-0101")
+    tab.click("Save shipper")
+    expect tab.is_visible(rename_refusal)
+    expect sam.send(Server.shippers.one(office.acme)).shipper.details == Details { name: "Acme" }
+
+    tab.type("Company", "ACME")
+    tab.click("Save shipper")
+    expect tab.texts(css("main hgroup > *")) == ["ACME", "555-0101 · Looked after by Sam"]
+    expect dee.open_tab("/deals").texts(css(".event p"))
+      == ["Sam signed Acme to a contract at $600 a load."]
+
+    dee.send(Server.deals.release(Seen.of(deal_on(dee, trip_id))))
+    tab.click("Edit shipper")
+    tab.type("Company", "Zenith Steel")
+    tab.click("Save shipper")
+    expect tab.texts(css("h1")) == ["Zenith Steel"]
+  })
+}
+
+test "a name that was typed before a sale is refused, and a shipper with no deal is renamed"
+    with test_tabs {
+  play(() => {
+    (office, meg) = (open_office(), meg_the_manager())
+    tab = office.sam.open_tab("/shippers/{office.acme}")
+    tab.click("Edit shipper")
+    tab.type("Company", "Zenith Steel")
+    sign(meg, office.tulsa_trip, office.acme_tulsa_load)
+    wait(each(0s, 15s))
+    tab.click("Save shipper")
+    expect tab.is_visible(rename_refusal)
+    expect meg.open_tab("/trips/{office.tulsa_trip}").is_visible("Sold to Acme")
+
+    renaming = Edit.of(Details { name: "Bolt" }, Details { name: "Bolt Freight" })
+    expect office.sue.send(Server.shippers.change(office.bolt, renaming)).name == "Bolt Freight"
   })
 }
 
