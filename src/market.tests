@@ -48,6 +48,7 @@ type Kind =
   | say_maybe
   | no_answer
   | hand_over
+  | rename_shipper
   | replace_shipper
   | wait_days
   | restart
@@ -234,6 +235,7 @@ fn Run.take_step(edit self, step: Step) {
     :say_maybe => @call(owner, shipper, :spoke, said_no: false)
     :no_answer => @call(owner, shipper, :no_answer, said_no: @model.shippers[shipper].said_no)
     :hand_over => @hand_over(step.who else :manager, shipper, Int(step.other_pick) % 2)
+    :rename_shipper => @rename_shipper(owner, shipper, Int(step.other_pick))
     :replace_shipper => @replace_shipper(owner, shipper)
     :wait_days => {
       wait(100h)
@@ -442,6 +444,23 @@ fn Run.call(edit self, who: Person, at: Int, outcome: Outcome, said_no: Bool) {
 fn Run.hand_over(edit self, who: Person, at: Int, seller: Int) {
   call = Server.shippers.hand_over(@model.shippers[at].id, @seller_ids[seller])
   if @tries(who, call, who is :manager) { @model.shippers[at].owner = Person.all[seller] }
+}
+
+// The name is a respelling of its own or of another shipper's, or else a new one.
+fn Run.rename_shipper(edit self, who: Person, at: Int, pick: Int) {
+  shipper = copy @model.shippers[at]
+  other = @model.shippers[pick % @model.shippers.size]
+  choices: List<Text> = [
+    "{shipper.name.lower_ascii()}.",
+    " {other.name.upper_ascii()}",
+    "{shipper.name}x",
+  ]
+  name = ShipperName.of(choices[pick % choices.size]) else panic("it's short")
+  saved = @clients[0].send(Server.shippers.one(shipper.id)).shipper.details
+  call = Server.shippers.change(shipper.id, Edit.of(saved, Details { ..saved, name }))
+  if @tries(who, call, @model.works_on(who, shipper.id), @model.can_rename(shipper, name)) {
+    @model.shippers[at].name = name
+  }
 }
 
 // Removes a shipper, and adds another of the same name.

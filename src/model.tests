@@ -57,6 +57,17 @@ pub fn Model.has_deal(self, shipper_id: Str) -> Bool {
   @trips.any(trip => trip.sale?.load.shipper_id == shipper_id)
 }
 
+pub fn Model.can_rename(self, shipper: ModelShipper, name: Str) -> Bool {
+  is_taken = @shippers.any(it => it.id != shipper.id and are_one_name(it.name, name))
+  not is_taken and (are_one_name(shipper.name, name) or not @has_deal(shipper.id))
+}
+
+// The generated days only vary a name's capitals, spaces and periods.
+fn are_one_name(a: Str, b: Str) -> Bool {
+  a.lower_ascii().replace(" ", "").replace(".", "")
+    == b.lower_ascii().replace(" ", "").replace(".", "")
+}
+
 fn Model.miles_apart(self, a: Town, b: Town) -> Int? {
   if a == b { return 0 }
   (try @pairs.first_where(

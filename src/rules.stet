@@ -34,6 +34,9 @@ pub State is saved_state.Stored {
       tx.keeps_rule("only a dispatcher releases a sold trip", may_release(before, after, tx))
     proved require releases
 
+    buyers = tx.keeps_rule("a sold trip never passes to another name", buyers_stay(before, after))
+    proved require buyers
+
     trucks = tx.keeps_rule(
       "only a dispatcher changes a sold trip's truck",
       may_change_sold_trucks(before, after, tx),
@@ -208,6 +211,22 @@ fn new_sales_are_credited(before: State, after: State, tx: saved_state.Tx) -> Bo
     (none, some(sale)) = (old_sale, new_sale) else return true
     sale.seller_id == tx.user_id and sale.sold_at == tx.now
   })
+}
+
+// People know a buyer by its name, so it isn't enough that a sale keeps its shipper's id.
+fn buyers_stay(before: State, after: State) -> Bool {
+  keep_shippers = after.sales.all_changes(before.sales, (_, old_sale, new_sale) => {
+    (some(was), some(sale)) = (old_sale, new_sale) else return true
+    sale.shipper_id == was.shipper_id
+  })
+
+  keep_names = after.shippers.all_changes(before.shippers, (id, old_shipper, new_shipper) => {
+    (some(was), some(shipper)) = (old_shipper, new_shipper) else return true
+    after.sales.count_by(it => it.shipper, id) == 0
+      or names.key(shipper.name) == names.key(was.name)
+  })
+
+  keep_shippers and keep_names
 }
 
 fn sales_match(before: State, after: State) -> Bool {

@@ -182,6 +182,17 @@ test "only a dispatcher releases a sold trip" {
   expect broken_by("sam", role, db => db.sales.remove("sold")) == rule
 }
 
+test "a sold trip never passes to another name" {
+  rule = "a sold trip never passes to another name"
+  (role, zenith) = (each(Role.salesperson, :manager), shipper_of("sam", "Zenith"))
+  expect broken_by("sam", role, db => db.shippers.put("acme", zenith)) == rule
+  expect broken_by("sam", role, db => db.shippers.put("acme", shipper_of("sam", "A C M E."))) == ""
+  expect broken_by("sam", role, db => db.shippers.put("cask", zenith)) == ""
+
+  moved = Sale { ..sale_of("milk"), shipper_id: "cask" }
+  expect broken_by("sam", role, db => db.sales.put("sold", moved)) == rule
+}
+
 test "a trip is only sold to a load that matches it" {
   sale = each(sale_of("paper"), Sale { ..sale_of("cream"), shipper_id: "idle" })
   expect broken_by("sam", :manager, db => db.sales.put("open", sale))
