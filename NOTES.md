@@ -8,7 +8,7 @@ This has the answer that the app gives today.
 ## Rules that always hold
 1. A load matches a trip only when its weekday and trailer are the trip's, it starts in the trip's starting town or one paired with that, and it ends in the trip's end town or one paired with that. It removes the trip's miles, less those of the pair at each end, and doesn't match if that leaves none. A load that starts in the trip's end town, or ends in its starting town, never matches. A sold trip matches its load for as long as it's sold, whatever anyone does to the pairs or the miles.
 2. Nobody sells a trip that's already sold, and no load is sold onto two trips. A trip carries one load.
-3. Only a dispatcher can release a sold trip, whether it's on trial or under contract. A manager can't. Nobody gets around that by deleting the trip, the load or the shipper, or by changing where, when or in what they go, even by correcting a town. A better spelling of the same town moves nothing, and is allowed. Only a dispatcher changes a sold trip's truck, even its spelling.
+3. Only a dispatcher can release a sold trip, whether it's on trial or under contract. A manager can't. Nobody gets around that by deleting the trip, the load or the shipper, or by changing where, when or in what they go, even by correcting a town. A better spelling of the same town moves nothing, and is allowed. Only a dispatcher changes a sold trip's truck, even its spelling. A sold trip never passes to another shipper's name unless a dispatcher releases it.
 4. A shipper is ranked by the most empty miles a week that its unsold loads could remove together from trips that are still open. It's never credited with a mile that the truck would still run empty. No trip or load counts twice for one shipper, and a sold trip counts for nobody.
 5. Every sale, change of terms, change of a sold trip's truck and release is in the history, with who really did it, when, for which shipper, and on what terms or with which trucks. Where the load's towns aren't the trip's, the line has both routes. Nobody can edit the history, or add a line for something that didn't happen.
 6. Each town is saved in one spelling, in trips, loads and pairs alike, so a match isn't missed over capitals, accents or punctuation.
@@ -49,6 +49,7 @@ This has the answer that the app gives today.
 - A truck has one empty trip on a weekday. A second is refused, as the same one entered twice.
 - A trial holds its trip just as a contract does. When its last day passes, it's flagged, and the trip stays sold until a dispatcher releases it.
 - A shipper can't be given another's name, so two salespeople don't call the same one.
+- While a shipper has any deal, its name can only be respelled, in capitals, spaces and punctuation. Any other name is refused, even from a manager, saying that a dispatcher must first release its trips, and none of that edit is saved. Its contact and phone can still change. A name that an earlier release saved stays.
 - Capitals, spaces and punctuation make no difference to a person's name, a shipper's name or a truck's number, except for a gap between digits. So "#12" is truck 12, but "012" and "Truck 12" aren't. Twin trips and shippers that an earlier release saved stay until someone removes one.
 - A shipper whose latest answer was "not interested" is off the prospect list, and isn't anyone's rival, until a call goes better or it signs.
 - An unsaved call stays on the device until it's saved or canceled, or its writer signs out. The other forms are short, and start afresh once they're dismissed.

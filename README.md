@@ -2,6 +2,8 @@
 
 A trucking carrier's prospect list. Dispatchers enter the weekly trips on which trucks come home empty. Salespeople record shippers' regular loads, log their calls, and sign each load to a trial or a contract. A load can be from or to a town that's paired with its trip's on the Nearby screen, and then removes that many fewer miles. The app ranks shippers by the empty miles that they would remove, and when one signs, its rivals drop down the list on everyone's screen. On the Nearby screen, a manager can also correct a town's name in every trip, load and pair at once.
 
+While a shipper has a deal, its name can only be respelled, in capitals, spaces and punctuation. So mending a real typo, such as "Amce" for "Acme", takes a release too: a dispatcher releases its trips, it's renamed, and they're sold to it again.
+
 NOTES.md has the rules, who may do what, and what's still an open question.
 
 ## Starting it
@@ -23,18 +25,19 @@ While it has no trips or shippers, the first screen offers a manager a sample ca
 These limits apply to all of it:
 - The proofs take Stet's store and sign-in on trust, and say nothing of a request that ends in an internal error (a panic).
 - They're about the server, unless they name the page. What the page shows and sends is only tested.
-- Which spellings count as one town or one person's name is only tested. So are which states are real, and which day it is today.
+- Which spellings count as one town, one shipper's name or one person's is only tested. So are which states are real, and which day it is today.
 - Where a request is said to be accepted, it still has to pass the checks in the next section. That those let a fair one through is only tested.
 
 **Of every change to the data,** including any kind that's added later (src/rules.stet). Each of these is also checked as a change is saved.
 - A trip is never sold again while it's sold, and no load is sold onto two trips. This goes by the trips as they were entered, so one that's entered for both truck "12" and truck "012" can be sold twice.
 - A sold trip matches its load, by the first rule in NOTES.md, whatever is done to the pairs, the miles or a town's name.
-- Only a dispatcher releases a sold trip. Until then, the trip and its load keep their towns, day and trailer, and neither they nor the shipper can be removed. The miles and the shipper's name can still be changed, and a manager can respell the towns.
+- Only a dispatcher releases a sold trip. Until then, the trip and its load keep their towns, day and trailer, and neither they nor the shipper can be removed. The miles can still be changed, and a manager can respell the towns.
+- A sold trip keeps its shipper, whose name can only be respelled until all of its trips are released.
 - Only a dispatcher changes a sold trip's truck, and its deal then stays as it was.
 - Only a dispatcher or a manager changes a trip, or the pairs of nearby towns.
 - Only a shipper's salesperson or a manager changes the shipper, its loads or its deals' terms, logs its calls, or asks for a release.
 - A sale records who made it and when, and neither is changed afterward.
-- The history gets one line for each sale, change of terms, change of a sold trip's truck and release. So does each request for a release, and each time one is turned down or taken back. A change to a deal's miles or to its shipper's name doesn't count as a change of terms.
+- The history gets one line for each sale, change of terms, change of a sold trip's truck and release. So does each request for a release, and each time one is turned down or taken back. A change to a deal's miles or to the spelling of its shipper's name doesn't count as a change of terms.
 - Each new line is true: it has the right account, time, routes, day, trailer and shipper, and says what happened, with the terms, the reason or the trucks. The proof would allow one false line, which is a repeat of a request for a release that's still waiting.
 - No line is ever edited or removed. But a line shows the name that its account has now, which a manager can change.
 - Only a manager changes a person's name, and never to one that another account has. But someone who creates an account, or is added by the settings, may start with any name.

@@ -87,6 +87,13 @@ export mutation change(user: User, edit db: State, id: Text, details: Edit<Detai
   saved = access.own_shipper(db, user, id)
   Details { name, contact, phone } = details.over(Details(saved))
   changed = Shipper { ..saved, name, contact, phone }
+  if db.has_deal(id) and names.key(name) != names.key(saved.name) {
+    fail calls.invalid(
+      "{saved.name} has a deal, so its name can only be respelled. For any other name, a dispatcher must first release its trips.",
+      field: "name",
+    )
+  }
+
   if name != saved.name { check_name_is_free(db, id, name) }
   db.shippers.put(id, changed)
   Details(changed)

@@ -10,7 +10,8 @@ import ./office {
 import ./people { id_of, invited }
 import ./phone_calls { logging_call }
 import ./roles { Role }
-import ./sales { march, sign }
+import ./sales { march, selling, sign }
+import ./history
 
 with scenarios
 
@@ -198,6 +199,43 @@ test "a name that was typed before a sale is refused, and a shipper with no deal
 
     renaming = Edit.of(Details { name: "Bolt" }, Details { name: "Bolt Freight" })
     expect office.sue.send(Server.shippers.change(office.bolt, renaming)).name == "Bolt Freight"
+  })
+}
+
+test "a shipper keeps its name until the last of its trips is released, trial or not" {
+  play(() => {
+    office = open_office()
+    (dee, sam) = (office.dee, office.sam)
+    sign(sam, office.memphis_trip, office.acme_load)
+    sign(sam, office.tulsa_trip, office.acme_tulsa_load, :trial(march(2)))
+    wait(72h)
+    renaming = Edit.of(Details { name: "Acme" }, Details { name: "Acmé" })
+    for trip_id in [copy office.memphis_trip, copy office.tulsa_trip] {
+      expect sam.send(Server.shippers.change(office.acme, renaming)) fails e
+        and e.message == rename_refusal
+      dee.send(Server.deals.release(Seen.of(deal_on(dee, trip_id))))
+    }
+
+    expect sam.send(Server.shippers.change(office.acme, renaming)).name == "Acmé"
+  })
+}
+
+test "a renaming at the moment of a sale is saved before it, or not at all" {
+  play(() => {
+    (office, meg) = (open_office(), meg_the_manager())
+    edit_name = Edit.of(Details { name: "Acme" }, Details { name: "Zenith Steel" })
+    renaming = Server.shippers.change(office.acme, edit_name)
+    sale = selling(meg, office.memphis_trip, office.acme_load)
+    simulate(only: [], () => {
+      statuses = tasks.map_index(2, i => {
+        if i == 0 { office.sam.post_call(renaming).status() } else { meg.post_call(sale).status() }
+      })
+
+      expect statuses == [200, 200] or statuses == [400, 200]
+      buyer = if statuses[0] == 200 { "Zenith Steel" } else { "Acme" }
+      expect meg.send(Server.deals.list()).map(it => it.shipper) == [buyer]
+      expect meg.send(Server.history.latest("")).entries.map(it => it.shipper) == [buyer]
+    })
   })
 }
 
