@@ -1,11 +1,11 @@
 import calls { ExportCall, Seen }
-import test_tabs { css }
-import server/scenarios
+import test_tabs { BrowserTab, css }
+import server/scenarios { TestClient, wait }
 import ./account { sign_in_by_form, signed_in }
 import ./main { play }
-import ./office { open_office }
+import ./office { meg_the_manager, open_office }
 import ./people { invited }
-import ./sales { ranking_for, sign }
+import ./sales { march, ranking_for, sign }
 import ./shippers { Details }
 
 with scenarios
@@ -117,5 +117,68 @@ test "a note outlasts its dialog being dismissed, but not Cancel, a save or a si
 
     tab.click("Log a call")
     expect tab.value("Note") == ""
+  })
+}
+
+// ## The next call
+
+const day_field = "Call again on"
+
+fn next_call_to(viewer: TestClient, shipper_id: Str) -> time.Date? {
+  viewer.send(Server.shippers.one(shipper_id)).shipper.pursuit.next_call
+}
+
+fn begin_call(tab: BrowserTab) {
+  tab.click("Log a call")
+  tab.click(css("label", text: "No answer"))
+}
+
+test "a planned call stays when another is logged, until its day is typed over or cleared"
+    with test_tabs {
+  play(() => {
+    (office, meg) = (open_office(), meg_the_manager())
+    office.sam.send(logging_call(office.acme, :spoke, next_call: march(5)))
+    tab = meg.open_tab("/shippers/{office.acme}")
+    begin_call(tab)
+    expect tab.value(day_field) == "2027-03-05"
+    expect tab.is_visible("Blank means no next call.")
+    tab.click("Save call")
+    expect next_call_to(meg, office.acme) == march(5)
+
+    begin_call(tab)
+    tab.type(day_field, "2027-03-08")
+    tab.click("Save call")
+    expect next_call_to(meg, office.acme) == march(8)
+
+    begin_call(tab)
+    expect tab.value(day_field) == "2027-03-08"
+    tab.type(day_field, "")
+    tab.click("Save call")
+    expect next_call_to(meg, office.acme) is none and tab.count(css(".call")) == 4
+  })
+}
+
+test "a due call is done once one is logged, and one that was planned meanwhile stays"
+    with test_tabs {
+  play(() => {
+    (office, meg) = (open_office(), meg_the_manager())
+    (sam, address) = (office.sam, "/shippers/{office.acme}")
+    sam.send(logging_call(office.acme, :spoke, next_call: march(1)))
+    expect sam.send(Server.shippers.to_call()).size == 1
+    sams = sam.open_tab(address)
+    begin_call(sams)
+    expect sams.value(day_field) == ""
+    sams.click("Save call")
+    expect sam.send(Server.shippers.to_call()).is_empty()
+
+    megs = meg.open_tab(address)
+    begin_call(megs)
+    expect megs.value(day_field) == ""
+    megs.type("Note", "Left a message.")
+    sam.send(logging_call(office.acme, :spoke, next_call: march(9)))
+    wait(each(0s, 15s))
+    megs.click("Save call")
+    expect megs.texts(css(".call p")) == ["Left a message."]
+    expect next_call_to(meg, office.acme) == march(9)
   })
 }
