@@ -33,6 +33,15 @@ export mutation log(
   shipper_id: Text,
   report: CallReport,
 ) {
+  // No call that's planned for a later day is dropped or moved, unless the writer asks for that.
+  claim if dates.today(old tx.now, zone) returns today {
+    every id, was in (old db).shippers.contents() {
+      if was.next_call is some(day) and day > today {
+        db.shippers.row(id)?.next_call == day or (id == shipper_id and report.next_call is not none)
+      }
+    }
+  }
+
   shipper = access.own_shipper(db, user, shipper_id)
   CallReport { outcome, note, next_call } = report
   if next_call is some(day) {

@@ -3,10 +3,10 @@ import test_tabs { BrowserTab, css }
 import server/scenarios { TestClient, wait }
 import ./account { sign_in_by_form, signed_in }
 import ./main { play }
-import ./office { meg_the_manager, open_office }
+import ./office { meg_the_manager, open_office, salesperson }
 import ./people { invited }
 import ./sales { march, ranking_for, sign }
-import ./shippers { Details }
+import ./shippers { Details, add_shipper }
 
 with scenarios
 
@@ -181,4 +181,85 @@ test "a due call is done once one is logged, and one that was planned meanwhile 
     expect megs.texts(css(".call p")) == ["Left a message."]
     expect next_call_to(meg, office.acme) == march(9)
   })
+}
+
+type DaysAhead = Int where 0 <= it <= 2
+
+// What can happen between opening the form and saving it.
+type Meanwhile =
+  | sam_plans(DaysAhead)
+  | sam_clears
+  | type_day(DaysAhead)
+  | clear_day
+  | catch_up
+  | midnight
+  | dismiss
+  | reload
+
+type Happenings = List<Meanwhile> where it.size <= 5
+
+// `entered` is what the writer left in the day's field, and is none if they never changed it.
+data Diary { today: Int = 1, plan: Int? = none, entered: Int?? = none }
+
+fn Diary.plan_to_keep(self) -> Int? {
+  if @plan is some(day) and day > @today { day } else { none }
+}
+
+fn as_shown(day: Int?) -> Text {
+  if day is some(number) { "{march(number)}" } else { "" }
+}
+
+test "whatever happens while a call is written, only a change to its day drops or moves a later plan" (
+  first_plan: DaysAhead?,
+  happenings: Happenings,
+) with test_tabs {
+  set_time_limit(2m)
+  play(() => check_next_call(first_plan, happenings))
+}
+
+fn check_next_call(first_plan: DaysAhead?, happenings: [Meanwhile]) {
+  (sam, meg) = (salesperson("Sam"), meg_the_manager())
+  acme = add_shipper(sam, "Acme")
+  var diary = Diary { plan: first_plan.map(ahead => 1 + ahead) }
+  sam.send(logging_call(acme, :spoke, next_call: diary.plan.map(day => march(day))))
+  wait(14h + 50m)  // until ten to midnight
+  tab = meg.open_tab("/shippers/{acme}")
+  begin_call(tab)
+  expect tab.value(day_field) == as_shown(diary.plan_to_keep())
+  tab.type("Note", "Left a message.")
+  for happening in happenings {
+    match happening {
+      :sam_plans(ahead) => {
+        diary.plan = diary.today + ahead
+        sam.send(logging_call(acme, :spoke, next_call: march(diary.today + ahead)))
+      }
+      :sam_clears => {
+        diary.plan = none
+        sam.send(logging_call(acme, :spoke))
+      }
+      :type_day(ahead) => enter_day(tab, edit diary, diary.today + ahead)
+      :clear_day => enter_day(tab, edit diary, none)
+      :catch_up => wait(15s)
+      :midnight => if diary.today == 1 {
+        wait(10m)
+        diary.today = 2
+      }
+      :dismiss | :reload => {
+        if happening is :reload { tab.reload() } else { tab.press("escape") }
+        tab.click("Log a call")
+      }
+    }
+  }
+
+  tab.click("Save call")
+  is_past = diary.entered is some(some(day)) and day < diary.today
+  expect tab.texts(css(".call p")) == if is_past { [] } else { ["Left a message."] }
+  expected = if is_past { diary.plan } else { diary.entered else diary.plan_to_keep() }
+  expect next_call_to(sam, acme) == expected.map(day => march(day))
+}
+
+fn enter_day(tab: BrowserTab, edit diary: Diary, day: Int?) {
+  if tab.value(day_field) == as_shown(day) { return }  // That would be no change.
+  tab.type(day_field, as_shown(day))
+  diary.entered = some(day)
 }
