@@ -14,7 +14,7 @@ This has the answer that the app gives today.
 6. Each town is saved in one spelling, in trips, loads and pairs alike, so a match isn't missed over capitals, accents or punctuation.
 7. A logged call can't be edited, and goes only when its shipper is removed.
 8. Only a manager changes a name, their own or anyone's. No invitation, renaming or role for a waiting person leaves them with another account's name. Waiting, invited and disabled accounts count.
-9. Every due call is on the list of someone who can sign in and log it.
+9. Every due call is on the list of someone who can sign in and log it. A call that's planned for later than today is never dropped or moved by logging a call, unless its writer changes that field.
 10. A town's correction is made whole or not at all. After one that changes its spelling, no trip, load or pair has the old one. After a refusal, nothing has changed.
 11. Each person sees and does only what their role allows:
 
@@ -52,6 +52,7 @@ This has the answer that the app gives today.
 - While a shipper has any deal, its name can only be respelled, in capitals, spaces and punctuation. Any other name is refused, even from a manager, saying that a dispatcher must first release its trips, and none of that edit is saved. Its contact and phone can still change. A name that an earlier release saved stays.
 - Capitals, spaces and punctuation make no difference to a person's name, a shipper's name or a truck's number, except for a gap between digits. So "#12" is truck 12, but "012" and "Truck 12" aren't. Twin trips and shippers that an earlier release saved stay until someone removes one.
 - A shipper whose latest answer was "not interested" is off the prospect list, and isn't anyone's rival, until a call goes better or it signs.
+- "Call again on" shows the planned day if that's later than today, and is otherwise blank. It follows the plan until the writer changes it, and the form says that blank means no next call. A day that they type, or clear, replaces the plan, even if they type back the day that it began with. If they leave it alone, the plan as it stands at saving decides, whatever the call's outcome: a day later than today stays, and a call that's due is done.
 - An unsaved call stays on the device until it's saved or canceled, or its writer signs out. The other forms are short, and start afresh once they're dismissed.
 - "Your calls for today" is one list, with the longest overdue first. A manager's also has each due call of a shipper whose salesperson is disabled, or is no longer a salesperson or a manager, and says whose shipper that is. Such a call stays until it's no longer due, the shipper is handed over, or its salesperson is back. The shipper doesn't change hands by itself.
 - A shipper's logged calls pass with it to a new salesperson.

@@ -78,7 +78,11 @@ The second and third of those are checked on every call. The search that places 
 - A salesperson's or a manager's list has the due calls of their own shippers. A manager's also has those whose salesperson can't sign in, or no longer has either role. No list has any others, and the longest overdue comes first.
 - So each due call is on the list of someone who may log it: its salesperson, or else every manager.
 
-It's only tested that logging a call saves the right day for the next one, that a manager is always left, and that each call is shown with the right salesperson.
+It's only tested that a manager is always left, and that each call is shown with the right salesperson.
+
+**Of logging a call** (src/phone_calls.stet):
+- No shipper's call that's planned for later than today is dropped or moved, unless it's this shipper's and the request says that the writer typed a day or cleared it. That the form only says so when they did is only tested.
+- A typed day becomes the next call. Without one, there's none if the day was cleared, or if the planned call was due.
 
 **Of invitations and roles** (src/people.stet):
 - After an invitation, just one account has that name.

@@ -51,7 +51,19 @@ pub fn open_office() -> Office {
   _ = add_load(sue, cask, st_louis)
   acme_tulsa_load = add_load(sam, acme, tulsa())
   (acme_load, bolt_load) = (add_load(sam, acme, memphis()), add_load(sue, bolt, memphis()))
-  Office { dee, sam, sue, memphis_trip, tulsa_trip, acme, acme_load, acme_tulsa_load, bolt, bolt_load, cask }
+  Office {
+    dee,
+    sam,
+    sue,
+    memphis_trip,
+    tulsa_trip,
+    acme,
+    acme_load,
+    acme_tulsa_load,
+    bolt,
+    bolt_load,
+    cask,
+  }
 }
 
 pub data SmallOffice {

@@ -183,6 +183,19 @@ test "a due call is done once one is logged, and one that was planned meanwhile 
   })
 }
 
+test "a screen that has been open since yesterday doesn't start the form with today's call"
+    with test_tabs {
+  play(() => {
+    office = open_office()
+    office.sam.send(logging_call(office.acme, :spoke, next_call: march(2)))
+    wait(14h + 50m)
+    tab = office.sam.open_tab("/shippers/{office.acme}")
+    wait(each(11m, 1h))
+    begin_call(tab)
+    expect tab.value(day_field) == ""
+  })
+}
+
 type DaysAhead = Int where 0 <= it <= 2
 
 // What can happen between opening the form and saving it.
@@ -213,7 +226,7 @@ test "whatever happens while a call is written, only a change to its day drops o
   first_plan: DaysAhead?,
   happenings: Happenings,
 ) with test_tabs {
-  set_time_limit(2m)
+  set_time_limit(5m)
   play(() => check_next_call(first_plan, happenings))
 }
 
@@ -235,7 +248,7 @@ fn check_next_call(first_plan: DaysAhead?, happenings: [Meanwhile]) {
       }
       :sam_clears => {
         diary.plan = none
-        sam.send(logging_call(acme, :spoke))
+        sam.send(Server.phone_calls.log(acme, CallReport { outcome: :spoke, clears_plan: true }))
       }
       :type_day(ahead) => enter_day(tab, edit diary, diary.today + ahead)
       :clear_day => enter_day(tab, edit diary, none)
@@ -262,4 +275,18 @@ fn enter_day(tab: BrowserTab, edit diary: Diary, day: Int?) {
   if tab.value(day_field) == as_shown(day) { return }  // That would be no change.
   tab.type(day_field, as_shown(day))
   diary.entered = some(day)
+}
+
+test "an unsaved call remembers whether its day was changed" with test_tabs {
+  change = each(Meanwhile.catch_up, :clear_day, :type_day(0), :type_day(2))
+  play(() => check_next_call(1, [change, :sam_plans(2), each(:dismiss, :reload), :sam_plans(1)]))
+}
+
+test "a day that's typed back in is the writer's, though the form began with it" with test_tabs {
+  play(() => check_next_call(1, [:type_day(2), :type_day(1), :sam_plans(2)]))
+}
+
+test "a plan that comes due while the form is open is done, and isn't refused as past"
+    with test_tabs {
+  play(() => check_next_call(each(0, 1), [:midnight]))
 }

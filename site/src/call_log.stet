@@ -1,15 +1,18 @@
 // The calls to a shipper, and the form that logs another.
 import drafts
+import editing
 import editing { Draft }
 import icons { Icon }
+import time
 import widgets/dialog
 import widgets/relative_time { RelativeTime }
 import ../../share/statuses { Outcome }
 import ../../src/phone_calls { CallReport, LoggedCall }
-import ./layout { Field }
+import ../../src/stages { Pursuit }
 
-pub view CallLog(shipper_id: Text, logged: List<LoggedCall>) {
+pub view CallLog(shipper_id: Text, logged: List<LoggedCall>, pursuit: Pursuit) {
   var is_logging = false
+  live planned = if pursuit.is_call_due { none } else { pursuit.next_call }
 
   <section>
     <header>
@@ -17,7 +20,7 @@ pub view CallLog(shipper_id: Text, logged: List<LoggedCall>) {
       <button on.click={@is_logging = true}><Icon name={icons.phone}/>"Log a call"</button>
     </header>
     if @is_logging {
-      <CallDialog shipper_id={shipper_id} on.close={@is_logging = false}/>
+      <CallDialog shipper_id={shipper_id} planned={@planned} on.close={@is_logging = false}/>
     }
     if logged.is_empty() { <p class="empty">"Nobody has called them yet."</p> }
     <ul class="list">
@@ -34,7 +37,7 @@ pub view CallLog(shipper_id: Text, logged: List<LoggedCall>) {
   </section>
 }
 
-view CallDialog(shipper_id: Text, on.close) {
+view CallDialog(shipper_id: Text, planned: time.Date?, on.close) {
   var draft = Draft<CallReport>.blank()
 
   <dialog.Dialog aria-label="How did the call go?" on.close={on.close()}>
@@ -58,7 +61,7 @@ view CallDialog(shipper_id: Text, on.close) {
         <label>"Note" <textarea value={edit @draft.note}></textarea></label>
         <small class="muted">"Only this shipper's salesperson and the managers can read it."</small>
       </div>
-      <Field label="Call again on" type="date" value={edit @draft.next_call}/>
+      <NextCallField report={edit @draft} planned={planned}/>
       <drafts.Autosave name="call"/>
       <footer>
         <button
@@ -74,4 +77,27 @@ view CallDialog(shipper_id: Text, on.close) {
       </footer>
     </form>
   </dialog.Dialog>
+}
+
+// The plan is shown until the writer changes the field, but is never put in the draft. Otherwise it
+// would be sent back, and undo a newer one.
+view NextCallField(edit report: Draft<CallReport>, planned: time.Date?) {
+  live typed = Text(@report.next_call.text())
+  live is_left_alone = @typed.is_empty() and @report.clears_plan.value() != true
+
+  <div>
+    <label>
+      "Call again on"
+      <input
+        type="date"
+        value={if @is_left_alone and planned is some(day) { "{day}" } else { @typed }}
+        form-part={edit @report.next_call}
+        on.input={
+          editing.enter(edit @report.next_call, value)
+          @report.clears_plan.set(value.is_empty())
+        }
+      />
+    </label>
+    <small class="muted">"Blank means no next call."</small>
+  </div>
 }

@@ -37,7 +37,7 @@ view ShipperScreen(id: Text) at "/shippers/{id}" in Shell {
   <div class="columns">
     <LoadList shipper_id={id} listed={@its_loads} may_change={@found.may_change}/>
     if @found.may_change {
-      <CallLog shipper_id={id} logged={@its_calls}/>
+      <CallLog shipper_id={id} logged={@its_calls} pursuit={@shipper.pursuit}/>
     } else {
       <section>
         <h2>"Calls"</h2>
