@@ -9,8 +9,8 @@ import ./history
 import ./loads { add_load }
 import ./main { play }
 import ./office {
-  dispatcher, home_from, lane_between, memphis, nixa_pair, office_with_pairs, salesperson,
-  west_memphis_pair,
+  dispatcher, home_from, lane_between, memphis, nixa_pair, office_with_pairs, open_office,
+  salesperson, west_memphis_pair,
 }
 import ./prospects { ranking_on }
 import ./sales { ranking_for, selling, sign }
@@ -430,6 +430,45 @@ test "a trip that the ranking leaves out is offered the load that would remove t
     _ = add_trip(office.dee, memphis(), 400, "15")
     suitors = office.sue.send(Server.trips.one(office.trip)).suitors
     expect suitors.first_where(it => it.name == "Cask")?.load_id == to_springfield
+  })
+}
+
+test "a load that the ranking passes over is signed from the trip's screen or the shipper's"
+    with test_tabs {
+  play(() => {
+    office = open_office()
+    (sam, trip_id, west) =
+      (office.sam, office.memphis_trip, home_from("West Memphis, AR", :tuesday))
+    office.dee.send(Server.nearby.add(west_memphis_pair()))
+    _ = add_load(sam, office.acme, west)
+    expect ranking_for(sam)[0] == "Acme 465"
+    expect office.sue.open_tab("/trips/{trip_id}").count(css(".suitor .button")) == 1  // Bolt's
+
+    tab = sam.open_tab("/shippers/{office.acme}")
+    if each(true, false) {
+      expect tab.count(css(".load .button")) == 3
+      tab.click("Sign {west.text()}")
+    } else {
+      tab.visit("/trips/{trip_id}")
+      expect tab.texts(css(".offered")) == [
+        "Memphis, TN → Springfield, MO: 285 miles removed, 0 still empty",
+        "West Memphis, AR → Springfield, MO: 276 miles removed, 9 still empty",
+      ]
+      expect tab.attribute("Sign Acme", "href") == "/sell/{trip_id}/{office.acme_load}"
+      tab.click("Sign Acme, {west.route.text()}")
+    }
+
+    tab.type("Rate for each load, in dollars", "600")
+    tab.click("Sell this trip")
+    expect tab.texts(css(".outlook")) == [
+      "The trip that it matches is sold to Acme",
+      "Fills 276 miles, under contract",
+      "Would fill 180 empty miles",
+    ]
+    expect tab.is_visible(memphis().route.text()) and not tab.is_visible("Sign {memphis().text()}")
+    tab.visit("/")
+    expect tab.texts(css(".stats dd"))[2] == "276"
+    expect ranking_on(tab) == ["1 Cask 215", "2 Acme 180", "– Bolt 0"]
   })
 }
 
