@@ -18,6 +18,7 @@ import ./model {
 }
 import ./nearby { correcting, listed_pair, pairing, pairs_for, unpairing }
 import ./office { dispatcher }
+import ./outlooks { Outlook }
 import ./people { invited }
 import ./phone_calls { logging_call }
 import ./places
@@ -519,6 +520,7 @@ fn fills_shown(viewer: TestClient, shipper_id: Str, model: Model) -> List<(Model
   fills = viewer.send(Server.loads.list(shipper_id)).filter_map(row => {
     load = model.loads.first_where(it => it.id == row.load.id) else panic("the model has it")
     expect row.load.lane == load.lane
+    compare_sign(row.outlook, load, model)
     :open(link) = row.outlook else return none
     trip = model.trips.first_where(it => it.id == link.id) else panic("the model has it")
     expect model.can_sell(trip, load) and link.removed == model.removes(load.lane, trip)
@@ -527,6 +529,11 @@ fn fills_shown(viewer: TestClient, shipper_id: Str, model: Model) -> List<(Model
 
   expect Set.of(fills.map(((_, trip)) => trip.id)).size == fills.size
   fills
+}
+
+// A load has a Sign just when some open trip could be sold to carry it.
+fn compare_sign(outlook: Outlook, load: ModelLoad, model: Model) {
+  expect (outlook is :open(_)) == model.trips.any(trip => model.can_sell(trip, load))
 }
 
 fn compare_row(row: Prospect, fills: [(ModelLoad, ModelTrip)], model: Model) {
@@ -594,6 +601,10 @@ fn compare_trip(
     offered = loads.first_where(it => it.id == suitor.load_id) else panic("it offers its own load")
     expect suitor.haul.removed == model.removes(offered.lane, trip) > 0
     if trip.sale is not none { continue }  // No screen shows the ranking that a release would give.
+
+    // Whichever of its loads the shipper agrees to, one with those towns is offered, once.
+    sellable = Set.of(loads.filter(it => model.can_sell(trip, it)).map(it => it.lane.text()))
+    expect [offered.lane.text()] == sellable.keys().sorted()
     if fills.first_where(((load, on)) => on.id == trip.id and loads.has(load)) is some((load, _)) {
       expect offered == load
     } else {
