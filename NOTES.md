@@ -16,7 +16,8 @@ This has the answer that the app gives today.
 8. Only a manager changes a name, their own or anyone's. No invitation, renaming or role for a waiting person leaves them with another account's name. Waiting, invited and disabled accounts count.
 9. Every due call is on the list of someone who can sign in and log it. A call that's planned for later than today is never dropped or moved by logging a call, unless its writer changes that field.
 10. A town's correction is made whole or not at all. After one that changes its spelling, no trip, load or pair has the old one. After a refusal, nothing has changed.
-11. Each person sees and does only what their role allows:
+11. A screen can sign a prospect's unsold load onto any open trip that it matches.
+12. Each person sees and does only what their role allows:
 
 | | Waiting | Salesperson | Dispatcher | Manager |
 |-|-|-|-|-|
@@ -57,7 +58,9 @@ This has the answer that the app gives today.
 - "Your calls for today" is one list, with the longest overdue first. A manager's also has each due call of a shipper whose salesperson is disabled, or is no longer a salesperson or a manager, and says whose shipper that is. Such a call stays until it's no longer due, the shipper is handed over, or its salesperson is back. The shipper doesn't change hands by itself.
 - A shipper's logged calls pass with it to a new salesperson.
 - A trial's last day and the day of the next call can't be in the past. "Today" is that of the server's time zone.
-- Where several ways of placing a shipper's loads tie, every screen shows the same one. A trip's screen offers each shipper's load that the ranking put on that trip, or else the one that would remove the most from it.
+- Where several ways of placing a shipper's loads tie, every screen shows the same one.
+- An open trip's screen offers a seller each of their shipper's unsold loads that match it, with its towns and the miles that it removes. The first is the one that the ranking put on that trip, or else the one that would remove the most from it. The rest follow, most miles first, and loads with the same towns are offered once. Anyone else, and a sold trip's screen, shows just the first, and only if its towns aren't the trip's.
+- On a shipper's screen, each unsold load that matches an open trip has a Sign. It's for the trip that the ranking put the load on, or else for one from which it would remove the most. A shipper that has said no isn't on any trip's screen, and is signed from its own.
 - "Filled so far" is the miles that the deals remove, by today's pairs and miles. What sold trips still run empty counts in "Empty miles a week", and in each day's empty miles on the Trips screen.
 - Where a load's towns aren't its trip's, the signing screen, the trip's screen and the Deals screen show both routes, the miles removed and the miles still empty.
 - A sale is refused if the load's towns, or the miles that it removes, have changed since the seller looked.

@@ -40,6 +40,24 @@ pub fn Board.gains(self, loads: [FreeLoad]) -> List<Gains> {
   loads.map(load => @gains_of(load.lane))
 }
 
+// Gives a trip from which the load would remove the most, or none if it matches no trip.
+pub fn Board.best_trip_for(self, load: Lane) -> OpenTrip? {
+  claim if result is some(best) {
+    most = matching.removable(@nearby, load, best.lane, best.miles)
+    @trips.has(best) and most > 0 and every trip in @trips {
+      matching.removable(@nearby, load, trip.lane, trip.miles) <= most
+    }
+  } else {
+    every trip in @trips {
+      matching.removable(@nearby, load, trip.lane, trip.miles) == 0
+    }
+  }
+
+  gains = @gains_of(load)
+  most = try gains.max()
+  if most == 0 { none } else { @trips[try gains.find(most)] }
+}
+
 fn Board.gains_of(self, load: Lane) -> Gains {
   claim are_gains_of(result, load, @trips, @nearby)
 

@@ -21,8 +21,8 @@ pub data LoadOutlook { load: ListedLoad, outlook: Outlook }
 // Gives a shipper's loads in the order of the week.
 export query list(user: User, db: State, shipper_id: Text) -> List<LoadOutlook> {
   _ = access.shipper(db, user, shipper_id, :look)
-  open = market.open_trips(db)
-  fills = ranking.standing(market.candidate(db, shipper_id), Board(open, db.nearby)).fills
+  open = Board(market.open_trips(db), db.nearby)
+  fills = ranking.standing(market.candidate(db, shipper_id), open).fills
   listed = db.loads.all_with_key(it => it.shipper, shipper_id).map(row => {
     load = ListedLoad { id: row.key(), lane: row.value().lane }
     LoadOutlook { outlook: outlooks.of_load(db, load.id, load.lane, fills, open), load }

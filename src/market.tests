@@ -531,9 +531,15 @@ fn fills_shown(viewer: TestClient, shipper_id: Str, model: Model) -> List<(Model
   fills
 }
 
-// A load has a Sign just when some open trip could be sold to carry it.
+// A load has a Sign just when some open trip could be sold to carry it. A spare one's is for a trip
+// from which it would remove the most.
 fn compare_sign(outlook: Outlook, load: ModelLoad, model: Model) {
-  expect (outlook is :open(_)) == model.trips.any(trip => model.can_sell(trip, load))
+  trips = model.trips.filter(trip => model.can_sell(trip, load))
+  expect (outlook is :open(_) | :spare(_)) == not trips.is_empty()
+  :spare(link) = outlook else return
+  trip = trips.first_where(it => it.id == link.id) else panic("it could be sold")
+  expect link.removed == model.removes(load.lane, trip)
+  expect trips.all(it => model.removes(load.lane, it) <= link.removed)
 }
 
 fn compare_row(row: Prospect, fills: [(ModelLoad, ModelTrip)], model: Model) {
@@ -598,17 +604,23 @@ fn compare_trip(
     == suitors.map(it => (it.name, if_released.miles_for(it.id))).sorted()
   for suitor in shown {
     loads = model.wanted().filter(it => it.shipper_id == suitor.shipper_id)
-    offered = loads.first_where(it => it.id == suitor.load_id) else panic("it offers its own load")
-    expect suitor.haul.removed == model.removes(offered.lane, trip) > 0
+    offered = suitor.loads.map(it => {
+      load = loads.first_where(own => own.id == it.id) else panic("it offers its own load")
+      expect it.haul.route == load.lane.route
+      expect it.haul.removed == model.removes(load.lane, trip) > 0
+      copy load
+    })
+
     if trip.sale is not none { continue }  // No screen shows the ranking that a release would give.
 
     // Whichever of its loads the shipper agrees to, one with those towns is offered, once.
     sellable = Set.of(loads.filter(it => model.can_sell(trip, it)).map(it => it.lane.text()))
-    expect [offered.lane.text()] == sellable.keys().sorted()
+    expect offered.map(it => it.lane.text()).sorted() == sellable.keys().sorted()
+    shortfalls = suitor.loads.map(it => it.haul.still_empty)
     if fills.first_where(((load, on)) => on.id == trip.id and loads.has(load)) is some((load, _)) {
-      expect offered == load
+      expect offered[0] == load and shortfalls[1..] == shortfalls[1..].sorted()
     } else {
-      expect loads.all(it => model.removes(it.lane, trip) <= suitor.haul.removed)
+      expect shortfalls == shortfalls.sorted()
     }
   }
 }

@@ -411,6 +411,7 @@ test "a shipper's loads are placed to remove the most together" with test_tabs {
     tab.visit("/trips/{office.trip}")
     expect tab.texts(css(".offered")) == [
       "West Memphis, AR → Springfield, MO: 276 miles removed, 9 still empty",
+      "Memphis, TN → Springfield, MO: 285 miles removed, 0 still empty",
       "West Memphis, AR → Nixa, MO: 264 miles removed, 21 still empty",
     ]
     expect tab.attribute("Sign Acme", "href") == "/sell/{office.trip}/{office.acme_load}"
@@ -429,7 +430,7 @@ test "a trip that the ranking leaves out is offered the load that would remove t
     _ = add_trip(office.dee, memphis(), 400, "14")
     _ = add_trip(office.dee, memphis(), 400, "15")
     suitors = office.sue.send(Server.trips.one(office.trip)).suitors
-    expect suitors.first_where(it => it.name == "Cask")?.load_id == to_springfield
+    expect suitors.first_where(it => it.name == "Cask")?.loads[0].id == to_springfield
   })
 }
 
@@ -469,6 +470,44 @@ test "a load that the ranking passes over is signed from the trip's screen or th
     tab.visit("/")
     expect tab.texts(css(".stats dd"))[2] == "276"
     expect ranking_on(tab) == ["1 Cask 215", "2 Acme 180", "– Bolt 0"]
+  })
+}
+
+test "a seller's other loads come most miles first, with the same towns once, until it's sold"
+    with test_tabs {
+  play(() => {
+    office = office_with_pairs()
+    (sam, address) = (office.sam, "/trips/{office.trip}")
+    to_nixa = lane_between("Memphis, TN", "Nixa, MO")
+    for lane in [to_nixa, memphis(), to_nixa, memphis(), home_from("Memphis, TN", :friday)] {
+      _ = add_load(sam, office.acme, lane)
+    }
+
+    expect sam.open_tab(address).texts(css(".to-sign .offered")) == [
+      "Memphis, TN → Springfield, MO: 285 miles removed, 0 still empty",
+      "West Memphis, AR → Springfield, MO: 276 miles removed, 9 still empty",
+      "Memphis, TN → Nixa, MO: 273 miles removed, 12 still empty",
+    ]
+    expect office.meg.open_tab(address).count(css(".suitor .button")) == 5
+    expect office.dee.open_tab(address).count(css(".suitor .button")) == 0
+    sign(office.sue, office.trip, office.bolt_load)
+    expect office.meg.open_tab(address).count(css(".suitor .button")) == 0
+  })
+}
+
+test "a spare load's Sign is for the trip from which it would remove the most" with test_tabs {
+  play(() => {
+    office = office_with_pairs()
+    (dee, sam, west) = (office.dee, office.sam, home_from("West Memphis, AR", :tuesday))
+    west_trip = add_trip(dee, west, 280, "14")  // It's neither the first nor the longest.
+    _ = add_trip(dee, memphis(), 288, "15")
+    for lane in [memphis(), memphis()] { _ = add_load(sam, office.acme, lane) }
+    to_nixa = lane_between("West Memphis, AR", "Nixa, MO")
+    spare = add_load(sam, office.acme, to_nixa)
+    tab = sam.open_tab("/shippers/{office.acme}")
+    expect tab.texts(css(".outlook")).last() == "Its other loads would fill every trip that matches"
+    expect tab.attribute("Sign {to_nixa.text()}", "href") == "/sell/{west_trip}/{spare}"
+    expect office.sue.open_tab("/shippers/{office.acme}").count(css(".load .button")) == 0
   })
 }
 

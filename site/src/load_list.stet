@@ -39,7 +39,7 @@ view LoadRow(load: ListedLoad, outlook: Outlook, may_change: Bool) {
       <small>"{load.lane.weekday.label} · {load.lane.trailer.label}"</small>
       <OutlookLine outlook={outlook}/>
     </div>
-    if may_change and outlook is :open(trip) {
+    if may_change and outlook is :open(trip) | :spare(trip) {
       <a
         class="button primary small"
         href="/sell/{trip.id}/{load.id}"
@@ -64,7 +64,7 @@ view OutlookLine(outlook: Outlook) {
       :open(trip) => <a class="status primary" href="/trips/{trip.id}">
         "Would fill {trip.removed.with_commas()} empty miles"
       </a>
-      :spare => <span class="status">"Its other loads would fill every trip that matches"</span>
+      :spare(_) => <span class="status">"Its other loads would fill every trip that matches"</span>
       :taken(trip, buyer) => <a class="status danger" href="/trips/{trip.id}">
         "The trip that it matches is sold to {buyer}"
       </a>

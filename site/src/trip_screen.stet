@@ -2,7 +2,7 @@
 import calls
 import router
 import widgets/dialog
-import ../../share/lanes { Route }
+import ../../share/lanes { Haul, Route }
 import ../../src/account
 import ../../src/history
 import ../../src/trips { Plan, Suitor }
@@ -59,26 +59,36 @@ view Suitors(trip_id: Text, route: Route, suitors: List<Suitor>, is_sold: Bool) 
           <div>
             <a href="/shippers/{suitor.shipper_id}">{suitor.name}</a>
             <small>"{suitor.owner} · would remove {suitor.miles.with_commas()} miles in all"</small>
-            if suitor.haul.route != route {
-              <small class="offered">
-                "{suitor.haul.route.text()}: {suitor.haul.miles_text()}"
-              </small>
+            if suitor.may_sell and not is_sold {
+              <LoadsToSign trip_id={trip_id} suitor={suitor}/>
+            } else if suitor.loads.first() is some(load) and load.haul.route != route {
+              <small class="offered">{describe(load.haul)}</small>
             }
           </div>
-          if suitor.may_sell and not is_sold {
-            <a
-              class="button primary small"
-              href="/sell/{trip_id}/{suitor.load_id}"
-              aria-label="Sign {suitor.name}"
-            >
-              "Sign"
-            </a>
-          }
         </li>
       }
     </ul>
   </section>
 }
+
+view LoadsToSign(trip_id: Text, suitor: Suitor) {
+  for at, load in suitor.loads {
+    which = if at == 0 { "" } else { ", {load.haul.route.text()}" }
+    <div class="to-sign">
+      <span class="offered">{describe(load.haul)}</span>
+      <a
+        class="button small"
+        class.primary={at == 0}
+        href="/sell/{trip_id}/{load.id}"
+        aria-label="Sign {suitor.name}{which}"
+      >
+        "Sign"
+      </a>
+    </div>
+  }
+}
+
+fn describe(haul: Haul) -> Text { "{haul.route.text()}: {haul.miles_text()}" }
 
 view PlanButtons(id: Text, plan: Plan, is_sold: Bool, may_swap_trucks: Bool) {
   live decision = calls.deciding_on(plan)
