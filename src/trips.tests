@@ -229,22 +229,6 @@ test "a sold trip counts the load that a release would give back to its buyer" {
   })
 }
 
-test "a trip that's sold while it's being edited keeps its day, and takes the new truck"
-    with test_tabs {
-  play(() => {
-    office = open_office()
-    tab = office.dee.open_tab("/trips/{office.memphis_trip}")
-    tab.click("Edit trip")
-    tab.type("Day", "friday")
-    tab.type("Truck", "40")
-    sign(office.sue, office.memphis_trip, office.bolt_load)
-    notice = "It's sold, so its towns, day and trailer stay until it's released."
-    expect becomes_true(15s, () => tab.is_visible(notice))
-    tab.click("Save trip")
-    expect tab.texts(css(".stats dd")) == ["Tuesday", "Dry van", "285", "40"]
-  })
-}
-
 test "a trip can't be moved to a day on which its truck already has one" {
   play(() => {
     office = open_office()
@@ -423,5 +407,56 @@ test "a manager's change of truck at the moment of a sale is saved before it, or
         or (statuses == [403, 200] and truck == "12")
       expect manager.send(Server.history.of_trip(id)).size == 1
     })
+  })
+}
+
+// ## An edit that a sale overtakes
+
+const dropped_notice =
+  "This trip has been sold, so your edit wasn't saved. The form is back to the trip as it's saved."
+
+test "none of an edit that moves a trip is saved once it's sold, however late the form hears"
+    with test_tabs {
+  play(() => {
+    office = open_office()
+    (dee, id) = (office.dee, office.memphis_trip)
+    tab = dee.open_tab("/trips/{id}")
+    tab.click("Edit trip")
+    if each(true, false) {
+      tab.type("Empty from", "Dallas, TX")
+      tab.type("Miles", "425")
+    } else {
+      tab.type("Day", "friday")
+    }
+
+    tab.type("Truck", "40")
+    sign(office.sue, id, office.bolt_load)
+    wait(each(0s, 15s))
+    for _ in 0..2 {
+      tab.click("Save trip")
+      expect dee.send(Server.trips.one(id)).plan
+        == Plan { lane: memphis(), miles: 285, truck: "12" }
+      expect tab.is_visible(dropped_notice)
+      expect (tab.value("Miles"), tab.value("Truck")) == ("285", "12")
+      wait(15s)
+    }
+
+    tab.click("Cancel")
+    expect tab.is_visible("$600 a load, which is $2.11 a mile.")
+    expect tab.texts(css(".event p")) == ["Sue signed Bolt to a contract at $600 a load."]
+  })
+}
+
+test "an edit of only the miles is saved though the trip has just been sold" with test_tabs {
+  play(() => {
+    office = open_office()
+    tab = office.dee.open_tab("/trips/{office.memphis_trip}")
+    tab.click("Edit trip")
+    tab.type("Miles", "290")
+    sign(office.sue, office.memphis_trip, office.bolt_load)
+    wait(each(0s, 15s))
+    tab.click("Save trip")
+    expect tab.texts(css(".stats dd")) == ["Tuesday", "Dry van", "290", "12"]
+    expect tab.is_visible("$600 a load, which is $2.07 a mile.")
   })
 }
