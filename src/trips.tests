@@ -460,3 +460,53 @@ test "an edit of only the miles is saved though the trip has just been sold" wit
     expect tab.is_visible("$600 a load, which is $2.07 a mile.")
   })
 }
+
+table Typing | field: Str   | text: Str    | moves: Bool {
+  miles      | "Miles"      | "290"        | false
+  truck      | "Truck"      | "40"         | false
+  start      | "Empty from" | "Dallas, TX" | true
+  half_start | "Empty from" | "Dall"       | true
+  same_start | "Empty from" | "memphis tn" | false
+  home       | "Home to"    | "Nixa, MO"   | true
+  day        | "Day"        | "friday"     | true
+  trailer    | "Trailer"    | "reefer"     | true
+}
+
+type Typings = List<Typing> where it.size <= 5
+
+// When Save is pressed. `:sent_first` is pressed before the sale, and arrives after it.
+type Timing = at_once | after_hearing | offline | sent_first
+
+test "whatever is typed before a sale, all of it is saved, or none if it moves the trip" (
+  typings: Typings,
+  timing: Timing,
+) with test_tabs {
+  set_time_limit(5m)
+  play(() => check_edit_during_sale(typings, timing))
+}
+
+fn check_edit_during_sale(typings: [Typing], timing: Timing) {
+  (dee, sue) = (dispatcher(), salesperson("Sue"))
+  id = add_trip(dee, memphis(), 285, "12")
+  sale = selling(sue, id, add_load(sue, add_shipper(sue, "Bolt"), memphis()))
+  tab = dee.open_tab("/trips/{id}")
+  tab.click("Edit trip")
+  for typing in typings { tab.type(typing.field, typing.text) }
+  is_moved = Map.of(typings, it => (it.field, it.moves)).values().has(true)
+
+  if timing is :offline { tab.set_network(:offline) }
+  if timing is :sent_first { tab.set_network(:late_request(5s)) } else { sue.send(sale) }
+  if timing is :after_hearing { wait(15s) }
+  tab.click("Save trip")
+  if timing is :sent_first { sue.send(sale) }
+  tab.set_network(:ok)
+  wait(45s)
+
+  expect tab.is_visible(dropped_notice) == is_moved
+  if is_moved { tab.click("Save trip") }
+  expect dee.send(Server.trips.one(id)).plan == Plan {
+    lane: memphis(),
+    miles: if typings.has(:miles) and not is_moved { 290 } else { 285 },
+    truck: if typings.has(:truck) and not is_moved { "40" } else { "12" },
+  }
+}
