@@ -71,4 +71,5 @@ This has the answer that the app gives today.
 - A rate is in whole dollars for each load, and everyone with a role can see it. A trip is 1 to 5,000 miles.
 - A rate "a mile" is over the trip's whole miles, even if the load removes fewer, since the carrier pays for the empty ones too.
 - A change of a sold trip's truck leaves its deal as it was, with any request for a release. Correcting its miles, or anything on an open trip, adds no line to the history.
-- A manager's form doesn't offer a sold trip's truck. If they typed one before it was sold, their save is refused whole, with the reason. The form then drops the truck, so that saving again corrects just the miles.
+- A manager's form doesn't offer a sold trip's truck. If they typed one before it was sold, and left its towns, day and trailer alone, their save is refused whole, with the reason. The form then drops the truck, so that saving again corrects just the miles.
+- If an edit has changed a trip's towns, day or trailer when the trip is sold, none of it is saved, not even its miles or its truck. The form says so, and goes back to the trip as it's saved, whether it hears of the sale before Save is pressed or after. It then stays open until something new is saved or it's dismissed. A town that's half typed counts as changed, and one that's only spelled another way doesn't.

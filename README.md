@@ -110,6 +110,7 @@ It's only tested that a manager is always left, and that each call is shown with
 - That the other mutations accept a fair request, and that a call is logged under whoever made it.
 - That only a manager invites people, gives roles or sees their email addresses.
 - That a pair which is already listed is refused, that a refusal over a deal names its shipper, and that a refused correction names the truck or the shipper.
+- That an edit which would move a trip is dropped whole when a sale overtakes it.
 - That a correction of miles adds no line to the history.
 - Stages, which day it is, near misses, reading the history back, and all that the page shows.
 - Two people acting at once, screens that are behind, lost replies, crashes and restarts.

@@ -1,4 +1,5 @@
 // Where, when and in what a truck or a load travels.
+import ./towns
 import ./towns { Town }
 
 pub table Weekday | label: Str  | short: Str {
@@ -35,6 +36,18 @@ pub fn Route.as_pair(self) -> Text { "{@from} and {@to}" }
 pub data Lane { route: Route, weekday: Weekday, trailer: Trailer }
 
 pub fn Lane.text(self) -> Text { "{@route.text()}, {@weekday.label}, {@trailer.label}" }
+
+// Whether they differ in no more than how their towns are spelled.
+pub fn is_same_lane(one: Lane, other: Lane) -> Bool {
+  one.weekday == other.weekday
+    and one.trailer == other.trailer
+    and is_same_town(one.route.from, other.route.from)
+    and is_same_town(one.route.to, other.route.to)
+}
+
+fn is_same_town(one: Town, other: Town) -> Bool {
+  one == other or towns.key(one) == towns.key(other)
+}
 
 // Anything from none to all of a trip's miles.
 pub type PartMiles = Int where 0 <= it <= 5_000

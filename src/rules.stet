@@ -162,7 +162,7 @@ pub State is saved_state.Stored {
       after.sales.count_by(it => it.load, id) == 0
         or (new_load is some(load)
           and load.shipper_id == was.shipper_id
-          and is_same_lane(load.lane, was.lane))
+          and lanes.is_same_lane(load.lane, was.lane))
     })
 
     loads = checks.keeps_rule("a sold load isn't moved or removed", sold_loads_stay)
@@ -263,20 +263,8 @@ fn loads_have_one_trip(before: State, after: State) -> Bool {
 fn sold_trips_stay(before: State, after: State) -> Bool {
   after.trips.all_changes(before.trips, (id, old_trip, new_trip) => {
     was = old_trip else return true
-    not after.sales.has(id) or (new_trip is some(trip) and is_same_lane(trip.lane, was.lane))
+    not after.sales.has(id) or (new_trip is some(trip) and lanes.is_same_lane(trip.lane, was.lane))
   })
-}
-
-// Whether they differ in no more than how their towns are spelled.
-fn is_same_lane(one: Lane, other: Lane) -> Bool {
-  one.weekday == other.weekday
-    and one.trailer == other.trailer
-    and is_same_town(one.route.from, other.route.from)
-    and is_same_town(one.route.to, other.route.to)
-}
-
-fn is_same_town(one: Town, other: Town) -> Bool {
-  one == other or towns.key(one) == towns.key(other)
 }
 
 // Gives the old and the new truck, if the trip has a sale at either end of a change of its truck.

@@ -9,6 +9,7 @@ import server/members
 import server/private_rows { Private }
 import server/saved_state
 import server/store
+import ../share/lanes
 import ../share/lanes { Lane, Route, Weekday }
 import ../share/towns
 import ../share/towns { Town }

@@ -180,7 +180,7 @@ export mutation change(
   if changed.lane != saved.lane and db.sales.has(id) {
     fail calls.invalid(
       "This trip is sold. Its towns, day and trailer can't change until it's released."
-    )
+    ).with_code("trip_sold")
   }
 
   if truck != saved.truck and db.sales.get(id) is some(sale) {

@@ -510,3 +510,44 @@ fn check_edit_during_sale(typings: [Typing], timing: Timing) {
     truck: if typings.has(:truck) and not is_moved { "40" } else { "12" },
   }
 }
+
+test "a dropped edit is told at once, takes a manager's truck with it, and a new one is saved"
+    with test_tabs {
+  play(() => {
+    office = office_with_a_sale()
+    (tab, id) = edit_during_sale(office, each("15", ""))
+    tab.type("Trailer", "reefer")
+    expect becomes_true(15s, () => tab.is_visible(dropped_notice))
+    expect tab.value("Miles") == "285" and tab.is_visible(locked_notice)
+    tab.type("Miles", "287")
+    tab.click("Save trip")
+    expect not tab.is_visible("Save trip")
+    expect office.dee.send(Server.trips.one(id)).plan
+      == Plan { lane: monday_memphis(), miles: 287, truck: "14" }
+  })
+}
+
+test "someone else's move of a trip just before its sale doesn't drop an edit of the miles"
+    with test_tabs {
+  play(() => {
+    office = open_office()
+    (dan, id) = (dispatcher("Dan"), office.memphis_trip)
+    friday = Lane { ..memphis(), weekday: :friday }
+    load_id = add_load(office.sue, office.bolt, friday)
+    tab = office.dee.open_tab("/trips/{id}")
+    tab.click("Edit trip")
+    tab.type("Miles", "290")
+
+    tab.set_network(:offline)
+    plan = dan.send(Server.trips.one(id)).plan
+    _ = dan.send(Server.trips.change(id, Edit.of(plan, Plan { ..plan, lane: friday })))
+    wait(1s)
+    sign(office.sue, id, load_id)
+    tab.set_network(:ok)
+    wait(45s)
+    expect tab.is_visible("Sold to Bolt") and not tab.is_visible(dropped_notice)
+    tab.click("Save trip")  // This is stopped, to show Dan's change.
+    tab.click("Save trip")
+    expect tab.texts(css(".stats dd")) == ["Friday", "Dry van", "290", "12"]
+  })
+}
