@@ -1,9 +1,15 @@
 // What the search boxes of the tables find.
 import test_tabs { BrowserTab, css }
 import server/scenarios { wait }
+import ../share/lanes { Trailer, Weekday }
+import ../share/statuses { Stage }
+import ./loads { add_load }
 import ./main { play }
-import ./office { open_office }
+import ./office { dispatcher, home_from, open_office, salesperson }
 import ./sales { sign }
+import ./shippers { add_shipper }
+import ./state { Miles }
+import ./trips { add_trip }
 
 with scenarios
 
@@ -32,5 +38,54 @@ test "deals are found by their trailer" with test_tabs {
     tab = office.dee.open_tab("/deals")
     expect found_by(tab, "Reefer") == ["Acme"]
     expect found_by(tab, "Dry van") == ["Bolt"]
+  })
+}
+
+// Single digits and letters would find an id, a place or a count that had slipped into the search.
+fn words_to_try() -> List<Text> {
+  "0123456789abcdefghijklmnopqrstuvwxyz".chars.map(letter => "{letter}")
+    + Weekday.all.map(it => Text(it.label))
+    + Trailer.all.map(it => Text(it.label))
+    + Stage.all.map(it => Text(it.label))
+}
+
+// Each row is a shipper's name, and all else that it should be found by.
+fn check_search(tab: BrowserTab, rows: [(Text, Text)]) {
+  for words in words_to_try() {
+    matching = rows.filter(((name, rest)) => {
+      words.lower_ascii().words().list().all(it => "{name} {rest}".lower_ascii().contains(it))
+    })
+
+    expect (words, found_by(tab, words).sorted()) == (words, matching.map(row => row.0))
+  }
+}
+
+test "a prospect or a deal is found by each of its details, and by nothing else" (
+  weekday: Weekday,
+  trailer: Trailer,
+  miles: Miles,
+) with test_tabs {
+  set_time_limit(5m)
+  play(() => {
+    (dee, sam, sue) = (dispatcher(), salesperson("Sam"), salesperson("Sue"))
+    (lane, other) =
+      (home_from("Waco, TX", weekday, trailer), home_from("Troy, OH", :monday, :hopper))
+    (trip_id, _) = (add_trip(dee, lane, miles, "7"), add_trip(dee, other, 88, "9"))
+    (acme, bolt) = (add_shipper(sam, "Acme"), add_shipper(sue, "Bolt"))
+    load_id = add_load(sam, acme, lane)
+    for its_lane in [copy lane, other] { _ = add_load(sue, bolt, its_lane) }
+    _ = add_shipper(sue, "Cask")
+
+    trip = "Waco, TX Springfield, MO {weekday.label} {trailer.label}"
+    tab = dee.open_tab("/")
+    check_search(tab, [
+      ("Acme", "{miles} Not called Sam {trip}"),
+      ("Bolt", "{miles + 88} Not called Sue {trip} Troy, OH Monday Hopper"),
+      ("Cask", "0 Not called Sue"),
+    ])
+
+    sign(sam, trip_id, load_id)
+    tab.visit("/deals")
+    check_search(tab, [("Acme", "Contract {trip} {miles} 600 Sam")])
   })
 }
