@@ -68,6 +68,7 @@ This has the answer that the app gives today.
 - A shipper whose loads all have trips leaves the prospect list, and comes back if one is released or it gets another load.
 - For seven days after a sale, each rival's row says how many miles it lost, and to whom. A buyer is only named if its trip would add to that rival's miles. Losses go by today's loads and pairs, so a shipper that was added after the sale shows one too.
 - A sold trip's screen says what each shipper would remove if it were released. Its buyer is only listed if it has another load for that trip.
+- A search of the prospects goes only by name, miles, stage, salesperson, and the towns, weekday and trailer of the trips that they would fill. A search of the deals goes by shipper, status, the trip's and the load's towns, weekday, trailer, miles, rate and seller.
 - A rate is in whole dollars for each load, and everyone with a role can see it. A trip is 1 to 5,000 miles.
 - A rate "a mile" is over the trip's whole miles, even if the load removes fewer, since the carrier pays for the empty ones too.
 - A change of a sold trip's truck leaves its deal as it was, with any request for a release. Correcting its miles, or anything on an open trip, adds no line to the history.

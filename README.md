@@ -112,7 +112,7 @@ It's only tested that a manager is always left, and that each call is shown with
 - That a pair which is already listed is refused, that a refusal over a deal names its shipper, and that a refused correction names the truck or the shipper.
 - That an edit which would move a trip is dropped whole when a sale overtakes it.
 - That a correction of miles adds no line to the history.
-- Stages, which day it is, near misses, reading the history back, and all that the page shows.
+- Stages, which day it is, near misses, reading the history back, what a search finds, and all that the page shows.
 - Two people acting at once, screens that are behind, lost replies, crashes and restarts.
 - Size. With 1,000 trips, 2,000 shippers, 6,000 loads and 500 pairs, the list took under 0.3 seconds, both before and after a round of sales, and even when every load matched every trip. With 600 sales in one week that every rival had wanted, it took 0.5. slow/crowded_carriers.sh times the hardest shapes. It's worked out afresh for each request, and sent whole. So are the calls for today, which took 0.1 seconds with 20,000 due. Correcting a town that all of those trips and loads had took 0.05.
 

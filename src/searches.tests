@@ -60,12 +60,17 @@ fn check_search(tab: BrowserTab, rows: [(Text, Text)]) {
   }
 }
 
-test "a prospect or a deal is found by each of its details, and by nothing else" (
-  weekday: Weekday,
-  trailer: Trailer,
-  miles: Miles,
-) with test_tabs {
+test "a prospect or a deal is found by each of its details, and by nothing else" with test_tabs {
   set_time_limit(5m)
+  (weekday, trailer, miles) = each<(Weekday, Trailer, Miles)>(
+    (:monday, :dry_van, 1),
+    (:tuesday, :reefer, 23),
+    (:wednesday, :flatbed, 456),
+    (:thursday, :step_deck, 789),
+    (:friday, :tanker, 1_000),
+    (:saturday, :hopper, 2_345),
+    (:sunday, :dry_van, 5_000),
+  )
   play(() => {
     (dee, sam, sue) = (dispatcher(), salesperson("Sam"), salesperson("Sue"))
     (lane, other) =

@@ -36,7 +36,7 @@ view DealTable(all: List<ListedDeal>) {
     column("shipper", "Shipper"),
     column("status", "Status", options: @statuses, cell_class: "card-top"),
     column("lane.route.from", "Trip", also_shows: [
-      "lane.route.to", "lane.weekday", "haul.route.from", "haul.route.to",
+      "lane.route.to", "lane.weekday", "lane.trailer", "haul.route.from", "haul.route.to",
     ]),
     column("miles", "Miles"),
     column("deal.terms.rate", "Rate"),

@@ -4,9 +4,9 @@ import extra/data_table { Column, FilterOption, column }
 import ../../share/statuses { Stage }
 import ../../src/stages { Pursuit }
 
-pub fn stage_column() -> Column {
+pub fn stage_column(field: Str) -> Column {
   options = Stage.all.map(stage => FilterOption { value: stage.name, label: stage.label })
-  column("pursuit.stage", "Stage", options: options)
+  column(field, "Stage", options: options)
 }
 
 pub view StageBadge(stage: Stage) {

@@ -1,4 +1,5 @@
 // The prospect list itself.
+import fields
 import icons { Icon }
 import locale
 import extra/data_table { DataTable, column }
@@ -7,29 +8,42 @@ import ../../src/prospects { Chance, Prospect }
 import ./figures { percent }
 import ./pursuit { StageBadge, stage_column }
 
+// The search reads all that's inside a column's field, and a chance has its trip's id and a count
+// of rivals. So that column goes by `lanes`.
+data Row { prospect: Prospect, lanes: Text }
+
+Row is fields.Fields
+
 pub view RankingTable(ranked: List<Prospect>) {
+  live rows = ranked.map(it => Row {
+    prospect: it,
+    lanes: it.chances.map(chance => chance.lane.text()).join(" "),
+  })
+
   live most_miles = max(1, ranked.first()?.miles else 0)
   live columns = [
-    column("name", "Shipper", cell_class: "wrap"),
-    column("miles", "Miles a week", cell_class: "card-top"),
-    column("chances", "Would fill", sortable: false, cell_class: "wrap"),
-    stage_column(),
-    column("owner", "Salesperson", filter: true),
+    column("prospect.name", "Shipper", cell_class: "wrap"),
+    column("prospect.miles", "Miles a week", cell_class: "card-top"),
+    column("lanes", "Would fill", sortable: false, cell_class: "wrap"),
+    stage_column("prospect.pursuit.stage"),
+    column("prospect.owner", "Salesperson", filter: true),
   ]
-  live table = data_table.table(ranked, prospect => prospect.id, @columns, default_sort: "-miles")
+  live table =
+    data_table.table(@rows, row => row.prospect.id, @columns, default_sort: "-prospect.miles")
 
   <DataTable
     table={@table}
     label="Prospects"
     empty="No prospects yet. Add a shipper and its regular loads, and it's ranked here."
   >
-    view cell(prospect, field) {
+    view cell(row, field) {
+      prospect = row.prospect
       match field {
-        "name" => <Name prospect={prospect}/>
-        "miles" => <MilesBar miles={prospect.miles} most={@most_miles}/>
-        "chances" => <Chances chances={prospect.chances}/>
-        "pursuit.stage" => <StageBadge stage={prospect.pursuit.stage}/>
-        else => "{@table.cell_text(prospect, field)}"
+        "prospect.name" => <Name prospect={prospect}/>
+        "prospect.miles" => <MilesBar miles={prospect.miles} most={@most_miles}/>
+        "lanes" => <Chances chances={prospect.chances}/>
+        "prospect.pursuit.stage" => <StageBadge stage={prospect.pursuit.stage}/>
+        else => "{@table.cell_text(row, field)}"
       }
     }
   </DataTable>

@@ -9,7 +9,7 @@ view ShippersScreen() at "/shippers" in Shell {
   live all = await Server.shippers.list()
   live columns = [
     column("details.name", "Shipper"),
-    stage_column(),
+    stage_column("pursuit.stage"),
     column("pursuit.next_call", "Next call"),
     column("owner", "Salesperson", filter: true),
     column("details.contact", "Contact"),
