@@ -1,9 +1,7 @@
 # Notes
 
 ## Open questions
-This has the answer that the app gives today.
-
-- **May a manager correct a town that a sold trip or a sold load has?** Only to a better spelling of the same town. Any other name is refused, naming the shipper, until a dispatcher has released that trip. The ticket says that every trip and load gets the name, but it doesn't name rule 3, and the app can't tell mending "Tusla" from moving a deal from Catoosa to Claremore. The alternative is to make corrections an exception to rule 3, perhaps with a line in the history.
+There are none.
 
 ## Rules that always hold
 1. A load matches a trip only when its weekday and trailer are the trip's, it starts in the trip's starting town or one paired with that, and it ends in the trip's end town or one paired with that. It removes the trip's miles, less those of the pair at each end, and doesn't match if that leaves none. A load that starts in the trip's end town, or ends in its starting town, never matches. A sold trip matches its load for as long as it's sold, whatever anyone does to the pairs or the miles.
@@ -25,7 +23,7 @@ This has the answer that the app gives today.
 | Add, edit and remove trips | no | no | yes | yes |
 | Add, correct and remove pairs of nearby towns | no | no | yes | yes |
 | Add a shipper | no | yes | no | yes |
-| Change a shipper and its loads, log calls, sell, change terms, ask for a release | no | their own shippers | no | any shipper |
+| Change a shipper and its loads, log calls, sell, change terms, ask for a release or take the request back | no | their own shippers | no | any shipper |
 | Read the notes of calls | no | their own shippers | no | any shipper |
 | Release a sold trip, turn down a request to, or change a sold trip's truck | no | no | yes | no |
 | Correct a town's name | no | no | no | yes |
@@ -41,14 +39,16 @@ This has the answer that the app gives today.
 - A town is written with its two-letter state, as in "Memphis, TN", and is in the US or Canada. So a new town's has to be a real state, DC, Puerto Rico, or a Canadian province or territory. Capitals, accents, spaces and punctuation make no difference, and nor does the word St. for Saint, Ft. for Fort or Mt. for Mount. A town that's already in use keeps the spelling that it has, until a manager corrects it.
 - On the Nearby screen, a manager picks a town that's in use, is told how many trips, loads and pairs have it, and types its right name. That's checked and tidied like a new town's, and every one of them gets it, whoever's shipper a load is. It may be just a better spelling. The very same spelling is accepted, and changes nothing.
 - If the right name is another town that's in use, however typed, the two become one, in that other town's spelling. A pair between the two goes. Where both were paired with a third town, the other town's pair stays, with its miles. If a trip or a load runs between the two, the correction is refused, naming the truck or the shipper.
+- A town that a sold trip or a sold load has can only be respelled, until a dispatcher releases that trip. Any other name is refused, naming the shipper, even if it only mends a typo such as "Tusla".
 - A correction is refused if the spelling that was picked is no longer in use, even if it has only been respelled. It isn't refused because the counts have changed, and covers whatever has the town when it's confirmed.
 - A corrected town's old name is no longer suggested, and isn't remembered, so typing it later is like typing any other town. A correction adds no line to the history, whose lines keep the spellings that they had.
 - A pair of nearby towns has the road miles between them, a whole number from 1 to 150. It works both ways, and pairs don't chain. A town paired with itself is refused, and so is a pair that's already listed, in either order.
 - A pair's towns needn't be in use yet, and count as in use while it's listed. They're shown in alphabetical order. Only its miles can be edited, so a pair with a wrong town is removed and added again, unless a manager corrects that town everywhere.
 - A pair that a deal relies on can't be removed until that trip is released. A pair's miles and a sold trip's can be corrected, which adds no line to the history, but not so that a deal would remove none. Both refusals name a shipper whose deal is in the way.
-- A trip or a load is one truckload, once a week. Ticking several weekdays adds one for each.
+- A trip or a load is one truckload, once a week. Ticking several weekdays adds one for each. A load that's entered twice is two truckloads, so it isn't refused, and each can be sold onto a trip.
 - A truck has one empty trip on a weekday. A second is refused, as the same one entered twice.
 - A trial holds its trip just as a contract does. When its last day passes, it's flagged, and the trip stays sold until a dispatcher releases it.
+- A manager may take back any request for a release, and a salesperson one for their own shipper, whoever made it. The history has the same words for that as for a dispatcher's turning it down.
 - A shipper can't be given another's name, so two salespeople don't call the same one.
 - While a shipper has any deal, its name can only be respelled, in capitals, spaces and punctuation. Any other name is refused, even from a manager, saying that a dispatcher must first release its trips, and none of that edit is saved. Its contact and phone can still change. A name that an earlier release saved stays.
 - Capitals, spaces and punctuation make no difference to a person's name, a shipper's name or a truck's number, except for a gap between digits. So "#12" is truck 12, but "012" and "Truck 12" aren't. Twin trips and shippers that an earlier release saved stay until someone removes one.

@@ -4,7 +4,7 @@ A trucking carrier's prospect list. Dispatchers enter the weekly trips on which 
 
 While a shipper has a deal, its name can only be respelled, in capitals, spaces and punctuation. So mending a real typo, such as "Amce" for "Acme", takes a release too: a dispatcher releases its trips, it's renamed, and they're sold to it again.
 
-NOTES.md has the rules, who may do what, and what's still an open question.
+NOTES.md has the rules, and who may do what.
 
 ## Starting it
 It's written in Stet, and needs Node 22.15 or later.

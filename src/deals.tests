@@ -147,6 +147,19 @@ test "a request that was taken back isn't granted from a screen that's behind" {
   })
 }
 
+test "a manager takes back a salesperson's request for a release" with test_tabs {
+  play(() => {
+    office = open_office()
+    (sam, trip_id) = (office.sam, office.memphis_trip)
+    sign(sam, trip_id, office.acme_load)
+    sam.send(Server.deals.ask_release(Seen.of(deal_on(sam, trip_id)), "Slow to pay."))
+    tab = signed_in("admin").open_tab("/trips/{trip_id}")
+    tab.click("Take back the request")
+    expect deal_on(sam, trip_id).release_request is none
+    expect tab.texts(css(".event p"))[0] == "Manager kept the trip sold to Acme."
+  })
+}
+
 test "nobody else is offered or allowed a change to a salesperson's deal" with test_tabs {
   play(() => {
     office = open_office()
