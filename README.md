@@ -64,8 +64,8 @@ The second and third of those are checked on every call. The search that places 
 - A release is accepted exactly when a dispatcher asks, and the deal has the same load, time of sale, terms and request for a release as they saw. It ends that sale and no other.
 
 **Of what can be signed** (src/trips.stet and src/board.stet):
-- An open trip's screen is sent each prospect's unsold loads that match it, or another unsold load of theirs with the same towns. They're marked as ones to sign for just that shipper's salesperson and the managers. Their order, and that nothing is offered twice or that doesn't match, are only tested.
-- The search for a load's best open trip finds one if any matches, and none would lose more empty miles to it. That a spare load's Sign leads there is only tested.
+- Whenever an open trip's screen is answered, it gets each prospect's unsold loads that match the trip, though one may stand for several with the same towns. Just that shipper's salesperson and the managers are told that they may sign them. Their order is only tested, and so is that none is there twice, or there without matching.
+- The search for a load's best open trip finds one if any matches, and the load would remove no more miles from any other. That a spare load's Sign leads there is only tested.
 
 **Of correcting a town** (src/corrections.stet and src/renaming.stet):
 - A correction is accepted exactly when all of these hold:
@@ -86,7 +86,7 @@ It's only tested that a manager is always left, and that each call is shown with
 
 **Of logging a call** (src/phone_calls.stet):
 - No shipper's call that's planned for later than today is dropped or moved, unless it's this shipper's and the request says that the writer typed a day or cleared it. That the form only says so when they did is only tested.
-- A typed day becomes the next call. Without one, there's none if the day was cleared, or if the planned call was due.
+- Once a call is logged, a typed day is the next call. Without one, there's none if the day was cleared, or if the planned call was due.
 
 **Of invitations and roles** (src/people.stet):
 - After an invitation, just one account has that name.
@@ -106,7 +106,7 @@ It's only tested that a manager is always left, and that each call is shown with
 
 ## What's only tested
 - Which spellings are of one town, one truck, one shipper or one person.
-- Rivals, losses, totals, the preview of what a sale would cost its rivals, which load a trip's screen offers first, that every screen settles a tie in the same way, and the places and miles on the screens of a shipper or a trip. src/market.tests compares these with the plain model in src/model.tests after each step of generated days. In those, four people add, change, rename, remove, sell and release things, correct towns, and try what they may not.
+- Rivals, losses, totals, the preview of what a sale would cost its rivals, which load a trip's screen offers first, that every screen settles a tie in the same way, and the places and miles on the screens of a shipper or a trip. src/market.tests compares these with the plain model in src/model.tests after each step of generated days. In those, four people add, change, remove, sell and release things, rename shippers, correct towns, and try what they may not.
 - That the other mutations accept a fair request, and that a call is logged under whoever made it.
 - That only a manager invites people, gives roles or sees their email addresses.
 - That a pair which is already listed is refused, that a refusal over a deal names its shipper, and that a refused correction names the truck or the shipper.
