@@ -5,17 +5,20 @@ import server/two_worlds
 import ../share/towns { Town }
 import ./account { joined, signed_in }
 import ./corrections
-import ./deals { deal_on }
-import ./loads { ListedLoad, add_load }
+import ./deals
+import ./helpers/examples { home_from, listed_pair, memphis, tulsa }
+import ./helpers/office { Office, dispatcher, open_office, salesperson }
+import ./helpers/readings { deal_on }
+import ./helpers/requests {
+  add_load, add_shipper, add_trip, adding_trip, correcting_pair, logging_call, pairing, sign,
+  unpairing,
+}
+import ./loads { ListedLoad }
 import ./main { play }
-import ./nearby { correcting, listed_pair, pairing, unpairing }
-import ./office { Office, dispatcher, home_from, memphis, open_office, salesperson, tulsa }
 import ./people { invited }
-import ./phone_calls { logging_call }
-import ./sales { sign }
-import ./shippers { add_shipper }
-import ./trips { add_trip, adding_trip }
+import ./sales
 import ./sample
+import ./trips
 
 // Everyone with a role works on the same data, so this tests what each role is refused. It finds
 // the exports by itself, including any that's added later.
@@ -68,7 +71,7 @@ fn try_writes(office: Office) {
   dee.send(Server.trips.remove(office.tulsa_trip, Seen.of(plan)))
 
   dee.send(pairing("Nixa, MO", "Ozark, MO", 6))
-  _ = dee.send(correcting(listed_pair("Nixa, MO", "Ozark, MO", 6), 7))
+  _ = dee.send(correcting_pair(listed_pair("Nixa, MO", "Ozark, MO", 6), 7))
   dee.send(unpairing(listed_pair("Nixa, MO", "Ozark, MO", 7)))
 
   sign(sue, trip_id, load_id)
@@ -122,7 +125,7 @@ fn set_up_office(name: Str) -> Customer {
   _ = add_trip(dee, home_from("Denver, CO", :monday), 760, "{name}")
   suburb = Town.of("West {name}, AR") else panic("it's short")
   dee.send(pairing("Memphis, TN", suburb, 8))
-  _ = dee.send(correcting(listed_pair("Memphis, TN", suburb, 8), 9))
+  _ = dee.send(correcting_pair(listed_pair("Memphis, TN", suburb, 8), 9))
   dee.send(pairing("Marion, AR", suburb, 6))
   dee.send(unpairing(listed_pair("Marion, AR", suburb, 6)))
   dee.send(pairing("Memphis, TN", "Bartlet, TN", 11))

@@ -22,7 +22,7 @@ pub fn some_auction(edit dice: random.Rng, most: Size) -> (List<Gains>, List<Bid
 }
 
 // Tries every way of putting the loads on the trips.
-pub fn most_miles(gains: [Gains], bidders: [Bidder]) -> Int {
+fn most_miles(gains: [Gains], bidders: [Bidder]) -> Int {
   row = gains.first() else return 0
   var most = most_miles(gains[1..], bidders)
   for at, bidder in bidders {

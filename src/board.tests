@@ -1,5 +1,5 @@
 import random
-import ./matching { nearby_of }
+import ./helpers/examples { nearby_of }
 import ./state { PairMiles }
 
 const some_towns: List<Town> = ["Ava, MO", "Branson, MO", "Cabool, MO", "Dixon, MO", "Eldon, MO"]

@@ -2,22 +2,21 @@ import calls { ExportCall, Seen }
 import tasks
 import test_tabs { BrowserTab, css }
 import server/scenarios { TestClient, becomes_true, kill, start, wait }
-import ./deals { deal_on }
+import ./deals
+import ./helpers/examples { home_from, lane_between }
+import ./helpers/office { office_with_tusla }
+import ./helpers/readings { deal_on, pairs_for, pairs_on, ranking_for, ranking_on }
+import ./helpers/requests {
+  add_load, add_trip, adding_load, correcting_town, pairing, selling, sign,
+}
 import ./history
-import ./loads { ListedLoad, add_load, adding_load }
+import ./loads { ListedLoad }
 import ./main { play }
-import ./nearby { pairing, pairs_for, pairs_on }
-import ./office { home_from, lane_between, office_with_tusla }
-import ./prospects { ranking_on }
-import ./sales { ranking_for, selling, sign }
+import ./prospects
 import ./shippers
-import ./trips { add_trip }
+import ./trips
 
 with scenarios
-
-pub fn correcting_town(town: Town, typed: Town) -> ExportCall<Town> {
-  Server.corrections.correct(town, typed)
-}
 
 // Every trip, load and pair, in words.
 fn rows_for(viewer: TestClient) -> List<Text> {

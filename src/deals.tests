@@ -1,18 +1,15 @@
 import test_tabs { css }
 import server/scenarios { TestClient, wait }
 import ./account { signed_in }
-import ./loads { add_load }
+import ./helpers/examples { march, tulsa }
+import ./helpers/office { dispatcher, open_office }
+import ./helpers/readings { deal_on, ranking_for }
+import ./helpers/requests { add_load, sign }
 import ./main { play }
-import ./office { dispatcher, open_office, tulsa }
-import ./sales { march, ranking_for, sign }
 import ./state { Agreement }
 import ./trips
 
 with scenarios
-
-pub fn deal_on(viewer: TestClient, trip_id: Str) -> Deal {
-  viewer.send(Server.trips.one(trip_id)).sold?.deal else panic("the trip isn't sold")
-}
 
 test "a dispatcher releases a trip, and its rivals climb back" with test_tabs {
   play(() => {
@@ -178,8 +175,8 @@ test "the deals that need a decision come first, and are counted for whoever dec
     with test_tabs {
   play(() => {
     office = open_office()
-    to_tulsa = add_load(office.sue, office.cask, tulsa())
-    sign(office.sue, office.tulsa_trip, to_tulsa, :trial(march(1)), 450)
+    from_tulsa = add_load(office.sue, office.cask, tulsa())
+    sign(office.sue, office.tulsa_trip, from_tulsa, :trial(march(1)), 450)
     sign(office.sam, office.memphis_trip, office.acme_load, rate: 570)
     seen = Seen.of(deal_on(office.sam, office.memphis_trip))
     office.sam.send(Server.deals.ask_release(seen, "Their mill is closing."))

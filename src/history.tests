@@ -1,11 +1,13 @@
 import calls { Edit, Seen }
 import test_tabs { css }
 import server/scenarios
-import ./deals { deal_on }
-import ./loads { add_load }
+import ./deals
+import ./helpers/examples { march, tulsa }
+import ./helpers/office { open_office }
+import ./helpers/readings { deal_on }
+import ./helpers/requests { add_load, sign }
 import ./main { play }
-import ./office { open_office, tulsa }
-import ./sales { Terms, march, sign }
+import ./sales { Terms }
 import ./shippers { Details }
 
 with scenarios, test_tabs
@@ -36,8 +38,8 @@ test "a trip's history tells each step, and outlasts the shipper" {
 test "the whole history is in order across trips, a page at a time" {
   play(() => {
     office = open_office()
-    to_tulsa = add_load(office.sue, office.cask, tulsa())
-    sign(office.sue, office.tulsa_trip, to_tulsa)
+    from_tulsa = add_load(office.sue, office.cask, tulsa())
+    sign(office.sue, office.tulsa_trip, from_tulsa)
     for _ in 0..10 {
       sign(office.sam, office.memphis_trip, office.acme_load)
       office.dee.send(Server.deals.release(Seen.of(deal_on(office.dee, office.memphis_trip))))

@@ -1,29 +1,14 @@
 import calls { ExportCall }
 import test_tabs { css }
 import server/scenarios { TestClient }
+import ./helpers/examples { home_from, memphis, tulsa }
+import ./helpers/office { dispatcher, open_office, salesperson }
+import ./helpers/requests { add_load, add_shipper, sign }
 import ./main { play }
-import ./office { dispatcher, home_from, memphis, open_office, salesperson, tulsa }
-import ./sales { sign }
-import ./shippers { Details, add_shipper }
 import ./places
+import ./shippers { Details }
 
 with scenarios
-
-pub fn adding_load(shipper_id: Str, lane: Lane) -> ExportCall<()> {
-  Lane { route, weekday, trailer } = lane
-  Server.loads.add(shipper_id, NewLoads { route, weekdays: [weekday], trailer })
-}
-
-// Returns the new load's id.
-pub fn add_load(seller: TestClient, shipper_id: Str, lane: Lane) -> Text {
-  seller.send(adding_load(shipper_id, lane))
-  newest_load(seller, shipper_id)
-}
-
-pub fn newest_load(viewer: TestClient, shipper_id: Str) -> Text {
-  ids = viewer.send(Server.loads.list(shipper_id)).map(it => it.load.id)
-  ids.max() else panic("it has just been added")
-}
 
 test "a salesperson records a load on two days, moves one and removes the other" with test_tabs {
   play(() => {

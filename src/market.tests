@@ -7,27 +7,31 @@ import ../share/lanes { Haul, Lane }
 import ../share/statuses { Outcome }
 import ../share/towns { Town }
 import ./account { signed_in }
-import ./corrections { correcting_town }
-import ./deals { deal_on }
+import ./corrections
+import ./deals
+import ./helpers/examples { SomeLane, listed_pair }
+import ./helpers/office { dispatcher }
+import ./helpers/readings { deal_on, newest_load, pairs_for }
+import ./helpers/requests {
+  add_shipper, adding_load, adding_trip, correcting_pair, correcting_town, logging_call, pairing,
+  unpairing,
+}
 import ./history
-import ./loads { ListedLoad, adding_load, newest_load }
+import ./loads { ListedLoad }
 import ./main { play }
-import ./matching { SomeLane }
 import ./model {
   Model, ModelLoad, ModelPair, ModelSale, ModelShipper, ModelSwap, ModelTrip, Person,
 }
-import ./nearby { correcting, listed_pair, pairing, pairs_for, unpairing }
-import ./office { dispatcher }
 import ./outlooks { Outlook }
 import ./people { invited }
-import ./phone_calls { logging_call }
+import ./phone_calls
 import ./places
 import ./prospects { Prospect, Totals }
 import ./ranking { Position }
 import ./sales { Terms }
-import ./shippers { Details, add_shipper }
+import ./shippers { Details }
 import ./state { Miles, PairMiles, Rate, ShipperName, Truck }
-import ./trips { ListedTrip, Plan, adding_trip }
+import ./trips { ListedTrip, Plan }
 
 type Kind =
   | add_trip
@@ -337,7 +341,7 @@ fn Run.set_pair(edit self, who: Person, which: Int, miles: PairMiles) {
   is_done = if listed is some(was) {
     @tries(
       who,
-      correcting(listed_pair(one, other, was.miles), miles),
+      correcting_pair(listed_pair(one, other, was.miles), miles),
       plans(who),
       changed.all_deals_match(),
     )

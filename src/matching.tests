@@ -1,16 +1,7 @@
 import random
 import ../share/lanes { Route }
 import ./board { Board }
-import ./office { home_from, lane_between, memphis, tulsa }
-
-pub fn nearby_of(pairs: [(Town, Town, state.PairMiles)]) -> Nearby {
-  var nearby = state.State {}.nearby
-  for (one, other, miles) in pairs {
-    nearby.put(state.pair_of(one, other) else panic("they differ"), miles)
-  }
-
-  nearby
-}
+import ./helpers/examples { SomeLane, home_from, lane_between, memphis, nearby_of }
 
 fn around_memphis() -> Nearby {
   nearby_of([
@@ -76,28 +67,6 @@ test "a near miss is off in just one way" {
   expect near_miss(nearby, Lane { ..load, route: load.route.reversed() }, trip) == :direction
   expect near_miss(nearby, Lane { ..load, weekday: :monday, trailer: :tanker }, trip) is none
   expect near_miss(nearby, home_from("Tulsa, OK", :tuesday), trip) is none
-}
-
-// There are few lanes, so that generated loads and trips often share one, or have nearby ones.
-pub type SomeLane =
-  | to_memphis
-  | to_tulsa
-  | on_friday
-  | from_west_memphis
-  | to_nixa
-  | from_southaven
-  | outbound
-
-pub fn SomeLane.lane(self) -> Lane {
-  match self {
-    :to_memphis => memphis()
-    :to_tulsa => tulsa()
-    :on_friday => Lane { ..memphis(), weekday: :friday }
-    :from_west_memphis => home_from("West Memphis, AR", :tuesday)
-    :to_nixa => lane_between("West Memphis, AR", "Nixa, MO")
-    :from_southaven => home_from("Southaven, MS", :tuesday)
-    :outbound => lane_between("Springfield, MO", "Memphis, TN")
-  }
 }
 
 // Tries every way of putting the loads on the trips.

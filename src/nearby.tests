@@ -4,45 +4,30 @@ import test_tabs { BrowserTab, css }
 import server/scenarios { TestClient, becomes_true, kill, start, wait }
 import ../share/towns { Town }
 import ./account { joined, signed_in }
-import ./deals { deal_on }
-import ./history
-import ./loads { add_load }
-import ./main { play }
-import ./office {
-  dispatcher, home_from, lane_between, memphis, nixa_pair, office_with_pairs, open_office,
-  salesperson, west_memphis_pair,
+import ./deals
+import ./helpers/examples {
+  home_from, lane_between, listed_pair, memphis, nixa_pair, west_memphis_pair,
 }
-import ./prospects { ranking_on }
-import ./sales { ranking_for, selling, sign }
-import ./shippers { add_shipper }
-import ./trips { add_trip, adding_trip, correcting_miles }
+import ./helpers/office { dispatcher, office_with_pairs, open_office, salesperson }
+import ./helpers/readings { deal_on, pairs_for, pairs_on, ranking_for, ranking_on }
+import ./helpers/requests {
+  add_load, add_shipper, add_trip, adding_trip, correcting_miles, correcting_pair, pairing, selling,
+  sign, unpairing,
+}
+import ./history
+import ./loads
+import ./main { play }
+import ./prospects
+import ./trips
 
 with scenarios
-
-pub fn pairing(from: Town, to: Town, miles: PairMiles) -> ExportCall<()> {
-  Server.nearby.add(listed_pair(from, to, miles))
-}
-
-pub fn listed_pair(from: Town, to: Town, miles: PairMiles) -> ListedPair {
-  ListedPair { towns: Route { from, to }, miles }
-}
-
-pub fn correcting(seen: ListedPair, miles: PairMiles) -> ExportCall<Distance> {
-  Server.nearby.change(seen.towns, Edit.of(Distance { miles: seen.miles }, Distance { miles }))
-}
-
-pub fn unpairing(seen: ListedPair) -> ExportCall<()> { Server.nearby.remove(Seen.of(seen)) }
-
-pub fn pairs_for(viewer: TestClient) -> List<Text> {
-  viewer.send(Server.nearby.list()).map(it => "{it.towns.as_pair()}: {it.miles}")
-}
 
 test "a dispatcher or a manager adds, corrects and removes a pair, and a restart loses none" {
   play(() => {
     planner = if each(true, false) { dispatcher() } else { signed_in("admin") }
     planner.send(pairing("West Memphis, AR", "Memphis, TN", 9))
     planner.send(pairing("Nixa, MO", "Springfield, MO", 12))
-    _ = planner.send(correcting(listed_pair("Memphis, TN", "West Memphis, AR", 9), 150))
+    _ = planner.send(correcting_pair(listed_pair("Memphis, TN", "West Memphis, AR", 9), 150))
     planner.send(unpairing(listed_pair("Springfield, MO", "Nixa, MO", 12)))
     kill()
     start([])
@@ -57,7 +42,7 @@ test "a salesperson sees the pairs but can't change them, and a stranger can't s
     seen = listed_pair("Nixa, MO", "Springfield, MO", 12)
     refusals = [
       sam.post_call(pairing("Memphis, TN", "West Memphis, AR", 9)),
-      sam.post_call(correcting(seen, 14)),
+      sam.post_call(correcting_pair(seen, 14)),
       sam.post_call(unpairing(seen)),
       joined("mal").post_call(Server.nearby.list()),
     ]
@@ -102,11 +87,12 @@ test "a pair that has changed or gone isn't overwritten from a screen that's beh
     dee = dispatcher()
     dee.send(pairing("Nixa, MO", "Springfield, MO", 12))
     seen = listed_pair("Nixa, MO", "Springfield, MO", 12)
-    _ = dee.send(correcting(seen, 14))
-    expect dee.send(correcting(seen, 13)) fails e and e.code == "changed_elsewhere"
+    _ = dee.send(correcting_pair(seen, 14))
+    expect dee.send(correcting_pair(seen, 13)) fails e and e.code == "changed_elsewhere"
     expect dee.send(unpairing(seen)) fails e and e.code == "changed_elsewhere"
     dee.send(unpairing(ListedPair { ..seen, miles: 14 }))
-    expect dee.send(correcting(seen, 13)) fails e and e.message == "That pair has been removed."
+    expect dee.send(correcting_pair(seen, 13)) fails e
+      and e.message == "That pair has been removed."
   })
 }
 
@@ -140,7 +126,7 @@ test "neither a pair nor a trip's miles can be changed so that a deal would remo
     none_left = "The deal with Acme would then remove no empty miles."
     expect dee.send(correcting_miles(dee, trip_id, 9)) fails e and e.message == none_left
     _ = dee.send(correcting_miles(dee, trip_id, 10))
-    expect dee.send(correcting(west_memphis_pair(), 10)) fails e and e.message == none_left
+    expect dee.send(correcting_pair(west_memphis_pair(), 10)) fails e and e.message == none_left
     totals = dee.send(Server.prospects.list()).totals
     expect (totals.filled, totals.empty) == (1, 9)
     expect dee.send(Server.history.of_trip(trip_id)).size == 1
@@ -157,7 +143,7 @@ test "a sale is refused if its miles or its load's towns have changed since the 
     (dee, sam, load_id) = (office.dee, office.sam, office.acme_load)
     priced = selling(sam, office.trip, load_id)
     if each(true, false) {
-      _ = dee.send(correcting(west_memphis_pair(), each(8, 20)))
+      _ = dee.send(correcting_pair(west_memphis_pair(), each(8, 20)))
     } else {
       // It would remove the same 276 miles.
       dee.send(pairing("Memphis, TN", "Bartlett, TN", 9))
@@ -186,17 +172,12 @@ test "of a sale and a removal of its pair at the same moment, exactly one succee
 
 // ## Through the page
 
-pub fn enter_pair(tab: BrowserTab, one: Str, other: Str, miles: Str) {
+fn enter_pair(tab: BrowserTab, one: Str, other: Str, miles: Str) {
   tab.click("Add a pair")
   tab.type("Town", one)
   tab.type("Nearby town", other)
   tab.type("Miles by road", miles)
   tab.click("Save pair")
-}
-
-pub fn pairs_on(tab: BrowserTab) -> List<Text> {
-  (towns, miles) = (tab.texts(css(".towns")), tab.texts(css(".distance")))
-  List.filled_by(towns.size, i => "{towns[i]}: {miles[i]}")
 }
 
 test "a dispatcher keeps the pairs on their screen, and a salesperson watches" with test_tabs {
@@ -278,7 +259,7 @@ test "a deal from nearby towns shows both routes, and the history keeps them" wi
     tab.visit("/trips")
     expect tab.texts(css(".day hgroup p")) == ["21 mi empty"]
 
-    _ = dee.send(correcting(nixa_pair(), 14))
+    _ = dee.send(correcting_pair(nixa_pair(), 14))
     expect figures_for(dee) == (262, 23)
     expect dee.send(Server.history.of_trip(trip_id)).size == 1
 
@@ -312,7 +293,7 @@ test "a seller whose miles change under them is stopped, and then sees the new o
     tab = office.sam.open_tab("/sell/{office.trip}/{office.acme_load}")
     expect tab.is_visible("276 miles removed, 9 still empty")
     tab.type("Rate for each load, in dollars", "600")
-    _ = office.dee.send(correcting(west_memphis_pair(), 20))
+    _ = office.dee.send(correcting_pair(west_memphis_pair(), 20))
     wait(each(0s, 15s))
     tab.click("Sell this trip")
     expect becomes_true(15s, () => tab.is_visible("265 miles removed, 20 still empty"))

@@ -3,10 +3,12 @@ import tasks
 import test_tabs { BrowserTab, css, open_tab }
 import server/scenarios { TestClient, anonymous, becomes_true, checkpoint, kill, start, wait }
 import ./account { join_by_form, joined_as, mailed_code, signed_in }
-import ./main { play }
-import ./deals { deal_on }
+import ./deals
+import ./helpers/examples { Filler }
+import ./helpers/office { office_with_a_sale }
+import ./helpers/readings { deal_on }
 import ./history
-import ./office { Filler, office_with_a_sale }
+import ./main { play }
 import ./people
 import ./reset
 import ./roles { Role }

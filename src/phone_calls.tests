@@ -2,22 +2,15 @@ import calls { ExportCall, Seen }
 import test_tabs { BrowserTab, css }
 import server/scenarios { TestClient, wait }
 import ./account { sign_in_by_form, signed_in }
+import ./helpers/examples { march }
+import ./helpers/office { meg_the_manager, open_office, salesperson }
+import ./helpers/readings { ranking_for }
+import ./helpers/requests { add_shipper, logging_call, sign }
 import ./main { play }
-import ./office { meg_the_manager, open_office, salesperson }
 import ./people { invited }
-import ./sales { march, ranking_for, sign }
-import ./shippers { Details, add_shipper }
+import ./shippers { Details }
 
 with scenarios
-
-pub fn logging_call(
-  shipper_id: Str,
-  outcome: Outcome,
-  note: Note = "",
-  next_call: time.Date? = none,
-) -> ExportCall<()> {
-  Server.phone_calls.log(shipper_id, CallReport { outcome, note, next_call })
-}
 
 test "a salesperson logs calls, and sees the newest first" with test_tabs {
   play(() => {

@@ -1,11 +1,11 @@
 import calls { Edit }
 import server/scenarios
 import ./account { signed_in }
-import ./loads { add_load }
+import ./helpers/examples { home_from, tulsa }
+import ./helpers/requests { add_load, add_shipper, add_trip, adding_trip }
+import ./loads
 import ./main { play }
-import ./office { home_from, tulsa }
-import ./shippers { add_shipper }
-import ./trips { Plan, add_trip, adding_trip }
+import ./trips { Plan }
 
 test "however a town is typed, in a new or an edited trip or load, it's saved one way"
     with scenarios {

@@ -1,20 +1,12 @@
 import test_tabs { BrowserTab, css }
 import server/scenarios { becomes_true, wait }
-import ./loads { add_load }
+import ./helpers/examples { home_from, march, memphis, tulsa }
+import ./helpers/office { open_office, salesperson }
+import ./helpers/readings { ranking_on }
+import ./helpers/requests { add_load, add_shipper, add_trip, sign }
 import ./main { play }
-import ./office { home_from, memphis, open_office, salesperson, tulsa }
-import ./sales { march, sign }
-import ./shippers { add_shipper }
-import ./trips { add_trip }
 
 with scenarios
-
-// Gives each row of the list as its place, its name and its miles.
-pub fn ranking_on(tab: BrowserTab) -> List<Text> {
-  (places, names) = (tab.texts(css(".place")), tab.texts(css(".who a")))
-  miles = tab.texts(css(".miles strong"))
-  List.filled_by(names.size, i => "{places[i]} {names[i]} {miles[i]}")
-}
 
 test "the list shows each shipper's place, miles, trips and rivals" with test_tabs {
   play(() => {
@@ -60,8 +52,8 @@ test "the totals count a trial and a contract as filled" with test_tabs {
   play(() => {
     office = open_office()
     sign(office.sue, office.memphis_trip, office.bolt_load, rate: 700)
-    to_tulsa = add_load(office.sue, office.cask, tulsa())
-    sign(office.sue, office.tulsa_trip, to_tulsa, :trial(march(9)), 450)
+    from_tulsa = add_load(office.sue, office.cask, tulsa())
+    sign(office.sue, office.tulsa_trip, from_tulsa, :trial(march(9)), 450)
     tab = office.dee.open_tab("/")
     expect tab.texts(css(".stats dd")) == ["975", "215", "465", "$1,150"]
     widths =

@@ -1,7 +1,6 @@
 import ../share/lanes { Lane }
-import ./matching { SomeLane, nearby_of }
+import ./helpers/examples { SomeLane, home_from, memphis, nearby_of, tulsa }
 import ./state { Miles }
-import ./office { home_from, memphis, tulsa }
 
 fn candidate(shipper_id: Str, wanted: [Lane]) -> Candidate {
   loads = List.filled_by(wanted.size, i => FreeLoad { id: "{shipper_id}-{i}", lane: wanted[i] })

@@ -1,6 +1,6 @@
 // These tests break each rule on purpose. The mutations never do, so nothing else would notice if a
 // rule were weakened or removed.
-import ./office { memphis, tulsa }
+import ./helpers/examples { memphis, tulsa }
 
 fn starting_state() -> State {
   var db = State {}

@@ -1,49 +1,20 @@
 import calls { Edit, ExportCall }
 import tasks
 import test_tabs { BrowserTab, css }
-import time
 import server/scenarios { TestClient, becomes_true, kill, start, wait }
 import ./account { signed_in }
-import ./loads { ListedLoad, add_load }
-import ./main { play }
-import ./office { memphis, open_office, salesperson, tulsa }
-import ./phone_calls { logging_call }
-import ./shippers { Details, add_shipper }
-import ./state { Agreement, Rate, ShipperName }
-import ./trips { Plan, add_trip }
-import ./prospects
-import ./prospects { ranking_on }
 import ./deals
+import ./helpers/examples { march, memphis, tulsa }
+import ./helpers/office { open_office, salesperson }
+import ./helpers/readings { ranking_for, ranking_on }
+import ./helpers/requests { add_load, add_shipper, add_trip, logging_call, selling, sign }
+import ./loads { ListedLoad }
+import ./main { play }
+import ./shippers { Details }
+import ./state { Agreement, Rate, ShipperName }
+import ./trips { Plan }
 
 with scenarios
-
-pub fn selling(
-  seller: TestClient,
-  trip_id: Str,
-  load_id: Str,
-  agreement: Agreement = :contract,
-  rate: Rate = 600,
-) -> ExportCall<()> {
-  seen = seller.send(Server.sales.offer(trip_id, load_id)).offer
-  Server.sales.sell(Seen.of(seen), Terms { agreement, rate })
-}
-
-pub fn sign(
-  seller: TestClient,
-  trip_id: Str,
-  load_id: Str,
-  agreement: Agreement = :contract,
-  rate: Rate = 600,
-) {
-  seller.send(selling(seller, trip_id, load_id, agreement, rate))
-}
-
-// A scene starts on March 1.
-pub fn march(day: Int) -> time.Date { time.Date.of(2027, 3, day) else panic("March has that day") }
-
-pub fn ranking_for(viewer: TestClient) -> List<Text> {
-  viewer.send(Server.prospects.list()).prospects.map(it => "{it.name} {it.miles}")
-}
 
 test "when one shipper signs, its rival drops, and can't be sold the trip" {
   play(() => {

@@ -1,11 +1,11 @@
 import test_tabs { css }
 import server/scenarios
 import ./account { signed_in }
+import ./helpers/examples { home_from }
+import ./helpers/office { dispatcher }
+import ./helpers/readings { ranking_on }
+import ./helpers/requests { add_trip }
 import ./main { play }
-import ./office
-import ./office { dispatcher }
-import ./prospects { ranking_on }
-import ./trips { add_trip }
 
 with scenarios
 
@@ -24,7 +24,7 @@ test "the sample is only for a manager, and never joins real data" {
     (manager, dee) = (signed_in("admin"), dispatcher())
     expect not dee.send(Server.sample.is_offered())
     expect dee.send(Server.sample.load()) fails e and e.kind is :forbidden
-    _ = add_trip(dee, office.memphis(), 285, "12")
+    _ = add_trip(dee, home_from("Memphis, TN", :tuesday), 285, "12")
     expect manager.send(Server.sample.load()) fails e and e.kind is :invalid
   })
 }

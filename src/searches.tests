@@ -3,13 +3,11 @@ import test_tabs { BrowserTab, css }
 import server/scenarios { wait }
 import ../share/lanes { Trailer, Weekday }
 import ../share/statuses { Stage }
-import ./loads { add_load }
+import ./helpers/examples { home_from }
+import ./helpers/office { dispatcher, open_office, salesperson }
+import ./helpers/requests { add_load, add_shipper, add_trip, sign }
 import ./main { play }
-import ./office { dispatcher, home_from, open_office, salesperson }
-import ./sales { sign }
-import ./shippers { add_shipper }
 import ./state { Miles }
-import ./trips { add_trip }
 
 with scenarios
 

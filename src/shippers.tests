@@ -2,22 +2,19 @@ import tasks
 import test_tabs { css }
 import server/scenarios { TestClient, becomes_true, wait }
 import ./account { signed_in }
-import ./deals { deal_on }
-import ./main { play }
-import ./office {
-  Filler, dispatcher, meg_the_manager, office_with_a_sale, open_office, salesperson,
+import ./deals
+import ./helpers/examples { Filler, march }
+import ./helpers/office {
+  dispatcher, meg_the_manager, office_with_a_sale, open_office, salesperson,
 }
-import ./people { id_of, invited }
-import ./phone_calls { logging_call }
-import ./roles { Role }
-import ./sales { march, selling, sign }
+import ./helpers/readings { deal_on }
+import ./helpers/requests { add_shipper, logging_call, selling, sign }
 import ./history
+import ./main { play }
+import ./people { id_of, invited }
+import ./roles { Role }
 
 with scenarios
-
-pub fn add_shipper(seller: TestClient, name: ShipperName) -> Text {
-  seller.send(Server.shippers.add(Details { name }))
-}
 
 test "a salesperson adds a shipper, corrects it, and removes it" with test_tabs {
   play(() => {

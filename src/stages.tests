@@ -1,12 +1,12 @@
 import calls { Seen }
 import test_tabs { css }
 import server/scenarios { wait }
-import ./deals { deal_on }
-import ./loads { add_load }
+import ./deals
+import ./helpers/examples { march, tulsa }
+import ./helpers/office { open_office }
+import ./helpers/readings { deal_on }
+import ./helpers/requests { add_load, logging_call, sign }
 import ./main { play, play_in }
-import ./office { open_office, tulsa }
-import ./phone_calls { logging_call }
-import ./sales { march, sign }
 import ./shippers
 
 with scenarios

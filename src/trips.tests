@@ -3,36 +3,14 @@ import tasks
 import test_tabs { BrowserTab, css }
 import server/scenarios { TestClient, anonymous, becomes_true, kill, start, wait }
 import ./account { joined, signed_in }
-import ./deals { deal_on }
-import ./loads { add_load }
-import ./main { play }
-import ./office {
-  Filler, SmallOffice, dispatcher, home_from, memphis, monday_memphis, office_with_a_sale,
-  open_office, salesperson, tulsa,
-}
-import ./sales { selling, sign }
-import ./shippers { add_shipper }
+import ./helpers/examples { Filler, home_from, memphis, monday_memphis, tulsa }
+import ./helpers/office { SmallOffice, dispatcher, office_with_a_sale, open_office, salesperson }
+import ./helpers/readings { deal_on }
+import ./helpers/requests { add_load, add_shipper, add_trip, adding_trip, selling, sign }
 import ./history
+import ./main { play }
 
 with scenarios
-
-pub fn adding_trip(lane: Lane, miles: Miles, truck: Truck) -> ExportCall<()> {
-  Lane { route, weekday, trailer } = lane
-  Server.trips.add(NewTrips { route, weekdays: [weekday], trailer, miles, truck })
-}
-
-// Returns the new trip's id.
-pub fn add_trip(planner: TestClient, lane: Lane, miles: Miles, truck: Truck) -> Text {
-  planner.send(adding_trip(lane, miles, truck))
-  added =
-    planner.send(Server.trips.list()).first_where(it => it.plan == Plan { lane, miles, truck })
-  added?.id else panic("it has just been added")
-}
-
-pub fn correcting_miles(planner: TestClient, trip_id: Str, miles: Miles) -> ExportCall<Plan> {
-  plan = planner.send(Server.trips.one(trip_id)).plan
-  Server.trips.change(trip_id, Edit.of(plan, Plan { ..plan, miles }))
-}
 
 fn fill_in_trip(tab: BrowserTab) {
   tab.click("Add a trip")

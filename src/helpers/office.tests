@@ -1,25 +1,17 @@
-// The people and the lanes that the scenes share.
+// The people that the scenes share, and the offices that they start in.
 import server/scenarios { TestClient }
-import ../share/lanes { Lane, Route, Trailer, Weekday }
-import ../share/towns { Town }
-import ./loads { add_load }
-import ./nearby { ListedPair, listed_pair }
-import ./people { invited }
-import ./sales { sign }
-import ./shippers { add_shipper }
-import ./trips { add_trip }
+import ../../share/lanes { Weekday }
+import ../nearby
+import ../people { invited }
+import ./examples {
+  home_from, lane_between, listed_pair, memphis, monday_memphis, nixa_pair, tulsa,
+  west_memphis_pair,
+}
+import ./requests { add_load, add_shipper, add_trip, sign }
 
 pub fn dispatcher(name: Str = "Dee") -> TestClient { invited(name, :dispatcher).0 }
 pub fn meg_the_manager() -> TestClient { invited("Meg", :manager).0 }
 pub fn salesperson(name: Str) -> TestClient { invited(name, :salesperson).0 }
-
-// A lane that ends at the carrier's home, in Springfield.
-pub fn home_from(from: Town, weekday: Weekday, trailer: Trailer = :dry_van) -> Lane {
-  Lane { route: Route { from, to: "Springfield, MO" }, weekday, trailer }
-}
-
-pub fn memphis() -> Lane { home_from("Memphis, TN", :tuesday) }
-pub fn tulsa() -> Lane { home_from("Tulsa, OK", :thursday, :reefer) }
 
 pub data Office {
   dee: TestClient,
@@ -76,8 +68,6 @@ pub data SmallOffice {
   acme: Text,
 }
 
-pub fn monday_memphis() -> Lane { home_from("Memphis, TN", :monday) }
-
 // Meg and Max are managers. Sam has sold the only trip, truck 12's, to Acme at $600.
 pub fn office_with_a_sale() -> SmallOffice {
   (meg, max) = (invited("Meg", :manager).0, invited("Max", :manager).0)
@@ -86,13 +76,6 @@ pub fn office_with_a_sale() -> SmallOffice {
   sign(sam, sold_trip, add_load(sam, acme, monday_memphis()))
   SmallOffice { meg, max, dee, sam, sue, sold_trip, acme }
 }
-
-pub fn lane_between(from: Town, to: Town, weekday: Weekday = :tuesday) -> Lane {
-  Lane { route: Route { from, to }, weekday, trailer: :dry_van }
-}
-
-pub fn west_memphis_pair() -> ListedPair { listed_pair("Memphis, TN", "West Memphis, AR", 9) }
-pub fn nixa_pair() -> ListedPair { listed_pair("Nixa, MO", "Springfield, MO", 12) }
 
 pub data NearbyOffice {
   meg: TestClient,
@@ -163,19 +146,4 @@ pub fn office_with_tusla() -> TuslaOffice {
     bolt_load,
     cask_load,
   }
-}
-
-// What gets typed or pasted around the parts of a name.
-pub table Filler   | written: Str {
-  nothing          | ""
-  space            | " "
-  two_spaces       | "  "
-  no_break_space   | "\u{a0}"
-  zero_width_space | "\u{200b}"
-  direction_mark   | "\u{200e}"
-  hyphen           | "-"
-  dash             | " – "
-  comma            | ", "
-  period           | "."
-  number_sign      | "#"
 }
