@@ -9,16 +9,12 @@ import ./deals
 import ./helpers/examples { home_from, listed_pair, memphis, tulsa }
 import ./helpers/office { Office, dispatcher, open_office, salesperson }
 import ./helpers/readings { deal_on }
-import ./helpers/requests {
-  add_load, add_shipper, add_trip, adding_trip, correcting_pair, logging_call, pairing, sign,
-  unpairing,
-}
+import ./helpers/requests { add_load, add_shipper, add_trip, adding_trip, ask_for_release, correcting_pair, editing_trip, logging_call, pairing, release_trip, removing_trip, sign, unpairing }
 import ./loads { ListedLoad }
 import ./main { play }
 import ./people { invited }
 import ./sales
 import ./sample
-import ./trips
 
 // Everyone with a role works on the same data, so this tests what each role is refused. It finds
 // the exports by itself, including any that's added later.
@@ -65,10 +61,9 @@ test "another salesperson or a dispatcher can't tell what's in the note of a cal
 // The outsiders send the writes that `two_worlds` can't make up, since their inputs have to agree.
 fn try_writes(office: Office) {
   (dee, sue, trip_id, load_id) = (office.dee, office.sue, office.memphis_trip, office.bolt_load)
-  plan = dee.send(Server.trips.one(office.tulsa_trip)).plan
   dee.send(adding_trip(tulsa(), 180, "40"))
-  _ = dee.send(Server.trips.change(office.tulsa_trip, Edit.of(plan, plan)))
-  dee.send(Server.trips.remove(office.tulsa_trip, Seen.of(plan)))
+  _ = dee.send(editing_trip(dee, office.tulsa_trip))
+  dee.send(removing_trip(dee, office.tulsa_trip))
 
   dee.send(pairing("Nixa, MO", "Ozark, MO", 6))
   _ = dee.send(correcting_pair(listed_pair("Nixa, MO", "Ozark, MO", 6), 7))
@@ -77,9 +72,9 @@ fn try_writes(office: Office) {
   sign(sue, trip_id, load_id)
   terms = deal_on(sue, trip_id).terms
   _ = sue.send(Server.deals.change_terms(trip_id, load_id, Edit.of(terms, terms)))
-  sue.send(Server.deals.ask_release(Seen.of(deal_on(sue, trip_id)), "Too cheap."))
+  ask_for_release(sue, trip_id, "Too cheap.")
   dee.send(Server.deals.keep(Seen.of(deal_on(dee, trip_id))))
-  dee.send(Server.deals.release(Seen.of(deal_on(dee, trip_id))))
+  release_trip(dee, trip_id)
 
   id = add_load(sue, office.bolt, tulsa())
   _ = sue.send(Server.loads.change(id, Edit.of(tulsa(), memphis())))
@@ -121,7 +116,7 @@ fn set_up_office(name: Str) -> Customer {
   manager.send(Server.people.set_disabled(leaver_id, true))
   trip_id = add_trip(dee, memphis(), 285, "{name}")
   spare_id = add_trip(dee, tulsa(), 180, "{name} spare")
-  dee.send(Server.trips.remove(spare_id, Seen.of(dee.send(Server.trips.one(spare_id)).plan)))
+  dee.send(removing_trip(dee, spare_id))
   _ = add_trip(dee, home_from("Denver, CO", :monday), 760, "{name}")
   suburb = Town.of("West {name}, AR") else panic("it's short")
   dee.send(pairing("Memphis, TN", suburb, 8))

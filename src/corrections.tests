@@ -6,9 +6,7 @@ import ./deals
 import ./helpers/examples { home_from, lane_between }
 import ./helpers/office { office_with_tusla }
 import ./helpers/readings { deal_on, pairs_for, pairs_on, ranking_for, ranking_on }
-import ./helpers/requests {
-  add_load, add_trip, adding_load, correcting_town, pairing, selling, sign,
-}
+import ./helpers/requests { add_load, add_trip, adding_load, correcting_town, pairing, release_trip, removing_trip, selling, sign }
 import ./history
 import ./loads { ListedLoad }
 import ./main { play }
@@ -120,7 +118,7 @@ test "two towns don't become one while a load or a trip runs between them" {
     } else {
       id = add_trip(dee, lane, 5, "40")
       expect_refusal(meg, "Tusla, OK", "tulsa ok", "Truck 40 has a trip {why}")
-      dee.send(Server.trips.remove(id, Seen.of(dee.send(Server.trips.one(id)).plan)))
+      dee.send(removing_trip(dee, id))
     }
 
     expect meg.send(correcting_town("Tusla, OK", "Tulsa, OK")) == "Tulsa, OK"
@@ -205,7 +203,7 @@ test "a town of a sold trip or a sold load only becomes another once the trip is
     expect_refusal(meg, town, name, reason)
     expect meg.send(correcting_town(town, town)) == town
 
-    dee.send(Server.deals.release(Seen.of(deal_on(dee, office.tusla_trip))))
+    release_trip(dee, office.tusla_trip)
     expect meg.send(correcting_town(town, name)) == name
   })
 }

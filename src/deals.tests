@@ -4,7 +4,7 @@ import ./account { signed_in }
 import ./helpers/examples { march, tulsa }
 import ./helpers/office { dispatcher, open_office }
 import ./helpers/readings { deal_on, ranking_for }
-import ./helpers/requests { add_load, sign }
+import ./helpers/requests { add_load, ask_for_release, release_trip, releasing, sign }
 import ./main { play }
 import ./state { Agreement }
 import ./trips
@@ -35,8 +35,7 @@ test "not even its seller or a manager is offered or allowed a release" with tes
     for person in [copy office.sam, copy office.sue, signed_in("admin")] {
       tab = person.open_tab("/trips/{office.memphis_trip}")
       expect tab.is_visible("Sold to Acme") and not tab.is_visible("Release trip")
-      releasing = Server.deals.release(Seen.of(deal_on(person, office.memphis_trip)))
-      expect person.send(releasing) fails e
+      expect person.send(releasing(person, office.memphis_trip)) fails e
         and e.message == "Only a dispatcher can release a trip that has been sold."
     }
   })
@@ -46,13 +45,13 @@ test "a dispatcher whose screen is behind can't release a later sale of the same
   play(() => {
     (office, dan) = (open_office(), dispatcher("Dan"))
     sign(office.sam, office.memphis_trip, office.acme_load)
-    releasing = Server.deals.release(Seen.of(deal_on(dan, office.memphis_trip)))
-    office.dee.send(releasing)
-    expect dan.send(releasing) fails e and e.message.contains("may just have been released")
+    stale = releasing(dan, office.memphis_trip)
+    office.dee.send(stale)
+    expect dan.send(stale) fails e and e.message.contains("may just have been released")
 
     (seller, load_id) = each((office.sue, office.bolt_load), (office.sam, office.acme_load))
     sign(seller, office.memphis_trip, load_id)
-    expect dan.send(releasing) fails e and e.code == "changed_elsewhere"
+    expect dan.send(stale) fails e and e.code == "changed_elsewhere"
   })
 }
 
@@ -105,7 +104,7 @@ test "terms that were meant for one deal don't land on the next" {
     office = open_office()
     sign(office.sam, office.memphis_trip, office.acme_load)
     acmes = deal_on(office.sam, office.memphis_trip)
-    office.dee.send(Server.deals.release(Seen.of(acmes)))
+    release_trip(office.dee, office.memphis_trip)
     sign(office.sue, office.memphis_trip, office.bolt_load)
     expect set_terms(signed_in("admin"), acmes, :contract) fails e
       and e.message.contains("sold again")
@@ -134,9 +133,7 @@ test "a request that was taken back isn't granted from a screen that's behind" {
   play(() => {
     office = open_office()
     sign(office.sam, office.memphis_trip, office.acme_load)
-    office.sam.send(
-      Server.deals.ask_release(Seen.of(deal_on(office.sam, office.memphis_trip)), "Oops")
-    )
+    ask_for_release(office.sam, office.memphis_trip, "Oops")
     asked = Seen.of(deal_on(office.dee, office.memphis_trip))
     expect office.sue.send(Server.deals.keep(asked)) fails e and e.kind is :forbidden
     office.sam.send(Server.deals.keep(asked))
@@ -149,7 +146,7 @@ test "a manager takes back a salesperson's request for a release" with test_tabs
     office = open_office()
     (sam, trip_id) = (office.sam, office.memphis_trip)
     sign(sam, trip_id, office.acme_load)
-    sam.send(Server.deals.ask_release(Seen.of(deal_on(sam, trip_id)), "Slow to pay."))
+    ask_for_release(sam, trip_id, "Slow to pay.")
     tab = signed_in("admin").open_tab("/trips/{trip_id}")
     tab.click("Take back the request")
     expect deal_on(sam, trip_id).release_request is none
@@ -178,8 +175,7 @@ test "the deals that need a decision come first, and are counted for whoever dec
     from_tulsa = add_load(office.sue, office.cask, tulsa())
     sign(office.sue, office.tulsa_trip, from_tulsa, :trial(march(1)), 450)
     sign(office.sam, office.memphis_trip, office.acme_load, rate: 570)
-    seen = Seen.of(deal_on(office.sam, office.memphis_trip))
-    office.sam.send(Server.deals.ask_release(seen, "Their mill is closing."))
+    ask_for_release(office.sam, office.memphis_trip, "Their mill is closing.")
     wait(24h)
 
     tab = office.dee.open_tab("/deals")

@@ -5,7 +5,7 @@ import ./deals
 import ./helpers/examples { march, tulsa }
 import ./helpers/office { open_office }
 import ./helpers/readings { deal_on }
-import ./helpers/requests { add_load, sign }
+import ./helpers/requests { add_load, ask_for_release, release_trip, sign }
 import ./main { play }
 import ./sales { Terms }
 import ./shippers { Details }
@@ -19,9 +19,9 @@ test "a trip's history tells each step, and outlasts the shipper" {
     sign(sam, trip_id, office.acme_load, :trial(march(9)))
     upgrade = Edit.of(deal_on(sam, trip_id).terms, Terms { agreement: :contract, rate: 1_050 })
     _ = sam.send(Server.deals.change_terms(trip_id, office.acme_load, upgrade))
-    sam.send(Server.deals.ask_release(Seen.of(deal_on(sam, trip_id)), "Slow to pay."))
+    ask_for_release(sam, trip_id, "Slow to pay.")
     dee.send(Server.deals.keep(Seen.of(deal_on(dee, trip_id))))
-    dee.send(Server.deals.release(Seen.of(deal_on(dee, trip_id))))
+    release_trip(dee, trip_id)
     sam.send(Server.shippers.remove(office.acme, Seen.of(Details { name: "Acme" })))
 
     expect dee.open_tab("/trips/{trip_id}").texts(css(".event p")) == [
@@ -42,7 +42,7 @@ test "the whole history is in order across trips, a page at a time" {
     sign(office.sue, office.tulsa_trip, from_tulsa)
     for _ in 0..10 {
       sign(office.sam, office.memphis_trip, office.acme_load)
-      office.dee.send(Server.deals.release(Seen.of(deal_on(office.dee, office.memphis_trip))))
+      release_trip(office.dee, office.memphis_trip)
     }
 
     tab = office.sue.open_tab("/deals")

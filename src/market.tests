@@ -11,17 +11,12 @@ import ./corrections
 import ./deals
 import ./helpers/examples { SomeLane, listed_pair }
 import ./helpers/office { dispatcher }
-import ./helpers/readings { deal_on, newest_load, pairs_for }
-import ./helpers/requests {
-  add_shipper, adding_load, adding_trip, correcting_pair, correcting_town, logging_call, pairing,
-  unpairing,
-}
+import ./helpers/readings { newest_load, pairs_for }
+import ./helpers/requests { add_shipper, adding_load, adding_trip, correcting_pair, correcting_town, editing_trip, logging_call, pairing, releasing, removing_trip, unpairing }
 import ./history
 import ./loads { ListedLoad }
 import ./main { play }
-import ./model {
-  Model, ModelLoad, ModelPair, ModelSale, ModelShipper, ModelSwap, ModelTrip, Person,
-}
+import ./model { Model, ModelLoad, ModelPair, ModelSale, ModelShipper, ModelSwap, ModelTrip, Person }
 import ./outlooks { Outlook }
 import ./people { invited }
 import ./phone_calls
@@ -272,8 +267,6 @@ fn Run.tries<T: Owned>(
 
 fn plans(who: Person) -> Bool { who is :dee | :manager }
 
-fn Run.plan_of(self, trip: ModelTrip) -> Plan { @clients[0].send(Server.trips.one(trip.id)).plan }
-
 fn Run.owner_of(self, load: ModelLoad) -> Person { @model.shipper(load.shipper_id).owner }
 
 fn Run.add_shipper(edit self, name: Str, owner: Person) {
@@ -296,8 +289,7 @@ fn Run.add_trip(edit self, who: Person, lane: Lane, miles: Miles) {
 
 fn Run.change_trip(edit self, who: Person, at: Int, lane: Lane, miles: Miles) {
   trip = copy @model.trips[at]
-  plan = @plan_of(trip)
-  call = Server.trips.change(trip.id, Edit.of(plan, Plan { ..plan, lane, miles }))
+  call = editing_trip(@clients[0], trip.id, lane: lane, miles: miles)
   changed = ModelTrip { ..trip, lane: @model.as_saved(lane), miles }
   is_valid = trip.sale is none or (changed.lane == trip.lane and @model.filled(changed) > 0)
   if @tries(who, call, plans(who), is_valid) { @model.trips[at] = changed }
@@ -305,8 +297,7 @@ fn Run.change_trip(edit self, who: Person, at: Int, lane: Lane, miles: Miles) {
 
 fn Run.change_truck(edit self, who: Person, at: Int, miles: Miles) {
   (trip, truck) = (copy @model.trips[at], @new_truck())
-  plan = @plan_of(trip)
-  call = Server.trips.change(trip.id, Edit.of(plan, Plan { ..plan, miles, truck }))
+  call = editing_trip(@clients[0], trip.id, miles: miles, truck: truck)
   may = if trip.sale is none { plans(who) } else { who is :dee }
   is_valid = trip.sale is none or @model.filled(ModelTrip { ..trip, miles }) > 0
   if not @tries(who, call, may, is_valid) { return }
@@ -325,7 +316,7 @@ fn Run.change_truck(edit self, who: Person, at: Int, miles: Miles) {
 
 fn Run.remove_trip(edit self, who: Person, at: Int) {
   trip = copy @model.trips[at]
-  call = Server.trips.remove(trip.id, Seen.of(@plan_of(trip)))
+  call = removing_trip(@clients[0], trip.id)
   if @tries(who, call, plans(who), is_valid: trip.sale is none) { _ = @model.trips.remove(at) }
 }
 
@@ -434,7 +425,7 @@ fn Run.change_rate(edit self, someone: Person?, at: Int, rate: Rate) {
 }
 
 fn Run.release(edit self, who: Person, at: Int) {
-  call = Server.deals.release(Seen.of(deal_on(@clients[0], @model.trips[at].id)))
+  call = releasing(@clients[0], @model.trips[at].id)
   if @tries(who, call, who is :dee) { @model.trips[at].sale = none }
 }
 

@@ -5,15 +5,10 @@ import server/scenarios { TestClient, becomes_true, kill, start, wait }
 import ../share/towns { Town }
 import ./account { joined, signed_in }
 import ./deals
-import ./helpers/examples {
-  home_from, lane_between, listed_pair, memphis, nixa_pair, west_memphis_pair,
-}
+import ./helpers/examples { home_from, lane_between, listed_pair, memphis, nixa_pair, west_memphis_pair }
 import ./helpers/office { dispatcher, office_with_pairs, open_office, salesperson }
-import ./helpers/readings { deal_on, pairs_for, pairs_on, ranking_for, ranking_on }
-import ./helpers/requests {
-  add_load, add_shipper, add_trip, adding_trip, correcting_miles, correcting_pair, pairing, selling,
-  sign, unpairing,
-}
+import ./helpers/readings { pairs_for, pairs_on, ranking_for, ranking_on }
+import ./helpers/requests { add_load, add_shipper, add_trip, adding_trip, correcting_pair, editing_trip, pairing, release_trip, selling, sign, unpairing }
 import ./history
 import ./loads
 import ./main { play }
@@ -124,14 +119,14 @@ test "neither a pair nor a trip's miles can be changed so that a deal would remo
 
     dee.send(unpairing(nixa_pair()))
     none_left = "The deal with Acme would then remove no empty miles."
-    expect dee.send(correcting_miles(dee, trip_id, 9)) fails e and e.message == none_left
-    _ = dee.send(correcting_miles(dee, trip_id, 10))
+    expect dee.send(editing_trip(dee, trip_id, miles: 9)) fails e and e.message == none_left
+    _ = dee.send(editing_trip(dee, trip_id, miles: 10))
     expect dee.send(correcting_pair(west_memphis_pair(), 10)) fails e and e.message == none_left
     totals = dee.send(Server.prospects.list()).totals
     expect (totals.filled, totals.empty) == (1, 9)
     expect dee.send(Server.history.of_trip(trip_id)).size == 1
 
-    dee.send(Server.deals.release(Seen.of(deal_on(dee, trip_id))))
+    release_trip(dee, trip_id)
     meg.send(unpairing(west_memphis_pair()))
     expect pairs_for(dee).is_empty()
   })
@@ -263,7 +258,7 @@ test "a deal from nearby towns shows both routes, and the history keeps them" wi
     expect figures_for(dee) == (262, 23)
     expect dee.send(Server.history.of_trip(trip_id)).size == 1
 
-    dee.send(Server.deals.release(Seen.of(deal_on(dee, trip_id))))
+    release_trip(dee, trip_id)
     expect ranking_for(dee) == ["Bolt 285", "Acme 276", "Cask 262"]
     dee.send(unpairing(west_memphis_pair()))
     dee.send(unpairing(ListedPair { ..nixa_pair(), miles: 14 }))
@@ -508,7 +503,7 @@ test "a load that would remove no miles, or goes the wrong way, is no match" {
         and e.message.starts_with("This load doesn't match")
     }
 
-    _ = dee.send(correcting_miles(dee, trip_id, 46))
+    _ = dee.send(editing_trip(dee, trip_id, miles: 46))
     expect ranking_for(sam).last() == "Elm 1"
     expect sign(sam, trip_id, wrong_way) fails e
       and e.message.starts_with("This load doesn't match")

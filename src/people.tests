@@ -3,10 +3,9 @@ import tasks
 import test_tabs { BrowserTab, css, open_tab }
 import server/scenarios { TestClient, anonymous, becomes_true, checkpoint, kill, start, wait }
 import ./account { join_by_form, joined_as, mailed_code, signed_in }
-import ./deals
 import ./helpers/examples { Filler }
 import ./helpers/office { office_with_a_sale }
-import ./helpers/readings { deal_on }
+import ./helpers/requests { release_trip }
 import ./history
 import ./main { play }
 import ./people
@@ -159,7 +158,7 @@ test "a stranger who joins under a colleague's name gets no role until they're r
     tab.click("Make salesperson")
     expect tab.is_visible("dee@example.com already has the name Dee. Rename one of them first.")
     expect stranger.send(Server.account.me()).role is :waiting
-    office.dee.send(Server.deals.release(Seen.of(deal_on(office.dee, office.sold_trip))))
+    release_trip(office.dee, office.sold_trip)
 
     rename_by_form(tab, "ortiz", "Dee Ortiz")
     tab.click("Change ortiz@example.com")

@@ -2,10 +2,9 @@ import calls { Edit }
 import server/scenarios
 import ./account { signed_in }
 import ./helpers/examples { home_from, tulsa }
-import ./helpers/requests { add_load, add_shipper, add_trip, adding_trip }
+import ./helpers/requests { add_load, add_shipper, add_trip, adding_trip, editing_trip }
 import ./loads
 import ./main { play }
-import ./trips { Plan }
 
 test "however a town is typed, in a new or an edited trip or load, it's saved one way"
     with scenarios {
@@ -18,8 +17,7 @@ test "however a town is typed, in a new or an edited trip or load, it's saved on
     (load_id, trip_id) = (add_load(manager, acme, tulsa()), add_trip(manager, tulsa(), 180, "2"))
     typed = home_from("ST LOUIS,MO", :friday)
     _ = manager.send(Server.loads.change(load_id, Edit.of(tulsa(), typed)))
-    plan = Plan { lane: tulsa(), miles: 180, truck: "2" }
-    _ = manager.send(Server.trips.change(trip_id, Edit.of(plan, Plan { ..plan, lane: typed })))
+    _ = manager.send(editing_trip(manager, trip_id, lane: typed))
 
     expect manager.send(Server.places.in_use()) == ["Springfield, MO", "St. Louis, MO"]
   })

@@ -7,7 +7,9 @@ import ./deals
 import ./helpers/examples { march, memphis, tulsa }
 import ./helpers/office { open_office, salesperson }
 import ./helpers/readings { ranking_for, ranking_on }
-import ./helpers/requests { add_load, add_shipper, add_trip, logging_call, selling, sign }
+import ./helpers/requests {
+  add_load, add_shipper, add_trip, editing_trip, logging_call, removing_trip, selling, sign,
+}
 import ./loads { ListedLoad }
 import ./main { play }
 import ./shippers { Details }
@@ -63,9 +65,8 @@ test "of a sale and a removal of its trip or its load at the same moment, exactl
     office = open_office()
     (trip_id, load_id) = (office.memphis_trip, office.acme_load)
     sale = selling(office.sam, trip_id, load_id)
-    plan = office.dee.send(Server.trips.one(trip_id)).plan
     removal = each(
-      Server.trips.remove(trip_id, Seen.of(plan)),
+      removing_trip(office.dee, trip_id),
       Server.loads.remove(Seen.of(ListedLoad { id: load_id, lane: memphis() })),
     )
 
@@ -120,9 +121,7 @@ test "a trip that has changed since it was priced isn't sold" {
   play(() => {
     office = open_office()
     priced = selling(office.sam, office.memphis_trip, office.acme_load)
-    plan = office.dee.send(Server.trips.one(office.memphis_trip)).plan
-    longer = Edit.of(plan, Plan { ..plan, miles: 400 })
-    _ = office.dee.send(Server.trips.change(office.memphis_trip, longer))
+    _ = office.dee.send(editing_trip(office.dee, office.memphis_trip, miles: 400))
     expect office.sam.send(priced) fails e and e.code == "changed_elsewhere"
   })
 }
@@ -142,12 +141,10 @@ test "a sale can't be undone by moving or removing its trip, its load or its shi
     office = open_office()
     (dee, sam, trip_id) = (office.dee, office.sam, office.memphis_trip)
     sign(sam, trip_id, office.acme_load)
-    plan = dee.send(Server.trips.one(trip_id)).plan
-    moving_trip = Server.trips.change(trip_id, Edit.of(plan, Plan { ..plan, lane: tulsa() }))
     load = ListedLoad { id: office.acme_load, lane: memphis() }
     refusals = [
-      dee.post_call(moving_trip),
-      dee.post_call(Server.trips.remove(trip_id, Seen.of(plan))),
+      dee.post_call(editing_trip(dee, trip_id, lane: tulsa())),
+      dee.post_call(removing_trip(dee, trip_id)),
       sam.post_call(Server.loads.change(load.id, Edit.of(memphis(), tulsa()))),
       sam.post_call(Server.loads.remove(Seen.of(load))),
       sam.post_call(Server.shippers.remove(office.acme, Seen.of(Details { name: "Acme" }))),
@@ -155,7 +152,8 @@ test "a sale can't be undone by moving or removing its trip, its load or its shi
     expect refusals.all(reply => reply.status() == 400 and reply.contains("release"))
 
     // A dispatcher can still have another truck take the trip over.
-    _ = dee.send(Server.trips.change(trip_id, Edit.of(plan, Plan { ..plan, truck: "40" })))
+    expect dee.send(editing_trip(dee, trip_id, truck: "40"))
+      == Plan { lane: memphis(), miles: 285, truck: "40" }
   })
 }
 

@@ -4,11 +4,8 @@ import server/scenarios { TestClient, becomes_true, wait }
 import ./account { signed_in }
 import ./deals
 import ./helpers/examples { Filler, march }
-import ./helpers/office {
-  dispatcher, meg_the_manager, office_with_a_sale, open_office, salesperson,
-}
-import ./helpers/readings { deal_on }
-import ./helpers/requests { add_shipper, logging_call, selling, sign }
+import ./helpers/office { dispatcher, meg_the_manager, office_with_a_sale, open_office, salesperson }
+import ./helpers/requests { add_shipper, logging_call, release_trip, selling, sign }
 import ./history
 import ./main { play }
 import ./people { id_of, invited }
@@ -173,7 +170,7 @@ test "a shipper that has a deal can be respelled, and is only renamed after a re
     expect dee.open_tab("/deals").texts(css(".event p"))
       == ["Sam signed Acme to a contract at $600 a load."]
 
-    dee.send(Server.deals.release(Seen.of(deal_on(dee, trip_id))))
+    release_trip(dee, trip_id)
     tab.click("Edit shipper")
     tab.type("Company", "Zenith Steel")
     tab.click("Save shipper")
@@ -210,7 +207,7 @@ test "a shipper keeps its name until the last of its trips is released, trial or
     for trip_id in [copy office.memphis_trip, copy office.tulsa_trip] {
       expect sam.send(Server.shippers.change(office.acme, renaming)) fails e
         and e.message == rename_refusal
-      dee.send(Server.deals.release(Seen.of(deal_on(dee, trip_id))))
+      release_trip(dee, trip_id)
     }
 
     expect sam.send(Server.shippers.change(office.acme, renaming)).name == "Acmé"

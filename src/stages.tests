@@ -1,11 +1,9 @@
 import calls { Seen }
 import test_tabs { css }
 import server/scenarios { wait }
-import ./deals
 import ./helpers/examples { march, tulsa }
 import ./helpers/office { open_office }
-import ./helpers/readings { deal_on }
-import ./helpers/requests { add_load, logging_call, sign }
+import ./helpers/requests { add_load, logging_call, release_trip, sign }
 import ./main { play, play_in }
 import ./shippers
 
@@ -23,9 +21,7 @@ test "a shipper's stage follows its calls, then its best deal, and goes back at 
     sign(office.sue, office.tulsa_trip, add_load(office.sue, office.bolt, tulsa()))
     expect office.dee.send(reading).shipper.pursuit.stage is :contract
 
-    for trip_id in [office.memphis_trip, office.tulsa_trip] {
-      office.dee.send(Server.deals.release(Seen.of(deal_on(office.dee, trip_id))))
-    }
+    for trip_id in [office.memphis_trip, office.tulsa_trip] { release_trip(office.dee, trip_id) }
 
     expect office.dee.send(reading).shipper.pursuit.stage is :quoted
   })

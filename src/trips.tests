@@ -5,8 +5,8 @@ import server/scenarios { TestClient, anonymous, becomes_true, kill, start, wait
 import ./account { joined, signed_in }
 import ./helpers/examples { Filler, home_from, memphis, monday_memphis, tulsa }
 import ./helpers/office { SmallOffice, dispatcher, office_with_a_sale, open_office, salesperson }
-import ./helpers/readings { deal_on }
-import ./helpers/requests { add_load, add_shipper, add_trip, adding_trip, selling, sign }
+import ./helpers/readings { plan_of }
+import ./helpers/requests { add_load, add_shipper, add_trip, adding_trip, ask_for_release, editing_trip, removing_trip, selling, sign }
 import ./history
 import ./main { play }
 
@@ -134,14 +134,12 @@ test "a dispatcher whose screen is behind can't overwrite or remove another's ch
   play(() => {
     (dee, dan) = (dispatcher(), dispatcher("Dan"))
     id = add_trip(dee, memphis(), 285, "12")
-    seen = dan.send(Server.trips.one(id)).plan
-    _ = dee.send(Server.trips.change(id, Edit.of(seen, Plan { ..seen, miles: 300 })))
+    (late_edit, late_removal) = (editing_trip(dan, id, truck: "9"), removing_trip(dan, id))
+    _ = dee.send(editing_trip(dee, id, miles: 300))
 
-    late_edit = Server.trips.change(id, Edit.of(seen, Plan { ..seen, truck: "9" }))
     expect dan.send(late_edit) fails e and e.code == "changed_elsewhere"
-    expect dan.send(Server.trips.remove(id, Seen.of(seen))) fails e
-      and e.code == "changed_elsewhere"
-    expect dan.send(Server.trips.one(id)).plan == Plan { ..seen, miles: 300 }
+    expect dan.send(late_removal) fails e and e.code == "changed_elsewhere"
+    expect plan_of(dan, id) == Plan { lane: memphis(), miles: 300, truck: "12" }
   })
 }
 
@@ -210,9 +208,8 @@ test "a sold trip counts the load that a release would give back to its buyer" {
 test "a trip can't be moved to a day on which its truck already has one" {
   play(() => {
     office = open_office()
-    plan = office.dee.send(Server.trips.one(office.memphis_trip)).plan
-    moved = Plan { ..plan, lane: Lane { ..plan.lane, weekday: :thursday } }
-    expect office.dee.send(Server.trips.change(office.memphis_trip, Edit.of(plan, moved))) fails e
+    thursday = Lane { ..memphis(), weekday: :thursday }
+    expect office.dee.send(editing_trip(office.dee, office.memphis_trip, lane: thursday)) fails e
       and e.message == "Truck 12 already comes home empty on Thursday, from Tulsa, OK."
   })
 }
@@ -237,11 +234,10 @@ test "a new or edited trip is refused just when its truck has another's letters 
     id = add_trip(dee, memphis(), 285, "7")
     number = if is_twin { 12 } else { 120 }
     truck: Truck = "{before.written}t{between.written}{number}{after.written}"
-    plan = dee.send(Server.trips.one(id)).plan
     reply = if each(true, false) {
       dee.post_call(adding_trip(memphis(), 285, truck))
     } else {
-      dee.post_call(Server.trips.change(id, Edit.of(plan, Plan { ..plan, truck })))
+      dee.post_call(editing_trip(dee, id, truck: truck))
     }
 
     expect reply.status() == if is_twin { 400 } else { 200 }
@@ -256,15 +252,13 @@ test "a manager can correct a sold trip's miles, but can't free its truck" {
   play(() => {
     office = office_with_a_sale()
     (meg, id) = (office.meg, office.sold_trip)
-    plan = meg.send(Server.trips.one(id)).plan
-    swap = Edit.of(plan, Plan { ..plan, truck: each<Truck>("99", "#12", "12 "), miles: 290 })
-    expect meg.send(Server.trips.change(id, swap)) fails e and e.message == truck_refusal
-    expect meg.send(Server.trips.one(id)).plan
-      == Plan { lane: monday_memphis(), miles: 285, truck: "12" }
+    swap = editing_trip(meg, id, miles: 290, truck: each<Truck>("99", "#12", "12 "))
+    expect meg.send(swap) fails e and e.message == truck_refusal
+    expect plan_of(meg, id) == Plan { lane: monday_memphis(), miles: 285, truck: "12" }
     expect meg.send(adding_trip(monday_memphis(), 285, "12")) fails e and e.kind is :invalid
 
-    _ = meg.send(Server.trips.change(id, Edit.of(plan, Plan { ..plan, miles: 290 })))
-    expect meg.send(Server.trips.one(id)).plan.miles == 290
+    _ = meg.send(editing_trip(meg, id, miles: 290))
+    expect plan_of(meg, id).miles == 290
     expect meg.send(Server.history.latest("")).entries.size == 1
   })
 }
@@ -274,7 +268,7 @@ test "a dispatcher changes a sold trip's truck, the history says so, and the dea
   play(() => {
     office = office_with_a_sale()
     (dee, sam, id) = (office.dee, office.sam, office.sold_trip)
-    sam.send(Server.deals.ask_release(Seen.of(deal_on(sam, id)), "Slow to pay."))
+    ask_for_release(sam, id, "Slow to pay.")
     sold = dee.send(Server.trips.one(id)).sold
     tab = dee.open_tab("/trips/{id}")
     tab.click("Edit trip")
@@ -297,8 +291,7 @@ test "a sold trip can't be given a truck that has another trip that day, and no 
     office = office_with_a_sale()
     (dee, id) = (office.dee, office.sold_trip)
     dee.send(adding_trip(monday_memphis(), 285, "14"))
-    plan = dee.send(Server.trips.one(id)).plan
-    expect dee.send(Server.trips.change(id, Edit.of(plan, Plan { ..plan, truck: "#14" }))) fails e
+    expect dee.send(editing_trip(dee, id, truck: "#14")) fails e
       and e.message == "Truck 14 already comes home empty on Monday, from Memphis, TN."
     expect dee.send(Server.history.latest("")).entries.size == 1
   })
@@ -349,8 +342,7 @@ test "a manager's new truck is refused with the rest of the edit, if the trip wa
     tab.click("Save trip")
     wait(15s)
     expect tab.is_visible(truck_refusal)
-    expect office.dee.send(Server.trips.one(id)).plan
-      == Plan { lane: monday_memphis(), miles: 285, truck: "14" }
+    expect plan_of(office.dee, id) == Plan { lane: monday_memphis(), miles: 285, truck: "14" }
 
     // She has been told, and can go on with the miles alone.
     tab.click("Save trip")
@@ -372,15 +364,14 @@ test "a manager's change of truck at the moment of a sale is saved before it, or
   play(() => {
     (office, manager) = (open_office(), signed_in("admin"))
     id = office.memphis_trip
-    plan = manager.send(Server.trips.one(id)).plan
-    swap = Server.trips.change(id, Edit.of(plan, Plan { ..plan, truck: "99" }))
+    swap = editing_trip(manager, id, truck: "99")
     sale = selling(office.sam, id, office.acme_load)
     simulate(only: [], () => {
       statuses = tasks.map_index(2, i => {
         if i == 0 { manager.post_call(swap).status() } else { office.sam.post_call(sale).status() }
       })
 
-      truck = manager.send(Server.trips.one(id)).plan.truck
+      truck = plan_of(manager, id).truck
       expect (statuses == [200, 200] and truck == "99")
         or (statuses == [403, 200] and truck == "12")
       expect manager.send(Server.history.of_trip(id)).size == 1
@@ -412,8 +403,7 @@ test "none of an edit that moves a trip is saved once it's sold, however late th
     wait(each(0s, 15s))
     for _ in 0..2 {
       tab.click("Save trip")
-      expect dee.send(Server.trips.one(id)).plan
-        == Plan { lane: memphis(), miles: 285, truck: "12" }
+      expect plan_of(dee, id) == Plan { lane: memphis(), miles: 285, truck: "12" }
       expect tab.is_visible(dropped_notice)
       expect (tab.value("Miles"), tab.value("Truck")) == ("285", "12")
       wait(15s)
@@ -482,7 +472,7 @@ fn check_edit_during_sale(typings: [Typing], timing: Timing) {
 
   expect tab.is_visible(dropped_notice) == is_moved
   if is_moved { tab.click("Save trip") }
-  expect dee.send(Server.trips.one(id)).plan == Plan {
+  expect plan_of(dee, id) == Plan {
     lane: memphis(),
     miles: if typings.has(:miles) and not is_moved { 290 } else { 285 },
     truck: if typings.has(:truck) and not is_moved { "40" } else { "12" },
@@ -500,8 +490,7 @@ test "a dropped edit is told at once, takes a manager's truck with it, and a new
     tab.type("Miles", "287")
     tab.click("Save trip")
     expect not tab.is_visible("Save trip")
-    expect office.dee.send(Server.trips.one(id)).plan
-      == Plan { lane: monday_memphis(), miles: 287, truck: "14" }
+    expect plan_of(office.dee, id) == Plan { lane: monday_memphis(), miles: 287, truck: "14" }
   })
 }
 
@@ -517,8 +506,7 @@ test "someone else's move of a trip just before its sale doesn't drop an edit of
     tab.type("Miles", "290")
 
     tab.set_network(:offline)
-    plan = dan.send(Server.trips.one(id)).plan
-    _ = dan.send(Server.trips.change(id, Edit.of(plan, Plan { ..plan, lane: friday })))
+    _ = dan.send(editing_trip(dan, id, lane: friday))
     wait(1s)
     sign(office.sue, id, load_id)
     tab.set_network(:ok)

@@ -3,10 +3,7 @@ import server/scenarios { TestClient }
 import ../../share/lanes { Weekday }
 import ../nearby
 import ../people { invited }
-import ./examples {
-  home_from, lane_between, listed_pair, memphis, monday_memphis, nixa_pair, tulsa,
-  west_memphis_pair,
-}
+import ./examples { home_from, lane_between, listed_pair, memphis, monday_memphis, nixa_pair, tulsa, west_memphis_pair }
 import ./requests { add_load, add_shipper, add_trip, sign }
 
 pub fn dispatcher(name: Str = "Dee") -> TestClient { invited(name, :dispatcher).0 }

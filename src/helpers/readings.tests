@@ -5,7 +5,7 @@ import ../deals { Deal }
 import ../loads
 import ../nearby
 import ../prospects
-import ../trips
+import ../trips { Plan }
 
 // ## From the server
 
@@ -15,6 +15,10 @@ pub fn ranking_for(viewer: TestClient) -> List<Text> {
 
 pub fn pairs_for(viewer: TestClient) -> List<Text> {
   viewer.send(Server.nearby.list()).map(it => "{it.towns.as_pair()}: {it.miles}")
+}
+
+pub fn plan_of(viewer: TestClient, trip_id: Str) -> Plan {
+  viewer.send(Server.trips.one(trip_id)).plan
 }
 
 pub fn deal_on(viewer: TestClient, trip_id: Str) -> Deal {

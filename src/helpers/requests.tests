@@ -7,15 +7,16 @@ import ../../share/lanes { Lane }
 import ../../share/statuses { Outcome }
 import ../../share/towns { Town }
 import ../corrections
+import ../deals
 import ../loads { NewLoads }
 import ../nearby { Distance, ListedPair }
 import ../phone_calls { CallReport }
 import ../sales
 import ../shippers { Details }
-import ../state { Agreement, Miles, Note, PairMiles, Rate, ShipperName, Terms, Truck }
+import ../state { Agreement, Miles, Note, PairMiles, Rate, Reason, ShipperName, Terms, Truck }
 import ../trips { NewTrips, Plan }
 import ./examples { listed_pair }
-import ./readings { newest_load }
+import ./readings { deal_on, newest_load, plan_of }
 
 // ## Trips
 
@@ -32,9 +33,24 @@ pub fn add_trip(planner: TestClient, lane: Lane, miles: Miles, truck: Truck) -> 
   added?.id else panic("it has just been added")
 }
 
-pub fn correcting_miles(planner: TestClient, trip_id: Str, miles: Miles) -> ExportCall<Plan> {
-  plan = planner.send(Server.trips.one(trip_id)).plan
-  Server.trips.change(trip_id, Edit.of(plan, Plan { ..plan, miles }))
+// Changes just the parts that are given, in the trip as the viewer sees it now.
+pub fn editing_trip(
+  viewer: TestClient,
+  trip_id: Str,
+  lane: Lane? = none,
+  miles: Miles? = none,
+  truck: Truck? = none,
+) -> ExportCall<Plan> {
+  seen = plan_of(viewer, trip_id)
+  Server.trips.change(trip_id, Edit.of(seen, Plan {
+    lane: lane else seen.lane,
+    miles: miles else seen.miles,
+    truck: truck else seen.truck,
+  }))
+}
+
+pub fn removing_trip(viewer: TestClient, trip_id: Str) -> ExportCall<()> {
+  Server.trips.remove(trip_id, Seen.of(plan_of(viewer, trip_id)))
 }
 
 // ## Shippers, with their loads and calls
@@ -84,6 +100,18 @@ pub fn sign(
   rate: Rate = 600,
 ) {
   seller.send(selling(seller, trip_id, load_id, agreement, rate))
+}
+
+pub fn ask_for_release(seller: TestClient, trip_id: Str, reason: Reason) {
+  seller.send(Server.deals.ask_release(Seen.of(deal_on(seller, trip_id)), reason))
+}
+
+pub fn releasing(viewer: TestClient, trip_id: Str) -> ExportCall<()> {
+  Server.deals.release(Seen.of(deal_on(viewer, trip_id)))
+}
+
+pub fn release_trip(dispatcher: TestClient, trip_id: Str) {
+  dispatcher.send(releasing(dispatcher, trip_id))
 }
 
 // ## Towns
