@@ -4,9 +4,12 @@ import test_tabs { BrowserTab, css }
 import server/scenarios { TestClient, becomes_true, kill, start, wait }
 import ./deals
 import ./helpers/examples { home_from, lane_between }
-import ./helpers/office { office_with_tusla }
+import ./helpers/office { manager, office_with_tusla }
 import ./helpers/readings { deal_on, pairs_for, pairs_on, ranking_for, ranking_on }
-import ./helpers/requests { add_load, add_trip, adding_load, correcting_town, pairing, release_trip, removing_trip, selling, sign }
+import ./helpers/requests {
+  add_load, add_trip, adding_load, correcting_town, pairing, release_trip, removing_trip, selling,
+  sign,
+}
 import ./history
 import ./loads { ListedLoad }
 import ./main { play }
@@ -83,7 +86,7 @@ test "a better spelling of the same town is then the one in use" {
     sam.send(adding_load(office.acme, home_from("saint louis mo", :friday)))
     expect rows_for(sam).has("Acme: St. Louis, MO → Springfield, MO, Friday, Dry van")
     expect_refusal(
-      office.max,
+      manager("Max"),
       "St louis, MO",
       "Saint Louis, MO",
       "St louis, MO is no longer in use.",
@@ -158,7 +161,7 @@ test "only a manager corrects a town, to a real one, and the same spelling chang
 test "of two managers who correct one town at the same moment, exactly one succeeds" {
   play(() => {
     office = office_with_tusla()
-    people = [copy office.meg, copy office.max]
+    people = [copy office.meg, manager("Max")]
     names: List<Town> = ["Tulsa, OK", "Owasso, OK"]
     simulate(only: [], () => {
       statuses = tasks.map_index(
@@ -195,7 +198,7 @@ test "a town of a sold trip or a sold load only becomes another once the trip is
   play(() => {
     office = office_with_tusla()
     (meg, dee) = (office.meg, office.dee)
-    sign(office.sue, office.tusla_trip, office.cask_load)
+    sign(office.sue, office.tulsa_trip, office.cask_load)
     town: Town = each("Tusla, OK", "Catoosa, OK", "Springfield, MO")
     name: Town = if town == "Tusla, OK" { "Tulsa, OK" } else { "Claremore, OK" }
     reason =
@@ -203,7 +206,7 @@ test "a town of a sold trip or a sold load only becomes another once the trip is
     expect_refusal(meg, town, name, reason)
     expect meg.send(correcting_town(town, town)) == town
 
-    release_trip(dee, office.tusla_trip)
+    release_trip(dee, office.tulsa_trip)
     expect meg.send(correcting_town(town, name)) == name
   })
 }
@@ -211,7 +214,7 @@ test "a town of a sold trip or a sold load only becomes another once the trip is
 test "a deal's towns can be respelled, which leaves the deal and its history as they were" {
   play(() => {
     office = office_with_tusla()
-    (meg, trip_id) = (office.meg, office.tusla_trip)
+    (meg, trip_id) = (office.meg, office.tulsa_trip)
     sign(office.sue, trip_id, office.cask_load)
     (deal, lines) = (deal_on(meg, trip_id), meg.send(Server.history.latest("")))
     _ = meg.send(correcting_town("Tusla, OK", "TusLa, OK"))
@@ -230,7 +233,7 @@ test "a town can join one that a deal has, and the pair that the deal relies on 
   play(() => {
     office = office_with_tusla()
     office.dee.send(pairing("Tulsa, OK", "Catoosa, OK", 150))
-    sign(office.sue, office.tusla_trip, office.cask_load)
+    sign(office.sue, office.tulsa_trip, office.cask_load)
     _ = office.meg.send(correcting_town("Tulsa, OK", "Tusla, OK"))
     expect pairs_for(office.sam) == ["Catoosa, OK and Tusla, OK: 14"]
     expect office.sam.send(Server.prospects.list()).totals.filled == 166
@@ -240,7 +243,7 @@ test "a town can join one that a deal has, and the pair that the deal relies on 
 test "of a sale and a correction of its town at the same moment, exactly one succeeds" {
   play(() => {
     office = office_with_tusla()
-    sale = selling(office.sue, office.tusla_trip, office.cask_load)
+    sale = selling(office.sue, office.tulsa_trip, office.cask_load)
     simulate(only: [], () => {
       are_done = tasks.map_index(2, i => {
         if i == 0 { return office.sue.post_call(sale).status() == 200 }
@@ -248,7 +251,7 @@ test "of a sale and a correction of its town at the same moment, exactly one suc
       })
 
       expect are_done[0] != are_done[1]
-      page = office.dee.send(Server.trips.one(office.tusla_trip))
+      page = office.dee.send(Server.trips.one(office.tulsa_trip))
       expect (page.sold is not none) == are_done[0]
       expect page.plan.lane.route.from == if are_done[0] { "Tusla, OK" } else { "Tulsa, OK" }
     })
@@ -258,8 +261,8 @@ test "of a sale and a correction of its town at the same moment, exactly one suc
 // ## Through the page
 
 // Opens the form, and picks the town from those that it offers.
-fn picking(manager: TestClient, town: Str) -> BrowserTab {
-  tab = manager.open_tab("/nearby")
+fn picking(corrector: TestClient, town: Str) -> BrowserTab {
+  tab = corrector.open_tab("/nearby")
   tab.click("Correct a town")
   tab.type("Town in use", town.first_bytes(3))
   tab.click(css("[role=option]", text: town))
@@ -350,8 +353,8 @@ test "a second manager is told that the town has gone, and a seller sees its new
     with test_tabs {
   play(() => {
     office = office_with_tusla()
-    (megs, maxs) = (picking(office.meg, "Tusla, OK"), picking(office.max, "Tusla, OK"))
-    sues = office.sue.open_tab("/sell/{office.tusla_trip}/{office.cask_load}")
+    (megs, maxs) = (picking(office.meg, "Tusla, OK"), picking(manager("Max"), "Tusla, OK"))
+    sues = office.sue.open_tab("/sell/{office.tulsa_trip}/{office.cask_load}")
     confirm(megs, "Tulsa, OK")
     wait(each(0s, 15s))
     confirm(maxs, "Tulsa, OK")
@@ -381,8 +384,8 @@ test "a sold trip's form that's open while its town is respelled is stopped once
     with test_tabs {
   play(() => {
     office = office_with_tusla()
-    sign(office.sue, office.tusla_trip, office.cask_load)
-    tab = office.dee.open_tab("/trips/{office.tusla_trip}")
+    sign(office.sue, office.tulsa_trip, office.cask_load)
+    tab = office.dee.open_tab("/trips/{office.tulsa_trip}")
     tab.click("Edit trip")
     tab.type("Miles", "182")
     _ = office.meg.send(correcting_town("Tusla, OK", "TusLa, OK"))

@@ -5,10 +5,15 @@ import server/scenarios { TestClient, becomes_true, kill, start, wait }
 import ../share/towns { Town }
 import ./account { joined, signed_in }
 import ./deals
-import ./helpers/examples { home_from, lane_between, listed_pair, memphis, nixa_pair, west_memphis_pair }
+import ./helpers/examples {
+  home_from, lane_between, listed_pair, memphis, nixa_pair, west_memphis_pair,
+}
 import ./helpers/office { dispatcher, office_with_pairs, open_office, salesperson }
 import ./helpers/readings { pairs_for, pairs_on, ranking_for, ranking_on }
-import ./helpers/requests { add_load, add_shipper, add_trip, adding_trip, correcting_pair, editing_trip, pairing, release_trip, selling, sign, unpairing }
+import ./helpers/requests {
+  add_load, add_shipper, add_trip, adding_trip, correcting_pair, editing_trip, pairing,
+  release_trip, selling, sign, unpairing,
+}
 import ./history
 import ./loads
 import ./main { play }
@@ -109,7 +114,7 @@ test "of two people who add one pair at the same moment, exactly one succeeds" {
 test "neither a pair nor a trip's miles can be changed so that a deal would remove none" {
   play(() => {
     office = office_with_pairs()
-    (dee, meg, trip_id) = (office.dee, office.meg, office.trip)
+    (dee, meg, trip_id) = (office.dee, office.meg, office.memphis_trip)
     sign(office.sam, trip_id, office.acme_load)
     for planner in [copy dee, copy meg] {
       expect planner.send(unpairing(west_memphis_pair())) fails e
@@ -136,7 +141,7 @@ test "a sale is refused if its miles or its load's towns have changed since the 
   play(() => {
     office = office_with_pairs()
     (dee, sam, load_id) = (office.dee, office.sam, office.acme_load)
-    priced = selling(sam, office.trip, load_id)
+    priced = selling(sam, office.memphis_trip, load_id)
     if each(true, false) {
       _ = dee.send(correcting_pair(west_memphis_pair(), each(8, 20)))
     } else {
@@ -147,7 +152,7 @@ test "a sale is refused if its miles or its load's towns have changed since the 
     }
 
     expect sam.send(priced) fails e and e.code == "changed_elsewhere"
-    sign(sam, office.trip, load_id)
+    sign(sam, office.memphis_trip, load_id)
   })
 }
 
@@ -155,7 +160,10 @@ test "of a sale and a removal of its pair at the same moment, exactly one succee
   play(() => {
     office = office_with_pairs()
     people = [copy office.sam, copy office.dee]
-    attempts = [selling(office.sam, office.trip, office.acme_load), unpairing(west_memphis_pair())]
+    attempts = [
+      selling(office.sam, office.memphis_trip, office.acme_load),
+      unpairing(west_memphis_pair()),
+    ]
     simulate(only: [], () => {
       statuses = tasks.map_index(2, i => people[i].post_call(attempts[i]).status())
       expect statuses == [200, 400] or statuses == [400, 200]
@@ -221,7 +229,7 @@ fn figures_for(viewer: TestClient) -> (Int, Int) {
 test "a deal from nearby towns shows both routes, and the history keeps them" with test_tabs {
   play(() => {
     office = office_with_pairs()
-    (dee, trip_id) = (office.dee, office.trip)
+    (dee, trip_id) = (office.dee, office.memphis_trip)
     load_line = "Load: West Memphis, AR → Nixa, MO"
     both: List<Text> = [
       "Trip: Memphis, TN → Springfield, MO",
@@ -271,11 +279,11 @@ test "a deal from nearby towns shows both routes, and the history keeps them" wi
 test "a deal between its trip's own towns shows one route" with test_tabs {
   play(() => {
     office = office_with_pairs()
-    expect not office.sue.open_tab("/sell/{office.trip}/{office.bolt_load}")
+    expect not office.sue.open_tab("/sell/{office.memphis_trip}/{office.bolt_load}")
       .screen()
       .contains("Load:")
-    sign(office.sue, office.trip, office.bolt_load)
-    for address in ["/deals", "/trips/{office.trip}"] {
+    sign(office.sue, office.memphis_trip, office.bolt_load)
+    for address in ["/deals", "/trips/{office.memphis_trip}"] {
       expect not office.sue.open_tab(address).screen().contains("Load:")
     }
   })
@@ -285,7 +293,7 @@ test "a seller whose miles change under them is stopped, and then sees the new o
     with test_tabs {
   play(() => {
     office = office_with_pairs()
-    tab = office.sam.open_tab("/sell/{office.trip}/{office.acme_load}")
+    tab = office.sam.open_tab("/sell/{office.memphis_trip}/{office.acme_load}")
     expect tab.is_visible("276 miles removed, 9 still empty")
     tab.type("Rate for each load, in dollars", "600")
     _ = office.dee.send(correcting_pair(west_memphis_pair(), 20))
@@ -301,9 +309,9 @@ test "a seller whose miles change under them is stopped, and then sees the new o
 test "the forms say whose deal is in the way" with test_tabs {
   play(() => {
     office = office_with_pairs()
-    sign(office.sam, office.trip, office.acme_load)
+    sign(office.sam, office.memphis_trip, office.acme_load)
     none_left = "The deal with Acme would then remove no empty miles."
-    tab = office.dee.open_tab("/trips/{office.trip}")
+    tab = office.dee.open_tab("/trips/{office.memphis_trip}")
     tab.click("Edit trip")
     tab.type("Miles", "9")
     tab.click("Save trip")
@@ -351,7 +359,7 @@ test "pairs don't chain, and a near miss may be from a nearby town" with test_ta
       lane_between("Springfield, MO", "West Memphis, AR"),
       home_from("West Memphis, AR", :wednesday),
     ] {
-      expect sign(office.sam, office.trip, add_load(office.sam, dune, lane)) fails e
+      expect sign(office.sam, office.memphis_trip, add_load(office.sam, dune, lane)) fails e
         and e.message.starts_with("This load doesn't match the trip.")
     }
 
@@ -384,15 +392,15 @@ test "a shipper's loads are placed to remove the most together" with test_tabs {
     tab.visit("/shippers/{office.acme}")
     expect tab.texts(css(".outlook"))
       == ["Would fill 276 empty miles", "Would fill 283 empty miles"]
-    tab.visit("/trips/{office.trip}")
+    tab.visit("/trips/{office.memphis_trip}")
     expect tab.texts(css(".offered")) == [
       "West Memphis, AR → Springfield, MO: 276 miles removed, 9 still empty",
       "Memphis, TN → Springfield, MO: 285 miles removed, 0 still empty",
       "West Memphis, AR → Nixa, MO: 264 miles removed, 21 still empty",
     ]
-    expect tab.attribute("Sign Acme", "href") == "/sell/{office.trip}/{office.acme_load}"
+    expect tab.attribute("Sign Acme", "href") == "/sell/{office.memphis_trip}/{office.acme_load}"
 
-    sign(office.sue, office.trip, office.bolt_load)
+    sign(office.sue, office.memphis_trip, office.bolt_load)
     list = office.sam.open_tab("/")
     expect ranking_on(list) == ["1 Acme 283", "– Cask 0"]
     expect list.texts(css(".loss")) == ["Lost 276 mi to Bolt", "Was #3. Lost 264 mi to Bolt"]
@@ -405,7 +413,7 @@ test "a trip that the ranking leaves out is offered the load that would remove t
     to_springfield = add_load(office.sue, office.cask, home_from("West Memphis, AR", :tuesday))
     _ = add_trip(office.dee, memphis(), 400, "14")
     _ = add_trip(office.dee, memphis(), 400, "15")
-    suitors = office.sue.send(Server.trips.one(office.trip)).suitors
+    suitors = office.sue.send(Server.trips.one(office.memphis_trip)).suitors
     expect suitors.first_where(it => it.name == "Cask")?.loads[0].id == to_springfield
   })
 }
@@ -453,7 +461,7 @@ test "a seller's other loads come most miles first, with the same towns once, un
     with test_tabs {
   play(() => {
     office = office_with_pairs()
-    (sam, address) = (office.sam, "/trips/{office.trip}")
+    (sam, address) = (office.sam, "/trips/{office.memphis_trip}")
     to_nixa = lane_between("Memphis, TN", "Nixa, MO")
     for lane in [to_nixa, memphis(), to_nixa, memphis(), home_from("Memphis, TN", :friday)] {
       _ = add_load(sam, office.acme, lane)
@@ -466,7 +474,7 @@ test "a seller's other loads come most miles first, with the same towns once, un
     ]
     expect office.meg.open_tab(address).count(css(".suitor .button")) == 5
     expect office.dee.open_tab(address).count(css(".suitor .button")) == 0
-    sign(office.sue, office.trip, office.bolt_load)
+    sign(office.sue, office.memphis_trip, office.bolt_load)
     expect office.meg.open_tab(address).count(css(".suitor .button")) == 0
   })
 }

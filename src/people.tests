@@ -4,7 +4,7 @@ import test_tabs { BrowserTab, css, open_tab }
 import server/scenarios { TestClient, anonymous, becomes_true, checkpoint, kill, start, wait }
 import ./account { join_by_form, joined_as, mailed_code, signed_in }
 import ./helpers/examples { Filler }
-import ./helpers/office { office_with_a_sale }
+import ./helpers/office { manager, office_with_a_sale }
 import ./helpers/requests { release_trip }
 import ./history
 import ./main { play }
@@ -158,7 +158,7 @@ test "a stranger who joins under a colleague's name gets no role until they're r
     tab.click("Make salesperson")
     expect tab.is_visible("dee@example.com already has the name Dee. Rename one of them first.")
     expect stranger.send(Server.account.me()).role is :waiting
-    release_trip(office.dee, office.sold_trip)
+    release_trip(office.dee, office.memphis_trip)
 
     rename_by_form(tab, "ortiz", "Dee Ortiz")
     tab.click("Change ortiz@example.com")
@@ -252,12 +252,12 @@ test "a withdrawn invitation frees its name" with scenarios {
 test "two managers give one name to two people at the same moment, and exactly one succeeds"
     with scenarios {
   play(() => {
-    office = office_with_a_sale()
+    (office, max) = (office_with_a_sale(), manager("Max"))
     renaming = Server.people.rename(id_of(office.meg, "Sam"), Edit.of("Sam", "Pat"))
     inviting = Server.people.invite("pat", "pat@example.com", :salesperson)
     simulate(only: [], () => {
       replies = tasks.map_index(2, i => {
-        if i == 0 { office.meg.post_call(renaming) } else { office.max.post_call(inviting) }
+        if i == 0 { office.meg.post_call(renaming) } else { max.post_call(inviting) }
       })
 
       expect replies.map(reply => reply.status()).sorted() == [200, 400]

@@ -1,9 +1,9 @@
 import calls { ExportCall, Seen }
 import test_tabs { BrowserTab, css }
 import server/scenarios { TestClient, wait }
-import ./account { sign_in_by_form, signed_in }
+import ./account { sign_in_by_form }
 import ./helpers/examples { march }
-import ./helpers/office { meg_the_manager, open_office, salesperson }
+import ./helpers/office { manager, open_office, salesperson }
 import ./helpers/readings { ranking_for }
 import ./helpers/requests { add_shipper, logging_call, sign }
 import ./main { play }
@@ -53,17 +53,16 @@ test "a shipper that says no leaves the list until a better call" {
 
 test "only its salesperson and managers read or log a shipper's calls, and a handover moves that" {
   play(() => {
-    (office, manager, (pat, pat_id)) =
-      (open_office(), signed_in("admin"), invited("Pat", :salesperson))
+    (office, (pat, pat_id)) = (open_office(), invited("Pat", :salesperson))
     office.sam.send(logging_call(office.acme, :spoke, "They'd pay 900."))
     reading = Server.phone_calls.list(office.acme)
-    expect manager.send(reading).size == 1
+    expect office.meg.send(reading).size == 1
     for other in [copy pat, copy office.dee] {
       expect other.send(reading).is_empty()
       expect other.send(logging_call(office.acme, :declined)) fails e and e.kind is :forbidden
     }
 
-    manager.send(Server.shippers.hand_over(office.acme, pat_id))
+    office.meg.send(Server.shippers.hand_over(office.acme, pat_id))
     expect pat.send(reading)[0].note == "They'd pay 900." and office.sam.send(reading).is_empty()
   })
 }
@@ -129,7 +128,8 @@ fn begin_call(tab: BrowserTab) {
 test "a planned call stays when another is logged, until its day is typed over or cleared"
     with test_tabs {
   play(() => {
-    (office, meg) = (open_office(), meg_the_manager())
+    office = open_office()
+    meg = office.meg
     office.sam.send(logging_call(office.acme, :spoke, next_call: march(5)))
     tab = meg.open_tab("/shippers/{office.acme}")
     begin_call(tab)
@@ -154,8 +154,8 @@ test "a planned call stays when another is logged, until its day is typed over o
 test "a due call is done once one is logged, and one that was planned meanwhile stays"
     with test_tabs {
   play(() => {
-    (office, meg) = (open_office(), meg_the_manager())
-    (sam, address) = (office.sam, "/shippers/{office.acme}")
+    office = open_office()
+    (meg, sam, address) = (office.meg, office.sam, "/shippers/{office.acme}")
     sam.send(logging_call(office.acme, :spoke, next_call: march(1)))
     expect sam.send(Server.shippers.to_call()).size == 1
     sams = sam.open_tab(address)
@@ -224,7 +224,7 @@ test "whatever happens while a call is written, only a change to its day drops o
 }
 
 fn check_next_call(first_plan: DaysAhead?, happenings: [Meanwhile]) {
-  (sam, meg) = (salesperson("Sam"), meg_the_manager())
+  (sam, meg) = (salesperson("Sam"), manager("Meg"))
   acme = add_shipper(sam, "Acme")
   var diary = Diary { plan: first_plan.map(ahead => 1 + ahead) }
   sam.send(logging_call(acme, :spoke, next_call: diary.plan.map(day => march(day))))

@@ -46,7 +46,7 @@ test "a rival's new place allows for a buyer that had said no coming back on the
 test "four salespeople sell one trip at the same moment, and exactly one succeeds" {
   play(() => {
     office = open_office()
-    sellers = ["Al", "Bea", "Cy", "Di"].map(name => salesperson(name))
+    sellers = [copy office.sam, copy office.sue, salesperson("Al"), salesperson("Bea")]
     attempts = List.filled_by(sellers.size, i => {
       shipper_id = add_shipper(sellers[i], ShipperName.of("Rival {i}") else panic("it's short"))
       selling(sellers[i], office.memphis_trip, add_load(sellers[i], shipper_id, memphis()))

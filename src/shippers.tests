@@ -4,7 +4,7 @@ import server/scenarios { TestClient, becomes_true, wait }
 import ./account { signed_in }
 import ./deals
 import ./helpers/examples { Filler, march }
-import ./helpers/office { dispatcher, meg_the_manager, office_with_a_sale, open_office, salesperson }
+import ./helpers/office { dispatcher, manager, office_with_a_sale, open_office, salesperson }
 import ./helpers/requests { add_shipper, logging_call, release_trip, selling, sign }
 import ./history
 import ./main { play }
@@ -153,8 +153,8 @@ const rename_refusal = "Acme has a deal, so its name can only be respelled. For 
 test "a shipper that has a deal can be respelled, and is only renamed after a release"
     with test_tabs {
   play(() => {
-    (office, meg) = (open_office(), meg_the_manager())
-    (dee, sam, trip_id) = (office.dee, office.sam, office.memphis_trip)
+    office = open_office()
+    (meg, dee, sam, trip_id) = (office.meg, office.dee, office.sam, office.memphis_trip)
     sign(sam, trip_id, office.acme_load)
     tab = (if each(true, false) { sam } else { meg }).open_tab("/shippers/{office.acme}")
     tab.click("Edit shipper")
@@ -181,7 +181,8 @@ test "a shipper that has a deal can be respelled, and is only renamed after a re
 test "a name that was typed before a sale is refused, and a shipper with no deal is renamed"
     with test_tabs {
   play(() => {
-    (office, meg) = (open_office(), meg_the_manager())
+    office = open_office()
+    meg = office.meg
     tab = office.sam.open_tab("/shippers/{office.acme}")
     tab.click("Edit shipper")
     tab.type("Company", "Zenith Steel")
@@ -216,7 +217,8 @@ test "a shipper keeps its name until the last of its trips is released, trial or
 
 test "a renaming at the moment of a sale is saved before it, or not at all" {
   play(() => {
-    (office, meg) = (open_office(), meg_the_manager())
+    office = open_office()
+    meg = office.meg
     edit_name = Edit.of(Details { name: "Acme" }, Details { name: "Zenith Steel" })
     renaming = Server.shippers.change(office.acme, edit_name)
     sale = selling(meg, office.memphis_trip, office.acme_load)
@@ -248,7 +250,7 @@ test "the managers get a leaver's due calls, in one list with their own, until a
     with test_tabs {
   play(() => {
     office = office_with_a_sale()
-    (meg, max, sam, sue) = (office.meg, office.max, office.sam, office.sue)
+    (meg, max, sam, sue) = (office.meg, manager("Max"), office.sam, office.sue)
     plan_call(meg, add_shipper(meg, "Elm"), 2)
     cedar = add_shipper(sue, "Cedar")
     plan_call(sue, cedar, 1)
@@ -271,7 +273,7 @@ test "the managers get a leaver's due calls, in one list with their own, until a
 test "the managers have a salesperson's due calls for as long as he's a dispatcher" with test_tabs {
   play(() => {
     office = office_with_a_sale()
-    (meg, max, sam) = (office.meg, office.max, office.sam)
+    (meg, max, sam) = (office.meg, manager("Max"), office.sam)
     plan_call(sam, office.acme, 1)
     already_open = max.open_tab("/")
 

@@ -2,11 +2,14 @@ import calls { ExportCall }
 import tasks
 import test_tabs { BrowserTab, css }
 import server/scenarios { TestClient, anonymous, becomes_true, kill, start, wait }
-import ./account { joined, signed_in }
+import ./account { joined }
 import ./helpers/examples { Filler, home_from, memphis, monday_memphis, tulsa }
-import ./helpers/office { SmallOffice, dispatcher, office_with_a_sale, open_office, salesperson }
+import ./helpers/office { Office, dispatcher, office_with_a_sale, open_office, salesperson }
 import ./helpers/readings { plan_of }
-import ./helpers/requests { add_load, add_shipper, add_trip, adding_trip, ask_for_release, editing_trip, removing_trip, selling, sign }
+import ./helpers/requests {
+  add_load, add_shipper, add_trip, adding_trip, ask_for_release, editing_trip, removing_trip,
+  selling, sign,
+}
 import ./history
 import ./main { play }
 
@@ -251,7 +254,7 @@ const truck_refusal = "Only a dispatcher can change the truck of a trip that has
 test "a manager can correct a sold trip's miles, but can't free its truck" {
   play(() => {
     office = office_with_a_sale()
-    (meg, id) = (office.meg, office.sold_trip)
+    (meg, id) = (office.meg, office.memphis_trip)
     swap = editing_trip(meg, id, miles: 290, truck: each<Truck>("99", "#12", "12 "))
     expect meg.send(swap) fails e and e.message == truck_refusal
     expect plan_of(meg, id) == Plan { lane: monday_memphis(), miles: 285, truck: "12" }
@@ -267,7 +270,7 @@ test "a dispatcher changes a sold trip's truck, the history says so, and the dea
     with test_tabs {
   play(() => {
     office = office_with_a_sale()
-    (dee, sam, id) = (office.dee, office.sam, office.sold_trip)
+    (dee, sam, id) = (office.dee, office.sam, office.memphis_trip)
     ask_for_release(sam, id, "Slow to pay.")
     sold = dee.send(Server.trips.one(id)).sold
     tab = dee.open_tab("/trips/{id}")
@@ -289,7 +292,7 @@ test "a dispatcher changes a sold trip's truck, the history says so, and the dea
 test "a sold trip can't be given a truck that has another trip that day, and no line is added" {
   play(() => {
     office = office_with_a_sale()
-    (dee, id) = (office.dee, office.sold_trip)
+    (dee, id) = (office.dee, office.memphis_trip)
     dee.send(adding_trip(monday_memphis(), 285, "14"))
     expect dee.send(editing_trip(dee, id, truck: "#14")) fails e
       and e.message == "Truck 14 already comes home empty on Monday, from Memphis, TN."
@@ -306,7 +309,7 @@ test "a manager's form offers the truck of an open trip, and not of a sold one" 
     tab.click("Save trip")
     expect tab.texts(css(".stats dd")) == ["Monday", "Dry van", "285", "15"]
 
-    tab.visit("/trips/{office.sold_trip}")
+    tab.visit("/trips/{office.memphis_trip}")
     tab.click("Edit trip")
     expect tab.texts(css("dialog label")) == ["Miles"]
     expect tab.is_visible("It has truck 12, which only a dispatcher can change.")
@@ -318,7 +321,7 @@ test "a manager's form offers the truck of an open trip, and not of a sold one" 
 }
 
 // Meg types this truck and 290 miles for truck 14's trip, which Sue then sells.
-fn edit_during_sale(office: SmallOffice, truck: Str) -> (BrowserTab, Text) {
+fn edit_during_sale(office: Office, truck: Str) -> (BrowserTab, Text) {
   id = add_trip(office.dee, monday_memphis(), 285, "14")
   load_id = add_load(office.sue, add_shipper(office.sue, "Birch"), monday_memphis())
   tab = office.meg.open_tab("/trips/{id}")
@@ -362,19 +365,19 @@ test "a truck's field that was blank when the trip was sold doesn't stop a manag
 
 test "a manager's change of truck at the moment of a sale is saved before it, or not at all" {
   play(() => {
-    (office, manager) = (open_office(), signed_in("admin"))
-    id = office.memphis_trip
-    swap = editing_trip(manager, id, truck: "99")
+    office = open_office()
+    (meg, id) = (office.meg, office.memphis_trip)
+    swap = editing_trip(meg, id, truck: "99")
     sale = selling(office.sam, id, office.acme_load)
     simulate(only: [], () => {
       statuses = tasks.map_index(2, i => {
-        if i == 0 { manager.post_call(swap).status() } else { office.sam.post_call(sale).status() }
+        if i == 0 { meg.post_call(swap).status() } else { office.sam.post_call(sale).status() }
       })
 
-      truck = plan_of(manager, id).truck
+      truck = plan_of(meg, id).truck
       expect (statuses == [200, 200] and truck == "99")
         or (statuses == [403, 200] and truck == "12")
-      expect manager.send(Server.history.of_trip(id)).size == 1
+      expect meg.send(Server.history.of_trip(id)).size == 1
     })
   })
 }
