@@ -14,7 +14,7 @@ import ./helpers/office { dispatcher }
 import ./helpers/readings { newest_load, pairs_for }
 import ./helpers/requests {
   add_shipper, adding_load, adding_trip, correcting_pair, correcting_town, editing_trip,
-  logging_call, pairing, releasing, removing_trip, unpairing,
+  logging_call, pairing, releasing, removing_trip, renaming_shipper, unpairing,
 }
 import ./history
 import ./loads { ListedLoad }
@@ -457,8 +457,7 @@ fn Run.rename_shipper(edit self, who: Person, at: Int, pick: Int) {
     "{shipper.name}x",
   ]
   name = ShipperName.of(choices[pick % choices.size]) else panic("it's short")
-  saved = @clients[0].send(Server.shippers.one(shipper.id)).shipper.details
-  call = Server.shippers.change(shipper.id, Edit.of(saved, Details { ..saved, name }))
+  call = renaming_shipper(@clients[0], shipper.id, name)
   if @tries(who, call, @model.works_on(who, shipper.id), @model.can_rename(shipper, name)) {
     @model.shippers[at].name = name
   }

@@ -1,22 +1,16 @@
 // What the search boxes of the tables find.
 import test_tabs { BrowserTab, css }
-import server/scenarios { wait }
+import server/scenarios
 import ../share/lanes { Trailer, Weekday }
 import ../share/statuses { Stage }
 import ./helpers/examples { home_from }
 import ./helpers/office { dispatcher, open_office, salesperson }
+import ./helpers/readings { found_by }
 import ./helpers/requests { add_load, add_shipper, add_trip, sign }
 import ./main { play }
 import ./state { Miles }
 
 with scenarios
-
-// Gives the shippers whose rows are left.
-fn found_by(tab: BrowserTab, words: Str) -> List<Text> {
-  tab.type(css("input[type=search]"), words)
-  wait(1s)
-  tab.texts(css("tbody .row-link"))
-}
 
 test "prospects are found by their trips and miles, and not by a trip's address" with test_tabs {
   play(() => {

@@ -418,6 +418,14 @@ test "none of an edit that moves a trip is saved once it's sold, however late th
   })
 }
 
+test "the refusal to move a sold trip has the code that open pages know it by" {
+  play(() => {
+    Office { dee, memphis_trip, .. } = office_with_a_sale()
+    expect dee.send(editing_trip(dee, memphis_trip, lane: tulsa())) fails e
+      and e.code == "trip_sold"
+  })
+}
+
 test "an edit of only the miles is saved though the trip has just been sold" with test_tabs {
   play(() => {
     office = open_office()

@@ -1,6 +1,6 @@
 // What the scenes read back.
 import test_tabs { BrowserTab, css }
-import server/scenarios { TestClient }
+import server/scenarios { TestClient, wait }
 import ../deals { Deal }
 import ../loads
 import ../nearby
@@ -42,4 +42,11 @@ pub fn ranking_on(tab: BrowserTab) -> List<Text> {
 pub fn pairs_on(tab: BrowserTab) -> List<Text> {
   (towns, miles) = (tab.texts(css(".towns")), tab.texts(css(".distance")))
   List.filled_by(towns.size, i => "{towns[i]}: {miles[i]}")
+}
+
+// Searches the screen's table, and gives the shippers whose rows are left.
+pub fn found_by(tab: BrowserTab, words: Str) -> List<Text> {
+  tab.type(css("input[type=search]"), words)
+  wait(1s)
+  tab.texts(css("tbody .row-link"))
 }

@@ -59,6 +59,11 @@ pub fn add_shipper(seller: TestClient, name: ShipperName) -> Text {
   seller.send(Server.shippers.add(Details { name }))
 }
 
+pub fn renaming_shipper(viewer: TestClient, id: Str, name: ShipperName) -> ExportCall<Details> {
+  seen = viewer.send(Server.shippers.one(id)).shipper.details
+  Server.shippers.change(id, Edit.of(seen, Details { ..seen, name }))
+}
+
 pub fn adding_load(shipper_id: Str, lane: Lane) -> ExportCall<()> {
   Lane { route, weekday, trailer } = lane
   Server.loads.add(shipper_id, NewLoads { route, weekdays: [weekday], trailer })
