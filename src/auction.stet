@@ -1,10 +1,10 @@
 // Searches for the way of putting loads on trips that removes the most miles, by the Hungarian
-// method. None of this is proved, so matching.pair_up checks each answer.
+// method. None of this is proved, so placing.best checks each answer.
 //
 // The trips bid for the loads, one trip at a time. Each load has a price in miles, which is 0 until
 // trips compete for it, and each trip carries a load that's worth the most to it after its price.
 // A new trip may take a load from another, which then takes a third's, and so on.
-import ./matching { Pair }
+import ./placing { Placement }
 
 // The miles that one load would remove from each trip, with 0 where it doesn't match.
 pub type Gains = List<u16>
@@ -39,18 +39,20 @@ pub fn run(gains: [Gains], bidders: [Bidder]) -> Auction {
 }
 
 // These are in the order of their loads.
-pub fn Auction.pairs(self) -> List<Pair> {
-  var pairs = List<Pair>()
+pub fn Auction.placements(self) -> List<Placement> {
+  var placements = List<Placement>()
   for lot in @lots {
-    for at, carrier in lot.carriers { pairs.push(Pair { load: lot.loads[at], trip: carrier.trip }) }
+    for at, carrier in lot.carriers {
+      placements.push(Placement { load: lot.loads[at], trip: carrier.trip })
+    }
   }
 
-  pairs.sorted_by(pair => pair.load)
+  placements.sorted_by(it => it.load)
 }
 
-pub fn Auction.miles(self) -> Int { @pairs().sum(pair => Int(@gains[pair.load][pair.trip])) }
+pub fn Auction.miles(self) -> Int { @placements().sum(it => Int(@gains[it.load][it.trip])) }
 
-// Splits the miles of each pair between its load, which gets its price, and its trip.
+// Splits the miles of each placement between its load, which gets its price, and its trip.
 pub fn Auction.shares(self, trip_count: Size) -> (List<Int>, List<Int>) {
   var of_loads = List.filled(@gains.size, 0), of_trips = List.filled(trip_count, 0)
   for lot in @lots {

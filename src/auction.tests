@@ -33,15 +33,15 @@ fn most_miles(gains: [Gains], bidders: [Bidder]) -> Int {
   most
 }
 
-test "no other pairing removes more miles" (seed: u32) {
+test "no other placing removes more miles" (seed: u32) {
   var dice = random.new(seed)
   for _ in 0..20 {
     (gains, bidders) = some_auction(edit dice, 6)
-    pairs = run(gains, bidders).pairs()
-    expect pairs.all(pair => gains[pair.load][pair.trip] > 0)
-    expect Set.of(pairs.map(it => it.load)).size == pairs.size
-    expect Set.of(pairs.map(it => it.trip)).size == pairs.size
-    expect pairs.sum(pair => Int(gains[pair.load][pair.trip])) == most_miles(gains, bidders)
+    placements = run(gains, bidders).placements()
+    expect placements.all(it => gains[it.load][it.trip] > 0)
+    expect Set.of(placements.map(it => it.load)).size == placements.size
+    expect Set.of(placements.map(it => it.trip)).size == placements.size
+    expect placements.sum(it => Int(gains[it.load][it.trip])) == most_miles(gains, bidders)
   }
 }
 
@@ -59,12 +59,12 @@ test "another trip is a gain exactly when the loads could then remove more miles
 
 test "a load gives up its best trip to one that has no other" {
   bidders = [Bidder { trip: 1, lane: 1 }, Bidder { trip: 0, lane: 0 }]
-  expect run([[285, 283], [276, 0]], bidders).pairs()
-    == [Pair { load: 0, trip: 1 }, Pair { load: 1, trip: 0 }]
+  expect run([[285, 283], [276, 0]], bidders).placements()
+    == [Placement { load: 0, trip: 1 }, Placement { load: 1, trip: 0 }]
 }
 
 test "in one lane, the first load gets the longest trip, and the first of two that tie" {
   bidders = [2, 0, 1].map(trip => Bidder { trip, lane: 0 })
-  expect run([[100, 100, 250], [100, 100, 250]], bidders).pairs()
-    == [Pair { load: 0, trip: 2 }, Pair { load: 1, trip: 0 }]
+  expect run([[100, 100, 250], [100, 100, 250]], bidders).placements()
+    == [Placement { load: 0, trip: 2 }, Placement { load: 1, trip: 0 }]
 }

@@ -1,7 +1,5 @@
-import random
 import ../share/lanes { Route }
-import ./board { Board }
-import ./helpers/examples { SomeLane, home_from, lane_between, memphis, nearby_of }
+import ./helpers/examples { home_from, lane_between, memphis, nearby_of }
 
 fn around_memphis() -> Nearby {
   nearby_of([
@@ -67,35 +65,4 @@ test "a near miss is off in just one way" {
   expect near_miss(nearby, Lane { ..load, route: load.route.reversed() }, trip) == :direction
   expect near_miss(nearby, Lane { ..load, weekday: :monday, trailer: :tanker }, trip) is none
   expect near_miss(nearby, home_from("Tulsa, OK", :tuesday), trip) is none
-}
-
-// Tries every way of putting the loads on the trips.
-fn most_miles(loads: [SomeLane], trips: [(SomeLane, Miles)]) -> Int {
-  load = loads.first() else return 0
-  var most = most_miles(loads[1..], trips)
-  for at, (lane, miles) in trips {
-    if lane == load {
-      most = max(most, miles + most_miles(loads[1..], trips[..at] + trips[at + 1..]))
-    }
-  }
-
-  most
-}
-
-type FewLoads = List<SomeLane> where it.size <= 6
-type FewTrips = List<(SomeLane, Miles)> where it.size <= 6
-
-test "no other pairing removes more miles" (loads: FewLoads, trips: FewTrips) {
-  free = loads.map(load => FreeLoad { id: "", lane: load.lane() })
-  open = trips.map(((lane, miles)) => OpenTrip { id: "", lane: lane.lane(), miles })
-  board = Board(open, nearby_of([]))
-  expect pair_up(board.gains(free), board.bidders).sum(pair => open[pair.trip].miles)
-    == most_miles(loads, trips)
-}
-
-// pair_up panics unless the shares show that its answer is a best one.
-test "the auction's answer passes the check, with too many loads to try every way" (seed: u32) {
-  var dice = random.new(seed)
-  (gains, bidders) = auction.some_auction(edit dice, 60)
-  expect pair_up(gains, bidders) == auction.run(gains, bidders).pairs()
 }

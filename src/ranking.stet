@@ -5,7 +5,9 @@ import ../share/lanes { Weekday }
 import ./board
 import ./board { Board }
 import ./matching
-import ./matching { FreeLoad, OpenTrip, Pair }
+import ./matching { FreeLoad, OpenTrip }
+import ./placing
+import ./placing { Placement }
 import ./state { Nearby }
 
 pub data Candidate { shipper_id: Text, loads: List<FreeLoad> }
@@ -24,11 +26,11 @@ pub fn standing(candidate: Candidate, open: Board) -> Standing {
 
   (loads, trips) = (candidate.loads, open.trips)
   gains = open.gains(loads)
-  pairs = matching.pair_up(gains, open.bidders)
-  fills = pairs.map(pair => Fill {
-    load: loads[pair.load],
-    trip: trips[pair.trip],
-    miles: matching.gain_of(pair, gains),
+  placements = placing.best(gains, open.bidders)
+  fills = placements.map(it => Fill {
+    load: loads[it.load],
+    trip: trips[it.trip],
+    miles: placing.gain_of(it, gains),
   })
 
   miles = fills.sum(fill => fill.miles)
@@ -37,7 +39,7 @@ pub fn standing(candidate: Candidate, open: Board) -> Standing {
       miles_of(other) <= miles
     }
   } by {
-    beats_plan(loads, trips, open.nearby, gains, pairs, other)
+    beats_plan(loads, trips, open.nearby, gains, placements, other)
   }
 
   Standing { shipper_id: candidate.shipper_id, fills, miles }
