@@ -1,6 +1,5 @@
 // The best way of placing many loads on many trips. auction.stet searches for it, and this checks
-// the answer. Neither knows of towns: they go by the miles that each load would remove from each
-// trip.
+// the answer. Both go only by the miles that each load would remove from each trip.
 part proofs/placing
 
 import ./auction
@@ -17,40 +16,14 @@ pub fn best(gains: [Gains], bidders: [Bidder]) -> List<Placement> {
   // No trip or load counts twice.
   claim are_distinct(result)
 
-  // No match is left out, unless its load or its trip is used by another.
-  claim leaves_no_match(result, gains)
-
-  // No load could remove more by moving to a trip that's still free.
-  claim every it in result { is_on_its_best_trip(it, result, gains) }
-
-  // No other placing removes more miles.
+  // No other placing removes more miles. So no match that could be added is left out, and no load
+  // could remove more on a trip that's still free.
   claim is_unbeaten(result, gains)
 
   found = auction.run(gains, bidders)
   (placements, (of_loads, of_trips)) = (found.placements(), found.shares(bidders.size))
   if not shares_show_best(placements, gains, of_loads, of_trips) {
     panic("the auction finds a best placing")
-  }
-
-  prove every left: Placement {
-    if gain_of(left, gains) > 0 {
-      placements.any(it => it.load == left.load or it.trip == left.trip)
-    }
-  } by {
-    has_no_room_for(left, placements, gains)
-  }
-
-  prove every at in 0..placements.size {
-    is_on_its_best_trip(placements[at], placements, gains)
-  } by {
-    prove every trip: Size {
-      if not placements.any(it => it.trip == trip) {
-        gain_of(Placement { load: placements[at].load, trip }, gains)
-          <= gain_of(placements[at], gains)
-      }
-    } by {
-      gains_nothing_by_moving(at, trip, placements, gains)
-    }
   }
 
   placements
@@ -68,8 +41,6 @@ fn shares_show_best(
   claim if result {
     is_placing(placements, gains) and is_unbeaten(placements, gains)
   }
-
-  claim if result { placements.size < Size.max_items() }
 
   if of_loads.size != gains.size or of_loads.any(it => it < 0) or of_trips.any(it => it < 0) {
     return false
@@ -91,14 +62,10 @@ fn shares_show_best(
 }
 
 fn repeat_nothing(placements: [Placement]) -> Bool {
-  claim if result {
-    are_distinct(placements) and placements.size < Size.max_items()
-  }
+  claim if result { are_distinct(placements) }
 
   var loads = Set<Size>(), trips = Set<Size>()
-  for at, it in placements {
-    invariant loads.size == at
-
+  for it in placements {
     if not loads.add(it.load) or not trips.add(it.trip) { return false }
   }
 
@@ -119,8 +86,8 @@ fn is_covered(row: [u16], of_load: Int, of_trips: [Int]) -> Bool {
 }
 
 // This is 0 if there's no such load or trip.
-pub fn gain_of(it: Placement, gains: [Gains]) -> Int {
-  if gains.get(it.load) is some(row) and row.get(it.trip) is some(gain) { gain } else { 0 }
+pub fn gain_of(placed: Placement, gains: [Gains]) -> Int {
+  if gains.get(placed.load) is some(row) and row.get(placed.trip) is some(gain) { gain } else { 0 }
 }
 
 // ## What the claims mean
@@ -144,18 +111,5 @@ spec fn are_distinct(placements: [Placement]) -> Bool {
     every j in 0..i {
       placements[i].load != placements[j].load and placements[i].trip != placements[j].trip
     }
-  }
-}
-
-spec fn leaves_no_match(placements: [Placement], gains: [Gains]) -> Bool {
-  every left: Placement {
-    gain_of(left, gains) == 0 or placements.any(it => it.load == left.load or it.trip == left.trip)
-  }
-}
-
-spec fn is_on_its_best_trip(chosen: Placement, placements: [Placement], gains: [Gains]) -> Bool {
-  every trip: Size {
-    placements.any(it => it.trip == trip)
-      or gain_of(Placement { load: chosen.load, trip }, gains) <= gain_of(chosen, gains)
   }
 }

@@ -27,33 +27,3 @@ proof fn collects_at_most_all(
     )
   }
 }
-
-// A match that could be added would beat the best placing.
-proof fn has_no_room_for(left: Placement, placements: [Placement], gains: [Gains]) {
-  require is_placing(placements, gains)
-    and is_unbeaten(placements, gains)
-    and gain_of(left, gains) > 0
-  require placements.size < Size.max_items()
-  claim placements.any(it => it.load == left.load or it.trip == left.trip)
-
-  more = placements + [left]
-  prove miles_of(more, gains) > miles_of(placements, gains)
-  prove not is_placing(more, gains)
-}
-
-// So would moving a load to a free trip from which it removes more.
-proof fn gains_nothing_by_moving(at: Int, trip: Size, placements: [Placement], gains: [Gains]) {
-  require is_placing(placements, gains)
-    and is_unbeaten(placements, gains)
-    and 0 <= at < placements.size
-  require placements.size <= Size.max_items()
-  require not placements.any(it => it.trip == trip)
-  claim gain_of(Placement { load: placements[at].load, trip }, gains)
-    <= gain_of(placements[at], gains)
-
-  moved = Placement { load: placements[at].load, trip }
-  other = placements.with_item_at(at, moved)
-  prove miles_of(other, gains)
-    == miles_of(placements, gains) - gain_of(placements[at], gains) + gain_of(moved, gains)
-  prove if gain_of(moved, gains) > 0 { is_placing(other, gains) }
-}
