@@ -9,7 +9,10 @@ import ./deals
 import ./helpers/examples { home_from, listed_pair, memphis, tulsa }
 import ./helpers/office { Office, dispatcher, open_office, salesperson }
 import ./helpers/readings { deal_on }
-import ./helpers/requests { add_load, add_shipper, add_trip, adding_trip, ask_for_release, correcting_pair, editing_trip, logging_call, pairing, release_trip, removing_trip, sign, unpairing }
+import ./helpers/requests {
+  add_load, add_shipper, add_trip, adding_trip, ask_for_release, correcting_pair, editing_trip,
+  logging_call, pairing, release_trip, removing_trip, sign, unpairing,
+}
 import ./loads { ListedLoad }
 import ./main { play }
 import ./people { invited }

@@ -4,14 +4,14 @@ import ../share/lanes { Lane, Route }
 import ../share/towns { Town }
 import ./auction { Bidder, Gains }
 import ./matching
-import ./matching { FreeLoad, OpenTrip }
+import ./matching { FreeLoad, TripToFill }
 import ./state { Nearby }
 
 // For each town, the empty miles between it and one end of each trip, where a load could use it.
 type Runs = Map<Town, List<u8?>>
 
 pub type Board {
-  pub readonly trips: List<OpenTrip>,
+  pub readonly trips: List<TripToFill>,
   pub readonly nearby: Nearby,
   pub readonly bidders: List<Bidder>,  // The longest trip is first.
   to_pickups: Runs,
@@ -20,7 +20,7 @@ pub type Board {
   claim are_runs_from(@to_pickups, @trips.map(trip => trip.lane.route), @nearby)
   claim are_runs_from(@from_deliveries, @trips.map(trip => trip.lane.route.reversed()), @nearby)
 
-pub fn Board.new(trips: [OpenTrip], nearby: Nearby) -> Board {
+pub fn Board.new(trips: [TripToFill], nearby: Nearby) -> Board {
   claim result.trips == trips and identical(result.nearby, nearby)
 
   Board {
@@ -41,7 +41,7 @@ pub fn Board.gains(self, loads: [FreeLoad]) -> List<Gains> {
 }
 
 // Gives a trip from which the load would remove the most, or none if it matches no trip.
-pub fn Board.best_trip_for(self, load: Lane) -> OpenTrip? {
+pub fn Board.best_trip_for(self, load: Lane) -> TripToFill? {
   claim if result is some(best) {
     most = matching.removable(@nearby, load, best.lane, best.miles)
     @trips.has(best) and most > 0 and every trip in @trips {
@@ -73,7 +73,7 @@ fn Board.gains_of(self, load: Lane) -> Gains {
   gains
 }
 
-fn longest_first(trips: [OpenTrip]) -> List<Bidder> {
+fn longest_first(trips: [TripToFill]) -> List<Bidder> {
   var lanes = Map<Lane, Size>(), bidders = List<Bidder>()
   for at, trip in trips {
     bidders.push(Bidder { trip: at, lane: lanes.get_or_insert(trip.lane, at) })
@@ -140,7 +140,7 @@ fn note_run(edit runs: Runs, trip_count: Size, at: Size, town: Town, miles: u8) 
 
 // ## What the claims mean
 
-pub spec fn are_gains_of(row: [u16], load: Lane, trips: [OpenTrip], nearby: Nearby) -> Bool {
+pub spec fn are_gains_of(row: [u16], load: Lane, trips: [TripToFill], nearby: Nearby) -> Bool {
   row.size == trips.size and every at, trip in trips {
     row[at] == matching.removable(nearby, load, trip.lane, trip.miles)
   }

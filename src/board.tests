@@ -21,7 +21,7 @@ test "the board gives each load just the miles that a sale would" (seed: u32) {
     (route.from, route.to, PairMiles(1 + dice.below(150)))
   }))
 
-  trips = List.filled_by(dice.below(8), at => OpenTrip {
+  trips = List.filled_by(dice.below(8), at => TripToFill {
     id: "{at}",
     lane: some_lane(edit dice),
     miles: 1 + dice.below(400),

@@ -6,7 +6,10 @@ import ./deals
 import ./helpers/examples { home_from, lane_between }
 import ./helpers/office { manager, office_with_tusla }
 import ./helpers/readings { deal_on, pairs_for, pairs_on, ranking_for, ranking_on }
-import ./helpers/requests { add_load, add_trip, adding_load, correcting_town, pairing, release_trip, removing_trip, selling, sign }
+import ./helpers/requests {
+  add_load, add_trip, adding_load, correcting_town, pairing, release_trip, removing_trip, selling,
+  sign,
+}
 import ./history
 import ./loads { ListedLoad }
 import ./main { play }

@@ -2,7 +2,7 @@
 // dropped.
 import ./auction
 import ./board { Board }
-import ./matching { FreeLoad, OpenTrip }
+import ./matching { FreeLoad, TripToFill }
 import ./ranking { Market }
 import ./state { State }
 
@@ -11,7 +11,7 @@ const lately = 168h
 // `was_place` is where it would be if none of the recent sales had been made.
 pub data Loss { miles: Int, buyers: List<Text>, was_place: Int? }
 
-data RecentSale { trip: OpenTrip, shipper_id: Text, shipper: Text, load: FreeLoad }
+data RecentSale { trip: TripToFill, shipper_id: Text, shipper: Text, load: FreeLoad }
 
 // Gives the loss of each candidate that has had one, by its id.
 pub fn recent(db: State, for_sale: Market, now: Moment) -> Map<Text, Loss> {
@@ -60,7 +60,7 @@ fn sales_since(db: State, since: Moment) -> List<RecentSale> {
   rows.map(((id, sale)) => {
     trip = db.trips.get(id) else panic("a sold trip isn't removed")
     RecentSale {
-      trip: OpenTrip { id, lane: trip.lane, miles: trip.miles },
+      trip: TripToFill(id, trip),
       shipper_id: sale.shipper_id,
       shipper: db.shipper_name(sale.shipper_id),
       load: FreeLoad { id: sale.load_id, lane: db.load_lane(sale) },

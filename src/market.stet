@@ -1,5 +1,5 @@
 // Reads what's for sale, and who might buy it, out of the store.
-import ./matching { FreeLoad, OpenTrip }
+import ./matching { FreeLoad, TripToFill }
 import ./ranking { Candidate, Market }
 import ./state { State }
 
@@ -15,11 +15,11 @@ pub fn current(db: State) -> Market {
   }
 }
 
-pub fn open_trips(db: State) -> List<OpenTrip> {
+pub fn open_trips(db: State) -> List<TripToFill> {
   claim are_the_open_trips(result, db)
 
   unsold = db.trips.all().to_list().filter(((id, _)) => not db.sales.has(id))
-  unsold.map(((id, trip)) => OpenTrip { id, lane: trip.lane, miles: trip.miles })
+  unsold.map(((id, trip)) => TripToFill(id, trip))
 }
 
 pub fn candidate(db: State, shipper_id: Str) -> Candidate {
@@ -64,7 +64,7 @@ pub spec fn is_willing(db: State, shipper_id: Str) -> Bool {
 }
 
 // Whether it's unsold, and has the lane and the miles that are saved.
-pub spec fn is_open(db: State, trip: OpenTrip) -> Bool {
+pub spec fn is_open(db: State, trip: TripToFill) -> Bool {
   db.trips.row(trip.id) is some(saved)
     and saved.lane == trip.lane
     and saved.miles == trip.miles
@@ -83,12 +83,12 @@ pub spec fn has_trip(db: State, load_id: Str) -> Bool {
   db.sales.rows_with(it => it.load, load_id).size() > 0
 }
 
-pub spec fn are_the_open_trips(trips: [OpenTrip], db: State) -> Bool {
+pub spec fn are_the_open_trips(trips: [TripToFill], db: State) -> Bool {
   opaque
 
   trips.all_distinct(trip => trip.id)
     and (every trip in trips { is_open(db, trip) })
-    and every trip: OpenTrip {
+    and every trip: TripToFill {
       if is_open(db, trip) { trips.has(trip) }
     }
 }

@@ -12,11 +12,16 @@ import ./deals
 import ./helpers/examples { SomeLane, listed_pair }
 import ./helpers/office { dispatcher }
 import ./helpers/readings { newest_load, pairs_for }
-import ./helpers/requests { add_shipper, adding_load, adding_trip, correcting_pair, correcting_town, editing_trip, logging_call, pairing, releasing, removing_trip, renaming_shipper, unpairing }
+import ./helpers/requests {
+  add_shipper, adding_load, adding_trip, correcting_pair, correcting_town, editing_trip,
+  logging_call, pairing, releasing, removing_trip, renaming_shipper, unpairing,
+}
 import ./history
 import ./loads { ListedLoad }
 import ./main { play }
-import ./model { Model, ModelLoad, ModelPair, ModelSale, ModelShipper, ModelSwap, ModelTrip, Person }
+import ./model {
+  Model, ModelLoad, ModelPair, ModelSale, ModelShipper, ModelSwap, ModelTrip, Person,
+}
 import ./outlooks { Outlook }
 import ./people { invited }
 import ./phone_calls

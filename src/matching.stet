@@ -1,12 +1,17 @@
 // Whether one load fits one trip. The only table that this reads is that of the nearby towns.
 import ../share/lanes { Haul, Lane }
 import ../share/towns { Town }
-import ./state { Miles, Nearby, TownPair }
+import ./state { Miles, Nearby, TownPair, Trip }
 
-// A trip that hasn't been sold.
-pub data OpenTrip { id: Text, lane: Lane, miles: Miles }
+// A trip that loads are tried on. It's usually open, but may be a sold one, for asking who could
+// fill it if it were released.
+pub data TripToFill { id: Text, lane: Lane, miles: Miles }
 
-// A load that hasn't been sold onto a trip.
+pub fn TripToFill.new(id: Str, trip: Trip) -> TripToFill {
+  TripToFill { id, lane: trip.lane, miles: trip.miles }
+}
+
+// A load that's unsold, or that such a release would free.
 pub data FreeLoad { id: Text, lane: Lane }
 
 // How many of a trip's empty miles a load would remove. It's 0 if the load doesn't match.
@@ -61,7 +66,7 @@ pub spec fn empty_run(nearby: Nearby, one: Town, other: Town) -> Int? {
   0
 }
 
-pub fn matches(nearby: Nearby, load: Lane, trip: OpenTrip) -> Bool {
+pub fn matches(nearby: Nearby, load: Lane, trip: TripToFill) -> Bool {
   claim result == (removable(nearby, load, trip.lane, trip.miles) > 0)
 
   miles_removed(nearby, load, trip.lane, trip.miles) > 0
@@ -71,7 +76,7 @@ pub type Difference = weekday | trailer | direction
 
 // The one thing that keeps a load from matching a trip between the same or nearby towns, if there's
 // just one. It never counts in the ranking, but a salesperson can ask the shipper about it.
-pub fn near_miss(nearby: Nearby, load: Lane, trip: OpenTrip) -> Difference? {
+pub fn near_miss(nearby: Nearby, load: Lane, trip: TripToFill) -> Difference? {
   claim if result is not none { not matches(nearby, load, trip) }
 
   if matches(nearby, load, trip) { return none }

@@ -41,7 +41,7 @@ test "a load that starts where a trip ends, or ends where it starts, never match
   expect miles_removed(nearby, load, lane_between("Branson, MO", "Springfield, MO"), 45) == 0
 }
 
-fn truck_12() -> OpenTrip { OpenTrip { id: "12", lane: memphis(), miles: 285 } }
+fn truck_12() -> TripToFill { TripToFill { id: "12", lane: memphis(), miles: 285 } }
 
 test "a load matches only if its direction, towns, weekday and trailer all fit" {
   trip = memphis()

@@ -5,10 +5,15 @@ import server/scenarios { TestClient, becomes_true, kill, start, wait }
 import ../share/towns { Town }
 import ./account { joined, signed_in }
 import ./deals
-import ./helpers/examples { home_from, lane_between, listed_pair, memphis, nixa_pair, west_memphis_pair }
+import ./helpers/examples {
+  home_from, lane_between, listed_pair, memphis, nixa_pair, west_memphis_pair,
+}
 import ./helpers/office { dispatcher, office_with_pairs, open_office, salesperson }
 import ./helpers/readings { pairs_for, pairs_on, ranking_for, ranking_on }
-import ./helpers/requests { add_load, add_shipper, add_trip, adding_trip, correcting_pair, editing_trip, pairing, release_trip, selling, sign, unpairing }
+import ./helpers/requests {
+  add_load, add_shipper, add_trip, adding_trip, correcting_pair, editing_trip, pairing,
+  release_trip, selling, sign, unpairing,
+}
 import ./history
 import ./loads
 import ./main { play }

@@ -1,7 +1,7 @@
 import random
 import ./board { Board }
 import ./helpers/examples { SomeLane, nearby_of }
-import ./matching { FreeLoad, OpenTrip }
+import ./matching { FreeLoad, TripToFill }
 import ./state { Miles }
 
 // Tries every way of putting the loads on the trips.
@@ -22,7 +22,7 @@ type FewTrips = List<(SomeLane, Miles)> where it.size <= 6
 
 test "no other placing removes more miles" (loads: FewLoads, trips: FewTrips) {
   free = loads.map(load => FreeLoad { id: "", lane: load.lane() })
-  open = trips.map(((lane, miles)) => OpenTrip { id: "", lane: lane.lane(), miles })
+  open = trips.map(((lane, miles)) => TripToFill { id: "", lane: lane.lane(), miles })
   board = Board(open, nearby_of([]))
   expect best(board.gains(free), board.bidders).sum(it => open[it.trip].miles)
     == most_miles(loads, trips)

@@ -5,7 +5,7 @@ import ../share/lanes { Weekday }
 import ./board
 import ./board { Board }
 import ./matching
-import ./matching { FreeLoad, OpenTrip }
+import ./matching { FreeLoad, TripToFill }
 import ./placing
 import ./placing { Placement }
 import ./state { Nearby }
@@ -13,10 +13,10 @@ import ./state { Nearby }
 pub data Candidate { shipper_id: Text, loads: List<FreeLoad> }
 
 // What's for sale, and who might buy it.
-pub data Market { trips: List<OpenTrip>, candidates: List<Candidate>, nearby: Nearby }
+pub data Market { trips: List<TripToFill>, candidates: List<Candidate>, nearby: Nearby }
 
 // `miles` is how many the load would remove from the trip.
-pub data Fill { load: FreeLoad, trip: OpenTrip, miles: Int }
+pub data Fill { load: FreeLoad, trip: TripToFill, miles: Int }
 
 // Each shipper is scored as if it were the next to sign, so rivals all count the same open trip.
 pub data Standing { shipper_id: Text, fills: List<Fill>, miles: Int }
@@ -49,7 +49,7 @@ pub fn standing(candidate: Candidate, open: Board) -> Standing {
 pub spec fn is_standing_of(
   it: Standing,
   candidate: Candidate,
-  trips: [OpenTrip],
+  trips: [TripToFill],
   nearby: Nearby,
 ) -> Bool {
   opaque
@@ -70,7 +70,7 @@ pub spec fn is_standing_of(
 pub spec fn are_possible(
   fills: [Fill],
   loads: [FreeLoad],
-  trips: [OpenTrip],
+  trips: [TripToFill],
   nearby: Nearby,
 ) -> Bool {
   every fill in fills {
@@ -123,7 +123,7 @@ pub fn Market.reachable_miles(self) -> Int {
 // How many candidates have a load that matches each of some trips.
 pub type Demand { counts: Map<Text, Int> }
 
-pub fn Market.demand(self, trips: [OpenTrip]) -> Demand {
+pub fn Market.demand(self, trips: [TripToFill]) -> Demand {
   wanted = Board(trips, @nearby)
   var counts = List.filled(trips.size, 0)
   for candidate in @candidates {
@@ -153,7 +153,7 @@ pub fn Market.after_sale(self, trip_id: Str, load_id: Str) -> Market {
 }
 
 // Puts a sold trip and its load back on the market.
-pub fn Market.undo_sale(edit self, trip: OpenTrip, buyer_id: Str, load: FreeLoad) {
+pub fn Market.undo_sale(edit self, trip: TripToFill, buyer_id: Str, load: FreeLoad) {
   @trips.push(trip)
   for edit candidate in @candidates {
     if candidate.shipper_id != buyer_id { continue }

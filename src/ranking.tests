@@ -10,8 +10,8 @@ fn candidate(shipper_id: Str, wanted: [Lane]) -> Candidate {
 test "shippers are ranked by miles, ties share a place, and one that fits nothing has none" {
   market = Market {
     trips: [
-      OpenTrip { id: "short", lane: tulsa(), miles: 180 },
-      OpenTrip { id: "long", lane: memphis(), miles: 285 },
+      TripToFill { id: "short", lane: tulsa(), miles: 180 },
+      TripToFill { id: "long", lane: memphis(), miles: 285 },
     ],
     candidates: [
       candidate("elsewhere", [home_from("Denver, CO", :monday)]),
@@ -35,7 +35,7 @@ test "a sale only costs the rivals for that trip, and none of them more than its
 ) {
   all = [sold] + others
   trips =
-    List.filled_by(all.size, i => OpenTrip { id: "{i}", lane: all[i].0.lane(), miles: all[i].1 })
+    List.filled_by(all.size, i => TripToFill { id: "{i}", lane: all[i].0.lane(), miles: all[i].1 })
   rival = candidate("rival", wanted.map(lane => lane.lane()))
   market = Market {
     trips,

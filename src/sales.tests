@@ -7,7 +7,9 @@ import ./deals
 import ./helpers/examples { march, memphis, tulsa }
 import ./helpers/office { open_office, salesperson }
 import ./helpers/readings { ranking_for, ranking_on }
-import ./helpers/requests { add_load, add_shipper, add_trip, editing_trip, logging_call, removing_trip, selling, sign }
+import ./helpers/requests {
+  add_load, add_shipper, add_trip, editing_trip, logging_call, removing_trip, selling, sign,
+}
 import ./loads { ListedLoad }
 import ./main { play }
 import ./shippers { Details }

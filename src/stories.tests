@@ -4,7 +4,9 @@ import server/scenarios { wait }
 import ./helpers/examples { home_from, march, memphis, tulsa }
 import ./helpers/office { Office, empty_office }
 import ./helpers/readings { found_by, pairs_on, ranking_for, ranking_on }
-import ./helpers/requests { add_load, add_shipper, add_trip, logging_call, pairing, renaming_shipper, sign }
+import ./helpers/requests {
+  add_load, add_shipper, add_trip, logging_call, pairing, renaming_shipper, sign,
+}
 import ./main { play }
 import ./shippers
 

@@ -11,7 +11,7 @@ import ./deals { ListedDeal }
 import ./history
 import ./market
 import ./matching
-import ./matching { FreeLoad, OpenTrip }
+import ./matching { FreeLoad, TripToFill }
 import ./places
 import ./ranking
 import ./ranking { Candidate }
@@ -48,7 +48,7 @@ fn Plan.new(trip: Trip) -> Plan {
 export query list(user: User, now: Now, zone: ServerZone, db: State) -> List<ListedTrip> {
   access.permit(user, :look)
   (today, rows) = (dates.today(now, zone), db.trips.all().to_list())
-  as_if_open = rows.map(((id, trip)) => OpenTrip { id, lane: trip.lane, miles: trip.miles })
+  as_if_open = rows.map(((id, trip)) => TripToFill(id, trip))
   demand = market.current(db).demand(as_if_open)
   listed = rows.map(((id, trip)) => ListedTrip {
     id,
@@ -79,7 +79,7 @@ fn suitors(db: State, user: User, id: Str, trip: Trip) -> List<Suitor> {
   claim if succeeds and db.sales.row(id) is none { offers_every_match(result, db, user, trip) }
 
   sale = db.sales.get(id)
-  this_trip = OpenTrip { id, lane: trip.lane, miles: trip.miles }
+  this_trip = TripToFill(id, trip)
   var for_sale = market.current(db)
   if sale is some(sold) {
     // allow(lost-edit): it only asks what a release would do.
@@ -106,7 +106,7 @@ fn suitors(db: State, user: User, id: Str, trip: Trip) -> List<Suitor> {
 }
 
 // This is none if the shipper has no load for the trip.
-fn suitor(db: State, user: User, candidate: Candidate, trip: OpenTrip, open: Board) -> Suitor? {
+fn suitor(db: State, user: User, candidate: Candidate, trip: TripToFill, open: Board) -> Suitor? {
   claim if succeeds and db.sales.row(trip.id) is none and market.has_its_free_loads(candidate, db) {
     every load in candidate.loads {
       if matching.removable(db.nearby, load.lane, trip.lane, trip.miles) > 0 {
@@ -135,7 +135,12 @@ fn suitor(db: State, user: User, candidate: Candidate, trip: OpenTrip, open: Boa
 
 // After the first, the load that would remove the most comes next. One load stands for all that
 // have its towns.
-fn offers(nearby: Nearby, trip: OpenTrip, loads: [FreeLoad], first_id: Text?) -> List<OfferedLoad> {
+fn offers(
+  nearby: Nearby,
+  trip: TripToFill,
+  loads: [FreeLoad],
+  first_id: Text?,
+) -> List<OfferedLoad> {
   claim every load in loads { result.any(it => it.haul.route == load.lane.route) }
   claim every it in result {
     loads.any(load => load.id == it.id and load.lane.route == it.haul.route)

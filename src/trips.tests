@@ -6,7 +6,10 @@ import ./account { joined }
 import ./helpers/examples { Filler, home_from, memphis, monday_memphis, tulsa }
 import ./helpers/office { Office, dispatcher, office_with_a_sale, open_office, salesperson }
 import ./helpers/readings { plan_of }
-import ./helpers/requests { add_load, add_shipper, add_trip, adding_trip, ask_for_release, editing_trip, removing_trip, selling, sign }
+import ./helpers/requests {
+  add_load, add_shipper, add_trip, adding_trip, ask_for_release, editing_trip, removing_trip,
+  selling, sign,
+}
 import ./history
 import ./main { play }
 

@@ -3,7 +3,9 @@ import server/scenarios { TestClient }
 import ../../share/lanes { Weekday }
 import ../nearby
 import ../people { invited }
-import ./examples { home_from, lane_between, memphis, monday_memphis, nixa_pair, tulsa, west_memphis_pair }
+import ./examples {
+  home_from, lane_between, memphis, monday_memphis, nixa_pair, tulsa, west_memphis_pair,
+}
 import ./requests { add_load, add_shipper, add_trip, pairing, sign }
 
 pub fn manager(name: Str) -> TestClient { invited(name, :manager).0 }

@@ -4,7 +4,7 @@ part of ranking
 
 proof fn beats_plan(
   loads: [FreeLoad],
-  trips: [OpenTrip],
+  trips: [TripToFill],
   nearby: Nearby,
   gains: [List<u16>],
   best: [Placement],
@@ -26,6 +26,6 @@ proof fn beats_plan(
   }
 }
 
-spec fn placement_for(fill: Fill, loads: [FreeLoad], trips: [OpenTrip]) -> Placement {
+spec fn placement_for(fill: Fill, loads: [FreeLoad], trips: [TripToFill]) -> Placement {
   Placement { load: loads.find(fill.load) else 0, trip: trips.find(fill.trip) else 0 }
 }
