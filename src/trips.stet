@@ -1,21 +1,18 @@
 // The weekly trips on which trucks come home empty.
 import calls { Edit, Seen }
 import server/backend { Now, ServerZone, Tx, User }
-import ../share/lanes { Haul, Lane, Route, Trailer, Weekday, Weekdays }
+import ../share/lanes { Lane, Route, Trailer, Weekday, Weekdays }
 import ./access
-import ./account
-import ./board { Board }
 import ./dates
 import ./deals
 import ./deals { ListedDeal }
 import ./history
 import ./market
-import ./matching
-import ./matching { FreeLoad, TripToFill }
+import ./matching { TripToFill }
 import ./places
-import ./ranking
-import ./ranking { Candidate }
-import ./state { Miles, Nearby, State, Trip, Truck }
+import ./state { Miles, State, Trip, Truck }
+import ./suitors
+import ./suitors { Suitor }
 
 // The same trip, on each of several days.
 pub data NewTrips { route: Route, weekdays: Weekdays, trailer: Trailer, miles: Miles, truck: Truck }
@@ -25,18 +22,6 @@ pub data Plan { lane: Lane, miles: Miles, truck: Truck }
 
 // `prospects` is how many shippers have an unsold load that matches it.
 pub data ListedTrip { key id: Text, plan: Plan, sold: ListedDeal?, prospects: Int }
-
-// One of those shippers. `miles` is all that it would remove, on this trip and others.
-pub data Suitor {
-  key shipper_id: Text,
-  loads: List<OfferedLoad>,
-  name: Text,
-  owner: Text,
-  miles: Int,
-  may_sell: Bool,
-}
-
-pub data OfferedLoad { key id: Text, haul: Haul }
 
 pub data TripPage { plan: Plan, sold: ListedDeal?, suitors: List<Suitor> }
 
@@ -62,101 +47,15 @@ export query list(user: User, now: Now, zone: ServerZone, db: State) -> List<Lis
 
 export query one(user: User, now: Now, zone: ServerZone, db: State, id: Text) -> TripPage {
   claim if succeeds and db.sales.row(id) is none and db.trips.row(id) is some(saved) {
-    offers_every_match(result.suitors, db, user, saved)
+    suitors.has_every_match(result.suitors, db, user, saved)
   }
 
   trip = access.trip(db, user, id, :look)
   TripPage {
     plan: Plan(trip),
     sold: deals.on_trip(db, user, id, dates.today(now, zone)),
-    suitors: suitors(db, user, id, trip),
+    suitors: suitors.of_trip(db, user, id, trip),
   }
-}
-
-// Gives the one with the most miles first. A sold trip counts as if it had been released, though
-// its buyer is only listed if it has another load for it.
-fn suitors(db: State, user: User, id: Str, trip: Trip) -> List<Suitor> {
-  claim if succeeds and db.sales.row(id) is none { offers_every_match(result, db, user, trip) }
-
-  sale = db.sales.get(id)
-  this_trip = TripToFill(id, trip)
-  var for_sale = market.current(db)
-  if sale is some(sold) {
-    // allow(lost-edit): it only asks what a release would do.
-    for_sale.undo_sale(this_trip, sold.shipper_id, FreeLoad {
-      id: sold.load_id,
-      lane: db.load_lane(sold),
-    })
-  }
-
-  open = Board(for_sale.trips, db.nearby)
-  found = for_sale.candidates.filter_map(it => suitor(db, user, it, this_trip, open))
-  prove if sale is none {
-    every candidate in for_sale.candidates {
-      every load in candidate.loads {
-        if matching.removable(db.nearby, load.lane, trip.lane, trip.miles) > 0 {
-          found.any(it => offers_to_sign(it, db, user, candidate.shipper_id, load.lane))
-        }
-      }
-    }
-  }
-
-  prove if sale is none { offers_every_match(found, db, user, trip) }
-  found.sorted_by(it => -it.miles)
-}
-
-// This is none if the shipper has no load for the trip.
-fn suitor(db: State, user: User, candidate: Candidate, trip: TripToFill, open: Board) -> Suitor? {
-  claim if succeeds and db.sales.row(trip.id) is none and market.has_its_free_loads(candidate, db) {
-    every load in candidate.loads {
-      if matching.removable(db.nearby, load.lane, trip.lane, trip.miles) > 0 {
-        result is some(found) and offers_to_sign(found, db, user, candidate.shipper_id, load.lane)
-      }
-    }
-  }
-
-  (shipper_id, sold_load_id) = (candidate.shipper_id, db.sales.get(trip.id)?.load_id)
-  loads = candidate.loads.filter(
-    it => matching.matches(db.nearby, it.lane, trip) and sold_load_id != it.id
-  )
-  if loads.is_empty() { return none }
-  standing = ranking.standing(candidate, open)
-  ranked = standing.fills.first_where(it => it.trip.id == trip.id)
-  shipper = access.shipper(db, user, shipper_id, :look)
-  Suitor {
-    shipper_id,
-    loads: offers(db.nearby, trip, loads, ranked?.load.id),
-    name: shipper.name,
-    owner: account.name_of(db, shipper.owner_id),
-    miles: standing.miles,
-    may_sell: access.looks_after(user, shipper),
-  }
-}
-
-// After the first, the load that would remove the most comes next. One load stands for all that
-// have its towns.
-fn offers(
-  nearby: Nearby,
-  trip: TripToFill,
-  loads: [FreeLoad],
-  first_id: Text?,
-) -> List<OfferedLoad> {
-  claim every load in loads { result.any(it => it.haul.route == load.lane.route) }
-  claim every it in result {
-    loads.any(load => load.id == it.id and load.lane.route == it.haul.route)
-  }
-
-  all = loads.map(it => OfferedLoad {
-    id: it.id,
-    haul: matching.haul(nearby, it.lane, trip.lane, trip.miles),
-  })
-
-  var routes = Set<Route>(), offered = List<OfferedLoad>()
-  for load in all.sorted_by(it => (first_id != it.id, -it.haul.removed)) {
-    if routes.add(load.haul.route) { offered.push(load) }
-  }
-
-  offered
 }
 
 export mutation add(user: User, edit db: State, edit tx: Tx, new: NewTrips) {
@@ -226,26 +125,4 @@ fn check_truck_is_free(db: State, id: Str, trip: Trip) {
       field: "truck",
     )
   }
-}
-
-// ## What the claims mean
-
-// No unsold load that matches the trip is left out, unless its shipper has said no.
-spec fn offers_every_match(shown: [Suitor], db: State, user: User, trip: Trip) -> Bool {
-  every shipper_id: Text {
-    every load: FreeLoad {
-      if market.is_willing(db, shipper_id)
-          and market.is_free(db, shipper_id, load)
-          and matching.removable(db.nearby, load.lane, trip.lane, trip.miles) > 0 {
-        shown.any(it => offers_to_sign(it, db, user, shipper_id, load.lane))
-      }
-    }
-  }
-}
-
-// Whether it has an unsold load of this shipper's in this lane, for just its sellers to sign.
-spec fn offers_to_sign(shown: Suitor, db: State, user: User, shipper_id: Str, lane: Lane) -> Bool {
-  shown.shipper_id == shipper_id
-    and shown.may_sell == access.works_on(db, user, shipper_id)
-    and shown.loads.any(it => market.is_free(db, shipper_id, FreeLoad { id: it.id, lane }))
 }

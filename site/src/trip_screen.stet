@@ -5,7 +5,8 @@ import widgets/dialog
 import ../../share/lanes { Haul, Route }
 import ../../src/account
 import ../../src/history
-import ../../src/trips { Plan, Suitor }
+import ../../src/suitors { Suitor }
+import ../../src/trips { Plan }
 import ./deal_panel { DealPanel }
 import ./history_list { HistoryList }
 import ./lane_facts { LaneFacts }
