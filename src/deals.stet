@@ -1,5 +1,5 @@
 // What happens to a trip once it has been sold.
-import calls { Edit, Seen }
+import calls { CallError, Edit, Seen }
 import fields
 import time
 import server/backend { Now, ServerZone, Tx, User }
@@ -73,6 +73,14 @@ pub fn on_trip(db: State, user: User, trip_id: Str, today: time.Date) -> ListedD
     may_change: access.looks_after(user, access.shipper(db, user, sale.shipper_id, :look)),
     may_release: access.may(user, :release),
   }
+}
+
+// The refusal of new miles, for a trip or a pair, that would leave this deal's load no match.
+pub fn would_remove_no_miles(db: State, sale: Sale) -> CallError {
+  calls.invalid(
+    "The deal with {db.shipper_name(sale.shipper_id)} would then remove no empty miles.",
+    field: "miles",
+  )
 }
 
 export query list(user: User, now: Now, zone: ServerZone, db: State) -> List<ListedDeal> {

@@ -4,6 +4,7 @@ import fields
 import server/backend { User }
 import ../share/lanes { Route }
 import ./access
+import ./deals
 import ./places
 import ./state { PairMiles, State }
 
@@ -42,13 +43,7 @@ export mutation change(
   (pair, miles) = access.pair_to_change(db, user, towns)
   changed = distance.over(Distance { miles })
   db.nearby.put(pair, changed.miles)
-  if db.unmatched_sale() is some(sale) {
-    fail calls.invalid(
-      "The deal with {db.shipper_name(sale.shipper_id)} would then remove no empty miles.",
-      field: "miles",
-    )
-  }
-
+  if db.unmatched_sale() is some(sale) { fail deals.would_remove_no_miles(db, sale) }
   changed
 }
 

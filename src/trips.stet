@@ -2,6 +2,7 @@
 import calls { Edit, Seen }
 import server/backend { Now, ServerZone, Tx, User }
 import ../share/lanes { Lane, Route, Trailer, Weekday, Weekdays }
+import ../share/refusals
 import ./access
 import ./dates
 import ./deals
@@ -81,30 +82,34 @@ export mutation change(
   saved = access.trip(db, user, id, :plan_trips)
   Plan { lane, miles, truck } = plan.over(Plan(saved))
   changed = Trip { lane: places.respelled(db, lane), miles, truck }
-  if changed.lane != saved.lane and db.sales.has(id) {
-    fail calls.invalid(
-      "This trip is sold. Its towns, day and trailer can't change until it's released."
-    ).with_code("trip_sold")
+  if db.sales.get(id) is some(sale) {
+    if changed.lane != saved.lane {
+      fail calls.invalid(
+        "This trip is sold. Its towns, day and trailer can't change until it's released."
+      ).with_code(refusals.trip_sold)
+    }
+
+    if truck != saved.truck {
+      access.permit(user, :swap_trucks)
+      history.record(edit db, edit tx, id, sale, :truck_changed(saved.truck, truck))
+    }
+
+    save_edit(edit db, id, saved, changed)
+    if db.filled_miles(id) == 0 { fail deals.would_remove_no_miles(db, sale) }
+  } else {
+    save_edit(edit db, id, saved, changed)
   }
 
-  if truck != saved.truck and db.sales.get(id) is some(sale) {
-    access.permit(user, :swap_trucks)
-    history.record(edit db, edit tx, id, sale, :truck_changed(saved.truck, truck))
-  }
+  Plan(changed)
+}
 
-  if truck != saved.truck or lane.weekday != saved.lane.weekday {
+// An earlier release may have saved a twin of this trip, which mustn't stop other corrections.
+fn save_edit(edit db: State, id: Str, saved: Trip, changed: Trip) {
+  if changed.truck != saved.truck or changed.lane.weekday != saved.lane.weekday {
     check_truck_is_free(db, id, changed)
   }
 
   db.put_trip(id, changed)
-  if db.sales.get(id) is some(sale) and db.filled_miles(id) == 0 {
-    fail calls.invalid(
-      "The deal with {db.shipper_name(sale.shipper_id)} would then remove no empty miles.",
-      field: "miles",
-    )
-  }
-
-  Plan(changed)
 }
 
 export mutation remove(user: User, edit db: State, id: Text, seen: Seen<Plan>) {

@@ -2,6 +2,7 @@
 import editing { Draft }
 import widgets/dialog
 import ../../share/lanes
+import ../../share/refusals
 import ../../src/trips { NewTrips, Plan }
 import ./lane_fields { LaneFields, RouteFields, TrailerSelect, WeekdayBoxes }
 import ./layout { Field, FormButtons }
@@ -69,7 +70,7 @@ pub view EditTripDialog(id: Text, plan: Plan, is_sold: Bool, may_swap_trucks: Bo
 
         // A truck that was typed before the sale is sent once, so that the whole edit is refused.
         await Server.trips.change(id, form) catch error {
-          if error.code == "trip_sold" { return drop_edit() }
+          if error.code == refusals.trip_sold { return drop_edit() }
           if error.kind is :forbidden { @draft.truck.set(plan.truck) }
           fail error
         }
