@@ -41,12 +41,8 @@ pub fn Lane.text(self) -> Text { "{@route.text()}, {@weekday.label}, {@trailer.l
 pub fn is_same_lane(one: Lane, other: Lane) -> Bool {
   one.weekday == other.weekday
     and one.trailer == other.trailer
-    and is_same_town(one.route.from, other.route.from)
-    and is_same_town(one.route.to, other.route.to)
-}
-
-fn is_same_town(one: Town, other: Town) -> Bool {
-  one == other or towns.key(one) == towns.key(other)
+    and towns.is_same_town(one.route.from, other.route.from)
+    and towns.is_same_town(one.route.to, other.route.to)
 }
 
 // Anything from none to all of a trip's miles.

@@ -31,7 +31,11 @@ pub fn is_complete(typed: Str) -> Bool {
   not key(name).is_empty() and codes.any(code => code.equals_no_case_ascii(state))
 }
 
-// A proof can't tell that `key` always returns, so this is false if either call doesn't.
+// Whether these are spellings of one town.
+pub fn is_same_town(one: Str, other: Str) -> Bool { one == other or key(one) == key(other) }
+
+// The claims say this in place of `is_same_town`, so that a slip there is noticed. A proof can't
+// tell that `key` always returns, so this is false if either call doesn't.
 pub spec fn are_same(one: Str, other: Str) -> Bool { not have_different_keys(one, other) }
 
 spec fn have_different_keys(one: Str, other: Str) -> Bool {

@@ -71,7 +71,7 @@ export mutation correct(user: User, edit db: State, town: Town, typed: Town) -> 
   if typed == town { return town }
   name = right_spelling(db, town, typed)
   if name == town { return town }
-  if towns.key(name) != towns.key(town) {
+  if not towns.is_same_town(name, town) {
     check_nothing_runs_between(db, town, name)
     check_no_deal_has(db, town)
   }

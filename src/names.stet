@@ -1,4 +1,5 @@
-// The names of trucks and shippers, which people type by hand and write in different ways.
+// When two names are the same one, written in different ways. This decides it for people, shippers
+// and trucks. Towns have their own rule, in share/towns.stet.
 import unicode
 
 // Two names are the same if they have the same key. A gap only counts between two digits, since

@@ -37,9 +37,7 @@ pub fn respelled_route(db: State, typed: Route) -> Route {
 
   claim if succeeds and db.spells_towns_one_way() { db.can_save(result) }
 
-  if towns.key(typed.from) == towns.key(typed.to) {
-    fail calls.invalid("Enter two different towns.")
-  }
+  if towns.is_same_town(typed.from, typed.to) { fail calls.invalid("Enter two different towns.") }
 
   known = db.towns_in_use()
   Route { from: spelling_of(typed.from, known), to: spelling_of(typed.to, known) }
