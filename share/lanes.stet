@@ -41,9 +41,12 @@ pub fn Lane.text(self) -> Text { "{@route.text()}, {@weekday.label}, {@trailer.l
 pub fn is_same_lane(one: Lane, other: Lane) -> Bool {
   one.weekday == other.weekday
     and one.trailer == other.trailer
-    and towns.is_same_town(one.route.from, other.route.from)
-    and towns.is_same_town(one.route.to, other.route.to)
+    and is_same_end(one.route.from, other.route.from)
+    and is_same_end(one.route.to, other.route.to)
 }
+
+// An end that's spelled as before, as most are, is quick to compare.
+fn is_same_end(one: Town, other: Town) -> Bool { one == other or towns.is_same_town(one, other) }
 
 // Anything from none to all of a trip's miles.
 pub type PartMiles = Int where 0 <= it <= 5_000

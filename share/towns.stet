@@ -32,7 +32,7 @@ pub fn is_complete(typed: Str) -> Bool {
 }
 
 // Whether these are spellings of one town.
-pub fn is_same_town(one: Str, other: Str) -> Bool { one == other or key(one) == key(other) }
+pub fn is_same_town(one: Str, other: Str) -> Bool { key(one) == key(other) }
 
 // The claims say this in place of `is_same_town`, so that a slip there is noticed. A proof can't
 // tell that `key` always returns, so this is false if either call doesn't.
