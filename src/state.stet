@@ -2,6 +2,12 @@
 part proofs/renaming
 part renaming
 part rules
+part rules/history
+part rules/roles
+part rules/sales
+part rules/shippers
+part rules/towns
+part rules/twins
 part spellings
 
 import time
