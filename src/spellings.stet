@@ -1,4 +1,5 @@
 // Lanes are compared as they're saved, so a town that had two spellings would hide matches.
+// rules/towns.stet forbids that, and this has what the proof of that rule needs.
 part of state
 
 pub spec fn State.spells_towns_one_way(self) -> Bool {
@@ -48,6 +49,12 @@ spec fn is_used(town: Town, trips: Trips, loads: Loads, nearby: Nearby) -> Bool 
 
 spec fn is_on(route: Route, town: Town) -> Bool { route.from == town or route.to == town }
 
+// ## Saving a route
+// Each of these is a plain insert or put, and exists for its claim: a route that has been through
+// places.stet gives no town a second spelling. That's proved once here, where nothing else is going
+// on, so a mutation with a loop or other checks can just rely on it. loads.change needs none, since
+// it ends with one put of a route that it has just respelled, and the prover follows that unaided.
+
 pub fn State.add_trip(edit self, id: Str, take trip: Trip) {
   claim if (old self).spells_towns_one_way() and (old self).can_save(old trip.lane.route) {
     @spells_towns_one_way()
@@ -83,6 +90,8 @@ pub fn State.add_pair(edit self, pair: TownPair, miles: PairMiles) {
 
   @nearby.insert(pair, miles)
 }
+
+// ## The towns in use
 
 // Gives each spelling once.
 pub fn State.towns_in_use(self) -> List<Town> {

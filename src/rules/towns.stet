@@ -9,40 +9,51 @@ fn town_invariants(before: State, after: State, edit checks: saved_state.Checks)
   checks.guard_rule("a town is saved in one spelling", adds_no_second_spelling(before, after))
 }
 
-// A correction gives thousands of rows a new route, so the towns in use are read once at most.
+// A town in no real state that an earlier release saved can still be used. A correction gives
+// thousands of rows a new route, so the towns in use are read once at most.
 fn adds_only_complete_towns(before: State, after: State) -> Bool {
-  adds_only_complete_or(Set<Town>(), before, after)
-    or adds_only_complete_or(Set.of(before.towns_in_use()), before, after)
+  are_new_routes_complete(before, after, Set<Town>())
+    or are_new_routes_complete(before, after, Set.of(before.towns_in_use()))
 }
 
-fn adds_only_complete_or(known: Set<Town>, before: State, after: State) -> Bool {
+fn are_new_routes_complete(before: State, after: State, excused: Set<Town>) -> Bool {
   after.trips.all_new_values(
     before.trips,
     it => it.lane.route,
-    route => is_recognized(route, known),
+    route => has_complete_towns(route, excused),
   )
     and after.loads.all_new_values(
       before.loads,
       it => it.lane.route,
-      route => is_recognized(route, known),
+      route => has_complete_towns(route, excused),
     )
     and after.nearby.all_changes(
       before.nearby,
-      (pair, was, _) => was is not none or is_recognized(pair.route(), known),
+      (pair, was, _) => was is not none or has_complete_towns(pair.route(), excused),
     )
 }
 
-fn is_recognized(route: Route, known: Set<Town>) -> Bool {
-  [route.from, route.to].all(town => towns.is_complete(town) or known.has(town))
+fn has_complete_towns(route: Route, excused: Set<Town>) -> Bool {
+  [route.from, route.to].all(town => towns.is_complete(town) or excused.has(town))
 }
 
 // This reads every lane, so it only looks when a route is new, or at a start.
 fn adds_no_second_spelling(before: State, after: State) -> Bool {
   is_start = before.trips.size() == 0 and before.loads.size() == 0 and before.nearby.size() == 0
-  are_routes_old = after.trips.all_new_values(before.trips, trip => trip.lane.route, _ => false)
-    and after.loads.all_new_values(before.loads, load => load.lane.route, _ => false)
+  (adds_no_route(before, after) and not is_start) or after.has_one_spelling_each()
+}
+
+// Whether no trip, load or pair has been added or given other towns.
+fn adds_no_route(before: State, after: State) -> Bool {
+  after.trips.all_changes(
+    before.trips,
+    (_, was, trip) => trip is none or trip?.lane.route == was?.lane.route,
+  )
+    and after.loads.all_changes(
+      before.loads,
+      (_, was, load) => load is none or load?.lane.route == was?.lane.route,
+    )
     and after.nearby.all_changes(before.nearby, (_, was, _) => was is not none)
-  (are_routes_old and not is_start) or after.has_one_spelling_each()
 }
 
 fn State.has_one_spelling_each(self) -> Bool {
