@@ -32,31 +32,56 @@ pub view NewTripDialog(on.close) {
   </dialog.Dialog>
 }
 
+// How a form learns that a sale has overtaken its edit: the screen has heard, or the server has
+// refused the save.
+type Overtaking = heard_of_sale | move_refused | truck_refused
+
 pub view EditTripDialog(id: Text, plan: Plan, is_sold: Bool, may_swap_trucks: Bool, on.close) {
   var draft = Draft.of(plan)
-  var last_lane = plan.lane
+  var earlier_lane = plan.lane  // as it was saved before the latest news of the trip
   var is_dropped = false
   live is_truck_locked = is_sold and not may_swap_trucks
 
-  // New miles or a new truck may only be right for the new lane, so they go with it.
-  fn drop_edit() {
-    @draft.set(plan)
-    @is_dropped = true
+  // Every case of a sale overtaking the edit. A sale hides the lane's fields, and the truck's from
+  // a manager, so whatever is left in those mustn't stop the form for good.
+  fn give_way_to_sale(how: Overtaking) {
+    match how {
+      // The edit doesn't move the trip, so it goes on, with the lane as it's spelled now.
+      :heard_of_sale if keeps_lane() => {
+        @draft.lane.set(plan.lane)
+
+        // A manager's new truck stays for one save, so that the whole edit is refused with the
+        // reason. But one that can't be sent, such as a blank, goes at once.
+        if @is_truck_locked and @draft.truck.value() is none { @draft.truck.set(plan.truck) }
+      }
+
+      // That save has been refused, so the truck goes, and the next can correct just the miles.
+      :truck_refused => @draft.truck.set(plan.truck)
+
+      // The edit moves the trip. Its miles and its truck may only be right for the new lane, so all
+      // of it is dropped.
+      :heard_of_sale | :move_refused => {
+        @draft.set(plan)
+        @is_dropped = true
+      }
+    }
   }
 
-  // If it's sold while this is open, a change to the fields that go would stop the form for good.
+  // Save then does nothing until something new is typed, since closing would look as if the dropped
+  // edit had been saved.
+  fn is_unchanged_since_drop() -> Bool { @is_dropped and @draft.value() == plan }
+
+  // Someone else's change of lane may come with the sale, before the draft has followed it.
+  fn keeps_lane() -> Bool {
+    typed = @draft.lane.value() else return false
+    lanes.is_same_lane(typed, plan.lane) or lanes.is_same_lane(typed, @earlier_lane)
+  }
+
   task live {
     restart on (is_sold, @is_truck_locked, plan.lane)
 
-    // Someone else's change of lane may come with the sale, before the draft has followed it.
-    is_unmoved = @draft.lane.value() is some(typed)
-      and (lanes.is_same_lane(typed, plan.lane) or lanes.is_same_lane(typed, @last_lane))
-    @last_lane = plan.lane
-    if is_sold {
-      if is_unmoved { @draft.lane.set(plan.lane) } else { drop_edit() }
-    }
-
-    if @is_truck_locked and @draft.truck.value() is none { @draft.truck.set(plan.truck) }
+    if is_sold { give_way_to_sale(:heard_of_sale) }
+    @earlier_lane = plan.lane
   }
 
   <dialog.Dialog aria-label="Edit this trip" on.close={on.close()}>
@@ -65,13 +90,10 @@ pub view EditTripDialog(id: Text, plan: Plan, is_sold: Bool, may_swap_trucks: Bo
       edits={edit @draft}
       key={id}
       on.submit={
-        // Closing now would look as if the dropped edit had been saved.
-        if @is_dropped and @draft.value() == plan { return }
-
-        // A truck that was typed before the sale is sent once, so that the whole edit is refused.
+        if is_unchanged_since_drop() { return }
         await Server.trips.change(id, form) catch error {
-          if error.code == refusals.trip_sold { return drop_edit() }
-          if error.kind is :forbidden { @draft.truck.set(plan.truck) }
+          if error.code == refusals.trip_sold { return give_way_to_sale(:move_refused) }
+          if error.kind is :forbidden { give_way_to_sale(:truck_refused) }
           fail error
         }
 
