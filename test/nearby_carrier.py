@@ -11,7 +11,7 @@ import sys
 import tempfile
 import time
 
-from large_carrier import DAYS, server
+from built_server import DAYS, server
 
 TRIPS, SHIPPERS, LOADS, PAIRS, SALES = 1000, 2000, 6000, 500, 100
 

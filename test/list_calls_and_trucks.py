@@ -1,60 +1,22 @@
 #!/usr/bin/env python3
-"""Enters a large carrier into the built server, and checks its prospect list before and after sales and a restart.
+"""Enters 400 trips, 1,000 shippers and 4,000 loads into the built server, and checks three things.
 
-Its manager then becomes a dispatcher, with a call due to every shipper, and changes the truck of every sold trip.
+1. The prospect list is right before and after sales, and after a restart.
+2. When the shippers' salesperson becomes a dispatcher, a manager gets the call that's due to each.
+3. Each change of a sold trip's truck is in the history.
+
+nearby_carrier.py has the largest carrier.
 """
 import collections
-import contextlib
 import datetime
-import http.client
-import json
-import os
 import random
-import subprocess
 import tempfile
 import time
 
+from built_server import DAYS, MANAGER, Client, server
+
 TRUCKS, SHIPPERS, LANES_EACH, SALES = 200, 1000, 2, 100
-DAYS = ["monday", "tuesday", "wednesday", "thursday", "friday"]
-PORT = int(os.environ["PORT"])
-MANAGER = {"email": "manager@example.com", "password": "a-password"}
 SUCCESSOR = {"email": "successor@example.com", "password": "a-password"}
-
-
-class Client:
-    def __init__(self, account):
-        self.connection = http.client.HTTPConnection("127.0.0.1", PORT, timeout=60)
-        self.headers = {"content-type": "application/json"}
-        self.call("account/sign_in", **account)
-
-    def call(self, export, **arguments):
-        self.connection.request("POST", f"/_calls/{export}", json.dumps(arguments), self.headers)
-        reply = self.connection.getresponse()
-        body = reply.read()
-        assert reply.status in (200, 204), (export, reply.status, body)
-        if cookies := reply.headers.get_all("set-cookie"):
-            self.headers["cookie"] = "; ".join(cookie.split(";")[0] for cookie in cookies)
-        return json.loads(body or "null")
-
-
-@contextlib.contextmanager
-def server(folder, manager=MANAGER):
-    settings = {"DATA": f"{folder}/data", "ADMIN_EMAIL": manager["email"], "ADMIN_PASSWORD": manager["password"]}
-    process = subprocess.Popen([os.environ["PROGRAM"]], env=os.environ | settings, stderr=subprocess.DEVNULL)
-    try:
-        yield wait_for_client(manager)
-    finally:
-        process.terminate()
-        process.wait()
-
-
-def wait_for_client(account):
-    for _ in range(300):
-        try:
-            return Client(account)
-        except ConnectionError:
-            time.sleep(0.1)
-    raise SystemExit("the server didn't start")
 
 
 def some_runs(dice):
@@ -136,16 +98,15 @@ def check_swaps(dispatcher):
             assert swap["what"] == {"truck_changed": [plan["truck"], truck]}, swap
 
 
-if __name__ == "__main__":
-    with tempfile.TemporaryDirectory() as folder:
-        with server(folder) as client:
-            trips, shippers = enter_carrier(client)
-            check_list(client, trips, shippers)
-            sell_some(client, trips, shippers)
-            assert sum(map(len, trips.values())) < 2 * TRUCKS - SALES / 2
-            check_list(client, trips, shippers)
-        with server(folder) as client:
-            check_list(client, trips, shippers)
-        with server(folder, SUCCESSOR) as successor:
-            check_calls_left_behind(Client(MANAGER), successor, shippers)
-            check_swaps(Client(MANAGER))
+with tempfile.TemporaryDirectory() as folder:
+    with server(folder) as client:
+        trips, shippers = enter_carrier(client)
+        check_list(client, trips, shippers)
+        sell_some(client, trips, shippers)
+        assert sum(map(len, trips.values())) < 2 * TRUCKS - SALES / 2
+        check_list(client, trips, shippers)
+    with server(folder) as client:
+        check_list(client, trips, shippers)
+    with server(folder, SUCCESSOR) as successor:
+        check_calls_left_behind(Client(MANAGER), successor, shippers)
+        check_swaps(Client(MANAGER))
