@@ -1,6 +1,8 @@
-// Short stories from the owner, which each cross several screens.
-import test_tabs { css }
+// Short stories that each cross several screens: README.md's first sale, and some from the owner.
+import test_tabs { BrowserTab, css, open_tab }
 import server/scenarios { wait }
+import ../share/lanes { Lane }
+import ./account { sign_in_by_form }
 import ./helpers/examples { home_from, march, memphis, tulsa }
 import ./helpers/office { Office, empty_office }
 import ./helpers/readings { found_by, pairs_on, ranking_for, ranking_on }
@@ -11,6 +13,55 @@ import ./main { play }
 import ./shippers
 
 with scenarios, test_tabs
+
+fn enter_trip(tab: BrowserTab, lane: Lane, miles: Str) {
+  tab.click("Trips")
+  tab.click("Add a trip")
+  tab.type("Empty from", lane.route.from)
+  tab.type("Home to", lane.route.to)
+  tab.click(lane.weekday.short)
+  tab.type("Trailer", lane.trailer.name)
+  tab.type("Miles", miles)
+  tab.type("Truck", "12")
+  tab.click("Save trip")
+}
+
+fn enter_shipper(tab: BrowserTab, name: Str, loads: [Lane]) {
+  tab.click("Shippers")
+  tab.click("Add a shipper")
+  tab.type("Company", name)
+  tab.click("Save shipper")
+  for lane in loads {
+    tab.click("Add a load")
+    tab.type("Picked up in", lane.route.from)
+    tab.type("Delivered to", lane.route.to)
+    tab.click(lane.weekday.short)
+    tab.type("Trailer", lane.trailer.name)
+    tab.click("Save load")
+  }
+}
+
+test "the first sale in README.md goes as it says" {
+  play(() => {
+    tab = open_tab("/")
+    sign_in_by_form(tab, "admin", "a-password")
+    enter_trip(tab, memphis(), "285")
+    enter_trip(tab, tulsa(), "180")
+    enter_shipper(tab, "Acme", [memphis(), tulsa()])
+    enter_shipper(tab, "Bolt", [memphis()])
+    tab.click("Prospects")
+    expect ranking_on(tab) == ["1 Acme 465", "2 Bolt 285"]
+
+    tab.click("Acme")
+    tab.click("Sign {memphis().text()}")
+    tab.type("Rate for each load, in dollars", "600")
+    tab.click("Sell this trip")
+    tab.click("Prospects")
+    expect tab.texts(css(".stats dd")) == ["180", "180", "285", "$600"]
+    expect ranking_on(tab) == ["1 Acme 180", "– Bolt 0"]
+    expect tab.texts(css(".loss")) == ["Was #2. Lost 285 mi to Acme"]
+  })
+}
 
 // Truck 12 has the only two trips. Acme has a load for each, and Bolt has one from Memphis.
 fn office_with_two_rivals() -> Office {
