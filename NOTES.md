@@ -33,8 +33,8 @@
 ### Accounts and names
 - Anyone can create an account, and then waits until a manager gives them a role. A manager can't change their own role.
 - Capitals, spaces and punctuation make no difference to a person's name, a shipper's name or a truck's number, except for a gap between digits. So "#12" is truck 12, and "ACME-66" respells "Acme 66", but "Acme 6-6" doesn't.
-- A shipper can't be given another's name. A name that rule 3 refuses is told that a dispatcher must first release the shipper's trips, and none of that edit is saved. Its contact and phone can still change.
-- Creating an account is never refused over a name, since that would tell strangers who works here. Nor is adding a manager by the server's settings. People who come to share a name that way are neither respelled nor invited again until one is renamed. Otherwise both are fine.
+- A shipper can't be given another's name. Where rule 3 refuses a name, it says that a dispatcher must first release the shipper's trips, and none of that edit is saved. Its contact and phone can still change.
+- Creating an account is never refused over a name, since that would tell strangers who works here. Nor is adding a manager by the server's settings. A manager can respell a person's name, or invite the same address again, unless that person shares a name, and then one of them has to be renamed first.
 - A manager who is refused over a person's name is told the address of the account that has it.
 - Everyone can see their own name, and who can change it. Every screen shows the name that an account has now, even in the history.
 
